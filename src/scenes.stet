@@ -1,0 +1,171 @@
+// The whole sound system as one saved scene leaves it: its places, and the feeds between them.
+//
+// Inside a channel or a bus, a signal meets the mute and then the fader. A feed can be tapped
+// before either, and a send has a level control of its own:
+//
+//     in --+-- mute --+-- fader --+
+//          |          |           |
+//      pre-mute   pre-fader   post-fader
+//
+// A group carries no sound. Its mute and its fader act beside those of each of its members.
+
+pub type PlaceId = Size
+pub type GroupId = Size
+pub type FeedId = Size
+
+pub type Decibels = Decimal(2)
+pub type Level = off | at(Decibels)
+
+pub const unity: Level = :at(0)
+
+pub table Tap | label: Str {
+  pre_mute    | "pre-mute"
+  pre_fader   | "pre-fader"
+  post_fader  | "post-fader"
+}
+
+pub data Controls { is_muted: Bool = false, fader: Level = unity }
+pub data Group { name: Text, controls: Controls = Controls {} }
+
+// A microphone, a socket, a channel, a bus or an output. Only a channel or a bus has controls that
+// a scene can move. The others keep these defaults, which let everything through.
+pub data Place { name: Text, controls: Controls = Controls {}, groups: List<GroupId> = [] }
+
+pub type Carrier = cable | send(Level)
+
+// `line` is in the cable list for a cable, and in the scene's file for a send.
+pub data Feed {
+  from: PlaceId,
+  to: PlaceId,
+  tap: Tap = :post_fader,
+  carrier: Carrier = :cable,
+  line: Int = 0,
+}
+
+pub type Scene {
+  pub readonly places: List<Place>,
+  pub readonly groups: List<Group>,
+  pub readonly feeds: List<Feed>,
+  pub readonly leaving: List<List<FeedId>>,  // The feeds that start at each place.
+}
+  claim every place in @places {
+    every group in place.groups { group < @groups.size }
+  }
+  claim every feed in @feeds { feed.from < @places.size and feed.to < @places.size }
+  claim @leaving.size == @places.size
+  claim every place, ids in @leaving {
+    every id in ids { id < @feeds.size and @feeds[id].from == place }
+  }
+  claim every id, feed in @feeds { @leaving[feed.from].has(id) }
+
+pub fn Scene.new(
+  take places: List<Place>,
+  take groups: List<Group>,
+  take feeds: List<Feed>,
+) -> Scene {
+  require places.all(place => place.groups.all(group => group < groups.size))
+  require feeds.all(feed => feed.from < places.size and feed.to < places.size)
+  claim result.places == old places and result.groups == old groups and result.feeds == old feeds
+
+  var leaving = List.filled(places.size, List<FeedId>())
+  for id, feed in feeds {
+    invariant leaving.size == places.size
+    invariant every place, ids in leaving {
+      every earlier in ids { earlier < id and feeds[earlier].from == place }
+    }
+
+    invariant every earlier in 0..id { leaving[feeds[earlier].from].has(earlier) }
+
+    leaving[feed.from].push(id)
+  }
+
+  Scene { places, groups, feeds, leaving }
+}
+
+pub type Control =
+  | mute(PlaceId)
+  | group_mute(GroupId)
+  | fader(PlaceId)
+  | group_fader(GroupId)
+  | send(FeedId)
+
+// Whether a signal goes through `control` between entering a feed's place and leaving by that feed.
+pub spec fn Scene.goes_through(self, id: FeedId, control: Control) -> Bool {
+  feed = @feeds.get(id) else return false
+  groups = @places[feed.from].groups
+  match control {
+    :mute(place) => place == feed.from and feed.tap is not :pre_mute
+    :group_mute(group) => groups.has(group) and feed.tap is not :pre_mute
+    :fader(place) => place == feed.from and feed.tap is :post_fader
+    :group_fader(group) => groups.has(group) and feed.tap is :post_fader
+    :send(send) => send == id and feed.carrier is :send(_)
+  }
+}
+
+pub spec fn Scene.is_closed(self, control: Control) -> Bool {
+  match control {
+    :mute(place) => place < @places.size and @places[place].controls.is_muted
+    :group_mute(group) => group < @groups.size and @groups[group].controls.is_muted
+    :fader(place) => place < @places.size and @places[place].controls.fader is :off
+    :group_fader(group) => group < @groups.size and @groups[group].controls.fader is :off
+    :send(id) => id < @feeds.size and @feeds[id].carrier is :send(:off)
+  }
+}
+
+// The controls that a feed's signal goes through, in the order that it meets them.
+pub fn Scene.controls_on(self, id: FeedId) -> List<Control> {
+  require id < @feeds.size
+  claim every control: Control { result.has(control) == @goes_through(id, control) }
+
+  feed = @feeds[id]
+  groups = @places[feed.from].groups
+  var controls = List<Control>()
+  if feed.tap is not :pre_mute {
+    controls.push(:mute(feed.from))
+    controls.append(groups.map(group => Control.group_mute(group)))
+  }
+
+  if feed.tap is :post_fader {
+    controls.push(:fader(feed.from))
+    controls.append(groups.map(group => Control.group_fader(group)))
+  }
+
+  if feed.carrier is :send(_) { controls.push(:send(id)) }
+  controls
+}
+
+// What a control does to a signal. A mute is either off or leaves the level alone.
+pub fn Scene.level(self, control: Control) -> Level {
+  claim (result is :off) == @is_closed(control)
+
+  match control {
+    :mute(place) => if @places[place].controls.is_muted { :off } else { unity }
+    :group_mute(group) => if @groups[group].controls.is_muted { :off } else { unity }
+    :fader(place) => @places[place].controls.fader
+    :group_fader(group) => @groups[group].controls.fader
+    :send(id) => if @feeds[id].carrier is :send(level) { level } else { unity }
+  }
+}
+
+// The controls that silence a feed, in the order that the signal meets them.
+pub fn Scene.closed_controls(self, id: FeedId) -> List<Control> {
+  require id < @feeds.size
+  claim every control: Control {
+    result.has(control) == (@goes_through(id, control) and @is_closed(control))
+  }
+
+  @controls_on(id).filter(control => @level(control) is :off)
+}
+
+// A feed carries sound unless its signal goes through a control that is closed.
+pub spec fn Scene.carries(self, id: FeedId) -> Bool {
+  id < @feeds.size
+    and every control: Control { not (@goes_through(id, control) and @is_closed(control)) }
+}
+
+pub fn Scene.is_open(self, id: FeedId) -> Bool {
+  require id < @feeds.size
+  claim result == @carries(id)
+
+  @closed_controls(id).is_empty()
+}
