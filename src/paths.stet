@@ -1,0 +1,151 @@
+// Finds the paths that sound takes through a scene. A path is a list of feeds.
+import ./scenes { FeedId, PlaceId, Scene }
+
+// Whether `path` leads from one place to another with no gap, by feeds that all carry sound.
+pub spec fn is_open_path(scene: Scene, path: [FeedId], from: PlaceId, to: PlaceId) -> Bool {
+  if path.size == 0 { return from == to }
+  (every id in path { scene.carries(id) })
+    and scene.feeds[path[0]].from == from
+    and scene.feeds[path[path.size - 1]].to == to
+    and every i in 1..path.size { scene.feeds[path[i - 1]].to == scene.feeds[path[i]].from }
+}
+
+pub spec fn avoids(path: [FeedId], avoided: FeedId?) -> Bool {
+  every id in path { avoided != id }
+}
+
+// Returns an open path with the fewest feeds, which doesn't use the feed `avoided`.
+pub fn find(scene: Scene, from: PlaceId, to: PlaceId, avoided: FeedId? = none) -> List<FeedId>? {
+  require from < scene.places.size, to < scene.places.size
+  claim if result is some(path) {
+    is_open_path(scene, path, from, to) and avoids(path, avoided)
+  }
+
+  claim if result is none {
+    every path: List<FeedId> {
+      not (is_open_path(scene, path, from, to) and avoids(path, avoided))
+    }
+  }
+
+  arrivals = spread(scene, from, avoided)
+  if arrivals[to] is :unreached {
+    prove every path: List<FeedId> {
+      not (is_open_path(scene, path, from, to) and avoids(path, avoided))
+    } by {
+      paths_stay_inside(scene, arrivals, avoided, path, from, to)
+    }
+
+    return none
+  }
+
+  var path = List<FeedId>(), place = to
+  while arrivals[place] is :by(id) {
+    invariant place < arrivals.size and arrivals[place] is not :unreached
+    invariant is_open_path(scene, path.reversed(), place, to) and avoids(path, avoided)
+
+    path.push(id)
+    place = scene.feeds[id].from
+  }
+
+  path.reversed()
+}
+
+// How a signal first gets to a place.
+type Arrival = unreached | starts_here | by(FeedId)
+
+// Whether the signal starts only at `from`, and gets anywhere else from a place that it has
+// reached.
+spec fn are_true(scene: Scene, arrivals: [Arrival], from: PlaceId, avoided: FeedId?) -> Bool {
+  arrivals.size == scene.places.size and every place, arrival in arrivals {
+    match arrival {
+      :unreached => place != from
+      :starts_here => place == from
+      :by(id) => scene.carries(id)
+        and avoided != id
+        and scene.feeds[id].to == place
+        and arrivals[scene.feeds[id].from] is not :unreached
+    }
+  }
+}
+
+// Whether the signal has been taken along a feed, if it can be.
+spec fn is_followed(scene: Scene, arrivals: [Arrival], avoided: FeedId?, id: FeedId) -> Bool {
+  if scene.carries(id) and avoided != id {
+    scene.feeds[id].to < arrivals.size and arrivals[scene.feeds[id].to] is not :unreached
+  } else {
+    true
+  }
+}
+
+spec fn are_complete(scene: Scene, arrivals: [Arrival], avoided: FeedId?) -> Bool {
+  arrivals.size == scene.places.size and every id, feed in scene.feeds {
+    if arrivals[feed.from] is not :unreached { is_followed(scene, arrivals, avoided, id) }
+  }
+}
+
+// A breadth-first search, which says how the signal from one place gets to each of the others.
+fn spread(scene: Scene, from: PlaceId, avoided: FeedId?) -> List<Arrival> {
+  require from < scene.places.size
+  claim are_true(scene, result, from, avoided) and are_complete(scene, result, avoided)
+
+  var arrivals = List.filled(scene.places.size, Arrival.unreached), reached: List<PlaceId> = [from]
+  arrivals[from] = :starts_here
+  var done = 0
+  while done < reached.size {
+    invariant 0 <= done <= reached.size and are_true(scene, arrivals, from, avoided)
+    invariant every place in reached { place < arrivals.size and arrivals[place] is not :unreached }
+    invariant every place, arrival in arrivals { arrival is :unreached or reached.has(place) }
+    invariant every i in 0..done {
+      every id in scene.leaving[reached[i]] { is_followed(scene, arrivals, avoided, id) }
+    }
+
+    here = reached[done]
+    for at, id in scene.leaving[here] {
+      invariant done < reached.size and reached[done] == here
+      invariant are_true(scene, arrivals, from, avoided)
+      invariant every place in reached {
+        place < arrivals.size and arrivals[place] is not :unreached
+      }
+
+      invariant every place, arrival in arrivals { arrival is :unreached or reached.has(place) }
+      invariant every i in 0..done {
+        every other in scene.leaving[reached[i]] { is_followed(scene, arrivals, avoided, other) }
+      }
+
+      invariant every i in 0..at {
+        is_followed(scene, arrivals, avoided, scene.leaving[here][i])
+      }
+
+      next = scene.feeds[id].to
+      if arrivals[next] is :unreached and avoided != id and scene.is_open(id) {
+        arrivals[next] = :by(id)
+        reached.push(next)
+      }
+    }
+
+    done += 1
+  }
+
+  arrivals
+}
+
+// No open path leads out of the places that a finished search has reached.
+proof fn paths_stay_inside(
+  scene: Scene,
+  arrivals: [Arrival],
+  avoided: FeedId?,
+  path: [FeedId],
+  from: PlaceId,
+  to: PlaceId,
+) {
+  require are_complete(scene, arrivals, avoided)
+  require from < arrivals.size and to < arrivals.size and arrivals[from] is not :unreached
+  claim if is_open_path(scene, path, from, to) and avoids(path, avoided) {
+    arrivals[to] is not :unreached
+  }
+
+  if path.size > 0 and is_open_path(scene, path, from, to) {
+    last = scene.feeds[path[path.size - 1]]
+    paths_stay_inside(scene, arrivals, avoided, path[..path.size - 1], from, last.from)
+  }
+}
