@@ -50,6 +50,32 @@ pub fn find(scene: Scene, from: PlaceId, to: PlaceId, avoided: FeedId? = none) -
   path.reversed()
 }
 
+// Returns a way round some feed of `first`. Going round a loop on the way isn't a second path.
+pub fn find_second(scene: Scene, first: [FeedId], from: PlaceId, to: PlaceId) -> List<FeedId>? {
+  require from < scene.places.size, to < scene.places.size
+  claim if result is some(second) {
+    is_open_path(scene, second, from, to) and any id in first { not second.has(id) }
+  }
+
+  claim if result is none {
+    every id in first { is_unavoidable(scene, id, from, to) }
+  }
+
+  for at, id in first {
+    invariant every i in 0..at { is_unavoidable(scene, first[i], from, to) }
+
+    if find(scene, from, to, avoided: id) is some(second) { return second }
+  }
+
+  none
+}
+
+pub spec fn is_unavoidable(scene: Scene, id: FeedId, from: PlaceId, to: PlaceId) -> Bool {
+  every path: List<FeedId> {
+    if is_open_path(scene, path, from, to) { path.has(id) }
+  }
+}
+
 // How a signal first gets to a place.
 type Arrival = unreached | starts_here | by(FeedId)
 

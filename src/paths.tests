@@ -42,3 +42,23 @@ test "the path is a shortest one of all the paths" (drawn: List<Wire>, from: Spo
 
   expect expected.has(path) and expected.all(other => other.size >= path.size)
 }
+
+test "two feeds between the same places are two paths" {
+  expect find_second(all_on([(0, 1), (1, 2), (1, 2)]), [0, 1], 0, 2) == [0, 2]
+}
+
+test "a loop along the way isn't a second path" {
+  expect find_second(all_on([(0, 1), (1, 2), (1, 3), (3, 1)]), [0, 1], 0, 2) is none
+}
+
+test "there is a second path exactly when there are several" (drawn: List<Wire>, to: Spot) {
+  wires = drawn.first_items(16)
+  scene = wired(wires)
+  expected = all_paths(wires, 0, to)
+  first = find(scene, 0, to) else return
+  if find_second(scene, first, 0, to) is some(second) {
+    expect second != first and expected.has(second)
+  } else {
+    expect expected == [first]
+  }
+}
