@@ -1,29 +1,4 @@
-import ./scenes { Feed, Place }
-
-type Spot = Int where 0 <= it < 5
-data Wire { from: Spot, to: Spot, is_on: Bool = true }
-
-fn wired(wires: [Wire]) -> Scene {
-  feeds = wires.map(wire => {
-    Feed { from: wire.from, to: wire.to, carrier: :send(if wire.is_on { :at(0) } else { :off }) }
-  })
-
-  Scene(List.filled(5, Place { name: "" }), [], feeds)
-}
-
-fn all_on(pairs: [(Spot, Spot)]) -> Scene { wired(pairs.map(((from, to)) => Wire { from, to })) }
-
-// Tries every way of going on without coming back to a place.
-fn all_paths(wires: [Wire], from: Int, to: Int, visited: [Int] = []) -> List<List<Int>> {
-  if from == to { return [[]] }
-  var found = List<List<Int>>()
-  for id, wire in wires {
-    if not wire.is_on or wire.from != from or wire.to == from or visited.has(wire.to) { continue }
-    for rest in all_paths(wires, wire.to, to, visited + [from]) { found.push([id] + rest) }
-  }
-
-  found
-}
+import ./wires { Spot, Wire, all_on, all_paths, wired }
 
 test "a path is found in the order that the sound travels" {
   scene = all_on([(1, 2), (0, 1), (2, 3)])
