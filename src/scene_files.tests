@@ -1,0 +1,63 @@
+const cables = "mics: Pastor\nchannels: Ch 1, Ch 2\nbuses: Main\noutputs: Hall\nPastor -> Ch 1"
+
+fn scene_of(file: Str) -> Scene { read(rigs.read(cables), file) }
+
+fn mistake_in(file: Str) -> Text {
+  _ = scene_of(file) catch e { return "{e.line}: {e.message}" }
+  "none"
+}
+
+test "a strip has a mute, a fader and sends, which come after the cables" {
+  scene = scene_of("[ch 1]\nMuted: Yes\nfader: -5\nsend: Main\nsend: Ch 2, off, pre-mute")
+  expect scene.places[1].controls == Controls { is_muted: true, fader: :at(-5) }
+  expect scene.feeds == [
+    Feed { from: 0, to: 1, line: 5 },
+    Feed { from: 1, to: 3, carrier: :send(:at(0)), line: 4 },
+    Feed { from: 1, to: 2, tap: :pre_mute, carrier: :send(:off), line: 5 },
+  ]
+}
+
+test "a strip that is left out is open" {
+  expect scene_of("[Ch 1]\nfader: off").places[3].controls
+    == Controls { is_muted: false, fader: :at(0) }
+}
+
+test "a strip can be in several groups" {
+  scene = scene_of(
+    "[group: Band]\nmembers: Ch 1, ch 1\nfader: off\n[Group: All]\nmembers: Ch 1\nmembers: Main"
+  )
+  expect scene.groups
+    == [Group { name: "Band", controls: Controls { fader: :off } }, Group { name: "All" }]
+  expect scene.places.map(place => place.groups) == [[], [0, 1], [], [1], []]
+}
+
+test "levels are read as a mixer shows them" {
+  expect read_level(each("+2.5", "2.50", "2.5 dB", "+2.5DB")) == :at(2.5)
+  expect read_level(each("off", "OFF", "-inf", "-inf dB")) == :off
+  expect read_level("0") == :at(0)
+  expect read_level(each("", "dB", "inf", "loud", "1.234", "99999999999999999999")) is none
+}
+
+test "each mistake is named, with its line" {
+  expect mistake_in("fader: 0") == "1: expected a heading such as [Ch 1] or [group: Band]"
+  expect mistake_in("[Ch 3]") == `1: "Ch 3" isn't named in the cable list`
+  expect mistake_in("[Pastor]") == `1: "Pastor" is a source, so a scene can't set it`
+  expect mistake_in("[Ch 1]\n[Main]\n[CH 1]") == "3: [CH 1] is in this scene twice"
+  expect mistake_in("[group: A]\n[group: a]") == "2: [group: a] is in this scene twice"
+  expect mistake_in("[Ch 1]\nmuted") == `2: expected a setting such as "fader: -5"`
+  expect mistake_in("[Ch 1]\nmuted: off") == "2: expected yes or no"
+  expect mistake_in("[Ch 1]\nfader: low") == "2: expected a level such as -5, +2.5 dB or off"
+  expect mistake_in("[Ch 1]\nfader: 0\nfader: 0") == "3: the fader is set twice under this heading"
+  expect mistake_in("[Ch 1]\nmuted: no\nmuted: yes")
+    == "3: the mute is set twice under this heading"
+  expect mistake_in("[Ch 1]\nsend: Main\nsend: main, off")
+    == `3: the send to "Main" is set twice under this heading`
+  expect mistake_in("[Ch 1]\nsend: Hall") == `2: "Hall" is an output, so a send can't go to it`
+  expect mistake_in("[Ch 1]\nsend: Main, {each("Ch 2", "0, off", "pre-mute, pre-fader")}")
+    .contains("doesn't fit")
+  expect mistake_in("[Ch 1]\nmembers: Ch 2") == "2: expected muted, fader or send before the colon"
+  expect mistake_in("[group: A]\nsend: Main")
+    == "2: expected muted, fader or members before the colon"
+  expect mistake_in("[group: A]\nmembers: Hall")
+    == `2: "Hall" is an output, so it can't be in a group`
+}
