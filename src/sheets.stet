@@ -1,0 +1,112 @@
+// Reads the sheet that says who must be heard where, and who mustn't.
+import ./rigs { Kind, Rig }
+import ./scenes { PlaceId }
+import ./syntax { Line, Mistake, key }
+
+pub type Wish = wanted | allowed | forbidden
+pub data Rule { wish: Wish, line: Int }
+
+// What the sheet asks of one scene.
+pub type Sheet { rules: Map<(PlaceId, PlaceId), Rule> = Map() }
+
+pub fn Sheet.rule(self, source: PlaceId, output: PlaceId) -> Rule? { @rules.get((source, output)) }
+
+pub fn Sheet.wish(self, source: PlaceId, output: PlaceId) -> Wish? { @rule(source, output)?.wish }
+
+pub fn Sheet.count(self, wish: Wish) -> Int { @rules.count((_, rule) => rule.wish == wish) }
+
+// Returns a Sheet for each scene. Lines above the first heading are about all of them.
+pub fn read(rig: Rig, scene_names: [Text], file: Str) -> List<Sheet> {
+  lines = syntax.read_lines(file)
+  if lines.all(line => line.heading() is not none) {
+    fail Mistake { line: 1, message: "the sheet is empty: expected a rule such as \"{sample}\"" }
+  }
+
+  var sheets = List.filled(scene_names.size, Sheet {})
+  var chosen = List.filled_by(scene_names.size, scene => scene)
+  for line in lines {
+    if line.heading() is some(heading) {
+      chosen = line.items(heading).map(name => find_scene(scene_names, line, name))
+      continue
+    }
+
+    for (source, output, wish) in read_wishes(rig, line) {
+      for scene in chosen {
+        if sheets[scene].add(source, output, Rule { wish, line: line.number }) is some(earlier) {
+          pair = "{rig.items[output].name} both must and must not hear {rig.items[source].name}"
+          fail line.mistake("in {scene_names[scene]}, {pair} (see line {earlier.line})")
+        }
+      }
+    }
+  }
+
+  sheets
+}
+
+const sample = "Hall must hear: Pastor"
+
+fn find_scene(scene_names: [Text], line: Line, name: Str) -> Size {
+  scene_names.find_where(scene => key(scene) == key(name))
+    else fail line.mistake("there is no scene called \"{name}\"")
+}
+
+// Adds a rule, unless it contradicts an earlier one, which is then returned.
+fn Sheet.add(edit self, source: PlaceId, output: PlaceId, rule: Rule) -> Rule? {
+  // A rule is never lost, and no later line can undo one.
+  claim if result is none and rule.wish is not :allowed { @wish(source, output) == rule.wish }
+  claim every pair, earlier in old @rules {
+    earlier.wish is :allowed or @rules.get(pair) == earlier
+  }
+
+  if @rule(source, output) is some(earlier) and earlier.wish is not :allowed {
+    return if rule.wish is :allowed or rule.wish == earlier.wish { none } else { earlier }
+  }
+
+  @rules[(source, output)] = rule
+  none
+}
+
+// Returns each source and output that a line speaks of, with what it says about them.
+fn read_wishes(rig: Rig, line: Line) -> List<(PlaceId, PlaceId, Wish)> {
+  (label, names) = syntax.split_setting(line.text) else fail not_a_rule(line)
+  outputs = read_outputs(rig, line, key(label))
+  sources = find_all(rig, line, names, :source)
+  sources.flat_map(source => outputs.map(((output, wish)) => (source, output, wish)))
+}
+
+fn read_outputs(rig: Rig, line: Line, label: Str) -> List<(PlaceId, Wish)> {
+  if label.strip_suffix(" must hear") is some(names) {
+    return find_all(rig, line, names, :output).map(output => (output, Wish.wanted))
+  }
+
+  if label.strip_suffix(" must not hear") is some(names) {
+    return find_all(rig, line, names, :output).map(output => (output, Wish.forbidden))
+  }
+
+  listeners = label.strip_suffix(" may hear") else fail not_a_rule(line)
+  allowed: List<PlaceId> = if listeners == "nobody" {
+    []
+  } else {
+    find_all(rig, line, listeners.strip_prefix("only ") else fail not_a_rule(line), :output)
+  }
+
+  rig.places_of(:output)
+    .map(output => (output, if allowed.has(output) { Wish.allowed } else { Wish.forbidden }))
+}
+
+fn not_a_rule(line: Line) -> Mistake {
+  line.mistake(
+    "expected \"X must hear:\", \"X must not hear:\", \"Only X may hear:\" or \"Nobody may hear:\""
+  )
+}
+
+fn find_all(rig: Rig, line: Line, names: Str, kind: Kind) -> List<PlaceId> {
+  line.items(names).map(name => {
+    place = rig.find(line, name)
+    if rig.items[place].kind != kind {
+      fail rig.misuse(line, place, "it can't be used as {kind.noun}")
+    }
+
+    place
+  })
+}

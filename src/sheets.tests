@@ -1,0 +1,59 @@
+const cables = "mics: Pastor, Talkback\noutputs: Hall, Ears, Stream\nchannels: Ch 1"
+const pastor = 0
+const talkback = 1
+
+fn sheets_of(file: Str) -> List<Sheet> { read(rigs.read(cables), ["Worship", "Sermon"], file) }
+
+// What is asked of the hall, the earpieces and the stream.
+fn Sheet.wishes(self, source: PlaceId) -> List<Wish?> {
+  [2, 3, 4].map(output => @wish(source, PlaceId(output)))
+}
+
+fn mistake_in(file: Str) -> Text {
+  _ = sheets_of(file) catch e { return "{e.line}: {e.message}" }
+  "none"
+}
+
+test "a scene has the rules at the top, and those under its own headings" {
+  sheets =
+    sheets_of("Hall must hear: Pastor\n[sermon]\nEars, Stream MUST NOT hear: Pastor, Talkback")
+  expect sheets[0].wishes(pastor) == [:wanted, none, none]
+  expect sheets[1].wishes(pastor) == [:wanted, :forbidden, :forbidden]
+  expect sheets[1].rule(talkback, 4) == Rule { wish: :forbidden, line: 3 }
+}
+
+test "a heading can name several scenes" {
+  sheets = sheets_of("[Worship, Sermon]\nNobody may hear: Talkback")
+  expect sheets[each(0, 1)].wishes(talkback) == [:forbidden, :forbidden, :forbidden]
+}
+
+test "a private source is kept out of every output that isn't listed" {
+  expect sheets_of("Only Ears may hear: Talkback")[0].wishes(talkback)
+    == [:forbidden, :allowed, :forbidden]
+}
+
+test "must and must not outrank may, in either order" {
+  may = "Only Hall, Ears may hear: Talkback"
+  must = "Ears must hear: Talkback\nHall must not hear: Talkback"
+  file = each("{may}\n{must}", "{must}\n{may}")
+  expect sheets_of(file)[0].wishes(talkback) == [:forbidden, :wanted, :forbidden]
+}
+
+test "a contradiction is refused, so a scene can't undo a private source" {
+  expect mistake_in("Only Ears may hear: Talkback\n[Sermon]\nStream must hear: Talkback")
+    == "3: in Sermon, Stream both must and must not hear Talkback (see line 1)"
+  expect mistake_in("Hall must hear: Pastor\nNobody may hear: Pastor")
+    == "2: in Worship, Hall both must and must not hear Pastor (see line 1)"
+}
+
+test "each mistake is named, with its line" {
+  expect mistake_in(each("", "# to do\n[Sermon]")).starts_with("1: the sheet is empty")
+  expect mistake_in("[Sermn]\nHall must hear: Pastor") == `1: there is no scene called "Sermn"`
+  expect mistake_in("Hall must hear: Pastr") == `1: "Pastr" isn't named in the cable list`
+  expect mistake_in("Hall must hear: Ch 1")
+    == `1: "Ch 1" is a channel, so it can't be used as a source`
+  expect mistake_in("Pastor must hear: Hall")
+    == `1: "Pastor" is a source, so it can't be used as an output`
+  expect mistake_in(each("Hall may hear: Pastor", "Hall: Pastor", "Hall must hear Pastor"))
+    .starts_with(`1: expected "X must hear:"`)
+}
