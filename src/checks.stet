@@ -1,0 +1,189 @@
+// Holds a scene against the sheet.
+import ./paths { is_open_path, is_unavoidable }
+import ./scenes { Control, FeedId, PlaceId, Scene }
+import ./sheets { Sheet, Wish }
+
+pub type Problem =
+  | leak(path: List<FeedId>, second: List<FeedId>?)
+  | missing
+  | doubled(first: List<FeedId>, second: List<FeedId>)
+
+pub data Finding { source: PlaceId, output: PlaceId, problem: Problem }
+
+pub spec fn is_heard(scene: Scene, source: PlaceId, output: PlaceId) -> Bool {
+  any path: List<FeedId> { is_open_path(scene, path, source, output) }
+}
+
+// Whether there is a path, and no way round any part of it.
+pub spec fn is_heard_once(scene: Scene, source: PlaceId, output: PlaceId) -> Bool {
+  any path: List<FeedId> {
+    is_open_path(scene, path, source, output)
+      and every id in path { is_unavoidable(scene, id, source, output) }
+  }
+}
+
+// Whether a problem is real, and the paths that come with it are too.
+pub spec fn is_real(
+  scene: Scene,
+  wish: Wish?,
+  source: PlaceId,
+  output: PlaceId,
+  problem: Problem,
+) -> Bool {
+  match problem {
+    :leak(path, second) => wish == :forbidden
+      and is_open_path(scene, path, source, output)
+      and if second is some(other) { is_open_path(scene, other, source, output) } else { true }
+    :missing => wish == :wanted and not is_heard(scene, source, output)
+    :doubled(first, second) => wish != :forbidden
+      and is_open_path(scene, first, source, output)
+      and is_open_path(scene, second, source, output)
+      and any id in first { not second.has(id) }
+  }
+}
+
+pub spec fn is_fine(scene: Scene, wish: Wish?, source: PlaceId, output: PlaceId) -> Bool {
+  if is_heard(scene, source, output) {
+    wish != :forbidden and is_heard_once(scene, source, output)
+  } else {
+    wish != :wanted
+  }
+}
+
+pub fn judge(scene: Scene, wish: Wish?, source: PlaceId, output: PlaceId) -> Problem? {
+  require source < scene.places.size, output < scene.places.size
+  claim if result is some(problem) {
+    is_real(scene, wish, source, output, problem)
+  } else {
+    is_fine(scene, wish, source, output)
+  }
+
+  path = paths.find(scene, source, output) else {
+    return if wish == :wanted { :missing } else { none }
+  }
+
+  second = paths.find_second(scene, path, source, output)
+  if wish == :forbidden { return :leak(path, second) }
+  :doubled(path, try second)
+}
+
+pub spec fn are_real(scene: Scene, sheet: Sheet, findings: [Finding]) -> Bool {
+  every found in findings {
+    is_real(
+      scene,
+      sheet.wish(found.source, found.output),
+      found.source,
+      found.output,
+      found.problem,
+    )
+  }
+}
+
+pub spec fn is_fine_or_reported(
+  scene: Scene,
+  sheet: Sheet,
+  findings: [Finding],
+  source: PlaceId,
+  output: PlaceId,
+) -> Bool {
+  is_fine(scene, sheet.wish(source, output), source, output)
+    or any found in findings { found.source == source and found.output == output }
+}
+
+// Follows every source to every output, even where the sheet says nothing, since it may be doubled.
+pub fn find_problems(
+  scene: Scene,
+  sheet: Sheet,
+  sources: [PlaceId],
+  outputs: [PlaceId],
+) -> List<Finding> {
+  require sources.all(place => place < scene.places.size),
+    outputs.all(place => place < scene.places.size)
+  claim are_real(scene, sheet, result)
+  claim every source in sources {
+    every output in outputs { is_fine_or_reported(scene, sheet, result, source, output) }
+  }
+
+  // The harm: a private source is heard, and nobody is told.
+  claim every source in sources {
+    every output in outputs {
+      if sheet.wish(source, output) == :forbidden and is_heard(scene, source, output) {
+        any found in result {
+          found.source == source and found.output == output and found.problem is :leak(_, _)
+        }
+      }
+    }
+  }
+
+  var findings = List<Finding>()
+  for done, source in sources {
+    invariant are_real(scene, sheet, findings)
+    invariant every i in 0..done {
+      every output in outputs {
+        is_fine_or_reported(scene, sheet, findings, sources[i], output)
+      }
+    }
+
+    for at, output in outputs {
+      invariant are_real(scene, sheet, findings)
+      invariant every i in 0..done {
+        every other in outputs {
+          is_fine_or_reported(scene, sheet, findings, sources[i], other)
+        }
+      }
+
+      invariant every i in 0..at {
+        is_fine_or_reported(scene, sheet, findings, source, outputs[i])
+      }
+
+      if judge(scene, sheet.wish(source, output), source, output) is some(problem) {
+        findings.push(Finding { source, output, problem })
+      }
+    }
+  }
+
+  findings
+}
+
+// Whether a feed leaves its strip ahead of a control, wherever in the mixer that control is. This
+// is written from the names of the taps, and not from `Scene.goes_through`.
+pub spec fn is_tapped_before(scene: Scene, id: FeedId, control: Control) -> Bool {
+  feed = scene.feeds.get(id) else return false
+  groups = scene.places[feed.from].groups
+  match control {
+    :fader(place) => place != feed.from or feed.tap is :pre_fader | :pre_mute
+    :group_fader(group) => not groups.has(group) or feed.tap is :pre_fader | :pre_mute
+    :mute(place) => place != feed.from or feed.tap is :pre_mute
+    :group_mute(group) => not groups.has(group) or feed.tap is :pre_mute
+    :send(send) => send != id
+  }
+}
+
+// Whether two scenes are wired alike, and no control but `lowered` has been closed in the second.
+pub spec fn only_lowers(before: Scene, after: Scene, lowered: Control) -> Bool {
+  after.places.size == before.places.size
+    and after.feeds.size == before.feeds.size
+    and (every id, place in before.places { after.places[id].groups == place.groups })
+    and (every id, feed in before.feeds {
+      after.feeds[id].from == feed.from
+        and after.feeds[id].to == feed.to
+        and after.feeds[id].tap == feed.tap
+    })
+    and every other: Control {
+      other == lowered or before.is_closed(other) or not after.is_closed(other)
+    }
+}
+
+pub proof fn lowering_a_control_never_silences_a_feed_tapped_before_it(
+  before: Scene,
+  after: Scene,
+  lowered: Control,
+  path: List<FeedId>,
+  source: PlaceId,
+  output: PlaceId,
+) {
+  require only_lowers(before, after, lowered)
+  require is_open_path(before, path, source, output)
+  require every id in path { is_tapped_before(before, id, lowered) }
+  claim is_open_path(after, path, source, output)
+}
