@@ -118,19 +118,25 @@ pub fn Scene.controls_on(self, id: FeedId) -> List<Control> {
   claim every control: Control { result.has(control) == @goes_through(id, control) }
 
   feed = @feeds[id]
-  groups = @places[feed.from].groups
+  var controls = @controls_before(feed.from, feed.tap)
+  if feed.carrier is :send(_) { controls.push(:send(id)) }
+  controls
+}
+
+// The controls between a place's input and one of its taps.
+pub fn Scene.controls_before(self, place: PlaceId, tap: Tap) -> List<Control> {
+  groups = @places[place].groups
   var controls = List<Control>()
-  if feed.tap is not :pre_mute {
-    controls.push(:mute(feed.from))
+  if tap is not :pre_mute {
+    controls.push(:mute(place))
     controls.append(groups.map(group => Control.group_mute(group)))
   }
 
-  if feed.tap is :post_fader {
-    controls.push(:fader(feed.from))
+  if tap is :post_fader {
+    controls.push(:fader(place))
     controls.append(groups.map(group => Control.group_fader(group)))
   }
 
-  if feed.carrier is :send(_) { controls.push(:send(id)) }
   controls
 }
 

@@ -1,0 +1,82 @@
+import ./scene_files
+
+const names =
+  "mics: Pastor\nsockets: Box, Amp\nchannels: Ch 1\nbuses: Main, Ears\noutputs: Hall, Stream\n"
+
+const cables = "Pastor -> Box -> Ch 1\nMain -> Amp -> Hall\n"  // Feeds 0 to 3.
+
+const pastor = 0
+const box = 1
+const amp = 2
+const channel = 3
+const main_bus = 4
+const ears = 5
+const hall = 6
+const stream = 7
+
+fn stop_in(cable_lines: Str, scene_file: Str) -> Stop {
+  rig = rigs.read("{names}{cable_lines}")
+  find_stop(rig, scene_files.read(rig, scene_file), pastor, hall)
+}
+
+// Pastor leaks to the stream.
+fn opening_in(cable_lines: Str, scene_file: Str, meant_for: [PlaceId]) -> (PlaceId, PlaceId) {
+  rig = rigs.read("{names}{cable_lines}")
+  scene = scene_files.read(rig, scene_file)
+  leak = paths.find(scene, pastor, stream) else panic("the test has a leak")
+  feed = scene.feeds[find_opening(rig, scene, leak, meant_for)]
+  (feed.from, feed.to)
+}
+
+test "every closed control on the way is named, in order" {
+  expect stop_in(cables, "[Main]\nfader: off\n[Ch 1]\nmuted: yes\nsend: Main, off")
+    == :closed([0, 1, 4, 2, 3], [:mute(channel), :send(4), :fader(main_bus)])
+}
+
+test "a fader isn't blamed for a feed that is tapped before it" {
+  expect stop_in(cables, "[Ch 1]\nfader: off\nsend: Main, pre-fader\n[Main]\nmuted: yes")
+    is :closed(_, [:mute(causes.main_bus)])
+}
+
+test "the path with the fewest closed controls is chosen, though it's longer" {
+  scene = "[Ch 1]\nfader: off\nsend: Main, off\nsend: Ears, pre-fader\n[Ears]\nsend: Main, off"
+  expect stop_in(cables, scene) == :closed([0, 1, 5, 6, 2, 3], [:send(6)])
+}
+
+test "a group that closes two strips on the way is named once" {
+  expect stop_in(cables, "[Ch 1]\nsend: Main\n[group: All]\nmembers: Ch 1, Main\nmuted: yes")
+    is :closed(_, [:group_mute(0)])
+}
+
+test "with no send, the gap is inside the mixer" {
+  expect stop_in(cables, "[Ch 1]\nsend: Ears")
+    == :unwired(End { place: channel, neighbors: [ears] }, End { place: main_bus, neighbors: [] })
+}
+
+test "with cables missing, the gap is where they run out" {
+  expect stop_in("Pastor -> Box\nAmp -> Hall", "")
+    == :unwired(End { place: box, neighbors: [] }, End { place: amp, neighbors: [] })
+}
+
+test "following cables stops at a ring, and short of another output" {
+  expect stop_in("Pastor -> Box -> Amp -> Box", "") is :unwired(End { place: causes.amp, .. }, _)
+  expect stop_in("Pastor -> Box -> Stream", "") is :unwired(End { place: causes.box, .. }, _)
+}
+
+test "a leak gets through where it leaves the way to its own outputs" {
+  scene = "[Ch 1]\nsend: Main\n[Main]\nsend: Ears"
+  expect opening_in("{cables}Ears -> Stream", scene, [hall]) == (main_bus, ears)
+  expect opening_in("{cables}Ears -> Stream", scene, []) == (channel, main_bus)
+}
+
+test "a leak that goes round the mixer gets through at a cable" {
+  expect opening_in("{cables}Box -> Stream", "[Ch 1]\nsend: Main", [hall]) == (box, stream)
+}
+
+test "the controls that a pre-mute feed ignores are listed" {
+  scene = scene_files.read(
+    rigs.read(names),
+    "[Ch 1]\nmuted: yes\nsend: Main, pre-mute\n[group: All]\nmembers: Ch 1\nfader: off",
+  )
+  expect bypassed_controls(scene, 0) == [:mute(channel), :group_fader(0)]
+}
