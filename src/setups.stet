@@ -1,0 +1,85 @@
+// Reads the folder that the volunteers keep: the cable list, the sheet and the scenes.
+import io
+import printf
+import ./rigs { Rig }
+import ./scene_files
+import ./scenes { Scene }
+import ./sheets { Sheet }
+import ./syntax { Mistake, key }
+
+pub const cables_file = "cables.txt"
+pub const sheet_file = "sheet.txt"
+const scenes_folder = "scenes"
+
+// `file` is where the scene is within the folder, for messages.
+pub data SavedScene { name: Text, file: Text, scene: Scene, sheet: Sheet }
+
+// `skipped` has the files that are kept with the scenes, but aren't scenes.
+pub data Setup { rig: Rig, scenes: List<SavedScene>, skipped: List<Text> }
+
+// A reason why nothing can be checked.
+pub data Refusal { message: Text }
+
+pub fn load(folder: Path) -> Setup {
+  rig = rigs.read(read("{folder}/{cables_file}")) catch Mistake(e) { fail locate(cables_file, e) }
+  (files, skipped) = list_scenes(folder)
+  names = files.map(file => scene_name(file))
+  scene_sheets = sheets.read(rig, names, read("{folder}/{sheet_file}")) catch Mistake(e) {
+    fail locate(sheet_file, e)
+  }
+
+  var saved = List<SavedScene>()
+  for index, name in files {
+    file = shown_path(name)
+    scene = scene_files.read(rig, read("{folder}/{scenes_folder}/{name}")) catch Mistake(e) {
+      fail locate(file, e)
+    }
+
+    saved.push(SavedScene { name: names[index], file, scene, sheet: scene_sheets[index] })
+  }
+
+  Setup { rig, scenes: saved, skipped: skipped.map(name => shown_path(name)) }
+}
+
+// Returns the names of the scenes' files, and of the other files that aren't hidden.
+fn list_scenes(folder: Path) -> (List<Text>, List<Text>) {
+  listed = io.list_names("{folder}/{scenes_folder}") catch e {
+    fail Refusal { message: e.unquoted() }
+  }
+
+  visible = listed.filter(name => not name.starts_with("."))
+  files = visible.filter(is_scene_file)
+  if files.is_empty() {
+    fail Refusal { message: "{scenes_folder} has no .txt file to check" }
+  }
+
+  var seen = Set<Text>()
+  for file in files {
+    if not seen.add(key(scene_name(file))) {
+      fail Refusal { message: "two scenes are called \"{scene_name(file)}\"" }
+    }
+  }
+
+  (files, visible.filter(name => not is_scene_file(name)))
+}
+
+fn is_scene_file(name: Text) -> Bool { name.lower_ascii().ends_with(".txt") }
+
+fn scene_name(file: Str) -> Text { printf.replace_control_chars(file.cut_last('.').0) }
+
+fn shown_path(file: Str) -> Text { "{scenes_folder}/{printf.replace_control_chars(file)}" }
+
+fn read(path: Path) -> Text {
+  io.read_text(path) catch e { fail Refusal { message: e.unquoted() } }
+}
+
+fn locate(file: Str, mistake: Mistake) -> Refusal {
+  Refusal { message: "{file}:{mistake.line}: {mistake.message}" }
+}
+
+pub fn Setup.find_scene(self, name: Str) -> read SavedScene {
+  @scenes.first_where(saved => key(saved.name) == key(name)) else {
+    known = @scenes.map(saved => saved.name).join(", ")
+    fail Refusal { message: "there is no scene called \"{name}\". The scenes are {known}" }
+  }
+}
