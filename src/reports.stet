@@ -1,0 +1,168 @@
+// Puts what the checks find into words for a volunteer.
+import ./causes { End }
+import ./checks { Finding }
+import ./loops
+import ./rigs { Rig }
+import ./scenes { Control, FeedId, PlaceId }
+import ./setups { SavedScene }
+
+pub data Report { text: Text, problem_count: Size }
+
+pub fn check(rig: Rig, saved: SavedScene) -> Report {
+  findings =
+    checks.find_problems(saved.scene, saved.sheet, rig.places_of(:source), rig.places_of(:output))
+  found_loops = loops.find(saved.scene)
+  problem_count = findings.size + found_loops.size
+
+  var writer = Writer { rig, saved }
+  writer.add_summary(problem_count)
+
+  // Leaks come first, since they can't be taken back once the service has begun.
+  for finding in findings.sorted_by(finding => urgency(finding.problem)) {
+    writer.add_finding(finding)
+  }
+
+  for path in found_loops { writer.add_loop(path) }
+  Report { text: take writer.text, problem_count }
+}
+
+fn urgency(problem: checks.Problem) -> Int {
+  match problem {
+    :leak(_, _) => 0
+    :missing => 1
+    :doubled(_, _) => 2
+  }
+}
+
+type Writer { rig: read Rig, saved: read SavedScene, text: Text = "" }
+
+fn Writer.add_summary(edit self, problem_count: Size) {
+  verdict = if problem_count == 0 { "ok" } else { problem_count.with_noun("problem", "problems") }
+  wanted = @saved.sheet.count(:wanted)
+  forbidden = @saved.sheet.count(:forbidden)
+  @text.add("{@saved.name}: {verdict} (checked {wanted} must hear, {forbidden} must not hear)\n")
+}
+
+fn Writer.add_title(edit self, title: Str) { @text.add("\n  {title}\n") }
+
+fn Writer.add_detail(edit self, detail: Str) { @text.add("    {detail}\n") }
+
+fn Writer.add_finding(edit self, finding: Finding) {
+  source = @name(finding.source)
+  output = @name(finding.output)
+  match finding.problem {
+    :leak(path, second) => {
+      @add_title("LEAK: {output} hears {source}, but must not ({@rule_line(finding)})")
+      @add_leak(finding.source, path, second)
+    }
+    :missing => {
+      @add_title("MISSING: {output} must hear {source}, but doesn't ({@rule_line(finding)})")
+      @add_stop(finding.source, finding.output)
+    }
+    :doubled(first, second) => {
+      @add_title("DOUBLED: {output} hears {source} by more than one path")
+      @add_both_paths(first, second)
+    }
+  }
+}
+
+fn Writer.add_leak(edit self, source: PlaceId, path: [FeedId], second: List<FeedId>?) {
+  meant_for = @rig.places_of(:output).filter(output => {
+    @saved.sheet.wish(source, output) is some(:wanted | :allowed)
+  })
+
+  @add_detail("Gets through at: {@feed(causes.find_opening(@rig, @saved.scene, path, meant_for))}")
+  @add_path("Path", path)
+  if second is some(other) { @add_path("Another path", other) }
+}
+
+fn Writer.add_stop(edit self, source: PlaceId, output: PlaceId) {
+  match causes.find_stop(@rig, @saved.scene, source, output) {
+    :closed(path, controls) => {
+      for index, control in controls {
+        label = if index == 0 { "Stops at" } else { "And at" }
+        @add_detail("{label}: {@control(control)}, which is {closed_state(control)}")
+      }
+
+      @add_detail("Blocked path: {@path(path)}")
+    }
+    :unwired(source_end, output_end) => {
+      @add_detail("Stops at: {@end(source_end, "feeds")}")
+      @add_detail("No cable or send leads from there to {@end(output_end, "is fed by")}")
+    }
+  }
+}
+
+fn Writer.add_both_paths(edit self, first: [FeedId], second: [FeedId]) {
+  // No feed leaves an output, so the paths part before either ends.
+  var fork = 0
+  while first[fork] == second[fork] { fork += 1 }
+  @add_detail("Splits into: {@feed(first[fork])}")
+  @add_detail("And: {@feed(second[fork])}")
+  @add_path("Path", first)
+  @add_path("Another path", second)
+}
+
+fn Writer.add_loop(edit self, path: [FeedId]) {
+  @add_title("LOOP: {@path(path)}")
+  for id in path { @add_detail("Through: {@feed(id)}") }
+}
+
+// Adds an open path, and warns of each control that looks as if it should have closed it.
+fn Writer.add_path(edit self, label: Str, path: [FeedId]) {
+  @add_detail("{label}: {@path(path)}")
+  for id in path {
+    feed = @saved.scene.feeds[id]
+    for control in causes.bypassed_controls(@saved.scene, id) {
+      tapped = "{@name(feed.from)} feeds {@name(feed.to)} from before that"
+      @add_detail("  {@control(control)} is {closed_state(control)}, but {tapped}")
+    }
+  }
+}
+
+fn Writer.name(self, place: PlaceId) -> Text { @rig.items[place].name }
+
+fn Writer.rule_line(self, finding: Finding) -> Text {
+  rule = @saved.sheet.rule(finding.source, finding.output) else panic("a rule was broken")
+  "{setups.sheet_file}:{rule.line}"
+}
+
+// As in "Talkback -> Ch 9 (pre-fader) -> Ears".
+fn Writer.path(self, path: [FeedId]) -> Text {
+  var text = @name(@saved.scene.feeds[path[0]].from)
+  for id in path {
+    feed = @saved.scene.feeds[id]
+    if feed.tap is not :post_fader { text.add(" ({feed.tap.label})") }
+    text.add(" -> {@name(feed.to)}")
+  }
+
+  text
+}
+
+fn Writer.feed(self, id: FeedId) -> Text {
+  feed = @saved.scene.feeds[id]
+  ends = "from {@name(feed.from)} to {@name(feed.to)}"
+  match feed.carrier {
+    :cable => "the cable {ends} ({setups.cables_file}:{feed.line})"
+    :send(_) => "the send {ends} ({@saved.file}:{feed.line})"
+  }
+}
+
+fn Writer.control(self, control: Control) -> Text {
+  match control {
+    :mute(place) => "the mute of {@name(place)}"
+    :fader(place) => "the fader of {@name(place)}"
+    :group_mute(group) => "the mute of group {@saved.scene.groups[group].name}"
+    :group_fader(group) => "the fader of group {@saved.scene.groups[group].name}"
+    :send(id) => @feed(id)
+  }
+}
+
+fn closed_state(control: Control) -> Text {
+  if control is :mute(_) | :group_mute(_) { "on" } else { "off" }
+}
+
+fn Writer.end(self, end: End, verb: Str) -> Text {
+  names = end.neighbors.map(place => @name(place)).join(", ")
+  "{@name(end.place)}, which {verb} {if names.is_empty() { "nothing" } else { "only {names}" }}"
+}

@@ -1,0 +1,81 @@
+import ./scene_files
+import ./sheets
+
+const cables = """
+  mics: Pastor
+  channels: Ch 1
+  buses: Main, Ears
+  outputs: Hall, Earpieces
+  Pastor -> Ch 1
+  Main -> Hall
+  Ears -> Earpieces
+  """
+
+fn saved_scene(rig: Rig, sheet_file: Str, scene_file: Str) -> SavedScene {
+  SavedScene {
+    name: "Sunday",
+    file: "Sunday.txt",
+    scene: scene_files.read(rig, scene_file),
+    sheet: sheets.read(rig, ["Sunday"], sheet_file)[0],
+  }
+}
+
+fn report_on(sheet_file: Str, scene_file: Str) -> Text {
+  rig = rigs.read(cables)
+  check(rig, saved_scene(rig, sheet_file, scene_file)).text.trim_end()
+}
+
+test "a good scene takes one line" {
+  expect report_on("Hall must hear: Pastor", "[Ch 1]\nsend: Main")
+    == "Sunday: ok (checked 1 must hear, 0 must not hear)"
+}
+
+test "a leak has its point, its paths and the fader that didn't stop it" {
+  scene = "[Ch 1]\nfader: off\nsend: Ears, pre-fader\n[Ears]\nsend: Main"
+  expect report_on("Only Earpieces may hear: Pastor", scene) == """
+    Sunday: 1 problem (checked 0 must hear, 1 must not hear)
+
+      LEAK: Hall hears Pastor, but must not (sheet.txt:1)
+        Gets through at: the send from Ears to Main (Sunday.txt:5)
+        Path: Pastor -> Ch 1 (pre-fader) -> Ears -> Main -> Hall
+          the fader of Ch 1 is off, but Ch 1 feeds Ears from before that
+    """
+}
+
+test "a missing voice has its closed controls, or the two sides of its gap" {
+  scene = "[Ch 1]\nsend: Main, off\n[group: Speech]\nmembers: Ch 1\nmuted: yes"
+  expect report_on("Hall, Earpieces must hear: Pastor", scene) == """
+    Sunday: 2 problems (checked 2 must hear, 0 must not hear)
+
+      MISSING: Hall must hear Pastor, but doesn't (sheet.txt:1)
+        Stops at: the mute of group Speech, which is on
+        And at: the send from Ch 1 to Main (Sunday.txt:2), which is off
+        Blocked path: Pastor -> Ch 1 -> Main -> Hall
+
+      MISSING: Earpieces must hear Pastor, but doesn't (sheet.txt:1)
+        Stops at: Ch 1, which feeds only Main
+        No cable or send leads from there to Ears, which is fed by nothing
+    """
+}
+
+test "a leak comes before a doubled voice, and loops come last" {
+  scene = "[Ch 1]\nsend: Main\nsend: Ears\n[Ears]\nsend: Main\n[Main]\nsend: Ears"
+  expect report_on("Earpieces must not hear: Pastor", scene) == """
+    Sunday: 3 problems (checked 0 must hear, 1 must not hear)
+
+      LEAK: Earpieces hears Pastor, but must not (sheet.txt:1)
+        Gets through at: the send from Ch 1 to Ears (Sunday.txt:3)
+        Path: Pastor -> Ch 1 -> Ears -> Earpieces
+        Another path: Pastor -> Ch 1 -> Main -> Ears -> Earpieces
+
+      DOUBLED: Hall hears Pastor by more than one path
+        Splits into: the send from Ch 1 to Main (Sunday.txt:2)
+        And: the send from Ch 1 to Ears (Sunday.txt:3)
+        Path: Pastor -> Ch 1 -> Main -> Hall
+        Another path: Pastor -> Ch 1 -> Ears -> Main -> Hall
+
+      LOOP: Ears -> Main -> Ears
+        Through: the send from Ears to Main (Sunday.txt:5)
+        Through: the send from Main to Ears (Sunday.txt:7)
+    """
+}
