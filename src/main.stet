@@ -8,6 +8,7 @@ import ./setups { Setup }
 // cables.txt, sheet.txt and scenes/NAME.txt.
 type Command =
   | check(folder: cli.File, scene: Text?)  // find leaks, missing voices, doubled paths and loops
+  | trace(folder: cli.File, scene: Text, source: Text)  // follow one source to every output
 
 Command is cli.Cli
 
@@ -33,6 +34,11 @@ fn check(setup: Setup, only: Text?) -> Report {
 fn run(command: Command) -> Report {
   match command {
     :check(folder, scene) => check(setups.load(folder.path()), scene)
+    :trace(folder, scene, source) => {
+      setup = setups.load(folder.path())
+      text = reports.trace(setup.rig, setup.find_scene(scene), setup.find_source(source))
+      Report { text, problem_count: 0 }
+    }
   }
 }
 

@@ -65,3 +65,19 @@ test "a report that can't be written exits with 3" with scenarios {
     expect process.wait_for_exit(1m) == 3
   })
 }
+
+test "a trace follows one source, and exits with 0 even if it stops" with scenarios {
+  stdout = """
+    Pastor in Worship:
+
+      Hall: not heard
+        Stops at: the mute of Ch 1, which is on
+        Blocked path: Pastor -> Ch 1 -> Main -> Hall
+
+    """
+  with_church(() => {
+    expect run_command("trace church worship pastor") == CommandResult { stdout }
+    expect run_command("trace church Worship Main")
+      == refused(`there is no source called "Main". The sources are Pastor`)
+  })
+}

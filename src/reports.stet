@@ -2,6 +2,7 @@
 import ./causes { End }
 import ./checks { Finding }
 import ./loops
+import ./paths
 import ./rigs { Rig }
 import ./scenes { Control, FeedId, PlaceId }
 import ./setups { SavedScene }
@@ -24,6 +25,13 @@ pub fn check(rig: Rig, saved: SavedScene) -> Report {
 
   for path in found_loops { writer.add_loop(path) }
   Report { text: take writer.text, problem_count }
+}
+
+// Shows how a source gets to each output, or where it stops, whatever the sheet says.
+pub fn trace(rig: Rig, saved: SavedScene, source: PlaceId) -> Text {
+  var writer = Writer { rig, saved, text: "{rig.items[source].name} in {saved.name}:\n" }
+  for output in rig.places_of(:output) { writer.add_trace(source, output) }
+  take writer.text
 }
 
 fn urgency(problem: checks.Problem) -> Int {
@@ -63,6 +71,21 @@ fn Writer.add_finding(edit self, finding: Finding) {
       @add_title("DOUBLED: {output} hears {source} by more than one path")
       @add_both_paths(first, second)
     }
+  }
+}
+
+fn Writer.add_trace(edit self, source: PlaceId, output: PlaceId) {
+  path = paths.find(@saved.scene, source, output) else {
+    @add_title("{@name(output)}: not heard")
+    @add_stop(source, output)
+    return
+  }
+
+  @add_title("{@name(output)}: heard")
+  if paths.find_second(@saved.scene, path, source, output) is some(second) {
+    @add_both_paths(path, second)
+  } else {
+    @add_path("Path", path)
   }
 }
 

@@ -79,3 +79,20 @@ test "a leak comes before a doubled voice, and loops come last" {
         Through: the send from Main to Ears (Sunday.txt:7)
     """
 }
+
+test "a trace shows both paths of a doubled voice" {
+  rig = rigs.read(cables)
+  scene = "[Ch 1]\nsend: Main\nsend: Ears\n[Ears]\nsend: Main\nfader: -3"
+  expect trace(rig, saved_scene(rig, "Nobody may hear: Pastor", scene), 0).trim_end() == """
+    Pastor in Sunday:
+
+      Hall: heard
+        Splits into: the send from Ch 1 to Main (Sunday.txt:2)
+        And: the send from Ch 1 to Ears (Sunday.txt:3)
+        Path: Pastor -> Ch 1 -> Main -> Hall
+        Another path: Pastor -> Ch 1 -> Ears -> Main -> Hall
+
+      Earpieces: heard
+        Path: Pastor -> Ch 1 -> Ears -> Earpieces
+    """
+}

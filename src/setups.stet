@@ -3,7 +3,7 @@ import io
 import printf
 import ./rigs { Rig }
 import ./scene_files
-import ./scenes { Scene }
+import ./scenes { PlaceId, Scene }
 import ./sheets { Sheet }
 import ./syntax { Mistake, key }
 
@@ -82,4 +82,10 @@ pub fn Setup.find_scene(self, name: Str) -> read SavedScene {
     known = @scenes.map(saved => saved.name).join(", ")
     fail Refusal { message: "there is no scene called \"{name}\". The scenes are {known}" }
   }
+}
+
+pub fn Setup.find_source(self, name: Str) -> PlaceId {
+  if @rig.named(name) is some(place) and @rig.items[place].kind is :source { return place }
+  known = @rig.places_of(:source).map(place => @rig.items[place].name).join(", ")
+  fail Refusal { message: "there is no source called \"{name}\". The sources are {known}" }
 }
