@@ -5,7 +5,8 @@
   file are plain text that a volunteer can type, and no mixer's own export is read.
 - **Does a mute cut a pre-fader feed?** Mixers differ. Here it does, and a feed that the mute doesn't
   cut is written `pre-mute`. Writing `pre-fader` for such a feed would hide a leak.
-- **How low is silent?** Only `off` is. A private channel at -90 dB is still a leak.
+- **How low is silent?** Only `off` is. A private channel at -90 dB is still a leak. A wanted voice
+  at -90 dB counts as heard, unless the sheet has a line such as `Too quiet below: -40`.
 - **Is every loop listed on its own?** A few crossed sends can make millions. Enough are listed that
   every cable and send that is part of any loop is shown in one.
 

@@ -1,5 +1,6 @@
 # The music director's microphone is for the band alone.
 Only Earpieces may hear: Talkback
+Too quiet below: -40
 
 [Worship]
 Hall, Stream must hear: Lead vocal, Choir, Keyboard, Talking drum

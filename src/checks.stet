@@ -1,11 +1,13 @@
 // Holds a scene against the sheet.
+import ./levels
 import ./paths { is_open_path, is_unavoidable }
-import ./scenes { Control, FeedId, PlaceId, Scene }
+import ./scenes { Control, Decibels, FeedId, PlaceId, Scene }
 import ./sheets { Sheet, Wish }
 
 pub type Problem =
   | leak(path: List<FeedId>, second: List<FeedId>?)
   | missing
+  | too_quiet(path: List<FeedId>, limit: Decibels)
   | doubled(first: List<FeedId>, second: List<FeedId>)
 
 pub data Finding { source: PlaceId, output: PlaceId, problem: Problem }
@@ -35,6 +37,9 @@ pub spec fn is_real(
       and is_open_path(scene, path, source, output)
       and if second is some(other) { is_open_path(scene, other, source, output) } else { true }
     :missing => wish == :wanted and not is_heard(scene, source, output)
+    :too_quiet(path, _) => wish == :wanted
+      and is_open_path(scene, path, source, output)
+      and is_heard_once(scene, source, output)
     :doubled(first, second) => wish != :forbidden
       and is_open_path(scene, first, source, output)
       and is_open_path(scene, second, source, output)
@@ -50,21 +55,29 @@ pub spec fn is_fine(scene: Scene, wish: Wish?, source: PlaceId, output: PlaceId)
   }
 }
 
-pub fn judge(scene: Scene, wish: Wish?, source: PlaceId, output: PlaceId) -> Problem? {
+pub fn judge(scene: Scene, sheet: Sheet, source: PlaceId, output: PlaceId) -> Problem? {
   require source < scene.places.size, output < scene.places.size
   claim if result is some(problem) {
-    is_real(scene, wish, source, output, problem)
+    is_real(scene, sheet.wish(source, output), source, output, problem)
   } else {
-    is_fine(scene, wish, source, output)
+    is_fine(scene, sheet.wish(source, output), source, output)
   }
 
+  wish = sheet.wish(source, output)
   path = paths.find(scene, source, output) else {
     return if wish == :wanted { :missing } else { none }
   }
 
   second = paths.find_second(scene, path, source, output)
   if wish == :forbidden { return :leak(path, second) }
-  :doubled(path, try second)
+  if second is some(other) { return :doubled(path, other) }
+
+  limit = try sheet.quietest
+  if wish == :wanted and levels.is_below(scene, path, limit) {
+    :too_quiet(path, limit)
+  } else {
+    none
+  }
 }
 
 pub spec fn are_real(scene: Scene, sheet: Sheet, findings: [Finding]) -> Bool {
@@ -136,7 +149,7 @@ pub fn find_problems(
         is_fine_or_reported(scene, sheet, findings, source, outputs[i])
       }
 
-      if judge(scene, sheet.wish(source, output), source, output) is some(problem) {
+      if judge(scene, sheet, source, output) is some(problem) {
         findings.push(Finding { source, output, problem })
       }
     }

@@ -1,10 +1,11 @@
 // Puts what the checks find into words for a volunteer.
 import ./causes { End }
 import ./checks { Finding }
+import ./levels
 import ./loops
 import ./paths
 import ./rigs { Rig }
-import ./scenes { Control, FeedId, PlaceId }
+import ./scenes { Control, Decibels, FeedId, PlaceId }
 import ./setups { SavedScene }
 
 pub data Report { text: Text, problem_count: Size }
@@ -38,7 +39,8 @@ fn urgency(problem: checks.Problem) -> Int {
   match problem {
     :leak(_, _) => 0
     :missing => 1
-    :doubled(_, _) => 2
+    :too_quiet(_, _) => 2
+    :doubled(_, _) => 3
   }
 }
 
@@ -66,6 +68,12 @@ fn Writer.add_finding(edit self, finding: Finding) {
     :missing => {
       @add_title("MISSING: {output} must hear {source}, but doesn't ({@rule_line(finding)})")
       @add_stop(finding.source, finding.output)
+    }
+    :too_quiet(path, limit) => {
+      @add_title(
+        "TOO QUIET: {output} must hear {source}, but gets it below {decibels(limit)} ({@rule_line(finding)})"
+      )
+      @add_cuts(path)
     }
     :doubled(first, second) => {
       @add_title("DOUBLED: {output} hears {source} by more than one path")
@@ -114,6 +122,16 @@ fn Writer.add_stop(edit self, source: PlaceId, output: PlaceId) {
       @add_detail("No cable or send leads from there to {@end(output_end, "is fed by")}")
     }
   }
+}
+
+fn Writer.add_cuts(edit self, path: [FeedId]) {
+  for setting in levels.along(@saved.scene, path) {
+    if setting.level < 0 {
+      @add_detail("Turned down at: {@control(setting.control)}, to {decibels(setting.level)}")
+    }
+  }
+
+  @add_path("Path", path)
 }
 
 fn Writer.add_both_paths(edit self, first: [FeedId], second: [FeedId]) {
@@ -180,6 +198,8 @@ fn Writer.control(self, control: Control) -> Text {
     :send(id) => @feed(id)
   }
 }
+
+fn decibels(level: Decibels) -> Text { "{level.text().without_trailing_zeros()} dB" }
 
 fn closed_state(control: Control) -> Text {
   if control is :mute(_) | :group_mute(_) { "on" } else { "off" }

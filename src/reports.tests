@@ -96,3 +96,29 @@ test "a trace shows both paths of a doubled voice" {
         Path: Pastor -> Ch 1 -> Ears -> Earpieces
     """
 }
+
+const quiet_sheet = "Hall, Earpieces must hear: Pastor\nToo quiet below: -40"
+
+test "levels add up along a path, but not for a feed that is tapped before them" {
+  scene = "[Ch 1]\nfader: -30\nsend: Main, +2\nsend: Ears, pre-fader, -40\n[group: All]\nmembers: Ch 1, Main\nfader: -6.5"
+  expect report_on(quiet_sheet, scene) == """
+    Sunday: 1 problem (checked 2 must hear, 0 must not hear)
+
+      TOO QUIET: Hall must hear Pastor, but gets it below -40 dB (sheet.txt:1)
+        Turned down at: the fader of Ch 1, to -30 dB
+        Turned down at: the fader of group All, to -6.5 dB
+        Turned down at: the fader of group All, to -6.5 dB
+        Path: Pastor -> Ch 1 -> Main -> Hall
+    """
+}
+
+test "the largest levels add up without overflow" {
+  level = "-92233720368547758"
+  scene = "[Ch 1]\nfader: {level}\nsend: Main, {level}\nsend: Ears, pre-fader"
+  expect report_on(quiet_sheet, scene).count("TOO QUIET") == 1
+}
+
+test "a leak is a leak however quiet it is" {
+  sheet = "Nobody may hear: Pastor\nToo quiet below: -40"
+  expect report_on(sheet, "[Ch 1]\nfader: -90\nsend: Main").contains("LEAK: Hall hears Pastor")
+}

@@ -1,13 +1,17 @@
 // Reads the sheet that says who must be heard where, and who mustn't.
 import ./rigs { Kind, Rig }
-import ./scenes { PlaceId }
+import ./scene_files
+import ./scenes { Decibels, PlaceId }
 import ./syntax { Line, Mistake, key }
 
 pub type Wish = wanted | allowed | forbidden
 pub data Rule { wish: Wish, line: Int }
 
 // What the sheet asks of one scene.
-pub type Sheet { rules: Map<(PlaceId, PlaceId), Rule> = Map() }
+pub type Sheet {
+  rules: Map<(PlaceId, PlaceId), Rule> = Map(),
+  pub readonly quietest: Decibels? = none,  // The lowest level at which a wanted voice may arrive.
+}
 
 pub fn Sheet.rule(self, source: PlaceId, output: PlaceId) -> Rule? { @rules.get((source, output)) }
 
@@ -18,15 +22,20 @@ pub fn Sheet.count(self, wish: Wish) -> Int { @rules.count((_, rule) => rule.wis
 // Returns a Sheet for each scene. Lines above the first heading are about all of them.
 pub fn read(rig: Rig, scene_names: [Text], file: Str) -> List<Sheet> {
   lines = syntax.read_lines(file)
-  if lines.all(line => line.heading() is not none) {
-    fail Mistake { line: 1, message: "the sheet is empty: expected a rule such as \"{sample}\"" }
-  }
-
   var sheets = List.filled(scene_names.size, Sheet {})
   var chosen = List.filled_by(scene_names.size, scene => scene)
   for line in lines {
     if line.heading() is some(heading) {
       chosen = line.items(heading).map(name => find_scene(scene_names, line, name))
+      continue
+    }
+
+    if read_quietest(line) is some(limit) {
+      // Every line has to hold, so the strictest limit is the one that counts.
+      for scene in chosen {
+        sheets[scene].quietest = max(sheets[scene].quietest else limit, limit)
+      }
+
       continue
     }
 
@@ -40,10 +49,15 @@ pub fn read(rig: Rig, scene_names: [Text], file: Str) -> List<Sheet> {
     }
   }
 
+  if sheets.all(sheet => sheet.rules.is_empty()) {
+    fail Mistake {
+      line: 1,
+      message: `the sheet is empty: expected a rule such as "Hall must hear: Pastor"`,
+    }
+  }
+
   sheets
 }
-
-const sample = "Hall must hear: Pastor"
 
 fn find_scene(scene_names: [Text], line: Line, name: Str) -> Size {
   scene_names.find_where(scene => key(scene) == key(name))
@@ -64,6 +78,15 @@ fn Sheet.add(edit self, source: PlaceId, output: PlaceId, rule: Rule) -> Rule? {
 
   @rules[(source, output)] = rule
   none
+}
+
+// Reads a line such as "Too quiet below: -40", and returns none for any other kind of line.
+fn read_quietest(line: Line) -> Decibels? {
+  (label, value) = try syntax.split_setting(line.text)
+  if key(label) != "too quiet below" { return none }
+  some(:at(limit)) =
+    scene_files.read_level(value) else fail line.mistake("expected a level such as -40")
+  limit
 }
 
 // Returns each source and output that a line speaks of, with what it says about them.

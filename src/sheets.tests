@@ -47,7 +47,8 @@ test "a contradiction is refused, so a scene can't undo a private source" {
 }
 
 test "each mistake is named, with its line" {
-  expect mistake_in(each("", "# to do\n[Sermon]")).starts_with("1: the sheet is empty")
+  expect mistake_in(each("", "# to do\n[Sermon]", "Too quiet below: -40"))
+    .starts_with("1: the sheet is empty")
   expect mistake_in("[Sermn]\nHall must hear: Pastor") == `1: there is no scene called "Sermn"`
   expect mistake_in("Hall must hear: Pastr") == `1: "Pastr" isn't named in the cable list`
   expect mistake_in("Hall must hear: Ch 1")
@@ -56,4 +57,14 @@ test "each mistake is named, with its line" {
     == `1: "Pastor" is a source, so it can't be used as an output`
   expect mistake_in(each("Hall may hear: Pastor", "Hall: Pastor", "Hall must hear Pastor"))
     .starts_with(`1: expected "X must hear:"`)
+}
+
+test "the strictest limit on quiet voices is the one that counts" {
+  rule = "Hall must hear: Pastor"
+  expect sheets_of(rule)[0].quietest is none
+  sheets = sheets_of(
+    "{rule}\nToo quiet below: -40\n[Sermon]\ntoo quiet below: -20 dB\nToo quiet below: -60"
+  )
+  expect sheets.map(sheet => sheet.quietest) == [-40, -20]
+  expect mistake_in("Too quiet below: {each("off", "low")}") == "1: expected a level such as -40"
 }

@@ -5,7 +5,7 @@ Sermon: 4 problems (checked 5 must hear, 2 must not hear)
     Path: Talkback -> Ch 6 (pre-fader) -> Stream mix -> Laptop -> Stream
       the fader of Ch 6 is off, but Ch 6 feeds Stream mix from before that
 
-  MISSING: Hall must hear Keyboard, but doesn't (sheet.txt:12)
+  MISSING: Hall must hear Keyboard, but doesn't (sheet.txt:13)
     Stops at: the mute of group Band, which is on
     Blocked path: Keyboard -> Stage 3 -> Ch 4 -> Main -> Hall amp -> Hall
 

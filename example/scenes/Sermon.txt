@@ -1,4 +1,4 @@
-# This scene has one mistake of each kind, to show what the report looks like.
+# This scene has some mistakes, to show what the report looks like.
 [Ch 1]
 send: Main
 send: Ears, pre-fader, -10
