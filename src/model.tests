@@ -1,0 +1,264 @@
+// Makes up small churches, writes out their files, and compares the report with a slow model that
+// tries every path. The model is written from the README, and calls none of the program's rules.
+import random
+import ./reports
+import ./rigs
+import ./scene_files
+import ./setups { SavedScene }
+import ./sheets
+
+const sources: List<Text> = ["Pastor", "Choir"]
+const strips: List<Text> = ["Ch 1", "Ch 2", "Main", "Ears"]
+const outputs: List<Text> = ["Hall", "Stream"]
+const names = "mics: Pastor, Choir\nsockets: Box\nchannels: Ch 1, Ch 2\nbuses: Main, Ears\noutputs: Hall, Stream\n"
+const taps: List<Text> = ["pre-mute", "pre-fader", "post-fader"]
+const quietest = -5
+
+// A strip is its own only member. A level of none is off.
+data Knobs { name: Text, members: List<Text>, is_muted: Bool, fader: Int? }
+
+// `stage` counts the controls before the tap: none, the mute, or the mute and the fader.
+data Link { from: Text, to: Text, stage: Int, is_send: Bool, level: Int? }
+data Ask { source: Text, output: Text, is_wanted: Bool }
+data Church { knobs: List<Knobs>, links: List<Link>, asks: List<Ask> }
+
+fn any_level(edit rng: random.Rng) -> Int? {
+  if rng.below(6) == 0 { none } else { 2 - rng.below(10) }
+}
+
+fn made_up(seed: u64) -> Church {
+  var rng = random.new(seed), church = Church { knobs: [], links: [], asks: [] }
+  for name in strips + ["group Band", "group All"] {
+    members: List<Text> = if strips.has(name) {
+      [name]
+    } else {
+      strips.filter(_ => rng.below(3) == 0)
+    }
+
+    church.knobs.push(Knobs {
+      name,
+      members,
+      is_muted: rng.below(7) == 0,
+      fader: any_level(edit rng),
+    })
+  }
+
+  // Sparse churches are the ones that pass, and dense ones have the loops.
+  sparseness = 3 + rng.below(8)
+  for from in sources + ["Box"] + strips {
+    for to in strips + ["Box"] + outputs {
+      if rng.below(sparseness) != 0 { continue }
+      is_send = strips.has(from) and not outputs.has(to) and rng.below(4) != 0
+      stage = if strips.has(from) { rng.below(3) } else { 2 }
+      church.links.push(Link {
+        from,
+        to,
+        stage,
+        is_send,
+        level: if is_send { any_level(edit rng) } else { 0 },
+      })
+    }
+  }
+
+  for source in sources {
+    for output in outputs {
+      if church.asks.is_empty() or rng.below(4) != 0 {
+        church.asks.push(Ask { source, output, is_wanted: rng.below(3) != 0 })
+      }
+    }
+  }
+
+  church
+}
+
+fn level_text(level: Int?) -> Text {
+  if level is some(n) { "{n}" } else { "off" }
+}
+
+fn Church.report(self) -> Text {
+  var cables: Text = names, scene = "", sheet = "Too quiet below: {quietest}\n"
+  for link in @links.filter(link => not link.is_send) {
+    cables.add(
+      "{link.from}{if link.stage < 2 { ", {taps[link.stage]}" } else { "" }} -> {link.to}\n"
+    )
+  }
+
+  for knobs in @knobs {
+    scene.add("[{knobs.name.replace("group", "group:")}]\nfader: {level_text(knobs.fader)}\n")
+    scene.add("muted: {if knobs.is_muted { "yes" } else { "no" }}\n")
+    for member in knobs.members.filter(member => member != knobs.name) {
+      scene.add("members: {member}\n")
+    }
+
+    for link in @links.filter(link => link.is_send and link.from == knobs.name) {
+      scene.add("send: {link.to}, {taps[link.stage]}, {level_text(link.level)}\n")
+    }
+  }
+
+  for ask in @asks {
+    sheet.add("{ask.output} must {if ask.is_wanted { "" } else { "not " }}hear: {ask.source}\n")
+  }
+
+  rig = rigs.read(cables)
+  saved = SavedScene {
+    name: "S",
+    file: "S.txt",
+    scene: scene_files.read(rig, scene),
+    sheet: sheets.read(rig, ["S"], sheet)[0],
+  }
+
+  reports.check(rig, saved).text
+}
+
+// The report's words for each control that shuts a link, with the mutes first.
+fn Church.shut(self, link: Link) -> List<Text> {
+  own = @knobs.filter(knobs => knobs.members.has(link.from))
+  mutes =
+    own.filter(knobs => link.stage >= 1 and knobs.is_muted).map(knobs => "the mute of {knobs.name}")
+  faders = own
+    .filter(knobs => link.stage == 2 and knobs.fader is none)
+    .map(knobs => "the fader of {knobs.name}")
+  var shut = mutes + faders
+  if link.level is none { shut.push("the send from {link.from} to {link.to}") }
+  shut
+}
+
+fn Church.is_open(self, path: [Link]) -> Bool { path.all(link => @shut(link).is_empty()) }
+
+fn Church.gain(self, link: Link) -> Int {
+  faders = @knobs.filter(knobs => link.stage == 2 and knobs.members.has(link.from))
+  (link.level else panic("it's open")) + faders.sum(knobs => knobs.fader else panic("it's open"))
+}
+
+// Every path, open or not, that visits no place twice, except that it may end where it began.
+fn Church.paths(self, from: Text, to: Text, visited: [Text] = []) -> List<List<Link>> {
+  var found = List<List<Link>>()
+  for link in @links.filter(link => link.from == from) {
+    if link.to == to {
+      found.push([link])
+    } else if link.to != from and not visited.has(link.to) {
+      for rest in @paths(link.to, to, visited + [from]) { found.push([link] + rest) }
+    }
+  }
+
+  found
+}
+
+fn path_text(path: [Link]) -> Text {
+  steps =
+    path.map(link => "{link.from}{if link.stage < 2 { " ({taps[link.stage]})" } else { "" }} -> ")
+  "{steps.join("")}{path[path.size - 1].to}"
+}
+
+// What follows a label on each line that has it, without any file name or final clause.
+fn after(block: Str, label: Str) -> List<Text> {
+  block.lines().filter_map(line => {
+    rest = try line.trim().strip_prefix(label)
+    copy rest.cut_text(" (S.txt").0.cut_text(" (cables.txt").0.cut_text(", which").0
+  })
+}
+
+// Returns the title that this source and output should have in the report, if any.
+fn Church.title(self, source: Text, output: Text) -> Text? {
+  open = @paths(source, output).filter(path => @is_open(path))
+  is_wanted = @asks.first_where(ask => ask.source == source and ask.output == output)?.is_wanted
+  if is_wanted == false and open.size > 0 { return "LEAK: {output} hears {source}," }
+  if is_wanted == true and open.size == 0 { return "MISSING: {output} must hear {source}," }
+  if open.size > 1 { return "DOUBLED: {output} hears {source} " }
+  if is_wanted == true and open[0].sum(link => @gain(link)) < quietest {
+    return "TOO QUIET: {output} must hear {source},"
+  }
+
+  none
+}
+
+fn Church.expect_details(self, block: Str, source: Text, output: Text) {
+  wired = @paths(source, output)
+  open = wired.filter(path => @is_open(path)).map(path => path_text(path))
+  shown = after(block, "Path: ") + after(block, "Another path: ")
+  expect Set.of(shown).size == min(open.size, 2) and shown.all(path => open.has(path))
+
+  for feed in after(block, "Gets through at: ") {
+    path = wired.first_where(path => path_text(path) == shown[0]) else panic("it was found above")
+    expect path.any(link => feed.ends_with(" from {link.from} to {link.to}"))
+  }
+
+  if not open.is_empty() { return }
+  expect block.contains("No cable or send") == wired.is_empty()
+  fewest = wired.map(path => path.sum(link => @shut(link).size)).min() else return
+  blocked = wired.first_where(path => [path_text(path)] == after(block, "Blocked path: "))
+    else panic("the blocked path isn't wired")
+  shut = blocked.flat_map(link => @shut(link))
+  expect shut.size == fewest
+  expect after(block, "Stops at: ") + after(block, "And at: ") == Set.of(shut).keys()
+}
+
+fn Church.expect_loops(self, shown: [Text]) {
+  loops = (strips + ["Box"]).flat_map(place => @paths(place, place)).filter(path => @is_open(path))
+  listed = loops.filter(path => shown.has(path_text(path)))
+  expect listed.size == shown.size
+  expect loops.all(path => path.all(link => listed.any(other => other.has(link))))
+}
+
+// Returns the report, once it has been compared with the model.
+fn compare(seed: u64) -> Text {
+  church = made_up(seed)
+  report = church.report()
+  blocks = report.split_text("\n\n  ").list()[1..]
+  loops = after(report, "LOOP: ")
+  church.expect_loops(loops)
+
+  var problem_count = loops.size
+  for source in sources {
+    for output in outputs {
+      title = church.title(source, output) else continue
+      block =
+        blocks.first_where(block => block.starts_with(title)) else panic("no {title} in {report}")
+      church.expect_details(block, source, output)
+      problem_count += 1
+    }
+  }
+
+  expect blocks.size == problem_count
+  expect report.starts_with(if problem_count == 0 { "S: ok" } else { "S: {problem_count} problem" })
+  report
+}
+
+test "the report matches the model" (seed: u64) { _ = compare(seed) }
+
+test "the made-up churches have every kind of finding" {
+  all = List.filled_by(2000, seed => compare(u64(seed))).join("")
+  for words in [
+    "S: ok", "LEAK", "And at", "No cable", "TOO QUIET", "DOUBLED", "LOOP", "from before",
+  ] {
+    expect all.count(words) >= 10
+  }
+}
+
+const example_cables: [u8] = embed "../example/cables.txt"
+const example_sheet: [u8] = embed "../example/sheet.txt"
+const example_scene: [u8] = embed "../example/scenes/Sermon.txt"
+
+// Changes one byte of a valid file, or cuts it short there. It may be refused, but can't panic.
+test "damaged files are checked or refused" (which: u8, position: u16, new_byte: u8?) {
+  var files: List<List<u8>> = [copy example_cables, copy example_sheet, copy example_scene]
+  edit damaged = files[which % 3]
+  at = Int(position) % damaged.size
+  if new_byte is some(byte) { damaged[at] = byte } else { damaged.truncate(at) }
+
+  texts = files.map(file => file.utf8_lossy())
+  _ = {
+    rig = rigs.read(texts[0])
+    saved = SavedScene {
+      name: "S",
+      file: "S.txt",
+      scene: scene_files.read(rig, texts[2]),
+      sheet: sheets.read(rig, ["Sermon", "Worship"], texts[1])[0],
+    }
+
+    reports.check(rig, saved)
+  } catch mistake {
+    expect mistake.line >= 1
+    return
+  }
+}
