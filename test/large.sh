@@ -1,0 +1,43 @@
+#!/bin/sh
+# Checks a system larger than any church's: 128 channels, each sent to 48 buses, in 20 scenes.
+set -eu
+
+mkdir -p church/scenes
+awk 'BEGIN {
+  for (c = 1; c <= 128; c++) print "mic: Mic " c "\nchannel: Ch " c "\nMic " c " -> Ch " c
+  for (b = 1; b <= 48; b++) print "bus: Bus " b "\noutput: Out " b "\nBus " b " -> Out " b
+}' > church/cables.txt
+
+awk 'BEGIN {
+  print "Only Out 1 may hear: Mic 128"
+  for (b = 1; b <= 48; b++) for (c = 1; c < 128; c++) print "Out " b " must hear: Mic " c
+}' > church/sheet.txt
+
+awk 'BEGIN {
+  for (c = 1; c <= 128; c++) {
+    print "[Ch " c "]"
+    for (b = 1; b <= 48; b++) print "send: Bus " b ", pre-fader, " (c < 128 || b == 1 ? -6 : "off")
+  }
+}' > good
+
+for n in $(seq 1 19); do cp good "church/scenes/Good $n.txt"; done
+{
+  cat good
+  printf '[Bus 1]\nsend: Bus 2\n[Bus 2]\nsend: Bus 1\n[Bus 48]\nmuted: yes\n'
+} > church/scenes/Bad.txt
+
+code=0
+"$PROGRAM" check church > out || code=$?
+[ "$code" = 1 ] || { echo "expected exit code 1, but got $code"; exit 1; }
+
+expect_count() {
+  count=$(grep -c -- "$2" out || true)
+  [ "$count" = "$1" ] || { echo "expected $1 lines with '$2', but got $count"; exit 1; }
+}
+
+expect_count 19 ': ok '
+expect_count 1 'LEAK: Out 2 hears Mic 128,'
+expect_count 127 'Stops at: the mute of Bus 48,'
+expect_count 254 'DOUBLED: Out [12] '
+expect_count 1 'LOOP: Bus 1 -> Bus 2 -> Bus 1'
+expect_count 1 '^Bad: 383 problems'
