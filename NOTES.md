@@ -19,3 +19,29 @@
 5. Any open path that returns to its own start is reported as a loop, and nothing else is.
 6. A voice that arrives by two paths is reported as doubled, with both of them.
 7. A misspelled name or a line that can't be understood stops the check. It never gives an all-clear.
+
+## Other rules
+- Whatever goes into a socket comes out of all of its cables. So each input of a stage box, and each
+  side of a stereo pair that is to be checked apart, needs its own name.
+- Sound ends at an output. Feedback through the air, and a microphone that picks up a loudspeaker,
+  aren't followed.
+- A cable that is written twice is one cable. A name, a scene's heading, a mute, a fader or a send
+  that is given twice is a mistake.
+- A send can go to a channel, a bus or a socket. Only a cable can go to an output.
+- A name can't have `,`, `:` or `->` in it, or begin with `#` or `[`. Accents count. A level has at
+  most two decimal places, and `-inf` means `off`.
+- Every line of the sheet has to hold, so a scene's own lines add to those at the top and never
+  replace them. "Must" against "must not" is a mistake, "may" gives way to either, and the strictest
+  `Too quiet below` counts.
+- Where the sheet says nothing about a source and an output, only doubling is reported.
+- Each source and output gets one finding at most: a leak outranks doubling, and doubling outranks
+  being too quiet. At most two paths are shown, so check again after a fix.
+- A missing voice is explained along the path with the fewest closed controls, and all of them are
+  named. If no cable or send could carry it, both sides of the gap are named.
+- A leak "gets through" at the first feed on its path that leads to none of the outputs that the sheet
+  wants or allows that source in. A feed from a channel or a bus is preferred to an earlier cable.
+- A loop is reported even if no source feeds it, and whatever its level.
+- The first mistake in any file stops the run, even if only another scene was asked for. So does a
+  sheet with no rules, or a folder with no scenes.
+- A file in scenes/ that doesn't end in .txt is listed as not checked when all scenes are checked, and
+  doesn't change the exit code. Hidden files are ignored.
