@@ -130,15 +130,7 @@ pub fn find_problems(
 
   var findings = List<Finding>()
   for done, source in sources {
-    invariant are_real(scene, sheet, findings)
-    invariant every i in 0..done {
-      every output in outputs {
-        is_fine_or_reported(scene, sheet, findings, sources[i], output)
-      }
-    }
-
     for at, output in outputs {
-      invariant are_real(scene, sheet, findings)
       invariant every i in 0..done {
         every other in outputs {
           is_fine_or_reported(scene, sheet, findings, sources[i], other)

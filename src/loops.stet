@@ -28,8 +28,6 @@ pub fn find(scene: Scene) -> List<List<FeedId>> {
 
   var loops = List<List<FeedId>>(), is_listed = List.filled(scene.feeds.size, false)
   for id in 0..scene.feeds.size {
-    invariant is_listed.size == scene.feeds.size
-    invariant every shown in loops { is_loop(scene, shown) }
     invariant every other, flag in is_listed {
       if flag { is_shown(loops, other) }
     }
@@ -71,10 +69,7 @@ fn find_through(scene: Scene, id: FeedId) -> List<FeedId>? {
     prove every path: List<FeedId> {
       if is_loop(scene, path) { not path.has(id) }
     } by {
-      if path.find(id) is some(at) {
-        rest_leads_back(scene, path, at)
-        prove paths.avoids(path[at + 1..] + path[..at], none)
-      }
+      if path.find(id) is some(at) { rest_leads_back(scene, path, at) }
     }
 
     return none

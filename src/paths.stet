@@ -61,9 +61,7 @@ pub fn find_second(scene: Scene, first: [FeedId], from: PlaceId, to: PlaceId) ->
     every id in first { is_unavoidable(scene, id, from, to) }
   }
 
-  for at, id in first {
-    invariant every i in 0..at { is_unavoidable(scene, first[i], from, to) }
-
+  for id in first {
     if find(scene, from, to, avoided: id) is some(second) { return second }
   }
 
@@ -118,9 +116,7 @@ fn spread(scene: Scene, from: PlaceId, avoided: FeedId?) -> List<Arrival> {
   arrivals[from] = :starts_here
   var done = 0
   while done < reached.size {
-    invariant 0 <= done <= reached.size and are_true(scene, arrivals, from, avoided)
-    invariant every place in reached { place < arrivals.size and arrivals[place] is not :unreached }
-    invariant every place, arrival in arrivals { arrival is :unreached or reached.has(place) }
+    // Every feed from a finished place has been followed, so in the end no path can lead out.
     invariant every i in 0..done {
       every id in scene.leaving[reached[i]] { is_followed(scene, arrivals, avoided, id) }
     }
@@ -128,15 +124,11 @@ fn spread(scene: Scene, from: PlaceId, avoided: FeedId?) -> List<Arrival> {
     here = reached[done]
     for at, id in scene.leaving[here] {
       invariant done < reached.size and reached[done] == here
-      invariant are_true(scene, arrivals, from, avoided)
       invariant every place in reached {
         place < arrivals.size and arrivals[place] is not :unreached
       }
 
       invariant every place, arrival in arrivals { arrival is :unreached or reached.has(place) }
-      invariant every i in 0..done {
-        every other in scene.leaving[reached[i]] { is_followed(scene, arrivals, avoided, other) }
-      }
 
       invariant every i in 0..at {
         is_followed(scene, arrivals, avoided, scene.leaving[here][i])

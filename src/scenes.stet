@@ -68,16 +68,7 @@ pub fn Scene.new(
   claim result.places == old places and result.groups == old groups and result.feeds == old feeds
 
   var leaving = List.filled(places.size, List<FeedId>())
-  for id, feed in feeds {
-    invariant leaving.size == places.size
-    invariant every place, ids in leaving {
-      every earlier in ids { earlier < id and feeds[earlier].from == place }
-    }
-
-    invariant every earlier in 0..id { leaving[feeds[earlier].from].has(earlier) }
-
-    leaving[feed.from].push(id)
-  }
+  for id, feed in feeds { leaving[feed.from].push(id) }
 
   Scene { places, groups, feeds, leaving }
 }
