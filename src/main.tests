@@ -81,3 +81,151 @@ test "a trace follows one source, and exits with 0 even if it stops" with scenar
       == refused(`there is no source called "Main". The sources are Pastor`)
   })
 }
+
+const talkback_cables = """
+  mics: Pastor, Choir, Talkback
+  channels: Ch 1, Ch 2, Ch 3
+  buses: Main, Ears, Reverb
+  outputs: Hall, Earpieces, Stream
+  Pastor -> Ch 1
+  Choir -> Ch 2
+  Talkback -> Ch 3
+  Main -> Hall
+  Ears -> Earpieces
+  Main, pre-fader -> Stream
+  """
+
+const talkback_sheet = "Only Earpieces may hear: Talkback\nHall, Stream must hear: Choir, Pastor"
+
+fn expect_problems(cable_list: Str, sheet: Str, scene: Str, report: Str) {
+  files: [(Str, [u8]); 3] = [
+    ("church/cables.txt", cable_list),
+    ("church/sheet.txt", sheet),
+    ("church/scenes/Sermon.txt", scene),
+  ]
+
+  scenarios.run(main, autostart: false, files: files, () => {
+    expect run_command("check church") == CommandResult { exit_code: 1, stdout: "{report}\n" }
+  })
+}
+
+test "a leak isn't blamed on the hall's cable when a send can be closed at no cost" with scenarios {
+  scene =
+    "[Ch 1]\nsend: Main\n[Ch 2]\nsend: Main\n[Main]\nsend: Ears\n[Ch 3]\nsend: Ears\nsend: Main"
+  report = """
+    Sermon: 3 problems (checked 4 must hear, 2 must not hear)
+
+      LEAK: Hall hears Talkback, but must not (sheet.txt:1)
+        Gets through at: the send from Ch 3 to Main (scenes/Sermon.txt:9)
+        Path: Talkback -> Ch 3 -> Main -> Hall
+
+      LEAK: Stream hears Talkback, but must not (sheet.txt:1)
+        Gets through at: the send from Ch 3 to Main (scenes/Sermon.txt:9)
+        Path: Talkback -> Ch 3 -> Main (pre-fader) -> Stream
+
+      DOUBLED: Earpieces hears Talkback by more than one path
+        Splits into: the send from Ch 3 to Ears (scenes/Sermon.txt:8)
+        And: the send from Ch 3 to Main (scenes/Sermon.txt:9)
+        Path: Talkback -> Ch 3 -> Ears -> Earpieces
+        Another path: Talkback -> Ch 3 -> Main -> Ears -> Earpieces
+    """
+  expect_problems(talkback_cables, talkback_sheet, scene, report)
+}
+
+test "with no safe point on its path, a leak lists the voices that closing it would cost"
+    with scenarios {
+  scene = "[Ch 1]\nsend: Main\n[Ch 2]\nsend: Main\n[Main]\nsend: Ears\n[Ch 3]\nsend: Main"
+  report = """
+    Sermon: 2 problems (checked 4 must hear, 2 must not hear)
+
+      LEAK: Hall hears Talkback, but must not (sheet.txt:1)
+        Gets through at: the cable from Main to Hall (cables.txt:8)
+        Closing it also silences: Pastor in Hall, Choir in Hall
+        Path: Talkback -> Ch 3 -> Main -> Hall
+
+      LEAK: Stream hears Talkback, but must not (sheet.txt:1)
+        Gets through at: the cable from Main to Stream (cables.txt:10)
+        Closing it also silences: Pastor in Stream, Choir in Stream
+        Path: Talkback -> Ch 3 -> Main (pre-fader) -> Stream
+    """
+  expect_problems(talkback_cables, talkback_sheet, scene, report)
+}
+
+test "a microphone's own cable is named when it's the only safe point" with scenarios {
+  shared_receiver = """
+    mics: Pastor, Vestry
+    sockets: Receiver
+    channels: Ch 1
+    buses: Main
+    outputs: Hall
+    Pastor -> Receiver -> Ch 1
+    Vestry -> Receiver
+    Main -> Hall
+    """
+  sheet = "Nobody may hear: Vestry\nHall must hear: Pastor"
+  scene = "[Ch 1]\nsend: Main"
+  report = """
+    Sermon: 1 problem (checked 1 must hear, 1 must not hear)
+
+      LEAK: Hall hears Vestry, but must not (sheet.txt:1)
+        Gets through at: the cable from Vestry to Receiver (cables.txt:7)
+        Path: Vestry -> Receiver -> Ch 1 -> Main -> Hall
+    """
+  expect_problems(shared_receiver, sheet, scene, report)
+}
+
+test "a voice that is already missing isn't lost by closing a leak" with scenarios {
+  sheet = "Only Hall may hear: Choir\nStream must hear: Pastor"
+  scene = "[Ch 1]\nmuted: yes\nsend: Main\n[Ch 2]\nsend: Main"
+  report = """
+    Sermon: 2 problems (checked 1 must hear, 2 must not hear)
+
+      LEAK: Stream hears Choir, but must not (sheet.txt:1)
+        Gets through at: the cable from Main to Stream (cables.txt:10)
+        Path: Choir -> Ch 2 -> Main (pre-fader) -> Stream
+
+      MISSING: Stream must hear Pastor, but doesn't (sheet.txt:2)
+        Stops at: the mute of Ch 1, which is on
+        Blocked path: Pastor -> Ch 1 -> Main (pre-fader) -> Stream
+    """
+  expect_problems(talkback_cables, sheet, scene, report)
+}
+
+test "a safe point where the leak goes astray is preferred to an earlier safe one" with scenarios {
+  scene = "[Ch 1]\nsend: Main\n[Ch 2]\nsend: Main\n[Ch 3]\nsend: Ears\nsend: Reverb\n[Reverb]\nsend: Ears\n[Ears]\nsend: Main"
+  report = """
+    Sermon: 3 problems (checked 4 must hear, 2 must not hear)
+
+      LEAK: Hall hears Talkback, but must not (sheet.txt:1)
+        Gets through at: the send from Ears to Main (scenes/Sermon.txt:11)
+        Path: Talkback -> Ch 3 -> Ears -> Main -> Hall
+        Another path: Talkback -> Ch 3 -> Reverb -> Ears -> Main -> Hall
+
+      LEAK: Stream hears Talkback, but must not (sheet.txt:1)
+        Gets through at: the send from Ears to Main (scenes/Sermon.txt:11)
+        Path: Talkback -> Ch 3 -> Ears -> Main (pre-fader) -> Stream
+        Another path: Talkback -> Ch 3 -> Reverb -> Ears -> Main (pre-fader) -> Stream
+
+      DOUBLED: Earpieces hears Talkback by more than one path
+        Splits into: the send from Ch 3 to Ears (scenes/Sermon.txt:6)
+        And: the send from Ch 3 to Reverb (scenes/Sermon.txt:7)
+        Path: Talkback -> Ch 3 -> Ears -> Earpieces
+        Another path: Talkback -> Ch 3 -> Reverb -> Ears -> Earpieces
+    """
+  expect_problems(talkback_cables, talkback_sheet, scene, report)
+}
+
+test "a voice that may be heard is protected, and one that the sheet leaves out isn't"
+    with scenarios {
+  sheet = "Only Hall, Earpieces may hear: Talkback\nOnly Hall, Earpieces, Stream may hear: Choir"
+  scene = "[Ch 1]\nsend: Main\n[Ch 2]\nsend: Main\n[Main]\nsend: Ears\n[Ch 3]\nsend: Main"
+  report = """
+    Sermon: 1 problem (checked 0 must hear, 1 must not hear)
+
+      LEAK: Stream hears Talkback, but must not (sheet.txt:1)
+        Gets through at: the cable from Main to Stream (cables.txt:10)
+        Closing it also silences: Choir in Stream
+        Path: Talkback -> Ch 3 -> Main (pre-fader) -> Stream
+    """
+  expect_problems(talkback_cables, sheet, scene, report)
+}
