@@ -20,7 +20,8 @@ data Knobs { name: Text, members: List<Text>, is_muted: Bool, fader: Int? }
 // `stage` counts the controls before the tap: none, the mute, or the mute and the fader.
 data Link { from: Text, to: Text, stage: Int, is_send: Bool, level: Int? }
 data Ask { source: Text, output: Text, is_wanted: Bool }
-data Church { knobs: List<Knobs>, links: List<Link>, asks: List<Ask> }
+data Permit { source: Text, listeners: List<Text> }  // Only these may hear it.
+data Church { knobs: List<Knobs>, links: List<Link>, asks: List<Ask>, permits: List<Permit> = [] }
 
 fn any_level(edit rng: random.Rng) -> Int? {
   if rng.below(6) == 0 { none } else { 2 - rng.below(10) }
@@ -68,6 +69,15 @@ fn made_up(seed: u64) -> Church {
     }
   }
 
+  for source in sources {
+    if rng.below(3) != 0 { continue }
+    listeners = outputs.filter(output => {
+      church.asks.has(Ask { source, output, is_wanted: true }) or rng.below(3) != 0
+    })
+
+    church.permits.push(Permit { source, listeners })
+  }
+
   church
 }
 
@@ -97,6 +107,11 @@ fn Church.report(self) -> Text {
 
   for ask in @asks {
     sheet.add("{ask.output} must {if ask.is_wanted { "" } else { "not " }}hear: {ask.source}\n")
+  }
+
+  for permit in @permits {
+    who = if permit.listeners.is_empty() { "Nobody" } else { "Only {permit.listeners.join(", ")}" }
+    sheet.add("{who} may hear: {permit.source}\n")
   }
 
   rig = rigs.read(cables)
@@ -158,14 +173,69 @@ fn after(block: Str, label: Str) -> List<Text> {
   })
 }
 
+fn Church.must_hear(self, source: Text, output: Text) -> Bool {
+  @asks.has(Ask { source, output, is_wanted: true })
+}
+
+fn Church.must_not_hear(self, source: Text, output: Text) -> Bool {
+  @asks.has(Ask { source, output, is_wanted: false })
+    or @permits.any(permit => permit.source == source and not permit.listeners.has(output))
+}
+
+fn Church.may_hear(self, source: Text, output: Text) -> Bool {
+  @permits.any(permit => permit.source == source) and not @must_not_hear(source, output)
+}
+
+fn Church.reaches(self, from: Text, to: Text) -> Bool {
+  from == to or @paths(from, to).any(path => @is_open(path))
+}
+
+fn Church.listeners(self, source: Text) -> List<Text> {
+  outputs.filter(output => @must_hear(source, output) or @may_hear(source, output))
+}
+
+// Takes a link out of the church, and lists who is no longer heard where they must or may be.
+fn Church.lost_without(self, link: Link) -> List<Text> {
+  closed = Church { ..self, links: @links.filter(other => other != link) }
+  sources.flat_map(source => {
+    @listeners(source)
+      .filter(output => @reaches(source, output) and not closed.reaches(source, output))
+      .map(output => "{source} in {output}")
+  })
+}
+
+fn link_text(link: Link) -> Text {
+  "the {if link.is_send { "send" } else { "cable" }} from {link.from} to {link.to}"
+}
+
+fn Church.expect_opening(self, block: Str, source: Text, path: [Link]) {
+  named = path.first_where(link => [link_text(link)] == after(block, "Gets through at: "))
+    else panic("the point isn't on the path")
+
+  // The harm: a volunteer closes the point, and a voice goes without warning or without need.
+  lost = @lost_without(named)
+  warning: List<Text> = if lost.is_empty() { [] } else { [lost.join(", ")] }
+  expect after(block, "Closing it also silences: ") == warning
+  safe = path.filter(link => @lost_without(link).is_empty())
+  expect safe.is_empty() or safe.has(named)
+
+  astray = path.filter(link => not @listeners(source).any(output => @reaches(link.to, output)))
+  turning = astray.first_where(link => strips.has(link.from)) else astray[0]
+  if safe.is_empty() or safe.has(turning) {
+    expect named == turning
+  } else {
+    expect named == (safe.first_where(link => strips.has(link.from)) else safe[0])
+  }
+}
+
 // Returns the title that this source and output should have in the report, if any.
 fn Church.title(self, source: Text, output: Text) -> Text? {
   open = @paths(source, output).filter(path => @is_open(path))
-  is_wanted = @asks.first_where(ask => ask.source == source and ask.output == output)?.is_wanted
-  if is_wanted == false and open.size > 0 { return "LEAK: {output} hears {source}," }
-  if is_wanted == true and open.size == 0 { return "MISSING: {output} must hear {source}," }
+  is_wanted = @must_hear(source, output)
+  if @must_not_hear(source, output) and open.size > 0 { return "LEAK: {output} hears {source}," }
+  if is_wanted and open.size == 0 { return "MISSING: {output} must hear {source}," }
   if open.size > 1 { return "DOUBLED: {output} hears {source} " }
-  if is_wanted == true and open[0].sum(link => @gain(link)) < quietest {
+  if is_wanted and open[0].sum(link => @gain(link)) < quietest {
     return "TOO QUIET: {output} must hear {source},"
   }
 
@@ -178,9 +248,9 @@ fn Church.expect_details(self, block: Str, source: Text, output: Text) {
   shown = after(block, "Path: ") + after(block, "Another path: ")
   expect Set.of(shown).size == min(open.size, 2) and shown.all(path => open.has(path))
 
-  for feed in after(block, "Gets through at: ") {
+  if block.starts_with("LEAK") {
     path = wired.first_where(path => path_text(path) == shown[0]) else panic("it was found above")
-    expect path.any(link => feed.ends_with(" from {link.from} to {link.to}"))
+    @expect_opening(block, source, path)
   }
 
   if not open.is_empty() { return }
@@ -230,6 +300,7 @@ test "the made-up churches have every kind of finding" {
   all = List.filled_by(2000, seed => compare(u64(seed))).join("")
   for words in [
     "S: ok", "LEAK", "And at", "No cable", "TOO QUIET", "DOUBLED", "LOOP", "from before",
+    "also silences",
   ] {
     expect all.count(words) >= 10
   }
