@@ -19,6 +19,9 @@
 5. Any open path that returns to its own start is reported as a loop, and nothing else is.
 6. A voice that arrives by two paths is reported as doubled, with both of them.
 7. A misspelled name or a line that can't be understood stops the check. It never gives an all-clear.
+8. Closing the point named for a leak never takes a source from an output that must or may hear it,
+   unless the report says so, and then it lists exactly what is lost.
+9. The point named for a leak is on its path, and is safe whenever any point on that path is.
 
 ## Other rules
 - Whatever goes into a socket comes out of all of its cables. So each input of a stage box, and each
@@ -39,7 +42,9 @@
 - A missing voice is explained along the path with the fewest closed controls, and all of them are
   named. If no cable or send could carry it, both sides of the gap are named.
 - A leak "gets through" at the first feed on its path that leads to none of the outputs that the sheet
-  wants or allows that source in. A feed from a channel or a bus is preferred to an earlier cable.
+  wants or allows that source in. If that feed isn't safe (see README.md) and another on the path is,
+  the first safe one is named. Both times, a feed from a channel or a bus is preferred to an earlier
+  cable.
 - A loop is reported even if no source feeds it, and whatever its level.
 - The first mistake in any file stops the run, even if only another scene was asked for. So does a
   sheet with no rules, or a folder with no scenes.

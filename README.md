@@ -18,7 +18,18 @@ The first of those begins:
         Path: Talkback -> Ch 6 (pre-fader) -> Stream mix -> Laptop -> Stream
           the fader of Ch 6 is off, but Ch 6 feeds Stream mix from before that
 
-It exits with 0 if all is well, 1 if `check` found problems, 2 if a file or the command has a
+A cable or send is *safe* if, with it alone closed, every output still hears each source that it hears
+now and that the sheet says it must or may hear in that scene. The point named for a leak is a safe
+one whenever its `Path` has one. Otherwise the report says what closing it would cost:
+
+        Gets through at: the cable from Main to Hall (cables.txt:8)
+        Closing it also silences: Pastor in Hall, Choir in Hall
+
+A voice that the sheet doesn't speak of isn't protected: closing the point may silence it with no
+warning. Levels play no part, other than `off`. Close one point and then check again, since two
+points that are each safe may not be safe together, and a leak may have another path.
+
+`patchcheck` exits with 0 if all is well, 1 if `check` found problems, 2 if a file or the command has a
 mistake, and 3 if the report couldn't be written. It never changes a file.
 
 ## The folder

@@ -1,5 +1,6 @@
 // Names the point where a wanted signal stops, or an unwanted one gets through.
 import graph
+import ./losses { Loss }
 import ./paths
 import ./rigs { Rig }
 import ./scenes { Control, FeedId, PlaceId, Scene }
@@ -41,16 +42,33 @@ fn find_end(rig: Rig, links: [(Int, Int)], start: PlaceId) -> End {
   }
 }
 
-// The feed where a leak leaves the way to all of the outputs that its source is `meant_for`, so
-// that closing it takes the source away from none of them. It prefers a feed from a channel or a
-// bus, which is likelier to be the mistake than the microphone's own cable.
-pub fn find_opening(rig: Rig, scene: Scene, leak: [FeedId], meant_for: [PlaceId]) -> FeedId {
+// The feed to close for a leak. That's its wrong turn, unless closing that would lose a voice and
+// closing another feed of the leak wouldn't. `lost` is from `losses.by_feed`.
+pub fn find_opening(
+  rig: Rig,
+  scene: Scene,
+  leak: [FeedId],
+  meant_for: [PlaceId],
+  lost: [List<Loss>],
+) -> FeedId {
+  wrong_turn = find_wrong_turn(rig, scene, leak, meant_for)
+  if lost[wrong_turn].is_empty() { return wrong_turn }
+  likeliest_mistake(rig, scene, leak.filter(id => lost[id].is_empty())) else wrong_turn
+}
+
+// The feed where a leak leaves the way to all of the outputs that its source is `meant_for`.
+fn find_wrong_turn(rig: Rig, scene: Scene, leak: [FeedId], meant_for: [PlaceId]) -> FeedId {
   astray = leak.filter(id => {
     meant_for.all(output => paths.find(scene, scene.feeds[id].to, output) is none)
   })
 
-  first = astray.first() else panic("a leak ends at an output that it isn't meant for")
-  astray.first_where(id => rig.items[scene.feeds[id].from].kind.is_strip()) else first
+  likeliest_mistake(rig, scene, astray)
+    else panic("a leak ends at an output that it isn't meant for")
+}
+
+// A feed from a channel or a bus is likelier to be the mistake than the microphone's own cable.
+fn likeliest_mistake(rig: Rig, scene: Scene, feeds: [FeedId]) -> FeedId? {
+  feeds.first_where(id => rig.items[scene.feeds[id].from].kind.is_strip()) else feeds.first()
 }
 
 // The closed controls that an open feed is tapped before. Whoever closed them may think that they

@@ -20,11 +20,11 @@ fn stop_in(cable_lines: Str, scene_file: Str) -> Stop {
 }
 
 // Pastor leaks to the stream.
-fn opening_in(cable_lines: Str, scene_file: Str, meant_for: [PlaceId]) -> (PlaceId, PlaceId) {
+fn wrong_turn_in(cable_lines: Str, scene_file: Str, meant_for: [PlaceId]) -> (PlaceId, PlaceId) {
   rig = rigs.read("{names}{cable_lines}")
   scene = scene_files.read(rig, scene_file)
   leak = paths.find(scene, pastor, stream) else panic("the test has a leak")
-  feed = scene.feeds[find_opening(rig, scene, leak, meant_for)]
+  feed = scene.feeds[find_wrong_turn(rig, scene, leak, meant_for)]
   (feed.from, feed.to)
 }
 
@@ -65,12 +65,12 @@ test "following cables stops at a ring, and short of another output" {
 
 test "a leak gets through where it leaves the way to its own outputs" {
   scene = "[Ch 1]\nsend: Main\n[Main]\nsend: Ears"
-  expect opening_in("{cables}Ears -> Stream", scene, [hall]) == (main_bus, ears)
-  expect opening_in("{cables}Ears -> Stream", scene, []) == (channel, main_bus)
+  expect wrong_turn_in("{cables}Ears -> Stream", scene, [hall]) == (main_bus, ears)
+  expect wrong_turn_in("{cables}Ears -> Stream", scene, []) == (channel, main_bus)
 }
 
 test "a leak that goes round the mixer gets through at a cable" {
-  expect opening_in("{cables}Box -> Stream", "[Ch 1]\nsend: Main", [hall]) == (box, stream)
+  expect wrong_turn_in("{cables}Box -> Stream", "[Ch 1]\nsend: Main", [hall]) == (box, stream)
 }
 
 test "the controls that a pre-mute feed ignores are listed" {

@@ -81,6 +81,26 @@ fn made_up(seed: u64) -> Church {
   church
 }
 
+// Voices seldom share a way by chance. Here both are also wired through Main to both outputs.
+fn with_main_mix(church: Church) -> Church {
+  main_mix: List<(Text, Text)> = [
+    ("Pastor", "Ch 1"),
+    ("Choir", "Ch 2"),
+    ("Ch 1", "Main"),
+    ("Ch 2", "Main"),
+    ("Main", "Hall"),
+    ("Main", "Stream"),
+  ]
+
+  var links = church.links
+  for (from, to) in main_mix {
+    if links.any(link => link.from == from and link.to == to) { continue }
+    links.push(Link { from, to, stage: 2, is_send: to == "Main", level: 0 })
+  }
+
+  Church { ..church, links }
+}
+
 fn level_text(level: Int?) -> Text {
   if level is some(n) { "{n}" } else { "off" }
 }
@@ -271,8 +291,7 @@ fn Church.expect_loops(self, shown: [Text]) {
 }
 
 // Returns the report, once it has been compared with the model.
-fn compare(seed: u64) -> Text {
-  church = made_up(seed)
+fn compare(church: Church) -> Text {
   report = church.report()
   blocks = report.split_text("\n\n  ").list()[1..]
   loops = after(report, "LOOP: ")
@@ -294,16 +313,21 @@ fn compare(seed: u64) -> Text {
   report
 }
 
-test "the report matches the model" (seed: u64) { _ = compare(seed) }
+test "the report matches the model" (seed: u64) {
+  _ = compare(made_up(seed))
+  _ = compare(with_main_mix(made_up(seed)))
+}
 
 test "the made-up churches have every kind of finding" {
-  all = List.filled_by(2000, seed => compare(u64(seed))).join("")
+  churches = List.filled_by(2000, seed => made_up(u64(seed)))
+  all = churches.map(church => compare(church)).join("")
   for words in [
     "S: ok", "LEAK", "And at", "No cable", "TOO QUIET", "DOUBLED", "LOOP", "from before",
-    "also silences",
   ] {
     expect all.count(words) >= 10
   }
+
+  expect churches.count(church => compare(with_main_mix(church)).contains("also silences")) >= 10
 }
 
 const example_cables: [u8] = embed "../example/cables.txt"

@@ -68,6 +68,12 @@ pub fn find_second(scene: Scene, first: [FeedId], from: PlaceId, to: PlaceId) ->
   none
 }
 
+// Returns the feeds that every open path takes, or nothing if there is no open path.
+pub fn find_unavoidable(scene: Scene, from: PlaceId, to: PlaceId) -> List<FeedId> {
+  path = find(scene, from, to) else return []
+  path.filter(id => find(scene, from, to, avoided: id) is none)
+}
+
 pub spec fn is_unavoidable(scene: Scene, id: FeedId, from: PlaceId, to: PlaceId) -> Bool {
   every path: List<FeedId> {
     if is_open_path(scene, path, from, to) { path.has(id) }

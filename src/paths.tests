@@ -37,3 +37,9 @@ test "there is a second path exactly when there are several" (drawn: List<Wire>,
     expect expected == [first]
   }
 }
+
+test "a feed with a twin isn't unavoidable, and nor is any where there is no path" {
+  scene = all_on([(0, 1), (1, 2), (1, 2), (2, 3)])
+  expect find_unavoidable(scene, 0, 3) == [0, 3]
+  expect find_unavoidable(scene, 0, 4).is_empty()
+}

@@ -3,6 +3,7 @@ import ./causes { End }
 import ./checks { Finding }
 import ./levels
 import ./loops
+import ./losses { Loss }
 import ./paths
 import ./rigs { Rig }
 import ./scenes { Control, Decibels, FeedId, PlaceId }
@@ -11,12 +12,17 @@ import ./setups { SavedScene }
 pub data Report { text: Text, problem_count: Size }
 
 pub fn check(rig: Rig, saved: SavedScene) -> Report {
-  findings =
-    checks.find_problems(saved.scene, saved.sheet, rig.places_of(:source), rig.places_of(:output))
+  sources = rig.places_of(:source)
+  outputs = rig.places_of(:output)
+  findings = checks.find_problems(saved.scene, saved.sheet, sources, outputs)
   found_loops = loops.find(saved.scene)
   problem_count = findings.size + found_loops.size
 
   var writer = Writer { rig, saved }
+  if findings.any(finding => finding.problem is :leak(_, _)) {
+    writer.lost = losses.by_feed(saved.scene, saved.sheet, sources, outputs)
+  }
+
   writer.add_summary(problem_count)
 
   // Leaks come first, since they can't be taken back once the service has begun.
@@ -44,7 +50,12 @@ fn urgency(problem: checks.Problem) -> Int {
   }
 }
 
-type Writer { rig: read Rig, saved: read SavedScene, text: Text = "" }
+type Writer {
+  rig: read Rig,
+  saved: read SavedScene,
+  lost: List<List<Loss>> = [],  // For each feed. It's only worked out if the scene has a leak.
+  text: Text = "",
+}
 
 fn Writer.add_summary(edit self, problem_count: Size) {
   verdict = if problem_count == 0 { "ok" } else { problem_count.with_noun("problem", "problems") }
@@ -98,11 +109,11 @@ fn Writer.add_trace(edit self, source: PlaceId, output: PlaceId) {
 }
 
 fn Writer.add_leak(edit self, source: PlaceId, path: [FeedId], second: List<FeedId>?) {
-  meant_for = @rig.places_of(:output).filter(output => {
-    @saved.sheet.wish(source, output) is some(:wanted | :allowed)
-  })
-
-  @add_detail("Gets through at: {@feed(causes.find_opening(@rig, @saved.scene, path, meant_for))}")
+  meant_for = @rig.places_of(:output).filter(output => @saved.sheet.is_meant_for(source, output))
+  opening = causes.find_opening(@rig, @saved.scene, path, meant_for, @lost)
+  @add_detail("Gets through at: {@feed(opening)}")
+  voices = @lost[opening].map(loss => "{@name(loss.source)} in {@name(loss.output)}")
+  if not voices.is_empty() { @add_detail("Closing it also silences: {voices.join(", ")}") }
   @add_path("Path", path)
   if second is some(other) { @add_path("Another path", other) }
 }

@@ -42,6 +42,25 @@ test "a leak has its point, its paths and the fader that didn't stop it" {
     """
 }
 
+test "lost voices are listed in the cable list's order, however quiet they are" {
+  rig = rigs.read("""
+    mics: Pastor, Talkback, Choir
+    buses: Main
+    sockets: Amp
+    outputs: Hall, Earpieces, Foyer
+    Choir -> Main -> Amp -> Foyer
+    Pastor -> Main -> Amp -> Hall
+    Talkback -> Main -> Earpieces
+    """)
+  sheet =
+    "Foyer, Hall must hear: Choir, Pastor\nOnly Earpieces may hear: Talkback\nToo quiet below: -40"
+  report = check(rig, saved_scene(rig, sheet, each("", "[Main]\nfader: -90")))
+  expect report.text.lines()[3..5] == [
+    "    Gets through at: the cable from Main to Amp (cables.txt:5)",
+    "    Closing it also silences: Pastor in Hall, Pastor in Foyer, Choir in Hall, Choir in Foyer",
+  ]
+}
+
 test "a missing voice has its closed controls, or the two sides of its gap" {
   scene = "[Ch 1]\nsend: Main, off\n[group: Speech]\nmembers: Ch 1\nmuted: yes"
   expect report_on("Hall, Earpieces must hear: Pastor", scene) == """

@@ -17,6 +17,11 @@ pub fn Sheet.rule(self, source: PlaceId, output: PlaceId) -> Rule? { @rules.get(
 
 pub fn Sheet.wish(self, source: PlaceId, output: PlaceId) -> Wish? { @rule(source, output)?.wish }
 
+// Whether an output must or may hear a source.
+pub fn Sheet.is_meant_for(self, source: PlaceId, output: PlaceId) -> Bool {
+  @wish(source, output) is some(:wanted | :allowed)
+}
+
 pub fn Sheet.count(self, wish: Wish) -> Int { @rules.count((_, rule) => rule.wish == wish) }
 
 // Returns a Sheet for each scene. Lines above the first heading are about all of them.
