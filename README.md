@@ -93,6 +93,9 @@ These are proved for every scene, once its files have been read:
 - Lowering or muting a control never closes a path that is tapped before it.
 - Every leak that is found breaks a rule of the sheet, and has an unbroken, open path from its source
   to its output. If such a path exists, the leak is found.
+- The losses worked out for each cable and send are exactly the voices that are heard where they must
+  or may be, and that have no open path there without it.
+- The point chosen for a leak is on its path, and has no losses if any point on that path has none.
 - A wanted voice is found missing exactly when it has no open path.
 - A voice that is found doubled has two different open paths. One that is heard, and isn't found
   doubled or leaking, has a path with no way round any part of it.
@@ -100,7 +103,8 @@ These are proved for every scene, once its files have been read:
   loop is in one that is found.
 
 The rest is only tested: reading the files, listing the sources and outputs to check, choosing the
-point where a signal stops or gets through, adding up levels, that going round a loop isn't counted
-as doubling, and the wording of the report. Besides examples, thousands of made-up churches are
-compared with a slow model that tries every path. The built program is run on 20 scenes of 128
-channels and 48 buses, which takes about a second.
+point where a signal stops, choosing among a leak's points when several or none are safe, passing the
+losses to that choice and printing them in order, adding up levels, that going round a loop isn't
+counted as doubling, and the wording of the report. Besides examples, thousands of made-up churches
+are compared with a slow model that tries every path. The built program is run on 20 scenes of 128
+channels and 48 buses, which takes about a second. It would take two if every scene had a leak.

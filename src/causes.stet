@@ -51,6 +51,11 @@ pub fn find_opening(
   meant_for: [PlaceId],
   lost: [List<Loss>],
 ) -> FeedId {
+  claim leak.has(result)
+  claim every id in leak {
+    if id < lost.size and lost[id].is_empty() { lost[result].is_empty() }
+  }
+
   wrong_turn = find_wrong_turn(rig, scene, leak, meant_for)
   if lost[wrong_turn].is_empty() { return wrong_turn }
   likeliest_mistake(rig, scene, leak.filter(id => lost[id].is_empty())) else wrong_turn

@@ -70,6 +70,13 @@ pub fn find_second(scene: Scene, first: [FeedId], from: PlaceId, to: PlaceId) ->
 
 // Returns the feeds that every open path takes, or nothing if there is no open path.
 pub fn find_unavoidable(scene: Scene, from: PlaceId, to: PlaceId) -> List<FeedId> {
+  require from < scene.places.size, to < scene.places.size
+  claim every id: FeedId {
+    result.has(id)
+      == (is_unavoidable(scene, id, from, to)
+        and any path: List<FeedId> { is_open_path(scene, path, from, to) })
+  }
+
   path = find(scene, from, to) else return []
   path.filter(id => find(scene, from, to, avoided: id) is none)
 }
