@@ -41,3 +41,18 @@ expect_count 127 'Stops at: the mute of Bus 48,'
 expect_count 254 'DOUBLED: Out [12] '
 expect_count 1 'LOOP: Bus 1 -> Bus 2 -> Bus 1'
 expect_count 1 '^Bad: 383 problems'
+
+# Everything goes through Bus 1, so no leak of Mic 128 can be closed without losing a voice.
+awk 'BEGIN {
+  for (c = 1; c <= 128; c++) print "[Ch " c "]\nsend: Bus 1"
+  print "[Bus 1]"
+  for (b = 2; b <= 48; b++) print "send: Bus " b
+}' > church/scenes/Shared.txt
+
+code=0
+"$PROGRAM" check church Shared > out || code=$?
+[ "$code" = 1 ] || { echo "expected exit code 1, but got $code"; exit 1; }
+
+expect_count 47 'Gets through at: the send from Bus 1 to '
+expect_count 47 'Closing it also silences: '
+expect_count 1 "silences: $(seq -s ', ' -f 'Mic %g in Out 48' 1 127)\$"
