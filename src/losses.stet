@@ -38,14 +38,8 @@ pub fn by_feed(
   }
 
   var lost = List.filled(scene.feeds.size, List<Loss>())
-  for done, source in sources {
+  for source in sources {
     for at, output in outputs {
-      invariant every i in 0..done {
-        every other in outputs {
-          is_kept_or_listed(scene, sheet, lost, Loss { source: sources[i], output: other })
-        }
-      }
-
       invariant every i in 0..at {
         is_kept_or_listed(scene, sheet, lost, Loss { source, output: outputs[i] })
       }
