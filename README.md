@@ -107,4 +107,4 @@ point where a signal stops, choosing among a leak's points when several or none 
 losses to that choice and printing them in order, adding up levels, that going round a loop isn't
 counted as doubling, and the wording of the report. Besides examples, thousands of made-up churches
 are compared with a slow model that tries every path. The built program is run on 20 scenes of 128
-channels and 48 buses, which takes about a second. It would take two if every scene had a leak.
+channels and 48 buses, which takes about a second. With leaks in every scene, it takes two or three.
