@@ -108,7 +108,17 @@ pub fn Rig.misuse(self, line: Line, place: PlaceId, consequence: Str) -> syntax.
   line.mistake("\"{item.name}\" is {item.kind.noun}, so {consequence}")
 }
 
+pub spec fn Rig.is_a(self, place: PlaceId, kind: Kind) -> Bool {
+  place < @items.size and @items[place].kind == kind
+}
+
 pub fn Rig.places_of(self, kind: Kind) -> List<PlaceId> {
+  // The harm: a source or an output is left out, and so is never checked.
+  claim every place: PlaceId { result.has(place) == @is_a(place, kind) }
+
+  // Each is listed once, in the cable list's order.
+  claim every i in 1..result.size { result[i - 1] < result[i] }
+
   var places = List<PlaceId>()
   for place, item in @items {
     if item.kind == kind { places.push(place) }

@@ -18,6 +18,11 @@ type Setting = mute | fader | send(PlaceId)
 
 // A strip that the file leaves out is unmuted at 0 dB, so that leaving it out can't hide a leak.
 pub fn read(rig: Rig, file: Str) -> Scene {
+  // No scene can lose a place or a cable of the cable list.
+  claim if succeeds {
+    result.places.size == rig.items.size and rig.cables.is_prefix_of(result.feeds)
+  }
+
   var draft = Draft { places: rig.items.map(item => Place { name: item.name }), feeds: rig.cables }
   var section: Section? = none
   for line in syntax.read_lines(file) {
