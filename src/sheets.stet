@@ -94,8 +94,48 @@ fn read_quietest(line: Line) -> Decibels? {
   limit
 }
 
+// Whether a list such as "Hall, Stream" has a name for this place.
+spec fn lists(rig: Rig, line: Line, names: Str, place: PlaceId) -> Bool {
+  line.items(names) returns items and any name in items { rig.named(name) == place }
+}
+
+// What the words before a line's colon ask of one output.
+spec fn label_asks(rig: Rig, line: Line, label: Str, output: PlaceId) -> Wish? {
+  if label.strip_suffix(" must hear") is some(names) {
+    return if lists(rig, line, names, output) { :wanted } else { none }
+  }
+
+  if label.strip_suffix(" must not hear") is some(names) {
+    return if lists(rig, line, names, output) { :forbidden } else { none }
+  }
+
+  listeners = try label.strip_suffix(" may hear")
+  if listeners == "nobody" { return :forbidden }
+  if lists(rig, line, try listeners.strip_prefix("only "), output) { :allowed } else { :forbidden }
+}
+
+// What a line asks about one source and one output.
+pub spec fn asks(rig: Rig, line: Line, source: PlaceId, output: PlaceId) -> Wish? {
+  (label, names) = try syntax.split_setting(line.text)
+  if rig.is_a(source, :source) and rig.is_a(output, :output) and lists(rig, line, names, source) {
+    label_asks(rig, line, key(label), output)
+  } else {
+    none
+  }
+}
+
 // Returns each source and output that a line speaks of, with what it says about them.
 fn read_wishes(rig: Rig, line: Line) -> List<(PlaceId, PlaceId, Wish)> {
+  claim if succeeds {
+    every source: PlaceId {
+      every output: PlaceId {
+        every wish: Wish {
+          result.has((source, output, wish)) == (asks(rig, line, source, output) == wish)
+        }
+      }
+    }
+  }
+
   (label, names) = syntax.split_setting(line.text) else fail not_a_rule(line)
   outputs = read_outputs(rig, line, key(label))
   sources = find_all(rig, line, names, :source)
@@ -103,6 +143,30 @@ fn read_wishes(rig: Rig, line: Line) -> List<(PlaceId, PlaceId, Wish)> {
 }
 
 fn read_outputs(rig: Rig, line: Line, label: Str) -> List<(PlaceId, Wish)> {
+  claim if succeeds {
+    every output: PlaceId {
+      every wish: Wish {
+        result.has((output, wish))
+          == (rig.is_a(output, :output) and label_asks(rig, line, label, output) == wish)
+      }
+    }
+  }
+
+  // The harm: a source is private, and an output that nobody named is left free to hear it.
+  claim every output: PlaceId {
+    if label == "nobody may hear" and rig.is_a(output, :output) {
+      succeeds and result.has((output, :forbidden))
+    }
+  }
+
+  claim every names: Text {
+    every output: PlaceId {
+      if succeeds and label == "only {names} may hear" and rig.is_a(output, :output) {
+        lists(rig, line, names, output) or result.has((output, :forbidden))
+      }
+    }
+  }
+
   if label.strip_suffix(" must hear") is some(names) {
     return find_all(rig, line, names, :output).map(output => (output, Wish.wanted))
   }
@@ -129,12 +193,24 @@ fn not_a_rule(line: Line) -> Mistake {
 }
 
 fn find_all(rig: Rig, line: Line, names: Str, kind: Kind) -> List<PlaceId> {
-  line.items(names).map(name => {
+  claim if succeeds {
+    every place: PlaceId { result.has(place) == lists(rig, line, names, place) }
+  }
+
+  // A misspelled name is never passed over.
+  claim if succeeds {
+    every name in line.items(names) { rig.named(name) is some(place) and rig.is_a(place, kind) }
+  }
+
+  var places = List<PlaceId>()
+  for name in line.items(names) {
     place = rig.find(line, name)
     if rig.items[place].kind != kind {
       fail rig.misuse(line, place, "it can't be used as {kind.noun}")
     }
 
-    place
-  })
+    places.push(place)
+  }
+
+  places
 }
