@@ -43,6 +43,12 @@ pub fn load(folder: Path) -> Setup {
 
 // Returns the names of the scenes' files, and of the other files that aren't hidden.
 fn list_scenes(folder: Path) -> (List<Text>, List<Text>) {
+  claim if succeeds {
+    every j, later in result.0 {
+      every i in 0..j { key(scene_name(result.0[i])) != key(scene_name(later)) }
+    }
+  }
+
   listed = io.list_names("{folder}/{scenes_folder}") catch e {
     fail Refusal { message: e.unquoted() }
   }
@@ -54,7 +60,12 @@ fn list_scenes(folder: Path) -> (List<Text>, List<Text>) {
   }
 
   var seen = Set<Text>()
-  for file in files {
+  for at, file in files {
+    invariant every i in 0..at { seen.has(key(scene_name(files[i]))) }
+    invariant every j in 0..at {
+      every i in 0..j { key(scene_name(files[i])) != key(scene_name(files[j])) }
+    }
+
     if not seen.add(key(scene_name(file))) {
       fail Refusal { message: "two scenes are called \"{scene_name(file)}\"" }
     }

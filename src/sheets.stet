@@ -1,4 +1,6 @@
 // Reads the sheet that says who must be heard where, and who mustn't.
+part sheet_meaning
+
 import ./rigs { Kind, Rig }
 import ./scene_files
 import ./scenes { Decibels, PlaceId }
@@ -24,33 +26,39 @@ pub fn Sheet.is_meant_for(self, source: PlaceId, output: PlaceId) -> Bool {
 
 pub fn Sheet.count(self, wish: Wish) -> Int { @rules.count((_, rule) => rule.wish == wish) }
 
+pub spec fn are_distinct(names: [Text]) -> Bool {
+  every j in 0..names.size {
+    every i in 0..j { key(names[i]) != key(names[j]) }
+  }
+}
+
 // Returns a Sheet for each scene. Lines above the first heading are about all of them.
 pub fn read(rig: Rig, scene_names: [Text], file: Str) -> List<Sheet> {
+  proved require are_distinct(scene_names)
+  claim if succeeds {
+    result.size == scene_names.size
+      and every scene, name in scene_names { result[scene].is_true_to(rig, file, name) }
+  }
+
   lines = syntax.read_lines(file)
   var sheets = List.filled(scene_names.size, Sheet {})
-  var chosen = List.filled_by(scene_names.size, scene => scene)
-  for line in lines {
+  var chosen = List.filled_by(scene_names.size, scene => Size(scene))
+  for at, line in lines {
+    invariant sheets.size == scene_names.size
+    invariant every scene, name in scene_names { chosen.has(scene) == is_for(lines[..at], name) }
+    invariant every scene, name in scene_names { sheets[scene].loses_nothing(rig, lines, at, name) }
+    invariant every scene, name in scene_names { sheets[scene].adds_nothing(rig, lines, name) }
+    invariant every scene, name in scene_names {
+      sheets[scene].quietest == strictest(lines[..at], name)
+    }
+
     if line.heading() is some(heading) {
-      chosen = line.items(heading).map(name => find_scene(scene_names, line, name))
-      continue
-    }
-
-    if read_quietest(line) is some(limit) {
-      // Every line has to hold, so the strictest limit is the one that counts.
-      for scene in chosen {
-        sheets[scene].quietest = max(sheets[scene].quietest else limit, limit)
-      }
-
-      continue
-    }
-
-    for (source, output, wish) in read_wishes(rig, line) {
-      for scene in chosen {
-        if sheets[scene].add(source, output, Rule { wish, line: line.number }) is some(earlier) {
-          pair = "{rig.items[output].name} both must and must not hear {rig.items[source].name}"
-          fail line.mistake("in {scene_names[scene]}, {pair} (see line {earlier.line})")
-        }
-      }
+      chosen = find_scenes(scene_names, line, heading)
+    } else if read_quietest(line) is some(limit) {
+      prove every pair: (PlaceId, PlaceId) { asks(rig, line, pair.0, pair.1) is none }
+      add_limit(edit sheets, chosen, limit)
+    } else {
+      add_rules(edit sheets, chosen, rig, scene_names, line)
     }
   }
 
@@ -64,9 +72,89 @@ pub fn read(rig: Rig, scene_names: [Text], file: Str) -> List<Sheet> {
   sheets
 }
 
-fn find_scene(scene_names: [Text], line: Line, name: Str) -> Size {
-  scene_names.find_where(scene => key(scene) == key(name))
-    else fail line.mistake("there is no scene called \"{name}\"")
+fn find_scenes(scene_names: [Text], line: Line, heading: Str) -> List<Size> {
+  claim if succeeds and are_distinct(scene_names) {
+    every scene, name in scene_names { result.has(scene) == lists_scene(line, heading, name) }
+  }
+
+  var found = List<Size>()
+  for name in line.items(heading) {
+    scene = scene_names.find_where(scene => key(scene) == key(name))
+      else fail line.mistake("there is no scene called \"{name}\"")
+    found.push(scene)
+  }
+
+  found
+}
+
+// Every line has to hold, so the strictest limit is the one that counts.
+fn add_limit(edit sheets: List<Sheet>, chosen: [Size], limit: Decibels) {
+  claim sheets.size == (old sheets).size
+  claim every scene, sheet in sheets { identical(sheet.rules, (old sheets)[scene].rules) }
+  claim every scene, before in old sheets {
+    sheets[scene].quietest
+      == if chosen.has(scene) {
+        some(max(before.quietest else limit, limit))
+      } else {
+        before.quietest
+      }
+  }
+
+  for scene in chosen {
+    sheets[scene].quietest = max(sheets[scene].quietest else limit, limit)
+  }
+}
+
+// Whether `after` has what `before` had, and otherwise only what a line asks.
+spec fn only_adds(before: Sheet, after: Sheet, rig: Rig, line: Line, is_chosen: Bool) -> Bool {
+  every pair: (PlaceId, PlaceId) {
+    after.rules.get(pair) == before.rules.get(pair)
+      or (is_chosen
+        and after.rules.get(pair) is some(rule)
+        and rule.line == line.number
+        and asks(rig, line, pair.0, pair.1) == rule.wish
+        and (before.rules.get(pair)?.wish is none | some(:allowed)))
+  }
+}
+
+fn add_rules(edit sheets: List<Sheet>, chosen: [Size], rig: Rig, scene_names: [Text], line: Line) {
+  claim sheets.size == (old sheets).size
+  claim every scene, sheet in sheets {
+    only_adds((old sheets)[scene], sheet, rig, line, chosen.has(scene))
+  }
+
+  claim if succeeds {
+    every scene, sheet in sheets {
+      every pair: (PlaceId, PlaceId) {
+        not chosen.has(scene) or sheet.keeps(pair, asks(rig, line, pair.0, pair.1))
+      }
+    }
+  }
+
+  wishes = read_wishes(rig, line)
+  for done, (source, output, wish) in wishes {
+    for at, scene in chosen {
+      invariant sheets.size == (old sheets).size
+      invariant every other, sheet in sheets {
+        only_adds((old sheets)[other], sheet, rig, line, chosen.has(other))
+      }
+
+      invariant every i in 0..done {
+        every other, sheet in sheets {
+          not chosen.has(other) or sheet.keeps((wishes[i].0, wishes[i].1), wishes[i].2)
+        }
+      }
+
+      invariant every i in 0..at {
+        chosen[i] < sheets.size and sheets[chosen[i]].keeps((source, output), wish)
+      }
+
+      if sheets[scene].add(source, output, Rule { wish, line: line.number }) is some(earlier) {
+        pair = "{rig.items[output].name} both must and must not hear {rig.items[source].name}"
+        fail line.mistake("in {scene_names[scene]}, {pair} (see line {earlier.line})")
+      }
+    }
+  }
 }
 
 // Adds a rule, unless it contradicts an earlier one, which is then returned.
@@ -87,41 +175,15 @@ fn Sheet.add(edit self, source: PlaceId, output: PlaceId, rule: Rule) -> Rule? {
 
 // Reads a line such as "Too quiet below: -40", and returns none for any other kind of line.
 fn read_quietest(line: Line) -> Decibels? {
+  claim if succeeds and result is not none {
+    syntax.split_setting(line.text) is some((label, _)) and key(label) == "too quiet below"
+  }
+
   (label, value) = try syntax.split_setting(line.text)
   if key(label) != "too quiet below" { return none }
   some(:at(limit)) =
     scene_files.read_level(value) else fail line.mistake("expected a level such as -40")
   limit
-}
-
-// Whether a list such as "Hall, Stream" has a name for this place.
-spec fn lists(rig: Rig, line: Line, names: Str, place: PlaceId) -> Bool {
-  line.items(names) returns items and any name in items { rig.named(name) == place }
-}
-
-// What the words before a line's colon ask of one output.
-spec fn label_asks(rig: Rig, line: Line, label: Str, output: PlaceId) -> Wish? {
-  if label.strip_suffix(" must hear") is some(names) {
-    return if lists(rig, line, names, output) { :wanted } else { none }
-  }
-
-  if label.strip_suffix(" must not hear") is some(names) {
-    return if lists(rig, line, names, output) { :forbidden } else { none }
-  }
-
-  listeners = try label.strip_suffix(" may hear")
-  if listeners == "nobody" { return :forbidden }
-  if lists(rig, line, try listeners.strip_prefix("only "), output) { :allowed } else { :forbidden }
-}
-
-// What a line asks about one source and one output.
-pub spec fn asks(rig: Rig, line: Line, source: PlaceId, output: PlaceId) -> Wish? {
-  (label, names) = try syntax.split_setting(line.text)
-  if rig.is_a(source, :source) and rig.is_a(output, :output) and lists(rig, line, names, source) {
-    label_asks(rig, line, key(label), output)
-  } else {
-    none
-  }
 }
 
 // Returns each source and output that a line speaks of, with what it says about them.

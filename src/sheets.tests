@@ -68,3 +68,18 @@ test "the strictest limit on quiet voices is the one that counts" {
   expect sheets.map(sheet => sheet.quietest) == [-40, -20]
   expect mistake_in("Too quiet below: {each("off", "low")}") == "1: expected a level such as -40"
 }
+
+test "a heading ends the one before it, and a scene can come under several" {
+  sheets = sheets_of("""
+    [Worship]
+    Too quiet below: -30
+    Hall must hear: Pastor
+    [Sermon]
+    Nobody may hear: Pastor
+    [Worship]
+    Ears must not hear: Pastor
+    """)
+  expect sheets[0].wishes(pastor) == [:wanted, :forbidden, none]
+  expect sheets[1].wishes(pastor) == [:forbidden, :forbidden, :forbidden]
+  expect sheets.map(sheet => sheet.quietest) == [-30, none]
+}
