@@ -1,9 +1,10 @@
 // Names the point where a wanted signal stops, or an unwanted one gets through.
-import graph
+import ./checks { is_heard }
 import ./losses { Loss }
-import ./paths
+import ./paths { is_open_path }
 import ./rigs { Rig }
-import ./scenes { Control, FeedId, PlaceId, Scene }
+import ./scenes { Control, Feed, FeedId, PlaceId, Scene }
+import ./wiring { has_feed, is_wired, is_wired_path }
 
 pub type Stop =
   // The signal gets as far as the first of these controls. Opening them all opens `path`.
@@ -15,31 +16,151 @@ pub type Stop =
 // `neighbors` are the places that lie one feed further on.
 pub data End { place: PlaceId, neighbors: List<PlaceId> }
 
+type Direction = forward | backward
+
+// The place that a feed is followed from, and the one that it's followed to.
+fn Direction.ends(self, feed: Feed) -> (PlaceId, PlaceId) {
+  if self is :forward { (feed.from, feed.to) } else { (feed.to, feed.from) }
+}
+
+// Whether `controls` are all of the closed controls that a path goes through, and no others.
+pub spec fn block(scene: Scene, controls: [Control], path: [FeedId]) -> Bool {
+  every control: Control {
+    controls.has(control)
+      == (scene.is_closed(control) and any id in path { scene.goes_through(id, control) })
+  }
+}
+
+// Whether a source's sound gets to the feed of `path` that a control is on.
+pub spec fn gets_as_far_as(scene: Scene, path: [FeedId], control: Control) -> Bool {
+  any at, id in path {
+    scene.goes_through(id, control) and every i in 0..at { scene.carries(path[i]) }
+  }
+}
+
+// Whether a stop is really why an output doesn't hear a source.
+pub spec fn is_real_stop(scene: Scene, source: PlaceId, output: PlaceId, stop: Stop) -> Bool {
+  match stop {
+    :closed(path, controls) => is_wired_path(scene, path, source, output)
+      and block(scene, controls, path)
+      and controls.size > 0
+      and gets_as_far_as(scene, path, controls[0])
+    :unwired(near, far) => is_wired(scene, source, near.place)
+      and is_wired(scene, far.place, output)
+      and not is_wired(scene, source, output)
+      and not is_wired(scene, near.place, far.place)
+      and every place: PlaceId {
+        near.neighbors.has(place) == has_feed(scene, near.place, place)
+          and far.neighbors.has(place) == has_feed(scene, place, far.place)
+      }
+  }
+}
+
 // Explains why an output doesn't hear a source. Of several closed paths, it takes the one with the
 // fewest controls to open.
 pub fn find_stop(rig: Rig, scene: Scene, source: PlaceId, output: PlaceId) -> Stop {
-  forward: List<(Int, Int)> = scene.feeds.map(feed => (Int(feed.from), Int(feed.to)))
-  network = graph.Network.from_edges(scene.places.size, forward)
-    else panic("a scene's feeds join its own places")
-  costs = List.filled_by(scene.feeds.size, id => u32(scene.closed_controls(id).size))
-  nearest = network.shortest_path(source, output, costs) else {
-    backward = forward.map(((from, to)) => (to, from))
-    return :unwired(find_end(rig, forward, source), find_end(rig, backward, output))
+  claim is_heard(scene, source, output) or is_real_stop(scene, source, output, result)
+
+  path = wiring.find_least_closed(scene, source, output) else {
+    near = find_end(rig, scene, source, :forward)
+    far = find_end(rig, scene, output, :backward)
+    proof wiring.wires_join(scene, source, near.place, far.place)
+    proof wiring.wires_join(scene, source, far.place, output)
+    return :unwired(near, far)
   }
 
-  path = nearest.edges.map(id => FeedId(id))
-  :closed(path, distinct_items(path.flat_map(id => scene.closed_controls(id))))
+  controls = closed_along(scene, path)
+  prove controls.size > 0 or is_open_path(scene, path, source, output)
+  :closed(path, controls)
 }
 
-fn find_end(rig: Rig, links: [(Int, Int)], start: PlaceId) -> End {
+// The closed controls on a path, each once, in the order that the signal meets them.
+fn closed_along(scene: Scene, path: [FeedId]) -> List<Control> {
+  claim block(scene, result, path)
+  claim if result.size > 0 {
+    gets_as_far_as(scene, path, result[0])
+  } else {
+    every id in path { scene.carries(id) }
+  }
+
+  var controls = List<Control>()
+  for at, id in path {
+    invariant block(scene, controls, path[..at])
+    invariant if controls.size > 0 {
+      gets_as_far_as(scene, path, controls[0])
+    } else {
+      every i in 0..at { scene.carries(path[i]) }
+    }
+
+    controls.append(scene.closed_controls(id).filter(control => not controls.has(control)))
+  }
+
+  controls
+}
+
+// The harm: a volunteer opens every control that was named, and the voice still isn't heard.
+pub proof fn opening_the_named_controls_brings_the_voice_back(
+  before: Scene,
+  after: Scene,
+  source: PlaceId,
+  output: PlaceId,
+  path: List<FeedId>,
+  named: List<Control>,
+) {
+  require is_real_stop(before, source, output, :closed(path, named))
+  require checks.are_wired_alike(before, after)
+  require every control: Control {
+    if after.is_closed(control) { before.is_closed(control) and not named.has(control) }
+  }
+
+  claim is_open_path(after, path, source, output)
+}
+
+fn find_end(rig: Rig, scene: Scene, start: PlaceId, direction: Direction) -> End {
+  claim if direction is :forward {
+    is_wired(scene, start, result.place)
+  } else {
+    is_wired(scene, result.place, start)
+  }
+
+  claim every place: PlaceId {
+    result.neighbors.has(place)
+      == any feed in scene.feeds { direction.ends(feed) == (result.place, place) }
+  }
+
+  proof wiring.a_path_is_wired(scene, wiring.Route { feeds: [] }, start, start)
   var place = start, visited = Set.of([start])
   loop {
-    neighbors = distinct_items(links.filter(link => link.0 == place).map(link => PlaceId(link.1)))
+    invariant if direction is :forward {
+      is_wired(scene, start, place)
+    } else {
+      is_wired(scene, place, start)
+    }
+
+    neighbors = find_neighbors(scene, place, direction)
     [next] = neighbors else return End { place, neighbors }
     is_over = rig.items[place].kind.is_strip() or rig.items[next].kind is :source | :output
     if is_over or not visited.add(next) { return End { place, neighbors } }
+    proof wiring.wires_join(scene, start, place, next)
+    proof wiring.wires_join(scene, next, place, start)
+    proof wiring.a_feed_is_a_path(scene, place, next)
+    proof wiring.a_feed_is_a_path(scene, next, place)
     place = next
   }
+}
+
+fn find_neighbors(scene: Scene, place: PlaceId, direction: Direction) -> List<PlaceId> {
+  claim every other: PlaceId {
+    result.has(other) == any feed in scene.feeds { direction.ends(feed) == (place, other) }
+  }
+
+  var neighbors = List<PlaceId>()
+  for feed in scene.feeds {
+    (here, there) = direction.ends(feed)
+    if here == place { neighbors.push_unique(there) }
+  }
+
+  neighbors
 }
 
 // The feed to close for a leak. That's its wrong turn, unless closing that would lose a voice and
@@ -82,5 +203,3 @@ pub fn bypassed_controls(scene: Scene, open_feed: FeedId) -> List<Control> {
   scene.controls_before(scene.feeds[open_feed].from, :post_fader)
     .filter(control => scene.level(control) is :off)
 }
-
-fn distinct_items<T: Key + Copy + Owned>(items: [T]) -> List<T> { Set.of(items).keys() }

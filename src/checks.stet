@@ -164,8 +164,8 @@ pub spec fn is_tapped_before(scene: Scene, id: FeedId, control: Control) -> Bool
   }
 }
 
-// Whether two scenes are wired alike, and no control but `lowered` has been closed in the second.
-pub spec fn only_lowers(before: Scene, after: Scene, lowered: Control) -> Bool {
+// Whether two scenes differ only in how their controls are set.
+pub spec fn are_wired_alike(before: Scene, after: Scene) -> Bool {
   after.places.size == before.places.size
     and after.feeds.size == before.feeds.size
     and (every id, place in before.places { after.places[id].groups == place.groups })
@@ -174,9 +174,13 @@ pub spec fn only_lowers(before: Scene, after: Scene, lowered: Control) -> Bool {
         and after.feeds[id].to == feed.to
         and after.feeds[id].tap == feed.tap
     })
-    and every other: Control {
-      other == lowered or before.is_closed(other) or not after.is_closed(other)
-    }
+}
+
+// Whether two scenes are wired alike, and no control but `lowered` has been closed in the second.
+pub spec fn only_lowers(before: Scene, after: Scene, lowered: Control) -> Bool {
+  are_wired_alike(before, after) and every other: Control {
+    other == lowered or before.is_closed(other) or not after.is_closed(other)
+  }
 }
 
 pub proof fn lowering_a_control_never_silences_a_feed_tapped_before_it(

@@ -1,0 +1,110 @@
+// Follows a scene's cables and sends whether they're open or not.
+import graph
+import ./scenes { FeedId, PlaceId, Scene }
+
+// Whether `path` leads from one place to another with no gap.
+pub spec fn is_wired_path(scene: Scene, path: [FeedId], from: PlaceId, to: PlaceId) -> Bool {
+  if path.size == 0 { return from == to }
+  (every id in path { id < scene.feeds.size })
+    and scene.feeds[path[0]].from == from
+    and scene.feeds[path[path.size - 1]].to == to
+    and every i in 1..path.size { scene.feeds[path[i - 1]].to == scene.feeds[path[i]].from }
+}
+
+// A path of any length, so that two can always be joined.
+pub spec data Route { feeds: List<FeedId> }
+
+pub spec fn is_wired(scene: Scene, from: PlaceId, to: PlaceId) -> Bool {
+  any route: Route { is_wired_path(scene, route.feeds, from, to) }
+}
+
+pub spec fn has_feed(scene: Scene, from: PlaceId, to: PlaceId) -> Bool {
+  any feed in scene.feeds { feed.from == from and feed.to == to }
+}
+
+// Returns the path with the fewest closed controls.
+pub fn find_least_closed(scene: Scene, from: PlaceId, to: PlaceId) -> List<FeedId>? {
+  require from < scene.places.size, to < scene.places.size
+  claim if result is some(path) {
+    is_wired_path(scene, path, from, to)
+  } else {
+    not is_wired(scene, from, to)
+  }
+
+  edges: List<(Int, Int)> = scene.feeds.map(feed => (Int(feed.from), Int(feed.to)))
+  network = graph.Network.from_edges(scene.places.size, edges)
+    else panic("a scene's feeds join its own places")
+  reached = network.graph.reached([from])
+  if not reached[to] {
+    prove every id, feed in scene.feeds { edges[id] == (Int(feed.from), Int(feed.to)) }
+    prove every route: Route { not is_wired_path(scene, route.feeds, from, to) } by {
+      wires_stay_inside(scene, reached, route.feeds, from, to)
+    }
+
+    return none
+  }
+
+  // The library's claims cover this search and its steps, but not `shortest_path` or `path`.
+  costs = List.filled_by(scene.feeds.size, id => u32(scene.closed_controls(id).size))
+  nearest = network.shortest_paths([from], costs)
+  var path = List<FeedId>(), place = to
+  while place != from {
+    invariant place < scene.places.size
+    invariant is_wired_path(scene, path.reversed(), place, to)
+
+    (earlier, id) = nearest.last_step(place) else panic("the search has reached this place")
+    prove id < scene.feeds.size and scene.feeds[id].from == earlier and scene.feeds[id].to == place
+    path.push(id)
+    place = earlier
+  }
+
+  path.reversed()
+}
+
+// No path leads out of the places that a finished search has reached.
+proof fn wires_stay_inside(
+  scene: Scene,
+  reached: [Bool],
+  path: [FeedId],
+  from: PlaceId,
+  to: PlaceId,
+) {
+  require reached.size == scene.places.size and from < reached.size and to < reached.size
+  require reached[from] and every feed in scene.feeds { not reached[feed.from] or reached[feed.to] }
+  claim if is_wired_path(scene, path, from, to) { reached[to] }
+
+  if path.size > 0 and is_wired_path(scene, path, from, to) {
+    last = scene.feeds[path[path.size - 1]]
+    wires_stay_inside(scene, reached, path[..path.size - 1], from, last.from)
+  }
+}
+
+pub proof fn a_feed_is_a_path(scene: Scene, from: PlaceId, to: PlaceId) {
+  claim if has_feed(scene, from, to) { is_wired(scene, from, to) }
+
+  if scene.feeds.find_where(feed => feed.from == from and feed.to == to) is some(id) {
+    a_path_is_wired(scene, Route { feeds: [id] }, from, to)
+  }
+}
+
+pub proof fn wires_join(scene: Scene, from: PlaceId, middle: PlaceId, to: PlaceId) {
+  claim if is_wired(scene, from, middle) and is_wired(scene, middle, to) {
+    is_wired(scene, from, to)
+  }
+
+  prove every first: Route {
+    every second: Route {
+      if is_wired_path(scene, first.feeds, from, middle)
+          and is_wired_path(scene, second.feeds, middle, to) {
+        is_wired(scene, from, to)
+      }
+    }
+  } by {
+    a_path_is_wired(scene, Route { feeds: first.feeds + second.feeds }, from, to)
+  }
+}
+
+pub proof fn a_path_is_wired(scene: Scene, route: Route, from: PlaceId, to: PlaceId) {
+  require is_wired_path(scene, route.feeds, from, to)
+  claim is_wired(scene, from, to)
+}
