@@ -16,12 +16,14 @@ pub spec fn is_heard(scene: Scene, source: PlaceId, output: PlaceId) -> Bool {
   any path: List<FeedId> { is_open_path(scene, path, source, output) }
 }
 
-// Whether there is a path, and no way round any part of it.
+// Whether a path is open, and there is no way round any part of it.
+pub spec fn is_only_path(scene: Scene, path: [FeedId], source: PlaceId, output: PlaceId) -> Bool {
+  is_open_path(scene, path, source, output)
+    and every id in path { is_unavoidable(scene, id, source, output) }
+}
+
 pub spec fn is_heard_once(scene: Scene, source: PlaceId, output: PlaceId) -> Bool {
-  any path: List<FeedId> {
-    is_open_path(scene, path, source, output)
-      and every id in path { is_unavoidable(scene, id, source, output) }
-  }
+  any path: List<FeedId> { is_only_path(scene, path, source, output) }
 }
 
 // Whether a problem is real, and the paths that come with it are too.
@@ -43,7 +45,8 @@ pub spec fn is_real(
     :doubled(first, second) => wish != :forbidden
       and is_open_path(scene, first, source, output)
       and is_open_path(scene, second, source, output)
-      and any id in first { not second.has(id) }
+      and (any id in first { not second.has(id) })
+      and not is_heard_once(scene, source, output)
   }
 }
 
@@ -70,7 +73,16 @@ pub fn judge(scene: Scene, sheet: Sheet, source: PlaceId, output: PlaceId) -> Pr
 
   second = paths.find_second(scene, path, source, output)
   if wish == :forbidden { return :leak(path, second) }
-  if second is some(other) { return :doubled(path, other) }
+  if second is some(other) {
+    // A path with no way round any part of it would be all of `path`, which has a way round.
+    prove every only: List<FeedId> {
+      if is_only_path(scene, only, source, output) { only == path }
+    } by {
+      paths.direct_paths_have_no_shortcut(scene, path, only, source, output)
+    }
+
+    return :doubled(path, other)
+  }
 
   limit = try sheet.quietest
   if wish == :wanted and levels.is_below(scene, path, limit) {

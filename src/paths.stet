@@ -14,12 +14,22 @@ pub spec fn avoids(path: [FeedId], avoided: FeedId?) -> Bool {
   every id in path { avoided != id }
 }
 
+// Whether a path keeps clear of loops: it never comes back to its start, or into a place by a
+// second feed.
+pub spec fn is_direct(scene: Scene, path: [FeedId], from: PlaceId) -> Bool {
+  (every id in path { id < scene.feeds.size and scene.feeds[id].to != from }) and every id in path {
+    every other in path { id == other or scene.feeds[id].to != scene.feeds[other].to }
+  }
+}
+
 // Returns an open path with the fewest feeds, which doesn't use the feed `avoided`.
 pub fn find(scene: Scene, from: PlaceId, to: PlaceId, avoided: FeedId? = none) -> List<FeedId>? {
   require from < scene.places.size, to < scene.places.size
   claim if result is some(path) {
     is_open_path(scene, path, from, to) and avoids(path, avoided)
   }
+
+  claim if result is some(path) { is_direct(scene, path, from) }
 
   claim if result is none {
     every path: List<FeedId> {
@@ -42,6 +52,9 @@ pub fn find(scene: Scene, from: PlaceId, to: PlaceId, avoided: FeedId? = none) -
   while arrivals[place] is :by(id) {
     invariant place < arrivals.size and arrivals[place] is not :unreached
     invariant is_open_path(scene, path.reversed(), place, to) and avoids(path, avoided)
+    invariant every taken in path {
+      taken < scene.feeds.size and arrivals[scene.feeds[taken].to] == :by(taken)
+    }
 
     path.push(id)
     place = scene.feeds[id].from
@@ -178,5 +191,48 @@ proof fn paths_stay_inside(
   if path.size > 0 and is_open_path(scene, path, from, to) {
     last = scene.feeds[path[path.size - 1]]
     paths_stay_inside(scene, arrivals, avoided, path[..path.size - 1], from, last.from)
+  }
+}
+
+// No feed of a direct path can be left out.
+pub proof fn direct_paths_have_no_shortcut(
+  scene: Scene,
+  direct: [FeedId],
+  other: [FeedId],
+  from: PlaceId,
+  to: PlaceId,
+) {
+  require is_open_path(scene, direct, from, to) and is_direct(scene, direct, from)
+  require is_open_path(scene, other, from, to) and every id in other { direct.has(id) }
+  claim other == direct
+
+  agree_from_the_end(scene, direct, direct, other, from, to)
+}
+
+proof fn agree_from_the_end(
+  scene: Scene,
+  direct: [FeedId],
+  first: [FeedId],
+  second: [FeedId],
+  from: PlaceId,
+  to: PlaceId,
+) {
+  require is_direct(scene, direct, from)
+  require is_open_path(scene, first, from, to) and every id in first { direct.has(id) }
+  require is_open_path(scene, second, from, to) and every id in second { direct.has(id) }
+  claim first == second
+  decreases first.size
+
+  if first.size > 0 and second.size > 0 {
+    last = first[first.size - 1]
+    prove last == second[second.size - 1]
+    agree_from_the_end(
+      scene,
+      direct,
+      first[..first.size - 1],
+      second[..second.size - 1],
+      from,
+      scene.feeds[last].from,
+    )
   }
 }
