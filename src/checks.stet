@@ -2,7 +2,7 @@
 import ./levels
 import ./paths { is_open_path, is_unavoidable }
 import ./scenes { Control, Decibels, FeedId, PlaceId, Scene }
-import ./sheets { Sheet, Wish }
+import ./sheets { Sheet }
 
 pub type Problem =
   | leak(path: List<FeedId>, second: List<FeedId>?)
@@ -26,21 +26,37 @@ pub spec fn is_heard_once(scene: Scene, source: PlaceId, output: PlaceId) -> Boo
   any path: List<FeedId> { is_only_path(scene, path, source, output) }
 }
 
+// Whether a wanted voice arrives below the sheet's limit, without going round a loop.
+pub spec fn is_too_quiet(
+  scene: Scene,
+  sheet: Sheet,
+  path: [FeedId],
+  source: PlaceId,
+  output: PlaceId,
+) -> Bool {
+  sheet.wish(source, output) == :wanted
+    and is_open_path(scene, path, source, output)
+    and paths.is_direct(scene, path, source)
+    and sheet.quietest is some(limit)
+    and levels.gain(scene, path) < limit.units
+}
+
 // Whether a problem is real, and the paths that come with it are too.
 pub spec fn is_real(
   scene: Scene,
-  wish: Wish?,
+  sheet: Sheet,
   source: PlaceId,
   output: PlaceId,
   problem: Problem,
 ) -> Bool {
+  wish = sheet.wish(source, output)
   match problem {
     :leak(path, second) => wish == :forbidden
       and is_open_path(scene, path, source, output)
       and if second is some(other) { is_open_path(scene, other, source, output) } else { true }
     :missing => wish == :wanted and not is_heard(scene, source, output)
-    :too_quiet(path, _) => wish == :wanted
-      and is_open_path(scene, path, source, output)
+    :too_quiet(path, limit) => is_too_quiet(scene, sheet, path, source, output)
+      and sheet.quietest == limit
       and is_heard_once(scene, source, output)
     :doubled(first, second) => wish != :forbidden
       and is_open_path(scene, first, source, output)
@@ -50,9 +66,12 @@ pub spec fn is_real(
   }
 }
 
-pub spec fn is_fine(scene: Scene, wish: Wish?, source: PlaceId, output: PlaceId) -> Bool {
+pub spec fn is_fine(scene: Scene, sheet: Sheet, source: PlaceId, output: PlaceId) -> Bool {
+  wish = sheet.wish(source, output)
   if is_heard(scene, source, output) {
-    wish != :forbidden and is_heard_once(scene, source, output)
+    wish != :forbidden
+      and is_heard_once(scene, source, output)
+      and every path: List<FeedId> { not is_too_quiet(scene, sheet, path, source, output) }
   } else {
     wish != :wanted
   }
@@ -60,11 +79,8 @@ pub spec fn is_fine(scene: Scene, wish: Wish?, source: PlaceId, output: PlaceId)
 
 pub fn judge(scene: Scene, sheet: Sheet, source: PlaceId, output: PlaceId) -> Problem? {
   require source < scene.places.size, output < scene.places.size
-  claim if result is some(problem) {
-    is_real(scene, sheet.wish(source, output), source, output, problem)
-  } else {
-    is_fine(scene, sheet.wish(source, output), source, output)
-  }
+  claim (result is none) == is_fine(scene, sheet, source, output)
+  claim if result is some(problem) { is_real(scene, sheet, source, output, problem) }
 
   wish = sheet.wish(source, output)
   path = paths.find(scene, source, output) else {
@@ -84,6 +100,13 @@ pub fn judge(scene: Scene, sheet: Sheet, source: PlaceId, output: PlaceId) -> Pr
     return :doubled(path, other)
   }
 
+  // No other path could be too quiet, since it would have all of this one's feeds.
+  prove every quiet: List<FeedId> {
+    if is_too_quiet(scene, sheet, quiet, source, output) { quiet == path }
+  } by {
+    paths.direct_paths_have_no_shortcut(scene, quiet, path, source, output)
+  }
+
   limit = try sheet.quietest
   if wish == :wanted and levels.is_below(scene, path, limit) {
     :too_quiet(path, limit)
@@ -94,13 +117,7 @@ pub fn judge(scene: Scene, sheet: Sheet, source: PlaceId, output: PlaceId) -> Pr
 
 pub spec fn are_real(scene: Scene, sheet: Sheet, findings: [Finding]) -> Bool {
   every found in findings {
-    is_real(
-      scene,
-      sheet.wish(found.source, found.output),
-      found.source,
-      found.output,
-      found.problem,
-    )
+    is_real(scene, sheet, found.source, found.output, found.problem)
   }
 }
 
@@ -111,7 +128,7 @@ pub spec fn is_fine_or_reported(
   source: PlaceId,
   output: PlaceId,
 ) -> Bool {
-  is_fine(scene, sheet.wish(source, output), source, output)
+  is_fine(scene, sheet, source, output)
     or any found in findings { found.source == source and found.output == output }
 }
 
