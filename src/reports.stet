@@ -11,34 +11,30 @@ import ./setups { SavedScene }
 
 pub data Report { text: Text, problem_count: Size }
 
+// One finding, one loop, or one output of a trace.
+data Entry { title: Text, details: List<Text> }
+
 pub fn check(rig: Rig, saved: SavedScene) -> Report {
-  sources = rig.places_of(:source)
-  outputs = rig.places_of(:output)
-  findings = checks.find_problems(saved.scene, saved.sheet, sources, outputs)
-  found_loops = loops.find(saved.scene)
-  problem_count = findings.size + found_loops.size
-
-  var writer = Writer { rig, saved }
-  if findings.any(finding => finding.problem is :leak(_, _)) {
-    writer.lost = losses.by_feed(saved.scene, saved.sheet, sources, outputs)
-  }
-
-  writer.add_summary(problem_count)
-
-  // Leaks come first, since they can't be taken back once the service has begun.
-  for finding in findings.sorted_by(finding => urgency(finding.problem)) {
-    writer.add_finding(finding)
-  }
-
-  for path in found_loops { writer.add_loop(path) }
-  Report { text: take writer.text, problem_count }
+  writer = Writer { rig, saved }
+  entries = writer.problems()
+  Report { text: lay_out(writer.summary(entries.size), entries), problem_count: entries.size }
 }
 
 // Shows how a source gets to each output, or where it stops, whatever the sheet says.
 pub fn trace(rig: Rig, saved: SavedScene, source: PlaceId) -> Text {
-  var writer = Writer { rig, saved, text: "{rig.items[source].name} in {saved.name}:\n" }
-  for output in rig.places_of(:output) { writer.add_trace(source, output) }
-  take writer.text
+  writer = Writer { rig, saved }
+  entries = rig.places_of(:output).map(output => writer.trace_entry(source, output))
+  lay_out("{writer.name(source)} in {saved.name}:", entries)
+}
+
+fn lay_out(heading: Str, entries: [Entry]) -> Text {
+  var text = "{heading}\n"
+  for entry in entries {
+    text.add("\n  {entry.title}\n")
+    for detail in entry.details { text.add("    {detail}\n") }
+  }
+
+  text
 }
 
 fn urgency(problem: checks.Problem) -> Int {
@@ -50,126 +46,143 @@ fn urgency(problem: checks.Problem) -> Int {
   }
 }
 
-type Writer {
-  rig: read Rig,
-  saved: read SavedScene,
-  lost: List<List<Loss>> = [],  // For each feed. It's only worked out if the scene has a leak.
-  text: Text = "",
-}
+type Writer { rig: read Rig, saved: read SavedScene }
 
-fn Writer.add_summary(edit self, problem_count: Size) {
+fn Writer.summary(self, problem_count: Size) -> Text {
   verdict = if problem_count == 0 { "ok" } else { problem_count.with_noun("problem", "problems") }
   wanted = @saved.sheet.count(:wanted)
   forbidden = @saved.sheet.count(:forbidden)
-  @text.add("{@saved.name}: {verdict} (checked {wanted} must hear, {forbidden} must not hear)\n")
+  "{@saved.name}: {verdict} (checked {wanted} must hear, {forbidden} must not hear)"
 }
 
-fn Writer.add_title(edit self, title: Str) { @text.add("\n  {title}\n") }
+fn Writer.problems(self) -> List<Entry> {
+  sources = @rig.places_of(:source)
+  outputs = @rig.places_of(:output)
+  findings = checks.find_problems(@saved.scene, @saved.sheet, sources, outputs)
 
-fn Writer.add_detail(edit self, detail: Str) { @text.add("    {detail}\n") }
+  // Only a leak needs the losses, which take as long to work out as the findings do.
+  lost: List<List<Loss>> = if findings.any(finding => finding.problem is :leak(_, _)) {
+    losses.by_feed(@saved.scene, @saved.sheet, sources, outputs)
+  } else {
+    []
+  }
 
-fn Writer.add_finding(edit self, finding: Finding) {
+  // Leaks come first, since they can't be taken back once the service has begun.
+  var entries = List<Entry>()
+  for finding in findings.sorted_by(finding => urgency(finding.problem)) {
+    entries.push(@finding_entry(finding, lost))
+  }
+
+  for path in loops.find(@saved.scene) { entries.push(@loop_entry(path)) }
+  entries
+}
+
+fn Writer.finding_entry(self, finding: Finding, lost: [List<Loss>]) -> Entry {
   source = @name(finding.source)
   output = @name(finding.output)
   match finding.problem {
-    :leak(path, second) => {
-      @add_title("LEAK: {output} hears {source}, but must not ({@rule_line(finding)})")
-      @add_leak(finding.source, path, second)
+    :leak(path, second) => Entry {
+      title: "LEAK: {output} hears {source}, but must not ({@rule_line(finding)})",
+      details: @leak_details(finding.source, path, second, lost),
     }
-    :missing => {
-      @add_title("MISSING: {output} must hear {source}, but doesn't ({@rule_line(finding)})")
-      @add_stop(finding.source, finding.output)
+    :missing => Entry {
+      title: "MISSING: {output} must hear {source}, but doesn't ({@rule_line(finding)})",
+      details: @stop_details(finding.source, finding.output),
     }
-    :too_quiet(path, limit) => {
-      @add_title(
-        "TOO QUIET: {output} must hear {source}, but gets it below {decibels(limit)} ({@rule_line(finding)})"
-      )
-      @add_cuts(path)
+    :too_quiet(path, limit) => Entry {
+      title: "TOO QUIET: {output} must hear {source}, but gets it below {decibels(limit)} ({@rule_line(finding)})",
+      details: @cut_details(path) + @path_details("Path", path),
     }
-    :doubled(first, second) => {
-      @add_title("DOUBLED: {output} hears {source} by more than one path")
-      @add_both_paths(first, second)
+    :doubled(first, second) => Entry {
+      title: "DOUBLED: {output} hears {source} by more than one path",
+      details: @doubling_details(first, second),
     }
   }
 }
 
-fn Writer.add_trace(edit self, source: PlaceId, output: PlaceId) {
-  path = paths.find(@saved.scene, source, output) else {
-    @add_title("{@name(output)}: not heard")
-    @add_stop(source, output)
-    return
+fn Writer.loop_entry(self, path: [FeedId]) -> Entry {
+  Entry { title: "LOOP: {@path(path)}", details: path.map(id => "Through: {@feed(id)}") }
+}
+
+fn Writer.trace_entry(self, source: PlaceId, output: PlaceId) -> Entry {
+  path = paths.find(@saved.scene, source, output) else return Entry {
+    title: "{@name(output)}: not heard",
+    details: @stop_details(source, output),
   }
 
-  @add_title("{@name(output)}: heard")
-  if paths.find_second(@saved.scene, path, source, output) is some(second) {
-    @add_both_paths(path, second)
+  details = if paths.find_second(@saved.scene, path, source, output) is some(second) {
+    @doubling_details(path, second)
   } else {
-    @add_path("Path", path)
+    @path_details("Path", path)
   }
+
+  Entry { title: "{@name(output)}: heard", details }
 }
 
-fn Writer.add_leak(edit self, source: PlaceId, path: [FeedId], second: List<FeedId>?) {
+fn Writer.leak_details(
+  self,
+  source: PlaceId,
+  path: [FeedId],
+  second: List<FeedId>?,
+  lost: [List<Loss>],
+) -> List<Text> {
   meant_for = @rig.places_of(:output).filter(output => @saved.sheet.is_meant_for(source, output))
-  opening = causes.find_opening(@rig, @saved.scene, path, meant_for, @lost)
-  @add_detail("Gets through at: {@feed(opening)}")
-  voices = @lost[opening].map(loss => "{@name(loss.source)} in {@name(loss.output)}")
-  if not voices.is_empty() { @add_detail("Closing it also silences: {voices.join(", ")}") }
-  @add_path("Path", path)
-  if second is some(other) { @add_path("Another path", other) }
+  opening = causes.find_opening(@rig, @saved.scene, path, meant_for, lost)
+  var details: List<Text> = ["Gets through at: {@feed(opening)}"]
+  if not lost[opening].is_empty() {
+    details.push("Closing it also silences: {@voices(lost[opening])}")
+  }
+
+  details.append(@path_details("Path", path))
+  if second is some(other) { details.append(@path_details("Another path", other)) }
+  details
 }
 
-fn Writer.add_stop(edit self, source: PlaceId, output: PlaceId) {
+fn Writer.stop_details(self, source: PlaceId, output: PlaceId) -> List<Text> {
   match causes.find_stop(@rig, @saved.scene, source, output) {
     :closed(path, controls) => {
+      var details = List<Text>()
       for index, control in controls {
         label = if index == 0 { "Stops at" } else { "And at" }
-        @add_detail("{label}: {@control(control)}, which is {closed_state(control)}")
+        details.push("{label}: {@control(control)}, which is {closed_state(control)}")
       }
 
-      @add_detail("Blocked path: {@path(path)}")
+      details.push("Blocked path: {@path(path)}")
+      details
     }
-    :unwired(source_end, output_end) => {
-      @add_detail("Stops at: {@end(source_end, "feeds")}")
-      @add_detail("No cable or send leads from there to {@end(output_end, "is fed by")}")
-    }
+    :unwired(source_end, output_end) => [
+      "Stops at: {@end(source_end, "feeds")}",
+      "No cable or send leads from there to {@end(output_end, "is fed by")}",
+    ]
   }
 }
 
-fn Writer.add_cuts(edit self, path: [FeedId]) {
-  for setting in levels.along(@saved.scene, path) {
-    if setting.level < 0 {
-      @add_detail("Turned down at: {@control(setting.control)}, to {decibels(setting.level)}")
-    }
-  }
-
-  @add_path("Path", path)
+fn Writer.cut_details(self, path: [FeedId]) -> List<Text> {
+  levels.along(@saved.scene, path)
+    .filter(setting => setting.level < 0)
+    .map(setting => "Turned down at: {@control(setting.control)}, to {decibels(setting.level)}")
 }
 
-fn Writer.add_both_paths(edit self, first: [FeedId], second: [FeedId]) {
+fn Writer.doubling_details(self, first: [FeedId], second: [FeedId]) -> List<Text> {
   // No feed leaves an output, so the paths part before either ends.
   var fork = 0
   while first[fork] == second[fork] { fork += 1 }
-  @add_detail("Splits into: {@feed(first[fork])}")
-  @add_detail("And: {@feed(second[fork])}")
-  @add_path("Path", first)
-  @add_path("Another path", second)
+  split: List<Text> = ["Splits into: {@feed(first[fork])}", "And: {@feed(second[fork])}"]
+  split + @path_details("Path", first) + @path_details("Another path", second)
 }
 
-fn Writer.add_loop(edit self, path: [FeedId]) {
-  @add_title("LOOP: {@path(path)}")
-  for id in path { @add_detail("Through: {@feed(id)}") }
-}
-
-// Adds an open path, and warns of each control that looks as if it should have closed it.
-fn Writer.add_path(edit self, label: Str, path: [FeedId]) {
-  @add_detail("{label}: {@path(path)}")
+// An open path, and a warning for each control that looks as if it should have closed it.
+fn Writer.path_details(self, label: Str, path: [FeedId]) -> List<Text> {
+  var details: List<Text> = ["{label}: {@path(path)}"]
   for id in path {
     feed = @saved.scene.feeds[id]
     for control in causes.bypassed_controls(@saved.scene, id) {
       tapped = "{@name(feed.from)} feeds {@name(feed.to)} from before that"
-      @add_detail("  {@control(control)} is {closed_state(control)}, but {tapped}")
+      details.push("  {@control(control)} is {closed_state(control)}, but {tapped}")
     }
   }
+
+  details
 }
 
 fn Writer.name(self, place: PlaceId) -> Text { @rig.items[place].name }
@@ -198,6 +211,10 @@ fn Writer.feed(self, id: FeedId) -> Text {
     :cable => "the cable {ends} ({setups.cables_file}:{feed.line})"
     :send(_) => "the send {ends} ({@saved.file}:{feed.line})"
   }
+}
+
+fn Writer.voices(self, lost: [Loss]) -> Text {
+  lost.map(loss => "{@name(loss.source)} in {@name(loss.output)}").join(", ")
 }
 
 fn Writer.control(self, control: Control) -> Text {
