@@ -4,6 +4,7 @@ import ./losses { Loss }
 import ./paths { is_open_path }
 import ./rigs { Rig }
 import ./scenes { Control, Feed, FeedId, PlaceId, Scene }
+import ./sheets { Sheet }
 import ./wiring { has_feed, is_wired, is_wired_path }
 
 pub type Stop =
@@ -163,9 +164,77 @@ fn find_neighbors(scene: Scene, place: PlaceId, direction: Direction) -> List<Pl
   neighbors
 }
 
-// The feed to close for a leak. That's its wrong turn, unless closing that would lose a voice and
-// closing another feed of the leak wouldn't. `lost` is from `losses.by_feed`.
+// The feed to close for a leak, and what closing it would lose.
+pub data Opening { feed: FeedId, lost: List<Loss> }
+
+// Whether an opening is on the leak's path, has exactly its losses, and has none unless every feed
+// of that path would lose a voice.
+pub spec fn is_right_opening(
+  rig: Rig,
+  scene: Scene,
+  sheet: Sheet,
+  leak: [FeedId],
+  opening: Opening,
+) -> Bool {
+  leak.has(opening.feed)
+    and losses.are_exact(rig, scene, sheet, opening.feed, opening.lost)
+    and (opening.lost.is_empty() or every id in leak {
+      any loss: Loss { losses.is_lost(scene, sheet, id, loss) }
+    })
+}
+
 pub fn find_opening(
+  rig: Rig,
+  scene: Scene,
+  sheet: Sheet,
+  source: PlaceId,
+  leak: [FeedId],
+  lost: [List<Loss>],
+) -> Opening {
+  proved require losses.cover_every_feed(rig, scene, sheet, lost)
+  proved require every id in leak { scene.carries(id) }
+  claim is_right_opening(rig, scene, sheet, leak, result)
+
+  meant_for = rig.places_of(:output).filter(output => sheet.is_meant_for(source, output))
+  feed = choose_feed(rig, scene, leak, meant_for, lost)
+  prove every id in leak {
+    lost[id].is_empty() or losses.is_lost(scene, sheet, id, lost[id][0])
+  }
+
+  Opening { feed, lost: lost[feed] }
+}
+
+// The harm: a volunteer closes the point, and a voice goes that nobody was warned of.
+pub proof fn closing_an_opening_loses_only_what_it_lists(
+  rig: Rig,
+  before: Scene,
+  after: Scene,
+  sheet: Sheet,
+  leak: List<FeedId>,
+  opening: Opening,
+  voice: Loss,
+) {
+  require is_right_opening(rig, before, sheet, leak, opening)
+  require checks.are_wired_alike(before, after)
+  require every id: FeedId {
+    id == opening.feed or after.carries(id) == before.carries(id)
+  }
+
+  require rig.is_a(voice.source, :source) and rig.is_a(voice.output, :output)
+  require sheet.wish(voice.source, voice.output) is some(:wanted | :allowed)
+  require is_heard(before, voice.source, voice.output)
+  claim is_heard(after, voice.source, voice.output) or opening.lost.has(voice)
+
+  prove every path: List<FeedId> {
+    if is_open_path(before, path, voice.source, voice.output) and not path.has(opening.feed) {
+      is_open_path(after, path, voice.source, voice.output)
+    }
+  }
+}
+
+// A leak's wrong turn, unless closing that would lose a voice and closing another feed of the leak
+// wouldn't.
+fn choose_feed(
   rig: Rig,
   scene: Scene,
   leak: [FeedId],

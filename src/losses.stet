@@ -1,6 +1,7 @@
 // Works out which voices would be lost if one cable or send were closed.
 import ./checks { is_heard }
 import ./paths { is_unavoidable }
+import ./rigs { Rig }
 import ./scenes { FeedId, PlaceId, Scene }
 import ./sheets { Sheet }
 
@@ -17,29 +18,49 @@ pub spec fn is_kept_or_listed(scene: Scene, sheet: Sheet, lost: [List<Loss>], lo
   every id, listed in lost { not is_lost(scene, sheet, id, loss) or listed.has(loss) }
 }
 
-// Returns, for each feed, what closing it alone would lose, by source and then by output. A scene
-// can have thousands of leaks, so this is worked out once for them all.
-pub fn by_feed(
+// Whether `listed` is exactly what closing a feed would lose, of all the rig's sources and outputs.
+pub spec fn are_exact(
+  rig: Rig,
   scene: Scene,
   sheet: Sheet,
-  sources: [PlaceId],
-  outputs: [PlaceId],
-) -> List<List<Loss>> {
-  claim result.size == scene.feeds.size
-  claim every id, listed in result {
-    every loss in listed { is_lost(scene, sheet, id, loss) }
-  }
-
-  // The harm: a feed is closed, and a voice goes that nobody was warned of.
-  claim every source in sources {
-    every output in outputs {
-      is_kept_or_listed(scene, sheet, result, Loss { source, output })
+  closed: FeedId,
+  listed: [Loss],
+) -> Bool {
+  (every loss in listed { is_lost(scene, sheet, closed, loss) }) and every loss: Loss {
+    if rig.is_a(loss.source, :source)
+        and rig.is_a(loss.output, :output)
+        and is_lost(scene, sheet, closed, loss) {
+      listed.has(loss)
     }
   }
+}
 
+pub spec fn cover_every_feed(rig: Rig, scene: Scene, sheet: Sheet, lost: [List<Loss>]) -> Bool {
+  lost.size == scene.feeds.size
+    and every id, listed in lost { are_exact(rig, scene, sheet, id, listed) }
+}
+
+// Returns, for each feed, what closing it alone would lose, by source and then by output. A scene
+// can have thousands of leaks, so this is worked out once for them all.
+pub fn by_feed(rig: Rig, scene: Scene, sheet: Sheet) -> List<List<Loss>> {
+  claim cover_every_feed(rig, scene, sheet, result)
+
+  sources = rig.places_of(:source)
+  outputs = rig.places_of(:output)
   var lost = List.filled(scene.feeds.size, List<Loss>())
-  for source in sources {
+  for done, source in sources {
     for at, output in outputs {
+      invariant lost.size == scene.feeds.size
+      invariant every id, listed in lost {
+        every loss in listed { is_lost(scene, sheet, id, loss) }
+      }
+
+      invariant every i in 0..done {
+        every other in outputs {
+          is_kept_or_listed(scene, sheet, lost, Loss { source: sources[i], output: other })
+        }
+      }
+
       invariant every i in 0..at {
         is_kept_or_listed(scene, sheet, lost, Loss { source, output: outputs[i] })
       }

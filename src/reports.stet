@@ -1,5 +1,7 @@
 // Puts what the checks find into words for a volunteer.
-import ./causes { End }
+part report_meaning
+
+import ./causes { End, Opening }
 import ./checks { Finding }
 import ./levels
 import ./loops
@@ -62,7 +64,7 @@ fn Writer.problems(self) -> List<Entry> {
 
   // Only a leak needs the losses, which take as long to work out as the findings do.
   lost: List<List<Loss>> = if findings.any(finding => finding.problem is :leak(_, _)) {
-    losses.by_feed(@saved.scene, @saved.sheet, sources, outputs)
+    losses.by_feed(@rig, @saved.scene, @saved.sheet)
   } else {
     []
   }
@@ -78,6 +80,12 @@ fn Writer.problems(self) -> List<Entry> {
 }
 
 fn Writer.finding_entry(self, finding: Finding, lost: [List<Loss>]) -> Entry {
+  proved require checks.is_real(
+    @saved.scene, @saved.sheet, finding.source, finding.output, finding.problem,
+  )
+  proved require finding.problem is not :leak(_, _)
+    or losses.cover_every_feed(@rig, @saved.scene, @saved.sheet, lost)
+
   source = @name(finding.source)
   output = @name(finding.output)
   match finding.problem {
@@ -126,15 +134,19 @@ fn Writer.leak_details(
   second: List<FeedId>?,
   lost: [List<Loss>],
 ) -> List<Text> {
-  meant_for = @rig.places_of(:output).filter(output => @saved.sheet.is_meant_for(source, output))
-  opening = causes.find_opening(@rig, @saved.scene, path, meant_for, lost)
-  var details: List<Text> = ["Gets through at: {@feed(opening)}"]
-  if not lost[opening].is_empty() {
-    details.push("Closing it also silences: {@voices(lost[opening])}")
+  proved require losses.cover_every_feed(@rig, @saved.scene, @saved.sheet, lost)
+  proved require every id in path { @saved.scene.carries(id) }
+  claim @explains_leak(result, path)
+
+  opening = causes.find_opening(@rig, @saved.scene, @saved.sheet, source, path, lost)
+  var details: List<Text> = ["Gets through at: {@feed(opening.feed)}"]
+  if not opening.lost.is_empty() {
+    details.push("Closing it also silences: {@voices(opening.lost)}")
   }
 
   details.append(@path_details("Path", path))
   if second is some(other) { details.append(@path_details("Another path", other)) }
+  prove @shows_opening(details, path, opening)
   details
 }
 
