@@ -13,8 +13,62 @@ spec fn Writer.shows_opening(self, details: [Text], path: List<FeedId>, opening:
 }
 
 spec fn Writer.explains_leak(self, details: [Text], path: List<FeedId>) -> Bool {
+  opaque
   any opening: Opening {
     causes.is_right_opening(@rig, @saved.scene, @saved.sheet, path, opening)
       and @shows_opening(details, path, opening)
   }
+}
+
+// Whether a missing voice's lines give each of its closed controls, or both sides of its gap.
+spec fn Writer.shows_stop(self, details: [Text], stop: Stop) -> Bool {
+  match stop {
+    :closed(path, controls) => details.size == controls.size + 1
+      and (every at, control in controls {
+        if at == 0 {
+          details[at] == "Stops at: {@closed(control)}"
+        } else {
+          details[at] == "And at: {@closed(control)}"
+        }
+      })
+      and details[controls.size] == "Blocked path: {@path(path)}"
+    :unwired(near, far) => details.size == 2
+      and details[0] == "Stops at: {@end(near, "feeds")}"
+      and details[1] == "No cable or send leads from there to {@end(far, "is fed by")}"
+  }
+}
+
+spec fn Writer.explains_stop(self, details: [Text], source: PlaceId, output: PlaceId) -> Bool {
+  opaque
+  any stop: Stop {
+    causes.is_real_stop(@saved.scene, source, output, stop) and @shows_stop(details, stop)
+  }
+}
+
+spec fn has_line(lines: [Text], wanted: [u8]) -> Bool {
+  any line in lines { line == wanted }
+}
+
+// Whether a finding is real, and an entry gives its kind, its source and output, and its cause.
+spec fn Writer.tells(self, entry: Entry, finding: Finding) -> Bool {
+  opaque
+  source = @name(finding.source)
+  output = @name(finding.output)
+  checks.is_real(@saved.scene, @saved.sheet, finding.source, finding.output, finding.problem)
+    and match finding.problem {
+      :leak(path, second) => entry.title.starts_with("LEAK: {output} hears {source},")
+        and @explains_leak(entry.details, path)
+        and if second is some(other) {
+          has_line(entry.details, "Another path: {@path(other)}")
+        } else {
+          true
+        }
+      :missing => entry.title.starts_with("MISSING: {output} must hear {source},")
+        and @explains_stop(entry.details, finding.source, finding.output)
+      :too_quiet(path, _) => entry.title.starts_with("TOO QUIET: {output} must hear {source},")
+        and has_line(entry.details, "Path: {@path(path)}")
+      :doubled(first, second) => entry.title.starts_with("DOUBLED: {output} hears {source} ")
+        and has_line(entry.details, "Path: {@path(first)}")
+        and has_line(entry.details, "Another path: {@path(second)}")
+    }
 }

@@ -1,7 +1,7 @@
 // Puts what the checks find into words for a volunteer.
 part report_meaning
 
-import ./causes { End, Opening }
+import ./causes { End, Opening, Stop }
 import ./checks { Finding }
 import ./levels
 import ./loops
@@ -85,6 +85,7 @@ fn Writer.finding_entry(self, finding: Finding, lost: [List<Loss>]) -> Entry {
   )
   proved require finding.problem is not :leak(_, _)
     or losses.cover_every_feed(@rig, @saved.scene, @saved.sheet, lost)
+  claim @tells(result, finding)
 
   source = @name(finding.source)
   output = @name(finding.output)
@@ -137,6 +138,7 @@ fn Writer.leak_details(
   proved require losses.cover_every_feed(@rig, @saved.scene, @saved.sheet, lost)
   proved require every id in path { @saved.scene.carries(id) }
   claim @explains_leak(result, path)
+  claim if second is some(other) { has_line(result, "Another path: {@path(other)}") }
 
   opening = causes.find_opening(@rig, @saved.scene, @saved.sheet, source, path, lost)
   var details: List<Text> = ["Gets through at: {@feed(opening.feed)}"]
@@ -151,12 +153,21 @@ fn Writer.leak_details(
 }
 
 fn Writer.stop_details(self, source: PlaceId, output: PlaceId) -> List<Text> {
-  match causes.find_stop(@rig, @saved.scene, source, output) {
+  proved require not checks.is_heard(@saved.scene, source, output)
+  claim @explains_stop(result, source, output)
+
+  @stop_lines(causes.find_stop(@rig, @saved.scene, source, output))
+}
+
+fn Writer.stop_lines(self, stop: Stop) -> List<Text> {
+  claim @shows_stop(result, stop)
+
+  match stop {
     :closed(path, controls) => {
       var details = List<Text>()
       for index, control in controls {
         label = if index == 0 { "Stops at" } else { "And at" }
-        details.push("{label}: {@control(control)}, which is {closed_state(control)}")
+        details.push("{label}: {@closed(control)}")
       }
 
       details.push("Blocked path: {@path(path)}")
@@ -176,6 +187,9 @@ fn Writer.cut_details(self, path: [FeedId]) -> List<Text> {
 }
 
 fn Writer.doubling_details(self, first: [FeedId], second: [FeedId]) -> List<Text> {
+  claim has_line(result, "Path: {@path(first)}")
+  claim has_line(result, "Another path: {@path(second)}")
+
   // No feed leaves an output, so the paths part before either ends.
   var fork = 0
   while first[fork] == second[fork] { fork += 1 }
@@ -185,6 +199,8 @@ fn Writer.doubling_details(self, first: [FeedId], second: [FeedId]) -> List<Text
 
 // An open path, and a warning for each control that looks as if it should have closed it.
 fn Writer.path_details(self, label: Str, path: [FeedId]) -> List<Text> {
+  claim result.size > 0 and result[0] == "{label}: {@path(path)}"
+
   var details: List<Text> = ["{label}: {@path(path)}"]
   for id in path {
     feed = @saved.scene.feeds[id]
@@ -237,6 +253,10 @@ fn Writer.control(self, control: Control) -> Text {
     :group_fader(group) => "the fader of group {@saved.scene.groups[group].name}"
     :send(id) => @feed(id)
   }
+}
+
+fn Writer.closed(self, control: Control) -> Text {
+  "{@control(control)}, which is {closed_state(control)}"
 }
 
 fn decibels(level: Decibels) -> Text { "{level.text().without_trailing_zeros()} dB" }
