@@ -142,6 +142,7 @@ pub fn find_problems(
   require sources.all(place => place < scene.places.size),
     outputs.all(place => place < scene.places.size)
   claim are_real(scene, sheet, result)
+  claim every found in result { sources.has(found.source) and outputs.has(found.output) }
   claim every source in sources {
     every output in outputs { is_fine_or_reported(scene, sheet, result, source, output) }
   }

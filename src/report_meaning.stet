@@ -52,23 +52,105 @@ spec fn has_line(lines: [Text], wanted: [u8]) -> Bool {
 // Whether a finding is real, and an entry gives its kind, its source and output, and its cause.
 spec fn Writer.tells(self, entry: Entry, finding: Finding) -> Bool {
   opaque
+  if not has_problem(@rig, @saved, finding.source, finding.output)
+      or not checks.is_real(
+        @saved.scene, @saved.sheet, finding.source, finding.output, finding.problem,
+      ) {
+    return false
+  }
+
   source = @name(finding.source)
   output = @name(finding.output)
-  checks.is_real(@saved.scene, @saved.sheet, finding.source, finding.output, finding.problem)
-    and match finding.problem {
-      :leak(path, second) => entry.title.starts_with("LEAK: {output} hears {source},")
-        and @explains_leak(entry.details, path)
-        and if second is some(other) {
-          has_line(entry.details, "Another path: {@path(other)}")
-        } else {
-          true
-        }
-      :missing => entry.title.starts_with("MISSING: {output} must hear {source},")
-        and @explains_stop(entry.details, finding.source, finding.output)
-      :too_quiet(path, _) => entry.title.starts_with("TOO QUIET: {output} must hear {source},")
-        and has_line(entry.details, "Path: {@path(path)}")
-      :doubled(first, second) => entry.title.starts_with("DOUBLED: {output} hears {source} ")
-        and has_line(entry.details, "Path: {@path(first)}")
-        and has_line(entry.details, "Another path: {@path(second)}")
+  match finding.problem {
+    :leak(path, second) => entry.title.starts_with("LEAK: {output} hears {source},")
+      and @explains_leak(entry.details, path)
+      and if second is some(other) {
+        has_line(entry.details, "Another path: {@path(other)}")
+      } else {
+        true
+      }
+    :missing => entry.title.starts_with("MISSING: {output} must hear {source},")
+      and @explains_stop(entry.details, finding.source, finding.output)
+    :too_quiet(path, _) => entry.title.starts_with("TOO QUIET: {output} must hear {source},")
+      and has_line(entry.details, "Path: {@path(path)}")
+    :doubled(first, second) => entry.title.starts_with("DOUBLED: {output} hears {source} ")
+      and has_line(entry.details, "Path: {@path(first)}")
+      and has_line(entry.details, "Another path: {@path(second)}")
+  }
+}
+
+spec fn Writer.tells_loop(self, entry: Entry, path: List<FeedId>) -> Bool {
+  opaque
+  loops.is_loop(@saved.scene, path) and entry.title == "LOOP: {@path(path)}"
+}
+
+spec fn Writer.is_true(self, entry: Entry) -> Bool {
+  (any finding: Finding { @tells(entry, finding) })
+    or any path: List<FeedId> { @tells_loop(entry, path) }
+}
+
+spec fn Writer.has_finding(self, entries: [Entry], source: PlaceId, output: PlaceId) -> Bool {
+  any entry in entries {
+    any finding: Finding {
+      finding.source == source and finding.output == output and @tells(entry, finding)
     }
+  }
+}
+
+spec fn Writer.has_loop_through(self, entries: [Entry], id: FeedId) -> Bool {
+  any entry in entries {
+    any path: List<FeedId> { path.has(id) and @tells_loop(entry, path) }
+  }
+}
+
+spec fn Writer.has_every_finding(self, entries: [Entry]) -> Bool {
+  every source: PlaceId {
+    every output: PlaceId {
+      if has_problem(@rig, @saved, source, output) { @has_finding(entries, source, output) }
+    }
+  }
+}
+
+spec fn Writer.has_every_loop(self, entries: [Entry]) -> Bool {
+  every path: List<FeedId> {
+    if loops.is_loop(@saved.scene, path) {
+      every id in path { @has_loop_through(entries, id) }
+    }
+  }
+}
+
+// Whether these entries tell of every problem in the scene, and of nothing else.
+spec fn Writer.tells_all(self, entries: [Entry]) -> Bool {
+  @has_every_finding(entries)
+    and @has_every_loop(entries)
+    and every entry in entries { @is_true(entry) }
+}
+
+pub spec fn has_problem(rig: Rig, saved: SavedScene, source: PlaceId, output: PlaceId) -> Bool {
+  rig.is_a(source, :source)
+    and rig.is_a(output, :output)
+    and not checks.is_fine(saved.scene, saved.sheet, source, output)
+}
+
+// Whether a scene has no loop, and no source that leaks, is missing, is doubled or is too quiet.
+pub spec fn is_well(rig: Rig, saved: SavedScene) -> Bool {
+  (every path: List<FeedId> { not loops.is_loop(saved.scene, path) }) and every source: PlaceId {
+    every output: PlaceId { not has_problem(rig, saved, source, output) }
+  }
+}
+
+spec fn laid_out(entry: Entry) -> [u8] {
+  "\n  {entry.title}\n".bytes + entry.details.flat_map(detail => "    {detail}\n".bytes)
+}
+
+// Whether a text is a scene's summary and then an entry for each of its problems, with nothing
+// more.
+pub spec fn is_report_on(text: [u8], rig: Rig, saved: SavedScene) -> Bool {
+  opaque
+  writer = Writer { rig, saved }
+  any entries: List<Entry> {
+    writer.tells_all(entries)
+      and text
+        == "{writer.summary(entries.size)}\n".bytes + entries.flat_map(entry => laid_out(entry))
+  }
 }

@@ -17,6 +17,11 @@ pub data Report { text: Text, problem_count: Size }
 data Entry { title: Text, details: List<Text> }
 
 pub fn check(rig: Rig, saved: SavedScene) -> Report {
+  claim is_report_on(result.text, rig, saved)
+
+  // The harms: an all-clear for a scene that has a problem, and an alarm for one that has none.
+  claim (result.problem_count == 0) == is_well(rig, saved)
+
   writer = Writer { rig, saved }
   entries = writer.problems()
   Report { text: lay_out(writer.summary(entries.size), entries), problem_count: entries.size }
@@ -30,6 +35,8 @@ pub fn trace(rig: Rig, saved: SavedScene, source: PlaceId) -> Text {
 }
 
 fn lay_out(heading: Str, entries: [Entry]) -> Text {
+  claim result == "{heading}\n".bytes + entries.flat_map(entry => laid_out(entry))
+
   var text = "{heading}\n"
   for entry in entries {
     text.add("\n  {entry.title}\n")
@@ -51,6 +58,8 @@ fn urgency(problem: checks.Problem) -> Int {
 type Writer { rig: read Rig, saved: read SavedScene }
 
 fn Writer.summary(self, problem_count: Size) -> Text {
+  claim result.starts_with("{@saved.name}: ok") == (problem_count == 0)
+
   verdict = if problem_count == 0 { "ok" } else { problem_count.with_noun("problem", "problems") }
   wanted = @saved.sheet.count(:wanted)
   forbidden = @saved.sheet.count(:forbidden)
@@ -58,6 +67,19 @@ fn Writer.summary(self, problem_count: Size) -> Text {
 }
 
 fn Writer.problems(self) -> List<Entry> {
+  claim @tells_all(result)
+  claim result.is_empty() == is_well(@rig, @saved)
+
+  @finding_entries() + @loop_entries()
+}
+
+fn Writer.finding_entries(self) -> List<Entry> {
+  claim @has_every_finding(result)
+  claim every entry in result { @is_true(entry) }
+  claim result.is_empty() or any source: PlaceId {
+    any output: PlaceId { has_problem(@rig, @saved, source, output) }
+  }
+
   sources = @rig.places_of(:source)
   outputs = @rig.places_of(:output)
   findings = checks.find_problems(@saved.scene, @saved.sheet, sources, outputs)
@@ -70,16 +92,48 @@ fn Writer.problems(self) -> List<Entry> {
   }
 
   // Leaks come first, since they can't be taken back once the service has begun.
+  in_order = findings.sorted_by(finding => urgency(finding.problem))
+  prove every source: PlaceId {
+    every output: PlaceId {
+      if has_problem(@rig, @saved, source, output) {
+        any finding in in_order { finding.source == source and finding.output == output }
+      }
+    }
+  } by {
+    prove sources.has(source) and outputs.has(output)
+  }
+
   var entries = List<Entry>()
-  for finding in findings.sorted_by(finding => urgency(finding.problem)) {
+  for at, finding in in_order {
+    invariant entries.size == at and every i in 0..at { @tells(entries[i], in_order[i]) }
+
     entries.push(@finding_entry(finding, lost))
   }
 
-  for path in loops.find(@saved.scene) { entries.push(@loop_entry(path)) }
+  prove every finding in in_order { @has_finding(entries, finding.source, finding.output) }
+  prove in_order.is_empty() or has_problem(@rig, @saved, in_order[0].source, in_order[0].output)
+  entries
+}
+
+fn Writer.loop_entries(self) -> List<Entry> {
+  claim @has_every_loop(result)
+  claim every entry in result { @is_true(entry) }
+  claim result.is_empty() == every path: List<FeedId> { not loops.is_loop(@saved.scene, path) }
+
+  found = loops.find(@saved.scene)
+  var entries = List<Entry>()
+  for at, path in found {
+    invariant entries.size == at and every i in 0..at { @tells_loop(entries[i], found[i]) }
+
+    entries.push(@loop_entry(path))
+  }
+
+  prove found.is_empty() or loops.is_loop(@saved.scene, found[0])
   entries
 }
 
 fn Writer.finding_entry(self, finding: Finding, lost: [List<Loss>]) -> Entry {
+  proved require has_problem(@rig, @saved, finding.source, finding.output)
   proved require checks.is_real(
     @saved.scene, @saved.sheet, finding.source, finding.output, finding.problem,
   )
