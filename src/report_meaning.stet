@@ -134,6 +134,7 @@ pub spec fn has_problem(rig: Rig, saved: SavedScene, source: PlaceId, output: Pl
 
 // Whether a scene has no loop, and no source that leaks, is missing, is doubled or is too quiet.
 pub spec fn is_well(rig: Rig, saved: SavedScene) -> Bool {
+  opaque
   (every path: List<FeedId> { not loops.is_loop(saved.scene, path) }) and every source: PlaceId {
     every output: PlaceId { not has_problem(rig, saved, source, output) }
   }

@@ -20,7 +20,15 @@ pub data Setup { rig: Rig, scenes: List<SavedScene>, skipped: List<Text> }
 // A reason why nothing can be checked.
 pub data Refusal { message: Text }
 
+pub spec fn Setup.has_distinct_names(self) -> Bool {
+  every j, later in @scenes {
+    every i in 0..j { key(@scenes[i].name) != key(later.name) }
+  }
+}
+
 pub fn load(folder: Path) -> Setup {
+  claim if succeeds { result.scenes.size > 0 and result.has_distinct_names() }
+
   rig = rigs.read(read("{folder}/{cables_file}")) catch Mistake(e) { fail locate(cables_file, e) }
   (files, skipped) = list_scenes(folder)
   names = files.map(file => scene_name(file))
@@ -30,6 +38,8 @@ pub fn load(folder: Path) -> Setup {
 
   var saved = List<SavedScene>()
   for index, name in files {
+    invariant saved.size == index and every i in 0..index { saved[i].name == names[i] }
+
     file = shown_path(name)
     scene = scene_files.read(rig, read("{folder}/{scenes_folder}/{name}")) catch Mistake(e) {
       fail locate(file, e)
