@@ -29,16 +29,43 @@ pub spec fn Setup.has_distinct_names(self) -> Bool {
 pub fn load(folder: Path) -> Setup {
   claim if succeeds { result.scenes.size > 0 and result.has_distinct_names() }
 
+  // No mistake in a file is passed over, and nor is a file that can't be read.
+  claim if succeeds {
+    rigs.read never failed
+      and sheets.read never failed
+      and scene_files.read never failed
+      and io.read_text never failed
+  }
+
+  // Each scene has the rules that the sheet gives under its own name.
+  claim if succeeds {
+    any io.read_text(path, _) returned text {
+      path == sheet_path(folder)
+        and every saved in result.scenes { saved.sheet.is_true_to(result.rig, text, saved.name) }
+    }
+  }
+
+  // The harm: a scene is saved in the folder, and is never checked.
+  claim if succeeds {
+    any io.list_names(_) returned listed {
+      every file in listed {
+        if is_to_be_checked(file) {
+          any saved in result.scenes { saved.name == scene_name(file) }
+        }
+      }
+    }
+  }
+
   rig = rigs.read(read("{folder}/{cables_file}")) catch Mistake(e) { fail locate(cables_file, e) }
   (files, skipped) = list_scenes(folder)
   names = files.map(file => scene_name(file))
-  scene_sheets = sheets.read(rig, names, read("{folder}/{sheet_file}")) catch Mistake(e) {
-    fail locate(sheet_file, e)
-  }
+  sheet_text = read(sheet_path(folder))
+  scene_sheets = sheets.read(rig, names, sheet_text) catch Mistake(e) { fail locate(sheet_file, e) }
 
   var saved = List<SavedScene>()
   for index, name in files {
     invariant saved.size == index and every i in 0..index { saved[i].name == names[i] }
+    invariant every each in saved { each.sheet.is_true_to(rig, sheet_text, each.name) }
 
     file = shown_path(name)
     scene = scene_files.read(rig, read("{folder}/{scenes_folder}/{name}")) catch Mistake(e) {
@@ -51,11 +78,23 @@ pub fn load(folder: Path) -> Setup {
   Setup { rig, scenes: saved, skipped: skipped.map(name => shown_path(name)) }
 }
 
+fn sheet_path(folder: Path) -> Path { "{folder}/{sheet_file}" }
+
+spec fn is_to_be_checked(file: Text) -> Bool {
+  file.lower_ascii().ends_with(".txt") and not file.starts_with(".")
+}
+
 // Returns the names of the scenes' files, and of the other files that aren't hidden.
 fn list_scenes(folder: Path) -> (List<Text>, List<Text>) {
   claim if succeeds {
     every j, later in result.0 {
       every i in 0..j { key(scene_name(result.0[i])) != key(scene_name(later)) }
+    }
+  }
+
+  claim if succeeds {
+    any io.list_names(_) returned listed {
+      every file in listed { result.0.has(file) == is_to_be_checked(file) }
     }
   }
 

@@ -109,6 +109,7 @@ spec fn strictest(lines: [Line], scene_name: Str) -> Decibels? {
 
 // Whether a scene's rules are exactly those that the sheet's file has for it.
 pub spec fn Sheet.is_true_to(self, rig: Rig, file: Str, scene_name: Str) -> Bool {
+  opaque
   syntax.read_lines(file) returns lines
     and @loses_nothing(rig, lines, lines.size, scene_name)
     and @adds_nothing(rig, lines, scene_name)
