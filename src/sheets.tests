@@ -83,3 +83,19 @@ test "a heading ends the one before it, and a scene can come under several" {
   expect sheets[1].wishes(pastor) == [:forbidden, :forbidden, :forbidden]
   expect sheets.map(sheet => sheet.quietest) == [-30, none]
 }
+
+// A rule's words are put in lower case before its outputs are looked up, which mustn't lose one.
+test "any name that an output can have works in each kind of rule" (drawn: Text) {
+  name = each(drawn, "Nobody", "Only", "Hall must not", "may hear", "İ Straße", "Gbọ̀ngàn")
+
+  // It's not one name.
+  if name.contains("\n") or name.contains("\r") or name.contains(",") { return }
+  rig = rigs.read("mics: Pastor\noutputs: {name}, Foyer") catch _ { return }
+  sheets = read(
+    rig,
+    ["A", "B", "C"],
+    "[A]\n{name} must hear: Pastor\n[B]\n{name} must not hear: Pastor\n[C]\nOnly {name} may hear: Pastor",
+  )
+  expect sheets.map(sheet => sheet.wish(pastor, 1)) == [:wanted, :forbidden, :allowed]
+  expect sheets.map(sheet => sheet.wish(pastor, 2)) == [none, none, :forbidden]
+}

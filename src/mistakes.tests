@@ -1,0 +1,69 @@
+// Spoils the example folder in every place, and expects each mistake to stop the check.
+import system { FakeDisk }
+import ./setups
+
+const example = embed "../example/"
+
+fn example_disk() -> FakeDisk {
+  var disk = FakeDisk.new()
+  for (name, contents) in example { disk.files["church/{name}"] = copy contents }
+  disk
+}
+
+with Fs, Disk, FileInfo, FileControl = example_disk()
+
+fn each_file() -> Text {
+  each("cables.txt", "sheet.txt", "scenes/Sermon.txt", "scenes/Worship.txt")
+}
+
+fn lines_of(file: Str) -> List<Text> {
+  Fs.files["church/{file}"].utf8_lossy().lines().map(line => copy line)
+}
+
+// Why the folder is refused once one line of a file is replaced.
+fn refusal_with(file: Str, lines: [Text], at: Int, replacement: Text) -> Text {
+  Fs.files["church/{file}"] =
+    (lines[..at] + [replacement] + lines[at + 1..]).join("\n").into_bytes()
+  _ = setups.load("church") catch refusal { return refusal.message }
+  "\"{replacement}\" was accepted"
+}
+
+test "the example is accepted as it is" { expect setups.load("church").scenes.size == 2 }
+
+test "a line that can't be understood is refused wherever it is" {
+  file = each_file()
+  nonsense = each("ask Tunde", "note: ask Tunde", "[ask Tunde]", "[Ch 1", "Pastor ->", ":", "[]")
+  lines = lines_of(file)
+  for at, line in lines {
+    expect refusal_with(file, lines, at, "{nonsense}\n{line}").starts_with("{file}:{at + 1}: ")
+    expect refusal_with(file, lines, at, "{line}\n{nonsense}").starts_with("{file}:{at + 2}: ")
+  }
+}
+
+// A stray letter can only do no harm in a comment, or in a group's name, which nothing refers to.
+test "a stray letter anywhere in a name, a keyword or a level is refused" {
+  file = each_file()
+  lines = lines_of(file)
+  for at, line in lines {
+    if line.starts_with("#") { continue }
+    last = if line.starts_with("[group:") { "[group".size } else { line.size }
+    for column in 0..=last {
+      misspelled = "{line[..column]}q{line[column..]}"
+      expect not refusal_with(file, lines, at, misspelled).ends_with("was accepted")
+    }
+  }
+}
+
+test "a file that is gone is refused, and so is a folder in place of a scene" {
+  gone = each("cables.txt", "sheet.txt", "scenes", "scenes/Worship.txt")
+  Fs.files.retain((name, _) => not name.starts_with("church/{gone}"))
+  if gone == "scenes/Worship.txt" { Fs.files["church/{gone}/old.txt"] = [] }
+  message = {
+    _ = setups.load("church")
+    "accepted"
+  } catch refusal {
+    refusal.message
+  }
+
+  expect message.starts_with("church/{gone}: ")
+}
