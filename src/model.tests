@@ -2,7 +2,7 @@
 // tries every path. The model is written from the README, and calls none of the program's rules.
 import random
 import ./reports
-import ./rigs
+import ./rigs { Rig }
 import ./scene_files
 import ./setups { SavedScene }
 import ./sheets
@@ -105,7 +105,9 @@ fn level_text(level: Int?) -> Text {
   if level is some(n) { "{n}" } else { "off" }
 }
 
-fn Church.report(self) -> Text {
+data Files { cables: Text, scene: Text, sheet: Text }
+
+fn Church.files(self) -> Files {
   var cables: Text = names, scene = "", sheet = "Too quiet below: {quietest}\n"
   for link in @links.filter(link => not link.is_send) {
     cables.add(
@@ -134,15 +136,19 @@ fn Church.report(self) -> Text {
     sheet.add("{who} may hear: {permit.source}\n")
   }
 
-  rig = rigs.read(cables)
+  Files { cables, scene, sheet }
+}
+
+fn Files.load(self) -> (Rig, SavedScene) {
+  rig = rigs.read(@cables)
   saved = SavedScene {
     name: "S",
     file: "S.txt",
-    scene: scene_files.read(rig, scene),
-    sheet: sheets.read(rig, ["S"], sheet)[0],
+    scene: scene_files.read(rig, @scene),
+    sheet: sheets.read(rig, ["S"], @sheet)[0],
   }
 
-  reports.check(rig, saved).text
+  (rig, saved)
 }
 
 // The report's words for each control that shuts a link, with the mutes first.
@@ -262,20 +268,89 @@ fn Church.title(self, source: Text, output: Text) -> Text? {
   none
 }
 
+// The warning for each closed control that an open link is tapped before.
+fn Church.warnings(self, link: Link) -> List<Text> {
+  @shut(Link { ..link, stage: 2 }).map(control => {
+    state = if control.starts_with("the mute") { "on" } else { "off" }
+    "{control} is {state}, but {link.from} feeds {link.to} from before that"
+  })
+}
+
+// Each side of a gap is wired to its own end, and is given with just the places that it joins.
+fn Church.expect_gap(self, block: Str, source: Text, output: Text) {
+  near = after(block, "Stops at: ")[0]
+  far = after(block, "No cable or send leads from there to ")[0]
+  expect near == source or not @paths(source, near).is_empty()
+  expect far == output or not @paths(far, output).is_empty()
+  expect places_after(block, "{near}, which feeds ")
+    == @links.filter(link => link.from == near).map(link => link.to).sorted()
+  expect places_after(block, "{far}, which is fed by ")
+    == @links.filter(link => link.to == far).map(link => link.from).sorted()
+}
+
+fn places_after(block: Str, words: Str) -> List<Text> {
+  listed = (block.cut_text(words).1 else panic("no {words} in {block}")).lines()[0]
+  if listed == "nothing" { return [] }
+  listed.trim_prefix("only ").split_text(", ").map(name => copy name).sorted()
+}
+
+// The line of a file that a line of the report points to, as in "(sheet.txt:2)".
+fn cited_line(line: Str, file_name: Str) -> Int? {
+  (try (try line.cut_text("({file_name}:").1).cut(')').0.to_int()) - 1
+}
+
+// A volunteer goes to the line that the report gives, so it has to be the right one.
+fn Files.expect_citations(self, report: Str) {
+  for line in report.lines() {
+    if cited_line(line, "cables.txt") is some(at) {
+      ends = @cables.lines()[at].split_text(" -> ").list()
+      expect line.contains("the cable from {ends[0].cut(',').0} to {ends[1]} (")
+    } else if cited_line(line, "S.txt") is some(at) {
+      lines = @scene.lines()
+      heading = lines[..at].last_where(above => above.starts_with("[")) else panic("no heading")
+      to = lines[at].trim_prefix("send: ").cut(',').0
+      expect line.contains("the send from {heading[1..heading.size - 1]} to {to} (")
+    } else if cited_line(line, "sheet.txt") is some(at) {
+      source = sources.filter(name => line.contains(name))[0]
+      output = outputs.filter(name => line.contains(name))[0]
+      rule = @sheet.lines()[at]
+      if line.contains("LEAK") {
+        expect rule == "{output} must not hear: {source}"
+          or (rule.ends_with("may hear: {source}") and not rule.contains(output))
+      } else {
+        expect rule == "{output} must hear: {source}"
+      }
+    }
+  }
+}
+
 fn Church.expect_details(self, block: Str, source: Text, output: Text) {
   wired = @paths(source, output)
   open = wired.filter(path => @is_open(path)).map(path => path_text(path))
   shown = after(block, "Path: ") + after(block, "Another path: ")
   expect Set.of(shown).size == min(open.size, 2) and shown.all(path => open.has(path))
 
+  paths = shown.flat_map(text => wired.filter(path => path_text(path) == text))
+  expect block.lines()
+      .filter(line => line.ends_with("from before that"))
+      .map(line => copy line.trim())
+    == paths.flat_map(path => path.flat_map(link => @warnings(link)))
+
   if block.starts_with("LEAK") {
-    path = wired.first_where(path => path_text(path) == shown[0]) else panic("it was found above")
-    @expect_opening(block, source, path)
+    @expect_opening(block, source, paths[0])
+  } else if paths is [first, second] {
+    expect after(block, "Splits into: ")
+      == [link_text(first.filter(link => not second.has(link))[0])]
+    expect after(block, "And: ") == [link_text(second.filter(link => not first.has(link))[0])]
   }
 
   if not open.is_empty() { return }
   expect block.contains("No cable or send") == wired.is_empty()
-  fewest = wired.map(path => path.sum(link => @shut(link).size)).min() else return
+  fewest = wired.map(path => path.sum(link => @shut(link).size)).min() else {
+    @expect_gap(block, source, output)
+    return
+  }
+
   blocked = wired.first_where(path => [path_text(path)] == after(block, "Blocked path: "))
     else panic("the blocked path isn't wired")
   shut = blocked.flat_map(link => @shut(link))
@@ -292,7 +367,10 @@ fn Church.expect_loops(self, shown: [Text]) {
 
 // Returns the report, once it has been compared with the model.
 fn compare(church: Church) -> Text {
-  report = church.report()
+  files = church.files()
+  (rig, saved) = files.load()
+  report = reports.check(rig, saved).text
+  files.expect_citations(report)
   blocks = report.split_text("\n\n  ").list()[1..]
   loops = after(report, "LOOP: ")
   church.expect_loops(loops)
@@ -310,12 +388,36 @@ fn compare(church: Church) -> Text {
 
   expect blocks.size == problem_count
   expect report.starts_with(if problem_count == 0 { "S: ok" } else { "S: {problem_count} problem" })
+
+  wanted = sources.sum(source => outputs.count(output => church.must_hear(source, output)))
+  forbidden = sources.sum(source => outputs.count(output => church.must_not_hear(source, output)))
+  expect report.lines()[0].ends_with("(checked {wanted} must hear, {forbidden} must not hear)")
+
+  kinds = ["LEAK", "MISSING", "TOO QUIET", "DOUBLED", "LOOP"]
+  expect blocks.filter_map(block => kinds.find_where(kind => block.starts_with(kind))).is_sorted()
   report
 }
 
 test "the report matches the model" (seed: u64) {
   _ = compare(made_up(seed))
   _ = compare(with_main_mix(made_up(seed)))
+}
+
+test "a trace matches the model" (seed: u64, has_main_mix: Bool) {
+  church = if has_main_mix { with_main_mix(made_up(seed)) } else { made_up(seed) }
+  files = church.files()
+  (rig, saved) = files.load()
+  for place, source in sources {
+    text = reports.trace(rig, saved, place)
+    files.expect_citations(text)
+    blocks = text.split_text("\n\n  ").list()
+    expect blocks.size == outputs.size + 1 and blocks[0] == "{source} in S:"
+    for at, output in outputs {
+      verdict = if church.reaches(source, output) { "heard" } else { "not heard" }
+      expect blocks[at + 1].starts_with("{output}: {verdict}\n")
+      church.expect_details(blocks[at + 1], source, output)
+    }
+  }
 }
 
 test "the made-up churches have every kind of finding" {
