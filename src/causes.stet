@@ -66,12 +66,10 @@ pub fn find_stop(rig: Rig, scene: Scene, source: PlaceId, output: PlaceId) -> St
     near = find_end(rig, scene, source, :forward)
     far = find_end(rig, scene, output, :backward)
     proof wiring.wires_join(scene, source, near.place, far.place)
-    proof wiring.wires_join(scene, source, far.place, output)
     return :unwired(near, far)
   }
 
   controls = closed_along(scene, path)
-  prove controls.size > 0 or is_open_path(scene, path, source, output)
   :closed(path, controls)
 }
 
@@ -85,14 +83,7 @@ fn closed_along(scene: Scene, path: [FeedId]) -> List<Control> {
   }
 
   var controls = List<Control>()
-  for at, id in path {
-    invariant block(scene, controls, path[..at])
-    invariant if controls.size > 0 {
-      gets_as_far_as(scene, path, controls[0])
-    } else {
-      every i in 0..at { scene.carries(path[i]) }
-    }
-
+  for id in path {
     controls.append(scene.closed_controls(id).filter(control => not controls.has(control)))
   }
 

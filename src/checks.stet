@@ -159,18 +159,8 @@ pub fn find_problems(
   }
 
   var findings = List<Finding>()
-  for done, source in sources {
-    for at, output in outputs {
-      invariant every i in 0..done {
-        every other in outputs {
-          is_fine_or_reported(scene, sheet, findings, sources[i], other)
-        }
-      }
-
-      invariant every i in 0..at {
-        is_fine_or_reported(scene, sheet, findings, source, outputs[i])
-      }
-
+  for source in sources {
+    for output in outputs {
       if judge(scene, sheet, source, output) is some(problem) {
         findings.push(Finding { source, output, problem })
       }

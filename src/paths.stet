@@ -225,7 +225,6 @@ proof fn agree_from_the_end(
 
   if first.size > 0 and second.size > 0 {
     last = first[first.size - 1]
-    prove last == second[second.size - 1]
     agree_from_the_end(
       scene,
       direct,

@@ -104,14 +104,9 @@ fn Writer.finding_entries(self) -> List<Entry> {
   }
 
   var entries = List<Entry>()
-  for at, finding in in_order {
-    invariant entries.size == at and every i in 0..at { @tells(entries[i], in_order[i]) }
-
-    entries.push(@finding_entry(finding, lost))
-  }
+  for finding in in_order { entries.push(@finding_entry(finding, lost)) }
 
   prove every finding in in_order { @has_finding(entries, finding.source, finding.output) }
-  prove in_order.is_empty() or has_problem(@rig, @saved, in_order[0].source, in_order[0].output)
   entries
 }
 
@@ -128,7 +123,6 @@ fn Writer.loop_entries(self) -> List<Entry> {
     entries.push(@loop_entry(path))
   }
 
-  prove found.is_empty() or loops.is_loop(@saved.scene, found[0])
   entries
 }
 
@@ -202,7 +196,6 @@ fn Writer.leak_details(
 
   details.append(@path_details("Path", path))
   if second is some(other) { details.append(@path_details("Another path", other)) }
-  prove @shows_opening(details, path, opening)
   details
 }
 

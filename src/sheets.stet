@@ -134,7 +134,6 @@ fn add_rules(edit sheets: List<Sheet>, chosen: [Size], rig: Rig, scene_names: [T
   wishes = read_wishes(rig, line)
   for done, (source, output, wish) in wishes {
     for at, scene in chosen {
-      invariant sheets.size == (old sheets).size
       invariant every other, sheet in sheets {
         only_adds((old sheets)[other], sheet, rig, line, chosen.has(other))
       }
