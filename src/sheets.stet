@@ -17,7 +17,12 @@ pub type Sheet {
 
 pub fn Sheet.rule(self, source: PlaceId, output: PlaceId) -> Rule? { @rules.get((source, output)) }
 
-pub fn Sheet.wish(self, source: PlaceId, output: PlaceId) -> Wish? { @rule(source, output)?.wish }
+pub fn Sheet.wish(self, source: PlaceId, output: PlaceId) -> Wish? {
+  // This joins the checks' claims, which use `wish`, to the reader's, which use `rules`.
+  claim result == @rules.get((source, output))?.wish
+
+  @rule(source, output)?.wish
+}
 
 // Whether an output must or may hear a source.
 pub fn Sheet.is_meant_for(self, source: PlaceId, output: PlaceId) -> Bool {
