@@ -25,7 +25,7 @@ fn Direction.ends(self, feed: Feed) -> (PlaceId, PlaceId) {
 }
 
 // Whether `controls` are all of the closed controls that a path goes through, and no others.
-pub spec fn block(scene: Scene, controls: [Control], path: [FeedId]) -> Bool {
+pub spec fn are_closed_along(scene: Scene, controls: [Control], path: [FeedId]) -> Bool {
   every control: Control {
     controls.has(control)
       == (scene.is_closed(control) and any id in path { scene.goes_through(id, control) })
@@ -43,7 +43,7 @@ pub spec fn gets_as_far_as(scene: Scene, path: [FeedId], control: Control) -> Bo
 pub spec fn is_real_stop(scene: Scene, source: PlaceId, output: PlaceId, stop: Stop) -> Bool {
   match stop {
     :closed(path, controls) => is_wired_path(scene, path, source, output)
-      and block(scene, controls, path)
+      and are_closed_along(scene, controls, path)
       and controls.size > 0
       and gets_as_far_as(scene, path, controls[0])
     :unwired(near, far) => is_wired(scene, source, near.place)
@@ -75,7 +75,7 @@ pub fn find_stop(rig: Rig, scene: Scene, source: PlaceId, output: PlaceId) -> St
 
 // The closed controls on a path, each once, in the order that the signal meets them.
 fn closed_along(scene: Scene, path: [FeedId]) -> List<Control> {
-  claim block(scene, result, path)
+  claim are_closed_along(scene, result, path)
   claim if result.size > 0 {
     gets_as_far_as(scene, path, result[0])
   } else {
