@@ -22,6 +22,9 @@
 8. Closing the point named for a leak never takes a source from an output that must or may hear it,
    unless the report says so, and then it lists exactly what is lost.
 9. The point named for a leak is on its path, and is safe whenever any point on that path is.
+10. Each line of the sheet holds in every scene that it is for, and in no other.
+11. A check exits with 0 only if every scene that was asked for is well, and its report leaves out no
+    finding.
 
 ## Other rules
 - Whatever goes into a socket comes out of all of its cables. So each input of a stage box, and each
@@ -40,7 +43,8 @@
 - Each source and output gets one finding at most: a leak outranks doubling, and doubling outranks
   being too quiet. At most two paths are shown, so check again after a fix.
 - A missing voice is explained along the path with the fewest closed controls, and all of them are
-  named. If no cable or send could carry it, both sides of the gap are named.
+  named. In that count, a group's control counts once for each member on the way. If no cable or send
+  could carry it, both sides of the gap are named.
 - A leak "gets through" at the first feed on its path that leads to none of the outputs that the sheet
   wants or allows that source in. If that feed isn't safe (see README.md) and another on the path is,
   the first safe one is named. Both times, a feed from a channel or a bus is preferred to an earlier

@@ -89,22 +89,55 @@ faders and sends on a wanted voice's path.
     Nobody may hear: Keyboard
 
 ## What's proved, and what's tested
-These are proved for every scene, once its files have been read:
-- Lowering or muting a control never closes a path that is tapped before it.
-- Every leak that is found breaks a rule of the sheet, and has an unbroken, open path from its source
-  to its output. If such a path exists, the leak is found.
-- The losses worked out for each cable and send are exactly the voices that are heard where they must
-  or may be, and that have no open path there without it.
-- The point chosen for a leak is on its path, and has no losses if any point on that path has none.
-- A wanted voice is found missing exactly when it has no open path.
-- A voice that is found doubled has two different open paths. One that is heard, and isn't found
-  doubled or leaking, has a path with no way round any part of it.
-- Every loop that is found is open and returns to its start, and each cable and send of any open
-  loop is in one that is found.
+These are proved for every run of `check` that finishes.
 
-The rest is only tested: reading the files, listing the sources and outputs to check, choosing the
-point where a signal stops, choosing among a leak's points when several or none are safe, passing the
-losses to that choice and printing them in order, adding up levels, that going round a loop isn't
-counted as doubling, and the wording of the report. Besides examples, thousands of made-up churches
-are compared with a slow model that tries every path. The built program is run on 20 scenes of 128
-channels and 48 buses, which takes about a second. With leaks in every scene, it takes two or three.
+**The folder and the sheet** (src/setups.stet, src/sheet_meaning.stet)
+- Every .txt file in scenes/ that isn't hidden becomes a scene, with all of the cables that were read.
+- A scene's rules are exactly those above the first heading and under the headings that name it, with
+  "may" giving way to "must" and "must not". Its limit is the strictest `Too quiet below` among them.
+- `Only X may hear` forbids every other output, and `Nobody may hear` forbids them all.
+- Once a mistake is noticed in a file, or a file can't be read, the exit code is 2 and no report is
+  printed.
+
+**The report and the exit code** (src/main.stet, src/report_meaning.stet)
+- Exit code 0 means that at least one scene was checked, and that no scene that was asked for has a
+  loop, or any source that leaks, is missing, is doubled or is too quiet in any output. Exit code 1
+  means that this isn't so. With either, each of those scenes' reports was printed whole.
+- A scene's report has an entry for every source and output that has a problem, and shows each cable
+  and send of any open loop in some `LOOP`. Every entry is of a real problem, and the scene is `ok`
+  exactly when there is none.
+
+**Each entry** (src/checks.stet, src/causes.stet)
+- A source that has an open path to an output that mustn't hear it is always a `LEAK`, and nothing else
+  is. The paths printed for it are unbroken and open.
+- The point printed for a leak is on its `Path`, and is safe if any point on that path is. The voices
+  listed with it are exactly those that closing it would take from an output that must or may hear them.
+- A wanted voice is `MISSING` exactly when it has no open path. Its `Blocked path` is wired from the
+  source to the output, and the controls printed are exactly the closed ones on it. The sound gets to
+  the channel or bus where the first one acts, and opening them all brings the voice back. Where a gap
+  is printed instead, no cables or sends lead across it, or round it.
+- A voice that is heard, and isn't a leak, is `DOUBLED` exactly when each of its paths has a way round
+  some part of it. So going round a loop isn't doubling. Two different open paths are printed.
+- Any other wanted voice is `TOO QUIET` exactly when the faders and sends on its path add up to less
+  than the limit.
+- Lowering or muting a control never closes a path that is tapped before it.
+
+**Where the proofs stop.** These are only tested:
+- Splitting a file into lines and names, matching a name to its place, reading a level, and turning
+  cables.txt and each scene's own file into places, cables, sends and settings. The proofs take these
+  as they come.
+- That every mistake is noticed, that a good folder is accepted, and reading the command line.
+- The phrases for a name, a cable, a send, a control, a path, a gap and a list of voices. The proofs
+  say which of them an entry holds, and not that it is spelled rightly or has the right line number.
+- Which point is preferred when several or none are safe, which blocked path has the fewest closed
+  controls, and how far along the cables each side of a gap is put.
+- The order of entries and of lost voices, that none is repeated, the counts in a scene's first line,
+  what is printed between scenes, and the lines `Splits into`, `And`, `Through`, `Turned down at` and
+  `… from before that`. So are `trace`, and whether a leak's second path is shown.
+- That a run finishes, and doesn't crash. Indexes, and a few of the program's own assumptions, are
+  checked as it runs. If one failed, it would exit with 101.
+
+Besides examples, thousands of made-up churches are checked and traced, and compared with a slow model
+that tries every path. The example is spoiled with a stray letter or a stray line in every place. The
+built program is run on 20 scenes of 128 channels and 48 buses, which takes about a second. With leaks
+in every scene, it takes up to three.
