@@ -91,6 +91,9 @@ pub fn find_unavoidable(scene: Scene, from: PlaceId, to: PlaceId) -> List<FeedId
   }
 
   path = find(scene, from, to) else return []
+
+  // A feed that every path takes is on this one, so no other needs to be tried.
+  prove every id: FeedId { path.has(id) or not is_unavoidable(scene, id, from, to) }
   path.filter(id => find(scene, from, to, avoided: id) is none)
 }
 

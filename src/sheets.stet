@@ -205,6 +205,17 @@ fn read_wishes(rig: Rig, line: Line) -> List<(PlaceId, PlaceId, Wish)> {
   (label, names) = syntax.split_setting(line.text) else fail not_a_rule(line)
   outputs = read_outputs(rig, line, key(label))
   sources = find_all(rig, line, names, :source)
+
+  // The line asks the same of each source that it lists, and nothing of any other.
+  prove every source: PlaceId {
+    every output: PlaceId {
+      every wish: Wish {
+        (asks(rig, line, source, output) == wish)
+          == (sources.has(source) and outputs.has((output, wish)))
+      }
+    }
+  }
+
   sources.flat_map(source => outputs.map(((output, wish)) => (source, output, wish)))
 }
 
