@@ -229,3 +229,14 @@ test "a voice that may be heard is protected, and one that the sheet leaves out 
     """
   expect_problems(talkback_cables, sheet, scene, report)
 }
+
+test "a heading that spells a scene with a comma in its name isn't taken for two other scenes"
+    with scenarios {
+  with_church(() => {
+    scenarios.write_file("church/scenes/Sermon, Worship.txt", "[Ch 1]\nsend: Main")
+    scenarios.write_file("church/sheet.txt", "[Sermon, Worship]\nNobody may hear: Pastor")
+    expect run_command(`check church "Sermon, Worship"`) == refused(
+      `sheet.txt:1: a heading can't name "Sermon, Worship", so take the comma out of its file's name`
+    )
+  })
+}
