@@ -1,3 +1,5 @@
+import random
+
 const cables = "mics: Pastor, Talkback\noutputs: Hall, Ears, Stream\nchannels: Ch 1"
 const pastor = 0
 const talkback = 1
@@ -98,4 +100,42 @@ test "any name that an output can have works in each kind of rule" (drawn: Text)
   )
   expect sheets.map(sheet => sheet.wish(pastor, 1)) == [:wanted, :forbidden, :allowed]
   expect sheets.map(sheet => sheet.wish(pastor, 2)) == [none, none, :forbidden]
+}
+
+// A scene is named after its file, so its name may have any of the marks that the sheet uses.
+fn made_up_scene_names(edit rng: random.Rng) -> List<Text> {
+  words: List<Text> = ["Praise", "PRAISE", "10:30", "[#2]"]
+  joints: List<Text> = [" ", ", ", ",", " , ", " -> "]
+  var names = List<Text>()
+  for _ in 0..8 {
+    var name = words[rng.below(words.size)]
+    while rng.below(3) == 0 {
+      name.add("{joints[rng.below(joints.size)]}{words[rng.below(words.size)]}")
+    }
+
+    if names.all(other => key(other) != key(name)) { names.push(name) }
+  }
+
+  names
+}
+
+// The harm: a volunteer lists a scene in a heading, and it's checked without that heading's rules.
+test "a heading's rules go to just the scenes that were written in it, or it's refused" (
+  seed: u64,
+) {
+  var rng = random.new(seed)
+  names = made_up_scene_names(edit rng)
+  written = names[..1] + names[1..].filter(_ => rng.below(3) == 0)
+  heading = written.join(", ")
+  sheets = read(rigs.read(cables), names, "[{heading}]\nNobody may hear: Pastor") catch mistake {
+    // It may only be refused if it could be read as naming a scene that has a comma.
+    parts = heading.split(',').map(part => key(part))
+    expect mistake.line == 1
+    expect names.any(
+      name => name.contains(",") and name.split(',').all(part => parts.has(key(part)))
+    )
+    return
+  }
+
+  expect sheets.map(sheet => sheet.count(:forbidden) > 0) == names.map(name => written.has(name))
 }
