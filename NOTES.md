@@ -34,8 +34,10 @@
 - A cable that is written twice is one cable. A name, a scene's heading, a mute, a fader or a send
   that is given twice is a mistake.
 - A send can go to a channel, a bus or a socket. Only a cable can go to an output.
-- A name can't have `,`, `:` or `->` in it, or begin with `#` or `[`. Accents count. A level has at
-  most two decimal places, and `-inf` means `off`.
+- A name in cables.txt can't have `,`, `:` or `->` in it, or begin with `#` or `[`. Accents count.
+- A scene with a comma in its name gets the rules at the top of the sheet. A heading that spells its
+  name is a mistake, even if it could be read as a list of other scenes.
+- A level has at most two decimal places, and `-inf` means `off`.
 - Every line of the sheet has to hold, so a scene's own lines add to those at the top and never
   replace them. "Must" against "must not" is a mistake, "may" gives way to either, and the strictest
   `Too quiet below` counts.

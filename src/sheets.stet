@@ -82,6 +82,11 @@ fn find_scenes(scene_names: [Text], line: Line, heading: Str) -> List<Size> {
     every scene, name in scene_names { result.has(scene) == lists_scene(line, heading, name) }
   }
 
+  // Split at its comma, such a name would be taken for other scenes.
+  if scene_names.first_where(name => name.contains(",") and spells(heading, name)) is some(name) {
+    fail line.mistake("a heading can't name \"{name}\", so take the comma out of its file's name")
+  }
+
   var found = List<Size>()
   for name in line.items(heading) {
     scene = scene_names.find_where(scene => key(scene) == key(name))
@@ -91,6 +96,12 @@ fn find_scenes(scene_names: [Text], line: Line, heading: Str) -> List<Size> {
 
   found
 }
+
+// Whether the parts of a name, between its commas, are neighbors in a heading's list.
+fn spells(heading: Str, name: Str) -> Bool { fenced(heading).contains(fenced(name)) }
+
+// As in ",jan 10,2027,".
+fn fenced(list: Str) -> Text { ",{list.split(',').map(part => key(part)).join(",")}," }
 
 // Every line has to hold, so the strictest limit is the one that counts.
 fn add_limit(edit sheets: List<Sheet>, chosen: [Size], limit: Decibels) {

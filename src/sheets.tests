@@ -102,6 +102,17 @@ test "any name that an output can have works in each kind of rule" (drawn: Text)
   expect sheets.map(sheet => sheet.wish(pastor, 2)) == [none, none, :forbidden]
 }
 
+test "a scene may have a comma in its name, so long as no heading spells it" {
+  rig = rigs.read(cables)
+  names: List<Text> = ["Jan 10, 2027", "Jan 10", "2027 Vigil"]
+  sheets = read(rig, names, "Hall must hear: Pastor\n[Jan 10, 2027 Vigil]\nEars must hear: Pastor")
+  expect sheets.map(sheet => sheet.count(:wanted)) == [1, 2, 2]
+  expect read(rig, names, "[2027 Vigil, JAN 10,2027]\nEars must hear: Pastor") fails Mistake {
+    line: 1,
+    message: `a heading can't name "Jan 10, 2027", so take the comma out of its file's name`,
+  }
+}
+
 // A scene is named after its file, so its name may have any of the marks that the sheet uses.
 fn made_up_scene_names(edit rng: random.Rng) -> List<Text> {
   words: List<Text> = ["Praise", "PRAISE", "10:30", "[#2]"]
