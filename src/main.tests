@@ -240,3 +240,12 @@ test "a heading that spells a scene with a comma in its name isn't taken for two
     )
   })
 }
+
+test "a stray e in a level isn't read as a power of ten" with scenarios {
+  with_church(() => {
+    scenarios.write_file("church/sheet.txt", "Hall must hear: Pastor\nToo quiet below: -40")
+    scenarios.write_file("church/scenes/Sermon.txt", "[Ch 1]\nsend: Main\nfader: -5e0")
+    expect run_command("check church Sermon")
+      == refused("scenes/Sermon.txt:3: expected a level such as -5, +2.5 dB or off")
+  })
+}
