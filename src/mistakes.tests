@@ -43,12 +43,13 @@ test "a line that can't be understood is refused wherever it is" {
 // A stray letter can only do no harm in a comment, or in a group's name, which nothing refers to.
 test "a stray letter anywhere in a name, a keyword or a level is refused" {
   file = each_file()
+  letter = each("abcdefghijklmnopqrstuvwxyz".char_list())
   lines = lines_of(file)
   for at, line in lines {
     if line.starts_with("#") { continue }
     last = if line.starts_with("[group:") { "[group".size } else { line.size }
     for column in 0..=last {
-      misspelled = "{line[..column]}q{line[column..]}"
+      misspelled = "{line[..column]}{letter}{line[column..]}"
       expect not refusal_with(file, lines, at, misspelled).ends_with("was accepted")
     }
   }
