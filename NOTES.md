@@ -37,7 +37,7 @@
 - A name in cables.txt can't have `,`, `:` or `->` in it, or begin with `#` or `[`. Accents count.
 - A scene with a comma in its name gets the rules at the top of the sheet. A heading that spells its
   name is a mistake, even if it could be read as a list of other scenes.
-- A level has at most two decimal places, and `-inf` means `off`.
+- A level has at most two decimal places and no exponent, and `-inf` means `off`.
 - Every line of the sheet has to hold, so a scene's own lines add to those at the top and never
   replace them. "Must" against "must not" is a mistake, "may" gives way to either, and the strictest
   `Too quiet below` counts.

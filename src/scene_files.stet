@@ -138,5 +138,8 @@ pub fn read_level(text: Str) -> Level? {
   word = key(text)
   number = word.trim_suffix("db").trim()
   if word == "off" or number == "-inf" { return :off }
+
+  // `Decibels.read` allows an exponent, and would take a mistyped "-5e0" for -5.
+  if number.bytes.any(byte => byte.is_letter()) { return none }
   :at(try Decibels.read(number))
 }
