@@ -42,6 +42,7 @@ test "a line that can't be understood is refused wherever it is" {
 
 // A stray letter can only do no harm in a comment, or in a group's name, which nothing refers to.
 test "a stray letter anywhere in a name, a keyword or a level is refused" {
+  run_as_written()
   file = each_file()
   letter = each("abcdefghijklmnopqrstuvwxyz".char_list())
   lines = lines_of(file)
