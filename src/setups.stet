@@ -45,18 +45,25 @@ pub fn load(folder: Path) -> Setup {
     }
   }
 
-  // The harm: a scene is saved in the folder, and is never checked.
+  // The cables are those of the folder's cable list.
   claim if succeeds {
-    any io.list_names(_) returned listed {
-      every file in listed {
+    any io.read_text(path, _) returned text {
+      path == cables_path(folder) and rigs.read(text) returns rig and identical(result.rig, rig)
+    }
+  }
+
+  // The harms: a scene is saved in the folder and is never checked, or another is checked for it.
+  claim if succeeds {
+    any io.list_names(path) returned listed {
+      path == scenes_path(folder) and every file in listed {
         if is_to_be_checked(file) {
-          any saved in result.scenes { saved.name == scene_name(file) }
+          any saved in result.scenes { saved.comes_from(folder, file, result.rig) }
         }
       }
     }
   }
 
-  rig = rigs.read(read("{folder}/{cables_file}")) catch Mistake(e) { fail locate(cables_file, e) }
+  rig = rigs.read(read(cables_path(folder))) catch Mistake(e) { fail locate(cables_file, e) }
   (files, skipped) = list_scenes(folder)
   names = files.map(file => scene_name(file))
   sheet_text = read(sheet_path(folder))
@@ -65,10 +72,11 @@ pub fn load(folder: Path) -> Setup {
   var saved = List<SavedScene>()
   for index, name in files {
     invariant saved.size == index and every i in 0..index { saved[i].name == names[i] }
+    invariant every i in 0..index { saved[i].comes_from(folder, files[i], rig) }
     invariant every each in saved { each.sheet.is_true_to(rig, sheet_text, each.name) }
 
     file = shown_path(name)
-    scene = scene_files.read(rig, read("{folder}/{scenes_folder}/{name}")) catch Mistake(e) {
+    scene = scene_files.read(rig, read(scene_path(folder, name))) catch Mistake(e) {
       fail locate(file, e)
     }
 
@@ -78,7 +86,22 @@ pub fn load(folder: Path) -> Setup {
   Setup { rig, scenes: saved, skipped: skipped.map(name => shown_path(name)) }
 }
 
+fn cables_path(folder: Path) -> Path { "{folder}/{cables_file}" }
+
 fn sheet_path(folder: Path) -> Path { "{folder}/{sheet_file}" }
+
+fn scenes_path(folder: Path) -> Path { "{folder}/{scenes_folder}" }
+
+fn scene_path(folder: Path, file: Str) -> Path { "{scenes_path(folder)}/{file}" }
+
+// Whether a scene has a file's name, and is what was read from that file and joined to the cables.
+spec fn SavedScene.comes_from(self, folder: Path, file: Text, rig: Rig) -> Bool {
+  @name == scene_name(file) and any io.read_text(path, _) returned text {
+    path == scene_path(folder, file)
+      and scene_files.read(rig, text) returns scene
+      and identical(@scene, scene)
+  }
+}
 
 spec fn is_to_be_checked(file: Text) -> Bool {
   file.lower_ascii().ends_with(".txt") and not file.starts_with(".")
@@ -93,14 +116,13 @@ fn list_scenes(folder: Path) -> (List<Text>, List<Text>) {
   }
 
   claim if succeeds {
-    any io.list_names(_) returned listed {
-      every file in listed { result.0.has(file) == is_to_be_checked(file) }
+    any io.list_names(path) returned listed {
+      path == scenes_path(folder)
+        and every file in listed { result.0.has(file) == is_to_be_checked(file) }
     }
   }
 
-  listed = io.list_names("{folder}/{scenes_folder}") catch e {
-    fail Refusal { message: e.unquoted() }
-  }
+  listed = io.list_names(scenes_path(folder)) catch e { fail Refusal { message: e.unquoted() } }
 
   visible = listed.filter(name => not name.starts_with("."))
   files = visible.filter(is_scene_file)
