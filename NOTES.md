@@ -1,6 +1,16 @@
 # Notes
 
 ## Open questions
+- **Should the advice for a missing voice avoid making a leak?** It names the path with the fewest
+  closed controls. If Pastor's fader and his group's are both off, that may be a closed send from the
+  earpieces' bus to Main, and opening it puts the talkback on the stream. Only the next check says so.
+  It could prefer a path that makes no leak, and warn if there is none.
+- **Should something that seems to be left out stop the check?** Each of these can be meant, so each
+  can get `ok` and exit code 0: a scene that the sheet has no rule for, an empty or cut-off scene, a
+  private microphone with no cable, a muted group with no members, and a scene that was saved as
+  Vigil.rtf or in a subfolder, which is only listed as not checked. Each could be a mistake instead.
+- **Is a reverb return a doubled path?** Here it is, and the sheet can't say that it's meant. So a scene
+  that sends a voice both to Main and through Reverb to Main never passes.
 - **What do the church's files look like?** The spec names no mixer and no format. The three kinds of
   file are plain text that a volunteer can type, and no mixer's own export is read.
 - **Does a mute cut a pre-fader feed?** Mixers differ. Here it does, and a feed that the mute doesn't
@@ -8,7 +18,8 @@
 - **How low is silent?** Only `off` is. A private channel at -90 dB is still a leak. A wanted voice
   at -90 dB counts as heard, unless the sheet has a line such as `Too quiet below: -40`.
 - **Is every loop listed on its own?** A few crossed sends can make millions. Enough are listed that
-  every cable and send that is part of any loop is shown in one.
+  every cable and send that is part of any loop is shown in one. Three buses that all feed each other
+  make five loops, of which three are listed, so breaking each listed loop may leave another.
 
 ## Rules that must always hold
 1. Lowering a control never silences a feed tapped before it.
@@ -56,3 +67,4 @@
   sheet with no rules, or a folder with no scenes.
 - A file in scenes/ that doesn't end in .txt is listed as not checked when all scenes are checked, and
   doesn't change the exit code. Hidden files are ignored.
+- A file that is a link to somewhere outside the folder can't be read, and so stops the run.

@@ -29,6 +29,9 @@ A voice that the sheet doesn't speak of isn't protected: closing the point may s
 warning. Levels play no part, other than `off`. Close one point and then check again, since two
 points that are each safe may not be safe together, and a leak may have another path.
 
+Check again after opening a control for a missing voice, too. Opening it may let a private source
+through, and the report doesn't warn of that.
+
 `patchcheck` exits with 0 if all is well, 1 if `check` found problems, 2 if a file or the command has a
 mistake, and 3 if the report couldn't be written. It never changes a file.
 
@@ -55,7 +58,7 @@ passes sound on, such as one stage-box input, a splitter or an amplifier.
 
 **scenes/NAME.txt** is one saved scene, such as scenes/Sermon.txt. A level is in dB, or `off`. A
 channel or bus is unmuted at 0 dB with no sends, and a send is post-fader at 0 dB, unless the file
-says otherwise.
+says otherwise. So a send that is left out of the file isn't checked, and nor is a leak through it.
 
     [Ch 1]
     fader: -5
@@ -92,7 +95,8 @@ faders and sends on a wanted voice's path.
 These are proved for every run of `check` that finishes.
 
 **The folder and the sheet** (src/setups.stet, src/sheet_meaning.stet)
-- Every .txt file in scenes/ that isn't hidden becomes a scene, with all of the cables that were read.
+- Every .txt file in scenes/ that isn't hidden becomes a scene, which is read from that file and has
+  all of the cables that were read from cables.txt.
 - A scene's rules are exactly those above the first heading and under the headings that name it, with
   "may" giving way to "must" and "must not". Its limit is the strictest `Too quiet below` among them.
 - `Only X may hear` forbids every other output, and `Nobody may hear` forbids them all.
@@ -123,9 +127,9 @@ These are proved for every run of `check` that finishes.
 - Lowering or muting a control never closes a path that is tapped before it.
 
 **Where the proofs stop.** These are only tested:
-- Splitting a file into lines and names, matching a name to its place, reading a level, and turning
-  cables.txt and each scene's own file into places, cables, sends and settings. The proofs take these
-  as they come.
+- Splitting a file into lines and names, matching a name to its place or its scene, reading a level,
+  and turning cables.txt and each scene's own file into places, cables, sends and settings. The proofs
+  take these as they come.
 - That every mistake is noticed, that a good folder is accepted, and reading the command line.
 - The phrases for a name, a cable, a send, a control, a path, a gap and a list of voices. The proofs
   say which of them an entry holds, and not that it is spelled rightly or has the right line number.
@@ -138,6 +142,7 @@ These are proved for every run of `check` that finishes.
   checked as it runs. If one failed, it would exit with 101.
 
 Besides examples, thousands of made-up churches are checked and traced, and compared with a slow model
-that tries every path. The example is spoiled with a stray letter or a stray line in every place. The
-built program is run on 20 scenes of 128 channels and 48 buses, which takes about a second. With leaks
-in every scene, it takes up to three.
+that tries every path. The example is spoiled with each stray letter, or a stray line, in every place.
+The built program is run on 20 scenes of 128 channels and 48 buses, which takes a second or two. With
+leaks in every scene it takes about three, and with every voice missing from every output, up to a
+minute. With 48 channels and 16 buses, each of those takes under a second.

@@ -16,7 +16,7 @@ type Draft {
 
 type Setting = mute | fader | send(PlaceId)
 
-// A strip that the file leaves out is unmuted at 0 dB, so that leaving it out can't hide a leak.
+// A strip that the file leaves out is unmuted at 0 dB, so its cables carry sound. It has no sends.
 pub fn read(rig: Rig, file: Str) -> Scene {
   // No scene can lose a place or a cable of the cable list.
   claim if succeeds {
