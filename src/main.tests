@@ -249,3 +249,56 @@ test "a stray e in a level isn't read as a power of ten" with scenarios {
       == refused("scenes/Sermon.txt:3: expected a level such as -5, +2.5 dB or off")
   })
 }
+
+// Runs a command on a folder with the talkback's cables, this sheet and these files in scenes/.
+fn expect_run(command: Str, sheet: Str, scene_files: [(Str, Str)], exit_code: u8, report: Str) {
+  files: [(Str, [u8]); 2] = [("church/cables.txt", talkback_cables), ("church/sheet.txt", sheet)]
+  scenarios.run(main, autostart: false, files: files, () => {
+    for (name, text) in scene_files { scenarios.write_file("church/scenes/{name}", text) }
+    expect run_command(command) == CommandResult { exit_code, stdout: "{report}\n" }
+  })
+}
+
+const private_talkback = "Only Earpieces may hear: Talkback"
+const talkback_in_ears = "[Ch 3]\nsend: Ears"
+const talkback_in_main = "[Ch 3]\nsend: Main"
+const private_sermon = "Sermon: ok (checked 0 must hear, 2 must not hear)"
+
+test "a scene with no rules has a problem, which comes before its others" with scenarios {
+  sheet = "Too quiet below: -40\n[Sermon]\n{private_talkback}"
+  vigil = "{talkback_in_main}\n[Reverb]\nsend: Reverb"
+  report = """
+    {private_sermon}
+
+    Vigil: 2 problems (checked 0 must hear, 0 must not hear)
+
+      NO RULES: the sheet doesn't say who must or must not be heard in this scene
+
+      LOOP: Reverb -> Reverb
+        Through: the send from Reverb to Reverb (scenes/Vigil.txt:4)
+    """
+  expect_run(
+    "check church",
+    sheet,
+    [("Sermon.txt", talkback_in_ears), ("Vigil.txt", vigil)],
+    1,
+    report,
+  )
+}
+
+test "a scene with no rules, or only with leave to be heard, isn't all clear" with scenarios {
+  rules = each("", "Only Hall, Earpieces, Stream may hear: Talkback")
+  sheet = "[Sermon]\n{private_talkback}\n[Vigil]\n{rules}"
+  report = """
+    Vigil: 1 problem (checked 0 must hear, 0 must not hear)
+
+      NO RULES: the sheet doesn't say who must or must not be heard in this scene
+    """
+  expect_run(
+    "check church Vigil",
+    sheet,
+    [("Sermon.txt", ""), ("Vigil.txt", talkback_in_main)],
+    1,
+    report,
+  )
+}
