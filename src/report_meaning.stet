@@ -132,12 +132,15 @@ pub spec fn has_problem(rig: Rig, saved: SavedScene, source: PlaceId, output: Pl
     and not checks.is_fine(saved.scene, saved.sheet, source, output)
 }
 
-// Whether a scene has no loop, and no source that leaks, is missing, is doubled or is too quiet.
+// Whether a scene has a rule to be held to, no loop, and no source that leaks, is missing, is
+// doubled or is too quiet.
 pub spec fn is_well(rig: Rig, saved: SavedScene) -> Bool {
   opaque
-  (every path: List<FeedId> { not loops.is_loop(saved.scene, path) }) and every source: PlaceId {
-    every output: PlaceId { not has_problem(rig, saved, source, output) }
-  }
+  saved.sheet.asks_something()
+    and (every path: List<FeedId> { not loops.is_loop(saved.scene, path) })
+    and every source: PlaceId {
+      every output: PlaceId { not has_problem(rig, saved, source, output) }
+    }
 }
 
 spec fn laid_out(entry: Entry) -> [u8] {

@@ -29,6 +29,11 @@ pub fn Sheet.is_meant_for(self, source: PlaceId, output: PlaceId) -> Bool {
   @wish(source, output) is some(:wanted | :allowed)
 }
 
+// Whether some output must, or must not, hear some source. No scene can break a "may".
+pub spec fn Sheet.asks_something(self) -> Bool {
+  any pair: (PlaceId, PlaceId) { @wish(pair.0, pair.1) is some(:wanted | :forbidden) }
+}
+
 pub fn Sheet.count(self, wish: Wish) -> Int { @rules.count((_, rule) => rule.wish == wish) }
 
 pub spec fn are_distinct(names: [Text]) -> Bool {
