@@ -6,7 +6,7 @@
   earpieces' bus to Main, and opening it puts the talkback on the stream. Only the next check says so.
   It could prefer a path that makes no leak, and warn if there is none.
 - **Should something that seems to be left out stop the check?** Each of these can be meant, so each
-  can get `ok` and exit code 0: a scene that the sheet has no rule for, an empty or cut-off scene, a
+  can get `ok` and exit code 0: an empty or cut-off scene, a
   private microphone with no cable, a muted group with no members, and a scene that was saved as
   Vigil.rtf or in a subfolder, which is only listed as not checked. Each could be a mistake instead.
 - **Is a reverb return a doubled path?** Here it is, and the sheet can't say that it's meant. So a scene
@@ -36,6 +36,7 @@
 10. Each line of the sheet holds in every scene that it is for, and in no other.
 11. A check exits with 0 only if every scene that was asked for is well, and its report leaves out no
     finding.
+12. A check never exits with 0 if a scene that it was asked for had no rules.
 
 ## Other rules
 - Whatever goes into a socket comes out of all of its cables. So each input of a stage box, and each

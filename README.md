@@ -91,6 +91,11 @@ faders and sends on a wanted voice's path.
     Recorder must not hear: Pastor
     Nobody may hear: Keyboard
 
+A scene in which no output must, or must not, hear any source has a problem, which is listed first.
+Its loops and doubled voices are still reported, and it can still be traced.
+
+      NO RULES: the sheet doesn't say who must or must not be heard in this scene
+
 ## What's proved, and what's tested
 These are proved for every run of `check` that finishes.
 
@@ -104,12 +109,13 @@ These are proved for every run of `check` that finishes.
   printed.
 
 **The report and the exit code** (src/main.stet, src/report_meaning.stet)
-- Exit code 0 means that at least one scene was checked, and that no scene that was asked for has a
-  loop, or any source that leaks, is missing, is doubled or is too quiet in any output. Exit code 1
-  means that this isn't so. With either, each of those scenes' reports was printed whole.
+- Exit code 0 means that at least one scene was checked, and that each scene that was asked for has a
+  "must" or "must not" rule, no loop, and no source that leaks, is missing, is doubled or is too quiet
+  in any output. Exit code 1 means that this isn't so. With either, each of those scenes' reports was
+  printed whole.
 - A scene's report has an entry for every source and output that has a problem, and shows each cable
-  and send of any open loop in some `LOOP`. Every entry is of a real problem, and the scene is `ok`
-  exactly when there is none.
+  and send of any open loop in some `LOOP`. It begins with `NO RULES` if it has no such rule. Every
+  entry is of a real problem, and the scene is `ok` exactly when there is none.
 
 **Each entry** (src/checks.stet, src/causes.stet)
 - A source that has an open path to an output that mustn't hear it is always a `LEAK`, and nothing else

@@ -286,6 +286,25 @@ test "a scene with no rules has a problem, which comes before its others" with s
   )
 }
 
+test "a scene with no rules can still be traced" with scenarios {
+  sheet = "[Sermon]\n{private_talkback}"
+  vigil = "{talkback_in_main}\nsend: Ears"
+  report = """
+    Talkback in Vigil:
+
+      Hall: heard
+        Path: Talkback -> Ch 3 -> Main -> Hall
+
+      Earpieces: heard
+        Path: Talkback -> Ch 3 -> Ears -> Earpieces
+
+      Stream: heard
+        Path: Talkback -> Ch 3 -> Main (pre-fader) -> Stream
+    """
+  scene_files: [(Str, Str); 2] = [("Sermon.txt", ""), ("Vigil.txt", vigil)]
+  expect_run("trace church Vigil Talkback", sheet, scene_files, 0, report)
+}
+
 test "a scene with no rules, or only with leave to be heard, isn't all clear" with scenarios {
   rules = each("", "Only Hall, Earpieces, Stream may hear: Talkback")
   sheet = "[Sermon]\n{private_talkback}\n[Vigil]\n{rules}"

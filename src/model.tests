@@ -136,6 +136,8 @@ fn Church.files(self) -> Files {
     sheet.add("{who} may hear: {permit.source}\n")
   }
 
+  // A sheet with no rule for any scene would be refused.
+  if @asks.is_empty() and @permits.is_empty() { sheet.add("[Other]\nNobody may hear: Pastor\n") }
   Files { cables, scene, sheet }
 }
 
@@ -145,7 +147,7 @@ fn Files.load(self) -> (Rig, SavedScene) {
     name: "S",
     file: "S.txt",
     scene: scene_files.read(rig, @scene),
-    sheet: sheets.read(rig, ["S"], @sheet)[0],
+    sheet: sheets.read(rig, ["S", "Other"], @sheet)[0],
   }
 
   (rig, saved)
@@ -375,7 +377,12 @@ fn compare(church: Church) -> Text {
   loops = after(report, "LOOP: ")
   church.expect_loops(loops)
 
-  var problem_count = loops.size
+  wanted = sources.sum(source => outputs.count(output => church.must_hear(source, output)))
+  forbidden = sources.sum(source => outputs.count(output => church.must_not_hear(source, output)))
+  expect report.lines()[0].ends_with("(checked {wanted} must hear, {forbidden} must not hear)")
+  expect report.contains("NO RULES") == (wanted + forbidden == 0)
+
+  var problem_count = loops.size + report.count("NO RULES")
   for source in sources {
     for output in outputs {
       title = church.title(source, output) else continue
@@ -389,11 +396,7 @@ fn compare(church: Church) -> Text {
   expect blocks.size == problem_count
   expect report.starts_with(if problem_count == 0 { "S: ok" } else { "S: {problem_count} problem" })
 
-  wanted = sources.sum(source => outputs.count(output => church.must_hear(source, output)))
-  forbidden = sources.sum(source => outputs.count(output => church.must_not_hear(source, output)))
-  expect report.lines()[0].ends_with("(checked {wanted} must hear, {forbidden} must not hear)")
-
-  kinds = ["LEAK", "MISSING", "TOO QUIET", "DOUBLED", "LOOP"]
+  kinds = ["NO RULES", "LEAK", "MISSING", "TOO QUIET", "DOUBLED", "LOOP"]
   expect blocks.filter_map(block => kinds.find_where(kind => block.starts_with(kind))).is_sorted()
   report
 }
@@ -401,6 +404,7 @@ fn compare(church: Church) -> Text {
 test "the report matches the model" (seed: u64) {
   _ = compare(made_up(seed))
   _ = compare(with_main_mix(made_up(seed)))
+  _ = compare(Church { ..made_up(seed), asks: [] })
 }
 
 test "a trace matches the model" (seed: u64, has_main_mix: Bool) {

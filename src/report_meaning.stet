@@ -84,8 +84,14 @@ spec fn Writer.tells_loop(self, entry: Entry, path: List<FeedId>) -> Bool {
   loops.is_loop(@saved.scene, path) and entry.title == "LOOP: {@path(path)}"
 }
 
+spec fn Writer.tells_no_rules(self, entry: Entry) -> Bool {
+  opaque
+  not @saved.sheet.asks_something() and entry.title.starts_with("NO RULES: ")
+}
+
 spec fn Writer.is_true(self, entry: Entry) -> Bool {
-  (any finding: Finding { @tells(entry, finding) })
+  @tells_no_rules(entry)
+    or (any finding: Finding { @tells(entry, finding) })
     or any path: List<FeedId> { @tells_loop(entry, path) }
 }
 
@@ -121,7 +127,8 @@ spec fn Writer.has_every_loop(self, entries: [Entry]) -> Bool {
 
 // Whether these entries tell of every problem in the scene, and of nothing else.
 spec fn Writer.tells_all(self, entries: [Entry]) -> Bool {
-  @has_every_finding(entries)
+  (@saved.sheet.asks_something() or (entries.size > 0 and @tells_no_rules(entries[0])))
+    and @has_every_finding(entries)
     and @has_every_loop(entries)
     and every entry in entries { @is_true(entry) }
 }

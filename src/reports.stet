@@ -13,7 +13,7 @@ import ./setups { SavedScene }
 
 pub data Report { text: Text, problem_count: Size }
 
-// One finding, one loop, or one output of a trace.
+// One problem, or one output of a trace.
 data Entry { title: Text, details: List<Text> }
 
 pub fn check(rig: Rig, saved: SavedScene) -> Report {
@@ -70,7 +70,16 @@ fn Writer.problems(self) -> List<Entry> {
   claim @tells_all(result)
   claim result.is_empty() == is_well(@rig, @saved)
 
-  @finding_entries() + @loop_entries()
+  @no_rules_entries() + @finding_entries() + @loop_entries()
+}
+
+fn Writer.no_rules_entries(self) -> List<Entry> {
+  claim result.is_empty() == @saved.sheet.asks_something()
+  claim every entry in result { @tells_no_rules(entry) }
+
+  if @saved.sheet.count(:wanted) > 0 or @saved.sheet.count(:forbidden) > 0 { return [] }
+  title = "NO RULES: the sheet doesn't say who must or must not be heard in this scene"
+  [Entry { title, details: [] }]
 }
 
 fn Writer.finding_entries(self) -> List<Entry> {
