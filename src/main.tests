@@ -321,3 +321,27 @@ test "a scene with no rules, or only with leave to be heard, isn't all clear" wi
     report,
   )
 }
+
+test "a check of all scenes isn't all clear if a file or a subfolder wasn't checked"
+    with scenarios {
+  unread = each("Vigil.rtf", "Old/Vigil.txt")
+  report = "{private_sermon}\n\nNot checked: scenes/{unread.cut('/').0} isn't a .txt file"
+  scene_files: [(Str, Str); 2] = [("Sermon.txt", talkback_in_ears), (unread, talkback_in_main)]
+  expect_run("check church", private_talkback, scene_files, 1, report)
+}
+
+test "a hidden file doesn't spoil an all-clear" with scenarios {
+  scene_files: [(Str, Str); 2] = [("Sermon.txt", talkback_in_ears), (".DS_Store", "")]
+  expect_run("check church", private_talkback, scene_files, 0, private_sermon)
+}
+
+test "a check of one scene ignores unread files, and other scenes that have no rules"
+    with scenarios {
+  scene_files: [(Str, Str); 3] = [
+    ("Sermon.txt", talkback_in_ears),
+    ("Vigil.rtf", talkback_in_main),
+    ("Wedding.txt", talkback_in_main),
+  ]
+
+  expect_run("check church Sermon", "[Sermon]\n{private_talkback}", scene_files, 0, private_sermon)
+}
