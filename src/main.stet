@@ -23,8 +23,9 @@ spec fn is_asked_for(saved: SavedScene, only: Text?) -> Bool {
   if only is some(name) { key(saved.name) == key(name) } else { true }
 }
 
-// A check of no scenes at all isn't an all-clear.
+// A check of no scenes at all isn't an all-clear, and nor is a check of all that left some unread.
 spec fn all_is_well(setup: Setup, only: Text?) -> Bool {
+  if only is none and not setup.skipped.is_empty() { return false }
   (any saved in setup.scenes { is_asked_for(saved, only) }) and every saved in setup.scenes {
     if is_asked_for(saved, only) { reports.is_well(setup.rig, saved) }
   }

@@ -63,6 +63,13 @@ pub fn load(folder: Path) -> Setup {
     }
   }
 
+  // The harm: a scene is saved under a name that isn't read, and nobody is told.
+  claim if succeeds {
+    any io.list_names(path) returned listed {
+      path == scenes_path(folder) and result.skipped.is_empty() == are_all_to_be_checked(listed)
+    }
+  }
+
   rig = rigs.read(read(cables_path(folder))) catch Mistake(e) { fail locate(cables_file, e) }
   (files, skipped) = list_scenes(folder)
   names = files.map(file => scene_name(file))
@@ -107,6 +114,10 @@ spec fn is_to_be_checked(file: Text) -> Bool {
   file.lower_ascii().ends_with(".txt") and not file.starts_with(".")
 }
 
+spec fn are_all_to_be_checked(files: [Text]) -> Bool {
+  every file in files { file.starts_with(".") or is_to_be_checked(file) }
+}
+
 // Returns the names of the scenes' files, and of the other files that aren't hidden.
 fn list_scenes(folder: Path) -> (List<Text>, List<Text>) {
   claim if succeeds {
@@ -119,6 +130,7 @@ fn list_scenes(folder: Path) -> (List<Text>, List<Text>) {
     any io.list_names(path) returned listed {
       path == scenes_path(folder)
         and every file in listed { result.0.has(file) == is_to_be_checked(file) }
+        and result.1.is_empty() == are_all_to_be_checked(listed)
     }
   }
 
