@@ -6,9 +6,8 @@
   earpieces' bus to Main, and opening it puts the talkback on the stream. Only the next check says so.
   It could prefer a path that makes no leak, and warn if there is none.
 - **Should something that seems to be left out stop the check?** Each of these can be meant, so each
-  can get `ok` and exit code 0: an empty or cut-off scene, a
-  private microphone with no cable, a muted group with no members, and a scene that was saved as
-  Vigil.rtf or in a subfolder, which is only listed as not checked. Each could be a mistake instead.
+  can get `ok` and exit code 0: an empty or cut-off scene, a private microphone with no cable, and a
+  muted group with no members. Each could be a mistake instead.
 - **Is a reverb return a doubled path?** Here it is, and the sheet can't say that it's meant. So a scene
   that sends a voice both to Main and through Reverb to Main never passes.
 - **What do the church's files look like?** The spec names no mixer and no format. The three kinds of
@@ -36,7 +35,7 @@
 10. Each line of the sheet holds in every scene that it is for, and in no other.
 11. A check exits with 0 only if every scene that was asked for is well, and its report leaves out no
     finding.
-12. A check never exits with 0 if a scene that it was asked for had no rules.
+12. A check never exits with 0 if a scene that it was asked for had no rules or wasn't read.
 
 ## Other rules
 - Whatever goes into a socket comes out of all of its cables. So each input of a stage box, and each
@@ -66,6 +65,6 @@
 - A loop is reported even if no source feeds it, and whatever its level.
 - The first mistake in any file stops the run, even if only another scene was asked for. So does a
   sheet with no rules, or a folder with no scenes.
-- A file in scenes/ that doesn't end in .txt is listed as not checked when all scenes are checked, and
-  doesn't change the exit code. Hidden files are ignored.
+- A heading in the sheet has to name a scene that is read. So `[Vigil]` with only Vigil.rtf is a
+  mistake, like any misspelled name.
 - A file that is a link to somewhere outside the folder can't be read, and so stops the run.

@@ -35,6 +35,10 @@ through, and the report doesn't warn of that.
 `patchcheck` exits with 0 if all is well, 1 if `check` found problems, 2 if a file or the command has a
 mistake, and 3 if the report couldn't be written. It never changes a file.
 
+A check of all scenes lists each subfolder of scenes/, and each file there that isn't a .txt file, as
+`Not checked`, and then exits with 1. Hidden files, whose names begin with a dot, are ignored. A check
+of one scene isn't affected by any of these, or by another scene that has no rules.
+
 ## The folder
 All of the files are plain UTF-8 text. Capitals and extra spaces don't matter, and a line that
 begins with `#` is a comment.
@@ -111,7 +115,8 @@ These are proved for every run of `check` that finishes.
 **The report and the exit code** (src/main.stet, src/report_meaning.stet)
 - Exit code 0 means that at least one scene was checked, and that each scene that was asked for has a
   "must" or "must not" rule, no loop, and no source that leaks, is missing, is doubled or is too quiet
-  in any output. Exit code 1 means that this isn't so. With either, each of those scenes' reports was
+  in any output. If all scenes were asked for, it also means that everything in scenes/ that isn't
+  hidden was read. Exit code 1 means that this isn't so. With either, each of those scenes' reports was
   printed whole.
 - A scene's report has an entry for every source and output that has a problem, and shows each cable
   and send of any open loop in some `LOOP`. It begins with `NO RULES` if it has no such rule. Every

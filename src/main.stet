@@ -53,7 +53,7 @@ fn check(setup: Setup, only: Text?) -> Report {
 
   var parts = setup.scenes.map(saved => reports.check(setup.rig, saved))
   for file in setup.skipped {
-    parts.push(Report { text: "Not checked: {file} isn't a .txt file\n", problem_count: 0 })
+    parts.push(Report { text: "Not checked: {file} isn't a .txt file\n", problem_count: 1 })
   }
 
   joined(parts)
