@@ -345,3 +345,24 @@ test "a check of one scene ignores unread files, and other scenes that have no r
 
   expect_run("check church Sermon", "[Sermon]\n{private_talkback}", scene_files, 0, private_sermon)
 }
+
+test "a group's mute counts once, however many of its members are on the way" with scenarios {
+  scene = """
+    [Ch 1]
+    send: Reverb
+    send: Main, pre-mute, off
+    [Reverb]
+    send: Main
+    [group: All]
+    members: Ch 1, Reverb, Main
+    muted: yes
+    """
+  report = """
+    Sermon: 1 problem (checked 1 must hear, 0 must not hear)
+
+      MISSING: Hall must hear Pastor, but doesn't (sheet.txt:1)
+        Stops at: the mute of group All, which is on
+        Blocked path: Pastor -> Ch 1 -> Reverb -> Main -> Hall
+    """
+  expect_problems(talkback_cables, "Hall must hear: Pastor", scene, report)
+}
