@@ -101,6 +101,30 @@ fn with_main_mix(church: Church) -> Church {
   Church { ..church, links }
 }
 
+// Closed groups seldom overlap by chance. Here several do, and the voices have many ways to go.
+fn with_closed_groups(church: Church, seed: u64) -> Church {
+  var rng = random.new(seed), knobs = church.knobs, links = with_main_mix(church).links
+  for number in 0..=rng.below(4) {
+    is_muted = rng.below(2) == 0
+    knobs.push(Knobs {
+      name: "group {number}",
+      members: strips.filter(_ => rng.below(2) == 0),
+      is_muted,
+      fader: if is_muted { any_level(edit rng) } else { none },
+    })
+  }
+
+  for from in strips {
+    for to in strips {
+      if rng.below(2) == 0 or links.any(link => link.from == from and link.to == to) { continue }
+      level: Int? = if rng.below(2) == 0 { none } else { 0 }
+      links.push(Link { from, to, stage: rng.below(3), is_send: true, level })
+    }
+  }
+
+  Church { ..church, knobs, links }
+}
+
 fn level_text(level: Int?) -> Text {
   if level is some(n) { "{n}" } else { "off" }
 }
@@ -164,6 +188,11 @@ fn Church.shut(self, link: Link) -> List<Text> {
   var shut = mutes + faders
   if link.level is none { shut.push("the send from {link.from} to {link.to}") }
   shut
+}
+
+// What has to be opened for a path to carry sound, in the order that the signal meets it.
+fn Church.to_open(self, path: [Link]) -> List<Text> {
+  Set.of(path.flat_map(link => @shut(link))).keys()
 }
 
 fn Church.is_open(self, path: [Link]) -> Bool { path.all(link => @shut(link).is_empty()) }
@@ -348,16 +377,16 @@ fn Church.expect_details(self, block: Str, source: Text, output: Text) {
 
   if not open.is_empty() { return }
   expect block.contains("No cable or send") == wired.is_empty()
-  fewest = wired.map(path => path.sum(link => @shut(link).size)).min() else {
+  fewest = wired.map(path => @to_open(path).size).min() else {
     @expect_gap(block, source, output)
     return
   }
 
   blocked = wired.first_where(path => [path_text(path)] == after(block, "Blocked path: "))
     else panic("the blocked path isn't wired")
-  shut = blocked.flat_map(link => @shut(link))
+  shut = @to_open(blocked)
   expect shut.size == fewest
-  expect after(block, "Stops at: ") + after(block, "And at: ") == Set.of(shut).keys()
+  expect after(block, "Stops at: ") + after(block, "And at: ") == shut
 }
 
 fn Church.expect_loops(self, shown: [Text]) {
@@ -407,8 +436,7 @@ test "the report matches the model" (seed: u64) {
   _ = compare(Church { ..made_up(seed), asks: [] })
 }
 
-test "a trace matches the model" (seed: u64, has_main_mix: Bool) {
-  church = if has_main_mix { with_main_mix(made_up(seed)) } else { made_up(seed) }
+fn compare_traces(church: Church) {
   files = church.files()
   (rig, saved) = files.load()
   for place, source in sources {
@@ -422,6 +450,16 @@ test "a trace matches the model" (seed: u64, has_main_mix: Bool) {
       church.expect_details(blocks[at + 1], source, output)
     }
   }
+}
+
+test "a trace matches the model" (seed: u64, has_main_mix: Bool) {
+  compare_traces(if has_main_mix { with_main_mix(made_up(seed)) } else { made_up(seed) })
+}
+
+test "the advice matches the model where closed groups overlap" (seed: u64, groups_seed: u64) {
+  church = with_closed_groups(made_up(seed), groups_seed)
+  _ = compare(church)
+  compare_traces(church)
 }
 
 test "the made-up churches have every kind of finding" {
