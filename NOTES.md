@@ -55,9 +55,7 @@
 - Where the sheet says nothing about a source and an output, only doubling is reported.
 - Each source and output gets one finding at most: a leak outranks doubling, and doubling outranks
   being too quiet. At most two paths are shown, so check again after a fix.
-- A missing voice is explained along the path with the fewest closed controls, and all of them are
-  named. In that count, a group's control counts once for each member on the way. If no cable or send
-  could carry it, both sides of the gap are named.
+- If no cable or send could carry a missing voice, both sides of the gap are named.
 - A leak "gets through" at the first feed on its path that leads to none of the outputs that the sheet
   wants or allows that source in. If that feed isn't safe (see README.md) and another on the path is,
   the first safe one is named. Both times, a feed from a channel or a bus is preferred to an earlier

@@ -29,6 +29,12 @@ A voice that the sheet doesn't speak of isn't protected: closing the point may s
 warning. Levels play no part, other than `off`. Close one point and then check again, since two
 points that are each safe may not be safe together, and a leak may have another path.
 
+A missing voice is explained along the path with the fewest closed controls, and all of them are
+named. A group's mute or fader counts once, however many of its members are on the way. The count is
+exact in a scene with up to 8 closed mutes and faders of groups that have one member wired to another,
+by any cables and sends. With more, the controls that are named still bring the voice back, but fewer
+might do.
+
 Check again after opening a control for a missing voice, too. Opening it may let a private source
 through, and the report doesn't warn of that.
 

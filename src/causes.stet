@@ -1,4 +1,5 @@
 // Names the point where a wanted signal stops, or an unwanted one gets through.
+import ./blocked_paths { Paths }
 import ./checks { is_heard }
 import ./losses { Loss }
 import ./paths { is_open_path }
@@ -57,12 +58,12 @@ pub spec fn is_real_stop(scene: Scene, source: PlaceId, output: PlaceId, stop: S
   }
 }
 
-// Explains why an output doesn't hear a source. Of several closed paths, it takes the one with the
-// fewest controls to open.
-pub fn find_stop(rig: Rig, scene: Scene, source: PlaceId, output: PlaceId) -> Stop {
+// Explains why an output doesn't hear a source, along the path that was chosen for it.
+pub fn find_stop(rig: Rig, scene: Scene, source: PlaceId, output: PlaceId, chosen: Paths) -> Stop {
+  proved require blocked_paths.lead_from(scene, source, chosen)
   claim is_heard(scene, source, output) or is_real_stop(scene, source, output, result)
 
-  path = wiring.find_least_closed(scene, source, output) else {
+  path = chosen[output] else {
     near = find_end(rig, scene, source, :forward)
     far = find_end(rig, scene, output, :backward)
     proof wiring.wires_join(scene, source, near.place, far.place)
@@ -260,6 +261,5 @@ fn likeliest_mistake(rig: Rig, scene: Scene, feeds: [FeedId]) -> FeedId? {
 // The closed controls that an open feed is tapped before. Whoever closed them may think that they
 // have silenced it.
 pub fn bypassed_controls(scene: Scene, open_feed: FeedId) -> List<Control> {
-  scene.controls_before(scene.feeds[open_feed].from, :post_fader)
-    .filter(control => scene.level(control) is :off)
+  scene.closed_at(scene.feeds[open_feed].from)
 }

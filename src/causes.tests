@@ -16,7 +16,8 @@ const stream = 7
 
 fn stop_in(cable_lines: Str, scene_file: Str) -> Stop {
   rig = rigs.read("{names}{cable_lines}")
-  find_stop(rig, scene_files.read(rig, scene_file), pastor, hall)
+  scene = scene_files.read(rig, scene_file)
+  find_stop(rig, scene, pastor, hall, blocked_paths.find(scene, [pastor])[pastor])
 }
 
 // Pastor leaks to the stream.

@@ -1,6 +1,7 @@
 // Puts what the checks find into words for a volunteer.
 part report_meaning
 
+import ./blocked_paths { Paths }
 import ./causes { End, Opening, Stop }
 import ./checks { Finding }
 import ./levels
@@ -30,7 +31,9 @@ pub fn check(rig: Rig, saved: SavedScene) -> Report {
 // Shows how a source gets to each output, or where it stops, whatever the sheet says.
 pub fn trace(rig: Rig, saved: SavedScene, source: PlaceId) -> Text {
   writer = Writer { rig, saved }
-  entries = rig.places_of(:output).map(output => writer.trace_entry(source, output))
+  chosen = blocked_paths.find(saved.scene, [source])
+  var entries = List<Entry>()
+  for output in rig.places_of(:output) { entries.push(writer.trace_entry(source, output, chosen)) }
   lay_out("{writer.name(source)} in {saved.name}:", entries)
 }
 
@@ -100,6 +103,9 @@ fn Writer.finding_entries(self) -> List<Entry> {
     []
   }
 
+  missing = findings.filter(finding => finding.problem is :missing)
+  chosen = blocked_paths.find(@saved.scene, Set.of(missing.map(finding => finding.source)).keys())
+
   // Leaks come first, since they can't be taken back once the service has begun.
   in_order = findings.sorted_by(finding => urgency(finding.problem))
   prove every source: PlaceId {
@@ -113,7 +119,7 @@ fn Writer.finding_entries(self) -> List<Entry> {
   }
 
   var entries = List<Entry>()
-  for finding in in_order { entries.push(@finding_entry(finding, lost)) }
+  for finding in in_order { entries.push(@finding_entry(finding, lost, chosen)) }
 
   prove every finding in in_order { @has_finding(entries, finding.source, finding.output) }
   entries
@@ -135,13 +141,19 @@ fn Writer.loop_entries(self) -> List<Entry> {
   entries
 }
 
-fn Writer.finding_entry(self, finding: Finding, lost: [List<Loss>]) -> Entry {
+fn Writer.finding_entry(
+  self,
+  finding: Finding,
+  lost: [List<Loss>],
+  chosen: Map<PlaceId, Paths>,
+) -> Entry {
   proved require has_problem(@rig, @saved, finding.source, finding.output)
   proved require checks.is_real(
     @saved.scene, @saved.sheet, finding.source, finding.output, finding.problem,
   )
   proved require finding.problem is not :leak(_, _)
     or losses.cover_every_feed(@rig, @saved.scene, @saved.sheet, lost)
+  proved require blocked_paths.lead_from_each(@saved.scene, chosen)
   claim @tells(result, finding)
 
   source = @name(finding.source)
@@ -153,7 +165,7 @@ fn Writer.finding_entry(self, finding: Finding, lost: [List<Loss>]) -> Entry {
     }
     :missing => Entry {
       title: "MISSING: {output} must hear {source}, but doesn't ({@rule_line(finding)})",
-      details: @stop_details(finding.source, finding.output),
+      details: @stop_details(finding.source, finding.output, chosen[finding.source]),
     }
     :too_quiet(path, limit) => Entry {
       title: "TOO QUIET: {output} must hear {source}, but gets it below {decibels(limit)} ({@rule_line(finding)})",
@@ -170,10 +182,17 @@ fn Writer.loop_entry(self, path: [FeedId]) -> Entry {
   Entry { title: "LOOP: {@path(path)}", details: path.map(id => "Through: {@feed(id)}") }
 }
 
-fn Writer.trace_entry(self, source: PlaceId, output: PlaceId) -> Entry {
+fn Writer.trace_entry(
+  self,
+  source: PlaceId,
+  output: PlaceId,
+  chosen: Map<PlaceId, Paths>,
+) -> Entry {
+  proved require blocked_paths.lead_from_each(@saved.scene, chosen)
+
   path = paths.find(@saved.scene, source, output) else return Entry {
     title: "{@name(output)}: not heard",
-    details: @stop_details(source, output),
+    details: @stop_details(source, output, chosen[source]),
   }
 
   details = if paths.find_second(@saved.scene, path, source, output) is some(second) {
@@ -208,11 +227,12 @@ fn Writer.leak_details(
   details
 }
 
-fn Writer.stop_details(self, source: PlaceId, output: PlaceId) -> List<Text> {
+fn Writer.stop_details(self, source: PlaceId, output: PlaceId, chosen: Paths) -> List<Text> {
+  proved require blocked_paths.lead_from(@saved.scene, source, chosen)
   proved require not checks.is_heard(@saved.scene, source, output)
   claim @explains_stop(result, source, output)
 
-  @stop_lines(causes.find_stop(@rig, @saved.scene, source, output))
+  @stop_lines(causes.find_stop(@rig, @saved.scene, source, output, chosen))
 }
 
 fn Writer.stop_lines(self, stop: Stop) -> List<Text> {

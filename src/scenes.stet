@@ -154,6 +154,11 @@ pub fn Scene.closed_controls(self, id: FeedId) -> List<Control> {
   @controls_on(id).filter(control => @level(control) is :off)
 }
 
+// The closed mutes and faders of a place, and of its groups.
+pub fn Scene.closed_at(self, place: PlaceId) -> List<Control> {
+  @controls_before(place, :post_fader).filter(control => @level(control) is :off)
+}
+
 // A feed carries sound unless its signal goes through a control that is closed.
 pub spec fn Scene.carries(self, id: FeedId) -> Bool {
   id < @feeds.size

@@ -22,60 +22,40 @@ pub spec fn has_feed(scene: Scene, from: PlaceId, to: PlaceId) -> Bool {
   any feed in scene.feeds { feed.from == from and feed.to == to }
 }
 
-// Returns the path with the fewest closed controls.
-pub fn find_least_closed(scene: Scene, from: PlaceId, to: PlaceId) -> List<FeedId>? {
-  require from < scene.places.size, to < scene.places.size
-  claim if result is some(path) {
-    is_wired_path(scene, path, from, to)
-  } else {
-    not is_wired(scene, from, to)
-  }
+// Returns a flag for each place, which is set if cables and sends lead there.
+pub fn reached(scene: Scene, from: PlaceId) -> List<Bool> {
+  require from < scene.places.size
+  claim every to, is_reached in result { is_reached or not is_wired(scene, from, to) }
 
   edges: List<(Int, Int)> = scene.feeds.map(feed => (Int(feed.from), Int(feed.to)))
-  network = graph.Network.from_edges(scene.places.size, edges)
+  wires = graph.Graph.from_edges(scene.places.size, edges)
     else panic("a scene's feeds join its own places")
-  reached = network.graph.reached([from])
-  if not reached[to] {
-    prove every id, feed in scene.feeds { edges[id] == (Int(feed.from), Int(feed.to)) }
-    prove every route: Route { not is_wired_path(scene, route.feeds, from, to) } by {
-      wires_stay_inside(scene, reached, route.feeds, from, to)
-    }
-
-    return none
+  flags = wires.reached([from])
+  prove every id, feed in scene.feeds { edges[id] == (Int(feed.from), Int(feed.to)) }
+  prove every to in 0..flags.size {
+    every route: Route { flags[to] or not is_wired_path(scene, route.feeds, from, to) }
+  } by {
+    wires_stay_inside(scene, flags, route.feeds, from, to)
   }
 
-  // The library's claims cover this search and its steps, but not `shortest_path` or `path`.
-  costs = List.filled_by(scene.feeds.size, id => u32(scene.closed_controls(id).size))
-  nearest = network.shortest_paths([from], costs)
-  var path = List<FeedId>(), place = to
-  while place != from {
-    invariant place < scene.places.size
-    invariant is_wired_path(scene, path.reversed(), place, to)
-
-    (earlier, id) = nearest.last_step(place) else panic("the search has reached this place")
-    prove id < scene.feeds.size and scene.feeds[id].from == earlier and scene.feeds[id].to == place
-    path.push(id)
-    place = earlier
-  }
-
-  path.reversed()
+  flags
 }
 
 // No path leads out of the places that a finished search has reached.
 proof fn wires_stay_inside(
   scene: Scene,
-  reached: [Bool],
+  flags: [Bool],
   path: [FeedId],
   from: PlaceId,
   to: PlaceId,
 ) {
-  require reached.size == scene.places.size and from < reached.size and to < reached.size
-  require reached[from] and every feed in scene.feeds { not reached[feed.from] or reached[feed.to] }
-  claim if is_wired_path(scene, path, from, to) { reached[to] }
+  require flags.size == scene.places.size and from < flags.size and to < flags.size
+  require flags[from] and every feed in scene.feeds { not flags[feed.from] or flags[feed.to] }
+  claim if is_wired_path(scene, path, from, to) { flags[to] }
 
   if path.size > 0 and is_wired_path(scene, path, from, to) {
     last = scene.feeds[path[path.size - 1]]
-    wires_stay_inside(scene, reached, path[..path.size - 1], from, last.from)
+    wires_stay_inside(scene, flags, path[..path.size - 1], from, last.from)
   }
 }
 

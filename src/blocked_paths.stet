@@ -1,0 +1,186 @@
+// Chooses the path to open for a voice that isn't heard: the one with the fewest closed controls.
+//
+// A group's control counts once, so what a feed costs depends on what has been opened before it.
+// The search therefore keeps several ways to each place, and not just the cheapest.
+import ./scenes { Control, FeedId, PlaceId, Scene }
+import ./wiring { is_wired, is_wired_path }
+
+// Each shared control can double the number of ways. With more than this many of them, only the
+// few cheapest ways to each place are kept. README.md gives this limit.
+const most_shared = 8
+const few_ways = 16
+
+// The chosen path from one source to each place, if any is wired.
+pub type Paths = List<List<FeedId>?>
+
+pub spec fn is_path_if_wired(
+  scene: Scene,
+  from: PlaceId,
+  to: PlaceId,
+  found: List<FeedId>?,
+) -> Bool {
+  if found is some(path) {
+    is_wired_path(scene, path, from, to)
+  } else {
+    not is_wired(scene, from, to)
+  }
+}
+
+pub spec fn lead_from(scene: Scene, from: PlaceId, paths: Paths) -> Bool {
+  every to, found in paths { is_path_if_wired(scene, from, to, found) }
+}
+
+pub spec fn lead_from_each(scene: Scene, by_source: Map<PlaceId, Paths>) -> Bool {
+  every from, paths in by_source { lead_from(scene, from, paths) }
+}
+
+// A closed control is shared if a path could meet it twice. Each has a bit, while the bits last.
+data Toll { unshared: Int = 0, shared: u64 = 0 }
+
+// What it costs to open each feed of a scene.
+type Tolls { by_feed: List<Toll>, most_ways: Int }
+
+fn Tolls.new(scene: Scene) -> Tolls {
+  shared = find_shared(scene)
+  by_feed = List.filled_by(scene.feeds.size, id => {
+    var toll = Toll {}
+    for control in scene.closed_controls(id) {
+      if shared.first_items(64).find(control) is some(bit) {
+        toll.shared |= u64(1) << bit
+      } else {
+        toll.unshared += 1
+      }
+    }
+
+    toll
+  })
+
+  Tolls { by_feed, most_ways: if shared.size <= most_shared { 1 << shared.size } else { few_ways } }
+}
+
+// The closed controls of each group that has one member wired to another.
+fn find_shared(scene: Scene) -> List<Control> {
+  closed = List.filled_by(scene.places.size, place => scene.closed_at(place))
+  var shared = Set<Control>()
+  for first, controls in closed {
+    if controls.is_empty() { continue }
+    for second, is_reached in wiring.reached(scene, first) {
+      if is_reached and second != first {
+        shared.extend(controls.filter(control => closed[second].has(control)))
+      }
+    }
+  }
+
+  shared.keys()
+}
+
+// What a path has cost so far, and the shared controls that it has paid for.
+data Bill { total: Int = 0, paid: u64 = 0 }
+
+fn Bill.total_with(self, shared: u64) -> Int { @total + (shared & ~@paid).count_ones() }
+
+fn Bill.plus(self, toll: Toll) -> Bill {
+  Bill { total: @total_with(toll.shared) + toll.unshared, paid: @paid | toll.shared }
+}
+
+data Way { path: List<FeedId>, bill: Bill }
+
+// A way that goes one feed further than the way `rank` to that feed's start.
+data Step { feed: FeedId, rank: Size, length: Size, bill: Bill }
+
+// No two steps tie, so the same files always give the same path.
+fn comes_before(a: Step, b: Step) -> Bool {
+  (a.bill.total, a.length, a.feed, a.rank) < (b.bill.total, b.length, b.feed, b.rank)
+}
+
+// Another way to a place is no use if a known one could pay for all of its shared controls too, and
+// still cost no more. Only the cheapest few are tried, since trying them all can take minutes.
+fn Tolls.is_worth_keeping(self, known: [Way], bill: Bill) -> Bool {
+  known.size < @most_ways
+    and known.first_items(few_ways).all(way => way.bill.total_with(bill.paid) > bill.total)
+}
+
+// Returns the chosen paths from each of these sources.
+pub fn find(scene: Scene, sources: [PlaceId]) -> Map<PlaceId, Paths> {
+  claim lead_from_each(scene, result)
+
+  var by_source = Map<PlaceId, Paths>()
+  if sources.is_empty() { return by_source }
+  tolls = Tolls(scene)
+  for source in sources { by_source[source] = find_from(scene, tolls, source) }
+  by_source
+}
+
+fn find_from(scene: Scene, tolls: Tolls, from: PlaceId) -> Paths {
+  require from < scene.places.size
+  claim lead_from(scene, from, result)
+
+  reached = wiring.reached(scene, from)
+  ways = search(scene, tolls, from, reached.count(is_reached => is_reached))
+  var paths: Paths = []
+  for to, is_reached in reached {
+    paths.push(if is_reached { ways[to][0].path } else { none })
+  }
+
+  paths
+}
+
+spec fn are_wired(scene: Scene, from: PlaceId, ways: [List<Way>]) -> Bool {
+  every to, known in ways {
+    every way in known { is_wired_path(scene, way.path, from, to) }
+  }
+}
+
+// Returns the ways to each place, cheapest first. It stops once it has got to `place_count` places.
+fn search(scene: Scene, tolls: Tolls, from: PlaceId, place_count: Int) -> List<List<Way>> {
+  claim are_wired(scene, from, result)
+
+  var ways = List.filled(scene.places.size, List<Way>()), frontier = Frontier {}
+  ways[from].push(Way { path: [], bill: Bill {} })
+  frontier.go_on(scene, tolls, ways, from)
+  var places_left = place_count - 1
+  while places_left > 0 {
+    invariant are_wired(scene, from, ways)
+
+    step = frontier.steps.pop(comes_before) else panic("a wired place is left")
+    to = scene.feeds[step.feed].to
+    is_stale = frontier.cheapest[(to, step.bill.paid)] < step.bill.total
+    if is_stale or not tolls.is_worth_keeping(ways[to], step.bill) { continue }
+    if ways[to].is_empty() { places_left -= 1 }
+    keep(edit ways, scene, from, step)
+    frontier.go_on(scene, tolls, ways, to)
+  }
+
+  ways
+}
+
+fn keep(edit ways: List<List<Way>>, scene: Scene, from: PlaceId, step: Step) {
+  proved require are_wired(scene, from, ways)
+  claim are_wired(scene, from, ways)
+
+  feed = scene.feeds[step.feed]
+  before = ways[feed.from][step.rank].path
+  prove is_wired_path(scene, before, from, feed.from)
+  path = before + [step.feed]
+  prove is_wired_path(scene, path, from, feed.to)
+  ways[feed.to].push(Way { path, bill: step.bill })
+}
+
+// The steps that are still to be tried, and the lowest total of any step so far, by the place that
+// it leads to and the shared controls that it has paid for.
+type Frontier { steps: Heap<Step> = Heap(), cheapest: Map<(PlaceId, u64), Int> = Map() }
+
+// Adds the steps that go on from the newest way to a place.
+fn Frontier.go_on(edit self, scene: Scene, tolls: Tolls, ways: [List<Way>], place: PlaceId) {
+  rank = ways[place].size - 1
+  way = ways[place][rank]
+  for feed in scene.leaving[place] {
+    to = scene.feeds[feed].to
+    bill = way.bill.plus(tolls.by_feed[feed])
+    if @cheapest.get((to, bill.paid)) is some(total) and total <= bill.total { continue }
+    if tolls.is_worth_keeping(ways[to], bill) {
+      @cheapest[(to, bill.paid)] = bill.total
+      @steps.push(Step { feed, rank, length: way.path.size + 1, bill }, comes_before)
+    }
+  }
+}
