@@ -366,3 +366,104 @@ test "a group's mute counts once, however many of its members are on the way" wi
     """
   expect_problems(talkback_cables, "Hall must hear: Pastor", scene, report)
 }
+
+const pastor_and_talkback = "{private_talkback}\nHall must hear: Pastor"
+
+test "two faders are named in place of one send that would leak" with scenarios {
+  scene = """
+    [Ch 1]
+    fader: off
+    send: Main
+    send: Ears, pre-fader
+    [Ch 3]
+    send: Ears
+    [Ears]
+    send: Main, off
+    [group: Speech]
+    members: Ch 1
+    fader: off
+    """
+  report = """
+    Sermon: 1 problem (checked 1 must hear, 2 must not hear)
+
+      MISSING: Hall must hear Pastor, but doesn't (sheet.txt:2)
+        Stops at: the fader of Ch 1, which is off
+        And at: the fader of group Speech, which is off
+        Blocked path: Pastor -> Ch 1 -> Main -> Hall
+    """
+  expect_problems(talkback_cables, pastor_and_talkback, scene, report)
+}
+
+const both_in_ears = "[Ch 1]\nsend: Ears\n[Ch 3]\nsend: Ears\n[Ears]\nsend: Main, off"
+
+test "controls that only leak together get a warning" with scenarios {
+  report = """
+    Sermon: 1 problem (checked 1 must hear, 2 must not hear)
+
+      MISSING: Hall must hear Pastor, but doesn't (sheet.txt:2)
+        Stops at: the send from Ears to Main (scenes/Sermon.txt:6), which is off
+        And at: the mute of Main, which is on
+        Opening this also leaks: Talkback in Hall, Talkback in Stream
+        Blocked path: Pastor -> Ch 1 -> Ears -> Main -> Hall
+    """
+  expect_problems(
+    talkback_cables,
+    pastor_and_talkback,
+    "{both_in_ears}\n[Main]\nmuted: yes",
+    report,
+  )
+}
+
+test "a warning covers a group's other members and the missing voice, but not an old leak"
+    with scenarios {
+  sheet = "Nobody may hear: Choir\nHall must hear: Pastor\nStream must not hear: Pastor"
+  scene = """
+    [Ch 1]
+    send: Main
+    [Ch 2]
+    send: Main
+    send: Ears, pre-mute
+    [group: Stage]
+    members: Ch 1, Ch 2
+    muted: yes
+    """
+  report = """
+    Sermon: 2 problems (checked 1 must hear, 4 must not hear)
+
+      LEAK: Earpieces hears Choir, but must not (sheet.txt:1)
+        Gets through at: the send from Ch 2 to Ears (scenes/Sermon.txt:5)
+        Path: Choir -> Ch 2 (pre-mute) -> Ears -> Earpieces
+          the mute of group Stage is on, but Ch 2 feeds Ears from before that
+
+      MISSING: Hall must hear Pastor, but doesn't (sheet.txt:2)
+        Stops at: the mute of group Stage, which is on
+        Opening this also leaks: Pastor in Stream, Choir in Hall, Choir in Stream
+        Blocked path: Pastor -> Ch 1 -> Main -> Hall
+    """
+  expect_problems(talkback_cables, sheet, scene, report)
+}
+
+test "a trace only warns of leaks for an output that must hear the source" with scenarios {
+  report = """
+    Pastor in Sermon:
+
+      Hall: not heard
+        Stops at: the send from Ears to Main (scenes/Sermon.txt:6), which is off
+        Opening this also leaks: Talkback in Hall, Talkback in Stream
+        Blocked path: Pastor -> Ch 1 -> Ears -> Main -> Hall
+
+      Earpieces: heard
+        Path: Pastor -> Ch 1 -> Ears -> Earpieces
+
+      Stream: not heard
+        Stops at: the send from Ears to Main (scenes/Sermon.txt:6), which is off
+        Blocked path: Pastor -> Ch 1 -> Ears -> Main (pre-fader) -> Stream
+    """
+  expect_run(
+    "trace church Sermon Pastor",
+    pastor_and_talkback,
+    [("Sermon.txt", both_in_ears)],
+    0,
+    report,
+  )
+}
