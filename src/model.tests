@@ -261,6 +261,29 @@ fn Church.lost_without(self, link: Link) -> List<Text> {
   })
 }
 
+// The church once a volunteer has opened these controls.
+fn Church.opening(self, controls: [Text]) -> Church {
+  knobs = @knobs.map(own => Knobs {
+    ..own,
+    is_muted: own.is_muted and not controls.has("the mute of {own.name}"),
+    fader: if controls.has("the fader of {own.name}") { 0 } else { own.fader },
+  })
+
+  links =
+    @links.map(link => if controls.has(link_text(link)) { Link { ..link, level: 0 } } else { link })
+  Church { ..self, knobs, links }
+}
+
+fn Church.new_leaks(self, controls: [Text]) -> List<Text> {
+  opened = @opening(controls)
+  sources.flat_map(source => {
+    outputs
+      .filter(output => @must_not_hear(source, output) and not @reaches(source, output))
+      .filter(output => opened.reaches(source, output))
+      .map(output => "{source} in {output}")
+  })
+}
+
 fn link_text(link: Link) -> Text {
   "the {if link.is_send { "send" } else { "cable" }} from {link.from} to {link.to}"
 }
@@ -377,16 +400,35 @@ fn Church.expect_details(self, block: Str, source: Text, output: Text) {
 
   if not open.is_empty() { return }
   expect block.contains("No cable or send") == wired.is_empty()
-  fewest = wired.map(path => @to_open(path).size).min() else {
+  if wired.is_empty() {
     @expect_gap(block, source, output)
-    return
+  } else {
+    @expect_advice(block, source, output)
   }
+}
 
+fn Church.expect_advice(self, block: Str, source: Text, output: Text) {
+  wired = @paths(source, output)
   blocked = wired.first_where(path => [path_text(path)] == after(block, "Blocked path: "))
     else panic("the blocked path isn't wired")
   shut = @to_open(blocked)
-  expect shut.size == fewest
   expect after(block, "Stops at: ") + after(block, "And at: ") == shut
+
+  // The harm: a volunteer does as the report says, and a private voice gets out without warning.
+  expect @opening(shut).reaches(source, output)
+  is_wanted = @must_hear(source, output)
+  leaks: List<Text> = if is_wanted { @new_leaks(shut) } else { [] }
+  warning: List<Text> = if leaks.is_empty() { [] } else { [leaks.join(", ")] }
+  expect after(block, "Opening this also leaks: ") == warning
+  expect leaks.is_empty() or block.contains("leaks: {warning[0]}\n    Blocked path: ")
+
+  // The harm: they are sent to a risky control, or to one more, when there was no need.
+  risky = @to_open(@links).filter(control => is_wanted and not @new_leaks([control]).is_empty())
+  counts = wired.map(path => @to_open(path)).map(controls => {
+    (controls.count(control => risky.has(control)), controls.size)
+  })
+
+  expect counts.min() == (shut.count(control => risky.has(control)), shut.size)
 }
 
 fn Church.expect_loops(self, shown: [Text]) {
@@ -467,6 +509,7 @@ test "the made-up churches have every kind of finding" {
   all = churches.map(church => compare(church)).join("")
   for words in [
     "S: ok", "LEAK", "And at", "No cable", "TOO QUIET", "DOUBLED", "LOOP", "from before",
+    "also leaks",
   ] {
     expect all.count(words) >= 10
   }
