@@ -1,7 +1,7 @@
 // Names the point where a wanted signal stops, or an unwanted one gets through.
 import ./blocked_paths { Paths }
-import ./checks { is_heard }
-import ./losses { Loss }
+import ./checks { Voice, is_heard }
+import ./losses
 import ./paths { is_open_path }
 import ./rigs { Rig }
 import ./scenes { Control, Feed, FeedId, PlaceId, Scene }
@@ -157,7 +157,7 @@ fn find_neighbors(scene: Scene, place: PlaceId, direction: Direction) -> List<Pl
 }
 
 // The feed to close for a leak, and what closing it would lose.
-pub data Opening { feed: FeedId, lost: List<Loss> }
+pub data Opening { feed: FeedId, lost: List<Voice> }
 
 // Whether an opening is on the leak's path, has exactly its losses, and has none unless every feed
 // of that path would lose a voice.
@@ -171,7 +171,7 @@ pub spec fn is_right_opening(
   leak.has(opening.feed)
     and losses.are_exact(rig, scene, sheet, opening.feed, opening.lost)
     and (opening.lost.is_empty() or every id in leak {
-      any loss: Loss { losses.is_lost(scene, sheet, id, loss) }
+      any loss: Voice { losses.is_lost(scene, sheet, id, loss) }
     })
 }
 
@@ -181,7 +181,7 @@ pub fn find_opening(
   sheet: Sheet,
   source: PlaceId,
   leak: [FeedId],
-  lost: [List<Loss>],
+  lost: [List<Voice>],
 ) -> Opening {
   proved require losses.cover_every_feed(rig, scene, sheet, lost)
   proved require every id in leak { scene.carries(id) }
@@ -204,7 +204,7 @@ pub proof fn closing_an_opening_loses_only_what_it_lists(
   sheet: Sheet,
   leak: List<FeedId>,
   opening: Opening,
-  voice: Loss,
+  voice: Voice,
 ) {
   require is_right_opening(rig, before, sheet, leak, opening)
   require checks.are_wired_alike(before, after)
@@ -231,7 +231,7 @@ fn choose_feed(
   scene: Scene,
   leak: [FeedId],
   meant_for: [PlaceId],
-  lost: [List<Loss>],
+  lost: [List<Voice>],
 ) -> FeedId {
   claim leak.has(result)
   claim every id in leak {

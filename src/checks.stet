@@ -10,6 +10,9 @@ pub type Problem =
   | too_quiet(path: List<FeedId>, limit: Decibels)
   | doubled(first: List<FeedId>, second: List<FeedId>)
 
+// One source in one output, as in "Pastor in Hall".
+pub data Voice { source: PlaceId, output: PlaceId }
+
 pub data Finding { source: PlaceId, output: PlaceId, problem: Problem }
 
 pub spec fn is_heard(scene: Scene, source: PlaceId, output: PlaceId) -> Bool {

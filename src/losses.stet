@@ -1,20 +1,23 @@
 // Works out which voices would be lost if one cable or send were closed.
-import ./checks { is_heard }
+import ./checks { Voice, is_heard }
 import ./paths { is_unavoidable }
 import ./rigs { Rig }
-import ./scenes { FeedId, PlaceId, Scene }
+import ./scenes { FeedId, Scene }
 import ./sheets { Sheet }
 
-// An output that hears a source now, and must or may, but no longer would.
-pub data Loss { source: PlaceId, output: PlaceId }
-
-pub spec fn is_lost(scene: Scene, sheet: Sheet, closed: FeedId, loss: Loss) -> Bool {
+// Whether an output hears a source now, and must or may, but no longer would.
+pub spec fn is_lost(scene: Scene, sheet: Sheet, closed: FeedId, loss: Voice) -> Bool {
   sheet.wish(loss.source, loss.output) is some(:wanted | :allowed)
     and is_heard(scene, loss.source, loss.output)
     and is_unavoidable(scene, closed, loss.source, loss.output)
 }
 
-pub spec fn is_kept_or_listed(scene: Scene, sheet: Sheet, lost: [List<Loss>], loss: Loss) -> Bool {
+pub spec fn is_kept_or_listed(
+  scene: Scene,
+  sheet: Sheet,
+  lost: [List<Voice>],
+  loss: Voice,
+) -> Bool {
   every id, listed in lost { not is_lost(scene, sheet, id, loss) or listed.has(loss) }
 }
 
@@ -24,9 +27,9 @@ pub spec fn are_exact(
   scene: Scene,
   sheet: Sheet,
   closed: FeedId,
-  listed: [Loss],
+  listed: [Voice],
 ) -> Bool {
-  (every loss in listed { is_lost(scene, sheet, closed, loss) }) and every loss: Loss {
+  (every loss in listed { is_lost(scene, sheet, closed, loss) }) and every loss: Voice {
     if rig.is_a(loss.source, :source)
         and rig.is_a(loss.output, :output)
         and is_lost(scene, sheet, closed, loss) {
@@ -35,19 +38,19 @@ pub spec fn are_exact(
   }
 }
 
-pub spec fn cover_every_feed(rig: Rig, scene: Scene, sheet: Sheet, lost: [List<Loss>]) -> Bool {
+pub spec fn cover_every_feed(rig: Rig, scene: Scene, sheet: Sheet, lost: [List<Voice>]) -> Bool {
   lost.size == scene.feeds.size
     and every id, listed in lost { are_exact(rig, scene, sheet, id, listed) }
 }
 
 // Returns, for each feed, what closing it alone would lose, by source and then by output. A scene
 // can have thousands of leaks, so this is worked out once for them all.
-pub fn by_feed(rig: Rig, scene: Scene, sheet: Sheet) -> List<List<Loss>> {
+pub fn by_feed(rig: Rig, scene: Scene, sheet: Sheet) -> List<List<Voice>> {
   claim cover_every_feed(rig, scene, sheet, result)
 
   sources = rig.places_of(:source)
   outputs = rig.places_of(:output)
-  var lost = List.filled(scene.feeds.size, List<Loss>())
+  var lost = List.filled(scene.feeds.size, List<Voice>())
   for done, source in sources {
     for at, output in outputs {
       invariant lost.size == scene.feeds.size
@@ -57,26 +60,26 @@ pub fn by_feed(rig: Rig, scene: Scene, sheet: Sheet) -> List<List<Loss>> {
 
       invariant every i in 0..done {
         every other in outputs {
-          is_kept_or_listed(scene, sheet, lost, Loss { source: sources[i], output: other })
+          is_kept_or_listed(scene, sheet, lost, Voice { source: sources[i], output: other })
         }
       }
 
       invariant every i in 0..at {
-        is_kept_or_listed(scene, sheet, lost, Loss { source, output: outputs[i] })
+        is_kept_or_listed(scene, sheet, lost, Voice { source, output: outputs[i] })
       }
 
       if not sheet.is_meant_for(source, output) { continue }
-      record(edit lost, paths.find_unavoidable(scene, source, output), Loss { source, output })
+      record(edit lost, paths.find_unavoidable(scene, source, output), Voice { source, output })
     }
   }
 
   lost
 }
 
-fn record(edit lost: List<List<Loss>>, feeds: [FeedId], loss: Loss) {
+fn record(edit lost: List<List<Voice>>, feeds: [FeedId], loss: Voice) {
   claim lost.size == (old lost).size
   claim every id in 0..lost.size {
-    every other: Loss {
+    every other: Voice {
       lost[id].has(other) == ((old lost)[id].has(other) or (other == loss and feeds.has(id)))
     }
   }

@@ -3,10 +3,10 @@ part report_meaning
 
 import ./blocked_paths { Paths }
 import ./causes { End, Opening, Stop }
-import ./checks { Finding }
+import ./checks { Finding, Voice }
 import ./levels
 import ./loops
-import ./losses { Loss }
+import ./losses
 import ./paths
 import ./rigs { Rig }
 import ./scenes { Control, Decibels, FeedId, PlaceId }
@@ -97,7 +97,7 @@ fn Writer.finding_entries(self) -> List<Entry> {
   findings = checks.find_problems(@saved.scene, @saved.sheet, sources, outputs)
 
   // Only a leak needs the losses, which take as long to work out as the findings do.
-  lost: List<List<Loss>> = if findings.any(finding => finding.problem is :leak(_, _)) {
+  lost: List<List<Voice>> = if findings.any(finding => finding.problem is :leak(_, _)) {
     losses.by_feed(@rig, @saved.scene, @saved.sheet)
   } else {
     []
@@ -144,7 +144,7 @@ fn Writer.loop_entries(self) -> List<Entry> {
 fn Writer.finding_entry(
   self,
   finding: Finding,
-  lost: [List<Loss>],
+  lost: [List<Voice>],
   chosen: Map<PlaceId, Paths>,
 ) -> Entry {
   proved require has_problem(@rig, @saved, finding.source, finding.output)
@@ -209,7 +209,7 @@ fn Writer.leak_details(
   source: PlaceId,
   path: [FeedId],
   second: List<FeedId>?,
-  lost: [List<Loss>],
+  lost: [List<Voice>],
 ) -> List<Text> {
   proved require losses.cover_every_feed(@rig, @saved.scene, @saved.sheet, lost)
   proved require every id in path { @saved.scene.carries(id) }
@@ -317,8 +317,8 @@ fn Writer.feed(self, id: FeedId) -> Text {
   }
 }
 
-fn Writer.voices(self, lost: [Loss]) -> Text {
-  lost.map(loss => "{@name(loss.source)} in {@name(loss.output)}").join(", ")
+fn Writer.voices(self, voices: [Voice]) -> Text {
+  voices.map(voice => "{@name(voice.source)} in {@name(voice.output)}").join(", ")
 }
 
 fn Writer.control(self, control: Control) -> Text {
