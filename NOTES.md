@@ -1,10 +1,6 @@
 # Notes
 
 ## Open questions
-- **Should the advice for a missing voice avoid making a leak?** It names the path with the fewest
-  closed controls. If Pastor's fader and his group's are both off, that may be a closed send from the
-  earpieces' bus to Main, and opening it puts the talkback on the stream. Only the next check says so.
-  It could prefer a path that makes no leak, and warn if there is none.
 - **Should something that seems to be left out stop the check?** Each of these can be meant, so each
   can get `ok` and exit code 0: an empty or cut-off scene, a private microphone with no cable, and a
   muted group with no members. Each could be a mistake instead.
@@ -36,6 +32,8 @@
 11. A check exits with 0 only if every scene that was asked for is well, and its report leaves out no
     finding.
 12. A check never exits with 0 if a scene that it was asked for had no rules or wasn't read.
+13. Opening the controls named for a missing voice brings it back, and makes exactly the new leaks that
+    its entry lists.
 
 ## Other rules
 - Whatever goes into a socket comes out of all of its cables. So each input of a stage box, and each
@@ -55,7 +53,8 @@
 - Where the sheet says nothing about a source and an output, only doubling is reported.
 - Each source and output gets one finding at most: a leak outranks doubling, and doubling outranks
   being too quiet. At most two paths are shown, so check again after a fix.
-- If no cable or send could carry a missing voice, both sides of the gap are named.
+- The same files always give the same blocked path. If no cable or send could carry a missing voice,
+  both sides of the gap are named.
 - A leak "gets through" at the first feed on its path that leads to none of the outputs that the sheet
   wants or allows that source in. If that feed isn't safe (see README.md) and another on the path is,
   the first safe one is named. Both times, a feed from a channel or a bus is preferred to an earlier

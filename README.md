@@ -29,14 +29,27 @@ A voice that the sheet doesn't speak of isn't protected: closing the point may s
 warning. Levels play no part, other than `off`. Close one point and then check again, since two
 points that are each safe may not be safe together, and a leak may have another path.
 
-A missing voice is explained along the path with the fewest closed controls, and all of them are
-named. A group's mute or fader counts once, however many of its members are on the way. The count is
-exact in a scene with up to 8 closed mutes and faders of groups that have one member wired to another,
-by any cables and sends. With more, the controls that are named still bring the voice back, but fewer
-might do.
+A *new leak* is a source reaching an output that mustn't hear it and doesn't hear it now. It may be the
+missing voice itself. A closed mute, fader or send is *risky* if opening it alone makes a new leak, and
+opening a group's control acts on all of its members. A missing voice is explained along the path with
+the fewest risky controls, and of those, the one with the fewest closed controls. All of them are
+named, and if opening them together makes new leaks, the report lists exactly those:
 
-Check again after opening a control for a missing voice, too. Opening it may let a private source
-through, and the report doesn't warn of that.
+        Stops at: the send from Ears to Main (scenes/Sermon.txt:6), which is off
+        Opening this also leaks: Talkback in Hall, Talkback in Stream
+        Blocked path: Pastor -> Ch 1 -> Ears -> Main -> Hall
+
+`trace` does the same for an output that must hear the source. For any other output, it shows the path
+with the fewest closed controls, and gives no warning. The advice has three limits:
+- Controls that only leak together don't change the choice of path. They get the warning, but another
+  path might have made no leak.
+- Each entry's advice is judged alone. Following two entries may make a leak that neither lists, so
+  follow one and then check again.
+- A group's mute or fader counts once, however many of its members are on the way. The counts are exact
+  if a scene has up to 8 closed group mutes and faders, not counting groups in which no member is wired
+  to another, by cables and sends that are open or closed. With more, the path may have more risky or
+  closed controls than it needs. It still has no risky one if any path has none, opening its controls
+  still brings the voice back, and the warning is still exact.
 
 `patchcheck` exits with 0 if all is well, 1 if `check` found problems, 2 if a file or the command has a
 mistake, and 3 if the report couldn't be written. It never changes a file.
@@ -128,7 +141,7 @@ These are proved for every run of `check` that finishes.
   and send of any open loop in some `LOOP`. It begins with `NO RULES` if it has no such rule. Every
   entry is of a real problem, and the scene is `ok` exactly when there is none.
 
-**Each entry** (src/checks.stet, src/causes.stet)
+**Each entry** (src/checks.stet, src/causes.stet, src/risks.stet)
 - A source that has an open path to an output that mustn't hear it is always a `LEAK`, and nothing else
   is. The paths printed for it are unbroken and open.
 - The point printed for a leak is on its `Path`, and is safe if any point on that path is. The voices
@@ -137,6 +150,8 @@ These are proved for every run of `check` that finishes.
   source to the output, and the controls printed are exactly the closed ones on it. The sound gets to
   the channel or bus where the first one acts, and opening them all brings the voice back. Where a gap
   is printed instead, no cables or sends lead across it, or round it.
+- Opening all of the controls printed for a missing voice makes exactly the new leaks that are listed
+  with them, and none if there is no list. That holds for any number of groups.
 - A voice that is heard, and isn't a leak, is `DOUBLED` exactly when each of its paths has a way round
   some part of it. So going round a loop isn't doubling. Two different open paths are printed.
 - Any other wanted voice is `TOO QUIET` exactly when the faders and sends on its path add up to less
@@ -150,11 +165,12 @@ These are proved for every run of `check` that finishes.
 - That every mistake is noticed, that a good folder is accepted, and reading the command line.
 - The phrases for a name, a cable, a send, a control, a path, a gap and a list of voices. The proofs
   say which of them an entry holds, and not that it is spelled rightly or has the right line number.
-- Which point is preferred when several or none are safe, which blocked path has the fewest closed
-  controls, and how far along the cables each side of a gap is put.
-- The order of entries and of lost voices, that none is repeated, the counts in a scene's first line,
-  what is printed between scenes, and the lines `Splits into`, `And`, `Through`, `Turned down at` and
-  `… from before that`. So are `trace`, and whether a leak's second path is shown.
+- Which point is preferred when several or none are safe, which controls are risky, which blocked path
+  has the fewest risky and closed controls, and how far along the cables each side of a gap is put.
+- The order of entries, of lost voices and of new leaks, that none is repeated, the counts in a scene's
+  first line, what is printed between scenes, and the lines `Not checked`, `Splits into`, `And`,
+  `Through`, `Turned down at` and `… from before that`. So are `trace`, and whether a leak's second path
+  is shown.
 - That a run finishes, and doesn't crash. Indexes, and a few of the program's own assumptions, are
   checked as it runs. If one failed, it would exit with 101.
 

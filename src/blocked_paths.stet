@@ -1,4 +1,5 @@
-// Chooses the path to open for a voice that isn't heard: the one with the fewest closed controls.
+// Chooses the path to open for a voice that isn't heard: the one with the fewest risky controls,
+// and of those, the one with the fewest closed controls.
 //
 // A group's control counts once, so what a feed costs depends on what has been opened before it.
 // The search therefore keeps several ways to each place, and not just the cheapest.
@@ -37,25 +38,33 @@ pub spec fn lead_from_each(scene: Scene, by_source: Map<PlaceId, Paths>) -> Bool
 // A closed control is shared if a path could meet it twice. Each has a bit, while the bits last.
 data Toll { unshared: Int = 0, shared: u64 = 0 }
 
-// What it costs to open each feed of a scene.
-type Tolls { by_feed: List<Toll>, most_ways: Int }
+// What it costs to open each feed of a scene. A closed control costs 1, and a risky one `penalty`
+// more, which is more than all of the closed controls together.
+type Tolls { by_feed: List<Toll>, penalty: Int, risky_bits: u64, most_ways: Int }
 
-fn Tolls.new(scene: Scene) -> Tolls {
+fn Tolls.new(scene: Scene, risky: Set<Control>) -> Tolls {
   shared = find_shared(scene)
+  penalty = 1 + List.filled_by(scene.feeds.size, id => scene.closed_controls(id).size).sum()
+  var risky_bits: u64 = 0
+  for bit, control in shared.first_items(64) {
+    if risky.has(control) { risky_bits |= u64(1) << bit }
+  }
+
   by_feed = List.filled_by(scene.feeds.size, id => {
     var toll = Toll {}
     for control in scene.closed_controls(id) {
       if shared.first_items(64).find(control) is some(bit) {
         toll.shared |= u64(1) << bit
       } else {
-        toll.unshared += 1
+        toll.unshared += if risky.has(control) { 1 + penalty } else { 1 }
       }
     }
 
     toll
   })
 
-  Tolls { by_feed, most_ways: if shared.size <= most_shared { 1 << shared.size } else { few_ways } }
+  most_ways = if shared.size <= most_shared { 1 << shared.size } else { few_ways }
+  Tolls { by_feed, penalty, risky_bits, most_ways }
 }
 
 // The closed controls of each group that has one member wired to another.
@@ -77,10 +86,15 @@ fn find_shared(scene: Scene) -> List<Control> {
 // What a path has cost so far, and the shared controls that it has paid for.
 data Bill { total: Int = 0, paid: u64 = 0 }
 
-fn Bill.total_with(self, shared: u64) -> Int { @total + (shared & ~@paid).count_ones() }
+// What a bill would come to if it paid for these shared controls too.
+fn Tolls.total_with(self, bill: Bill, shared: u64) -> Int {
+  unpaid = shared & ~bill.paid
+  bill.total + unpaid.count_ones() + (unpaid & @risky_bits).count_ones() * @penalty
+}
 
-fn Bill.plus(self, toll: Toll) -> Bill {
-  Bill { total: @total_with(toll.shared) + toll.unshared, paid: @paid | toll.shared }
+fn Tolls.charge(self, bill: Bill, feed: FeedId) -> Bill {
+  toll = @by_feed[feed]
+  Bill { total: @total_with(bill, toll.shared) + toll.unshared, paid: bill.paid | toll.shared }
 }
 
 data Way { path: List<FeedId>, bill: Bill }
@@ -97,16 +111,15 @@ fn comes_before(a: Step, b: Step) -> Bool {
 // still cost no more. Only the cheapest few are tried, since trying them all can take minutes.
 fn Tolls.is_worth_keeping(self, known: [Way], bill: Bill) -> Bool {
   known.size < @most_ways
-    and known.first_items(few_ways).all(way => way.bill.total_with(bill.paid) > bill.total)
+    and known.first_items(few_ways).all(way => @total_with(way.bill, bill.paid) > bill.total)
 }
 
 // Returns the chosen paths from each of these sources.
-pub fn find(scene: Scene, sources: [PlaceId]) -> Map<PlaceId, Paths> {
+pub fn find(scene: Scene, sources: [PlaceId], risky: Set<Control>) -> Map<PlaceId, Paths> {
   claim lead_from_each(scene, result)
 
   var by_source = Map<PlaceId, Paths>()
-  if sources.is_empty() { return by_source }
-  tolls = Tolls(scene)
+  tolls = Tolls(scene, risky)
   for source in sources { by_source[source] = find_from(scene, tolls, source) }
   by_source
 }
@@ -176,7 +189,7 @@ fn Frontier.go_on(edit self, scene: Scene, tolls: Tolls, ways: [List<Way>], plac
   way = ways[place][rank]
   for feed in scene.leaving[place] {
     to = scene.feeds[feed].to
-    bill = way.bill.plus(tolls.by_feed[feed])
+    bill = tolls.charge(way.bill, feed)
     if @cheapest.get((to, bill.paid)) is some(total) and total <= bill.total { continue }
     if tolls.is_worth_keeping(ways[to], bill) {
       @cheapest[(to, bill.paid)] = bill.total

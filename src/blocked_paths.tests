@@ -9,8 +9,8 @@ fn to_open(scene: Scene, path: [FeedId]) -> List<Control> {
   Set.of(path.flat_map(id => scene.closed_controls(id))).keys()
 }
 
-fn chosen_to_open(scene: Scene, to: PlaceId) -> List<Control> {
-  to_open(scene, find(scene, [0])[0][to] else panic("it's wired"))
+fn chosen_to_open(scene: Scene, to: PlaceId, risky: Set<Control> = Set()) -> List<Control> {
+  to_open(scene, find(scene, [0], risky)[0][to] else panic("it's wired"))
 }
 
 // Each rung can be passed by a closed send, or by unmuting a group of its own. The last strip is in
@@ -82,11 +82,31 @@ fn all_paths(
   })
 }
 
-test "no path has fewer controls to open than the chosen one" (seed: u64) {
+fn some_controls(edit rng: random.Rng, scene: Scene) -> Set<Control> {
+  closed = to_open(scene, List.filled_by(scene.feeds.size, id => Size(id)))
+  Set.of(closed.filter(_ => rng.below(4) == 0))
+}
+
+fn counts(controls: [Control], risky: Set<Control>) -> (Int, Int) {
+  (controls.count(control => risky.has(control)), controls.size)
+}
+
+test "no path has fewer risky controls, or as few and fewer in all" (seed: u64, has_risks: Bool) {
   var rng = random.new(seed)
   scene = tangle(edit rng, 8)
+  risky = if has_risks { some_controls(edit rng, scene) } else { Set<Control>() }
   for to in 0..tangle_size {
-    expect all_paths(scene, 0, to).map(path => to_open(scene, path).size).min()
-      == chosen_to_open(scene, to).size
+    expect all_paths(scene, 0, to).map(path => counts(to_open(scene, path), risky)).min()
+      == counts(chosen_to_open(scene, to, risky), risky)
+  }
+}
+
+test "beyond the limit, a path with no risky control is still chosen if there is one" (seed: u64) {
+  var rng = random.new(seed)
+  scene = tangle(edit rng, 9 + rng.below(100))
+  risky = some_controls(edit rng, scene).filter(_ => rng.below(5) == 0)
+  for to in 0..tangle_size {
+    expect all_paths(scene, 0, to).any(path => counts(to_open(scene, path), risky).0 == 0)
+      == (counts(chosen_to_open(scene, to, risky), risky).0 == 0)
   }
 }

@@ -4,13 +4,15 @@ import ./checks { Voice, is_heard }
 import ./losses
 import ./paths { is_open_path }
 import ./rigs { Rig }
+import ./risks { Secret }
 import ./scenes { Control, Feed, FeedId, PlaceId, Scene }
 import ./sheets { Sheet }
 import ./wiring { has_feed, is_wired, is_wired_path }
 
 pub type Stop =
-  // The signal gets as far as the first of these controls. Opening them all opens `path`.
-  | closed(path: List<FeedId>, controls: List<Control>)
+  // The signal gets as far as the first of these controls. Opening them all opens `path`, and
+  // makes `leaks`, which are only looked for if the output must hear the source.
+  | closed(path: List<FeedId>, controls: List<Control>, leaks: List<Voice>)
   // No cable or send could carry it, whatever was opened. The gap is between these two ends.
   | unwired(source_end: End, output_end: End)
 
@@ -43,7 +45,7 @@ pub spec fn gets_as_far_as(scene: Scene, path: [FeedId], control: Control) -> Bo
 // Whether a stop is really why an output doesn't hear a source.
 pub spec fn is_real_stop(scene: Scene, source: PlaceId, output: PlaceId, stop: Stop) -> Bool {
   match stop {
-    :closed(path, controls) => is_wired_path(scene, path, source, output)
+    :closed(path, controls, _) => is_wired_path(scene, path, source, output)
       and are_closed_along(scene, controls, path)
       and controls.size > 0
       and gets_as_far_as(scene, path, controls[0])
@@ -58,12 +60,54 @@ pub spec fn is_real_stop(scene: Scene, source: PlaceId, output: PlaceId, stop: S
   }
 }
 
-// Explains why an output doesn't hear a source, along the path that was chosen for it.
-pub fn find_stop(rig: Rig, scene: Scene, source: PlaceId, output: PlaceId, chosen: Paths) -> Stop {
-  proved require blocked_paths.lead_from(scene, source, chosen)
-  claim is_heard(scene, source, output) or is_real_stop(scene, source, output, result)
+// Whether a stop lists exactly the new leaks that opening its controls would make.
+pub spec fn warns_exactly(rig: Rig, scene: Scene, sheet: Sheet, stop: Stop) -> Bool {
+  if stop is :closed(_, controls, leaks) {
+    risks.are_exact(rig, scene, sheet, controls, leaks)
+  } else {
+    true
+  }
+}
 
-  path = chosen[output] else {
+// What it takes to explain the stops of some sources, worked out once for them all.
+pub data Survey { secrets: List<Secret>, chosen: Map<PlaceId, Paths> }
+
+pub spec fn Survey.is_of(self, rig: Rig, scene: Scene, sheet: Sheet) -> Bool {
+  risks.are_all_secrets(rig, scene, sheet, @secrets)
+    and blocked_paths.lead_from_each(scene, @chosen)
+}
+
+pub fn survey(rig: Rig, scene: Scene, sheet: Sheet, sources: [PlaceId]) -> Survey {
+  claim result.is_of(rig, scene, sheet)
+
+  secrets = risks.find_secrets(rig, scene, sheet)
+  if sources.is_empty() { return Survey { secrets, chosen: Map() } }
+  chosen = blocked_paths.find(scene, sources, risks.find_risky(scene, secrets))
+  Survey { secrets, chosen }
+}
+
+// Explains why an output doesn't hear one of the sources that were surveyed.
+pub fn find_stop(
+  rig: Rig,
+  scene: Scene,
+  sheet: Sheet,
+  surveyed: Survey,
+  source: PlaceId,
+  output: PlaceId,
+) -> Stop {
+  proved require surveyed.is_of(rig, scene, sheet)
+  claim is_heard(scene, source, output) or is_real_stop(scene, source, output, result)
+  claim if sheet.wish(source, output) == :wanted { warns_exactly(rig, scene, sheet, result) }
+
+  // Only a trace asks about a voice that isn't wanted, and nobody is being told to open its path.
+  is_wanted = sheet.wish(source, output) == :wanted
+  found = if is_wanted {
+    surveyed.chosen[source][output]
+  } else {
+    blocked_paths.find(scene, [source], Set())[source][output]
+  }
+
+  path = found else {
     near = find_end(rig, scene, source, :forward)
     far = find_end(rig, scene, output, :backward)
     proof wiring.wires_join(scene, source, near.place, far.place)
@@ -71,7 +115,13 @@ pub fn find_stop(rig: Rig, scene: Scene, source: PlaceId, output: PlaceId, chose
   }
 
   controls = closed_along(scene, path)
-  :closed(path, controls)
+  leaks: List<Voice> = if is_wanted {
+    risks.find_new_leaks(scene, surveyed.secrets, controls)
+  } else {
+    []
+  }
+
+  :closed(path, controls, leaks)
 }
 
 // The closed controls on a path, each once, in the order that the signal meets them.
@@ -99,8 +149,9 @@ pub proof fn opening_the_named_controls_brings_the_voice_back(
   output: PlaceId,
   path: List<FeedId>,
   named: List<Control>,
+  leaks: List<Voice>,
 ) {
-  require is_real_stop(before, source, output, :closed(path, named))
+  require is_real_stop(before, source, output, :closed(path, named, leaks))
   require checks.are_wired_alike(before, after)
   require every control: Control {
     if after.is_closed(control) { before.is_closed(control) and not named.has(control) }

@@ -17,7 +17,8 @@ const stream = 7
 fn stop_in(cable_lines: Str, scene_file: Str) -> Stop {
   rig = rigs.read("{names}{cable_lines}")
   scene = scene_files.read(rig, scene_file)
-  find_stop(rig, scene, pastor, hall, blocked_paths.find(scene, [pastor])[pastor])
+  sheet = sheets.read(rig, ["Sunday"], "Hall must hear: Pastor")[0]
+  find_stop(rig, scene, sheet, survey(rig, scene, sheet, [pastor]), pastor, hall)
 }
 
 // Pastor leaks to the stream.
@@ -31,22 +32,22 @@ fn wrong_turn_in(cable_lines: Str, scene_file: Str, meant_for: [PlaceId]) -> (Pl
 
 test "every closed control on the way is named, in order" {
   expect stop_in(cables, "[Main]\nfader: off\n[Ch 1]\nmuted: yes\nsend: Main, off")
-    == :closed([0, 1, 4, 2, 3], [:mute(channel), :send(4), :fader(main_bus)])
+    == :closed([0, 1, 4, 2, 3], [:mute(channel), :send(4), :fader(main_bus)], [])
 }
 
 test "a fader isn't blamed for a feed that is tapped before it" {
   expect stop_in(cables, "[Ch 1]\nfader: off\nsend: Main, pre-fader\n[Main]\nmuted: yes")
-    is :closed(_, [:mute(causes.main_bus)])
+    is :closed(_, [:mute(causes.main_bus)], [])
 }
 
 test "the path with the fewest closed controls is chosen, though it's longer" {
   scene = "[Ch 1]\nfader: off\nsend: Main, off\nsend: Ears, pre-fader\n[Ears]\nsend: Main, off"
-  expect stop_in(cables, scene) == :closed([0, 1, 5, 6, 2, 3], [:send(6)])
+  expect stop_in(cables, scene) == :closed([0, 1, 5, 6, 2, 3], [:send(6)], [])
 }
 
 test "a group that closes two strips on the way is named once" {
   expect stop_in(cables, "[Ch 1]\nsend: Main\n[group: All]\nmembers: Ch 1, Main\nmuted: yes")
-    is :closed(_, [:group_mute(0)])
+    is :closed(_, [:group_mute(0)], [])
 }
 
 test "with no send, the gap is inside the mixer" {

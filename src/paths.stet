@@ -1,13 +1,27 @@
 // Finds the paths that sound takes through a scene. A path is a list of feeds.
-import ./scenes { FeedId, PlaceId, Scene }
+import ./scenes { Control, FeedId, PlaceId, Scene }
 
 // Whether `path` leads from one place to another with no gap, by feeds that all carry sound.
 pub spec fn is_open_path(scene: Scene, path: [FeedId], from: PlaceId, to: PlaceId) -> Bool {
+  is_open_path_with(scene, path, from, to, [])
+}
+
+pub spec fn is_open_path_with(
+  scene: Scene,
+  path: [FeedId],
+  from: PlaceId,
+  to: PlaceId,
+  opened: [Control],
+) -> Bool {
   if path.size == 0 { return from == to }
-  (every id in path { scene.carries(id) })
+  (every id in path { scene.carries_with(id, opened) })
     and scene.feeds[path[0]].from == from
     and scene.feeds[path[path.size - 1]].to == to
     and every i in 1..path.size { scene.feeds[path[i - 1]].to == scene.feeds[path[i]].from }
+}
+
+pub spec fn is_reached_with(scene: Scene, from: PlaceId, to: PlaceId, opened: [Control]) -> Bool {
+  any path: List<FeedId> { is_open_path_with(scene, path, from, to, opened) }
 }
 
 pub spec fn avoids(path: [FeedId], avoided: FeedId?) -> Bool {
@@ -37,30 +51,28 @@ pub fn find(scene: Scene, from: PlaceId, to: PlaceId, avoided: FeedId? = none) -
     }
   }
 
-  arrivals = spread(scene, from, avoided)
-  if arrivals[to] is :unreached {
-    prove every path: List<FeedId> {
-      not (is_open_path(scene, path, from, to) and avoids(path, avoided))
-    } by {
-      paths_stay_inside(scene, arrivals, avoided, path, from, to)
-    }
+  path_to(scene, spread(scene, from, avoided, []), avoided, [], from, to)
+}
 
-    return none
+// Returns those of `targets` that an open path leads to, in one search.
+pub fn find_reached(
+  scene: Scene,
+  from: PlaceId,
+  targets: [PlaceId],
+  opened: [Control] = [],
+) -> List<PlaceId> {
+  require from < scene.places.size
+  claim every to: PlaceId {
+    result.has(to) == (targets.has(to) and is_reached_with(scene, from, to, opened))
   }
 
-  var path = List<FeedId>(), place = to
-  while arrivals[place] is :by(id) {
-    invariant place < arrivals.size and arrivals[place] is not :unreached
-    invariant is_open_path(scene, path.reversed(), place, to) and avoids(path, avoided)
-    invariant every taken in path {
-      taken < scene.feeds.size and arrivals[scene.feeds[taken].to] == :by(taken)
-    }
-
-    path.push(id)
-    place = scene.feeds[id].from
+  arrivals = spread(scene, from, none, opened)
+  var found = List<PlaceId>()
+  for to in targets {
+    if path_to(scene, arrivals, none, opened, from, to) is not none { found.push(to) }
   }
 
-  path.reversed()
+  found
 }
 
 // Returns a way round some feed of `first`. Going round a loop on the way isn't a second path.
@@ -108,12 +120,18 @@ type Arrival = unreached | starts_here | by(FeedId)
 
 // Whether the signal starts only at `from`, and gets anywhere else from a place that it has
 // reached.
-spec fn are_true(scene: Scene, arrivals: [Arrival], from: PlaceId, avoided: FeedId?) -> Bool {
+spec fn are_true(
+  scene: Scene,
+  arrivals: [Arrival],
+  from: PlaceId,
+  avoided: FeedId?,
+  opened: [Control],
+) -> Bool {
   arrivals.size == scene.places.size and every place, arrival in arrivals {
     match arrival {
       :unreached => place != from
       :starts_here => place == from
-      :by(id) => scene.carries(id)
+      :by(id) => scene.carries_with(id, opened)
         and avoided != id
         and scene.feeds[id].to == place
         and arrivals[scene.feeds[id].from] is not :unreached
@@ -122,24 +140,36 @@ spec fn are_true(scene: Scene, arrivals: [Arrival], from: PlaceId, avoided: Feed
 }
 
 // Whether the signal has been taken along a feed, if it can be.
-spec fn is_followed(scene: Scene, arrivals: [Arrival], avoided: FeedId?, id: FeedId) -> Bool {
-  if scene.carries(id) and avoided != id {
+spec fn is_followed(
+  scene: Scene,
+  arrivals: [Arrival],
+  avoided: FeedId?,
+  opened: [Control],
+  id: FeedId,
+) -> Bool {
+  if scene.carries_with(id, opened) and avoided != id {
     scene.feeds[id].to < arrivals.size and arrivals[scene.feeds[id].to] is not :unreached
   } else {
     true
   }
 }
 
-spec fn are_complete(scene: Scene, arrivals: [Arrival], avoided: FeedId?) -> Bool {
+spec fn are_complete(
+  scene: Scene,
+  arrivals: [Arrival],
+  avoided: FeedId?,
+  opened: [Control],
+) -> Bool {
   arrivals.size == scene.places.size and every id, feed in scene.feeds {
-    if arrivals[feed.from] is not :unreached { is_followed(scene, arrivals, avoided, id) }
+    if arrivals[feed.from] is not :unreached { is_followed(scene, arrivals, avoided, opened, id) }
   }
 }
 
 // A breadth-first search, which says how the signal from one place gets to each of the others.
-fn spread(scene: Scene, from: PlaceId, avoided: FeedId?) -> List<Arrival> {
+fn spread(scene: Scene, from: PlaceId, avoided: FeedId?, opened: [Control]) -> List<Arrival> {
   require from < scene.places.size
-  claim are_true(scene, result, from, avoided) and are_complete(scene, result, avoided)
+  claim are_true(scene, result, from, avoided, opened)
+    and are_complete(scene, result, avoided, opened)
 
   var arrivals = List.filled(scene.places.size, Arrival.unreached), reached: List<PlaceId> = [from]
   arrivals[from] = :starts_here
@@ -147,7 +177,7 @@ fn spread(scene: Scene, from: PlaceId, avoided: FeedId?) -> List<Arrival> {
   while done < reached.size {
     // Every feed from a finished place has been followed, so in the end no path can lead out.
     invariant every i in 0..done {
-      every id in scene.leaving[reached[i]] { is_followed(scene, arrivals, avoided, id) }
+      every id in scene.leaving[reached[i]] { is_followed(scene, arrivals, avoided, opened, id) }
     }
 
     here = reached[done]
@@ -160,11 +190,11 @@ fn spread(scene: Scene, from: PlaceId, avoided: FeedId?) -> List<Arrival> {
       invariant every place, arrival in arrivals { arrival is :unreached or reached.has(place) }
 
       invariant every i in 0..at {
-        is_followed(scene, arrivals, avoided, scene.leaving[here][i])
+        is_followed(scene, arrivals, avoided, opened, scene.leaving[here][i])
       }
 
       next = scene.feeds[id].to
-      if arrivals[next] is :unreached and avoided != id and scene.is_open(id) {
+      if arrivals[next] is :unreached and avoided != id and scene.is_open(id, opened) {
         arrivals[next] = :by(id)
         reached.push(next)
       }
@@ -176,24 +206,74 @@ fn spread(scene: Scene, from: PlaceId, avoided: FeedId?) -> List<Arrival> {
   arrivals
 }
 
+// Follows a finished search back from a place, if it got there.
+fn path_to(
+  scene: Scene,
+  arrivals: [Arrival],
+  avoided: FeedId?,
+  opened: [Control],
+  from: PlaceId,
+  to: PlaceId,
+) -> List<FeedId>? {
+  require from < scene.places.size, to < scene.places.size
+  proved require are_true(scene, arrivals, from, avoided, opened)
+  proved require are_complete(scene, arrivals, avoided, opened)
+  claim if result is some(path) {
+    is_open_path_with(scene, path, from, to, opened) and avoids(path, avoided)
+  }
+
+  claim if result is some(path) { is_direct(scene, path, from) }
+
+  claim if result is none {
+    every path: List<FeedId> {
+      not (is_open_path_with(scene, path, from, to, opened) and avoids(path, avoided))
+    }
+  }
+
+  if arrivals[to] is :unreached {
+    prove every path: List<FeedId> {
+      not (is_open_path_with(scene, path, from, to, opened) and avoids(path, avoided))
+    } by {
+      paths_stay_inside(scene, arrivals, avoided, opened, path, from, to)
+    }
+
+    return none
+  }
+
+  var path = List<FeedId>(), place = to
+  while arrivals[place] is :by(id) {
+    invariant place < arrivals.size and arrivals[place] is not :unreached
+    invariant is_open_path_with(scene, path.reversed(), place, to, opened) and avoids(path, avoided)
+    invariant every taken in path {
+      taken < scene.feeds.size and arrivals[scene.feeds[taken].to] == :by(taken)
+    }
+
+    path.push(id)
+    place = scene.feeds[id].from
+  }
+
+  path.reversed()
+}
+
 // No open path leads out of the places that a finished search has reached.
 proof fn paths_stay_inside(
   scene: Scene,
   arrivals: [Arrival],
   avoided: FeedId?,
+  opened: [Control],
   path: [FeedId],
   from: PlaceId,
   to: PlaceId,
 ) {
-  require are_complete(scene, arrivals, avoided)
+  require are_complete(scene, arrivals, avoided, opened)
   require from < arrivals.size and to < arrivals.size and arrivals[from] is not :unreached
-  claim if is_open_path(scene, path, from, to) and avoids(path, avoided) {
+  claim if is_open_path_with(scene, path, from, to, opened) and avoids(path, avoided) {
     arrivals[to] is not :unreached
   }
 
-  if path.size > 0 and is_open_path(scene, path, from, to) {
+  if path.size > 0 and is_open_path_with(scene, path, from, to, opened) {
     last = scene.feeds[path[path.size - 1]]
-    paths_stay_inside(scene, arrivals, avoided, path[..path.size - 1], from, last.from)
+    paths_stay_inside(scene, arrivals, avoided, opened, path[..path.size - 1], from, last.from)
   }
 }
 

@@ -20,10 +20,12 @@ spec fn Writer.explains_leak(self, details: [Text], path: List<FeedId>) -> Bool 
   }
 }
 
-// Whether a missing voice's lines give each of its closed controls, or both sides of its gap.
+// Whether a missing voice's lines give each of its closed controls and then any new leaks, or both
+// sides of its gap.
 spec fn Writer.shows_stop(self, details: [Text], stop: Stop) -> Bool {
   match stop {
-    :closed(path, controls) => details.size == controls.size + 1
+    :closed(path, controls, leaks) => details.size
+        == controls.size + (if leaks.is_empty() { 1 } else { 2 })
       and (every at, control in controls {
         if at == 0 {
           details[at] == "Stops at: {@closed(control)}"
@@ -31,7 +33,9 @@ spec fn Writer.shows_stop(self, details: [Text], stop: Stop) -> Bool {
           details[at] == "And at: {@closed(control)}"
         }
       })
-      and details[controls.size] == "Blocked path: {@path(path)}"
+      and (leaks.is_empty()
+        or details[controls.size] == "Opening this also leaks: {@voices(leaks)}")
+      and details[details.size - 1] == "Blocked path: {@path(path)}"
     :unwired(near, far) => details.size == 2
       and details[0] == "Stops at: {@end(near, "feeds")}"
       and details[1] == "No cable or send leads from there to {@end(far, "is fed by")}"
@@ -41,7 +45,10 @@ spec fn Writer.shows_stop(self, details: [Text], stop: Stop) -> Bool {
 spec fn Writer.explains_stop(self, details: [Text], source: PlaceId, output: PlaceId) -> Bool {
   opaque
   any stop: Stop {
-    causes.is_real_stop(@saved.scene, source, output, stop) and @shows_stop(details, stop)
+    causes.is_real_stop(@saved.scene, source, output, stop)
+      and (@saved.sheet.wish(source, output) != :wanted
+        or causes.warns_exactly(@rig, @saved.scene, @saved.sheet, stop))
+      and @shows_stop(details, stop)
   }
 }
 

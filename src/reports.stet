@@ -1,8 +1,7 @@
 // Puts what the checks find into words for a volunteer.
 part report_meaning
 
-import ./blocked_paths { Paths }
-import ./causes { End, Opening, Stop }
+import ./causes { End, Opening, Stop, Survey }
 import ./checks { Finding, Voice }
 import ./levels
 import ./loops
@@ -31,9 +30,9 @@ pub fn check(rig: Rig, saved: SavedScene) -> Report {
 // Shows how a source gets to each output, or where it stops, whatever the sheet says.
 pub fn trace(rig: Rig, saved: SavedScene, source: PlaceId) -> Text {
   writer = Writer { rig, saved }
-  chosen = blocked_paths.find(saved.scene, [source])
+  survey = causes.survey(rig, saved.scene, saved.sheet, [source])
   var entries = List<Entry>()
-  for output in rig.places_of(:output) { entries.push(writer.trace_entry(source, output, chosen)) }
+  for output in rig.places_of(:output) { entries.push(writer.trace_entry(source, output, survey)) }
   lay_out("{writer.name(source)} in {saved.name}:", entries)
 }
 
@@ -103,8 +102,8 @@ fn Writer.finding_entries(self) -> List<Entry> {
     []
   }
 
-  missing = findings.filter(finding => finding.problem is :missing)
-  chosen = blocked_paths.find(@saved.scene, Set.of(missing.map(finding => finding.source)).keys())
+  missing = findings.filter(finding => finding.problem is :missing).map(finding => finding.source)
+  survey = causes.survey(@rig, @saved.scene, @saved.sheet, Set.of(missing).keys())
 
   // Leaks come first, since they can't be taken back once the service has begun.
   in_order = findings.sorted_by(finding => urgency(finding.problem))
@@ -119,7 +118,7 @@ fn Writer.finding_entries(self) -> List<Entry> {
   }
 
   var entries = List<Entry>()
-  for finding in in_order { entries.push(@finding_entry(finding, lost, chosen)) }
+  for finding in in_order { entries.push(@finding_entry(finding, lost, survey)) }
 
   prove every finding in in_order { @has_finding(entries, finding.source, finding.output) }
   entries
@@ -141,19 +140,14 @@ fn Writer.loop_entries(self) -> List<Entry> {
   entries
 }
 
-fn Writer.finding_entry(
-  self,
-  finding: Finding,
-  lost: [List<Voice>],
-  chosen: Map<PlaceId, Paths>,
-) -> Entry {
+fn Writer.finding_entry(self, finding: Finding, lost: [List<Voice>], survey: Survey) -> Entry {
   proved require has_problem(@rig, @saved, finding.source, finding.output)
   proved require checks.is_real(
     @saved.scene, @saved.sheet, finding.source, finding.output, finding.problem,
   )
   proved require finding.problem is not :leak(_, _)
     or losses.cover_every_feed(@rig, @saved.scene, @saved.sheet, lost)
-  proved require blocked_paths.lead_from_each(@saved.scene, chosen)
+  proved require survey.is_of(@rig, @saved.scene, @saved.sheet)
   claim @tells(result, finding)
 
   source = @name(finding.source)
@@ -165,7 +159,7 @@ fn Writer.finding_entry(
     }
     :missing => Entry {
       title: "MISSING: {output} must hear {source}, but doesn't ({@rule_line(finding)})",
-      details: @stop_details(finding.source, finding.output, chosen[finding.source]),
+      details: @stop_details(finding.source, finding.output, survey),
     }
     :too_quiet(path, limit) => Entry {
       title: "TOO QUIET: {output} must hear {source}, but gets it below {decibels(limit)} ({@rule_line(finding)})",
@@ -182,17 +176,12 @@ fn Writer.loop_entry(self, path: [FeedId]) -> Entry {
   Entry { title: "LOOP: {@path(path)}", details: path.map(id => "Through: {@feed(id)}") }
 }
 
-fn Writer.trace_entry(
-  self,
-  source: PlaceId,
-  output: PlaceId,
-  chosen: Map<PlaceId, Paths>,
-) -> Entry {
-  proved require blocked_paths.lead_from_each(@saved.scene, chosen)
+fn Writer.trace_entry(self, source: PlaceId, output: PlaceId, survey: Survey) -> Entry {
+  proved require survey.is_of(@rig, @saved.scene, @saved.sheet)
 
   path = paths.find(@saved.scene, source, output) else return Entry {
     title: "{@name(output)}: not heard",
-    details: @stop_details(source, output, chosen[source]),
+    details: @stop_details(source, output, survey),
   }
 
   details = if paths.find_second(@saved.scene, path, source, output) is some(second) {
@@ -227,25 +216,26 @@ fn Writer.leak_details(
   details
 }
 
-fn Writer.stop_details(self, source: PlaceId, output: PlaceId, chosen: Paths) -> List<Text> {
-  proved require blocked_paths.lead_from(@saved.scene, source, chosen)
+fn Writer.stop_details(self, source: PlaceId, output: PlaceId, survey: Survey) -> List<Text> {
+  proved require survey.is_of(@rig, @saved.scene, @saved.sheet)
   proved require not checks.is_heard(@saved.scene, source, output)
   claim @explains_stop(result, source, output)
 
-  @stop_lines(causes.find_stop(@rig, @saved.scene, source, output, chosen))
+  @stop_lines(causes.find_stop(@rig, @saved.scene, @saved.sheet, survey, source, output))
 }
 
 fn Writer.stop_lines(self, stop: Stop) -> List<Text> {
   claim @shows_stop(result, stop)
 
   match stop {
-    :closed(path, controls) => {
+    :closed(path, controls, leaks) => {
       var details = List<Text>()
       for index, control in controls {
         label = if index == 0 { "Stops at" } else { "And at" }
         details.push("{label}: {@closed(control)}")
       }
 
+      if not leaks.is_empty() { details.push("Opening this also leaks: {@voices(leaks)}") }
       details.push("Blocked path: {@path(path)}")
       details
     }

@@ -116,6 +116,20 @@ test "a trace shows both paths of a doubled voice" {
     """
 }
 
+test "a trace only steers clear of a leak for an output that must hear the source" {
+  rig = rigs.read("{cables}\nmics: Talkback\nTalkback -> Ears")
+  scene = "[Ch 1]\nmuted: yes\nsend: Main, off\nsend: Ears, pre-mute\n[Ears]\nsend: Main, off"
+  (rule, path) = each(
+    ("Hall must hear", "Ch 1 -> Main"),
+    ("Only Hall, Earpieces may hear", "Ch 1 (pre-mute) -> Ears -> Main"),
+    ("Hall must not hear", "Ch 1 (pre-mute) -> Ears -> Main"),
+    ("Earpieces must hear", "Ch 1 (pre-mute) -> Ears -> Main"),
+  )
+
+  text = trace(rig, saved_scene(rig, "Hall must not hear: Talkback\n{rule}: Pastor", scene), 0)
+  expect text.contains("Blocked path: Pastor -> {path} -> Hall") and not text.contains("leaks")
+}
+
 const quiet_sheet = "Hall, Earpieces must hear: Pastor\nToo quiet below: -40"
 
 test "levels add up along a path, but not for a feed that is tapped before them" {

@@ -47,6 +47,7 @@ pub type Scene {
   pub readonly groups: List<Group>,
   pub readonly feeds: List<Feed>,
   pub readonly leaving: List<List<FeedId>>,  // The feeds that start at each place.
+  closed: List<List<Control>>,  // The closed controls on each feed, which every search asks for.
 }
   claim every place in @places {
     every group in place.groups { group < @groups.size }
@@ -57,6 +58,11 @@ pub type Scene {
     every id in ids { id < @feeds.size and @feeds[id].from == place }
   }
   claim every id, feed in @feeds { @leaving[feed.from].has(id) }
+  claim every id, controls in @closed {
+    every control: Control {
+      controls.has(control) == (@goes_through(id, control) and @is_closed(control))
+    }
+  }
 
 pub fn Scene.new(
   take places: List<Place>,
@@ -70,7 +76,12 @@ pub fn Scene.new(
   var leaving = List.filled(places.size, List<FeedId>())
   for id, feed in feeds { leaving[feed.from].push(id) }
 
-  Scene { places, groups, feeds, leaving }
+  scene = Scene { places, groups, feeds, leaving, closed: [] }
+  closed = List.filled_by(scene.feeds.size, id => {
+    scene.controls_on(id).filter(control => scene.level(control) is :off)
+  })
+
+  Scene { ..scene, closed }
 }
 
 pub type Control =
@@ -145,13 +156,13 @@ pub fn Scene.level(self, control: Control) -> Level {
 }
 
 // The controls that silence a feed, in the order that the signal meets them.
-pub fn Scene.closed_controls(self, id: FeedId) -> List<Control> {
+pub fn Scene.closed_controls(self, id: FeedId) -> [Control] {
   require id < @feeds.size
   claim every control: Control {
     result.has(control) == (@goes_through(id, control) and @is_closed(control))
   }
 
-  @controls_on(id).filter(control => @level(control) is :off)
+  @closed[id]
 }
 
 // The closed mutes and faders of a place, and of its groups.
@@ -160,14 +171,18 @@ pub fn Scene.closed_at(self, place: PlaceId) -> List<Control> {
 }
 
 // A feed carries sound unless its signal goes through a control that is closed.
-pub spec fn Scene.carries(self, id: FeedId) -> Bool {
-  id < @feeds.size
-    and every control: Control { not (@goes_through(id, control) and @is_closed(control)) }
+pub spec fn Scene.carries(self, id: FeedId) -> Bool { @carries_with(id, []) }
+
+// Here and in the searches, `opened` asks what would happen if a volunteer opened those controls.
+pub spec fn Scene.carries_with(self, id: FeedId, opened: [Control]) -> Bool {
+  id < @feeds.size and every control: Control {
+    opened.has(control) or not (@goes_through(id, control) and @is_closed(control))
+  }
 }
 
-pub fn Scene.is_open(self, id: FeedId) -> Bool {
+pub fn Scene.is_open(self, id: FeedId, opened: [Control] = []) -> Bool {
   require id < @feeds.size
-  claim result == @carries(id)
+  claim result == @carries_with(id, opened)
 
-  @closed_controls(id).is_empty()
+  @closed_controls(id).all(control => opened.has(control))
 }
