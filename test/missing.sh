@@ -1,0 +1,48 @@
+#!/bin/sh
+# Checks 20 scenes of 48 channels and 16 crossed buses with every voice missing, with as many closed
+# groups as are counted exactly, and with far more. Each check should take about a second.
+set -eu
+
+mkdir -p church/scenes
+awk 'BEGIN {
+  for (c = 1; c <= 48; c++) print "mic: Mic " c "\nchannel: Ch " c "\nMic " c " -> Ch " c
+  for (b = 1; b <= 16; b++) print "bus: Bus " b "\noutput: Out " b "\nBus " b " -> Out " b
+}' > church/cables.txt
+
+awk 'BEGIN {
+  print "Nobody may hear: Mic 48"
+  for (b = 1; b <= 16; b++) for (c = 1; c < 48; c++) print "Out " b " must hear: Mic " c
+}' > church/sheet.txt
+
+expect_count() {
+  count=$(grep -c -- "$2" out || true)
+  [ "$count" = "$1" ] || { echo "expected $1 lines with '$2', but got $count"; exit 1; }
+}
+
+for groups in 8 100; do
+  # Mic 48 gets as far as Bus 16, so any advice for Out 16 leaks it.
+  awk -v groups=$groups 'BEGIN {
+    for (c = 1; c < 48; c++) print "[Ch " c "]\nmuted: yes\nsend: Bus 1\nsend: Bus 2, off"
+    print "[Ch 48]\nsend: Bus 16\n[Bus 16]\nfader: off"
+    for (b = 1; b < 16; b++) {
+      print "[Bus " b "]"
+      for (to = 1; to <= 16; to++) {
+        if (to == b + 1) print "send: Bus " to
+        else if (to != b && to <= b + 2) print "send: Bus " to ", pre-mute, off"
+      }
+    }
+    for (g = 1; g <= groups; g++) {
+      print "[group: G " g "]\nmuted: yes\nmembers: Bus " (g % 13 + 1) ", Bus " (14 + g % 2)
+    }
+  }' > scene
+
+  for n in $(seq 1 20); do cp scene "church/scenes/Scene $n.txt"; done
+  code=0
+  timeout 20 "$PROGRAM" check church > out || code=$?
+  [ "$code" = 1 ] || { echo "$groups groups: expected exit code 1, but got $code"; exit 1; }
+
+  expect_count 20 ': 752 problems '
+  expect_count 15040 'Blocked path: '
+  expect_count 940 'Opening this also leaks: '
+  expect_count 940 'Opening this also leaks: Mic 48 in Out 16$'
+done
