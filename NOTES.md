@@ -1,20 +1,9 @@
 # Notes
 
 ## Open questions
-- **Should something that seems to be left out stop the check?** Each of these can be meant, so each
-  can get `ok` and exit code 0: an empty or cut-off scene, a private microphone with no cable, and a
-  muted group with no members. Each could be a mistake instead.
 - **Is a reverb return a doubled path?** Here it is, and the sheet can't say that it's meant. So a scene
-  that sends a voice both to Main and through Reverb to Main never passes.
-- **What do the church's files look like?** The spec names no mixer and no format. The three kinds of
-  file are plain text that a volunteer can type, and no mixer's own export is read.
-- **Does a mute cut a pre-fader feed?** Mixers differ. Here it does, and a feed that the mute doesn't
-  cut is written `pre-mute`. Writing `pre-fader` for such a feed would hide a leak.
-- **How low is silent?** Only `off` is. A private channel at -90 dB is still a leak. A wanted voice
-  at -90 dB counts as heard, unless the sheet has a line such as `Too quiet below: -40`.
-- **Is every loop listed on its own?** A few crossed sends can make millions. Enough are listed that
-  every cable and send that is part of any loop is shown in one. Three buses that all feed each other
-  make five loops, of which three are listed, so breaking each listed loop may leave another.
+  that sends a voice both to Main and through Reverb to Main never passes. The owner has left this
+  as it is for now.
 
 ## Rules that must always hold
 1. Lowering a control never silences a feed tapped before it.

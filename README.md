@@ -119,6 +119,17 @@ Its loops and doubled voices are still reported, and it can still be traced.
 
       NO RULES: the sheet doesn't say who must or must not be heard in this scene
 
+## Limits
+- The files are taken as written. An empty or cut-off scene, a microphone with no cable and a group with
+  no members aren't mistakes, so a scene can be `ok` only because something was left out of it.
+- A mute cuts a pre-fader feed. If your mixer's doesn't, write that feed as `pre-mute`, or a leak
+  through it will be hidden.
+- Only `off` is silent. A private channel at -90 dB is still a leak, and a wanted voice at -90 dB counts
+  as heard unless the sheet has a line such as `Too quiet below: -40`.
+- Crossed loops are listed only until every cable and send of any loop is shown. Three buses that all
+  feed each other make five loops, of which three are listed, so check again after breaking them.
+- No mixer's own export is read. The files have to be typed.
+
 ## What's proved, and what's tested
 These are proved for every run of `check` that finishes.
 
@@ -176,6 +187,8 @@ These are proved for every run of `check` that finishes.
 
 Besides examples, thousands of made-up churches are checked and traced, and compared with a slow model
 that tries every path. The example is spoiled with each stray letter, or a stray line, in every place.
-The built program is run on 20 scenes of 128 channels and 48 buses, which takes a second or two. With
-leaks in every scene it takes about three, and with every voice missing from every output, up to a
-minute. With 48 channels and 16 buses, each of those takes under a second.
+The built program is run on 20 scenes of 128 channels and 48 buses, which takes under a second. Timed by
+hand with every voice missing from every output, that takes up to ten. With 48 channels and 16 buses and
+every voice missing, 20 scenes take under a second, or up to three with 100 closed groups. The slowest
+case that was found takes seven: every microphone goes through a chain of all 64 strips, which was built
+so that every mix of 8 closed groups has to be tried.
