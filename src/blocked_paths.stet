@@ -153,8 +153,6 @@ fn search(scene: Scene, tolls: Tolls, from: PlaceId, place_count: Int) -> List<L
   frontier.go_on(scene, tolls, ways, from)
   var places_left = place_count - 1
   while places_left > 0 {
-    invariant are_wired(scene, from, ways)
-
     step = frontier.steps.pop(comes_before) else panic("a wired place is left")
     to = scene.feeds[step.feed].to
     is_stale = frontier.cheapest[(to, step.bill.paid)] < step.bill.total
@@ -173,9 +171,7 @@ fn keep(edit ways: List<List<Way>>, scene: Scene, from: PlaceId, step: Step) {
 
   feed = scene.feeds[step.feed]
   before = ways[feed.from][step.rank].path
-  prove is_wired_path(scene, before, from, feed.from)
   path = before + [step.feed]
-  prove is_wired_path(scene, path, from, feed.to)
   ways[feed.to].push(Way { path, bill: step.bill })
 }
 

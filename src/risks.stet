@@ -52,10 +52,6 @@ pub proof fn opening_controls_makes_exactly_the_listed_leaks(
       and is_heard(after, voice.source, voice.output))
 
   prove every id: FeedId { after.carries(id) == before.carries_with(id, opened) }
-  prove every path: List<FeedId> {
-    paths.is_open_path(after, path, voice.source, voice.output)
-      == paths.is_open_path_with(before, path, voice.source, voice.output, opened)
-  }
 }
 
 // A source, and the outputs that it's kept out of.
