@@ -1,28 +1,32 @@
 # Notes
 
 ## Open questions
-- **Is a reverb return a doubled path?** Here it is, and the sheet can't say that it's meant. So a scene
-  that sends a voice both to Main and through Reverb to Main never passes. The owner has left this
-  as it is for now.
+None.
 
 ## Rules that must always hold
+A path is *wet* if it goes through an effect, and otherwise *dry*.
+
 1. Lowering a control never silences a feed tapped before it.
 2. Every reported leak comes with an unbroken path from source to output in that scene.
 3. A private channel never reaches an output that mustn't hear it without being reported.
-4. A wanted voice is reported missing exactly when no open path carries it, and the point that is
-   named really stops it.
+4. A wanted voice is reported missing exactly when no open path carries it, and as effect only exactly
+   when only wet ones do. The point that is named really stops it.
 5. Any open path that returns to its own start is reported as a loop, and nothing else is.
-6. A voice that arrives by two paths is reported as doubled, with both of them.
+6. A voice that arrives by two dry paths is reported as doubled, with both of them. So is an effect that
+   some source reaches, if it arrives by two paths that go through no further effect.
 7. A misspelled name or a line that can't be understood stops the check. It never gives an all-clear.
-8. Closing the point named for a leak never takes a source from an output that must or may hear it,
-   unless the report says so, and then it lists exactly what is lost.
+8. Closing the point named for a leak never takes a source, or its last dry path, from an output that
+   must or may hear it, unless the report says so, and then it lists exactly what is lost.
 9. The point named for a leak is on its path, and is safe whenever any point on that path is.
 10. Each line of the sheet holds in every scene that it is for, and in no other.
 11. A check exits with 0 only if every scene that was asked for is well, and its report leaves out no
     finding.
 12. A check never exits with 0 if a scene that it was asked for had no rules or wasn't read.
-13. Opening the controls named for a missing voice brings it back, and makes exactly the new leaks that
-    its entry lists.
+13. Opening the controls named for a voice that is missing or effect only gives it an open dry path, and
+    makes exactly the new leaks that its entry lists, wet or dry.
+14. Marking something as an effect never hides a leak or a loop.
+15. A scene is `ok` only if every wanted voice has an open dry path.
+16. Effects change nothing for a folder that marks none: neither its reports nor their speed.
 
 ## Other rules
 - Whatever goes into a socket comes out of all of its cables. So each input of a stage box, and each
@@ -43,11 +47,15 @@
 - Each source and output gets one finding at most: a leak outranks doubling, and doubling outranks
   being too quiet. At most two paths are shown, so check again after a fix.
 - The same files always give the same blocked path. If no cable or send could carry a missing voice,
-  both sides of the gap are named.
+  both sides of the gap are named, and either may be at or past an effect. If only wet paths could,
+  neither is.
+- A source *reaches* an effect, and an effect reaches an output, by any open path, even one through
+  another effect. So `Also through` lists an effect that is fed from a bus and returns to that bus.
+- An effect isn't a source: the sheet can't name it, and it can't be traced.
 - A leak "gets through" at the first feed on its path that leads to none of the outputs that the sheet
-  wants or allows that source in. If that feed isn't safe (see README.md) and another on the path is,
-  the first safe one is named. Both times, a feed from a channel or a bus is preferred to an earlier
-  cable.
+  wants or allows that source in, wet or dry. If that feed isn't safe (see README.md) and another on the
+  path is, the first safe one is named. Both times, a feed from a channel or a bus is preferred to an
+  earlier cable.
 - A loop is reported even if no source feeds it, and whatever its level.
 - The first mistake in any file stops the run, even if only another scene was asked for. So does a
   sheet with no rules, or a folder with no scenes.
