@@ -5,6 +5,7 @@ sockets: Stage 1, Stage 2, Stage 3, Stage 4, Radio receiver, Hall amp, Laptop
 channels: Ch 1, Ch 2, Ch 3, Ch 4, Ch 5, Ch 6
 buses: Main, Ears, Stream mix, Reverb
 outputs: Hall, Earpieces, Stream
+effects: Reverb
 
 Pastor -> Radio receiver -> Ch 1
 Lead vocal -> Stage 1 -> Ch 2

@@ -18,6 +18,7 @@ pub data Item { name: Text, kind: Kind }
 pub type Rig {
   pub readonly items: List<Item> = [],  // A PlaceId is a position in this list.
   pub readonly cables: List<Feed> = [],
+  pub readonly effects: List<PlaceId> = [],  // In the order that they were marked.
   ids: Map<Text, PlaceId> = Map(),
 }
 
@@ -25,15 +26,20 @@ pub fn read(file: Str) -> Rig {
   lines = syntax.read_lines(file)
   var rig = Rig {}
 
-  // Names are read first, so that a cable can come before the line that lists its ends.
+  // Names are read first, so that a cable or an effect can come before the line that lists them.
   for line in lines {
-    if syntax.split_setting(line.text) is some((label, names)) { rig.declare(line, label, names) }
+    (label, names) = syntax.split_setting(line.text) else continue
+    if not marks_effects(label) { rig.declare(line, label, names) }
   }
 
   // Two chains that share a splitter both spell out the cable to it, which is still one cable.
   var seen = Set<Feed>()
   for line in lines {
-    if syntax.split_setting(line.text) is not none { continue }
+    if syntax.split_setting(line.text) is some((label, names)) {
+      if marks_effects(label) { rig.mark_effects(line, names) }
+      continue
+    }
+
     for cable in rig.read_chain(line) {
       if seen.add(Feed { ..cable, line: 0 }) { rig.cables.push(cable) }
     }
@@ -44,7 +50,7 @@ pub fn read(file: Str) -> Rig {
 
 fn Rig.declare(edit self, line: Line, label: Str, names: Str) {
   kind = Kind.all.first_where(kind => kind.labels.words().has(key(label))) else fail line.mistake(
-    "expected mics, sources, sockets, channels, buses or outputs before the colon"
+    "expected mics, sources, sockets, channels, buses, outputs or effects before the colon"
   )
 
   for name in line.items(names) {
@@ -55,6 +61,20 @@ fn Rig.declare(edit self, line: Line, label: Str, names: Str) {
     if @ids.has(key(name)) { fail line.mistake("\"{name}\" is listed twice") }
     @ids[key(name)] = @items.size
     @items.push(Item { name, kind })
+  }
+}
+
+fn marks_effects(label: Str) -> Bool { key(label) is "effect" | "effects" }
+
+fn Rig.mark_effects(edit self, line: Line, names: Str) {
+  for name in line.items(names) {
+    place = @find(line, name)
+    if @items[place].kind is :source | :output {
+      fail @misuse(line, place, "it can't be an effect")
+    }
+
+    if @effects.has(place) { fail line.mistake("\"{name}\" is marked as an effect twice") }
+    @effects.push(place)
   }
 }
 

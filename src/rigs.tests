@@ -37,3 +37,18 @@ test "each mistake is named, with its line" {
   expect mistake_in("Split -> Ch 1, Ch 2")
     == "5: a cable goes to one place, so write a line for each"
 }
+
+test "effects are kept in the order that they're marked, above or below their names" {
+  rig = read("Effect: ch  2\n{names}effects: Reverb, Split\nbus: Reverb")
+  expect rig.effects == [3, 5, 1]
+  expect rig.items == read("{names}bus: Reverb").items
+}
+
+test "only a channel, a bus or a socket can be an effect, and only once" {
+  expect mistake_in("effects: Reverb") == `5: "Reverb" isn't named in the cable list`
+  expect mistake_in("effects: Ch 1, Pastor") == `5: "Pastor" is a source, so it can't be an effect`
+  expect mistake_in("effects: Hall") == `5: "Hall" is an output, so it can't be an effect`
+  expect mistake_in("effects: Ch 1, ch 1") == `5: "ch 1" is marked as an effect twice`
+  expect mistake_in("effect: Ch 1\neffect: Ch 1") == `6: "Ch 1" is marked as an effect twice`
+  expect mistake_in("effects:") == "5: a name is missing"
+}

@@ -23,7 +23,16 @@ pub fn read(rig: Rig, file: Str) -> Scene {
     result.places.size == rig.items.size and rig.cables.is_prefix_of(result.feeds)
   }
 
-  var draft = Draft { places: rig.items.map(item => Place { name: item.name }), feeds: rig.cables }
+  // Its effects are exactly those that the cable list marks.
+  claim if succeeds {
+    every id, place in result.places { place.is_effect == rig.effects.has(id) }
+  }
+
+  places = List.filled_by(rig.items.size, id => {
+    Place { name: rig.items[id].name, is_effect: rig.effects.has(id) }
+  })
+
+  var draft = Draft { places, feeds: rig.cables }
   var section: Section? = none
   for line in syntax.read_lines(file) {
     if line.heading() is some(heading) {

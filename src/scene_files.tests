@@ -61,3 +61,8 @@ test "each mistake is named, with its line" {
   expect mistake_in("[group: A]\nmembers: Hall")
     == `2: "Hall" is an output, so it can't be in a group`
 }
+
+test "a scene has the cable list's effects" {
+  scene = read(rigs.read("buses: Main, Reverb\neffects: Reverb"), "[Reverb]\nfader: -5")
+  expect scene.places.map(place => place.is_effect) == [false, true]
+}

@@ -29,7 +29,12 @@ pub data Group { name: Text, controls: Controls = Controls {} }
 
 // A microphone, a socket, a channel, a bus or an output. Only a channel or a bus has controls that
 // a scene can move. The others keep these defaults, which let everything through.
-pub data Place { name: Text, controls: Controls = Controls {}, groups: List<GroupId> = [] }
+pub data Place {
+  name: Text,
+  controls: Controls = Controls {},
+  groups: List<GroupId> = [],
+  is_effect: Bool = false,
+}
 
 pub type Carrier = cable | send(Level)
 
