@@ -22,7 +22,7 @@ pub spec fn is_heard(scene: Scene, source: PlaceId, output: PlaceId) -> Bool {
 // Whether a path is open, and there is no way round any part of it.
 pub spec fn is_only_path(scene: Scene, path: [FeedId], source: PlaceId, output: PlaceId) -> Bool {
   is_open_path(scene, path, source, output)
-    and every id in path { is_unavoidable(scene, id, source, output) }
+    and every id in path { is_unavoidable(scene, id, source, output, :wet_or_dry) }
 }
 
 pub spec fn is_heard_once(scene: Scene, source: PlaceId, output: PlaceId) -> Bool {

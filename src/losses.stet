@@ -9,7 +9,7 @@ import ./sheets { Sheet }
 pub spec fn is_lost(scene: Scene, sheet: Sheet, closed: FeedId, loss: Voice) -> Bool {
   sheet.wish(loss.source, loss.output) is some(:wanted | :allowed)
     and is_heard(scene, loss.source, loss.output)
-    and is_unavoidable(scene, closed, loss.source, loss.output)
+    and is_unavoidable(scene, closed, loss.source, loss.output, :wet_or_dry)
 }
 
 pub spec fn is_kept_or_listed(

@@ -1,5 +1,5 @@
 // Finds the paths that sound takes through a scene. A path is a list of feeds.
-import ./scenes { Control, FeedId, PlaceId, Scene }
+import ./scenes { Control, FeedId, PlaceId, Scene, Scope }
 
 // Whether `path` leads from one place to another with no gap, by feeds that all carry sound.
 pub spec fn is_open_path(scene: Scene, path: [FeedId], from: PlaceId, to: PlaceId) -> Bool {
@@ -24,6 +24,21 @@ pub spec fn is_reached_with(scene: Scene, from: PlaceId, to: PlaceId, opened: [C
   any path: List<FeedId> { is_open_path_with(scene, path, from, to, opened) }
 }
 
+pub spec fn is_dry_path(scene: Scene, path: [FeedId], from: PlaceId, to: PlaceId) -> Bool {
+  is_open_path(scene, path, from, to) and scene.is_dry(path)
+}
+
+// What a search has to keep to: a scope, and all feeds but one.
+data Bounds { scope: Scope = :wet_or_dry, avoided: FeedId? = none }
+
+spec fn Bounds.allow(self, scene: Scene, id: FeedId) -> Bool {
+  id < scene.feeds.size and @avoided != id and scene.admits(@scope, scene.feeds[id].to)
+}
+
+spec fn Bounds.allow_all(self, scene: Scene, path: [FeedId]) -> Bool {
+  every id in path { @allow(scene, id) }
+}
+
 pub spec fn avoids(path: [FeedId], avoided: FeedId?) -> Bool {
   every id in path { avoided != id }
 }
@@ -37,21 +52,30 @@ pub spec fn is_direct(scene: Scene, path: [FeedId], from: PlaceId) -> Bool {
 }
 
 // Returns an open path with the fewest feeds, which doesn't use the feed `avoided`.
-pub fn find(scene: Scene, from: PlaceId, to: PlaceId, avoided: FeedId? = none) -> List<FeedId>? {
+pub fn find(
+  scene: Scene,
+  from: PlaceId,
+  to: PlaceId,
+  scope: Scope = :wet_or_dry,
+  avoided: FeedId? = none,
+) -> List<FeedId>? {
   require from < scene.places.size, to < scene.places.size
   claim if result is some(path) {
-    is_open_path(scene, path, from, to) and avoids(path, avoided)
+    is_open_path(scene, path, from, to) and scene.is_within(scope, path) and avoids(path, avoided)
   }
 
   claim if result is some(path) { is_direct(scene, path, from) }
 
   claim if result is none {
     every path: List<FeedId> {
-      not (is_open_path(scene, path, from, to) and avoids(path, avoided))
+      not (is_open_path(scene, path, from, to)
+        and scene.is_within(scope, path)
+        and avoids(path, avoided))
     }
   }
 
-  path_to(scene, spread(scene, from, avoided, []), avoided, [], from, to)
+  bounds = Bounds { scope, avoided }
+  path_to(scene, spread(scene, from, bounds, []), bounds, [], from, to)
 }
 
 // Returns those of `targets` that an open path leads to, in one search.
@@ -66,52 +90,75 @@ pub fn find_reached(
     result.has(to) == (targets.has(to) and is_reached_with(scene, from, to, opened))
   }
 
-  arrivals = spread(scene, from, none, opened)
+  arrivals = spread(scene, from, Bounds {}, opened)
   var found = List<PlaceId>()
   for to in targets {
-    if path_to(scene, arrivals, none, opened, from, to) is not none { found.push(to) }
+    if path_to(scene, arrivals, Bounds {}, opened, from, to) is not none { found.push(to) }
   }
 
   found
 }
 
 // Returns a way round some feed of `first`. Going round a loop on the way isn't a second path.
-pub fn find_second(scene: Scene, first: [FeedId], from: PlaceId, to: PlaceId) -> List<FeedId>? {
+pub fn find_second(
+  scene: Scene,
+  first: [FeedId],
+  from: PlaceId,
+  to: PlaceId,
+  scope: Scope = :wet_or_dry,
+) -> List<FeedId>? {
   require from < scene.places.size, to < scene.places.size
   claim if result is some(second) {
-    is_open_path(scene, second, from, to) and any id in first { not second.has(id) }
+    is_open_path(scene, second, from, to)
+      and scene.is_within(scope, second)
+      and any id in first { not second.has(id) }
   }
 
   claim if result is none {
-    every id in first { is_unavoidable(scene, id, from, to) }
+    every id in first { is_unavoidable(scene, id, from, to, scope) }
   }
 
   for id in first {
-    if find(scene, from, to, avoided: id) is some(second) { return second }
+    if find(scene, from, to, scope, avoided: id) is some(second) { return second }
   }
 
   none
 }
 
-// Returns the feeds that every open path takes, or nothing if there is no open path.
-pub fn find_unavoidable(scene: Scene, from: PlaceId, to: PlaceId) -> List<FeedId> {
+// Returns the feeds that every open path in a scope takes, or nothing if there is no such path.
+pub fn find_unavoidable(
+  scene: Scene,
+  from: PlaceId,
+  to: PlaceId,
+  scope: Scope = :wet_or_dry,
+) -> List<FeedId> {
   require from < scene.places.size, to < scene.places.size
   claim every id: FeedId {
     result.has(id)
-      == (is_unavoidable(scene, id, from, to)
-        and any path: List<FeedId> { is_open_path(scene, path, from, to) })
+      == (is_unavoidable(scene, id, from, to, scope) and any path: List<FeedId> {
+        is_open_path(scene, path, from, to) and scene.is_within(scope, path)
+      })
   }
 
-  path = find(scene, from, to) else return []
+  path = find(scene, from, to, scope) else return []
 
   // A feed that every path takes is on this one, so no other needs to be tried.
-  prove every id: FeedId { path.has(id) or not is_unavoidable(scene, id, from, to) }
-  path.filter(id => find(scene, from, to, avoided: id) is none)
+  prove every id: FeedId {
+    path.has(id) or not is_unavoidable(scene, id, from, to, scope)
+  }
+
+  path.filter(id => find(scene, from, to, scope, avoided: id) is none)
 }
 
-pub spec fn is_unavoidable(scene: Scene, id: FeedId, from: PlaceId, to: PlaceId) -> Bool {
+pub spec fn is_unavoidable(
+  scene: Scene,
+  id: FeedId,
+  from: PlaceId,
+  to: PlaceId,
+  scope: Scope,
+) -> Bool {
   every path: List<FeedId> {
-    if is_open_path(scene, path, from, to) { path.has(id) }
+    if is_open_path(scene, path, from, to) and scene.is_within(scope, path) { path.has(id) }
   }
 }
 
@@ -124,7 +171,7 @@ spec fn are_true(
   scene: Scene,
   arrivals: [Arrival],
   from: PlaceId,
-  avoided: FeedId?,
+  bounds: Bounds,
   opened: [Control],
 ) -> Bool {
   arrivals.size == scene.places.size and every place, arrival in arrivals {
@@ -132,7 +179,7 @@ spec fn are_true(
       :unreached => place != from
       :starts_here => place == from
       :by(id) => scene.carries_with(id, opened)
-        and avoided != id
+        and bounds.allow(scene, id)
         and scene.feeds[id].to == place
         and arrivals[scene.feeds[id].from] is not :unreached
     }
@@ -143,33 +190,28 @@ spec fn are_true(
 spec fn is_followed(
   scene: Scene,
   arrivals: [Arrival],
-  avoided: FeedId?,
+  bounds: Bounds,
   opened: [Control],
   id: FeedId,
 ) -> Bool {
-  if scene.carries_with(id, opened) and avoided != id {
+  if scene.carries_with(id, opened) and bounds.allow(scene, id) {
     scene.feeds[id].to < arrivals.size and arrivals[scene.feeds[id].to] is not :unreached
   } else {
     true
   }
 }
 
-spec fn are_complete(
-  scene: Scene,
-  arrivals: [Arrival],
-  avoided: FeedId?,
-  opened: [Control],
-) -> Bool {
+spec fn are_complete(scene: Scene, arrivals: [Arrival], bounds: Bounds, opened: [Control]) -> Bool {
   arrivals.size == scene.places.size and every id, feed in scene.feeds {
-    if arrivals[feed.from] is not :unreached { is_followed(scene, arrivals, avoided, opened, id) }
+    if arrivals[feed.from] is not :unreached { is_followed(scene, arrivals, bounds, opened, id) }
   }
 }
 
 // A breadth-first search, which says how the signal from one place gets to each of the others.
-fn spread(scene: Scene, from: PlaceId, avoided: FeedId?, opened: [Control]) -> List<Arrival> {
+fn spread(scene: Scene, from: PlaceId, bounds: Bounds, opened: [Control]) -> List<Arrival> {
   require from < scene.places.size
-  claim are_true(scene, result, from, avoided, opened)
-    and are_complete(scene, result, avoided, opened)
+  claim are_true(scene, result, from, bounds, opened)
+    and are_complete(scene, result, bounds, opened)
 
   var arrivals = List.filled(scene.places.size, Arrival.unreached), reached: List<PlaceId> = [from]
   arrivals[from] = :starts_here
@@ -177,7 +219,7 @@ fn spread(scene: Scene, from: PlaceId, avoided: FeedId?, opened: [Control]) -> L
   while done < reached.size {
     // Every feed from a finished place has been followed, so in the end no path can lead out.
     invariant every i in 0..done {
-      every id in scene.leaving[reached[i]] { is_followed(scene, arrivals, avoided, opened, id) }
+      every id in scene.leaving[reached[i]] { is_followed(scene, arrivals, bounds, opened, id) }
     }
 
     here = reached[done]
@@ -190,11 +232,14 @@ fn spread(scene: Scene, from: PlaceId, avoided: FeedId?, opened: [Control]) -> L
       invariant every place, arrival in arrivals { arrival is :unreached or reached.has(place) }
 
       invariant every i in 0..at {
-        is_followed(scene, arrivals, avoided, opened, scene.leaving[here][i])
+        is_followed(scene, arrivals, bounds, opened, scene.leaving[here][i])
       }
 
       next = scene.feeds[id].to
-      if arrivals[next] is :unreached and avoided != id and scene.is_open(id, opened) {
+      if arrivals[next] is :unreached
+          and bounds.avoided != id
+          and scene.admits(bounds.scope, next)
+          and scene.is_open(id, opened) {
         arrivals[next] = :by(id)
         reached.push(next)
       }
@@ -210,31 +255,31 @@ fn spread(scene: Scene, from: PlaceId, avoided: FeedId?, opened: [Control]) -> L
 fn path_to(
   scene: Scene,
   arrivals: [Arrival],
-  avoided: FeedId?,
+  bounds: Bounds,
   opened: [Control],
   from: PlaceId,
   to: PlaceId,
 ) -> List<FeedId>? {
   require from < scene.places.size, to < scene.places.size
-  proved require are_true(scene, arrivals, from, avoided, opened)
-  proved require are_complete(scene, arrivals, avoided, opened)
+  proved require are_true(scene, arrivals, from, bounds, opened)
+  proved require are_complete(scene, arrivals, bounds, opened)
   claim if result is some(path) {
-    is_open_path_with(scene, path, from, to, opened) and avoids(path, avoided)
+    is_open_path_with(scene, path, from, to, opened) and bounds.allow_all(scene, path)
   }
 
   claim if result is some(path) { is_direct(scene, path, from) }
 
   claim if result is none {
     every path: List<FeedId> {
-      not (is_open_path_with(scene, path, from, to, opened) and avoids(path, avoided))
+      not (is_open_path_with(scene, path, from, to, opened) and bounds.allow_all(scene, path))
     }
   }
 
   if arrivals[to] is :unreached {
     prove every path: List<FeedId> {
-      not (is_open_path_with(scene, path, from, to, opened) and avoids(path, avoided))
+      not (is_open_path_with(scene, path, from, to, opened) and bounds.allow_all(scene, path))
     } by {
-      paths_stay_inside(scene, arrivals, avoided, opened, path, from, to)
+      paths_stay_inside(scene, arrivals, bounds, opened, path, from, to)
     }
 
     return none
@@ -243,7 +288,8 @@ fn path_to(
   var path = List<FeedId>(), place = to
   while arrivals[place] is :by(id) {
     invariant place < arrivals.size and arrivals[place] is not :unreached
-    invariant is_open_path_with(scene, path.reversed(), place, to, opened) and avoids(path, avoided)
+    invariant is_open_path_with(scene, path.reversed(), place, to, opened)
+      and bounds.allow_all(scene, path)
     invariant every taken in path {
       taken < scene.feeds.size and arrivals[scene.feeds[taken].to] == :by(taken)
     }
@@ -259,21 +305,21 @@ fn path_to(
 proof fn paths_stay_inside(
   scene: Scene,
   arrivals: [Arrival],
-  avoided: FeedId?,
+  bounds: Bounds,
   opened: [Control],
   path: [FeedId],
   from: PlaceId,
   to: PlaceId,
 ) {
-  require are_complete(scene, arrivals, avoided, opened)
+  require are_complete(scene, arrivals, bounds, opened)
   require from < arrivals.size and to < arrivals.size and arrivals[from] is not :unreached
-  claim if is_open_path_with(scene, path, from, to, opened) and avoids(path, avoided) {
+  claim if is_open_path_with(scene, path, from, to, opened) and bounds.allow_all(scene, path) {
     arrivals[to] is not :unreached
   }
 
   if path.size > 0 and is_open_path_with(scene, path, from, to, opened) {
     last = scene.feeds[path[path.size - 1]]
-    paths_stay_inside(scene, arrivals, avoided, opened, path[..path.size - 1], from, last.from)
+    paths_stay_inside(scene, arrivals, bounds, opened, path[..path.size - 1], from, last.from)
   }
 }
 

@@ -43,3 +43,29 @@ test "a feed with a twin isn't unavoidable, and nor is any where there is no pat
   expect find_unavoidable(scene, 0, 3) == [0, 3]
   expect find_unavoidable(scene, 0, 4).is_empty()
 }
+
+test "a dry search goes into no effect, but may start at one" (
+  drawn: List<Wire>,
+  effect: Spot,
+  other: Spot,
+  to: Spot,
+) {
+  wires = drawn.first_items(16)
+  effects = [effect, other]
+  scene = wired(wires, effects)
+  expect find(scene, 0, to) == find(wired(wires), 0, to)
+
+  dry = all_paths(wires, 0, to).filter(path => path.all(id => not effects.has(wires[id].to)))
+  first = find(scene, 0, to, :dry) else {
+    expect dry.is_empty() and find_unavoidable(scene, 0, to, :dry).is_empty()
+    return
+  }
+
+  expect dry.has(first) and dry.all(path => path.size >= first.size)
+  expect find_unavoidable(scene, 0, to, :dry) == first.filter(id => dry.all(path => path.has(id)))
+  if find_second(scene, first, 0, to, :dry) is some(second) {
+    expect second != first and dry.has(second)
+  } else {
+    expect dry == [first]
+  }
+}

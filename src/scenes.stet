@@ -191,3 +191,20 @@ pub fn Scene.is_open(self, id: FeedId, opened: [Control] = []) -> Bool {
 
   @closed_controls(id).all(control => opened.has(control))
 }
+
+// The paths that count. A path is wet if it goes into an effect, and otherwise dry. So the paths
+// from an effect are dry if they go through no further one.
+pub type Scope = wet_or_dry | dry
+
+pub spec fn Scene.is_dry(self, path: [FeedId]) -> Bool {
+  every id in path { id < @feeds.size and not @places[@feeds[id].to].is_effect }
+}
+
+pub spec fn Scene.is_within(self, scope: Scope, path: [FeedId]) -> Bool {
+  scope is :wet_or_dry or @is_dry(path)
+}
+
+// Whether a path in this scope can go on to a place.
+pub fn Scene.admits(self, scope: Scope, place: PlaceId) -> Bool {
+  scope is :wet_or_dry or not @places[place].is_effect
+}

@@ -4,12 +4,12 @@ import ./scenes { Feed, Place, Scene }
 pub type Spot = Int where 0 <= it < 5
 pub data Wire { from: Spot, to: Spot, is_on: Bool = true }
 
-pub fn wired(wires: [Wire]) -> Scene {
+pub fn wired(wires: [Wire], effects: [Spot] = []) -> Scene {
   feeds = wires.map(wire => {
     Feed { from: wire.from, to: wire.to, carrier: :send(if wire.is_on { :at(0) } else { :off }) }
   })
 
-  Scene(List.filled(5, Place { name: "" }), [], feeds)
+  Scene(List.filled_by(5, spot => Place { name: "", is_effect: effects.has(spot) }), [], feeds)
 }
 
 pub fn all_on(pairs: [(Spot, Spot)]) -> Scene {
