@@ -3,7 +3,7 @@
 //
 // A group's control counts once, so what a feed costs depends on what has been opened before it.
 // The search therefore keeps several ways to each place, and not just the cheapest.
-import ./scenes { Control, FeedId, PlaceId, Scene }
+import ./scenes { Control, FeedId, PlaceId, Scene, Scope }
 import ./wiring { is_wired, is_wired_path }
 
 // Each shared control can double the number of ways. With more than this many of them, only the
@@ -16,23 +16,24 @@ pub type Paths = List<List<FeedId>?>
 
 pub spec fn is_path_if_wired(
   scene: Scene,
+  scope: Scope,
   from: PlaceId,
   to: PlaceId,
   found: List<FeedId>?,
 ) -> Bool {
   if found is some(path) {
-    is_wired_path(scene, path, from, to)
+    is_wired_path(scene, path, from, to, scope)
   } else {
-    not is_wired(scene, from, to)
+    not is_wired(scene, from, to, scope)
   }
 }
 
-pub spec fn lead_from(scene: Scene, from: PlaceId, paths: Paths) -> Bool {
-  every to, found in paths { is_path_if_wired(scene, from, to, found) }
+pub spec fn lead_from(scene: Scene, scope: Scope, from: PlaceId, paths: Paths) -> Bool {
+  every to, found in paths { is_path_if_wired(scene, scope, from, to, found) }
 }
 
-pub spec fn lead_from_each(scene: Scene, by_source: Map<PlaceId, Paths>) -> Bool {
-  every from, paths in by_source { lead_from(scene, from, paths) }
+pub spec fn lead_from_each(scene: Scene, scope: Scope, by_source: Map<PlaceId, Paths>) -> Bool {
+  every from, paths in by_source { lead_from(scene, scope, from, paths) }
 }
 
 // A closed control is shared if a path could meet it twice. Each has a bit, while the bits last.
@@ -42,8 +43,8 @@ data Toll { unshared: Int = 0, shared: u64 = 0 }
 // more, which is more than all of the closed controls together.
 type Tolls { by_feed: List<Toll>, penalty: Int, risky_bits: u64, most_ways: Int }
 
-fn Tolls.new(scene: Scene, risky: Set<Control>) -> Tolls {
-  shared = find_shared(scene)
+fn Tolls.new(scene: Scene, scope: Scope, risky: Set<Control>) -> Tolls {
+  shared = find_shared(scene, scope)
   penalty = 1 + List.filled_by(scene.feeds.size, id => scene.closed_controls(id).size).sum()
   var risky_bits: u64 = 0
   for bit, control in shared.first_items(64) {
@@ -68,12 +69,12 @@ fn Tolls.new(scene: Scene, risky: Set<Control>) -> Tolls {
 }
 
 // The closed controls of each group that has one member wired to another.
-fn find_shared(scene: Scene) -> List<Control> {
+fn find_shared(scene: Scene, scope: Scope) -> List<Control> {
   closed = List.filled_by(scene.places.size, place => scene.closed_at(place))
   var shared = Set<Control>()
   for first, controls in closed {
     if controls.is_empty() { continue }
-    for second, is_reached in wiring.reached(scene, first) {
+    for second, is_reached in wiring.reached(scene, first, scope) {
       if is_reached and second != first {
         shared.extend(controls.filter(control => closed[second].has(control)))
       }
@@ -114,22 +115,27 @@ fn Tolls.is_worth_keeping(self, known: [Way], bill: Bill) -> Bool {
     and known.first_items(few_ways).all(way => @total_with(way.bill, bill.paid) > bill.total)
 }
 
-// Returns the chosen paths from each of these sources.
-pub fn find(scene: Scene, sources: [PlaceId], risky: Set<Control>) -> Map<PlaceId, Paths> {
-  claim lead_from_each(scene, result)
+// Returns the chosen paths from each of these sources, of those within a scope.
+pub fn find(
+  scene: Scene,
+  scope: Scope,
+  sources: [PlaceId],
+  risky: Set<Control>,
+) -> Map<PlaceId, Paths> {
+  claim lead_from_each(scene, scope, result)
 
   var by_source = Map<PlaceId, Paths>()
-  tolls = Tolls(scene, risky)
-  for source in sources { by_source[source] = find_from(scene, tolls, source) }
+  tolls = Tolls(scene, scope, risky)
+  for source in sources { by_source[source] = find_from(scene, scope, tolls, source) }
   by_source
 }
 
-fn find_from(scene: Scene, tolls: Tolls, from: PlaceId) -> Paths {
+fn find_from(scene: Scene, scope: Scope, tolls: Tolls, from: PlaceId) -> Paths {
   require from < scene.places.size
-  claim lead_from(scene, from, result)
+  claim lead_from(scene, scope, from, result)
 
-  reached = wiring.reached(scene, from)
-  ways = search(scene, tolls, from, reached.count(is_reached => is_reached))
+  reached = wiring.reached(scene, from, scope)
+  ways = search(scene, scope, tolls, from, reached.count(is_reached => is_reached))
   var paths: Paths = []
   for to, is_reached in reached {
     paths.push(if is_reached { ways[to][0].path } else { none })
@@ -138,19 +144,25 @@ fn find_from(scene: Scene, tolls: Tolls, from: PlaceId) -> Paths {
   paths
 }
 
-spec fn are_wired(scene: Scene, from: PlaceId, ways: [List<Way>]) -> Bool {
+spec fn are_wired(scene: Scene, scope: Scope, from: PlaceId, ways: [List<Way>]) -> Bool {
   every to, known in ways {
-    every way in known { is_wired_path(scene, way.path, from, to) }
+    every way in known { is_wired_path(scene, way.path, from, to, scope) }
   }
 }
 
 // Returns the ways to each place, cheapest first. It stops once it has got to `place_count` places.
-fn search(scene: Scene, tolls: Tolls, from: PlaceId, place_count: Int) -> List<List<Way>> {
-  claim are_wired(scene, from, result)
+fn search(
+  scene: Scene,
+  scope: Scope,
+  tolls: Tolls,
+  from: PlaceId,
+  place_count: Int,
+) -> List<List<Way>> {
+  claim are_wired(scene, scope, from, result)
 
   var ways = List.filled(scene.places.size, List<Way>()), frontier = Frontier {}
   ways[from].push(Way { path: [], bill: Bill {} })
-  frontier.go_on(scene, tolls, ways, from)
+  frontier.go_on(scene, scope, tolls, ways, from)
   var places_left = place_count - 1
   while places_left > 0 {
     step = frontier.steps.pop(comes_before) else panic("a wired place is left")
@@ -158,16 +170,17 @@ fn search(scene: Scene, tolls: Tolls, from: PlaceId, place_count: Int) -> List<L
     is_stale = frontier.cheapest[(to, step.bill.paid)] < step.bill.total
     if is_stale or not tolls.is_worth_keeping(ways[to], step.bill) { continue }
     if ways[to].is_empty() { places_left -= 1 }
-    keep(edit ways, scene, from, step)
-    frontier.go_on(scene, tolls, ways, to)
+    keep(edit ways, scene, scope, from, step)
+    frontier.go_on(scene, scope, tolls, ways, to)
   }
 
   ways
 }
 
-fn keep(edit ways: List<List<Way>>, scene: Scene, from: PlaceId, step: Step) {
-  proved require are_wired(scene, from, ways)
-  claim are_wired(scene, from, ways)
+fn keep(edit ways: List<List<Way>>, scene: Scene, scope: Scope, from: PlaceId, step: Step) {
+  require scene.admits(scope, scene.feeds[step.feed].to)
+  proved require are_wired(scene, scope, from, ways)
+  claim are_wired(scene, scope, from, ways)
 
   feed = scene.feeds[step.feed]
   before = ways[feed.from][step.rank].path
@@ -180,11 +193,19 @@ fn keep(edit ways: List<List<Way>>, scene: Scene, from: PlaceId, step: Step) {
 type Frontier { steps: Heap<Step> = Heap(), cheapest: Map<(PlaceId, u64), Int> = Map() }
 
 // Adds the steps that go on from the newest way to a place.
-fn Frontier.go_on(edit self, scene: Scene, tolls: Tolls, ways: [List<Way>], place: PlaceId) {
+fn Frontier.go_on(
+  edit self,
+  scene: Scene,
+  scope: Scope,
+  tolls: Tolls,
+  ways: [List<Way>],
+  place: PlaceId,
+) {
   rank = ways[place].size - 1
   way = ways[place][rank]
   for feed in scene.leaving[place] {
     to = scene.feeds[feed].to
+    if not scene.admits(scope, to) { continue }
     bill = tolls.charge(way.bill, feed)
     if @cheapest.get((to, bill.paid)) is some(total) and total <= bill.total { continue }
     if tolls.is_worth_keeping(ways[to], bill) {

@@ -10,7 +10,7 @@ fn to_open(scene: Scene, path: [FeedId]) -> List<Control> {
 }
 
 fn chosen_to_open(scene: Scene, to: PlaceId, risky: Set<Control> = Set()) -> List<Control> {
-  to_open(scene, find(scene, [0], risky)[0][to] else panic("it's wired"))
+  to_open(scene, find(scene, :wet_or_dry, [0], risky)[0][to] else panic("it's wired"))
 }
 
 // Each rung can be passed by a closed send, or by unmuting a group of its own. The last strip is in
@@ -47,7 +47,7 @@ test "a group only counts toward the limit if one of its members is wired to ano
   ]
 
   feeds = [Feed { from: 0, to: 1 }, Feed { from: 1, to: 0 }]
-  expect find_shared(Scene(places, muted_groups(3), feeds)) == [:group_mute(0)]
+  expect find_shared(Scene(places, muted_groups(3), feeds), :wet_or_dry) == [:group_mute(0)]
 }
 
 const tangle_size = 10

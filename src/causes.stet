@@ -1,11 +1,11 @@
 // Names the point where a wanted signal stops, or an unwanted one gets through.
 import ./blocked_paths { Paths }
-import ./checks { Voice, is_heard }
+import ./checks { Voice, is_heard, is_heard_dry }
 import ./losses
 import ./paths { is_open_path }
 import ./rigs { Rig }
 import ./risks { Secret }
-import ./scenes { Control, Feed, FeedId, PlaceId, Scene }
+import ./scenes { Control, Feed, FeedId, PlaceId, Scene, Scope }
 import ./sheets { Sheet }
 import ./wiring { has_feed, is_wired, is_wired_path }
 
@@ -15,6 +15,8 @@ pub type Stop =
   | closed(path: List<FeedId>, controls: List<Control>, leaks: List<Voice>)
   // No cable or send could carry it, whatever was opened. The gap is between these two ends.
   | unwired(source_end: End, output_end: End)
+  // Only wet paths could carry it. Neither end is at or past an effect.
+  | only_effects(source_end: End, output_end: End)
 
 // Where the cables from a source, or back from an output, come to the mixer, branch or run out.
 // `neighbors` are the places that lie one feed further on.
@@ -42,21 +44,44 @@ pub spec fn gets_as_far_as(scene: Scene, path: [FeedId], control: Control) -> Bo
   }
 }
 
-// Whether a stop is really why an output doesn't hear a source.
-pub spec fn is_real_stop(scene: Scene, source: PlaceId, output: PlaceId, stop: Stop) -> Bool {
+// Whether each end is wired to its own side, and no path within a scope leads across or round them.
+pub spec fn is_gap(
+  scene: Scene,
+  scope: Scope,
+  source: PlaceId,
+  output: PlaceId,
+  near: End,
+  far: End,
+) -> Bool {
+  is_wired(scene, source, near.place, scope)
+    and is_wired(scene, far.place, output, scope)
+    and scene.admits(scope, near.place)
+    and scene.admits(scope, far.place)
+    and not is_wired(scene, source, output, scope)
+    and not is_wired(scene, near.place, far.place, scope)
+    and every place: PlaceId {
+      near.neighbors.has(place) == has_feed(scene, near.place, place)
+        and far.neighbors.has(place) == has_feed(scene, place, far.place)
+    }
+}
+
+// Whether a stop is really why no path within a scope carries a source to an output.
+pub spec fn is_real_stop(
+  scene: Scene,
+  scope: Scope,
+  source: PlaceId,
+  output: PlaceId,
+  stop: Stop,
+) -> Bool {
   match stop {
-    :closed(path, controls, _) => is_wired_path(scene, path, source, output)
+    :closed(path, controls, _) => is_wired_path(scene, path, source, output, scope)
       and are_closed_along(scene, controls, path)
       and controls.size > 0
       and gets_as_far_as(scene, path, controls[0])
-    :unwired(near, far) => is_wired(scene, source, near.place)
-      and is_wired(scene, far.place, output)
-      and not is_wired(scene, source, output)
-      and not is_wired(scene, near.place, far.place)
-      and every place: PlaceId {
-        near.neighbors.has(place) == has_feed(scene, near.place, place)
-          and far.neighbors.has(place) == has_feed(scene, place, far.place)
-      }
+    :unwired(near, far) => is_gap(scene, :wet_or_dry, source, output, near, far)
+    :only_effects(near, far) => scope is :dry
+      and is_wired(scene, source, output, :wet_or_dry)
+      and is_gap(scene, :dry, source, output, near, far)
   }
 }
 
@@ -69,24 +94,35 @@ pub spec fn warns_exactly(rig: Rig, scene: Scene, sheet: Sheet, stop: Stop) -> B
   }
 }
 
-// What it takes to explain the stops of some sources, worked out once for them all.
-pub data Survey { secrets: List<Secret>, chosen: Map<PlaceId, Paths> }
+// What it takes to explain the stops of some sources, worked out once for them all. `chosen` has
+// dry paths, and `wired` flags the places that any path leads to.
+pub data Survey {
+  secrets: List<Secret>,
+  chosen: Map<PlaceId, Paths> = Map(),
+  wired: Map<PlaceId, List<Bool>> = Map(),
+}
 
 pub spec fn Survey.is_of(self, rig: Rig, scene: Scene, sheet: Sheet) -> Bool {
   risks.are_all_secrets(rig, scene, sheet, @secrets)
-    and blocked_paths.lead_from_each(scene, @chosen)
+    and blocked_paths.lead_from_each(scene, :dry, @chosen)
+    and every source, flags in @wired {
+      every to, flag in flags { flag == is_wired(scene, source, to, :wet_or_dry) }
+    }
 }
 
 pub fn survey(rig: Rig, scene: Scene, sheet: Sheet, sources: [PlaceId]) -> Survey {
   claim result.is_of(rig, scene, sheet)
 
   secrets = risks.find_secrets(rig, scene, sheet)
-  if sources.is_empty() { return Survey { secrets, chosen: Map() } }
-  chosen = blocked_paths.find(scene, sources, risks.find_risky(scene, secrets))
-  Survey { secrets, chosen }
+  if sources.is_empty() { return Survey { secrets } }
+  chosen = blocked_paths.find(scene, :dry, sources, risks.find_risky(scene, secrets))
+  var wired = Map<PlaceId, List<Bool>>()
+  for source in sources { wired[source] = wiring.reached(scene, source, :wet_or_dry) }
+  Survey { secrets, chosen, wired }
 }
 
-// Explains why an output doesn't hear one of the sources that were surveyed.
+// Explains why an output doesn't hear one of the sources that were surveyed. If it must hear it,
+// only a dry path will do.
 pub fn find_stop(
   rig: Rig,
   scene: Scene,
@@ -96,7 +132,12 @@ pub fn find_stop(
   output: PlaceId,
 ) -> Stop {
   proved require surveyed.is_of(rig, scene, sheet)
-  claim is_heard(scene, source, output) or is_real_stop(scene, source, output, result)
+  claim if sheet.wish(source, output) == :wanted {
+    is_heard_dry(scene, source, output) or is_real_stop(scene, :dry, source, output, result)
+  } else {
+    is_heard(scene, source, output) or is_real_stop(scene, :wet_or_dry, source, output, result)
+  }
+
   claim if sheet.wish(source, output) == :wanted { warns_exactly(rig, scene, sheet, result) }
 
   // Only a trace asks about a voice that isn't wanted, and nobody is being told to open its path.
@@ -104,14 +145,15 @@ pub fn find_stop(
   found = if is_wanted {
     surveyed.chosen[source][output]
   } else {
-    blocked_paths.find(scene, [source], Set())[source][output]
+    blocked_paths.find(scene, :wet_or_dry, [source], Set())[source][output]
   }
 
   path = found else {
-    near = find_end(rig, scene, source, :forward)
-    far = find_end(rig, scene, output, :backward)
-    proof wiring.wires_join(scene, source, near.place, far.place)
-    return :unwired(near, far)
+    scope: Scope = if surveyed.wired[source][output] { :dry } else { :wet_or_dry }
+    near = find_end(rig, scene, scope, source, :forward)
+    far = find_end(rig, scene, scope, output, :backward)
+    proof wiring.wires_join(scene, source, near.place, far.place, scope)
+    return if scope is :dry { :only_effects(near, far) } else { :unwired(near, far) }
   }
 
   controls = closed_along(scene, path)
@@ -141,7 +183,8 @@ fn closed_along(scene: Scene, path: [FeedId]) -> List<Control> {
   controls
 }
 
-// The harm: a volunteer opens every control that was named, and the voice still isn't heard.
+// The harm: a volunteer opens every control that was named, and the voice still isn't heard, or
+// is only heard through an effect.
 pub proof fn opening_the_named_controls_brings_the_voice_back(
   before: Scene,
   after: Scene,
@@ -151,20 +194,23 @@ pub proof fn opening_the_named_controls_brings_the_voice_back(
   named: List<Control>,
   leaks: List<Voice>,
 ) {
-  require is_real_stop(before, source, output, :closed(path, named, leaks))
+  require is_real_stop(before, :dry, source, output, :closed(path, named, leaks))
   require checks.are_wired_alike(before, after)
+  require every id, place in before.places { after.places[id].is_effect == place.is_effect }
   require every control: Control {
     if after.is_closed(control) { before.is_closed(control) and not named.has(control) }
   }
 
-  claim is_open_path(after, path, source, output)
+  claim paths.is_dry_path(after, path, source, output)
 }
 
-fn find_end(rig: Rig, scene: Scene, start: PlaceId, direction: Direction) -> End {
+fn find_end(rig: Rig, scene: Scene, scope: Scope, start: PlaceId, direction: Direction) -> End {
+  require scene.admits(scope, start)
+  claim scene.admits(scope, result.place)
   claim if direction is :forward {
-    is_wired(scene, start, result.place)
+    is_wired(scene, start, result.place, scope)
   } else {
-    is_wired(scene, result.place, start)
+    is_wired(scene, result.place, start, scope)
   }
 
   claim every place: PlaceId {
@@ -172,23 +218,26 @@ fn find_end(rig: Rig, scene: Scene, start: PlaceId, direction: Direction) -> End
       == any feed in scene.feeds { direction.ends(feed) == (result.place, place) }
   }
 
-  proof wiring.a_path_is_wired(scene, wiring.Route { feeds: [] }, start, start)
+  proof wiring.a_path_is_wired(scene, wiring.Route { feeds: [] }, start, start, scope)
   var place = start, visited = Set.of([start])
   loop {
+    invariant scene.admits(scope, place)
     invariant if direction is :forward {
-      is_wired(scene, start, place)
+      is_wired(scene, start, place, scope)
     } else {
-      is_wired(scene, place, start)
+      is_wired(scene, place, start, scope)
     }
 
     neighbors = find_neighbors(scene, place, direction)
     [next] = neighbors else return End { place, neighbors }
-    is_over = rig.items[place].kind.is_strip() or rig.items[next].kind is :source | :output
+    is_over = rig.items[place].kind.is_strip()
+      or rig.items[next].kind is :source | :output
+      or not scene.admits(scope, next)
     if is_over or not visited.add(next) { return End { place, neighbors } }
-    proof wiring.wires_join(scene, start, place, next)
-    proof wiring.wires_join(scene, next, place, start)
-    proof wiring.a_feed_is_a_path(scene, place, next)
-    proof wiring.a_feed_is_a_path(scene, next, place)
+    proof wiring.wires_join(scene, start, place, next, scope)
+    proof wiring.wires_join(scene, next, place, start, scope)
+    proof wiring.a_feed_is_a_path(scene, place, next, scope)
+    proof wiring.a_feed_is_a_path(scene, next, place, scope)
     place = next
   }
 }

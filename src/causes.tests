@@ -82,3 +82,25 @@ test "the controls that a pre-mute feed ignores are listed" {
   )
   expect bypassed_controls(scene, 0) == [:mute(channel), :group_fader(0)]
 }
+
+test "the blocked path is dry, though a wet one has fewer closed controls" {
+  scene = "[Ch 1]\nfader: off\nsend: Main, off\nsend: Ears, pre-fader\n[Ears]\nsend: Main, off"
+  expect stop_in("{cables}effect: Ears", scene)
+    == :closed([0, 1, 4, 2, 3], [:fader(channel), :send(4)], [])
+}
+
+test "where every path is wet, each side of the gap stops short of an effect" {
+  scene = "[Ch 1]\nsend: Main\nmuted: yes"
+  expect stop_in("{cables}effect: Box", scene) == :only_effects(
+    End { place: pastor, neighbors: [box] },
+    End { place: main_bus, neighbors: [channel] },
+  )
+  expect stop_in("{cables}effects: Ch 1, Amp", scene) == :only_effects(
+    End { place: box, neighbors: [channel] },
+    End { place: hall, neighbors: [amp] },
+  )
+}
+
+test "where no path is wired at all, effects don't move the gap" {
+  expect stop_in("{cables}effects: Box, Main", "") == stop_in(cables, "")
+}

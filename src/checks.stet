@@ -1,6 +1,6 @@
 // Holds a scene against the sheet.
 import ./levels
-import ./paths { is_open_path, is_unavoidable }
+import ./paths { is_dry_path, is_open_path, is_unavoidable }
 import ./scenes { Control, Decibels, FeedId, PlaceId, Scene }
 import ./sheets { Sheet }
 
@@ -17,6 +17,10 @@ pub data Finding { source: PlaceId, output: PlaceId, problem: Problem }
 
 pub spec fn is_heard(scene: Scene, source: PlaceId, output: PlaceId) -> Bool {
   any path: List<FeedId> { is_open_path(scene, path, source, output) }
+}
+
+pub spec fn is_heard_dry(scene: Scene, source: PlaceId, output: PlaceId) -> Bool {
+  any path: List<FeedId> { is_dry_path(scene, path, source, output) }
 }
 
 // Whether a path is open, and there is no way round any part of it.

@@ -467,3 +467,73 @@ test "a trace only warns of leaks for an output that must hear the source" with 
     report,
   )
 }
+
+const effect_cables = """
+  mics: Pastor, Singer, Talkback
+  channels: Ch 1, Ch 2, Ch 3
+  buses: Main, Ears, Mix, Vocals, Reverb, Delay
+  outputs: Hall, Earpieces, Stream
+  effects: Delay, Reverb
+  Pastor -> Ch 1
+  Singer -> Ch 2
+  Talkback -> Ch 3
+  Main -> Hall
+  Ears -> Earpieces
+  Mix -> Stream
+  """
+
+// Runs a command on a folder that has one scene.
+fn run_with_effects(
+  command: Str,
+  sheet: Str,
+  name: Str,
+  scene: Str,
+  cable_list: Str = effect_cables,
+) -> CommandResult {
+  files: [(Str, [u8]); 2] = [("church/cables.txt", cable_list), ("church/sheet.txt", sheet)]
+  var outcome = CommandResult {}
+  scenarios.run(main, autostart: false, files: files, () => {
+    scenarios.write_file("church/scenes/{name}.txt", scene)
+    outcome = run_command(command)
+  })
+
+  outcome
+}
+
+test "a source that is marked as an effect stops the check" with scenarios {
+  cable_list = effect_cables.replace("effects: Delay, Reverb", "effects: Reverb, Talkback")
+  expect run_with_effects("check church", private_talkback, "Worship", talkback_in_ears, cable_list)
+    == refused(`cables.txt:5: "Talkback" is a source, so it can't be an effect`)
+}
+
+test "a missing voice is given a dry path, and is warned of wet leaks" with scenarios {
+  sheet = "Hall must hear: Pastor\nStream must not hear: Pastor\nEarpieces must hear: Singer"
+  scene = """
+    [Ch 1]
+    muted: yes
+    send: Main, off
+    send: Reverb
+    [Ch 2]
+    send: Delay, off
+    [Delay]
+    send: Ears
+    [Reverb]
+    send: Main
+    send: Mix
+    """
+  report = """
+    Sermon: 2 problems (checked 2 must hear, 1 must not hear)
+
+      MISSING: Hall must hear Pastor, but doesn't (sheet.txt:1)
+        Stops at: the mute of Ch 1, which is on
+        And at: the send from Ch 1 to Main (scenes/Sermon.txt:3), which is off
+        Opening this also leaks: Pastor in Stream
+        Blocked path: Pastor -> Ch 1 -> Main -> Hall
+
+      MISSING: Earpieces must hear Singer, but doesn't (sheet.txt:3)
+        Stops at: Ch 2, which feeds only Delay
+        Only effects lead from there to Ears, which is fed by only Delay
+    """
+  expect run_with_effects("check church", sheet, "Sermon", scene)
+    == CommandResult { exit_code: 1, stdout: "{report}\n" }
+}

@@ -39,16 +39,22 @@ spec fn Writer.shows_stop(self, details: [Text], stop: Stop) -> Bool {
     :unwired(near, far) => details.size == 2
       and details[0] == "Stops at: {@end(near, "feeds")}"
       and details[1] == "No cable or send leads from there to {@end(far, "is fed by")}"
+    :only_effects(near, far) => details.size == 2
+      and details[0] == "Stops at: {@end(near, "feeds")}"
+      and details[1] == "Only effects lead from there to {@end(far, "is fed by")}"
   }
 }
 
 spec fn Writer.explains_stop(self, details: [Text], source: PlaceId, output: PlaceId) -> Bool {
   opaque
   any stop: Stop {
-    causes.is_real_stop(@saved.scene, source, output, stop)
-      and (@saved.sheet.wish(source, output) != :wanted
-        or causes.warns_exactly(@rig, @saved.scene, @saved.sheet, stop))
-      and @shows_stop(details, stop)
+    @shows_stop(details, stop)
+      and if @saved.sheet.wish(source, output) == :wanted {
+        causes.is_real_stop(@saved.scene, :dry, source, output, stop)
+          and causes.warns_exactly(@rig, @saved.scene, @saved.sheet, stop)
+      } else {
+        causes.is_real_stop(@saved.scene, :wet_or_dry, source, output, stop)
+      }
   }
 }
 

@@ -243,6 +243,10 @@ fn Writer.stop_lines(self, stop: Stop) -> List<Text> {
       "Stops at: {@end(source_end, "feeds")}",
       "No cable or send leads from there to {@end(output_end, "is fed by")}",
     ]
+    :only_effects(source_end, output_end) => [
+      "Stops at: {@end(source_end, "feeds")}",
+      "Only effects lead from there to {@end(output_end, "is fed by")}",
+    ]
   }
 }
 

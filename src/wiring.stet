@@ -1,11 +1,18 @@
 // Follows a scene's cables and sends whether they're open or not.
 import graph
-import ./scenes { FeedId, PlaceId, Scene }
+import ./scenes { FeedId, PlaceId, Scene, Scope }
 
-// Whether `path` leads from one place to another with no gap.
-pub spec fn is_wired_path(scene: Scene, path: [FeedId], from: PlaceId, to: PlaceId) -> Bool {
+// Whether `path` leads from one place to another with no gap, and is within a scope.
+pub spec fn is_wired_path(
+  scene: Scene,
+  path: [FeedId],
+  from: PlaceId,
+  to: PlaceId,
+  scope: Scope,
+) -> Bool {
   if path.size == 0 { return from == to }
   (every id in path { id < scene.feeds.size })
+    and scene.is_within(scope, path)
     and scene.feeds[path[0]].from == from
     and scene.feeds[path[path.size - 1]].to == to
     and every i in 1..path.size { scene.feeds[path[i - 1]].to == scene.feeds[path[i]].from }
@@ -14,8 +21,8 @@ pub spec fn is_wired_path(scene: Scene, path: [FeedId], from: PlaceId, to: Place
 // A path of any length, so that two can always be joined.
 pub spec data Route { feeds: List<FeedId> }
 
-pub spec fn is_wired(scene: Scene, from: PlaceId, to: PlaceId) -> Bool {
-  any route: Route { is_wired_path(scene, route.feeds, from, to) }
+pub spec fn is_wired(scene: Scene, from: PlaceId, to: PlaceId, scope: Scope) -> Bool {
+  any route: Route { is_wired_path(scene, route.feeds, from, to, scope) }
 }
 
 pub spec fn has_feed(scene: Scene, from: PlaceId, to: PlaceId) -> Bool {
@@ -23,19 +30,22 @@ pub spec fn has_feed(scene: Scene, from: PlaceId, to: PlaceId) -> Bool {
 }
 
 // Returns a flag for each place, which is set if cables and sends lead there.
-pub fn reached(scene: Scene, from: PlaceId) -> List<Bool> {
+pub fn reached(scene: Scene, from: PlaceId, scope: Scope) -> List<Bool> {
   require from < scene.places.size
-  claim every to, is_reached in result { is_reached or not is_wired(scene, from, to) }
+  claim every to, is_reached in result { is_reached == is_wired(scene, from, to, scope) }
 
-  edges: List<(Int, Int)> = scene.feeds.map(feed => (Int(feed.from), Int(feed.to)))
+  feeds = scene.feeds.filter(feed => scene.admits(scope, feed.to))
+  edges: List<(Int, Int)> = feeds.map(feed => (Int(feed.from), Int(feed.to)))
   wires = graph.Graph.from_edges(scene.places.size, edges)
     else panic("a scene's feeds join its own places")
   flags = wires.reached([from])
-  prove every id, feed in scene.feeds { edges[id] == (Int(feed.from), Int(feed.to)) }
+  prove every id, feed in feeds { edges[id] == (Int(feed.from), Int(feed.to)) }
   prove every to in 0..flags.size {
-    every route: Route { flags[to] or not is_wired_path(scene, route.feeds, from, to) }
+    every route: Route {
+      flags[to] or not is_wired_path(scene, route.feeds, from, to, scope)
+    }
   } by {
-    wires_stay_inside(scene, flags, route.feeds, from, to)
+    wires_stay_inside(scene, flags, route.feeds, from, to, scope)
   }
 
   flags
@@ -48,43 +58,49 @@ proof fn wires_stay_inside(
   path: [FeedId],
   from: PlaceId,
   to: PlaceId,
+  scope: Scope,
 ) {
   require flags.size == scene.places.size and from < flags.size and to < flags.size
-  require flags[from] and every feed in scene.feeds { not flags[feed.from] or flags[feed.to] }
-  claim if is_wired_path(scene, path, from, to) { flags[to] }
+  require flags[from] and every feed in scene.feeds {
+    if flags[feed.from] and scene.admits(scope, feed.to) { flags[feed.to] }
+  }
 
-  if path.size > 0 and is_wired_path(scene, path, from, to) {
+  claim if is_wired_path(scene, path, from, to, scope) { flags[to] }
+
+  if path.size > 0 and is_wired_path(scene, path, from, to, scope) {
     last = scene.feeds[path[path.size - 1]]
-    wires_stay_inside(scene, flags, path[..path.size - 1], from, last.from)
+    wires_stay_inside(scene, flags, path[..path.size - 1], from, last.from, scope)
   }
 }
 
-pub proof fn a_feed_is_a_path(scene: Scene, from: PlaceId, to: PlaceId) {
-  claim if has_feed(scene, from, to) { is_wired(scene, from, to) }
+pub proof fn a_feed_is_a_path(scene: Scene, from: PlaceId, to: PlaceId, scope: Scope) {
+  claim if has_feed(scene, from, to) and scene.admits(scope, to) {
+    is_wired(scene, from, to, scope)
+  }
 
   if scene.feeds.find_where(feed => feed.from == from and feed.to == to) is some(id) {
-    a_path_is_wired(scene, Route { feeds: [id] }, from, to)
+    a_path_is_wired(scene, Route { feeds: [id] }, from, to, scope)
   }
 }
 
-pub proof fn wires_join(scene: Scene, from: PlaceId, middle: PlaceId, to: PlaceId) {
-  claim if is_wired(scene, from, middle) and is_wired(scene, middle, to) {
-    is_wired(scene, from, to)
+pub proof fn wires_join(scene: Scene, from: PlaceId, middle: PlaceId, to: PlaceId, scope: Scope) {
+  claim if is_wired(scene, from, middle, scope) and is_wired(scene, middle, to, scope) {
+    is_wired(scene, from, to, scope)
   }
 
   prove every first: Route {
     every second: Route {
-      if is_wired_path(scene, first.feeds, from, middle)
-          and is_wired_path(scene, second.feeds, middle, to) {
-        is_wired(scene, from, to)
+      if is_wired_path(scene, first.feeds, from, middle, scope)
+          and is_wired_path(scene, second.feeds, middle, to, scope) {
+        is_wired(scene, from, to, scope)
       }
     }
   } by {
-    a_path_is_wired(scene, Route { feeds: first.feeds + second.feeds }, from, to)
+    a_path_is_wired(scene, Route { feeds: first.feeds + second.feeds }, from, to, scope)
   }
 }
 
-pub proof fn a_path_is_wired(scene: Scene, route: Route, from: PlaceId, to: PlaceId) {
-  require is_wired_path(scene, route.feeds, from, to)
-  claim is_wired(scene, from, to)
+pub proof fn a_path_is_wired(scene: Scene, route: Route, from: PlaceId, to: PlaceId, scope: Scope) {
+  require is_wired_path(scene, route.feeds, from, to, scope)
+  claim is_wired(scene, from, to, scope)
 }
