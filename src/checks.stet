@@ -7,6 +7,7 @@ import ./sheets { Sheet }
 pub type Problem =
   | leak(path: List<FeedId>, second: List<FeedId>?)
   | missing
+  | effect_only(path: List<FeedId>)
   | too_quiet(path: List<FeedId>, limit: Decibels)
   | doubled(first: List<FeedId>, second: List<FeedId>)
 
@@ -23,17 +24,17 @@ pub spec fn is_heard_dry(scene: Scene, source: PlaceId, output: PlaceId) -> Bool
   any path: List<FeedId> { is_dry_path(scene, path, source, output) }
 }
 
-// Whether a path is open, and there is no way round any part of it.
+// Whether a path is open and dry, and there is no dry way round any part of it.
 pub spec fn is_only_path(scene: Scene, path: [FeedId], source: PlaceId, output: PlaceId) -> Bool {
-  is_open_path(scene, path, source, output)
-    and every id in path { is_unavoidable(scene, id, source, output, :wet_or_dry) }
+  is_dry_path(scene, path, source, output)
+    and every id in path { is_unavoidable(scene, id, source, output, :dry) }
 }
 
 pub spec fn is_heard_once(scene: Scene, source: PlaceId, output: PlaceId) -> Bool {
   any path: List<FeedId> { is_only_path(scene, path, source, output) }
 }
 
-// Whether a wanted voice arrives below the sheet's limit, without going round a loop.
+// Whether a wanted voice arrives dry below the sheet's limit, without going round a loop.
 pub spec fn is_too_quiet(
   scene: Scene,
   sheet: Sheet,
@@ -42,7 +43,7 @@ pub spec fn is_too_quiet(
   output: PlaceId,
 ) -> Bool {
   sheet.wish(source, output) == :wanted
-    and is_open_path(scene, path, source, output)
+    and is_dry_path(scene, path, source, output)
     and paths.is_direct(scene, path, source)
     and sheet.quietest is some(limit)
     and levels.gain(scene, path) < limit.units
@@ -62,12 +63,15 @@ pub spec fn is_real(
       and is_open_path(scene, path, source, output)
       and if second is some(other) { is_open_path(scene, other, source, output) } else { true }
     :missing => wish == :wanted and not is_heard(scene, source, output)
+    :effect_only(path) => wish == :wanted
+      and is_open_path(scene, path, source, output)
+      and not is_heard_dry(scene, source, output)
     :too_quiet(path, limit) => is_too_quiet(scene, sheet, path, source, output)
       and sheet.quietest == limit
       and is_heard_once(scene, source, output)
     :doubled(first, second) => wish != :forbidden
-      and is_open_path(scene, first, source, output)
-      and is_open_path(scene, second, source, output)
+      and is_dry_path(scene, first, source, output)
+      and is_dry_path(scene, second, source, output)
       and (any id in first { not second.has(id) })
       and not is_heard_once(scene, source, output)
   }
@@ -75,9 +79,10 @@ pub spec fn is_real(
 
 pub spec fn is_fine(scene: Scene, sheet: Sheet, source: PlaceId, output: PlaceId) -> Bool {
   wish = sheet.wish(source, output)
-  if is_heard(scene, source, output) {
-    wish != :forbidden
-      and is_heard_once(scene, source, output)
+  if wish == :forbidden {
+    not is_heard(scene, source, output)
+  } else if is_heard_dry(scene, source, output) {
+    is_heard_once(scene, source, output)
       and every path: List<FeedId> { not is_too_quiet(scene, sheet, path, source, output) }
   } else {
     wish != :wanted
@@ -90,13 +95,22 @@ pub fn judge(scene: Scene, sheet: Sheet, source: PlaceId, output: PlaceId) -> Pr
   claim if result is some(problem) { is_real(scene, sheet, source, output, problem) }
 
   wish = sheet.wish(source, output)
-  path = paths.find(scene, source, output) else {
+  shortest = paths.find(scene, source, output) else {
     return if wish == :wanted { :missing } else { none }
   }
 
-  second = paths.find_second(scene, path, source, output)
-  if wish == :forbidden { return :leak(path, second) }
-  if second is some(other) {
+  if wish == :forbidden {
+    return :leak(shortest, paths.find_second(scene, shortest, source, output))
+  }
+
+  // The shortest path is usually dry, which saves a search.
+  is_dry = shortest.all(id => scene.admits(:dry, scene.feeds[id].to))
+  dry = if is_dry { some(shortest) } else { paths.find(scene, source, output, :dry) }
+  path = dry else {
+    return if wish == :wanted { :effect_only(shortest) } else { none }
+  }
+
+  if paths.find_second(scene, path, source, output, :dry) is some(other) {
     // A path with no way round any part of it would be all of `path`, which has a way round.
     prove every only: List<FeedId> {
       if is_only_path(scene, only, source, output) { only == path }

@@ -537,3 +537,109 @@ test "a missing voice is given a dry path, and is warned of wet leaks" with scen
   expect run_with_effects("check church", sheet, "Sermon", scene)
     == CommandResult { exit_code: 1, stdout: "{report}\n" }
 }
+
+test "a voice that is sent both to the mix and to effects isn't doubled" with scenarios {
+  sheet = "Only Earpieces may hear: Talkback\nToo quiet below: -40\nHall, Stream must hear: Pastor, Singer"
+  scene = """
+    [Ch 1]
+    send: Main
+    send: Mix
+    send: Reverb, -50
+    [Ch 2]
+    send: Main
+    send: Mix
+    send: Ears, pre-fader
+    send: Reverb, -15
+    send: Delay, -20
+    [Ch 3]
+    send: Ears
+    [Delay]
+    send: Main
+    send: Reverb
+    [Reverb]
+    send: Main
+    send: Mix
+    send: Ears
+    """
+  report = "Worship: ok (checked 4 must hear, 2 must not hear)"
+  expect run_with_effects("check church", sheet, "Worship", scene)
+    == CommandResult { stdout: "{report}\n" }
+}
+
+test "leaks and loops count wet paths, and doubling doesn't" with scenarios {
+  sheet = "Only Earpieces may hear: Talkback\nHall must hear: Singer"
+  scene = """
+    [Ch 2]
+    send: Main
+    send: Vocals
+    send: Reverb
+    [Ch 3]
+    send: Ears
+    send: Reverb, -60
+    [Vocals]
+    send: Main
+    [Reverb]
+    send: Main
+    send: Delay
+    [Delay]
+    send: Reverb
+    """
+  report = """
+    Worship: 3 problems (checked 1 must hear, 2 must not hear)
+
+      LEAK: Hall hears Talkback, but must not (sheet.txt:1)
+        Gets through at: the send from Ch 3 to Reverb (scenes/Worship.txt:7)
+        Path: Talkback -> Ch 3 -> Reverb -> Main -> Hall
+
+      DOUBLED: Hall hears Singer by more than one path
+        Splits into: the send from Ch 2 to Main (scenes/Worship.txt:2)
+        And: the send from Ch 2 to Vocals (scenes/Worship.txt:3)
+        Path: Singer -> Ch 2 -> Main -> Hall
+        Another path: Singer -> Ch 2 -> Vocals -> Main -> Hall
+
+      LOOP: Reverb -> Delay -> Reverb
+        Through: the send from Reverb to Delay (scenes/Worship.txt:12)
+        Through: the send from Delay to Reverb (scenes/Worship.txt:14)
+    """
+  expect run_with_effects("check church", sheet, "Worship", scene)
+    == CommandResult { exit_code: 1, stdout: "{report}\n" }
+}
+
+test "a wanted voice with only wet paths open is effect only, which comes after missing"
+    with scenarios {
+  sheet = "Hall must hear: Pastor, Singer\nEarpieces must hear: Talkback"
+  scene = """
+    [Ch 1]
+    send: Reverb
+    [Ch 2]
+    fader: off
+    send: Main
+    send: Reverb, pre-fader
+    [Ch 3]
+    muted: yes
+    send: Ears
+    [Reverb]
+    send: Main
+    send: Mix
+    """
+  report = """
+    Worship: 3 problems (checked 3 must hear, 0 must not hear)
+
+      MISSING: Earpieces must hear Talkback, but doesn't (sheet.txt:2)
+        Stops at: the mute of Ch 3, which is on
+        Blocked path: Talkback -> Ch 3 -> Ears -> Earpieces
+
+      EFFECT ONLY: Hall must hear Pastor, but only gets it through an effect (sheet.txt:1)
+        Path: Pastor -> Ch 1 -> Reverb -> Main -> Hall
+        Stops at: Ch 1, which feeds only Reverb
+        Only effects lead from there to Main, which is fed by only Ch 2, Reverb
+
+      EFFECT ONLY: Hall must hear Singer, but only gets it through an effect (sheet.txt:1)
+        Path: Singer -> Ch 2 (pre-fader) -> Reverb -> Main -> Hall
+          the fader of Ch 2 is off, but Ch 2 feeds Reverb from before that
+        Stops at: the fader of Ch 2, which is off
+        Blocked path: Singer -> Ch 2 -> Main -> Hall
+    """
+  expect run_with_effects("check church", sheet, "Worship", scene)
+    == CommandResult { exit_code: 1, stdout: "{report}\n" }
+}

@@ -58,6 +58,20 @@ spec fn Writer.explains_stop(self, details: [Text], source: PlaceId, output: Pla
   }
 }
 
+// Whether the lines give a wet path, and end by explaining why no dry one is open.
+spec fn Writer.explains_effect_only(
+  self,
+  details: [Text],
+  source: PlaceId,
+  output: PlaceId,
+  path: List<FeedId>,
+) -> Bool {
+  opaque
+  any at in 1..=details.size {
+    details[0] == "Path: {@path(path)}" and @explains_stop(details[at..], source, output)
+  }
+}
+
 spec fn has_line(lines: [Text], wanted: [u8]) -> Bool {
   any line in lines { line == wanted }
 }
@@ -84,6 +98,8 @@ spec fn Writer.tells(self, entry: Entry, finding: Finding) -> Bool {
       }
     :missing => entry.title.starts_with("MISSING: {output} must hear {source},")
       and @explains_stop(entry.details, finding.source, finding.output)
+    :effect_only(path) => entry.title.starts_with("EFFECT ONLY: {output} must hear {source},")
+      and @explains_effect_only(entry.details, finding.source, finding.output, path)
     :too_quiet(path, _) => entry.title.starts_with("TOO QUIET: {output} must hear {source},")
       and has_line(entry.details, "Path: {@path(path)}")
     :doubled(first, second) => entry.title.starts_with("DOUBLED: {output} hears {source} ")
@@ -153,7 +169,7 @@ pub spec fn has_problem(rig: Rig, saved: SavedScene, source: PlaceId, output: Pl
 }
 
 // Whether a scene has a rule to be held to, no loop, and no source that leaks, is missing, is
-// doubled or is too quiet.
+// only heard through an effect, is doubled or is too quiet.
 pub spec fn is_well(rig: Rig, saved: SavedScene) -> Bool {
   opaque
   saved.sheet.asks_something()

@@ -52,8 +52,9 @@ fn urgency(problem: checks.Problem) -> Int {
   match problem {
     :leak(_, _) => 0
     :missing => 1
-    :too_quiet(_, _) => 2
-    :doubled(_, _) => 3
+    :effect_only(_) => 2
+    :too_quiet(_, _) => 3
+    :doubled(_, _) => 4
   }
 }
 
@@ -102,8 +103,10 @@ fn Writer.finding_entries(self) -> List<Entry> {
     []
   }
 
-  missing = findings.filter(finding => finding.problem is :missing).map(finding => finding.source)
-  survey = causes.survey(@rig, @saved.scene, @saved.sheet, Set.of(missing).keys())
+  stopped = findings
+    .filter(finding => finding.problem is :missing | :effect_only(_))
+    .map(finding => finding.source)
+  survey = causes.survey(@rig, @saved.scene, @saved.sheet, Set.of(stopped).keys())
 
   // Leaks come first, since they can't be taken back once the service has begun.
   in_order = findings.sorted_by(finding => urgency(finding.problem))
@@ -161,6 +164,10 @@ fn Writer.finding_entry(self, finding: Finding, lost: [List<Voice>], survey: Sur
       title: "MISSING: {output} must hear {source}, but doesn't ({@rule_line(finding)})",
       details: @stop_details(finding.source, finding.output, survey),
     }
+    :effect_only(path) => Entry {
+      title: "EFFECT ONLY: {output} must hear {source}, but only gets it through an effect ({@rule_line(finding)})",
+      details: @effect_only_details(finding.source, finding.output, path, survey),
+    }
     :too_quiet(path, limit) => Entry {
       title: "TOO QUIET: {output} must hear {source}, but gets it below {decibels(limit)} ({@rule_line(finding)})",
       details: @cut_details(path) + @path_details("Path", path),
@@ -216,9 +223,29 @@ fn Writer.leak_details(
   details
 }
 
+fn Writer.effect_only_details(
+  self,
+  source: PlaceId,
+  output: PlaceId,
+  path: [FeedId],
+  survey: Survey,
+) -> List<Text> {
+  proved require survey.is_of(@rig, @saved.scene, @saved.sheet)
+  proved require not checks.is_heard_dry(@saved.scene, source, output)
+  claim if @saved.sheet.wish(source, output) == :wanted {
+    @explains_effect_only(result, source, output, path)
+  }
+
+  details = @path_details("Path", path)
+  if @saved.sheet.wish(source, output) != :wanted { return details }
+  details + @stop_details(source, output, survey)
+}
+
 fn Writer.stop_details(self, source: PlaceId, output: PlaceId, survey: Survey) -> List<Text> {
   proved require survey.is_of(@rig, @saved.scene, @saved.sheet)
   proved require not checks.is_heard(@saved.scene, source, output)
+    or (@saved.sheet.wish(source, output) == :wanted
+      and not checks.is_heard_dry(@saved.scene, source, output))
   claim @explains_stop(result, source, output)
 
   @stop_lines(causes.find_stop(@rig, @saved.scene, @saved.sheet, survey, source, output))
