@@ -643,3 +643,69 @@ test "a wanted voice with only wet paths open is effect only, which comes after 
   expect run_with_effects("check church", sheet, "Worship", scene)
     == CommandResult { exit_code: 1, stdout: "{report}\n" }
 }
+
+test "a loud wet path doesn't save a quiet dry one, and an effect that is fed can be doubled"
+    with scenarios {
+  sheet = "Hall must hear: Singer\nToo quiet below: -40"
+  scene = """
+    [Ch 2]
+    send: Vocals
+    send: Reverb
+    [Vocals]
+    fader: -45
+    send: Main
+    [Main]
+    send: Mix
+    [Reverb]
+    send: Main
+    send: Mix
+    [Delay]
+    send: Main
+    send: Mix
+    """
+  report = """
+    Worship: 2 problems (checked 1 must hear, 0 must not hear)
+
+      TOO QUIET: Hall must hear Singer, but gets it below -40 dB (sheet.txt:1)
+        Turned down at: the fader of Vocals, to -45 dB
+        Path: Singer -> Ch 2 -> Vocals -> Main -> Hall
+
+      DOUBLED: Stream hears Reverb by more than one path
+        Splits into: the send from Reverb to Mix (scenes/Worship.txt:11)
+        And: the send from Reverb to Main (scenes/Worship.txt:10)
+        Path: Reverb -> Mix -> Stream
+        Another path: Reverb -> Main -> Mix -> Stream
+    """
+  expect run_with_effects("check church", sheet, "Worship", scene)
+    == CommandResult { exit_code: 1, stdout: "{report}\n" }
+}
+
+test "doubled effects follow doubled sources, in the order that they were marked" with scenarios {
+  scene = """
+    [Ch 2]
+    send: Reverb
+    [Ch 3]
+    send: Ears
+    send: Vocals
+    [Vocals]
+    send: Ears
+    [Main]
+    send: Mix
+    [Reverb]
+    send: Main
+    send: Mix
+    send: Delay
+    [Delay]
+    send: Mix
+    send: Main
+    send: Ears
+    send: Vocals
+    """
+  report = run_with_effects("check church", private_talkback, "Worship", scene).stdout
+  expect report.lines().filter(line => line.contains("DOUBLED")) == [
+    "  DOUBLED: Earpieces hears Talkback by more than one path",
+    "  DOUBLED: Earpieces hears Delay by more than one path",
+    "  DOUBLED: Stream hears Delay by more than one path",
+    "  DOUBLED: Stream hears Reverb by more than one path",
+  ]
+}

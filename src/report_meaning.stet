@@ -163,13 +163,13 @@ spec fn Writer.tells_all(self, entries: [Entry]) -> Bool {
 }
 
 pub spec fn has_problem(rig: Rig, saved: SavedScene, source: PlaceId, output: PlaceId) -> Bool {
-  rig.is_a(source, :source)
+  (rig.is_a(source, :source) or effects.is_fed(rig, saved.scene, source))
     and rig.is_a(output, :output)
     and not checks.is_fine(saved.scene, saved.sheet, source, output)
 }
 
-// Whether a scene has a rule to be held to, no loop, and no source that leaks, is missing, is
-// only heard through an effect, is doubled or is too quiet.
+// Whether a scene has a rule to be held to, no loop, no doubled effect, and no source that leaks,
+// is missing, is only heard through an effect, is doubled or is too quiet.
 pub spec fn is_well(rig: Rig, saved: SavedScene) -> Bool {
   opaque
   saved.sheet.asks_something()

@@ -3,6 +3,7 @@ part report_meaning
 
 import ./causes { End, Opening, Stop, Survey }
 import ./checks { Finding, Voice }
+import ./effects
 import ./levels
 import ./loops
 import ./losses
@@ -92,7 +93,8 @@ fn Writer.finding_entries(self) -> List<Entry> {
     any output: PlaceId { has_problem(@rig, @saved, source, output) }
   }
 
-  sources = @rig.places_of(:source)
+  // An effect is judged like a source. The sheet can't name one, so it can only be doubled.
+  sources = @rig.places_of(:source) + effects.find_fed(@rig, @saved.scene)
   outputs = @rig.places_of(:output)
   findings = checks.find_problems(@saved.scene, @saved.sheet, sources, outputs)
 

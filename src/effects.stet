@@ -1,0 +1,25 @@
+// Finds the effects that sound gets to.
+import ./checks { is_heard }
+import ./paths
+import ./rigs { Rig }
+import ./scenes { PlaceId, Scene }
+
+// Whether a place is an effect that some source reaches, by any open path.
+pub spec fn is_fed(rig: Rig, scene: Scene, place: PlaceId) -> Bool {
+  rig.effects.has(place)
+    and any source: PlaceId { rig.is_a(source, :source) and is_heard(scene, source, place) }
+}
+
+// Returns the effects that have a sound of their own, in the cable list's order.
+pub fn find_fed(rig: Rig, scene: Scene) -> List<PlaceId> {
+  claim every place: PlaceId { result.has(place) == is_fed(rig, scene, place) }
+
+  sources = rig.places_of(:source)
+  rig.effects.filter(effect => sources.any(source => reaches(scene, source, effect)))
+}
+
+fn reaches(scene: Scene, from: PlaceId, to: PlaceId) -> Bool {
+  claim result == is_heard(scene, from, to)
+
+  paths.find(scene, from, to) is not none
+}
