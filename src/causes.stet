@@ -195,8 +195,7 @@ pub proof fn opening_the_named_controls_brings_the_voice_back(
   leaks: List<Voice>,
 ) {
   require is_real_stop(before, :dry, source, output, :closed(path, named, leaks))
-  require checks.are_wired_alike(before, after)
-  require every id, place in before.places { after.places[id].is_effect == place.is_effect }
+  require checks.are_wired_alike(before, after) and checks.have_same_effects(before, after)
   require every control: Control {
     if after.is_closed(control) { before.is_closed(control) and not named.has(control) }
   }
@@ -296,7 +295,8 @@ pub fn find_opening(
   Opening { feed, lost: lost[feed] }
 }
 
-// The harm: a volunteer closes the point, and a voice goes that nobody was warned of.
+// The harm: a volunteer closes the point, and a voice goes, or is left with only wet paths, that
+// nobody was warned of.
 pub proof fn closing_an_opening_loses_only_what_it_lists(
   rig: Rig,
   before: Scene,
@@ -316,6 +316,10 @@ pub proof fn closing_an_opening_loses_only_what_it_lists(
   require sheet.wish(voice.source, voice.output) is some(:wanted | :allowed)
   require is_heard(before, voice.source, voice.output)
   claim is_heard(after, voice.source, voice.output) or opening.lost.has(voice)
+  claim if checks.have_same_effects(before, after)
+      and is_heard_dry(before, voice.source, voice.output) {
+    is_heard_dry(after, voice.source, voice.output) or opening.lost.has(voice)
+  }
 
   prove every path: List<FeedId> {
     if is_open_path(before, path, voice.source, voice.output) and not path.has(opening.feed) {

@@ -205,7 +205,7 @@ pub spec fn is_tapped_before(scene: Scene, id: FeedId, control: Control) -> Bool
   }
 }
 
-// Whether two scenes differ only in how their controls are set.
+// Whether two scenes differ only in how their controls are set, and which places are effects.
 pub spec fn are_wired_alike(before: Scene, after: Scene) -> Bool {
   after.places.size == before.places.size
     and after.feeds.size == before.feeds.size
@@ -215,6 +215,12 @@ pub spec fn are_wired_alike(before: Scene, after: Scene) -> Bool {
         and after.feeds[id].to == feed.to
         and after.feeds[id].tap == feed.tap
     })
+}
+
+// Whether two scenes that are wired alike have the same effects too.
+pub spec fn have_same_effects(before: Scene, after: Scene) -> Bool {
+  after.places.size == before.places.size
+    and every id, place in before.places { after.places[id].is_effect == place.is_effect }
 }
 
 // Whether two scenes are wired alike, and no control but `lowered` has been closed in the second.

@@ -1,15 +1,21 @@
 // Works out which voices would be lost if one cable or send were closed.
-import ./checks { Voice, is_heard }
+import ./checks { Voice, is_heard, is_heard_dry }
 import ./paths { is_unavoidable }
 import ./rigs { Rig }
-import ./scenes { FeedId, Scene }
+import ./scenes { FeedId, PlaceId, Scene }
 import ./sheets { Sheet }
 
-// Whether an output hears a source now, and must or may, but no longer would.
+// Whether an output hears a source now, and must or may, but no longer would, or would no longer
+// hear it dry.
 pub spec fn is_lost(scene: Scene, sheet: Sheet, closed: FeedId, loss: Voice) -> Bool {
   sheet.wish(loss.source, loss.output) is some(:wanted | :allowed)
-    and is_heard(scene, loss.source, loss.output)
-    and is_unavoidable(scene, closed, loss.source, loss.output, :wet_or_dry)
+    and is_needed(scene, closed, loss.source, loss.output)
+}
+
+// Whether closing a feed would take the last open path, or the last dry one.
+spec fn is_needed(scene: Scene, id: FeedId, source: PlaceId, output: PlaceId) -> Bool {
+  (is_heard(scene, source, output) and is_unavoidable(scene, id, source, output, :wet_or_dry))
+    or (is_heard_dry(scene, source, output) and is_unavoidable(scene, id, source, output, :dry))
 }
 
 pub spec fn is_kept_or_listed(
@@ -69,11 +75,19 @@ pub fn by_feed(rig: Rig, scene: Scene, sheet: Sheet) -> List<List<Voice>> {
       }
 
       if not sheet.is_meant_for(source, output) { continue }
-      record(edit lost, paths.find_unavoidable(scene, source, output), Voice { source, output })
+      record(edit lost, find_needed(scene, source, output), Voice { source, output })
     }
   }
 
   lost
+}
+
+fn find_needed(scene: Scene, source: PlaceId, output: PlaceId) -> List<FeedId> {
+  claim every id: FeedId { result.has(id) == is_needed(scene, id, source, output) }
+
+  // If there is a dry path, then a feed that every path takes is among these.
+  dry = paths.find_unavoidable(scene, source, output, :dry)
+  if dry.is_empty() { paths.find_unavoidable(scene, source, output) } else { dry }
 }
 
 fn record(edit lost: List<List<Voice>>, feeds: [FeedId], loss: Voice) {

@@ -709,3 +709,35 @@ test "doubled effects follow doubled sources, in the order that they were marked
     "  DOUBLED: Stream hears Reverb by more than one path",
   ]
 }
+
+test "closing a voice's last dry path counts as silencing it" with scenarios {
+  sheet = "Only Earpieces may hear: Talkback\nHall must hear: Pastor"
+  scene = """
+    [Ch 1]
+    send: Ears
+    send: Reverb
+    [Ch 3]
+    send: Ears
+    [Ears]
+    send: Main
+    [Reverb]
+    send: Main
+    """
+  report = """
+    Sermon: 1 problem (checked 1 must hear, 2 must not hear)
+
+      LEAK: Hall hears Talkback, but must not (sheet.txt:1)
+        Gets through at: the send from Ears to Main (scenes/Sermon.txt:7)
+        Closing it also silences: Pastor in Hall
+        Path: Talkback -> Ch 3 -> Ears -> Main -> Hall
+    """
+  expect run_with_effects("check church", sheet, "Sermon", scene)
+    == CommandResult { exit_code: 1, stdout: "{report}\n" }
+}
+
+test "a voice that may be heard, and has only a wet path, is still protected" with scenarios {
+  sheet = "{private_talkback}\nOnly Hall, Earpieces may hear: Singer"
+  scene = "[Ch 2]\nsend: Reverb\n[Reverb]\nsend: Ears\n[Ch 3]\nsend: Ears\n[Ears]\nsend: Main"
+  report = run_with_effects("check church", sheet, "Worship", scene).stdout
+  expect report.starts_with("Worship: 1 problem") and report.contains("silences: Singer in Hall\n")
+}
