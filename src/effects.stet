@@ -18,6 +18,11 @@ pub fn find_fed(rig: Rig, scene: Scene) -> List<PlaceId> {
   rig.effects.filter(effect => sources.any(source => reaches(scene, source, effect)))
 }
 
+// Returns the effects that a source reaches and that reach an output, in the cable list's order.
+pub fn find_between(rig: Rig, scene: Scene, source: PlaceId, output: PlaceId) -> List<PlaceId> {
+  rig.effects.filter(effect => reaches(scene, source, effect) and reaches(scene, effect, output))
+}
+
 fn reaches(scene: Scene, from: PlaceId, to: PlaceId) -> Bool {
   claim result == is_heard(scene, from, to)
 

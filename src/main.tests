@@ -741,3 +741,60 @@ test "a voice that may be heard, and has only a wet path, is still protected" wi
   report = run_with_effects("check church", sheet, "Worship", scene).stdout
   expect report.starts_with("Worship: 1 problem") and report.contains("silences: Singer in Hall\n")
 }
+
+test "a trace shows dry paths, and names the effects that a source also goes through"
+    with scenarios {
+  sheet = "Hall, Stream must hear: Singer"
+  scene = """
+    [Ch 2]
+    send: Main
+    send: Mix, off
+    send: Reverb
+    send: Delay
+    [Reverb]
+    send: Main
+    send: Mix
+    send: Ears
+    [Delay]
+    send: Main
+    """
+  report = """
+    Singer in Worship:
+
+      Hall: heard
+        Path: Singer -> Ch 2 -> Main -> Hall
+        Also through: Delay, Reverb
+
+      Earpieces: heard only through an effect
+        Path: Singer -> Ch 2 -> Reverb -> Ears -> Earpieces
+
+      Stream: heard only through an effect
+        Path: Singer -> Ch 2 -> Reverb -> Mix -> Stream
+        Stops at: the send from Ch 2 to Mix (scenes/Worship.txt:3), which is off
+        Blocked path: Singer -> Ch 2 -> Mix -> Stream
+    """
+  expect run_with_effects("trace church Worship Singer", sheet, "Worship", scene)
+    == CommandResult { stdout: "{report}\n" }
+}
+
+test "a trace only keeps its advice to dry paths for an output that must hear the source"
+    with scenarios {
+  scene = "[Ch 2]\nsend: Reverb, off\n[Reverb]\nsend: Main\nsend: Mix"
+  report = """
+    Singer in Worship:
+
+      Hall: not heard
+        Stops at: Ch 2, which feeds only Reverb
+        Only effects lead from there to Main, which is fed by only Reverb
+
+      Earpieces: not heard
+        Stops at: Ch 2, which feeds only Reverb
+        No cable or send leads from there to Ears, which is fed by nothing
+
+      Stream: not heard
+        Stops at: the send from Ch 2 to Reverb (scenes/Worship.txt:2), which is off
+        Blocked path: Singer -> Ch 2 -> Reverb -> Mix -> Stream
+    """
+  expect run_with_effects("trace church Worship Singer", "Hall must hear: Singer", "Worship", scene)
+    == CommandResult { stdout: "{report}\n" }
+}

@@ -188,17 +188,24 @@ fn Writer.loop_entry(self, path: [FeedId]) -> Entry {
 fn Writer.trace_entry(self, source: PlaceId, output: PlaceId, survey: Survey) -> Entry {
   proved require survey.is_of(@rig, @saved.scene, @saved.sheet)
 
-  path = paths.find(@saved.scene, source, output) else return Entry {
+  shortest = paths.find(@saved.scene, source, output) else return Entry {
     title: "{@name(output)}: not heard",
     details: @stop_details(source, output, survey),
   }
 
-  details = if paths.find_second(@saved.scene, path, source, output) is some(second) {
+  path = paths.find(@saved.scene, source, output, :dry) else return Entry {
+    title: "{@name(output)}: heard only through an effect",
+    details: @effect_only_details(source, output, shortest, survey),
+  }
+
+  var details = if paths.find_second(@saved.scene, path, source, output, :dry) is some(second) {
     @doubling_details(path, second)
   } else {
     @path_details("Path", path)
   }
 
+  through = effects.find_between(@rig, @saved.scene, source, output)
+  if not through.is_empty() { details.push("Also through: {@names(through)}") }
   Entry { title: "{@name(output)}: heard", details }
 }
 
@@ -314,6 +321,8 @@ fn Writer.path_details(self, label: Str, path: [FeedId]) -> List<Text> {
 
 fn Writer.name(self, place: PlaceId) -> Text { @rig.items[place].name }
 
+fn Writer.names(self, places: [PlaceId]) -> Text { places.map(place => @name(place)).join(", ") }
+
 fn Writer.rule_line(self, finding: Finding) -> Text {
   rule = @saved.sheet.rule(finding.source, finding.output) else panic("a rule was broken")
   "{setups.sheet_file}:{rule.line}"
@@ -365,6 +374,6 @@ fn closed_state(control: Control) -> Text {
 }
 
 fn Writer.end(self, end: End, verb: Str) -> Text {
-  names = end.neighbors.map(place => @name(place)).join(", ")
+  names = @names(end.neighbors)
   "{@name(end.place)}, which {verb} {if names.is_empty() { "nothing" } else { "only {names}" }}"
 }
