@@ -21,7 +21,14 @@ data Knobs { name: Text, members: List<Text>, is_muted: Bool, fader: Int? }
 data Link { from: Text, to: Text, stage: Int, is_send: Bool, level: Int? }
 data Ask { source: Text, output: Text, is_wanted: Bool }
 data Permit { source: Text, listeners: List<Text> }  // Only these may hear it.
-data Church { knobs: List<Knobs>, links: List<Link>, asks: List<Ask>, permits: List<Permit> = [] }
+
+data Church {
+  knobs: List<Knobs>,
+  links: List<Link>,
+  asks: List<Ask>,
+  permits: List<Permit> = [],
+  effects: List<Text> = [],
+}
 
 fn any_level(edit rng: random.Rng) -> Int? {
   if rng.below(6) == 0 { none } else { 2 - rng.below(10) }
@@ -125,6 +132,17 @@ fn with_closed_groups(church: Church, seed: u64) -> Church {
   Church { ..church, knobs, links }
 }
 
+// Marks a few places as effects, in any order. The channels are the least likely.
+fn with_effects(church: Church, seed: u64) -> Church {
+  var rng = random.new(seed), effects = List<Text>()
+  for (name, odds) in [("Ears", 2), ("Box", 2), ("Main", 4), ("Ch 1", 6), ("Ch 2", 6)] {
+    if rng.below(odds) == 0 { effects.push(name) }
+  }
+
+  rng.shuffle(edit effects)
+  Church { ..church, effects }
+}
+
 fn level_text(level: Int?) -> Text {
   if level is some(n) { "{n}" } else { "off" }
 }
@@ -138,6 +156,8 @@ fn Church.files(self) -> Files {
       "{link.from}{if link.stage < 2 { ", {taps[link.stage]}" } else { "" }} -> {link.to}\n"
     )
   }
+
+  for effect in @effects { cables.add("effect: {effect}\n") }
 
   for knobs in @knobs {
     scene.add("[{knobs.name.replace("group", "group:")}]\nfader: {level_text(knobs.fader)}\n")
@@ -197,6 +217,12 @@ fn Church.to_open(self, path: [Link]) -> List<Text> {
 
 fn Church.is_open(self, path: [Link]) -> Bool { path.all(link => @shut(link).is_empty()) }
 
+fn Church.is_dry(self, path: [Link]) -> Bool { not path[1..].any(link => @effects.has(link.from)) }
+
+fn Church.dry_paths(self, from: Text, to: Text) -> List<List<Link>> {
+  @paths(from, to).filter(path => @is_dry(path))
+}
+
 fn Church.gain(self, link: Link) -> Int {
   faders = @knobs.filter(knobs => link.stage == 2 and knobs.members.has(link.from))
   (link.level else panic("it's open")) + faders.sum(knobs => knobs.fader else panic("it's open"))
@@ -247,16 +273,24 @@ fn Church.reaches(self, from: Text, to: Text) -> Bool {
   from == to or @paths(from, to).any(path => @is_open(path))
 }
 
+fn Church.reaches_dry(self, from: Text, to: Text) -> Bool {
+  @dry_paths(from, to).any(path => @is_open(path))
+}
+
 fn Church.listeners(self, source: Text) -> List<Text> {
   outputs.filter(output => @must_hear(source, output) or @may_hear(source, output))
 }
 
-// Takes a link out of the church, and lists who is no longer heard where they must or may be.
+// Takes a link out of the church, and lists who is no longer heard, or heard dry, where they must
+// or may be.
 fn Church.lost_without(self, link: Link) -> List<Text> {
   closed = Church { ..self, links: @links.filter(other => other != link) }
   sources.flat_map(source => {
     @listeners(source)
-      .filter(output => @reaches(source, output) and not closed.reaches(source, output))
+      .filter(output => {
+        @reaches(source, output) != closed.reaches(source, output)
+          or @reaches_dry(source, output) != closed.reaches_dry(source, output)
+      })
       .map(output => "{source} in {output}")
   })
 }
@@ -314,8 +348,10 @@ fn Church.title(self, source: Text, output: Text) -> Text? {
   is_wanted = @must_hear(source, output)
   if @must_not_hear(source, output) and open.size > 0 { return "LEAK: {output} hears {source}," }
   if is_wanted and open.size == 0 { return "MISSING: {output} must hear {source}," }
-  if open.size > 1 { return "DOUBLED: {output} hears {source} " }
-  if is_wanted and open[0].sum(link => @gain(link)) < quietest {
+  dry = open.filter(path => @is_dry(path))
+  if is_wanted and dry.size == 0 { return "EFFECT ONLY: {output} must hear {source}," }
+  if dry.size > 1 { return "DOUBLED: {output} hears {source} " }
+  if is_wanted and dry[0].sum(link => @gain(link)) < quietest {
     return "TOO QUIET: {output} must hear {source},"
   }
 
@@ -333,7 +369,15 @@ fn Church.warnings(self, link: Link) -> List<Text> {
 // Each side of a gap is wired to its own end, and is given with just the places that it joins.
 fn Church.expect_gap(self, block: Str, source: Text, output: Text) {
   near = after(block, "Stops at: ")[0]
-  far = after(block, "No cable or send leads from there to ")[0]
+  is_wired = not @paths(source, output).is_empty()
+  words = if is_wired { "Only effects lead" } else { "No cable or send leads" }
+  far = after(block, "{words} from there to ")[0]
+  if is_wired {
+    expect not @effects.has(near) and not @effects.has(far) and not @paths(near, far).is_empty()
+    expect near == source or not @dry_paths(source, near).is_empty()
+    expect far == output or not @dry_paths(far, output).is_empty()
+  }
+
   expect near == source or not @paths(source, near).is_empty()
   expect far == output or not @paths(far, output).is_empty()
   expect places_after(block, "{near}, which feeds ")
@@ -380,17 +424,20 @@ fn Files.expect_citations(self, report: Str) {
 
 fn Church.expect_details(self, block: Str, source: Text, output: Text) {
   wired = @paths(source, output)
-  open = wired.filter(path => @is_open(path)).map(path => path_text(path))
+  is_leak = block.starts_with("LEAK")
+  is_wet = not is_leak and not @reaches_dry(source, output)
+  open = wired.filter(path => @is_open(path) and (is_leak or is_wet or @is_dry(path)))
   shown = after(block, "Path: ") + after(block, "Another path: ")
-  expect Set.of(shown).size == min(open.size, 2) and shown.all(path => open.has(path))
-
-  paths = shown.flat_map(text => wired.filter(path => path_text(path) == text))
+  paths = shown.flat_map(text => open.filter(path => path_text(path) == text))
+  expect Set.of(shown).size == min(open.size, if is_wet { 1 } else { 2 })
+    and paths.size == shown.size
+  expect paths.first()?.size == open.map(path => path.size).min()
   expect block.lines()
       .filter(line => line.ends_with("from before that"))
       .map(line => copy line.trim())
     == paths.flat_map(path => path.flat_map(link => @warnings(link)))
 
-  if block.starts_with("LEAK") {
+  if is_leak {
     @expect_opening(block, source, paths[0])
   } else if paths is [first, second] {
     expect after(block, "Splits into: ")
@@ -398,17 +445,23 @@ fn Church.expect_details(self, block: Str, source: Text, output: Text) {
     expect after(block, "And: ") == [link_text(second.filter(link => not first.has(link))[0])]
   }
 
-  if not open.is_empty() { return }
+  is_stopped = if @must_hear(source, output) { is_wet } else { open.is_empty() }
+  expect block.contains("Stops at: ") == is_stopped
+  if not is_stopped { return }
   expect block.contains("No cable or send") == wired.is_empty()
-  if wired.is_empty() {
+  if @advisable(source, output).is_empty() {
     @expect_gap(block, source, output)
   } else {
     @expect_advice(block, source, output)
   }
 }
 
+fn Church.advisable(self, source: Text, output: Text) -> List<List<Link>> {
+  if @must_hear(source, output) { @dry_paths(source, output) } else { @paths(source, output) }
+}
+
 fn Church.expect_advice(self, block: Str, source: Text, output: Text) {
-  wired = @paths(source, output)
+  wired = @advisable(source, output)
   blocked = wired.first_where(path => [path_text(path)] == after(block, "Blocked path: "))
     else panic("the blocked path isn't wired")
   shut = @to_open(blocked)
@@ -417,6 +470,7 @@ fn Church.expect_advice(self, block: Str, source: Text, output: Text) {
   // The harm: a volunteer does as the report says, and a private voice gets out without warning.
   expect @opening(shut).reaches(source, output)
   is_wanted = @must_hear(source, output)
+  expect not is_wanted or @opening(shut).reaches_dry(source, output)
   leaks: List<Text> = if is_wanted { @new_leaks(shut) } else { [] }
   warning: List<Text> = if leaks.is_empty() { [] } else { [leaks.join(", ")] }
   expect after(block, "Opening this also leaks: ") == warning
@@ -454,20 +508,22 @@ fn compare(church: Church) -> Text {
   expect report.contains("NO RULES") == (wanted + forbidden == 0)
 
   var problem_count = loops.size + report.count("NO RULES")
-  for source in sources {
+  var doubled = List<Int>()
+  fed = church.effects.filter(effect => sources.any(source => church.reaches(source, effect)))
+  for source in sources + fed {
     for output in outputs {
       title = church.title(source, output) else continue
-      block =
-        blocks.first_where(block => block.starts_with(title)) else panic("no {title} in {report}")
-      church.expect_details(block, source, output)
+      at = blocks.find_where(block => block.starts_with(title)) else panic("no {title} in {report}")
+      church.expect_details(blocks[at], source, output)
+      if title.starts_with("DOUBLED") { doubled.push(at) }
       problem_count += 1
     }
   }
 
-  expect blocks.size == problem_count
+  expect blocks.size == problem_count and doubled.is_sorted()
   expect report.starts_with(if problem_count == 0 { "S: ok" } else { "S: {problem_count} problem" })
 
-  kinds = ["NO RULES", "LEAK", "MISSING", "TOO QUIET", "DOUBLED", "LOOP"]
+  kinds = ["NO RULES", "LEAK", "MISSING", "EFFECT ONLY", "TOO QUIET", "DOUBLED", "LOOP"]
   expect blocks.filter_map(block => kinds.find_where(kind => block.starts_with(kind))).is_sorted()
   report
 }
@@ -487,7 +543,23 @@ fn compare_traces(church: Church) {
     blocks = text.split_text("\n\n  ").list()
     expect blocks.size == outputs.size + 1 and blocks[0] == "{source} in S:"
     for at, output in outputs {
-      verdict = if church.reaches(source, output) { "heard" } else { "not heard" }
+      verdict = if church.reaches_dry(source, output) {
+        "heard"
+      } else if church.reaches(source, output) {
+        "heard only through an effect"
+      } else {
+        "not heard"
+      }
+
+      through = church.effects.filter(
+        effect => church.reaches(source, effect) and church.reaches(effect, output)
+      )
+      if verdict == "heard" and not through.is_empty() {
+        expect blocks[at + 1].trim_end().ends_with("\n    Also through: {through.join(", ")}")
+      } else {
+        expect not blocks[at + 1].contains("Also through")
+      }
+
       expect blocks[at + 1].starts_with("{output}: {verdict}\n")
       church.expect_details(blocks[at + 1], source, output)
     }
@@ -515,6 +587,45 @@ test "the made-up churches have every kind of finding" {
   }
 
   expect churches.count(church => compare(with_main_mix(church)).contains("also silences")) >= 10
+}
+
+// The churches of the tests above, with no effects yet.
+fn varied(seed: u64) -> List<Church> {
+  [made_up(seed), with_main_mix(made_up(seed)), with_closed_groups(made_up(seed), ~seed)]
+}
+
+test "reports and traces match the model where there are effects" (seed: u64, effects_seed: u64) {
+  for church in varied(seed) {
+    _ = compare(with_effects(church, effects_seed))
+    compare_traces(with_effects(church, effects_seed))
+  }
+}
+
+// The leaks and loops, apart from where to close a leak, which does depend on the effects.
+fn Church.leaks_and_loops(self) -> List<Text> {
+  (rig, saved) = @files().load()
+  reports.check(rig, saved).text
+    .split_text("\n\n  ")
+    .filter(block => block.starts_with("LEAK") or block.starts_with("LOOP"))
+    .flat_map(block => block.lines().map(line => copy line))
+    .filter(line => not line.contains("Gets through at") and not line.contains("also silences"))
+}
+
+test "marking effects hides no leak and no loop" (seed: u64, effects_seed: u64) {
+  for church in varied(seed) {
+    expect with_effects(church, effects_seed).leaks_and_loops() == church.leaks_and_loops()
+  }
+}
+
+test "the made-up effects have every kind of finding" {
+  churches =
+    List.filled_by(1000, seed => with_effects(with_main_mix(made_up(u64(seed))), ~u64(seed)))
+  all = churches.map(church => compare(church)).join("")
+  for words in [
+    "S: ok", "EFFECT ONLY", "Only effects", "hears Ears", "hears Box", "also silences",
+  ] {
+    expect all.count(words) >= 10
+  }
 }
 
 const example_cables: [u8] = embed "../example/cables.txt"
