@@ -7,7 +7,7 @@ import ./rigs { Rig }
 import ./risks { Secret }
 import ./scenes { Control, Feed, FeedId, PlaceId, Scene, Scope }
 import ./sheets { Sheet }
-import ./wiring { has_feed, is_wired, is_wired_path }
+import ./wiring { Reach, has_feed, is_wired, is_wired_path }
 
 pub type Stop =
   // The signal gets as far as the first of these controls. Opening them all opens `path`, and
@@ -96,18 +96,12 @@ pub spec fn warns_exactly(rig: Rig, scene: Scene, sheet: Sheet, stop: Stop) -> B
 
 // What it takes to explain the stops of some sources, worked out once for them all. `chosen` has
 // dry paths, and `wired` flags the places that any path leads to.
-pub data Survey {
-  secrets: List<Secret>,
-  chosen: Map<PlaceId, Paths> = Map(),
-  wired: Map<PlaceId, List<Bool>> = Map(),
-}
+pub data Survey { secrets: List<Secret>, chosen: Map<PlaceId, Paths> = Map(), wired: Reach = Map() }
 
 pub spec fn Survey.is_of(self, rig: Rig, scene: Scene, sheet: Sheet) -> Bool {
   risks.are_all_secrets(rig, scene, sheet, @secrets)
     and blocked_paths.lead_from_each(scene, :dry, @chosen)
-    and every source, flags in @wired {
-      every to, flag in flags { flag == is_wired(scene, source, to, :wet_or_dry) }
-    }
+    and wiring.is_true_reach(scene, :wet_or_dry, @wired)
 }
 
 pub fn survey(rig: Rig, scene: Scene, sheet: Sheet, sources: [PlaceId]) -> Survey {
@@ -116,9 +110,7 @@ pub fn survey(rig: Rig, scene: Scene, sheet: Sheet, sources: [PlaceId]) -> Surve
   secrets = risks.find_secrets(rig, scene, sheet)
   if sources.is_empty() { return Survey { secrets } }
   chosen = blocked_paths.find(scene, :dry, sources, risks.find_risky(scene, secrets))
-  var wired = Map<PlaceId, List<Bool>>()
-  for source in sources { wired[source] = wiring.reached(scene, source, :wet_or_dry) }
-  Survey { secrets, chosen, wired }
+  Survey { secrets, chosen, wired: wiring.find_reach(scene, :wet_or_dry, sources) }
 }
 
 // Explains why an output doesn't hear one of the sources that were surveyed. If it must hear it,

@@ -214,6 +214,7 @@ fn spread(scene: Scene, from: PlaceId, bounds: Bounds, opened: [Control]) -> Lis
     and are_complete(scene, result, bounds, opened)
 
   var arrivals = List.filled(scene.places.size, Arrival.unreached), reached: List<PlaceId> = [from]
+  reached.reserve(scene.places.size)
   arrivals[from] = :starts_here
   var done = 0
   while done < reached.size {
@@ -236,10 +237,8 @@ fn spread(scene: Scene, from: PlaceId, bounds: Bounds, opened: [Control]) -> Lis
       }
 
       next = scene.feeds[id].to
-      if arrivals[next] is :unreached
-          and bounds.avoided != id
-          and scene.admits(bounds.scope, next)
-          and scene.is_open(id, opened) {
+      if arrivals[next] is not :unreached or bounds.avoided == id { continue }
+      if scene.is_open(id, opened) and scene.admits(bounds.scope, next) {
         arrivals[next] = :by(id)
         reached.push(next)
       }

@@ -29,26 +29,44 @@ pub spec fn has_feed(scene: Scene, from: PlaceId, to: PlaceId) -> Bool {
   any feed in scene.feeds { feed.from == from and feed.to == to }
 }
 
-// Returns a flag for each place, which is set if cables and sends lead there.
-pub fn reached(scene: Scene, from: PlaceId, scope: Scope) -> List<Bool> {
-  require from < scene.places.size
-  claim every to, is_reached in result { is_reached == is_wired(scene, from, to, scope) }
+// For some places to start from, a flag for each place that cables and sends lead to.
+pub type Reach = Map<PlaceId, List<Bool>>
+
+pub spec fn are_reached_from(scene: Scene, scope: Scope, from: PlaceId, flags: [Bool]) -> Bool {
+  flags.size == scene.places.size
+    and every to, is_reached in flags { is_reached == is_wired(scene, from, to, scope) }
+}
+
+pub spec fn is_true_reach(scene: Scene, scope: Scope, reach: Reach) -> Bool {
+  every from, flags in reach { are_reached_from(scene, scope, from, flags) }
+}
+
+// Building the graph takes far longer than a search of it, so this takes all of the starts at once.
+pub fn find_reach(scene: Scene, scope: Scope, starts: [PlaceId]) -> Reach {
+  require starts.all(from => from < scene.places.size)
+  claim is_true_reach(scene, scope, result)
 
   feeds = scene.feeds.filter(feed => scene.admits(scope, feed.to))
   edges: List<(Int, Int)> = feeds.map(feed => (Int(feed.from), Int(feed.to)))
   wires = graph.Graph.from_edges(scene.places.size, edges)
     else panic("a scene's feeds join its own places")
-  flags = wires.reached([from])
   prove every id, feed in feeds { edges[id] == (Int(feed.from), Int(feed.to)) }
-  prove every to in 0..flags.size {
-    every route: Route {
-      flags[to] or not is_wired_path(scene, route.feeds, from, to, scope)
+
+  var reach: Reach = Map()
+  for from in starts {
+    flags = wires.reached([from])
+    prove every to in 0..flags.size {
+      every route: Route {
+        flags[to] or not is_wired_path(scene, route.feeds, from, to, scope)
+      }
+    } by {
+      wires_stay_inside(scene, flags, route.feeds, from, to, scope)
     }
-  } by {
-    wires_stay_inside(scene, flags, route.feeds, from, to, scope)
+
+    reach[from] = flags
   }
 
-  flags
+  reach
 }
 
 // No path leads out of the places that a finished search has reached.
