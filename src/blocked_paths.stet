@@ -71,13 +71,12 @@ fn Tolls.new(scene: Scene, scope: Scope, risky: Set<Control>) -> Tolls {
 // The closed controls of each group that has one member wired to another.
 fn find_shared(scene: Scene, scope: Scope) -> List<Control> {
   closed = List.filled_by(scene.places.size, place => scene.closed_at(place))
-  starts =
-    List.filled_by(closed.size, place => Size(place)).filter(place => not closed[place].is_empty())
   var shared = Set<Control>()
-  for first, reached in wiring.find_reach(scene, scope, starts) {
-    for second, is_reached in reached {
+  for first, controls in closed {
+    if controls.is_empty() { continue }
+    for second, is_reached in wiring.reached(scene, first, scope) {
       if is_reached and second != first {
-        shared.extend(closed[first].filter(control => closed[second].has(control)))
+        shared.extend(controls.filter(control => closed[second].has(control)))
       }
     }
   }
@@ -127,18 +126,15 @@ pub fn find(
 
   var by_source = Map<PlaceId, Paths>()
   tolls = Tolls(scene, scope, risky)
-  for source, reached in wiring.find_reach(scene, scope, sources) {
-    by_source[source] = find_from(scene, scope, tolls, source, reached)
-  }
-
+  for source in sources { by_source[source] = find_from(scene, scope, tolls, source) }
   by_source
 }
 
-fn find_from(scene: Scene, scope: Scope, tolls: Tolls, from: PlaceId, reached: [Bool]) -> Paths {
+fn find_from(scene: Scene, scope: Scope, tolls: Tolls, from: PlaceId) -> Paths {
   require from < scene.places.size
-  proved require wiring.are_reached_from(scene, scope, from, reached)
   claim lead_from(scene, scope, from, result)
 
+  reached = wiring.reached(scene, from, scope)
   ways = search(scene, scope, tolls, from, reached.count(is_reached => is_reached))
   var paths: Paths = []
   for to, is_reached in reached {

@@ -7,7 +7,7 @@ import ./rigs { Rig }
 import ./risks { Secret }
 import ./scenes { Control, Feed, FeedId, PlaceId, Scene, Scope }
 import ./sheets { Sheet }
-import ./wiring { Reach, has_feed, is_wired, is_wired_path }
+import ./wiring { has_feed, is_wired, is_wired_path }
 
 pub type Stop =
   // The signal gets as far as the first of these controls. Opening them all opens `path`, and
@@ -55,8 +55,8 @@ pub spec fn is_gap(
 ) -> Bool {
   is_wired(scene, source, near.place, scope)
     and is_wired(scene, far.place, output, scope)
-    and scene.admits(scope, near.place)
-    and scene.admits(scope, far.place)
+    and scene.lets_in(scope, near.place)
+    and scene.lets_in(scope, far.place)
     and not is_wired(scene, source, output, scope)
     and not is_wired(scene, near.place, far.place, scope)
     and every place: PlaceId {
@@ -96,12 +96,17 @@ pub spec fn warns_exactly(rig: Rig, scene: Scene, sheet: Sheet, stop: Stop) -> B
 
 // What it takes to explain the stops of some sources, worked out once for them all. `chosen` has
 // dry paths, and `wired` flags the places that any path leads to.
-pub data Survey { secrets: List<Secret>, chosen: Map<PlaceId, Paths> = Map(), wired: Reach = Map() }
+pub data Survey {
+  secrets: List<Secret>,
+  chosen: Map<PlaceId, Paths> = Map(),
+  wired: Map<PlaceId, List<Bool>> = Map(),
+}
 
 pub spec fn Survey.is_of(self, rig: Rig, scene: Scene, sheet: Sheet) -> Bool {
+  opaque
   risks.are_all_secrets(rig, scene, sheet, @secrets)
     and blocked_paths.lead_from_each(scene, :dry, @chosen)
-    and wiring.is_true_reach(scene, :wet_or_dry, @wired)
+    and every source, flags in @wired { wiring.are_reached_from(scene, :wet_or_dry, source, flags) }
 }
 
 pub fn survey(rig: Rig, scene: Scene, sheet: Sheet, sources: [PlaceId]) -> Survey {
@@ -110,7 +115,9 @@ pub fn survey(rig: Rig, scene: Scene, sheet: Sheet, sources: [PlaceId]) -> Surve
   secrets = risks.find_secrets(rig, scene, sheet)
   if sources.is_empty() { return Survey { secrets } }
   chosen = blocked_paths.find(scene, :dry, sources, risks.find_risky(scene, secrets))
-  Survey { secrets, chosen, wired: wiring.find_reach(scene, :wet_or_dry, sources) }
+  var wired = Map<PlaceId, List<Bool>>()
+  for source in sources { wired[source] = wiring.reached(scene, source, :wet_or_dry) }
+  Survey { secrets, chosen, wired }
 }
 
 // Explains why an output doesn't hear one of the sources that were surveyed. If it must hear it,
@@ -196,8 +203,8 @@ pub proof fn opening_the_named_controls_brings_the_voice_back(
 }
 
 fn find_end(rig: Rig, scene: Scene, scope: Scope, start: PlaceId, direction: Direction) -> End {
-  require scene.admits(scope, start)
-  claim scene.admits(scope, result.place)
+  require start < scene.places.size and scene.admits(scope, start)
+  claim scene.lets_in(scope, result.place)
   claim if direction is :forward {
     is_wired(scene, start, result.place, scope)
   } else {
@@ -212,7 +219,7 @@ fn find_end(rig: Rig, scene: Scene, scope: Scope, start: PlaceId, direction: Dir
   proof wiring.a_path_is_wired(scene, wiring.Route { feeds: [] }, start, start, scope)
   var place = start, visited = Set.of([start])
   loop {
-    invariant scene.admits(scope, place)
+    invariant scene.lets_in(scope, place)
     invariant if direction is :forward {
       is_wired(scene, start, place, scope)
     } else {

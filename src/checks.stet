@@ -1,5 +1,6 @@
 // Holds a scene against the sheet.
 import ./levels
+import ./loops
 import ./paths { is_dry_path, is_open_path, is_unavoidable }
 import ./scenes { Control, Decibels, FeedId, PlaceId, Scene }
 import ./sheets { Sheet }
@@ -242,4 +243,23 @@ pub proof fn lowering_a_control_never_silences_a_feed_tapped_before_it(
   require is_open_path(before, path, source, output)
   require every id in path { is_tapped_before(before, id, lowered) }
   claim is_open_path(after, path, source, output)
+}
+
+// The harm: a volunteer marks an effect, and a leak or a loop is no longer there to be reported.
+pub proof fn marking_effects_hides_no_leak_or_loop(
+  before: Scene,
+  after: Scene,
+  sheet: Sheet,
+  path: List<FeedId>,
+  source: PlaceId,
+  output: PlaceId,
+) {
+  require are_wired_alike(before, after)
+  require every control: Control { after.is_closed(control) == before.is_closed(control) }
+  claim if sheet.wish(source, output) == :forbidden and is_open_path(before, path, source, output) {
+    is_real(after, sheet, source, output, :leak(path, none))
+      and not is_fine(after, sheet, source, output)
+  }
+
+  claim if loops.is_loop(before, path) { loops.is_loop(after, path) }
 }

@@ -6,7 +6,8 @@ import ./scenes { PlaceId, Scene }
 
 // Whether a place is an effect that some source reaches, by any open path.
 pub spec fn is_fed(rig: Rig, scene: Scene, place: PlaceId) -> Bool {
-  rig.effects.has(place)
+  place < rig.items.size
+    and rig.effects.has(place)
     and any source: PlaceId { rig.is_a(source, :source) and is_heard(scene, source, place) }
 }
 

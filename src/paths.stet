@@ -32,7 +32,7 @@ pub spec fn is_dry_path(scene: Scene, path: [FeedId], from: PlaceId, to: PlaceId
 data Bounds { scope: Scope = :wet_or_dry, avoided: FeedId? = none }
 
 spec fn Bounds.allow(self, scene: Scene, id: FeedId) -> Bool {
-  id < scene.feeds.size and @avoided != id and scene.admits(@scope, scene.feeds[id].to)
+  id < scene.feeds.size and @avoided != id and scene.lets_in(@scope, scene.feeds[id].to)
 }
 
 spec fn Bounds.allow_all(self, scene: Scene, path: [FeedId]) -> Bool {
@@ -147,7 +147,13 @@ pub fn find_unavoidable(
     path.has(id) or not is_unavoidable(scene, id, from, to, scope)
   }
 
-  path.filter(id => find(scene, from, to, scope, avoided: id) is none)
+  path.filter(id => not has_way_round(scene, id, from, to, scope))
+}
+
+fn has_way_round(scene: Scene, id: FeedId, from: PlaceId, to: PlaceId, scope: Scope) -> Bool {
+  claim result == not is_unavoidable(scene, id, from, to, scope)
+
+  find(scene, from, to, scope, avoided: id) is not none
 }
 
 pub spec fn is_unavoidable(

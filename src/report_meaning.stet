@@ -67,8 +67,8 @@ spec fn Writer.explains_effect_only(
   path: List<FeedId>,
 ) -> Bool {
   opaque
-  any at in 1..=details.size {
-    details[0] == "Path: {@path(path)}" and @explains_stop(details[at..], source, output)
+  details.size > 0 and details[0] == "Path: {@path(path)}" and any advice: List<Text> {
+    details.ends_with(advice) and @explains_stop(advice, source, output)
   }
 }
 
@@ -177,6 +177,18 @@ pub spec fn is_well(rig: Rig, saved: SavedScene) -> Bool {
     and every source: PlaceId {
       every output: PlaceId { not has_problem(rig, saved, source, output) }
     }
+}
+
+// The harm: an all-clear, though the pastor only gets to the hall through the reverb.
+pub proof fn every_wanted_voice_is_dry_in_a_well_scene(rig: Rig, saved: SavedScene, voice: Voice) {
+  require is_well(rig, saved)
+  require rig.is_a(voice.source, :source) and rig.is_a(voice.output, :output)
+  require saved.sheet.wish(voice.source, voice.output) == :wanted
+  claim any path: List<FeedId> {
+    paths.is_open_path(saved.scene, path, voice.source, voice.output) and saved.scene.is_dry(path)
+  }
+
+  prove not has_problem(rig, saved, voice.source, voice.output)
 }
 
 spec fn laid_out(entry: Entry) -> [u8] {

@@ -93,10 +93,7 @@ fn Writer.finding_entries(self) -> List<Entry> {
     any output: PlaceId { has_problem(@rig, @saved, source, output) }
   }
 
-  // An effect is judged like a source. The sheet can't name one, so it can only be doubled.
-  sources = @rig.places_of(:source) + effects.find_fed(@rig, @saved.scene)
-  outputs = @rig.places_of(:output)
-  findings = checks.find_problems(@saved.scene, @saved.sheet, sources, outputs)
+  findings = @findings()
 
   // Only a leak needs the losses, which take as long to work out as the findings do.
   lost: List<List<Voice>> = if findings.any(finding => finding.problem is :leak(_, _)) {
@@ -110,23 +107,46 @@ fn Writer.finding_entries(self) -> List<Entry> {
     .map(finding => finding.source)
   survey = causes.survey(@rig, @saved.scene, @saved.sheet, Set.of(stopped).keys())
 
-  // Leaks come first, since they can't be taken back once the service has begun.
-  in_order = findings.sorted_by(finding => urgency(finding.problem))
+  var entries = List<Entry>()
+  for at, finding in findings {
+    invariant entries.size == at and every i in 0..at { @tells(entries[i], findings[i]) }
+
+    entries.push(@finding_entry(finding, lost, survey))
+  }
+
+  prove every finding in findings { @has_finding(entries, finding.source, finding.output) }
+  entries
+}
+
+fn Writer.findings(self) -> List<Finding> {
+  claim checks.are_real(@saved.scene, @saved.sheet, result)
+  claim every finding in result { has_problem(@rig, @saved, finding.source, finding.output) }
+  claim every source: PlaceId {
+    every output: PlaceId {
+      if has_problem(@rig, @saved, source, output) {
+        any finding in result { finding.source == source and finding.output == output }
+      }
+    }
+  }
+
+  // An effect is judged like a source. The sheet can't name one, so it can only be doubled.
+  sources = @rig.places_of(:source) + effects.find_fed(@rig, @saved.scene)
+  outputs = @rig.places_of(:output)
+  findings = checks.find_problems(@saved.scene, @saved.sheet, sources, outputs)
+
   prove every source: PlaceId {
     every output: PlaceId {
       if has_problem(@rig, @saved, source, output) {
-        any finding in in_order { finding.source == source and finding.output == output }
+        any finding in findings { finding.source == source and finding.output == output }
       }
     }
   } by {
     prove sources.has(source) and outputs.has(output)
+    prove not checks.is_fine(@saved.scene, @saved.sheet, source, output)
   }
 
-  var entries = List<Entry>()
-  for finding in in_order { entries.push(@finding_entry(finding, lost, survey)) }
-
-  prove every finding in in_order { @has_finding(entries, finding.source, finding.output) }
-  entries
+  // Leaks come first, since they can't be taken back once the service has begun.
+  findings.sorted_by(finding => urgency(finding.problem))
 }
 
 fn Writer.loop_entries(self) -> List<Entry> {

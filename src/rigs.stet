@@ -21,6 +21,9 @@ pub type Rig {
   pub readonly effects: List<PlaceId> = [],  // In the order that they were marked.
   ids: Map<Text, PlaceId> = Map(),
 }
+  claim every place in @effects {
+    place < @items.size and @items[place].kind is :channel | :bus | :socket
+  }
 
 pub fn read(file: Str) -> Rig {
   lines = syntax.read_lines(file)

@@ -205,6 +205,12 @@ pub spec fn Scene.is_within(self, scope: Scope, path: [FeedId]) -> Bool {
 }
 
 // Whether a path in this scope can go on to a place.
+pub spec fn Scene.lets_in(self, scope: Scope, place: PlaceId) -> Bool {
+  scope is :wet_or_dry or (place < @places.size and not @places[place].is_effect)
+}
+
 pub fn Scene.admits(self, scope: Scope, place: PlaceId) -> Bool {
+  claim result == @lets_in(scope, place)
+
   scope is :wet_or_dry or not @places[place].is_effect
 }

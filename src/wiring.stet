@@ -1,5 +1,4 @@
 // Follows a scene's cables and sends whether they're open or not.
-import graph
 import ./scenes { FeedId, PlaceId, Scene, Scope }
 
 // Whether `path` leads from one place to another with no gap, and is within a scope.
@@ -29,44 +28,63 @@ pub spec fn has_feed(scene: Scene, from: PlaceId, to: PlaceId) -> Bool {
   any feed in scene.feeds { feed.from == from and feed.to == to }
 }
 
-// For some places to start from, a flag for each place that cables and sends lead to.
-pub type Reach = Map<PlaceId, List<Bool>>
-
 pub spec fn are_reached_from(scene: Scene, scope: Scope, from: PlaceId, flags: [Bool]) -> Bool {
-  flags.size == scene.places.size
-    and every to, is_reached in flags { is_reached == is_wired(scene, from, to, scope) }
+  every to, is_reached in flags { is_reached == is_wired(scene, from, to, scope) }
 }
 
-pub spec fn is_true_reach(scene: Scene, scope: Scope, reach: Reach) -> Bool {
-  every from, flags in reach { are_reached_from(scene, scope, from, flags) }
+// Whether a search has been along a feed, if its scope lets it.
+spec fn is_followed(scene: Scene, scope: Scope, flags: [Bool], id: FeedId) -> Bool {
+  id < scene.feeds.size
+    and flags.size == scene.places.size
+    and (flags[scene.feeds[id].to] or not scene.lets_in(scope, scene.feeds[id].to))
 }
 
-// Building the graph takes far longer than a search of it, so this takes all of the starts at once.
-pub fn find_reach(scene: Scene, scope: Scope, starts: [PlaceId]) -> Reach {
-  require starts.all(from => from < scene.places.size)
-  claim is_true_reach(scene, scope, result)
+// Returns a flag for each place, which is set if cables and sends lead there.
+pub fn reached(scene: Scene, from: PlaceId, scope: Scope) -> List<Bool> {
+  require from < scene.places.size
+  claim are_reached_from(scene, scope, from, result)
 
-  feeds = scene.feeds.filter(feed => scene.admits(scope, feed.to))
-  edges: List<(Int, Int)> = feeds.map(feed => (Int(feed.from), Int(feed.to)))
-  wires = graph.Graph.from_edges(scene.places.size, edges)
-    else panic("a scene's feeds join its own places")
-  prove every id, feed in feeds { edges[id] == (Int(feed.from), Int(feed.to)) }
-
-  var reach: Reach = Map()
-  for from in starts {
-    flags = wires.reached([from])
-    prove every to in 0..flags.size {
-      every route: Route {
-        flags[to] or not is_wired_path(scene, route.feeds, from, to, scope)
-      }
-    } by {
-      wires_stay_inside(scene, flags, route.feeds, from, to, scope)
+  proof a_path_is_wired(scene, Route { feeds: [] }, from, from, scope)
+  var flags = List.filled(scene.places.size, false), found: List<PlaceId> = [from]
+  flags[from] = true
+  var done = 0
+  while done < found.size {
+    invariant every i in 0..done {
+      every id in scene.leaving[found[i]] { is_followed(scene, scope, flags, id) }
     }
 
-    reach[from] = flags
+    here = found[done]
+    for at, id in scene.leaving[here] {
+      invariant done < found.size and found[done] == here
+      invariant every place in found { place < flags.size and flags[place] }
+      invariant every place, flag in flags { not flag or found.has(place) }
+      invariant every place in found { is_wired(scene, from, place, scope) }
+      invariant every i in 0..at { is_followed(scene, scope, flags, scene.leaving[here][i]) }
+
+      next = scene.feeds[id].to
+      if flags[next] or not scene.admits(scope, next) { continue }
+      proof a_feed_is_a_path(scene, here, next, scope)
+      proof wires_join(scene, from, here, next, scope)
+      flags[next] = true
+      found.push(next)
+    }
+
+    done += 1
   }
 
-  reach
+  prove every id, feed in scene.feeds {
+    not flags[feed.from] or is_followed(scene, scope, flags, id)
+  }
+
+  prove every to in 0..flags.size {
+    every route: Route {
+      flags[to] or not is_wired_path(scene, route.feeds, from, to, scope)
+    }
+  } by {
+    wires_stay_inside(scene, flags, route.feeds, from, to, scope)
+  }
+
+  flags
 }
 
 // No path leads out of the places that a finished search has reached.
@@ -80,7 +98,7 @@ proof fn wires_stay_inside(
 ) {
   require flags.size == scene.places.size and from < flags.size and to < flags.size
   require flags[from] and every feed in scene.feeds {
-    if flags[feed.from] and scene.admits(scope, feed.to) { flags[feed.to] }
+    if flags[feed.from] and scene.lets_in(scope, feed.to) { flags[feed.to] }
   }
 
   claim if is_wired_path(scene, path, from, to, scope) { flags[to] }
@@ -92,11 +110,12 @@ proof fn wires_stay_inside(
 }
 
 pub proof fn a_feed_is_a_path(scene: Scene, from: PlaceId, to: PlaceId, scope: Scope) {
-  claim if has_feed(scene, from, to) and scene.admits(scope, to) {
+  claim if has_feed(scene, from, to) and scene.lets_in(scope, to) {
     is_wired(scene, from, to, scope)
   }
 
-  if scene.feeds.find_where(feed => feed.from == from and feed.to == to) is some(id) {
+  if scene.feeds.find_where(feed => feed.from == from and feed.to == to) is some(id)
+      and scene.lets_in(scope, to) {
     a_path_is_wired(scene, Route { feeds: [id] }, from, to, scope)
   }
 }
