@@ -187,8 +187,6 @@ pub proof fn every_wanted_voice_is_dry_in_a_well_scene(rig: Rig, saved: SavedSce
   claim any path: List<FeedId> {
     paths.is_open_path(saved.scene, path, voice.source, voice.output) and saved.scene.is_dry(path)
   }
-
-  prove not has_problem(rig, saved, voice.source, voice.output)
 }
 
 spec fn laid_out(entry: Entry) -> [u8] {

@@ -140,9 +140,6 @@ fn Writer.findings(self) -> List<Finding> {
         any finding in findings { finding.source == source and finding.output == output }
       }
     }
-  } by {
-    prove sources.has(source) and outputs.has(output)
-    prove not checks.is_fine(@saved.scene, @saved.sheet, source, output)
   }
 
   // Leaks come first, since they can't be taken back once the service has begun.
