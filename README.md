@@ -1,7 +1,8 @@
 # Sunday Sound Patch Check
 
 `patchcheck` follows every microphone through a church's cables and saved mixer scenes. It reports
-private channels that leak, voices that are missing or doubled, and loops, and names the point to fix.
+private channels that leak, voices that are missing, doubled or only heard through an effect, and loops,
+and names the point to fix.
 
 Build it with `stet release -o out/patchcheck`, and try it on the folder example/:
 
@@ -19,8 +20,9 @@ The first of those begins:
           the fader of Ch 6 is off, but Ch 6 feeds Stream mix from before that
 
 A cable or send is *safe* if, with it alone closed, every output still hears each source that it hears
-now and that the sheet says it must or may hear in that scene. The point named for a leak is a safe
-one whenever its `Path` has one. Otherwise the report says what closing it would cost:
+now and that the sheet says it must or may hear in that scene, and still by a dry path (see
+[Effects](#effects)) if it has one now. The point named for a leak is a safe one whenever its `Path` has
+one. Otherwise the report says what closing it would cost:
 
         Gets through at: the cable from Main to Hall (cables.txt:8)
         Closing it also silences: Pastor in Hall, Choir in Hall
@@ -31,8 +33,8 @@ points that are each safe may not be safe together, and a leak may have another 
 
 A *new leak* is a source reaching an output that mustn't hear it and doesn't hear it now. It may be the
 missing voice itself. A closed mute, fader or send is *risky* if opening it alone makes a new leak, and
-opening a group's control acts on all of its members. A missing voice is explained along the path with
-the fewest risky controls, and of those, the one with the fewest closed controls. All of them are
+opening a group's control acts on all of its members. A missing voice is explained along the dry path
+with the fewest risky controls, and of those, the one with the fewest closed controls. All of them are
 named, and if opening them together makes new leaks, the report lists exactly those:
 
         Stops at: the send from Ears to Main (scenes/Sermon.txt:6), which is off
@@ -40,7 +42,8 @@ named, and if opening them together makes new leaks, the report lists exactly th
         Blocked path: Pastor -> Ch 1 -> Ears -> Main -> Hall
 
 `trace` does the same for an output that must hear the source. For any other output, it shows the path
-with the fewest closed controls, and gives no warning. The advice has three limits:
+with the fewest closed controls, wet or dry, and gives no warning. The advice has three
+limits:
 - Controls that only leak together don't change the choice of path. They get the warning, but another
   path might have made no leak.
 - Each entry's advice is judged alone. Following two entries may make a leak that neither lists, so
@@ -104,7 +107,7 @@ carries sound is a bus. What silences a send or a cable depends on where it's ta
 
 **sheet.txt** says who must be heard where. Lines above the first heading are for every scene, and a
 heading can list several scenes. `Too quiet below` is optional, and is compared with the sum of the
-faders and sends on a wanted voice's path.
+faders and sends on a wanted voice's dry path.
 
     Only Earpieces may hear: Talkback
     Too quiet below: -40
@@ -118,6 +121,52 @@ A scene in which no output must, or must not, hear any source has a problem, whi
 Its loops and doubled voices are still reported, and it can still be traced.
 
       NO RULES: the sheet doesn't say who must or must not be heard in this scene
+
+## Effects
+A line such as this in cables.txt marks channels, buses or sockets as effects. Other lines have to name
+them, above or below it. There can be several such lines, and reports list effects in their order.
+
+    buses: Reverb, Delay
+    effects: Reverb, Delay
+
+A path is *wet* if it goes through an effect, and otherwise *dry*. Leaks and loops count every open
+path, wet or dry, and so do risky controls and new leaks.
+
+A source is `DOUBLED` only by its dry paths, so a voice can go both to Main and through Reverb to Main.
+An effect that some source reaches is judged like a source, on the paths from it that go through no
+further effect, as in `DOUBLED: Stream hears Reverb by more than one path`. Several paths into an effect
+are fine.
+
+A wanted voice needs a dry path. If only wet ones are open, the report shows a shortest, and then the
+same advice as for a missing voice:
+
+      EFFECT ONLY: Hall must hear Singer, but only gets it through an effect (sheet.txt:1)
+        Path: Singer -> Ch 2 -> Reverb -> Main -> Hall
+        Stops at: the send from Ch 2 to Main (scenes/Worship.txt:3), which is off
+        Blocked path: Singer -> Ch 2 -> Main -> Hall
+
+If every path that is wired is wet, the advice names both sides of the gap:
+
+        Stops at: Ch 1, which feeds only Reverb
+        Only effects lead from there to Main, which is fed by only Ch 2, Reverb
+
+In a `trace`, an output with an open dry path is `heard`, and shows dry paths only. A last line, such as
+`Also through: Reverb, Delay`, lists any effects that the source reaches and that reach that output. An
+output with only wet paths open is `heard only through an effect`, and gets advice only if it must hear
+the source.
+
+**An insert isn't an effect.** The whole voice goes through a compressor or an equalizer, so write it as
+a socket ahead of its channel, and don't mark it. Marked, it would leave the voice with no dry path.
+
+    sockets: Compressor
+    Pastor -> Compressor -> Ch 1
+
+**A stereo instrument is two sources,** each with its own channel, and the sheet names both. One source
+that went to both channels would be `DOUBLED`.
+
+    sources: Keys left, Keys right
+    Keys left -> Ch 2
+    Keys right -> Ch 3
 
 ## Limits
 - The files are taken as written. An empty or cut-off scene, a microphone with no cable and a group with
@@ -135,7 +184,8 @@ These are proved for every run of `check` that finishes.
 
 **The folder and the sheet** (src/setups.stet, src/sheet_meaning.stet)
 - Every .txt file in scenes/ that isn't hidden becomes a scene, which is read from that file and has
-  all of the cables that were read from cables.txt.
+  all of the cables, and exactly the effects, that were read from cables.txt. No source or output is an
+  effect.
 - A scene's rules are exactly those above the first heading and under the headings that name it, with
   "may" giving way to "must" and "must not". Its limit is the strictest `Too quiet below` among them.
 - `Only X may hear` forbids every other output, and `Nobody may hear` forbids them all.
@@ -144,40 +194,48 @@ These are proved for every run of `check` that finishes.
 
 **The report and the exit code** (src/main.stet, src/report_meaning.stet)
 - Exit code 0 means that at least one scene was checked, and that each scene that was asked for has a
-  "must" or "must not" rule, no loop, and no source that leaks, is missing, is doubled or is too quiet
-  in any output. If all scenes were asked for, it also means that everything in scenes/ that isn't
-  hidden was read. Exit code 1 means that this isn't so. With either, each of those scenes' reports was
-  printed whole.
-- A scene's report has an entry for every source and output that has a problem, and shows each cable
-  and send of any open loop in some `LOOP`. It begins with `NO RULES` if it has no such rule. Every
+  "must" or "must not" rule, no loop, no doubled effect, and no source that leaks, is missing, is effect
+  only, is doubled or is too quiet in any output. If all scenes were asked for, it also means that
+  everything in scenes/ that isn't hidden was read. Exit code 1 means that this isn't so. With either,
+  each of those scenes' reports was printed whole.
+- A scene's report has an entry for every source or effect and output that has a problem, and shows each
+  cable and send of any open loop in some `LOOP`. It begins with `NO RULES` if it has no such rule. Every
   entry is of a real problem, and the scene is `ok` exactly when there is none.
+- A scene is `ok` only if every wanted voice has an open dry path.
+- Marking effects hides no leak and no loop.
 
 **Each entry** (src/checks.stet, src/causes.stet, src/risks.stet)
 - A source that has an open path to an output that mustn't hear it is always a `LEAK`, and nothing else
   is. The paths printed for it are unbroken and open.
 - The point printed for a leak is on its `Path`, and is safe if any point on that path is. The voices
-  listed with it are exactly those that closing it would take from an output that must or may hear them.
-- A wanted voice is `MISSING` exactly when it has no open path. Its `Blocked path` is wired from the
-  source to the output, and the controls printed are exactly the closed ones on it. The sound gets to
-  the channel or bus where the first one acts, and opening them all brings the voice back. Where a gap
-  is printed instead, no cables or sends lead across it, or round it.
-- Opening all of the controls printed for a missing voice makes exactly the new leaks that are listed
+  listed with it are exactly those that closing it would take, or leave with no dry path where they have
+  one now, in an output that must or may hear them.
+- A wanted voice is `MISSING` exactly when it has no open path, and `EFFECT ONLY` exactly when it has
+  only wet ones, of which one is printed. For both, the `Blocked path` is dry and is wired from the source
+  to the output, and the controls printed are exactly the closed ones on it. The sound gets to the channel
+  or bus where the first one acts, and opening them all gives the voice an open dry path.
+- Where a gap is printed instead, no cables or sends lead across it, or round it. If it says `Only effects
+  lead`, the source is wired to the output, no dry path leads across or round the gap, and neither side
+  is at or past an effect.
+- Opening all of the controls printed for such a voice makes exactly the new leaks that are listed
   with them, and none if there is no list. That holds for any number of groups.
-- A voice that is heard, and isn't a leak, is `DOUBLED` exactly when each of its paths has a way round
-  some part of it. So going round a loop isn't doubling. Two different open paths are printed.
-- Any other wanted voice is `TOO QUIET` exactly when the faders and sends on its path add up to less
+- A voice that has an open dry path, and isn't a leak, is `DOUBLED` exactly when each such path has a dry
+  way round some part of it. So going round a loop isn't doubling. Two different open dry paths are
+  printed. The same holds for an effect that some source reaches, and no other effect is reported.
+- Any other wanted voice is `TOO QUIET` exactly when the faders and sends on its dry path add up to less
   than the limit.
 - Lowering or muting a control never closes a path that is tapped before it.
 
 **Where the proofs stop.** These are only tested:
 - Splitting a file into lines and names, matching a name to its place or its scene, reading a level,
-  and turning cables.txt and each scene's own file into places, cables, sends and settings. The proofs
-  take these as they come.
+  and turning cables.txt and each scene's own file into places, effects, cables, sends and settings. The
+  proofs take these as they come.
 - That every mistake is noticed, that a good folder is accepted, and reading the command line.
 - The phrases for a name, a cable, a send, a control, a path, a gap and a list of voices. The proofs
   say which of them an entry holds, and not that it is spelled rightly or has the right line number.
 - Which point is preferred when several or none are safe, which controls are risky, which blocked path
-  has the fewest risky and closed controls, and how far along the cables each side of a gap is put.
+  has the fewest risky and closed controls, how far along the cables each side of a gap is put, that
+  effects join the two sides that are named, and that a path is a shortest one.
 - The order of entries, of lost voices and of new leaks, that none is repeated, the counts in a scene's
   first line, what is printed between scenes, and the lines `Not checked`, `Splits into`, `And`,
   `Through`, `Turned down at` and `… from before that`. So are `trace`, and whether a leak's second path
@@ -185,10 +243,11 @@ These are proved for every run of `check` that finishes.
 - That a run finishes, and doesn't crash. Indexes, and a few of the program's own assumptions, are
   checked as it runs. If one failed, it would exit with 101.
 
-Besides examples, thousands of made-up churches are checked and traced, and compared with a slow model
-that tries every path. The example is spoiled with each stray letter, or a stray line, in every place.
-The built program is run on 20 scenes of 128 channels and 48 buses, which takes under a second. Timed by
-hand with every voice missing from every output, that takes up to ten. With 48 channels and 16 buses and
-every voice missing, 20 scenes take under a second, or up to three with 100 closed groups. The slowest
-case that was found takes seven: every microphone goes through a chain of all 64 strips, which was built
-so that every mix of 8 closed groups has to be tried.
+Besides examples, thousands of made-up churches, with and without effects, are checked and traced, and
+compared with a slow model that tries every path. The example is spoiled with each stray letter, or a
+stray line, in every place. The built program is run on 20 scenes of 128 channels and 48 buses, which
+takes under a second, with no effects or with 16. Timed by hand with every voice missing from every
+output, that takes up to ten. With 48 channels and 16 buses and every voice missing, 20 scenes take
+under a second, or up to three with 100 closed groups. The slowest case that was found takes seven:
+every microphone goes through a chain of all 64 strips, which was built so that every mix of 8 closed
+groups has to be tried.

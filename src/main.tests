@@ -798,3 +798,22 @@ test "a trace only keeps its advice to dry paths for an output that must hear th
   expect run_with_effects("trace church Worship Singer", "Hall must hear: Singer", "Worship", scene)
     == CommandResult { stdout: "{report}\n" }
 }
+
+test "an insert and a stereo instrument aren't reported if they're written as the README says"
+    with scenarios {
+  cable_list = """
+    sources: Pastor, Keys left, Keys right
+    sockets: Compressor
+    channels: Ch 1, Ch 2, Ch 3
+    buses: Main
+    outputs: Hall
+    Pastor -> Compressor -> Ch 1
+    Keys left -> Ch 2
+    Keys right -> Ch 3
+    Main -> Hall
+    """
+  sheet = "Hall must hear: Pastor, Keys left, Keys right"
+  scene = "[Ch 1]\nsend: Main\n[Ch 2]\nsend: Main\n[Ch 3]\nsend: Main"
+  expect run_with_effects("check church", sheet, "Worship", scene, cable_list)
+    == CommandResult { stdout: "Worship: ok (checked 3 must hear, 0 must not hear)\n" }
+}
