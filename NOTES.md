@@ -1,10 +1,15 @@
 # Notes
 
 ## Open questions
-None.
+- The ticket on `Away:` says that `check` "can skip" a source that is away, but an empty microphone still
+  picks up the room. Rules 3, 6 and 8 outrank that, so it can still leak, be doubled, and be listed under
+  `Closing it also silences`. Should any of those be dropped?
+- If a scene's only rules are `must hear` for sources that are away, nothing is checked in it, so it gets
+  `NO RULES` (rule 12), whether they can be heard or not. Should that entry have its own words?
 
 ## Rules that must always hold
-A path is *wet* if it goes through an effect, and otherwise *dry*.
+A path is *wet* if it goes through an effect, and otherwise *dry*. A voice is *wanted* in a scene if
+an output must hear it there, and its source isn't away.
 
 1. Lowering a control never silences a feed tapped before it.
 2. Every reported leak comes with an unbroken path from source to output in that scene.
@@ -21,12 +26,15 @@ A path is *wet* if it goes through an effect, and otherwise *dry*.
 10. Each line of the sheet holds in every scene that it is for, and in no other.
 11. A check exits with 0 only if every scene that was asked for is well, and its report leaves out no
     finding.
-12. A check never exits with 0 if a scene that it was asked for had no rules or wasn't read.
+12. A check never exits with 0 if a scene that it was asked for had no rules to check, or wasn't read.
 13. Opening the controls named for a voice that is missing or effect only gives it an open dry path, and
     makes exactly the new leaks that its entry lists, wet or dry.
 14. Marking something as an effect never hides a leak or a loop.
 15. A scene is `ok` only if every wanted voice has an open dry path.
 16. Effects change nothing for a folder that marks none: neither its reports nor their speed.
+17. A scene never fails because someone who is away can't be heard.
+18. Being away in one scene changes nothing in another, and nothing in a trace.
+19. A folder with nobody away gets the same reports as it did before sources could be away.
 
 ## Other rules
 - Whatever goes into a socket comes out of all of its cables. So each input of a stage box, and each
@@ -43,6 +51,8 @@ A path is *wet* if it goes through an effect, and otherwise *dry*.
 - Every line of the sheet has to hold, so a scene's own lines add to those at the top and never
   replace them. "Must" against "must not" is a mistake, "may" gives way to either, and the strictest
   `Too quiet below` counts.
+- `Away:` isn't a rule, and excuses no mistake. "Must" against "must not" is still one for a source that
+  is away, and so is a sheet with nothing but `Away:` lines.
 - Where the sheet says nothing about a source and an output, only doubling is reported.
 - Each source and output gets one finding at most: a leak outranks doubling, and doubling outranks
   being too quiet. At most two paths are shown, so check again after a fix.
