@@ -13,6 +13,7 @@ pub data Rule { wish: Wish, line: Int }
 pub type Sheet {
   rules: Map<(PlaceId, PlaceId), Rule> = Map(),
   pub readonly quietest: Decibels? = none,  // The lowest level at which a wanted voice may arrive.
+  pub readonly away: Set<PlaceId> = Set(),  // Their rules are still among `rules`.
 }
 
 pub fn Sheet.rule(self, source: PlaceId, output: PlaceId) -> Rule? { @rules.get((source, output)) }
@@ -67,6 +68,8 @@ pub fn read(rig: Rig, scene_names: [Text], file: Str) -> List<Sheet> {
     } else if read_quietest(line) is some(limit) {
       prove every pair: (PlaceId, PlaceId) { asks(rig, line, pair.0, pair.1) is none }
       add_limit(edit sheets, chosen, limit)
+    } else if read_away(rig, line) is some(sources) {
+      add_away(edit sheets, chosen, sources)
     } else {
       add_rules(edit sheets, chosen, rig, scene_names, line)
     }
@@ -124,6 +127,10 @@ fn add_limit(edit sheets: List<Sheet>, chosen: [Size], limit: Decibels) {
   for scene in chosen {
     sheets[scene].quietest = max(sheets[scene].quietest else limit, limit)
   }
+}
+
+fn add_away(edit sheets: List<Sheet>, chosen: [Size], sources: [PlaceId]) {
+  for scene in chosen { sheets[scene].away.extend(sources) }
 }
 
 // Whether `after` has what `before` had, and otherwise only what a line asks.
@@ -204,6 +211,13 @@ fn read_quietest(line: Line) -> Decibels? {
   some(:at(limit)) =
     scene_files.read_level(value) else fail line.mistake("expected a level such as -40")
   limit
+}
+
+// Reads a line such as "Away: Drums, Choir", and returns none for any other kind of line.
+fn read_away(rig: Rig, line: Line) -> List<PlaceId>? {
+  (label, names) = try syntax.split_setting(line.text)
+  if key(label) != "away" { return none }
+  find_all(rig, line, names, :source)
 }
 
 // Returns each source and output that a line speaks of, with what it says about them.

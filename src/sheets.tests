@@ -86,9 +86,41 @@ test "a heading ends the one before it, and a scene can come under several" {
   expect sheets.map(sheet => sheet.quietest) == [-30, none]
 }
 
+// Who is away in Worship, and who in Sermon.
+fn away_in(file: Str) -> List<List<PlaceId>> {
+  sheets_of(file).map(sheet => sheet.away.keys().sorted())
+}
+
+test "a source is away in every scene, or in just those of its heading" {
+  rule = "Hall must hear: Pastor"
+  expect away_in(rule) == [[], []]
+  expect away_in(each("Away: Pastor\n{rule}", "{rule}\n AWAY : pastor")) == [[pastor], [pastor]]
+  expect away_in("{rule}\n[Sermon]\nAway: Talkback\n[Worship]") == [[], [talkback]]
+  expect away_in("{rule}\n[Sermon, Worship]\nAway: Talkback") == [[talkback], [talkback]]
+}
+
+test "lines that say who is away add up, and may name a source again" {
+  file = "Away: Talkback, Talkback\nHall must hear: Pastor\n[Sermon]\nAway: Pastor\nAway: Talkback"
+  expect away_in(file) == [[talkback], [pastor, talkback]]
+}
+
+test "only a source can be away" {
+  expect mistake_in("Away: Pastor, Talkbak") == `1: "Talkbak" isn't named in the cable list`
+  expect mistake_in("Away: Ch 1") == `1: "Ch 1" is a channel, so it can't be used as a source`
+  expect mistake_in("Away: Hall") == `1: "Hall" is an output, so it can't be used as a source`
+  expect mistake_in(each("Away:", "Away: Pastor,", "Away: ,")) == "1: a name is missing"
+  expect mistake_in(each("Away", "Away Pastor")).starts_with(`1: expected "X must hear:"`)
+}
+
+test "being away isn't a rule, and excuses no contradiction" {
+  expect mistake_in("Away: Pastor").starts_with("1: the sheet is empty")
+  expect mistake_in("Away: Pastor\nHall must hear: Pastor\nNobody may hear: Pastor")
+    == "3: in Worship, Hall both must and must not hear Pastor (see line 2)"
+}
+
 // A rule's words are put in lower case before its outputs are looked up, which mustn't lose one.
 test "any name that an output can have works in each kind of rule" (drawn: Text) {
-  name = each(drawn, "Nobody", "Only", "Hall must not", "may hear", "İ Straße", "Gbọ̀ngàn")
+  name = each(drawn, "Nobody", "Only", "Away", "Hall must not", "may hear", "İ Straße", "Gbọ̀ngàn")
 
   // It's not one name.
   if name.contains("\n") or name.contains("\r") or name.contains(",") { return }
