@@ -817,3 +817,69 @@ test "an insert and a stereo instrument aren't reported if they're written as th
   expect run_with_effects("check church", sheet, "Worship", scene, cable_list)
     == CommandResult { stdout: "Worship: ok (checked 3 must hear, 0 must not hear)\n" }
 }
+
+const band_cables = """
+  mics: Pastor, Choir, Drums, Talkback
+  channels: Ch 1, Ch 2, Ch 3, Ch 4
+  buses: Main, Ears, Mix, Reverb
+  outputs: Hall, Earpieces, Stream
+  effects: Reverb
+  Pastor -> Ch 1
+  Choir -> Ch 2
+  Drums -> Ch 3
+  Talkback -> Ch 4
+  Main -> Hall
+  Ears -> Earpieces
+  Mix -> Stream
+  """
+
+const in_both_mixes = "send: Main\nsend: Mix"
+const muted_in_both_mixes = "muted: yes\n{in_both_mixes}"
+
+// A scene that is good for the pastor and the talkback, with these settings for the other two.
+fn band_scene(choir: Str, drums: Str) -> Text {
+  "[Ch 1]\n{in_both_mixes}\n[Ch 2]\n{choir}\n[Ch 3]\n{drums}\n[Ch 4]\nsend: Ears\n"
+}
+
+// Runs a command on a folder with the band's cables, in which all of the scenes are alike.
+fn run_with_band(
+  command: Str,
+  sheet: Str,
+  scene: Str,
+  names: [Str] = ["Worship"],
+) -> CommandResult {
+  files: [(Str, [u8]); 2] = [("church/cables.txt", band_cables), ("church/sheet.txt", sheet)]
+  var outcome = CommandResult {}
+  scenarios.run(main, autostart: false, files: files, () => {
+    for name in names { scenarios.write_file("church/scenes/{name}.txt", scene) }
+    outcome = run_command(command)
+  })
+
+  outcome
+}
+
+test "a scene's first line ends with those who are away in it" with scenarios {
+  sheet = "Hall must hear: Pastor\n[Sermon, Worship]\nAway: Choir\n[Worship]\nAway: Drums"
+  scene = band_scene(in_both_mixes, muted_in_both_mixes)
+  expect run_with_band("check church Sermon", sheet, scene, ["Sermon", "Worship"])
+    == CommandResult { stdout: "Sermon: ok (checked 1 must hear, 0 must not hear; away: Choir)\n" }
+}
+
+test "those who are away are listed once each, in the cable list's order and spelling"
+    with scenarios {
+  sheet = "Away: talkback, DRUMS\nHall must hear: Pastor\n[Worship]\nAway: Drums, choir"
+  report = "Worship: ok (checked 1 must hear, 0 must not hear; away: Choir, Drums, Talkback)"
+  expect run_with_band("check church", sheet, band_scene("", ""))
+    == CommandResult { stdout: "{report}\n" }
+}
+
+test "anything but a source that is said to be away stops the check" with scenarios {
+  (names, message) = each(
+    ("Ch 3", `"Ch 3" is a channel, so it can't be used as a source`),
+    ("Choir, Drusm", `"Drusm" isn't named in the cable list`),
+  )
+
+  sheet = "Hall, Stream must hear: Pastor, Choir, Drums\nAway: {names}"
+  expect run_with_band("check church", sheet, band_scene(in_both_mixes, muted_in_both_mixes))
+    == refused("sheet.txt:2: {message}")
+}

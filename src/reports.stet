@@ -67,7 +67,9 @@ fn Writer.summary(self, problem_count: Size) -> Text {
   verdict = if problem_count == 0 { "ok" } else { problem_count.with_noun("problem", "problems") }
   wanted = @saved.sheet.count(:wanted)
   forbidden = @saved.sheet.count(:forbidden)
-  "{@saved.name}: {verdict} (checked {wanted} must hear, {forbidden} must not hear)"
+  away = @rig.places_of(:source).filter(source => @saved.sheet.away.has(source))
+  reminder = if away.is_empty() { "" } else { "; away: {@names(away)}" }
+  "{@saved.name}: {verdict} (checked {wanted} must hear, {forbidden} must not hear{reminder})"
 }
 
 fn Writer.problems(self) -> List<Entry> {
