@@ -43,7 +43,7 @@ pub spec fn is_too_quiet(
   source: PlaceId,
   output: PlaceId,
 ) -> Bool {
-  sheet.wish(source, output) == :wanted
+  sheet.is_wanted_now(source, output)
     and is_dry_path(scene, path, source, output)
     and paths.is_direct(scene, path, source)
     and sheet.quietest is some(limit)
@@ -63,8 +63,8 @@ pub spec fn is_real(
     :leak(path, second) => wish == :forbidden
       and is_open_path(scene, path, source, output)
       and if second is some(other) { is_open_path(scene, other, source, output) } else { true }
-    :missing => wish == :wanted and not is_heard(scene, source, output)
-    :effect_only(path) => wish == :wanted
+    :missing => sheet.is_wanted_now(source, output) and not is_heard(scene, source, output)
+    :effect_only(path) => sheet.is_wanted_now(source, output)
       and is_open_path(scene, path, source, output)
       and not is_heard_dry(scene, source, output)
     :too_quiet(path, limit) => is_too_quiet(scene, sheet, path, source, output)
@@ -79,14 +79,13 @@ pub spec fn is_real(
 }
 
 pub spec fn is_fine(scene: Scene, sheet: Sheet, source: PlaceId, output: PlaceId) -> Bool {
-  wish = sheet.wish(source, output)
-  if wish == :forbidden {
+  if sheet.wish(source, output) == :forbidden {
     not is_heard(scene, source, output)
   } else if is_heard_dry(scene, source, output) {
     is_heard_once(scene, source, output)
       and every path: List<FeedId> { not is_too_quiet(scene, sheet, path, source, output) }
   } else {
-    wish != :wanted
+    not sheet.is_wanted_now(source, output)
   }
 }
 
@@ -95,12 +94,13 @@ pub fn judge(scene: Scene, sheet: Sheet, source: PlaceId, output: PlaceId) -> Pr
   claim (result is none) == is_fine(scene, sheet, source, output)
   claim if result is some(problem) { is_real(scene, sheet, source, output, problem) }
 
-  wish = sheet.wish(source, output)
+  // A source that is away is still followed, since its microphone picks up the room.
+  is_wanted = sheet.is_wanted_now(source, output)
   shortest = paths.find(scene, source, output) else {
-    return if wish == :wanted { :missing } else { none }
+    return if is_wanted { :missing } else { none }
   }
 
-  if wish == :forbidden {
+  if sheet.wish(source, output) == :forbidden {
     return :leak(shortest, paths.find_second(scene, shortest, source, output))
   }
 
@@ -108,7 +108,7 @@ pub fn judge(scene: Scene, sheet: Sheet, source: PlaceId, output: PlaceId) -> Pr
   is_dry = shortest.all(id => scene.admits(:dry, scene.feeds[id].to))
   dry = if is_dry { some(shortest) } else { paths.find(scene, source, output, :dry) }
   path = dry else {
-    return if wish == :wanted { :effect_only(shortest) } else { none }
+    return if is_wanted { :effect_only(shortest) } else { none }
   }
 
   if paths.find_second(scene, path, source, output, :dry) is some(other) {
@@ -130,11 +130,7 @@ pub fn judge(scene: Scene, sheet: Sheet, source: PlaceId, output: PlaceId) -> Pr
   }
 
   limit = try sheet.quietest
-  if wish == :wanted and levels.is_below(scene, path, limit) {
-    :too_quiet(path, limit)
-  } else {
-    none
-  }
+  if is_wanted and levels.is_below(scene, path, limit) { :too_quiet(path, limit) } else { none }
 }
 
 pub spec fn are_real(scene: Scene, sheet: Sheet, findings: [Finding]) -> Bool {

@@ -883,3 +883,122 @@ test "anything but a source that is said to be away stops the check" with scenar
   expect run_with_band("check church", sheet, band_scene(in_both_mixes, muted_in_both_mixes))
     == refused("sheet.txt:2: {message}")
 }
+
+test "those who are away aren't missing, and their rules aren't counted" with scenarios {
+  sheet = "Away: Drums, Choir\n{private_talkback}\nHall, Stream must hear: Pastor, Choir, Drums"
+  report = "Worship: ok (checked 2 must hear, 2 must not hear; away: Choir, Drums)"
+  expect run_with_band("check church", sheet, band_scene(muted_in_both_mixes, muted_in_both_mixes))
+    == CommandResult { stdout: "{report}\n" }
+}
+
+test "those who are away aren't effect only or too quiet" with scenarios {
+  sheet = """
+    {private_talkback}
+    Too quiet below: -40
+    Hall must hear: Pastor, Choir, Drums
+    away: DRUMS
+    [Worship]
+    Away: choir, Drums
+    """
+  scene =
+    band_scene("send: Main, off\nsend: Reverb", "fader: -50\nsend: Main") + "[Reverb]\nsend: Main"
+  report = "Worship: ok (checked 1 must hear, 2 must not hear; away: Choir, Drums)"
+  expect run_with_band("check church", sheet, scene) == CommandResult { stdout: "{report}\n" }
+}
+
+test "someone who is away in one scene is still wanted in another" with scenarios {
+  sheet = "{private_talkback}\nHall must hear: Pastor, Drums\n[Worship]\nAway: Drums"
+  scene = band_scene(in_both_mixes, muted_in_both_mixes)
+  report = """
+    Sermon: 1 problem (checked 2 must hear, 2 must not hear)
+
+      MISSING: Hall must hear Drums, but doesn't (sheet.txt:2)
+        Stops at: the mute of Ch 3, which is on
+        Blocked path: Drums -> Ch 3 -> Main -> Hall
+
+    Worship: ok (checked 1 must hear, 2 must not hear; away: Drums)
+    """
+  expect run_with_band("check church", sheet, scene, ["Sermon", "Worship"])
+    == CommandResult { exit_code: 1, stdout: "{report}\n" }
+}
+
+test "a line that names someone who is away still holds for the others on it" with scenarios {
+  sheet = "{private_talkback}\nAway: Drums\nHall must hear: Pastor, Drums, Choir"
+  report = """
+    Worship: 1 problem (checked 2 must hear, 2 must not hear; away: Drums)
+
+      MISSING: Hall must hear Choir, but doesn't (sheet.txt:3)
+        Stops at: the mute of Ch 2, which is on
+        Blocked path: Choir -> Ch 2 -> Main -> Hall
+    """
+  expect run_with_band("check church", sheet, band_scene(muted_in_both_mixes, muted_in_both_mixes))
+    == CommandResult { exit_code: 1, stdout: "{report}\n" }
+}
+
+test "a source that is away can still leak or be doubled, and closing a leak still protects it"
+    with scenarios {
+  sheet = "Away: Choir, Drums\nHall must hear: Drums\nHall must not hear: Choir"
+  scene = "[Ch 2]\nsend: Main\n[Ch 3]\nsend: Main\nsend: Mix\n[Mix]\nsend: Main"
+  report = """
+    Worship: 2 problems (checked 0 must hear, 1 must not hear; away: Choir, Drums)
+
+      LEAK: Hall hears Choir, but must not (sheet.txt:3)
+        Gets through at: the send from Ch 2 to Main (scenes/Worship.txt:2)
+        Path: Choir -> Ch 2 -> Main -> Hall
+
+      DOUBLED: Hall hears Drums by more than one path
+        Splits into: the send from Ch 3 to Main (scenes/Worship.txt:4)
+        And: the send from Ch 3 to Mix (scenes/Worship.txt:5)
+        Path: Drums -> Ch 3 -> Main -> Hall
+        Another path: Drums -> Ch 3 -> Mix -> Main -> Hall
+    """
+  expect run_with_band("check church", sheet, scene)
+    == CommandResult { exit_code: 1, stdout: "{report}\n" }
+
+  // Here the only point where the choir goes astray is one that the drums need.
+  shared_mix = "[Ch 2]\nsend: Main\n[Ch 3]\nsend: Main\n[Main]\nsend: Ears"
+  expect run_with_band("check church", "{sheet}\nEarpieces must hear: Choir", shared_mix).stdout
+    .contains("Closing it also silences: Drums in Hall\n")
+}
+
+test "a scene isn't all clear if its only rules are to hear those who are away" with scenarios {
+  scene = band_scene("", each(in_both_mixes, muted_in_both_mixes))
+  report = """
+    Worship: 1 problem (checked 0 must hear, 0 must not hear; away: Drums)
+
+      NO RULES: the sheet doesn't say who must or must not be heard in this scene
+    """
+  expect run_with_band("check church", "Away: Drums\nHall must hear: Drums", scene)
+    == CommandResult { exit_code: 1, stdout: "{report}\n" }
+}
+
+test "a trace takes no notice of who is away" with scenarios {
+  sheet = "Away: Choir\nHall must hear: Pastor, Choir"
+  scene = """
+    [Ch 1]
+    send: Main
+    [Ch 2]
+    send: Main, off
+    send: Reverb
+    send: Ears
+    send: Mix
+    [Reverb]
+    send: Main
+    """
+  report = """
+    Choir in Worship:
+
+      Hall: heard only through an effect
+        Path: Choir -> Ch 2 -> Reverb -> Main -> Hall
+        Stops at: the send from Ch 2 to Main (scenes/Worship.txt:4), which is off
+        Blocked path: Choir -> Ch 2 -> Main -> Hall
+
+      Earpieces: heard
+        Path: Choir -> Ch 2 -> Ears -> Earpieces
+
+      Stream: heard
+        Path: Choir -> Ch 2 -> Mix -> Stream
+    """
+  expect run_with_band("trace church Worship Choir", sheet, scene)
+    == CommandResult { stdout: "{report}\n" }
+}

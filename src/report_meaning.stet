@@ -184,6 +184,7 @@ pub proof fn every_wanted_voice_is_dry_in_a_well_scene(rig: Rig, saved: SavedSce
   require is_well(rig, saved)
   require rig.is_a(voice.source, :source) and rig.is_a(voice.output, :output)
   require saved.sheet.wish(voice.source, voice.output) == :wanted
+  require not saved.sheet.away.has(voice.source)
   claim any path: List<FeedId> {
     paths.is_open_path(saved.scene, path, voice.source, voice.output) and saved.scene.is_dry(path)
   }

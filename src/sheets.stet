@@ -25,17 +25,28 @@ pub fn Sheet.wish(self, source: PlaceId, output: PlaceId) -> Wish? {
   @rule(source, output)?.wish
 }
 
-// Whether an output must or may hear a source.
+// Whether an output must hear a source that isn't away.
+pub fn Sheet.is_wanted_now(self, source: PlaceId, output: PlaceId) -> Bool {
+  @wish(source, output) == :wanted and not @away.has(source)
+}
+
+// Whether an output must or may hear a source, even one that is away.
 pub fn Sheet.is_meant_for(self, source: PlaceId, output: PlaceId) -> Bool {
   @wish(source, output) is some(:wanted | :allowed)
 }
 
-// Whether some output must, or must not, hear some source. No scene can break a "may".
+// Whether some output must not hear some source, or must hear one that isn't away. No scene can
+// break any other rule.
 pub spec fn Sheet.asks_something(self) -> Bool {
-  any pair: (PlaceId, PlaceId) { @wish(pair.0, pair.1) is some(:wanted | :forbidden) }
+  any pair: (PlaceId, PlaceId) {
+    @is_wanted_now(pair.0, pair.1) or @wish(pair.0, pair.1) == :forbidden
+  }
 }
 
-pub fn Sheet.count(self, wish: Wish) -> Int { @rules.count((_, rule) => rule.wish == wish) }
+// Counts the rules of one kind, except any "must hear" for a source that is away.
+pub fn Sheet.count(self, wish: Wish) -> Int {
+  @rules.count((pair, rule) => rule.wish == wish and not (wish is :wanted and @away.has(pair.0)))
+}
 
 pub spec fn are_distinct(names: [Text]) -> Bool {
   every j in 0..names.size {
