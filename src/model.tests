@@ -28,6 +28,8 @@ data Church {
   asks: List<Ask>,
   permits: List<Permit> = [],
   effects: List<Text> = [],
+  away: List<Text> = [],
+  away_elsewhere: List<Text> = [],  // In another scene.
 }
 
 fn any_level(edit rng: random.Rng) -> Int? {
@@ -143,6 +145,13 @@ fn with_effects(church: Church, seed: u64) -> Church {
   Church { ..church, effects }
 }
 
+// Sends one or both of the sources away, in any order, and perhaps twice.
+fn with_away(church: Church, seed: u64) -> Church {
+  var rng = random.new(seed)
+  away = List.filled_by(1 + rng.below(3), _ => sources[rng.below(sources.size)])
+  Church { ..church, away }
+}
+
 fn level_text(level: Int?) -> Text {
   if level is some(n) { "{n}" } else { "off" }
 }
@@ -179,6 +188,9 @@ fn Church.files(self) -> Files {
     who = if permit.listeners.is_empty() { "Nobody" } else { "Only {permit.listeners.join(", ")}" }
     sheet.add("{who} may hear: {permit.source}\n")
   }
+
+  for source in @away_elsewhere { sheet.add("[Other]\nAway: {source}\n") }
+  for source in @away { sheet.add("[S]\nAway: {source}\n") }
 
   // A sheet with no rule for any scene would be refused.
   if @asks.is_empty() and @permits.is_empty() { sheet.add("[Other]\nNobody may hear: Pastor\n") }
@@ -258,6 +270,10 @@ fn after(block: Str, label: Str) -> List<Text> {
 
 fn Church.must_hear(self, source: Text, output: Text) -> Bool {
   @asks.has(Ask { source, output, is_wanted: true })
+}
+
+fn Church.is_wanted(self, source: Text, output: Text) -> Bool {
+  @must_hear(source, output) and not @away.has(source)
 }
 
 fn Church.must_not_hear(self, source: Text, output: Text) -> Bool {
@@ -345,7 +361,7 @@ fn Church.expect_opening(self, block: Str, source: Text, path: [Link]) {
 // Returns the title that this source and output should have in the report, if any.
 fn Church.title(self, source: Text, output: Text) -> Text? {
   open = @paths(source, output).filter(path => @is_open(path))
-  is_wanted = @must_hear(source, output)
+  is_wanted = @is_wanted(source, output)
   if @must_not_hear(source, output) and open.size > 0 { return "LEAK: {output} hears {source}," }
   if is_wanted and open.size == 0 { return "MISSING: {output} must hear {source}," }
   dry = open.filter(path => @is_dry(path))
@@ -502,9 +518,12 @@ fn compare(church: Church) -> Text {
   loops = after(report, "LOOP: ")
   church.expect_loops(loops)
 
-  wanted = sources.sum(source => outputs.count(output => church.must_hear(source, output)))
+  wanted = sources.sum(source => outputs.count(output => church.is_wanted(source, output)))
   forbidden = sources.sum(source => outputs.count(output => church.must_not_hear(source, output)))
-  expect report.lines()[0].ends_with("(checked {wanted} must hear, {forbidden} must not hear)")
+  away = sources.filter(source => church.away.has(source)).join(", ")
+  ending = if away.is_empty() { ")" } else { "; away: {away})" }
+  expect report.lines()[0]
+    .ends_with("(checked {wanted} must hear, {forbidden} must not hear{ending}")
   expect report.contains("NO RULES") == (wanted + forbidden == 0)
 
   var problem_count = loops.size + report.count("NO RULES")
@@ -603,8 +622,7 @@ test "reports and traces match the model where there are effects" (seed: u64, ef
 
 // The leaks and loops, apart from where to close a leak, which does depend on the effects.
 fn Church.leaks_and_loops(self) -> List<Text> {
-  (rig, saved) = @files().load()
-  reports.check(rig, saved).text
+  @report()
     .split_text("\n\n  ")
     .filter(block => block.starts_with("LEAK") or block.starts_with("LOOP"))
     .flat_map(block => block.lines().map(line => copy line))
@@ -625,6 +643,54 @@ test "the made-up effects have every kind of finding" {
     "S: ok", "EFFECT ONLY", "Only effects", "hears Ears", "hears Box", "also silences",
   ] {
     expect all.count(words) >= 10
+  }
+}
+
+test "the report matches the model where sources are away" (seed: u64, away_seed: u64) {
+  for church in varied(seed) {
+    _ = compare(with_away(church, away_seed))
+    _ = compare(with_away(with_effects(church, ~away_seed), away_seed))
+  }
+}
+
+fn Church.report(self) -> Text {
+  (rig, saved) = @files().load()
+  reports.check(rig, saved).text
+}
+
+fn Church.traces(self) -> List<Text> {
+  (rig, saved) = @files().load()
+  rig.places_of(:source).map(source => reports.trace(rig, saved, source))
+}
+
+// The report's entries about the sound, each whole.
+fn Church.entries(self) -> List<Text> {
+  @report()
+    .trim_end()
+    .split_text("\n\n  ")
+    .map(block => copy block)[1..]
+    .filter(block => not block.starts_with("NO RULES"))
+}
+
+test "being away only takes out the entries that say a source must be heard" (
+  seed: u64,
+  away_seed: u64,
+) {
+  for church in varied(seed) {
+    present = with_effects(church, ~away_seed)
+    absent = with_away(present, away_seed)
+    expect absent.entries() == present.entries().filter(entry => {
+      not absent.away.any(source => entry.contains(" must hear {source}, "))
+    })
+  }
+}
+
+test "being away changes no trace, and nothing in another scene" (seed: u64, away_seed: u64) {
+  for church in varied(seed) {
+    present = with_effects(church, ~away_seed)
+    absent = with_away(present, away_seed)
+    expect absent.traces() == present.traces()
+    expect Church { ..present, away_elsewhere: absent.away }.report() == present.report()
   }
 }
 
