@@ -188,6 +188,26 @@ pub fn find_problems(
   findings
 }
 
+// The harms: a scene fails for want of someone who is away, or an `Away:` line hides a leak, a
+// doubled voice or any problem of someone who is there.
+pub proof fn being_away_excuses_only_not_being_heard(
+  scene: Scene,
+  before: Sheet,
+  after: Sheet,
+  source: PlaceId,
+  output: PlaceId,
+  problem: Problem,
+) {
+  require after.wish(source, output) == before.wish(source, output)
+  require after.quietest == before.quietest and not before.away.has(source)
+  claim is_real(scene, after, source, output, problem)
+    == (is_real(scene, before, source, output, problem)
+      and (problem is :leak(_, _) | :doubled(_, _) or not after.away.has(source)))
+  claim if after.away.has(source) and not is_heard(scene, source, output) {
+    is_fine(scene, after, source, output)
+  }
+}
+
 // Whether a feed leaves its strip ahead of a control, wherever in the mixer that control is. This
 // is written from the names of the taps, and not from `Scene.goes_through`.
 pub spec fn is_tapped_before(scene: Scene, id: FeedId, control: Control) -> Bool {

@@ -107,11 +107,27 @@ spec fn strictest(lines: [Line], scene_name: Str) -> Decibels? {
   }
 }
 
-// Whether a scene's rules are exactly those that the sheet's file has for it.
+spec fn says_away(rig: Rig, line: Line, source: PlaceId) -> Bool {
+  opaque
+  syntax.split_setting(line.text) is some((label, names))
+    and key(label) == "away"
+    and lists(rig, line, names, source)
+}
+
+// Whether any of these lines is for a scene, and says that a source is away.
+spec fn is_away(rig: Rig, lines: [Line], scene_name: Str, source: PlaceId) -> Bool {
+  line = lines.last() else return false
+  above = lines[..lines.size - 1]
+  is_away(rig, above, scene_name, source)
+    or (line.heading() is none and is_for(above, scene_name) and says_away(rig, line, source))
+}
+
+// Whether a scene's rules, and who is away in it, are exactly what the sheet's file has for it.
 pub spec fn Sheet.is_true_to(self, rig: Rig, file: Str, scene_name: Str) -> Bool {
   opaque
   syntax.read_lines(file) returns lines
     and @loses_nothing(rig, lines, lines.size, scene_name)
     and @adds_nothing(rig, lines, scene_name)
     and @quietest == strictest(lines, scene_name)
+    and every source: PlaceId { @away.has(source) == is_away(rig, lines, scene_name, source) }
 }

@@ -74,12 +74,20 @@ pub fn read(rig: Rig, scene_names: [Text], file: Str) -> List<Sheet> {
       sheets[scene].quietest == strictest(lines[..at], name)
     }
 
+    invariant every scene, name in scene_names {
+      every source: PlaceId {
+        sheets[scene].away.has(source) == is_away(rig, lines[..at], name, source)
+      }
+    }
+
     if line.heading() is some(heading) {
       chosen = find_scenes(scene_names, line, heading)
     } else if read_quietest(line) is some(limit) {
       prove every pair: (PlaceId, PlaceId) { asks(rig, line, pair.0, pair.1) is none }
+      prove every source: PlaceId { not says_away(rig, line, source) }
       add_limit(edit sheets, chosen, limit)
     } else if read_away(rig, line) is some(sources) {
+      prove every pair: (PlaceId, PlaceId) { asks(rig, line, pair.0, pair.1) is none }
       add_away(edit sheets, chosen, sources)
     } else {
       add_rules(edit sheets, chosen, rig, scene_names, line)
@@ -126,6 +134,7 @@ fn fenced(list: Str) -> Text { ",{list.split(',').map(part => key(part)).join(",
 fn add_limit(edit sheets: List<Sheet>, chosen: [Size], limit: Decibels) {
   claim sheets.size == (old sheets).size
   claim every scene, sheet in sheets { identical(sheet.rules, (old sheets)[scene].rules) }
+  claim every scene, sheet in sheets { identical(sheet.away, (old sheets)[scene].away) }
   claim every scene, before in old sheets {
     sheets[scene].quietest
       == if chosen.has(scene) {
@@ -141,6 +150,16 @@ fn add_limit(edit sheets: List<Sheet>, chosen: [Size], limit: Decibels) {
 }
 
 fn add_away(edit sheets: List<Sheet>, chosen: [Size], sources: [PlaceId]) {
+  claim sheets.size == (old sheets).size
+  claim every scene, sheet in sheets { identical(sheet.rules, (old sheets)[scene].rules) }
+  claim every scene, sheet in sheets { sheet.quietest == (old sheets)[scene].quietest }
+  claim every scene, before in old sheets {
+    every source: PlaceId {
+      sheets[scene].away.has(source)
+        == (before.away.has(source) or (chosen.has(scene) and sources.has(source)))
+    }
+  }
+
   for scene in chosen { sheets[scene].away.extend(sources) }
 }
 
@@ -226,6 +245,12 @@ fn read_quietest(line: Line) -> Decibels? {
 
 // Reads a line such as "Away: Drums, Choir", and returns none for any other kind of line.
 fn read_away(rig: Rig, line: Line) -> List<PlaceId>? {
+  claim if succeeds {
+    every source: PlaceId {
+      says_away(rig, line, source) == (result is some(sources) and sources.has(source))
+    }
+  }
+
   (label, names) = try syntax.split_setting(line.text)
   if key(label) != "away" { return none }
   find_all(rig, line, names, :source)
