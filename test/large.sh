@@ -56,3 +56,18 @@ code=0
 expect_count 47 'Gets through at: the send from Bus 1 to '
 expect_count 47 'Closing it also silences: '
 expect_count 1 "silences: $(seq -s ', ' -f 'Mic %g in Out 48' 1 127)\$"
+
+# Everyone is away. Nobody is missing any more, and all that can be heard is still judged.
+{ seq -f 'Away: Mic %g' 128 -1 1; cat church/sheet.txt; } > sheet
+mv sheet church/sheet.txt
+
+code=0
+"$PROGRAM" check church > out || code=$?
+[ "$code" = 1 ] || { echo "expected exit code 1, but got $code"; exit 1; }
+
+expect_count 21 "(checked 0 must hear, 47 must not hear; away: $(seq -s ', ' -f 'Mic %g' 1 128))\$"
+expect_count 19 ': ok '
+expect_count 0 'MISSING'
+expect_count 1 '^Bad: 256 problems'
+expect_count 1 '^Shared: 47 problems'
+expect_count 47 'Closing it also silences: '
