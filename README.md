@@ -117,10 +117,29 @@ faders and sends on a wanted voice's dry path.
     Recorder must not hear: Pastor
     Nobody may hear: Keyboard
 
-A scene in which no output must, or must not, hear any source has a problem, which is listed first.
+A scene whose first line counts 0 must hear and 0 must not hear has a problem, which is listed first.
 Its loops and doubled voices are still reported, and it can still be traced.
 
       NO RULES: the sheet doesn't say who must or must not be heard in this scene
+
+## When someone is away
+Add one line to sheet.txt, and take it out when they're back. Leave the other lines that name them.
+
+    Away: Drums, Choir
+
+Above the first heading it's for every scene, and under a heading it's for those scenes alone. It can
+come before or after the lines that it affects. Several such lines add up, and naming a source again is
+harmless. Any name but a source's, or no name, is a mistake.
+
+A source that is away isn't a wanted voice. It isn't `MISSING`, `EFFECT ONLY` or `TOO QUIET`, and its
+`must hear` rules aren't counted. A scene's first line ends with everyone who is away in it:
+
+    Worship: ok (checked 2 must hear, 2 must not hear; away: Choir, Drums)
+
+An empty microphone still picks up the room, so it can still be a `LEAK` or `DOUBLED`, and its `must not
+hear` rules are counted. The point named for a leak still protects it, ready for its return. A scene
+whose only rules are to hear those who are away has nothing to check, and gets `NO RULES`. `trace` takes
+no notice of who is away.
 
 ## Effects
 A line such as this in cables.txt marks channels, buses or sockets as effects. Other lines have to name
@@ -188,21 +207,25 @@ These are proved for every run of `check` that finishes.
   effect.
 - A scene's rules are exactly those above the first heading and under the headings that name it, with
   "may" giving way to "must" and "must not". Its limit is the strictest `Too quiet below` among them.
+- The sources that are away in a scene are exactly those on the `Away:` lines above the first heading
+  and under the headings that name it. Those lines change no rule.
 - `Only X may hear` forbids every other output, and `Nobody may hear` forbids them all.
 - Once a mistake is noticed in a file, or a file can't be read, the exit code is 2 and no report is
   printed.
 
 **The report and the exit code** (src/main.stet, src/report_meaning.stet)
 - Exit code 0 means that at least one scene was checked, and that each scene that was asked for has a
-  "must" or "must not" rule, no loop, no doubled effect, and no source that leaks, is missing, is effect
-  only, is doubled or is too quiet in any output. If all scenes were asked for, it also means that
+  wanted voice or a "must not" rule, no loop, no doubled effect, and no source that leaks, is missing, is
+  effect only, is doubled or is too quiet in any output. If all scenes were asked for, it also means that
   everything in scenes/ that isn't hidden was read. Exit code 1 means that this isn't so. With either,
   each of those scenes' reports was printed whole.
 - A scene's report has an entry for every source or effect and output that has a problem, and shows each
-  cable and send of any open loop in some `LOOP`. It begins with `NO RULES` if it has no such rule. Every
-  entry is of a real problem, and the scene is `ok` exactly when there is none.
+  cable and send of any open loop in some `LOOP`. It begins with `NO RULES` if it has no wanted voice and no
+  "must not" rule. Every entry is of a real problem, and the scene is `ok` exactly when there is none.
 - A scene is `ok` only if every wanted voice has an open dry path.
 - Marking effects hides no leak and no loop.
+- A source that is away is never `MISSING`, `EFFECT ONLY` or `TOO QUIET`. It is a `LEAK` or `DOUBLED`
+  exactly when it would be anyway, and every other source has the same problems as it would anyway.
 
 **Each entry** (src/checks.stet, src/causes.stet, src/risks.stet)
 - A source that has an open path to an output that mustn't hear it is always a `LEAK`, and nothing else
@@ -236,18 +259,18 @@ These are proved for every run of `check` that finishes.
 - Which point is preferred when several or none are safe, which controls are risky, which blocked path
   has the fewest risky and closed controls, how far along the cables each side of a gap is put, that
   effects join the two sides that are named, and that a path is a shortest one.
-- The order of entries, of lost voices and of new leaks, that none is repeated, the counts in a scene's
-  first line, what is printed between scenes, and the lines `Not checked`, `Splits into`, `And`,
-  `Through`, `Turned down at` and `… from before that`. So are `trace`, and whether a leak's second path
-  is shown.
+- The order of entries, of lost voices and of new leaks, that none is repeated, the counts and the names
+  of those away in a scene's first line, what is printed between scenes, and the lines `Not checked`,
+  `Splits into`, `And`, `Through`, `Turned down at` and `… from before that`. So are `trace`, including
+  that it ignores who is away, and whether a leak's second path is shown.
 - That a run finishes, and doesn't crash. Indexes, and a few of the program's own assumptions, are
   checked as it runs. If one failed, it would exit with 101.
 
-Besides examples, thousands of made-up churches, with and without effects, are checked and traced, and
-compared with a slow model that tries every path. The example is spoiled with each stray letter, or a
-stray line, in every place. The built program is run on 20 scenes of 128 channels and 48 buses, which
-takes under a second, with no effects or with 16. Timed by hand with every voice missing from every
-output, that takes up to ten. With 48 channels and 16 buses and every voice missing, 20 scenes take
-under a second, or up to three with 100 closed groups. The slowest case that was found takes seven:
-every microphone goes through a chain of all 64 strips, which was built so that every mix of 8 closed
-groups has to be tried.
+Besides examples, thousands of made-up churches, with and without effects and sources that are away, are
+checked and traced, and compared with a slow model that tries every path. The example is spoiled with
+each stray letter, or a stray line, in every place. The built program is run on 20 scenes of 128
+channels and 48 buses, which takes under a second, with no effects or with 16. Timed by hand with every
+voice missing from every output, that takes up to ten. With 48 channels and 16 buses and every voice
+missing, 20 scenes take under a second, or up to three with 100 closed groups. The slowest case that was
+found takes seven: every microphone goes through a chain of all 64 strips, which was built so that every
+mix of 8 closed groups has to be tried.
