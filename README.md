@@ -199,7 +199,8 @@ that went to both channels would be `DOUBLED`.
 - No mixer's own export is read. The files have to be typed.
 
 ## What's proved, and what's tested
-These are proved for every run of `check` that finishes.
+These are proved for every run of `check` that finishes. A path is *open* if no mute, fader or send on
+it silences it. A voice is *wanted* in an output that must hear it, unless its source is away.
 
 **The folder and the sheet** (src/setups.stet, src/sheet_meaning.stet)
 - Every .txt file in scenes/ that isn't hidden becomes a scene, which is read from that file and has
@@ -214,14 +215,14 @@ These are proved for every run of `check` that finishes.
   printed.
 
 **The report and the exit code** (src/main.stet, src/report_meaning.stet)
-- Exit code 0 means that at least one scene was checked, and that each scene that was asked for has a
-  wanted voice or a "must not" rule, no loop, no doubled effect, and no source that leaks, is missing, is
-  effect only, is doubled or is too quiet in any output. If all scenes were asked for, it also means that
-  everything in scenes/ that isn't hidden was read. Exit code 1 means that this isn't so. With either,
-  each of those scenes' reports was printed whole.
-- A scene's report has an entry for every source or effect and output that has a problem, and shows each
-  cable and send of any open loop in some `LOOP`. It begins with `NO RULES` if it has no wanted voice and no
-  "must not" rule. Every entry is of a real problem, and the scene is `ok` exactly when there is none.
+- Exit code 0 means that at least one scene was checked, and that each scene that was asked for is `ok`.
+  If all scenes were asked for, it also means that everything in scenes/ that isn't hidden was read. Exit
+  code 1 means that this isn't so. With either, each of those scenes' reports was printed whole.
+- A scene is `ok` exactly when its report has no entry, and every entry is of a real problem.
+- Each source that leaks, or is missing, effect only, doubled or too quiet, gets an entry for every output
+  where that happens. So does a doubled effect.
+- Each cable and send of any open loop is shown in some `LOOP`.
+- A scene with no wanted voice and no "must not" rule gets `NO RULES` as its first entry.
 - A scene is `ok` only if every wanted voice has an open dry path.
 - Marking effects hides no leak and no loop.
 - A source that is away is never `MISSING`, `EFFECT ONLY` or `TOO QUIET`. It is a `LEAK` or `DOUBLED`
@@ -230,24 +231,25 @@ These are proved for every run of `check` that finishes.
 **Each entry** (src/checks.stet, src/causes.stet, src/risks.stet)
 - A source that has an open path to an output that mustn't hear it is always a `LEAK`, and nothing else
   is. The paths printed for it are unbroken and open.
-- The point printed for a leak is on its `Path`, and is safe if any point on that path is. The voices
-  listed with it are exactly those that closing it would take, or leave with no dry path where they have
-  one now, in an output that must or may hear them.
+- The point printed for a leak is on its `Path`, and is safe if any point on that path is. `Closing it
+  also silences` lists exactly the voices that would lose their last open path, or their last dry one, to
+  an output that must or may hear them. Both cover only voices that are heard now. So if someone is away
+  and their channel is muted, closing the point can cut them off for when they return, with no warning.
 - A wanted voice is `MISSING` exactly when it has no open path, and `EFFECT ONLY` exactly when it has
   only wet ones, of which one is printed. For both, the `Blocked path` is dry and is wired from the source
   to the output, and the controls printed are exactly the closed ones on it. The sound gets to the channel
   or bus where the first one acts, and opening them all gives the voice an open dry path.
-- Where a gap is printed instead, no cables or sends lead across it, or round it. If it says `Only effects
-  lead`, the source is wired to the output, no dry path leads across or round the gap, and neither side
-  is at or past an effect.
-- Opening all of the controls printed for such a voice makes exactly the new leaks that are listed
-  with them, and none if there is no list. That holds for any number of groups.
-- A voice that has an open dry path, and isn't a leak, is `DOUBLED` exactly when each such path has a dry
-  way round some part of it. So going round a loop isn't doubling. Two different open dry paths are
-  printed. The same holds for an effect that some source reaches, and no other effect is reported.
+- Opening those controls makes exactly the new leaks that are listed with them, and none if there is no
+  list. That holds for any number of groups. It may also make a loop or double a voice, with no warning.
+- `No cable or send leads` is printed only if the source isn't wired to the output at all, and `Only
+  effects lead` only if it is, but always through an effect. The first place named is wired from the
+  source, and the second to the output. With `Only effects lead`, both are by dry paths.
+- A voice that isn't a leak is `DOUBLED` exactly when it has more than one open dry path, and two of them
+  are printed. Going round a loop doesn't count as another path. The same holds for an effect that some
+  source reaches, and no other effect is reported.
 - Any other wanted voice is `TOO QUIET` exactly when the faders and sends on its dry path add up to less
   than the limit.
-- Lowering or muting a control never closes a path that is tapped before it.
+- Lowering a fader, or muting, never silences a cable or send that is tapped before it.
 
 **Where the proofs stop.** These are only tested:
 - Splitting a file into lines and names, matching a name to its place or its scene, reading a level,
@@ -268,9 +270,11 @@ These are proved for every run of `check` that finishes.
 
 Besides examples, thousands of made-up churches, with and without effects and sources that are away, are
 checked and traced, and compared with a slow model that tries every path. The example is spoiled with
-each stray letter, or a stray line, in every place. The built program is run on 20 scenes of 128
-channels and 48 buses, which takes under a second, with no effects or with 16. Timed by hand with every
-voice missing from every output, that takes up to ten. With 48 channels and 16 buses and every voice
-missing, 20 scenes take under a second, or up to three with 100 closed groups. The slowest case that was
-found takes seven: every microphone goes through a chain of all 64 strips, which was built so that every
-mix of 8 closed groups has to be tried.
+each stray letter, or a stray line, in every place.
+
+The built program is run on 20 scenes of 128 channels and 48 buses, which takes under a second, with no
+effects or with 16. With every voice missing, that can take far longer: the slowest case that was timed
+by hand took 95 seconds (see REVIEWS.md). With 48 channels and 16 buses and every voice missing, 20
+scenes take under a second, or up to three with 100 closed groups. The slowest case that was found at
+that size takes seven: every microphone goes through a chain of all 64 channels and buses, which was
+built so that every mix of 8 closed groups has to be tried.
