@@ -1002,3 +1002,20 @@ test "a trace takes no notice of who is away" with scenarios {
   expect run_with_band("trace church Worship Choir", sheet, scene)
     == CommandResult { stdout: "{report}\n" }
 }
+
+test "a second bus in a send isn't read as a level" with scenarios {
+  (first, second) = each(("Aux 1", "Aux 2"), ("1", "2"))
+  cable_list = """
+    mics: Talkback
+    channels: Ch 1
+    buses: {first}, {second}
+    outputs: Earpieces, Stream
+    Talkback -> Ch 1
+    {first} -> Earpieces
+    {second} -> Stream
+    """
+  scene = "[Ch 1]\nsend: {first}, 2"
+  expect run_with_effects("check church", private_talkback, "Sermon", scene, cable_list) == refused(
+    `scenes/Sermon.txt:2: "2" could be a level or a bus: write +2 for a level, or one send to a line`
+  )
+}
