@@ -1,5 +1,7 @@
 // Spoils the example folder in every place, and expects each mistake to stop the check.
 import system { FakeDisk }
+import ./rigs
+import ./scene_files
 import ./setups
 
 const example = embed "../example/"
@@ -68,4 +70,52 @@ test "a file that is gone is refused, and so is a folder in place of a scene" {
   }
 
   expect message.starts_with("church/{gone}: ")
+}
+
+type Number = Int where 1 <= it <= 99
+
+// How a mixer might name its buses, as in "Aux 2", "Mix 02" or just "2".
+data Naming { stem: Text, width: Int }
+
+const namings: List<Naming> = [
+  Naming { stem: "Aux ", width: 1 },
+  Naming { stem: "Mix ", width: 2 },
+  Naming { stem: "", width: 1 },
+  Naming { stem: "", width: 2 },
+]
+
+// People write "Aux 1, 2" for two buses. Wherever a line takes that for one bus, what the other
+// carries goes unchecked. So each of these folders has to be refused, or to mean what it says.
+test "a list of numbered names is refused, or read whole" (first: Number, others: List<Number>) {
+  naming = each(namings)
+  numbers = Set.of([first] + others.first_items(2)).keys().map(n => n.zero_pad(naming.width))
+  names = numbers.map(number => "{naming.stem}{number}")
+  listed = "{naming.stem}{numbers.join(each(", ", ","))}"
+  (cable, setting) = each(
+    ("", "send: {listed}"),
+    ("", "send: {listed}, pre-fader"),
+    ("", "send: {listed}, -6"),
+    ("", "send: {listed.replace(",", ", pre-fader,")}"),
+    ("Desk -> {listed}", ""),
+    ("{listed} -> Desk", ""),
+    ("", "[group: All]\nmembers: {listed}"),
+    ("", "[{listed}]\nmuted: yes"),
+  )
+
+  rig = rigs.read("channels: Desk\nbuses: {names.join(", ")}\n{cable}") catch _ {
+    expect names.size > 1
+    return
+  }
+
+  scene = scene_files.read(rig, "[Desk]\n{setting}") catch _ {
+    expect names.size > 1
+    return
+  }
+
+  for id, place in scene.places {
+    expect place.name == "Desk"
+      or scene.feeds.any(feed => feed.from == id or feed.to == id)
+      or place.controls.is_muted
+      or not place.groups.is_empty()
+  }
 }
