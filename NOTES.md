@@ -20,6 +20,7 @@ an output must hear it there, and its source isn't away.
 6. A voice that arrives by two dry paths is reported as doubled, with both of them. So is an effect that
    some source reaches, if it arrives by two paths that go through no further effect.
 7. A misspelled name or a line that can't be understood stops the check. It never gives an all-clear.
+   So does a send whose level is digits alone and isn't zero, since that could be a second bus.
 8. Closing the point named for a leak never takes a source, or its last dry path, from an output that
    must or may hear it, unless the report says so, and then it lists exactly what is lost.
 9. The point named for a leak is on its path, and is safe whenever any point on that path is.

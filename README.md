@@ -96,6 +96,9 @@ says otherwise. So a send that is left out of the file isn't checked, and nor is
     members: Ch 2, Ch 3
     fader: off
 
+Write one send to a line. In a send, a level of digits alone is a mistake unless it's zero, since
+`send: Aux 1, 2` could mean two buses. For the level, write `+2` or `2 dB`.
+
 A group here is a DCA or a mute group: its mute and fader act on each member. A subgroup that
 carries sound is a bus. What silences a send or a cable depends on where it's tapped:
 

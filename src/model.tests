@@ -176,7 +176,8 @@ fn Church.files(self) -> Files {
     }
 
     for link in @links.filter(link => link.is_send and link.from == knobs.name) {
-      scene.add("send: {link.to}, {taps[link.stage]}, {level_text(link.level)}\n")
+      sign = if link.level is some(n) and n > 0 { "+" } else { "" }
+      scene.add("send: {link.to}, {taps[link.stage]}, {sign}{level_text(link.level)}\n")
     }
   }
 

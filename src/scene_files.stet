@@ -120,6 +120,13 @@ fn read_send(rig: Rig, line: Line, from: PlaceId, text: Str) -> Feed {
     if tap is none and rigs.read_tap(item) is some(given) {
       tap = given
     } else if level is none and read_level(item) is some(given) {
+      // "Aux 1, 2" may mean two buses, and a leak through the second would go unchecked.
+      if item.bytes.all(byte => byte.is_digit()) and given != scenes.unity {
+        fail line.mistake(
+          "\"{item}\" could be a level or a bus: write +{item} for a level, or one send to a line"
+        )
+      }
+
       level = given
     } else {
       fail line.mistake("\"{item}\" doesn't fit: expected a send such as \"Ears, pre-fader, -6\"")

@@ -38,6 +38,19 @@ test "levels are read as a mixer shows them" {
   expect read_level(each("", "dB", "inf", "loud", "1.234", "99999999999999999999")) is none
 }
 
+test "a send's level can't be digits alone, unless it's zero" {
+  (rest, digits) = each(("2", "2"), ("pre-fader, 10", "10"), ("02, pre-mute", "02"))
+  expect mistake_in("[Ch 1]\nsend: Main, {rest}")
+    == "2: \"{digits}\" could be a level or a bus: write +{digits} for a level, or one send to a line"
+}
+
+test "any other level will do in a send, and digits alone will for a fader" {
+  (word, level): (Str, Decibels) =
+    each(("0", 0), ("00", 0), ("+2", 2), ("2 dB", 2), ("2.5", 2.5), ("2.0", 2), ("-2", -2))
+  scene = scene_of("[Ch 1]\nfader: 2\nsend: Main, {word}")
+  expect scene.feeds[1].carrier == :send(:at(level)) and scene.places[1].controls.fader == :at(2)
+}
+
 test "each mistake is named, with its line" {
   expect mistake_in("fader: 0") == "1: expected a heading such as [Ch 1] or [group: Band]"
   expect mistake_in("[Ch 3]") == `1: "Ch 3" isn't named in the cable list`
