@@ -1019,3 +1019,86 @@ test "a second bus in a send isn't read as a level" with scenarios {
     `scenes/Sermon.txt:2: "2" could be a level or a bus: write +2 for a level, or one send to a line`
   )
 }
+
+const drummer_away = "Stream must hear: Drums\n{private_talkback}\nAway: Drums"
+
+test "a leak warns of cutting off someone who is away and muted, unless their send is off too"
+    with scenarios {
+  cable_list = """
+    mics: Drums, Talkback
+    channels: Ch 1, Ch 2
+    buses: Band
+    outputs: Earpieces, Stream
+    Drums -> Ch 1
+    Talkback -> Ch 2
+    Band -> Earpieces
+    Band -> Stream
+    """
+  files: [(Str, [u8]); 4] = [
+    ("church/cables.txt", cable_list),
+    ("church/sheet.txt", drummer_away),
+    ("church/scenes/Rehearsal.txt", "[Ch 1]\nmuted: yes\nsend: Band, off\n[Ch 2]\nsend: Band, 0"),
+    ("church/scenes/Worship.txt", "[Ch 1]\nmuted: yes\nsend: Band, +2\n[Ch 2]\nsend: Band"),
+  ]
+
+  stdout = """
+    Rehearsal: 1 problem (checked 0 must hear, 1 must not hear; away: Drums)
+
+      LEAK: Stream hears Talkback, but must not (sheet.txt:2)
+        Gets through at: the cable from Band to Stream (cables.txt:8)
+        Path: Talkback -> Ch 2 -> Band -> Stream
+
+    Worship: 1 problem (checked 0 must hear, 1 must not hear; away: Drums)
+
+      LEAK: Stream hears Talkback, but must not (sheet.txt:2)
+        Gets through at: the cable from Band to Stream (cables.txt:8)
+        Closing it also silences: Drums in Stream
+        Path: Talkback -> Ch 2 -> Band -> Stream
+
+    """
+  scenarios.run(main, autostart: false, files: files, () => {
+    expect run_command("check church") == CommandResult { exit_code: 1, stdout }
+  })
+}
+
+test "a leak's point keeps clear of the way that someone who is away will need" with scenarios {
+  cable_list = """
+    mics: Drums, Talkback
+    sockets: Stage 1
+    channels: Ch 1, Ch 2
+    buses: Band, Ears
+    outputs: Earpieces, Stream
+    Drums -> Stage 1 -> Ch 1
+    Talkback -> Ch 2
+    Ears -> Earpieces
+    Band -> Stream
+    """
+  scene = """
+    [Ch 1]
+    fader: off
+    send: Band
+    [Ch 2]
+    send: Band
+    send: Ears
+    [Band]
+    send: Ears, 2 dB
+    [group: Kit]
+    members: Ch 1
+    muted: yes
+    """
+  report = """
+    Worship: 2 problems (checked 0 must hear, 1 must not hear; away: Drums)
+
+      LEAK: Stream hears Talkback, but must not (sheet.txt:2)
+        Gets through at: the send from Ch 2 to Band (scenes/Worship.txt:5)
+        Path: Talkback -> Ch 2 -> Band -> Stream
+
+      DOUBLED: Earpieces hears Talkback by more than one path
+        Splits into: the send from Ch 2 to Ears (scenes/Worship.txt:6)
+        And: the send from Ch 2 to Band (scenes/Worship.txt:5)
+        Path: Talkback -> Ch 2 -> Ears -> Earpieces
+        Another path: Talkback -> Ch 2 -> Band -> Ears -> Earpieces
+    """
+  expect run_with_effects("check church", drummer_away, "Worship", scene, cable_list)
+    == CommandResult { exit_code: 1, stdout: "{report}\n" }
+}
