@@ -2,6 +2,7 @@
 import ./blocked_paths { Paths }
 import ./checks { Voice, is_heard, is_heard_dry }
 import ./losses
+import ./own_channels
 import ./paths { is_open_path }
 import ./rigs { Rig }
 import ./risks { Secret }
@@ -269,7 +270,7 @@ pub spec fn is_right_opening(
   leak.has(opening.feed)
     and losses.are_exact(rig, scene, sheet, opening.feed, opening.lost)
     and (opening.lost.is_empty() or every id in leak {
-      any loss: Voice { losses.is_lost(scene, sheet, id, loss) }
+      any loss: Voice { losses.is_lost(rig, scene, sheet, id, loss) }
     })
 }
 
@@ -288,7 +289,7 @@ pub fn find_opening(
   meant_for = rig.places_of(:output).filter(output => sheet.is_meant_for(source, output))
   feed = choose_feed(rig, scene, leak, meant_for, lost)
   prove every id in leak {
-    lost[id].is_empty() or losses.is_lost(scene, sheet, id, lost[id][0])
+    lost[id].is_empty() or losses.is_lost(rig, scene, sheet, id, lost[id][0])
   }
 
   Opening { feed, lost: lost[feed] }
@@ -325,6 +326,69 @@ pub proof fn closing_an_opening_loses_only_what_it_lists(
       is_open_path(after, path, voice.source, voice.output)
     }
   }
+
+  prove opening.lost.has(voice) == losses.is_lost(rig, before, sheet, opening.feed, voice)
+  prove every path: List<FeedId> {
+    if checks.have_same_effects(before, after) { after.is_dry(path) == before.is_dry(path) }
+  }
+}
+
+// The harm: a volunteer closes the point while someone is away. They come back, their own channels
+// are opened, and they are missing or only heard through an effect, which nobody was warned of.
+pub proof fn closing_an_opening_cuts_off_only_the_returns_that_it_lists(
+  rig: Rig,
+  today: Scene,
+  untouched: Scene,
+  fixed: Scene,
+  sheet: Sheet,
+  leak: List<FeedId>,
+  opening: Opening,
+  voice: Voice,
+) {
+  require is_right_opening(rig, today, sheet, leak, opening)
+  require rig.is_a(voice.source, :source) and rig.is_a(voice.output, :output)
+  require sheet.wish(voice.source, voice.output) is some(:wanted | :allowed)
+  require sheet.away.has(voice.source)
+
+  // The scene on their return, without the fix and with it.
+  require checks.are_wired_alike(today, untouched) and checks.have_same_effects(today, untouched)
+  require every control: Control {
+    untouched.is_closed(control)
+      == (today.is_closed(control)
+        and not own_channels.opens_on_return(rig, today, voice.source, control))
+  }
+
+  require checks.are_wired_alike(untouched, fixed) and checks.have_same_effects(untouched, fixed)
+  require every id: FeedId {
+    id == opening.feed or fixed.carries(id) == untouched.carries(id)
+  }
+
+  claim if is_heard(untouched, voice.source, voice.output) {
+    is_heard(fixed, voice.source, voice.output) or opening.lost.has(voice)
+  }
+
+  claim if is_heard_dry(untouched, voice.source, voice.output) {
+    is_heard_dry(fixed, voice.source, voice.output) or opening.lost.has(voice)
+  }
+
+  prove every path: List<FeedId> {
+    losses.is_open_on_return(rig, today, path, voice, :wet_or_dry)
+      == is_open_path(untouched, path, voice.source, voice.output)
+  }
+
+  prove every path: List<FeedId> {
+    losses.is_open_on_return(rig, today, path, voice, :dry)
+      == paths.is_dry_path(untouched, path, voice.source, voice.output)
+  }
+
+  prove every path: List<FeedId> {
+    if is_open_path(untouched, path, voice.source, voice.output) and not path.has(opening.feed) {
+      is_open_path(fixed, path, voice.source, voice.output)
+    }
+  }
+
+  prove opening.lost.has(voice) == losses.is_lost(rig, today, sheet, opening.feed, voice)
+  prove every path: List<FeedId> { fixed.is_dry(path) == untouched.is_dry(path) }
 }
 
 // A leak's wrong turn, unless closing that would lose a voice and closing another feed of the leak

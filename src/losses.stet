@@ -1,15 +1,20 @@
 // Works out which voices would be lost if one cable or send were closed.
 import ./checks { Voice, is_heard, is_heard_dry }
+import ./own_channels { opens_on_return }
 import ./paths { is_unavoidable }
 import ./rigs { Rig }
-import ./scenes { FeedId, PlaceId, Scene }
+import ./scenes { Control, FeedId, PlaceId, Scene, Scope }
 import ./sheets { Sheet }
+import ./wiring { is_wired_path }
 
 // Whether an output hears a source now, and must or may, but no longer would, or would no longer
-// hear it dry.
-pub spec fn is_lost(scene: Scene, sheet: Sheet, closed: FeedId, loss: Voice) -> Bool {
+// hear it dry. A source that is away is also judged as on its return.
+pub spec fn is_lost(rig: Rig, scene: Scene, sheet: Sheet, closed: FeedId, loss: Voice) -> Bool {
   sheet.wish(loss.source, loss.output) is some(:wanted | :allowed)
-    and is_needed(scene, closed, loss.source, loss.output)
+    and (is_needed(scene, closed, loss.source, loss.output)
+      or (sheet.away.has(loss.source)
+        and (is_needed_on_return(rig, scene, closed, loss, :wet_or_dry)
+          or is_needed_on_return(rig, scene, closed, loss, :dry))))
 }
 
 // Whether closing a feed would take the last open path, or the last dry one.
@@ -18,13 +23,44 @@ spec fn is_needed(scene: Scene, id: FeedId, source: PlaceId, output: PlaceId) ->
     or (is_heard_dry(scene, source, output) and is_unavoidable(scene, id, source, output, :dry))
 }
 
+// Whether a path will carry a voice once the mutes and faders of its own channels are opened.
+pub spec fn is_open_on_return(
+  rig: Rig,
+  scene: Scene,
+  path: [FeedId],
+  voice: Voice,
+  scope: Scope,
+) -> Bool {
+  is_wired_path(scene, path, voice.source, voice.output, scope) and every id in path {
+    every control: Control {
+      if scene.goes_through(id, control) and scene.is_closed(control) {
+        opens_on_return(rig, scene, voice.source, control)
+      }
+    }
+  }
+}
+
+spec fn is_needed_on_return(
+  rig: Rig,
+  scene: Scene,
+  id: FeedId,
+  voice: Voice,
+  scope: Scope,
+) -> Bool {
+  (any path: List<FeedId> { is_open_on_return(rig, scene, path, voice, scope) })
+    and every path: List<FeedId> {
+      if is_open_on_return(rig, scene, path, voice, scope) { path.has(id) }
+    }
+}
+
 pub spec fn is_kept_or_listed(
+  rig: Rig,
   scene: Scene,
   sheet: Sheet,
   lost: [List<Voice>],
   loss: Voice,
 ) -> Bool {
-  every id, listed in lost { not is_lost(scene, sheet, id, loss) or listed.has(loss) }
+  every id, listed in lost { not is_lost(rig, scene, sheet, id, loss) or listed.has(loss) }
 }
 
 // Whether `listed` is exactly what closing a feed would lose, of all the rig's sources and outputs.
@@ -35,10 +71,10 @@ pub spec fn are_exact(
   closed: FeedId,
   listed: [Voice],
 ) -> Bool {
-  (every loss in listed { is_lost(scene, sheet, closed, loss) }) and every loss: Voice {
+  (every loss in listed { is_lost(rig, scene, sheet, closed, loss) }) and every loss: Voice {
     if rig.is_a(loss.source, :source)
         and rig.is_a(loss.output, :output)
-        and is_lost(scene, sheet, closed, loss) {
+        and is_lost(rig, scene, sheet, closed, loss) {
       listed.has(loss)
     }
   }
@@ -61,17 +97,17 @@ pub fn by_feed(rig: Rig, scene: Scene, sheet: Sheet) -> List<List<Voice>> {
     for at, output in outputs {
       invariant lost.size == scene.feeds.size
       invariant every id, listed in lost {
-        every loss in listed { is_lost(scene, sheet, id, loss) }
+        every loss in listed { is_lost(rig, scene, sheet, id, loss) }
       }
 
       invariant every i in 0..done {
         every other in outputs {
-          is_kept_or_listed(scene, sheet, lost, Voice { source: sources[i], output: other })
+          is_kept_or_listed(rig, scene, sheet, lost, Voice { source: sources[i], output: other })
         }
       }
 
       invariant every i in 0..at {
-        is_kept_or_listed(scene, sheet, lost, Voice { source, output: outputs[i] })
+        is_kept_or_listed(rig, scene, sheet, lost, Voice { source, output: outputs[i] })
       }
 
       if not sheet.is_meant_for(source, output) { continue }

@@ -298,15 +298,37 @@ fn Church.listeners(self, source: Text) -> List<Text> {
   outputs.filter(output => @must_hear(source, output) or @may_hear(source, output))
 }
 
-// Takes a link out of the church, and lists who is no longer heard, or heard dry, where they must
-// or may be.
-fn Church.lost_without(self, link: Link) -> List<Text> {
+// The paths that take a source to its own channels, directly or through the socket.
+fn Church.own_cables(self, source: Text) -> List<List<Link>> {
+  strips
+    .flat_map(strip => @paths(source, strip))
+    .filter(path => path[1..].all(link => link.from == "Box"))
+}
+
+// The church once a source is back, and every mute and fader of its own channels is open.
+fn Church.on_return(self, source: Text) -> Church {
+  own = @own_cables(source).map(path => path[path.size - 1].to)
+  acting = @knobs.filter(knobs => knobs.members.any(member => own.has(member)))
+  @opening(
+    acting.map(knobs => "the mute of {knobs.name}")
+      + acting.filter(knobs => knobs.fader is none).map(knobs => "the fader of {knobs.name}")
+  )
+}
+
+// Whether an output no longer hears a source, or hears it dry, once a link is taken out.
+fn Church.needs(self, link: Link, source: Text, output: Text) -> Bool {
   closed = Church { ..self, links: @links.filter(other => other != link) }
+  @reaches(source, output) != closed.reaches(source, output)
+    or @reaches_dry(source, output) != closed.reaches_dry(source, output)
+}
+
+// Lists who needs a link to be heard where they must or may be, now or on their return.
+fn Church.lost_without(self, link: Link) -> List<Text> {
   sources.flat_map(source => {
     @listeners(source)
       .filter(output => {
-        @reaches(source, output) != closed.reaches(source, output)
-          or @reaches_dry(source, output) != closed.reaches_dry(source, output)
+        @needs(link, source, output)
+          or (@away.has(source) and @on_return(source).needs(link, source, output))
       })
       .map(output => "{source} in {output}")
   })
@@ -621,13 +643,19 @@ test "reports and traces match the model where there are effects" (seed: u64, ef
   }
 }
 
+// Leaves out where to close a leak, and what that would cost.
+fn without_point(entry: Str) -> Text {
+  entry.lines()
+    .filter(line => not line.contains("Gets through at") and not line.contains("also silences"))
+    .join("\n")
+}
+
 // The leaks and loops, apart from where to close a leak, which does depend on the effects.
 fn Church.leaks_and_loops(self) -> List<Text> {
   @report()
     .split_text("\n\n  ")
     .filter(block => block.starts_with("LEAK") or block.starts_with("LOOP"))
-    .flat_map(block => block.lines().map(line => copy line))
-    .filter(line => not line.contains("Gets through at") and not line.contains("also silences"))
+    .map(block => without_point(block))
 }
 
 test "marking effects hides no leak and no loop" (seed: u64, effects_seed: u64) {
@@ -673,17 +701,31 @@ fn Church.entries(self) -> List<Text> {
     .filter(block => not block.starts_with("NO RULES"))
 }
 
-test "being away only takes out the entries that say a source must be heard" (
+test "being away only takes out the entries that say a source must be heard, and protects its return" (
   seed: u64,
   away_seed: u64,
 ) {
   for church in varied(seed) {
     present = with_effects(church, ~away_seed)
     absent = with_away(present, away_seed)
-    expect absent.entries() == present.entries().filter(entry => {
+    kept = present.entries().filter(entry => {
       not absent.away.any(source => entry.contains(" must hear {source}, "))
     })
+
+    expect absent.entries().map(entry => without_point(entry))
+      == kept.map(entry => without_point(entry))
+    expect absent.entries() == kept or absent.away.any(source => absent.on_return(source) != absent)
   }
+}
+
+test "the made-up churches have leaks whose point would cut off a return" {
+  changed = List.filled_by(1000, seed => u64(seed)).count(seed => {
+    present = with_effects(with_closed_groups(made_up(seed), ~seed), seed + 1)
+    compare(with_away(present, seed + 2)).count("also silences")
+      > present.report().count("also silences")
+  })
+
+  expect changed >= 10
 }
 
 test "being away changes no trace, and nothing in another scene" (seed: u64, away_seed: u64) {

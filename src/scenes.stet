@@ -109,6 +109,15 @@ pub spec fn Scene.goes_through(self, id: FeedId, control: Control) -> Bool {
   }
 }
 
+// Whether a control is a mute or a fader of a place, or of one of its groups.
+pub spec fn Scene.acts_on(self, control: Control, place: PlaceId) -> Bool {
+  place < @places.size and match control {
+    :mute(strip) | :fader(strip) => strip == place
+    :group_mute(group) | :group_fader(group) => @places[place].groups.has(group)
+    :send(_) => false
+  }
+}
+
 pub spec fn Scene.is_closed(self, control: Control) -> Bool {
   match control {
     :mute(place) => place < @places.size and @places[place].controls.is_muted
