@@ -1,15 +1,14 @@
 # Notes
 
 ## Open questions
-- The ticket on `Away:` says that `check` "can skip" a source that is away, but an empty microphone still
-  picks up the room. Rules 3, 6 and 8 outrank that, so it can still leak, be doubled, and be listed under
-  `Closing it also silences`. Should any of those be dropped?
 - If a scene's only rules are `must hear` for sources that are away, nothing is checked in it, so it gets
   `NO RULES` (rule 12), whether they can be heard or not. Should that entry have its own words?
 
 ## Rules that must always hold
 A path is *wet* if it goes through an effect, and otherwise *dry*. A voice is *wanted* in a scene if
-an output must hear it there, and its source isn't away.
+an output must hear it there, and its source isn't away. A source's *own channels* are the channels and
+buses that it's cabled to, directly or through sockets. Its *return* is the scene with every mute and fader
+that acts on those opened, a group's for all of its members, and with all other controls as they are.
 
 1. Lowering a control never silences a feed tapped before it.
 2. Every reported leak comes with an unbroken path from source to output in that scene.
@@ -22,7 +21,8 @@ an output must hear it there, and its source isn't away.
 7. A misspelled name or a line that can't be understood stops the check. It never gives an all-clear.
    So does a send whose level is digits alone and isn't zero, since that could be a second bus.
 8. Closing the point named for a leak never takes a source, or its last dry path, from an output that
-   must or may hear it, unless the report says so, and then it lists exactly what is lost.
+   must or may hear it, unless the report says so, and then it lists exactly what is lost. For a
+   source that is away, that holds both as the scene stands and on its return.
 9. The point named for a leak is on its path, and is safe whenever any point on that path is.
 10. Each line of the sheet holds in every scene that it is for, and in no other.
 11. A check exits with 0 only if every scene that was asked for is well, and its report leaves out no
@@ -54,6 +54,8 @@ an output must hear it there, and its source isn't away.
   `Too quiet below` counts.
 - `Away:` isn't a rule, and excuses no mistake. "Must" against "must not" is still one for a source that
   is away, and so is a sheet with nothing but `Away:` lines.
+- Each source's return is judged alone, as if anyone else who is away were still away. What it opens
+  protects only that source.
 - Where the sheet says nothing about a source and an output, only doubling is reported.
 - Each source and output gets one finding at most: a leak outranks doubling, and doubling outranks
   being too quiet. At most two paths are shown, so check again after a fix.

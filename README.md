@@ -21,8 +21,9 @@ The first of those begins:
 
 A cable or send is *safe* if, with it alone closed, every output still hears each source that it hears
 now and that the sheet says it must or may hear in that scene, and still by a dry path (see
-[Effects](#effects)) if it has one now. The point named for a leak is a safe one whenever its `Path` has
-one. Otherwise the report says what closing it would cost:
+[Effects](#effects)) if it has one now. For a source that is [away](#when-someone-is-away), the same has
+to hold on its return. The point named for a leak is a safe one whenever its `Path` has one. Otherwise the
+report says what closing it would cost:
 
         Gets through at: the cable from Main to Hall (cables.txt:8)
         Closing it also silences: Pastor in Hall, Choir in Hall
@@ -140,9 +141,15 @@ A source that is away isn't a wanted voice. It isn't `MISSING`, `EFFECT ONLY` or
     Worship: ok (checked 2 must hear, 2 must not hear; away: Choir, Drums)
 
 An empty microphone still picks up the room, so it can still be a `LEAK` or `DOUBLED`, and its `must not
-hear` rules are counted. The point named for a leak still protects it, ready for its return. A scene
-whose only rules are to hear those who are away has nothing to check, and gets `NO RULES`. `trace` takes
-no notice of who is away.
+hear` rules are counted. A scene whose only rules are to hear those who are away has nothing to check, and
+gets `NO RULES`. `trace` takes no notice of who is away.
+
+The point named for a leak protects a source that is away twice: as the scene stands, and as on its
+*return*, with every mute and fader that acts on its own channels opened. Its *own channels* are the
+channels and buses that it's cabled to, directly or through sockets. A group's control opens for all of its
+members. A voice that is lost either way makes the point unsafe, and is listed once. **Other closed
+controls, including sends that are off, stay closed.** So if you silence someone by turning off their send,
+or by muting a bus further on, closing the point can cut off their return with no warning.
 
 ## Effects
 A line such as this in cables.txt marks channels, buses or sockets as effects. Other lines have to name
@@ -231,13 +238,13 @@ it silences it. A voice is *wanted* in an output that must hear it, unless its s
 - A source that is away is never `MISSING`, `EFFECT ONLY` or `TOO QUIET`. It is a `LEAK` or `DOUBLED`
   exactly when it would be anyway, and every other source has the same problems as it would anyway.
 
-**Each entry** (src/checks.stet, src/causes.stet, src/risks.stet)
+**Each entry** (src/checks.stet, src/causes.stet, src/losses.stet, src/risks.stet)
 - A source that has an open path to an output that mustn't hear it is always a `LEAK`, and nothing else
   is. The paths printed for it are unbroken and open.
 - The point printed for a leak is on its `Path`, and is safe if any point on that path is. `Closing it
   also silences` lists exactly the voices that would lose their last open path, or their last dry one, to
-  an output that must or may hear them. Both cover only voices that are heard now. So if someone is away
-  and their channel is muted, closing the point can cut them off for when they return, with no warning.
+  an output that must or may hear them. Both cover voices that are heard now, and those that are away and
+  would be heard on their return. So closing the point never cuts off a return that isn't listed.
 - A wanted voice is `MISSING` exactly when it has no open path, and `EFFECT ONLY` exactly when it has
   only wet ones, of which one is printed. For both, the `Blocked path` is dry and is wired from the source
   to the output, and the controls printed are exactly the closed ones on it. The sound gets to the channel

@@ -28,7 +28,7 @@ pub spec fn is_heard_dry(scene: Scene, source: PlaceId, output: PlaceId) -> Bool
 // Whether a path is open and dry, and there is no dry way round any part of it.
 pub spec fn is_only_path(scene: Scene, path: [FeedId], source: PlaceId, output: PlaceId) -> Bool {
   is_dry_path(scene, path, source, output)
-    and every id in path { is_unavoidable(scene, id, source, output, :dry) }
+    and every id in path { is_unavoidable(scene, id, source, output, :dry, []) }
 }
 
 pub spec fn is_heard_once(scene: Scene, source: PlaceId, output: PlaceId) -> Bool {

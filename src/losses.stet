@@ -1,7 +1,7 @@
 // Works out which voices would be lost if one cable or send were closed.
-import ./checks { Voice, is_heard, is_heard_dry }
+import ./checks { Voice }
 import ./own_channels { opens_on_return }
-import ./paths { is_unavoidable }
+import ./paths { is_open_path_with, is_unavoidable }
 import ./rigs { Rig }
 import ./scenes { Control, FeedId, PlaceId, Scene, Scope }
 import ./sheets { Sheet }
@@ -11,16 +11,29 @@ import ./wiring { is_wired_path }
 // hear it dry. A source that is away is also judged as on its return.
 pub spec fn is_lost(rig: Rig, scene: Scene, sheet: Sheet, closed: FeedId, loss: Voice) -> Bool {
   sheet.wish(loss.source, loss.output) is some(:wanted | :allowed)
-    and (is_needed(scene, closed, loss.source, loss.output)
+    and (is_needed(scene, closed, loss, [])
       or (sheet.away.has(loss.source)
         and (is_needed_on_return(rig, scene, closed, loss, :wet_or_dry)
           or is_needed_on_return(rig, scene, closed, loss, :dry))))
 }
 
 // Whether closing a feed would take the last open path, or the last dry one.
-spec fn is_needed(scene: Scene, id: FeedId, source: PlaceId, output: PlaceId) -> Bool {
-  (is_heard(scene, source, output) and is_unavoidable(scene, id, source, output, :wet_or_dry))
-    or (is_heard_dry(scene, source, output) and is_unavoidable(scene, id, source, output, :dry))
+spec fn is_needed(scene: Scene, id: FeedId, voice: Voice, opened: [Control]) -> Bool {
+  takes_last_path(scene, id, voice, :wet_or_dry, opened)
+    or takes_last_path(scene, id, voice, :dry, opened)
+}
+
+spec fn takes_last_path(
+  scene: Scene,
+  id: FeedId,
+  voice: Voice,
+  scope: Scope,
+  opened: [Control],
+) -> Bool {
+  is_unavoidable(scene, id, voice.source, voice.output, scope, opened) and any path: List<FeedId> {
+    is_open_path_with(scene, path, voice.source, voice.output, opened)
+      and scene.is_within(scope, path)
+  }
 }
 
 // Whether a path will carry a voice once the mutes and faders of its own channels are opened.
@@ -110,20 +123,60 @@ pub fn by_feed(rig: Rig, scene: Scene, sheet: Sheet) -> List<List<Voice>> {
         is_kept_or_listed(rig, scene, sheet, lost, Voice { source, output: outputs[i] })
       }
 
-      if not sheet.is_meant_for(source, output) { continue }
-      record(edit lost, find_needed(scene, source, output), Voice { source, output })
+      voice = Voice { source, output }
+      record(edit lost, find_costly(rig, scene, sheet, voice), voice)
     }
   }
 
   lost
 }
 
-fn find_needed(scene: Scene, source: PlaceId, output: PlaceId) -> List<FeedId> {
-  claim every id: FeedId { result.has(id) == is_needed(scene, id, source, output) }
+// Returns each feed whose closing would lose a voice, once.
+fn find_costly(rig: Rig, scene: Scene, sheet: Sheet, voice: Voice) -> List<FeedId> {
+  claim every id: FeedId { result.has(id) == is_lost(rig, scene, sheet, id, voice) }
+
+  if not sheet.is_meant_for(voice.source, voice.output) { return [] }
+  now = find_needed(scene, voice, [])
+  if not sheet.away.has(voice.source) { return now }
+
+  opened = own_channels.opened_on_return(rig, scene, voice.source)
+  proof opening_is_returning(rig, scene, voice, :wet_or_dry, opened)
+  proof opening_is_returning(rig, scene, voice, :dry, opened)
+  if opened.is_empty() { return now }
+  now + find_needed(scene, voice, opened).filter(id => not now.has(id))
+}
+
+proof fn opening_is_returning(
+  rig: Rig,
+  scene: Scene,
+  voice: Voice,
+  scope: Scope,
+  opened: [Control],
+) {
+  require every control: Control {
+    opened.has(control)
+      == (scene.is_closed(control) and opens_on_return(rig, scene, voice.source, control))
+  }
+
+  claim every id: FeedId {
+    takes_last_path(scene, id, voice, scope, opened)
+      == is_needed_on_return(rig, scene, id, voice, scope)
+  }
+
+  prove every path: List<FeedId> {
+    is_open_on_return(rig, scene, path, voice, scope)
+      == (is_open_path_with(scene, path, voice.source, voice.output, opened)
+        and scene.is_within(scope, path))
+  }
+}
+
+fn find_needed(scene: Scene, voice: Voice, opened: [Control]) -> List<FeedId> {
+  claim every id: FeedId { result.has(id) == is_needed(scene, id, voice, opened) }
 
   // If there is a dry path, then a feed that every path takes is among these.
-  dry = paths.find_unavoidable(scene, source, output, :dry)
-  if dry.is_empty() { paths.find_unavoidable(scene, source, output) } else { dry }
+  dry = paths.find_unavoidable(scene, voice.source, voice.output, :dry, opened)
+  if not dry.is_empty() { return dry }
+  paths.find_unavoidable(scene, voice.source, voice.output, :wet_or_dry, opened)
 }
 
 fn record(edit lost: List<List<Voice>>, feeds: [FeedId], loss: Voice) {

@@ -719,7 +719,7 @@ test "being away only takes out the entries that say a source must be heard, and
 }
 
 test "the made-up churches have leaks whose point would cut off a return" {
-  changed = List.filled_by(1000, seed => u64(seed)).count(seed => {
+  changed = List.filled_by(2000, seed => u64(seed)).count(seed => {
     present = with_effects(with_closed_groups(made_up(seed), ~seed), seed + 1)
     compare(with_away(present, seed + 2)).count("also silences")
       > present.report().count("also silences")

@@ -58,24 +58,27 @@ pub fn find(
   to: PlaceId,
   scope: Scope = :wet_or_dry,
   avoided: FeedId? = none,
+  opened: [Control] = [],
 ) -> List<FeedId>? {
   require from < scene.places.size, to < scene.places.size
   claim if result is some(path) {
-    is_open_path(scene, path, from, to) and scene.is_within(scope, path) and avoids(path, avoided)
+    is_open_path_with(scene, path, from, to, opened)
+      and scene.is_within(scope, path)
+      and avoids(path, avoided)
   }
 
   claim if result is some(path) { is_direct(scene, path, from) }
 
   claim if result is none {
     every path: List<FeedId> {
-      not (is_open_path(scene, path, from, to)
+      not (is_open_path_with(scene, path, from, to, opened)
         and scene.is_within(scope, path)
         and avoids(path, avoided))
     }
   }
 
   bounds = Bounds { scope, avoided }
-  path_to(scene, spread(scene, from, bounds, []), bounds, [], from, to)
+  path_to(scene, spread(scene, from, bounds, opened), bounds, opened, from, to)
 }
 
 // Returns those of `targets` that an open path leads to, in one search.
@@ -115,7 +118,7 @@ pub fn find_second(
   }
 
   claim if result is none {
-    every id in first { is_unavoidable(scene, id, from, to, scope) }
+    every id in first { is_unavoidable(scene, id, from, to, scope, []) }
   }
 
   for id in first {
@@ -131,29 +134,37 @@ pub fn find_unavoidable(
   from: PlaceId,
   to: PlaceId,
   scope: Scope = :wet_or_dry,
+  opened: [Control] = [],
 ) -> List<FeedId> {
   require from < scene.places.size, to < scene.places.size
   claim every id: FeedId {
     result.has(id)
-      == (is_unavoidable(scene, id, from, to, scope) and any path: List<FeedId> {
-        is_open_path(scene, path, from, to) and scene.is_within(scope, path)
+      == (is_unavoidable(scene, id, from, to, scope, opened) and any path: List<FeedId> {
+        is_open_path_with(scene, path, from, to, opened) and scene.is_within(scope, path)
       })
   }
 
-  path = find(scene, from, to, scope) else return []
+  path = find(scene, from, to, scope, opened: opened) else return []
 
   // A feed that every path takes is on this one, so no other needs to be tried.
   prove every id: FeedId {
-    path.has(id) or not is_unavoidable(scene, id, from, to, scope)
+    path.has(id) or not is_unavoidable(scene, id, from, to, scope, opened)
   }
 
-  path.filter(id => not has_way_round(scene, id, from, to, scope))
+  path.filter(id => not has_way_round(scene, id, from, to, scope, opened))
 }
 
-fn has_way_round(scene: Scene, id: FeedId, from: PlaceId, to: PlaceId, scope: Scope) -> Bool {
-  claim result == not is_unavoidable(scene, id, from, to, scope)
+fn has_way_round(
+  scene: Scene,
+  id: FeedId,
+  from: PlaceId,
+  to: PlaceId,
+  scope: Scope,
+  opened: [Control],
+) -> Bool {
+  claim result == not is_unavoidable(scene, id, from, to, scope, opened)
 
-  find(scene, from, to, scope, avoided: id) is not none
+  find(scene, from, to, scope, avoided: id, opened: opened) is not none
 }
 
 pub spec fn is_unavoidable(
@@ -162,9 +173,12 @@ pub spec fn is_unavoidable(
   from: PlaceId,
   to: PlaceId,
   scope: Scope,
+  opened: [Control],
 ) -> Bool {
   every path: List<FeedId> {
-    if is_open_path(scene, path, from, to) and scene.is_within(scope, path) { path.has(id) }
+    if is_open_path_with(scene, path, from, to, opened) and scene.is_within(scope, path) {
+      path.has(id)
+    }
   }
 }
 

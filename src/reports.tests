@@ -155,3 +155,57 @@ test "a leak is a leak however quiet it is" {
   sheet = "Nobody may hear: Pastor\nToo quiet below: -40"
   expect report_on(sheet, "[Ch 1]\nfader: -90\nsend: Main").contains("LEAK: Hall hears Pastor")
 }
+
+// Talkback leaks to the stream, and no point on its path is safe if anyone else needs that cable.
+fn silenced_with(cable_lines: Str, away: Str, scene_file: Str) -> Text? {
+  rig = rigs.read("""
+    mics: Choir, Drums, Talkback
+    sockets: Box, Splitter, Pedal
+    channels: Ch 1, Ch 2
+    buses: Sub, Band
+    outputs: Earpieces, Stream
+    effects: Pedal
+    Talkback -> Band -> Earpieces
+    Band -> Stream
+    {cable_lines}
+    """)
+  sheet = "Stream must hear: Drums, Choir\nOnly Earpieces may hear: Talkback\nAway: {away}"
+  report = check(rig, saved_scene(rig, sheet, scene_file)).text
+  copy (try report.cut_text("also silences: ").1).lines()[0]
+}
+
+test "a return opens each channel or bus that a source is cabled to, through any sockets" {
+  cable_lines = each(
+    "Drums -> Box -> Splitter -> Ch 1 -> Band",
+    "Drums -> Pedal -> Ch 1 -> Band",
+    "Drums -> Sub -> Band",
+    "Drums -> Box -> Splitter -> Box\nSplitter -> Ch 2\nSplitter -> Sub -> Band",
+  )
+  scene = "[Ch 1]\nmuted: yes\n[Ch 2]\nmuted: yes\n[Sub]\nfader: off"
+  expect silenced_with(cable_lines, "Drums", scene) == "Drums in Stream"
+}
+
+test "a return opens a strip further on only by a group that it shares with an own channel" {
+  chain = "Drums -> Ch 1 -> Sub -> Band"
+  expect silenced_with(chain, "Drums", "[Sub]\nmuted: yes") is none
+  expect silenced_with(chain, "Drums", "[group: Kit]\nmembers: Sub\nmuted: yes") is none
+  expect silenced_with(chain, "Drums", "[group: Kit]\nmembers: Sub, Ch 1\nmuted: yes")
+    == "Drums in Stream"
+}
+
+test "each return is judged alone, and only for the source that returns" {
+  chain = "Drums -> Ch 1 -> Ch 2 -> Band\nChoir -> Ch 2"
+  expect silenced_with(chain, "Drums, Choir", "[Ch 2]\nmuted: yes") == "Choir in Stream"
+  expect silenced_with(chain, "Choir", "[Ch 2]\nmuted: yes") == "Choir in Stream"
+}
+
+test "a voice that is lost both now and on its return is listed once, in the usual order" {
+  cable_lines = "Drums -> Ch 1, pre-mute -> Band\nChoir -> Ch 2 -> Band"
+  expect silenced_with(cable_lines, "Drums, Choir", "[Ch 1]\nmuted: yes\n[Ch 2]\nmuted: yes")
+    == "Choir in Stream, Drums in Stream"
+}
+
+test "a voice that is lost now is listed, though it would have another way on its return" {
+  cable_lines = "Drums -> Ch 1, pre-mute -> Band\nCh 1 -> Stream"
+  expect silenced_with(cable_lines, "Drums", "[Ch 1]\nmuted: yes") == "Drums in Stream"
+}

@@ -181,6 +181,10 @@ pub fn Scene.closed_controls(self, id: FeedId) -> [Control] {
 
 // The closed mutes and faders of a place, and of its groups.
 pub fn Scene.closed_at(self, place: PlaceId) -> List<Control> {
+  claim every control: Control {
+    result.has(control) == (@acts_on(control, place) and @is_closed(control))
+  }
+
   @controls_before(place, :post_fader).filter(control => @level(control) is :off)
 }
 
