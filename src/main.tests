@@ -1102,3 +1102,53 @@ test "a leak's point keeps clear of the way that someone who is away will need" 
   expect run_with_effects("check church", drummer_away, "Worship", scene, cable_list)
     == CommandResult { exit_code: 1, stdout: "{report}\n" }
 }
+
+const foyer_cables = """
+  mics: Pastor, Talkback
+  channels: Ch 1, Ch 2
+  buses: Main, Ears
+  outputs: Hall, Earpieces, Foyer
+  Pastor -> Ch 1
+  Talkback -> Ch 2
+  Main -> Hall
+  Ears -> Earpieces
+  Main -> Foyer
+  """
+
+const broken_loop =
+  "[Ch 1]\nsend: Ears\n[Ch 2]\nsend: Ears\n[Main]\nsend: Ears\n[Ears]\nsend: Main, off"
+
+test "advice that would make a loop says so, after any new leaks" with scenarios {
+  sheet = "Hall must hear: Pastor\nHall must not hear: Talkback"
+  report = """
+    Sermon: 1 problem (checked 1 must hear, 1 must not hear)
+
+      MISSING: Hall must hear Pastor, but doesn't (sheet.txt:1)
+        Stops at: the send from Ears to Main (scenes/Sermon.txt:8), which is off
+        Opening this also leaks: Talkback in Hall
+        Opening this also makes a loop
+        Blocked path: Pastor -> Ch 1 -> Ears -> Main -> Hall
+    """
+  expect_problems(foyer_cables, sheet, broken_loop, report)
+}
+
+test "a trace only warns of a loop for an output that must hear the source" with scenarios {
+  report = """
+    Pastor in Sermon:
+
+      Hall: not heard
+        Stops at: the send from Ears to Main (scenes/Sermon.txt:8), which is off
+        Opening this also makes a loop
+        Blocked path: Pastor -> Ch 1 -> Ears -> Main -> Hall
+
+      Earpieces: heard
+        Path: Pastor -> Ch 1 -> Ears -> Earpieces
+
+      Foyer: not heard
+        Stops at: the send from Ears to Main (scenes/Sermon.txt:8), which is off
+        Blocked path: Pastor -> Ch 1 -> Ears -> Main -> Foyer
+    """
+  command = "trace church Sermon Pastor"
+  expect run_with_effects(command, "Hall must hear: Pastor", "Sermon", broken_loop, foyer_cables)
+    == CommandResult { stdout: "{report}\n" }
+}
