@@ -513,7 +513,14 @@ fn Church.expect_advice(self, block: Str, source: Text, output: Text) {
   leaks: List<Text> = if is_wanted { @new_leaks(shut) } else { [] }
   warning: List<Text> = if leaks.is_empty() { [] } else { [leaks.join(", ")] }
   expect after(block, "Opening this also leaks: ") == warning
-  expect leaks.is_empty() or block.contains("leaks: {warning[0]}\n    Blocked path: ")
+
+  // The harm: they do as it says and get feedback, or hold back for fear of feedback that can't
+  // come.
+  makes_loop = is_wanted and @makes_loop(shut)
+  loop_line = if makes_loop { "    Opening this also makes a loop\n" } else { "" }
+  expect block.count("makes a loop") == if makes_loop { 1 } else { 0 }
+  expect block.contains("\n{loop_line}    Blocked path: ")
+  expect leaks.is_empty() or block.contains("leaks: {warning[0]}\n{loop_line}    Blocked path: ")
 
   // The harm: they are sent to a risky control, or to one more, when there was no need.
   risky = @to_open(@links).filter(control => is_wanted and not @new_leaks([control]).is_empty())
@@ -524,8 +531,17 @@ fn Church.expect_advice(self, block: Str, source: Text, output: Text) {
   expect counts.min() == (shut.count(control => risky.has(control)), shut.size)
 }
 
+fn Church.open_loops(self) -> List<List<Link>> {
+  (strips + ["Box"]).flat_map(place => @paths(place, place)).filter(path => @is_open(path))
+}
+
+// Opening controls closes no loop, so there is a new one if there are more.
+fn Church.makes_loop(self, controls: [Text]) -> Bool {
+  @opening(controls).open_loops().size > @open_loops().size
+}
+
 fn Church.expect_loops(self, shown: [Text]) {
-  loops = (strips + ["Box"]).flat_map(place => @paths(place, place)).filter(path => @is_open(path))
+  loops = @open_loops()
   listed = loops.filter(path => shown.has(path_text(path)))
   expect listed.size == shown.size
   expect loops.all(path => path.all(link => listed.any(other => other.has(link))))
@@ -623,7 +639,7 @@ test "the made-up churches have every kind of finding" {
   all = churches.map(church => compare(church)).join("")
   for words in [
     "S: ok", "LEAK", "And at", "No cable", "TOO QUIET", "DOUBLED", "LOOP", "from before",
-    "also leaks",
+    "also leaks", "makes a loop",
   ] {
     expect all.count(words) >= 10
   }
