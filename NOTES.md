@@ -29,7 +29,8 @@ that acts on those opened, a group's for all of its members, and with all other 
     finding.
 12. A check never exits with 0 if a scene that it was asked for had no rules to check, or wasn't read.
 13. Opening the controls named for a voice that is missing or effect only gives it an open dry path, and
-    makes exactly the new leaks that its entry lists, wet or dry.
+    makes exactly the new leaks that its entry lists, wet or dry. It opens a loop that isn't open now
+    exactly when the entry says so.
 14. Marking something as an effect never hides a leak or a loop.
 15. A scene is `ok` only if every wanted voice has an open dry path.
 16. Effects change nothing for a folder that marks none: neither its reports nor their speed.

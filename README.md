@@ -42,18 +42,23 @@ named, and if opening them together makes new leaks, the report lists exactly th
         Opening this also leaks: Talkback in Hall, Talkback in Stream
         Blocked path: Pastor -> Ch 1 -> Ears -> Main -> Hall
 
+If opening them together would open a loop that isn't open now, anywhere in the mixer, the entry has one
+more line, just above `Blocked path`:
+
+        Opening this also makes a loop
+
 `trace` does the same for an output that must hear the source. For any other output, it shows the path
 with the fewest closed controls, wet or dry, and gives no warning. The advice has three
 limits:
-- Controls that only leak together don't change the choice of path. They get the warning, but another
-  path might have made no leak.
-- Each entry's advice is judged alone. Following two entries may make a leak that neither lists, so
-  follow one and then check again.
+- Loops, and controls that only leak together, don't change the choice of path. They get their warning,
+  but another path might have needed none.
+- Each entry's advice is judged alone. Following two entries may make a leak or a loop that neither warns
+  of, so follow one and then check again.
 - A group's mute or fader counts once, however many of its members are on the way. The counts are exact
   if a scene has up to 8 closed group mutes and faders, not counting groups in which no member is wired
   to another, by cables and sends that are open or closed. With more, the path may have more risky or
   closed controls than it needs. It still has no risky one if any path has none, opening its controls
-  still brings the voice back, and the warning is still exact.
+  still brings the voice back, and the warnings are still exact.
 
 `patchcheck` exits with 0 if all is well, 1 if `check` found problems, 2 if a file or the command has a
 mistake, and 3 if the report couldn't be written. It never changes a file.
@@ -238,7 +243,7 @@ it silences it. A voice is *wanted* in an output that must hear it, unless its s
 - A source that is away is never `MISSING`, `EFFECT ONLY` or `TOO QUIET`. It is a `LEAK` or `DOUBLED`
   exactly when it would be anyway, and every other source has the same problems as it would anyway.
 
-**Each entry** (src/checks.stet, src/causes.stet, src/losses.stet, src/risks.stet)
+**Each entry** (src/checks.stet, src/causes.stet, src/losses.stet, src/risks.stet, src/loops.stet)
 - A source that has an open path to an output that mustn't hear it is always a `LEAK`, and nothing else
   is. The paths printed for it are unbroken and open.
 - The point printed for a leak is on its `Path`, and is safe if any point on that path is. `Closing it
@@ -250,7 +255,8 @@ it silences it. A voice is *wanted* in an output that must hear it, unless its s
   to the output, and the controls printed are exactly the closed ones on it. The sound gets to the channel
   or bus where the first one acts, and opening them all gives the voice an open dry path.
 - Opening those controls makes exactly the new leaks that are listed with them, and none if there is no
-  list. That holds for any number of groups. It may also make a loop or double a voice, with no warning.
+  list. It makes a new loop exactly when the entry says so. Both hold for any number of groups. It may
+  also double a voice, with no warning.
 - `No cable or send leads` is printed only if the source isn't wired to the output at all, and `Only
   effects lead` only if it is, but always through an effect. The first place named is wired from the
   source, and the second to the output. With `Only effects lead`, both are by dry paths.

@@ -1,6 +1,7 @@
 // Names the point where a wanted signal stops, or an unwanted one gets through.
 import ./blocked_paths { Paths }
 import ./checks { Voice, is_heard, is_heard_dry }
+import ./loops { Breaks }
 import ./losses
 import ./own_channels
 import ./paths { is_open_path }
@@ -12,8 +13,8 @@ import ./wiring { has_feed, is_wired, is_wired_path }
 
 pub type Stop =
   // The signal gets as far as the first of these controls. Opening them all opens `path`, and
-  // makes `leaks`, which are only looked for if the output must hear the source.
-  | closed(path: List<FeedId>, controls: List<Control>, leaks: List<Voice>)
+  // makes `leaks` and perhaps a loop, which are only looked for if the output must hear the source.
+  | closed(path: List<FeedId>, controls: List<Control>, leaks: List<Voice>, makes_loop: Bool)
   // No cable or send could carry it, whatever was opened. The gap is between these two ends.
   | unwired(source_end: End, output_end: End)
   // Only wet paths could carry it. Neither end is at or past an effect.
@@ -75,7 +76,7 @@ pub spec fn is_real_stop(
   stop: Stop,
 ) -> Bool {
   match stop {
-    :closed(path, controls, _) => is_wired_path(scene, path, source, output, scope)
+    :closed(path, controls, _, _) => is_wired_path(scene, path, source, output, scope)
       and are_closed_along(scene, controls, path)
       and controls.size > 0
       and gets_as_far_as(scene, path, controls[0])
@@ -86,10 +87,12 @@ pub spec fn is_real_stop(
   }
 }
 
-// Whether a stop lists exactly the new leaks that opening its controls would make.
+// Whether a stop lists exactly the new leaks that opening its controls would make, and warns of a
+// loop exactly if they would make a new one.
 pub spec fn warns_exactly(rig: Rig, scene: Scene, sheet: Sheet, stop: Stop) -> Bool {
-  if stop is :closed(_, controls, leaks) {
+  if stop is :closed(_, controls, leaks, makes_loop) {
     risks.are_exact(rig, scene, sheet, controls, leaks)
+      and makes_loop == loops.adds_a_loop(scene, controls)
   } else {
     true
   }
@@ -101,13 +104,17 @@ pub data Survey {
   secrets: List<Secret>,
   chosen: Map<PlaceId, Paths> = Map(),
   wired: Map<PlaceId, List<Bool>> = Map(),
+  breaks: Breaks = [],
 }
 
 pub spec fn Survey.is_of(self, rig: Rig, scene: Scene, sheet: Sheet) -> Bool {
   opaque
   risks.are_all_secrets(rig, scene, sheet, @secrets)
     and blocked_paths.lead_from_each(scene, :dry, @chosen)
-    and every source, flags in @wired { wiring.are_reached_from(scene, :wet_or_dry, source, flags) }
+    and (every source, flags in @wired {
+      wiring.are_reached_from(scene, :wet_or_dry, source, flags)
+    })
+    and (@chosen.is_empty() or loops.are_all_breaks(scene, @breaks))
 }
 
 pub fn survey(rig: Rig, scene: Scene, sheet: Sheet, sources: [PlaceId]) -> Survey {
@@ -118,7 +125,7 @@ pub fn survey(rig: Rig, scene: Scene, sheet: Sheet, sources: [PlaceId]) -> Surve
   chosen = blocked_paths.find(scene, :dry, sources, risks.find_risky(scene, secrets))
   var wired = Map<PlaceId, List<Bool>>()
   for source in sources { wired[source] = wiring.reached(scene, source, :wet_or_dry) }
-  Survey { secrets, chosen, wired }
+  Survey { secrets, chosen, wired, breaks: loops.find_breaks(scene) }
 }
 
 // Explains why an output doesn't hear one of the sources that were surveyed. If it must hear it,
@@ -157,13 +164,9 @@ pub fn find_stop(
   }
 
   controls = closed_along(scene, path)
-  leaks: List<Voice> = if is_wanted {
-    risks.find_new_leaks(scene, surveyed.secrets, controls)
-  } else {
-    []
-  }
-
-  :closed(path, controls, leaks)
+  if not is_wanted { return :closed(path, controls, [], false) }
+  leaks = risks.find_new_leaks(scene, surveyed.secrets, controls)
+  :closed(path, controls, leaks, loops.would_add_one(scene, surveyed.breaks, controls))
 }
 
 // The closed controls on a path, each once, in the order that the signal meets them.
@@ -193,8 +196,9 @@ pub proof fn opening_the_named_controls_brings_the_voice_back(
   path: List<FeedId>,
   named: List<Control>,
   leaks: List<Voice>,
+  makes_loop: Bool,
 ) {
-  require is_real_stop(before, :dry, source, output, :closed(path, named, leaks))
+  require is_real_stop(before, :dry, source, output, :closed(path, named, leaks, makes_loop))
   require checks.are_wired_alike(before, after) and checks.have_same_effects(before, after)
   require every control: Control {
     if after.is_closed(control) { before.is_closed(control) and not named.has(control) }

@@ -32,22 +32,22 @@ fn wrong_turn_in(cable_lines: Str, scene_file: Str, meant_for: [PlaceId]) -> (Pl
 
 test "every closed control on the way is named, in order" {
   expect stop_in(cables, "[Main]\nfader: off\n[Ch 1]\nmuted: yes\nsend: Main, off")
-    == :closed([0, 1, 4, 2, 3], [:mute(channel), :send(4), :fader(main_bus)], [])
+    == :closed([0, 1, 4, 2, 3], [:mute(channel), :send(4), :fader(main_bus)], [], false)
 }
 
 test "a fader isn't blamed for a feed that is tapped before it" {
   expect stop_in(cables, "[Ch 1]\nfader: off\nsend: Main, pre-fader\n[Main]\nmuted: yes")
-    is :closed(_, [:mute(causes.main_bus)], [])
+    is :closed(_, [:mute(causes.main_bus)], [], false)
 }
 
 test "the path with the fewest closed controls is chosen, though it's longer" {
   scene = "[Ch 1]\nfader: off\nsend: Main, off\nsend: Ears, pre-fader\n[Ears]\nsend: Main, off"
-  expect stop_in(cables, scene) == :closed([0, 1, 5, 6, 2, 3], [:send(6)], [])
+  expect stop_in(cables, scene) == :closed([0, 1, 5, 6, 2, 3], [:send(6)], [], false)
 }
 
 test "a group that closes two strips on the way is named once" {
   expect stop_in(cables, "[Ch 1]\nsend: Main\n[group: All]\nmembers: Ch 1, Main\nmuted: yes")
-    is :closed(_, [:group_mute(0)], [])
+    is :closed(_, [:group_mute(0)], [], false)
 }
 
 test "with no send, the gap is inside the mixer" {
@@ -86,7 +86,7 @@ test "the controls that a pre-mute feed ignores are listed" {
 test "the blocked path is dry, though a wet one has fewer closed controls" {
   scene = "[Ch 1]\nfader: off\nsend: Main, off\nsend: Ears, pre-fader\n[Ears]\nsend: Main, off"
   expect stop_in("{cables}effect: Ears", scene)
-    == :closed([0, 1, 4, 2, 3], [:fader(channel), :send(4)], [])
+    == :closed([0, 1, 4, 2, 3], [:fader(channel), :send(4)], [], false)
 }
 
 test "where every path is wet, each side of the gap stops short of an effect" {

@@ -20,12 +20,12 @@ spec fn Writer.explains_leak(self, details: [Text], path: List<FeedId>) -> Bool 
   }
 }
 
-// Whether a missing voice's lines give each of its closed controls and then any new leaks, or both
-// sides of its gap.
+// Whether a missing voice's lines give each of its closed controls and then any new leaks and any
+// warning of a loop, or both sides of its gap.
 spec fn Writer.shows_stop(self, details: [Text], stop: Stop) -> Bool {
   match stop {
-    :closed(path, controls, leaks) => details.size
-        == controls.size + (if leaks.is_empty() { 1 } else { 2 })
+    :closed(path, controls, leaks, makes_loop) => details.size
+        == controls.size + (if leaks.is_empty() { 1 } else { 2 }) + (if makes_loop { 1 } else { 0 })
       and (every at, control in controls {
         if at == 0 {
           details[at] == "Stops at: {@closed(control)}"
@@ -35,6 +35,7 @@ spec fn Writer.shows_stop(self, details: [Text], stop: Stop) -> Bool {
       })
       and (leaks.is_empty()
         or details[controls.size] == "Opening this also leaks: {@voices(leaks)}")
+      and (not makes_loop or details[details.size - 2] == "Opening this also makes a loop")
       and details[details.size - 1] == "Blocked path: {@path(path)}"
     :unwired(near, far) => details.size == 2
       and details[0] == "Stops at: {@end(near, "feeds")}"

@@ -283,7 +283,7 @@ fn Writer.stop_lines(self, stop: Stop) -> List<Text> {
   claim @shows_stop(result, stop)
 
   match stop {
-    :closed(path, controls, leaks) => {
+    :closed(path, controls, leaks, makes_loop) => {
       var details = List<Text>()
       for index, control in controls {
         label = if index == 0 { "Stops at" } else { "And at" }
@@ -291,6 +291,7 @@ fn Writer.stop_lines(self, stop: Stop) -> List<Text> {
       }
 
       if not leaks.is_empty() { details.push("Opening this also leaks: {@voices(leaks)}") }
+      if makes_loop { details.push("Opening this also makes a loop") }
       details.push("Blocked path: {@path(path)}")
       details
     }

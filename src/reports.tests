@@ -209,3 +209,32 @@ test "a voice that is lost now is listed, though it would have another way on it
   cable_lines = "Drums -> Ch 1, pre-mute -> Band\nCh 1 -> Stream"
   expect silenced_with(cable_lines, "Drums", "[Ch 1]\nmuted: yes") == "Drums in Stream"
 }
+
+fn warns_of_loop(cable_lines: Str, scene_file: Str) -> Bool {
+  rig = rigs.read("{cables}\nbuses: Reverb, Delay\n{cable_lines}")
+  report = check(rig, saved_scene(rig, "Hall must hear: Pastor", scene_file)).text
+  expect report.count("Blocked path") == 1
+  report.contains("    Opening this also makes a loop\n    Blocked path")
+}
+
+test "a loop is warned of if it takes all of the controls together to open it" {
+  expect warns_of_loop("Ch 1 -> Ears\nMain -> Ears", "[Ears]\nsend: Main, off\n[Main]\nmuted: yes")
+}
+
+test "a loop is warned of if a group opens it, though the voice doesn't get to it" {
+  group = "[group: All]\nmembers: Ch 1, Delay\nmuted: yes"
+  expect warns_of_loop("Ch 1 -> Main\nDelay -> Delay", group)
+  expect not warns_of_loop("Ch 1 -> Main", "{group}\n[Delay]\nsend: Delay, off")
+}
+
+test "a loop that is open already isn't warned of, but a new one that crosses it is" {
+  ring = "Ch 1 -> Main -> Delay -> Main"
+  expect not warns_of_loop(ring, "[Ch 1]\nmuted: yes")
+  expect warns_of_loop("{ring} -> Ch 1", "[Ch 1]\nmuted: yes")
+}
+
+test "a voice that is effect only is warned of a wet loop" {
+  cable_lines = "effect: Reverb\nCh 1 -> Reverb -> Main\nReverb -> Ears -> Reverb\nCh 1 -> Ears"
+  scene = "[Ears]\nmuted: yes\nsend: Main"
+  expect warns_of_loop(cable_lines, scene)
+}
