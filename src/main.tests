@@ -1152,3 +1152,60 @@ test "a trace only warns of a loop for an output that must hear the source" with
   expect run_with_effects(command, "Hall must hear: Pastor", "Sermon", broken_loop, foyer_cables)
     == CommandResult { stdout: "{report}\n" }
 }
+
+test "a gap is put at a voice's own channel, and not at a splitter that it gets through"
+    with scenarios {
+  cable_list = """
+    mics: Pastor
+    sockets: Splitter, Stage 1
+    channels: Ch 1
+    buses: Main, Ears
+    outputs: Hall, Earpieces, Recorder
+    Pastor -> Splitter -> Stage 1 -> Ch 1
+    Splitter -> Recorder
+    Main -> Hall
+    Ears -> Earpieces
+    """
+  report = """
+    Sermon: 1 problem (checked 2 must hear, 0 must not hear)
+
+      MISSING: Hall must hear Pastor, but doesn't (sheet.txt:1)
+        Stops at: Ch 1, which feeds only Ears
+        No cable or send leads from there to Main, which is fed by nothing
+    """
+  expect_problems(cable_list, "Hall, Earpieces must hear: Pastor", "[Ch 1]\nsend: Ears", report)
+}
+
+test "a gap stays at the splitter if there are two own channels, but a wet one doesn't count"
+    with scenarios {
+  cable_list = """
+    mics: Pastor, Singer
+    sockets: Split 1, Split 2, Pedal
+    channels: Ch 1, Ch 2, Ch 3, Ch 4
+    buses: Main, Ears
+    outputs: Hall, Earpieces
+    effects: Pedal
+    Pastor -> Split 1 -> Ch 1
+    Split 1 -> Ch 2
+    Singer -> Split 2 -> Ch 3
+    Split 2 -> Pedal -> Ch 4
+    Main -> Hall
+    Ears -> Earpieces
+    """
+  sheet = "Hall must hear: Pastor, Singer"
+  scene = "[Ch 2]\nsend: Ears\n[Ch 3]\nsend: Ears\n[Ch 4]\nsend: Main"
+  report = """
+    Worship: 2 problems (checked 2 must hear, 0 must not hear)
+
+      MISSING: Hall must hear Pastor, but doesn't (sheet.txt:1)
+        Stops at: Split 1, which feeds only Ch 1, Ch 2
+        No cable or send leads from there to Main, which is fed by only Ch 4
+
+      EFFECT ONLY: Hall must hear Singer, but only gets it through an effect (sheet.txt:1)
+        Path: Singer -> Split 2 -> Pedal -> Ch 4 -> Main -> Hall
+        Stops at: Ch 3, which feeds only Ears
+        Only effects lead from there to Main, which is fed by only Ch 4
+    """
+  expect run_with_effects("check church", sheet, "Worship", scene, cable_list)
+    == CommandResult { exit_code: 1, stdout: "{report}\n" }
+}
