@@ -3,7 +3,7 @@ import ./blocked_paths { Paths }
 import ./checks { Voice, is_heard, is_heard_dry }
 import ./loops { Breaks }
 import ./losses
-import ./own_channels
+import ./own_channels { is_only_own }
 import ./paths { is_open_path }
 import ./rigs { Rig }
 import ./risks { Secret }
@@ -87,6 +87,20 @@ pub spec fn is_real_stop(
   }
 }
 
+// Whether the source's side of a gap is its own channel, if it has exactly one. Where only effects
+// lead across, that is one of those that it's cabled to by a dry path.
+pub spec fn names_own_channel(rig: Rig, scene: Scene, source: PlaceId, stop: Stop) -> Bool {
+  every place: PlaceId {
+    match stop {
+      :closed(_, _, _, _) => true
+      :unwired(near, _) =>
+        near.place == place or not is_only_own(rig, scene, source, place, :wet_or_dry)
+      :only_effects(near, _) =>
+        near.place == place or not is_only_own(rig, scene, source, place, :dry)
+    }
+  }
+}
+
 // Whether a stop lists exactly the new leaks that opening its controls would make, and warns of a
 // loop exactly if they would make a new one.
 pub spec fn warns_exactly(rig: Rig, scene: Scene, sheet: Sheet, stop: Stop) -> Bool {
@@ -146,6 +160,7 @@ pub fn find_stop(
   }
 
   claim if sheet.wish(source, output) == :wanted { warns_exactly(rig, scene, sheet, result) }
+  claim names_own_channel(rig, scene, source, result)
 
   // Only a trace asks about a voice that isn't wanted, and nobody is being told to open its path.
   is_wanted = sheet.wish(source, output) == :wanted

@@ -411,8 +411,17 @@ fn Church.expect_gap(self, block: Str, source: Text, output: Text) {
   is_wired = not @paths(source, output).is_empty()
   words = if is_wired { "Only effects lead" } else { "No cable or send leads" }
   far = after(block, "{words} from there to ")[0]
+
+  // The harm: a volunteer is sent to a splitter that works, and not to the one channel that it
+  // feeds.
+  own = @own_cables(source)
+    .filter(path => not is_wired or path.all(link => not @effects.has(link.to)))
+  channels = Set.of(own.map(path => path[path.size - 1].to))
+  expect channels.size != 1 or channels.has(near)
+
   if is_wired {
-    expect not @effects.has(near) and not @effects.has(far) and not @paths(near, far).is_empty()
+    expect not @effects.has(near) and not @effects.has(far)
+    expect channels.size == 1 or not @paths(near, far).is_empty()
     expect near == source or not @dry_paths(source, near).is_empty()
     expect far == output or not @dry_paths(far, output).is_empty()
   }

@@ -29,6 +29,18 @@ pub spec fn is_own(rig: Rig, scene: Scene, source: PlaceId, place: PlaceId, scop
   is_strip(rig, place) and is_cabled(rig, scene, source, place, scope)
 }
 
+pub spec fn is_only_own(
+  rig: Rig,
+  scene: Scene,
+  source: PlaceId,
+  place: PlaceId,
+  scope: Scope,
+) -> Bool {
+  is_own(rig, scene, source, place, scope) and every other: PlaceId {
+    other == place or not is_own(rig, scene, source, other, scope)
+  }
+}
+
 // Whether a control is a mute or a fader that acts on one of a source's own channels.
 pub spec fn opens_on_return(rig: Rig, scene: Scene, source: PlaceId, control: Control) -> Bool {
   any place: PlaceId {

@@ -50,6 +50,7 @@ spec fn Writer.explains_stop(self, details: [Text], source: PlaceId, output: Pla
   opaque
   any stop: Stop {
     @shows_stop(details, stop)
+      and causes.names_own_channel(@rig, @saved.scene, source, stop)
       and if @saved.sheet.wish(source, output) == :wanted {
         causes.is_real_stop(@saved.scene, :dry, source, output, stop)
           and causes.warns_exactly(@rig, @saved.scene, @saved.sheet, stop)
