@@ -14,7 +14,9 @@ that acts on those opened, a group's for all of its members, and with all other 
 2. Every reported leak comes with an unbroken path from source to output in that scene.
 3. A private channel never reaches an output that mustn't hear it without being reported.
 4. A wanted voice is reported missing exactly when no open path carries it, and as effect only exactly
-   when only wet ones do. The point that is named really stops it.
+   when only wet ones do. A control that is named really stops it. Two places that are named are only the
+   sides of a gap, and the sound may get further. The first is the source's own channel, if it has exactly
+   one. Where only effects lead across, only those that it's cabled to by a dry path count.
 5. Any open path that returns to its own start is reported as a loop, and nothing else is.
 6. A voice that arrives by two dry paths is reported as doubled, with both of them. So is an effect that
    some source reaches, if it arrives by two paths that go through no further effect.
@@ -62,7 +64,7 @@ that acts on those opened, a group's for all of its members, and with all other 
   being too quiet. At most two paths are shown, so check again after a fix.
 - The same files always give the same blocked path. If no cable or send could carry a missing voice,
   both sides of the gap are named, and either may be at or past an effect. If only wet paths could,
-  neither is.
+  neither is, so an own channel that is itself an effect doesn't count.
 - A source *reaches* an effect, and an effect reaches an output, by any open path, even one through
   another effect. So `Also through` lists an effect that is fed from a bus and returns to that bus.
 - An effect isn't a source: the sheet can't name it, and it can't be traced.

@@ -60,6 +60,16 @@ limits:
   closed controls than it needs. It still has no risky one if any path has none, opening its controls
   still brings the voice back, and the warnings are still exact.
 
+If no cable or send could carry the voice, the entry names the two sides of the gap:
+
+        Stops at: Ch 1, which feeds only Ears
+        No cable or send leads from there to Main, which is fed by nothing
+
+A source's *own channels* are the channels and buses that it's cabled to, directly or through sockets. If it
+has exactly one, `Stops at` names that. Otherwise it names where the source's cables branch or run out. **These
+are only the sides of a gap, and the sound may get further.** The files can't say where a missing cable or
+send belonged, so look along the whole way between the two.
+
 `patchcheck` exits with 0 if all is well, 1 if `check` found problems, 2 if a file or the command has a
 mistake, and 3 if the report couldn't be written. It never changes a file.
 
@@ -150,9 +160,8 @@ hear` rules are counted. A scene whose only rules are to hear those who are away
 gets `NO RULES`. `trace` takes no notice of who is away.
 
 The point named for a leak protects a source that is away twice: as the scene stands, and as on its
-*return*, with every mute and fader that acts on its own channels opened. Its *own channels* are the
-channels and buses that it's cabled to, directly or through sockets. A group's control opens for all of its
-members. A voice that is lost either way makes the point unsafe, and is listed once. **Other closed
+*return*, with every mute and fader that acts on its own channels opened. A group's control opens for all
+of its members. A voice that is lost either way makes the point unsafe, and is listed once. **Other closed
 controls, including sends that are off, stay closed.** So if you silence someone by turning off their send,
 or by muting a bus further on, closing the point can cut off their return with no warning.
 
@@ -179,7 +188,8 @@ same advice as for a missing voice:
         Stops at: the send from Ch 2 to Main (scenes/Worship.txt:3), which is off
         Blocked path: Singer -> Ch 2 -> Main -> Hall
 
-If every path that is wired is wet, the advice names both sides of the gap:
+If every path that is wired is wet, the advice names both sides of the gap. Here only the own channels that
+the source is cabled to by a dry path count, and the wet path may leave before the one that is named:
 
         Stops at: Ch 1, which feeds only Reverb
         Only effects lead from there to Main, which is fed by only Ch 2, Reverb
@@ -259,7 +269,8 @@ it silences it. A voice is *wanted* in an output that must hear it, unless its s
   also double a voice, with no warning.
 - `No cable or send leads` is printed only if the source isn't wired to the output at all, and `Only
   effects lead` only if it is, but always through an effect. The first place named is wired from the
-  source, and the second to the output. With `Only effects lead`, both are by dry paths.
+  source, and the second to the output. With `Only effects lead`, both are by dry paths. If the source
+  has exactly one own channel (by a dry path, with `Only effects lead`), that is the first place.
 - A voice that isn't a leak is `DOUBLED` exactly when it has more than one open dry path, and two of them
   are printed. Going round a loop doesn't count as another path. The same holds for an effect that some
   source reaches, and no other effect is reported.
@@ -275,8 +286,8 @@ it silences it. A voice is *wanted* in an output that must hear it, unless its s
 - The phrases for a name, a cable, a send, a control, a path, a gap and a list of voices. The proofs
   say which of them an entry holds, and not that it is spelled rightly or has the right line number.
 - Which point is preferred when several or none are safe, which controls are risky, which blocked path
-  has the fewest risky and closed controls, how far along the cables each side of a gap is put, that
-  effects join the two sides that are named, and that a path is a shortest one.
+  has the fewest risky and closed controls, where a side of a gap is put when it isn't an only own
+  channel, and that a path is a shortest one.
 - The order of entries, of lost voices and of new leaks, that none is repeated, the counts and the names
   of those away in a scene's first line, what is printed between scenes, and the lines `Not checked`,
   `Splits into`, `And`, `Through`, `Turned down at` and `… from before that`. So are `trace`, including

@@ -20,8 +20,8 @@ pub type Stop =
   // Only wet paths could carry it. Neither end is at or past an effect.
   | only_effects(source_end: End, output_end: End)
 
-// Where the cables from a source, or back from an output, come to the mixer, branch or run out.
-// `neighbors` are the places that lie one feed further on.
+// One side of a gap: a source's only own channel, or else where the cables from a source, or back
+// from an output, come to the mixer, branch or run out. `neighbors` lie one feed further on.
 pub data End { place: PlaceId, neighbors: List<PlaceId> }
 
 type Direction = forward | backward
@@ -172,7 +172,7 @@ pub fn find_stop(
 
   path = found else {
     scope: Scope = if surveyed.wired[source][output] { :dry } else { :wet_or_dry }
-    near = find_end(rig, scene, scope, source, :forward)
+    near = find_source_end(rig, scene, scope, source)
     far = find_end(rig, scene, scope, output, :backward)
     proof wiring.wires_join(scene, source, near.place, far.place, scope)
     return if scope is :dry { :only_effects(near, far) } else { :unwired(near, far) }
@@ -220,6 +220,22 @@ pub proof fn opening_the_named_controls_brings_the_voice_back(
   }
 
   claim paths.is_dry_path(after, path, source, output)
+}
+
+fn find_source_end(rig: Rig, scene: Scene, scope: Scope, source: PlaceId) -> End {
+  require source < scene.places.size and scene.admits(scope, source)
+  claim scene.lets_in(scope, result.place) and is_wired(scene, source, result.place, scope)
+  claim every place: PlaceId {
+    result.neighbors.has(place) == has_feed(scene, result.place, place)
+  }
+
+  claim every place: PlaceId {
+    result.place == place or not is_only_own(rig, scene, source, place, scope)
+  }
+
+  [channel] = own_channels.find(rig, scene, source, scope).keys()
+    else return find_end(rig, scene, scope, source, :forward)
+  End { place: channel, neighbors: find_neighbors(scene, channel, :forward) }
 }
 
 fn find_end(rig: Rig, scene: Scene, scope: Scope, start: PlaceId, direction: Direction) -> End {

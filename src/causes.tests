@@ -104,3 +104,21 @@ test "where every path is wet, each side of the gap stops short of an effect" {
 test "where no path is wired at all, effects don't move the gap" {
   expect stop_in("{cables}effects: Box, Main", "") == stop_in(cables, "")
 }
+
+test "an own channel may be a bus, and counts once however many cables lead to it" {
+  expect stop_in("Pastor -> Box -> Ears\nPastor -> Ears\nBox -> Stream", "")
+    is :unwired(End { place: causes.ears, .. }, _)
+}
+
+test "with no own channel, or with two, the gap is where the cables branch" {
+  second = each("Box -> Amp", "Box -> Ch 1\nBox -> Amp -> Ears")
+  expect stop_in("Pastor -> Box -> Stream\n{second}", "")
+    is :unwired(End { place: causes.box, .. }, _)
+}
+
+test "an own channel past an effect only counts where no path is wired at all" {
+  cable_lines = "{cables}Pastor -> Stream\neffect: {each("Box", "Ch 1")}"
+  expect stop_in(cable_lines, "") is :unwired(End { place: causes.channel, .. }, _)
+  expect stop_in(cable_lines, "[Ch 1]\nsend: Main")
+    is :only_effects(End { place: causes.pastor, .. }, _)
+}
