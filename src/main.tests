@@ -966,10 +966,33 @@ test "a scene isn't all clear if its only rules are to hear those who are away" 
   report = """
     Worship: 1 problem (checked 0 must hear, 0 must not hear; away: Drums)
 
-      NO RULES: the sheet doesn't say who must or must not be heard in this scene
+      NO RULES: everyone who must be heard in this scene is away
     """
   expect run_with_band("check church", "Away: Drums\nHall must hear: Drums", scene)
     == CommandResult { exit_code: 1, stdout: "{report}\n" }
+}
+
+test "only a scene that has a rule to hear someone says that they are all away" with scenarios {
+  stdout = """
+    Sermon: 1 problem (checked 0 must hear, 0 must not hear; away: Pastor)
+
+      NO RULES: everyone who must be heard in this scene is away
+
+    Vigil: 1 problem (checked 0 must hear, 0 must not hear; away: Pastor)
+
+      NO RULES: the sheet doesn't say who must or must not be heard in this scene
+
+    """
+  files: [(Str, [u8]); 4] = [
+    ("church/cables.txt", cables),
+    ("church/sheet.txt", "Away: Pastor\n[Sermon]\nHall must hear: Pastor"),
+    ("church/scenes/Sermon.txt", "[Ch 1]\nsend: Main"),
+    ("church/scenes/Vigil.txt", "[Ch 1]\nsend: Main"),
+  ]
+
+  scenarios.run(main, autostart: false, files: files, () => {
+    expect run_command("check church") == CommandResult { exit_code: 1, stdout }
+  })
 }
 
 test "a trace takes no notice of who is away" with scenarios {
