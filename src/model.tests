@@ -573,6 +573,8 @@ fn compare(church: Church) -> Text {
   expect report.lines()[0]
     .ends_with("(checked {wanted} must hear, {forbidden} must not hear{ending}")
   expect report.contains("NO RULES") == (wanted + forbidden == 0)
+  expect report.contains("NO RULES: everyone who must be heard in this scene is away\n")
+    == (wanted + forbidden == 0 and church.asks.any(ask => ask.is_wanted))
 
   var problem_count = loops.size + report.count("NO RULES")
   var doubled = List<Int>()

@@ -115,9 +115,15 @@ spec fn Writer.tells_loop(self, entry: Entry, path: List<FeedId>) -> Bool {
   loops.is_loop(@saved.scene, path) and entry.title == "LOOP: {@path(path)}"
 }
 
+// Whether a scene has nothing to check, and an entry gives the true reason.
 spec fn Writer.tells_no_rules(self, entry: Entry) -> Bool {
   opaque
-  not @saved.sheet.asks_something() and entry.title.starts_with("NO RULES: ")
+  not @saved.sheet.asks_something()
+    and if @saved.sheet.wants_someone() {
+      entry.title == "NO RULES: everyone who must be heard in this scene is away"
+    } else {
+      entry.title == "NO RULES: the sheet doesn't say who must or must not be heard in this scene"
+    }
 }
 
 spec fn Writer.is_true(self, entry: Entry) -> Bool {

@@ -43,6 +43,11 @@ pub spec fn Sheet.asks_something(self) -> Bool {
   }
 }
 
+// Whether some output must hear some source, even one that is away.
+pub spec fn Sheet.wants_someone(self) -> Bool {
+  any pair: (PlaceId, PlaceId) { @wish(pair.0, pair.1) == :wanted }
+}
+
 // Counts the rules of one kind, except any "must hear" for a source that is away.
 pub fn Sheet.count(self, wish: Wish) -> Int {
   @rules.count((pair, rule) => rule.wish == wish and not (wish is :wanted and @away.has(pair.0)))
