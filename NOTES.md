@@ -1,8 +1,7 @@
 # Notes
 
 ## Open questions
-- If a scene's only rules are `must hear` for sources that are away, nothing is checked in it, so it gets
-  `NO RULES` (rule 12), whether they can be heard or not. Should that entry have its own words?
+None.
 
 ## Rules that must always hold
 A path is *wet* if it goes through an effect, and otherwise *dry*. A voice is *wanted* in a scene if
@@ -30,6 +29,7 @@ that acts on those opened, a group's for all of its members, and with all other 
 11. A check exits with 0 only if every scene that was asked for is well, and its report leaves out no
     finding.
 12. A check never exits with 0 if a scene that it was asked for had no rules to check, or wasn't read.
+    `NO RULES` says that everyone is away exactly when the scene has a `must hear` rule.
 13. Opening the controls named for a voice that is missing or effect only gives it an open dry path, and
     makes exactly the new leaks that its entry lists, wet or dry. It opens a loop that isn't open now
     exactly when the entry says so.
@@ -38,7 +38,7 @@ that acts on those opened, a group's for all of its members, and with all other 
 16. Effects change nothing for a folder that marks none: neither its reports nor their speed.
 17. A scene never fails because someone who is away can't be heard.
 18. Being away in one scene changes nothing in another, and nothing in a trace.
-19. A folder with nobody away gets the same reports as it did before sources could be away.
+19. The rules for those who are away change nothing for a folder with nobody away.
 
 ## Other rules
 - Whatever goes into a socket comes out of all of its cables. So each input of a stage box, and each

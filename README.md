@@ -156,8 +156,10 @@ A source that is away isn't a wanted voice. It isn't `MISSING`, `EFFECT ONLY` or
     Worship: ok (checked 2 must hear, 2 must not hear; away: Choir, Drums)
 
 An empty microphone still picks up the room, so it can still be a `LEAK` or `DOUBLED`, and its `must not
-hear` rules are counted. A scene whose only rules are to hear those who are away has nothing to check, and
-gets `NO RULES`. `trace` takes no notice of who is away.
+hear` rules are counted. `trace` takes no notice of who is away. A scene whose only rules are to hear those
+who are away has nothing to check, so it still has a problem:
+
+      NO RULES: everyone who must be heard in this scene is away
 
 The point named for a leak protects a source that is away twice: as the scene stands, and as on its
 *return*, with every mute and fader that acts on its own channels opened. A group's control opens for all
@@ -247,7 +249,8 @@ it silences it. A voice is *wanted* in an output that must hear it, unless its s
 - Each source that leaks, or is missing, effect only, doubled or too quiet, gets an entry for every output
   where that happens. So does a doubled effect.
 - Each cable and send of any open loop is shown in some `LOOP`.
-- A scene with no wanted voice and no "must not" rule gets `NO RULES` as its first entry.
+- A scene with no wanted voice and no "must not" rule gets `NO RULES` as its first entry. It says that
+  everyone is away exactly when the scene has a `must hear` rule.
 - A scene is `ok` only if every wanted voice has an open dry path.
 - Marking effects hides no leak and no loop.
 - A source that is away is never `MISSING`, `EFFECT ONLY` or `TOO QUIET`. It is a `LEAK` or `DOUBLED`

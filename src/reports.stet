@@ -84,7 +84,12 @@ fn Writer.no_rules_entries(self) -> List<Entry> {
   claim every entry in result { @tells_no_rules(entry) }
 
   if @saved.sheet.count(:wanted) > 0 or @saved.sheet.count(:forbidden) > 0 { return [] }
-  title = "NO RULES: the sheet doesn't say who must or must not be heard in this scene"
+  title: Text = if @saved.sheet.has_must_hear() {
+    "NO RULES: everyone who must be heard in this scene is away"
+  } else {
+    "NO RULES: the sheet doesn't say who must or must not be heard in this scene"
+  }
+
   [Entry { title, details: [] }]
 }
 

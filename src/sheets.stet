@@ -48,6 +48,12 @@ pub spec fn Sheet.wants_someone(self) -> Bool {
   any pair: (PlaceId, PlaceId) { @wish(pair.0, pair.1) == :wanted }
 }
 
+pub fn Sheet.has_must_hear(self) -> Bool {
+  claim result == @wants_someone()
+
+  @rules.any((_, rule) => rule.wish is :wanted)
+}
+
 // Counts the rules of one kind, except any "must hear" for a source that is away.
 pub fn Sheet.count(self, wish: Wish) -> Int {
   @rules.count((pair, rule) => rule.wish == wish and not (wish is :wanted and @away.has(pair.0)))
