@@ -57,6 +57,20 @@ expect_count 47 'Gets through at: the send from Bus 1 to '
 expect_count 47 'Closing it also silences: '
 expect_count 1 "silences: $(seq -s ', ' -f 'Mic %g in Out 48' 1 127)\$"
 
+# The buses make one ring, which only the mute of Bus 1 breaks. Every voice is missing.
+awk 'BEGIN {
+  for (c = 1; c < 128; c++) print "[Ch " c "]\nsend: Bus 1"
+  for (b = 1; b <= 48; b++) print "[Bus " b "]\nsend: Bus " (b % 48 + 1) (b == 1 ? "\nmuted: yes" : "")
+}' > church/scenes/Ring.txt
+
+code=0
+"$PROGRAM" check church Ring > out || code=$?
+[ "$code" = 1 ] || { echo "expected exit code 1, but got $code"; exit 1; }
+
+expect_count 1 '^Ring: 6,096 problems'
+expect_count 6096 'Opening this also makes a loop$'
+rm church/scenes/Ring.txt
+
 # Everyone is away. Nobody is missing any more, and all that can be heard is still judged.
 { seq -f 'Away: Mic %g' 128 -1 1; cat church/sheet.txt; } > sheet
 mv sheet church/sheet.txt
@@ -71,3 +85,16 @@ expect_count 0 'MISSING'
 expect_count 1 '^Bad: 256 problems'
 expect_count 1 '^Shared: 47 problems'
 expect_count 47 'Closing it also silences: '
+
+# They are all muted too, except the one that leaks, and each return is still protected.
+{
+  printf '[group: Away]\nmuted: yes\n'
+  seq -f 'members: Ch %g' 1 127
+} >> church/scenes/Shared.txt
+
+code=0
+"$PROGRAM" check church Shared > out || code=$?
+[ "$code" = 1 ] || { echo "expected exit code 1, but got $code"; exit 1; }
+
+expect_count 47 'Closing it also silences: '
+expect_count 1 "silences: $(seq -s ', ' -f 'Mic %g in Out 48' 1 127)\$"
