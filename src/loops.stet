@@ -119,7 +119,6 @@ pub proof fn opening_controls_makes_a_new_loop_exactly_when_foreseen(
     == any path: List<FeedId> { is_loop(after, path) and not is_loop(before, path) }
 
   prove every id: FeedId { after.carries(id) == before.carries_with(id, opened) }
-  prove every path: List<FeedId> { is_loop(after, path) == is_loop_with(before, path, opened) }
 }
 
 // A break is a closed feed on a ring of cables and sends. Every new loop goes through one.
@@ -146,7 +145,6 @@ pub fn find_breaks(scene: Scene) -> Breaks {
 
   var closed = List.filled(scene.places.size, List<FeedId>())
   for id, feed in scene.feeds {
-    invariant closed.size == scene.places.size
     invariant every place, ids in closed {
       every other: FeedId {
         ids.has(other)

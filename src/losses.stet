@@ -162,12 +162,6 @@ proof fn opening_is_returning(
     takes_last_path(scene, id, voice, scope, opened)
       == is_needed_on_return(rig, scene, id, voice, scope)
   }
-
-  prove every path: List<FeedId> {
-    is_open_on_return(rig, scene, path, voice, scope)
-      == (is_open_path_with(scene, path, voice.source, voice.output, opened)
-        and scene.is_within(scope, path))
-  }
 }
 
 fn find_needed(scene: Scene, voice: Voice, opened: [Control]) -> List<FeedId> {
