@@ -1,7 +1,8 @@
 # Notes
 
 ## Open questions
-None.
+- `Only effects lead from there` follows a source's only dry own channel, even where the wet path leaves
+  before that channel and nothing at all leads on from it. Should that line have other words there?
 
 ## Rules that must always hold
 A path is *wet* if it goes through an effect, and otherwise *dry*. A voice is *wanted* in a scene if

@@ -75,7 +75,8 @@ mistake, and 3 if the report couldn't be written. It never changes a file.
 
 A check of all scenes lists each subfolder of scenes/, and each file there that isn't a .txt file, as
 `Not checked`, and then exits with 1. Hidden files, whose names begin with a dot, are ignored. A check
-of one scene isn't affected by any of these, or by another scene that has no rules.
+of one scene isn't affected by any of these, or by another scene that has no rules. But a subfolder whose
+name ends in .txt is taken for a scene that can't be read, and stops every check.
 
 ## The folder
 All of the files are plain UTF-8 text. Capitals and extra spaces don't matter, and a line that
@@ -219,6 +220,7 @@ that went to both channels would be `DOUBLED`.
   no members aren't mistakes, so a scene can be `ok` only because something was left out of it.
 - A mute cuts a pre-fader feed. If your mixer's doesn't, write that feed as `pre-mute`, or a leak
   through it will be hidden.
+- `send: Aux 1, 0` is one send at 0 dB, even if there is a bus called `Aux 0` or `0`.
 - Only `off` is silent. A private channel at -90 dB is still a leak, and a wanted voice at -90 dB counts
   as heard unless the sheet has a line such as `Too quiet below: -40`.
 - Crossed loops are listed only until every cable and send of any loop is shown. Three buses that all
@@ -282,9 +284,9 @@ it silences it. A voice is *wanted* in an output that must hear it, unless its s
 - Lowering a fader, or muting, never silences a cable or send that is tapped before it.
 
 **Where the proofs stop.** These are only tested:
-- Splitting a file into lines and names, matching a name to its place or its scene, reading a level,
-  and turning cables.txt and each scene's own file into places, effects, cables, sends and settings. The
-  proofs take these as they come.
+- Splitting a file into lines and names, matching a name to its place or its scene, reading a level
+  (and refusing digits alone in a send), and turning cables.txt and each scene's own file into places,
+  effects, cables, sends and settings. The proofs take these as they come.
 - That every mistake is noticed, that a good folder is accepted, and reading the command line.
 - The phrases for a name, a cable, a send, a control, a path, a gap and a list of voices. The proofs
   say which of them an entry holds, and not that it is spelled rightly or has the right line number.
@@ -307,4 +309,6 @@ effects or with 16. With every voice missing, that can take far longer: the slow
 by hand took 95 seconds (see REVIEWS.md). With 48 channels and 16 buses and every voice missing, 20
 scenes take under a second, or up to three with 100 closed groups. The slowest case that was found at
 that size takes seven: every microphone goes through a chain of all 64 channels and buses, which was
-built so that every mix of 8 closed groups has to be tried.
+built so that every mix of 8 closed groups has to be tried. Looking for new loops is slowest where every
+voice is missing, every bus has a send to every other, and one group mutes them all. There 20 scenes took
+0.3 seconds with 48 channels and 16 buses, and up to 40 with 128 and 48.
