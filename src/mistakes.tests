@@ -75,19 +75,20 @@ test "a file that is gone is refused, and so is a folder in place of a scene" {
 type Number = Int where 1 <= it <= 99
 
 // How a mixer might name its buses, as in "Aux 2", "Mix 02" or just "2".
-data Naming { stem: Text, width: Int }
-
-const namings: List<Naming> = [
-  Naming { stem: "Aux ", width: 1 },
-  Naming { stem: "Mix ", width: 2 },
-  Naming { stem: "", width: 1 },
-  Naming { stem: "", width: 2 },
-]
+table Naming  | stem: Str | width: Int {
+  aux         | "Aux "    | 1
+  mix         | "Mix "    | 2
+  bare        | ""        | 1
+  bare_padded | ""        | 2
+}
 
 // People write "Aux 1, 2" for two buses. Wherever a line takes that for one bus, what the other
 // carries goes unchecked. So each of these folders has to be refused, or to mean what it says.
-test "a list of numbered names is refused, or read whole" (first: Number, others: List<Number>) {
-  naming = each(namings)
+test "a list of numbered names is refused, or read whole" (
+  naming: Naming,
+  first: Number,
+  others: List<Number>,
+) {
   numbers = Set.of([first] + others.first_items(2)).keys().map(n => n.zero_pad(naming.width))
   names = numbers.map(number => "{naming.stem}{number}")
   listed = "{naming.stem}{numbers.join(each(", ", ","))}"
