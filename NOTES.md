@@ -1,45 +1,37 @@
 # Notes
 
-## Open questions
-- `Only effects lead from there` follows a source's only dry own channel, even where the wet path leaves
-  before that channel and nothing at all leads on from it. Should that line have other words there?
-
 ## Rules that must always hold
-A path is *wet* if it goes through an effect, and otherwise *dry*. A voice is *wanted* in a scene if
-an output must hear it there, and its source isn't away. A source's *own channels* are the channels and
-buses that it's cabled to, directly or through sockets. Its *return* is the scene with every mute and fader
-that acts on those opened, a group's for all of its members, and with all other controls as they are.
+README.md defines the words that these use: *open*, *wet*, *dry*, *wanted*, *safe*, *own channels* and
+*return*.
 
 1. Lowering a control never silences a feed tapped before it.
-2. Every reported leak comes with an unbroken path from source to output in that scene.
-3. A private channel never reaches an output that mustn't hear it without being reported.
+2. A source never reaches an output that mustn't hear it without being reported as a leak, and every
+   reported leak comes with an unbroken path from source to output in that scene. Marking something as an
+   effect never hides one.
+3. Closing the point named for a leak never takes a source, or its last dry path, from an output that
+   must or may hear it, unless the report says so, and then it lists exactly what is lost. For a source
+   that is away, that holds both as the scene stands and on its return. The point is on the leak's path,
+   and is safe whenever any point on that path is.
 4. A wanted voice is reported missing exactly when no open path carries it, and as effect only exactly
-   when only wet ones do. A control that is named really stops it. Two places that are named are only the
-   sides of a gap, and the sound may get further. The first is the source's own channel, if it has exactly
-   one. Where only effects lead across, only those that it's cabled to by a dry path count.
-5. Any open path that returns to its own start is reported as a loop, and nothing else is.
-6. A voice that arrives by two dry paths is reported as doubled, with both of them. So is an effect that
+   when only wet ones do, so a scene is `ok` only if every wanted voice has an open dry path. A control
+   that is named really stops it. Two places that are named are only the sides of a gap, and the sound may
+   get further. The first is the source's own channel, if it has exactly one. Where only effects lead
+   across, only those that it's cabled to by a dry path count.
+5. Opening the controls named for a voice that is missing or effect only gives it an open dry path, and
+   makes exactly the new leaks that its entry lists, wet or dry. It opens a loop that isn't open now
+   exactly when the entry says so.
+6. A scene never fails because someone who is away can't be heard.
+7. A voice that arrives by two dry paths is reported as doubled, with both of them. So is an effect that
    some source reaches, if it arrives by two paths that go through no further effect.
-7. A misspelled name or a line that can't be understood stops the check. It never gives an all-clear.
-   So does a send whose level is digits alone and isn't zero, since that could be a second bus.
-8. Closing the point named for a leak never takes a source, or its last dry path, from an output that
-   must or may hear it, unless the report says so, and then it lists exactly what is lost. For a
-   source that is away, that holds both as the scene stands and on its return.
-9. The point named for a leak is on its path, and is safe whenever any point on that path is.
-10. Each line of the sheet holds in every scene that it is for, and in no other.
-11. A check exits with 0 only if every scene that was asked for is well, and its report leaves out no
-    finding.
-12. A check never exits with 0 if a scene that it was asked for had no rules to check, or wasn't read.
-    `NO RULES` says that everyone is away exactly when the scene has a `must hear` rule.
-13. Opening the controls named for a voice that is missing or effect only gives it an open dry path, and
-    makes exactly the new leaks that its entry lists, wet or dry. It opens a loop that isn't open now
-    exactly when the entry says so.
-14. Marking something as an effect never hides a leak or a loop.
-15. A scene is `ok` only if every wanted voice has an open dry path.
-16. Effects change nothing for a folder that marks none: neither its reports nor their speed.
-17. A scene never fails because someone who is away can't be heard.
-18. Being away in one scene changes nothing in another, and nothing in a trace.
-19. The rules for those who are away change nothing for a folder with nobody away.
+8. Any open path that returns to its own start is reported as a loop, and nothing else is. Marking
+   something as an effect never hides one.
+9. Each line of the sheet holds in every scene that it is for, and in no other. That goes for `Away:`
+   lines too, which change nothing in a trace.
+10. A misspelled name or a line that can't be understood stops the check. It never gives an all-clear.
+    So does a send whose level is digits alone and isn't zero, since that could be a second bus.
+11. A check exits with 0 only if every scene that was asked for was read, had rules to check and is well,
+    and its report leaves out no finding. `NO RULES` says that everyone is away exactly when the scene has
+    a `must hear` rule.
 
 ## Other rules
 - Whatever goes into a socket comes out of all of its cables. So each input of a stage box, and each
@@ -53,11 +45,8 @@ that acts on those opened, a group's for all of its members, and with all other 
 - A scene with a comma in its name gets the rules at the top of the sheet. A heading that spells its
   name is a mistake, even if it could be read as a list of other scenes.
 - A level has at most two decimal places and no exponent, and `-inf` means `off`.
-- Every line of the sheet has to hold, so a scene's own lines add to those at the top and never
-  replace them. "Must" against "must not" is a mistake, "may" gives way to either, and the strictest
-  `Too quiet below` counts.
-- `Away:` isn't a rule, and excuses no mistake. "Must" against "must not" is still one for a source that
-  is away, and so is a sheet with nothing but `Away:` lines.
+- "Must" against "must not" is a mistake, even for a source that is away. `Away:` isn't a rule, so a sheet
+  with nothing but `Away:` lines is a mistake too.
 - Each source's return is judged alone, as if anyone else who is away were still away. What it opens
   protects only that source.
 - Where the sheet says nothing about a source and an output, only doubling is reported.
