@@ -1,26 +1,58 @@
 // These tests run the real main on a simulated machine.
 import server/scenarios { CommandResult, run_command, start_command }
 
-const cables =
-  "mics: Pastor\nchannels: Ch 1\nbuses: Main\noutputs: Hall\nPastor -> Ch 1\nMain -> Hall"
+with scenarios
 
-fn with_church(scene: fn()) {
-  files: [(Str, [u8]); 5] = [
-    ("church/cables.txt", cables),
-    ("church/sheet.txt", "Hall must hear: Pastor"),
-    ("church/scenes/Sermon.txt", "[Ch 1]\nsend: Main"),
-    ("church/scenes/Vigil.scn", ""),
-    ("church/scenes/Worship.txt", "[Ch 1]\nsend: Main\nmuted: yes"),
-  ]
+// The folder church/. Each of `scenes` is the name of a file in scenes/, and its text.
+data Folder { cables: Text, sheet: Text, scenes: List<(Text, Text)> }
 
-  scenarios.run(main, autostart: false, files: files, scene)
+fn Folder.new(cables: Str, sheet: Str, scenes: [(Str, Str)]) -> Folder {
+  Folder { cables, sheet, scenes: scenes.map(((name, text)) => (copy name, copy text)) }
 }
 
-const good_sermon = "Sermon: ok (checked 1 must hear, 0 must not hear)\n"
+// Runs `steps` on a new machine that has this folder.
+fn Folder.visit(self, steps: fn()) {
+  paths = @scenes.map(((name, _)) => "church/scenes/{name}")
+  var files: List<(Str, [u8])> = [("church/cables.txt", @cables), ("church/sheet.txt", @sheet)]
+  for at, (_, text) in @scenes { files.push((paths[at], text)) }
+  scenarios.run(main, autostart: false, files: files, steps)
+}
 
-test "every scene is checked, and a problem in any exits with 1" with scenarios {
-  stdout = """
+fn Folder.run(self, command: Str) -> CommandResult {
+  var outcome = CommandResult {}
+  @visit(() => { outcome = run_command(command) })
+  outcome
+}
+
+fn succeeded(report: Str) -> CommandResult { CommandResult { stdout: "{report}\n" } }
+
+fn found_problems(report: Str) -> CommandResult {
+  CommandResult { exit_code: 1, stdout: "{report}\n" }
+}
+
+fn refused(message: Str) -> CommandResult {
+  CommandResult { exit_code: 2, stderr: "patchcheck: {message}\n" }
+}
+
+const pastor_cables =
+  "mics: Pastor\nchannels: Ch 1\nbuses: Main\noutputs: Hall\nPastor -> Ch 1\nMain -> Hall"
+
+const church = Folder {
+  cables: pastor_cables,
+  sheet: "Hall must hear: Pastor",
+  scenes: [
+    ("Sermon.txt", "[Ch 1]\nsend: Main"),
+    ("Vigil.scn", ""),
+    ("Worship.txt", "[Ch 1]\nsend: Main\nmuted: yes"),
+  ],
+}
+
+const good_sermon = "Sermon: ok (checked 1 must hear, 0 must not hear)"
+
+test "every scene is checked, and a problem in any exits with 1" {
+  report = """
     {good_sermon}
+
     Worship: 1 problem (checked 1 must hear, 0 must not hear)
 
       MISSING: Hall must hear Pastor, but doesn't (sheet.txt:1)
@@ -28,25 +60,16 @@ test "every scene is checked, and a problem in any exits with 1" with scenarios 
         Blocked path: Pastor -> Ch 1 -> Main -> Hall
 
     Not checked: scenes/Vigil.scn isn't a .txt file
-
     """
-  with_church(() => {
-    expect run_command("check church") == CommandResult { exit_code: 1, stdout }
-  })
+  expect church.run("check church") == found_problems(report)
 }
 
-test "one scene can be checked alone" with scenarios {
-  with_church(() => {
-    expect run_command("check church sermon") == CommandResult { stdout: good_sermon }
-  })
+test "one scene can be checked alone" {
+  expect church.run("check church sermon") == succeeded(good_sermon)
 }
 
-fn refused(message: Str) -> CommandResult {
-  CommandResult { exit_code: 2, stderr: "patchcheck: {message}\n" }
-}
-
-test "bad input exits with 2, and prints no report" with scenarios {
-  with_church(() => {
+test "bad input exits with 2, and prints no report" {
+  church.visit(() => {
     expect run_command("check chapel") == refused("chapel/cables.txt: no such file or folder")
     expect run_command("check church Vigil")
       == refused(`there is no scene called "Vigil". The scenes are Sermon, Worship`)
@@ -58,25 +81,24 @@ test "bad input exits with 2, and prints no report" with scenarios {
   })
 }
 
-test "a report that can't be written exits with 3" with scenarios {
-  with_church(() => {
+test "a report that can't be written exits with 3" {
+  church.visit(() => {
     process = start_command("check church")
     process.close_output()
     expect process.wait_for_exit(1m) == 3
   })
 }
 
-test "a trace follows one source, and exits with 0 even if it stops" with scenarios {
-  stdout = """
+test "a trace follows one source, and exits with 0 even if it stops" {
+  report = """
     Pastor in Worship:
 
       Hall: not heard
         Stops at: the mute of Ch 1, which is on
         Blocked path: Pastor -> Ch 1 -> Main -> Hall
-
     """
-  with_church(() => {
-    expect run_command("trace church worship pastor") == CommandResult { stdout }
+  church.visit(() => {
+    expect run_command("trace church worship pastor") == succeeded(report)
     expect run_command("trace church Worship Main")
       == refused(`there is no source called "Main". The sources are Pastor`)
   })
@@ -97,19 +119,7 @@ const talkback_cables = """
 
 const talkback_sheet = "Only Earpieces may hear: Talkback\nHall, Stream must hear: Choir, Pastor"
 
-fn expect_problems(cable_list: Str, sheet: Str, scene: Str, report: Str) {
-  files: [(Str, [u8]); 3] = [
-    ("church/cables.txt", cable_list),
-    ("church/sheet.txt", sheet),
-    ("church/scenes/Sermon.txt", scene),
-  ]
-
-  scenarios.run(main, autostart: false, files: files, () => {
-    expect run_command("check church") == CommandResult { exit_code: 1, stdout: "{report}\n" }
-  })
-}
-
-test "a leak isn't blamed on the hall's cable when a send can be closed at no cost" with scenarios {
+test "a leak isn't blamed on the hall's cable when a send can be closed at no cost" {
   scene =
     "[Ch 1]\nsend: Main\n[Ch 2]\nsend: Main\n[Main]\nsend: Ears\n[Ch 3]\nsend: Ears\nsend: Main"
   report = """
@@ -129,11 +139,11 @@ test "a leak isn't blamed on the hall's cable when a send can be closed at no co
         Path: Talkback -> Ch 3 -> Ears -> Earpieces
         Another path: Talkback -> Ch 3 -> Main -> Ears -> Earpieces
     """
-  expect_problems(talkback_cables, talkback_sheet, scene, report)
+  folder = Folder(talkback_cables, talkback_sheet, [("Sermon.txt", scene)])
+  expect folder.run("check church") == found_problems(report)
 }
 
-test "with no safe point on its path, a leak lists the voices that closing it would cost"
-    with scenarios {
+test "with no safe point on its path, a leak lists the voices that closing it would cost" {
   scene = "[Ch 1]\nsend: Main\n[Ch 2]\nsend: Main\n[Main]\nsend: Ears\n[Ch 3]\nsend: Main"
   report = """
     Sermon: 2 problems (checked 4 must hear, 2 must not hear)
@@ -148,10 +158,11 @@ test "with no safe point on its path, a leak lists the voices that closing it wo
         Closing it also silences: Pastor in Stream, Choir in Stream
         Path: Talkback -> Ch 3 -> Main (pre-fader) -> Stream
     """
-  expect_problems(talkback_cables, talkback_sheet, scene, report)
+  folder = Folder(talkback_cables, talkback_sheet, [("Sermon.txt", scene)])
+  expect folder.run("check church") == found_problems(report)
 }
 
-test "a microphone's own cable is named when it's the only safe point" with scenarios {
+test "a microphone's own cable is named when it's the only safe point" {
   shared_receiver = """
     mics: Pastor, Vestry
     sockets: Receiver
@@ -171,10 +182,11 @@ test "a microphone's own cable is named when it's the only safe point" with scen
         Gets through at: the cable from Vestry to Receiver (cables.txt:7)
         Path: Vestry -> Receiver -> Ch 1 -> Main -> Hall
     """
-  expect_problems(shared_receiver, sheet, scene, report)
+  folder = Folder(shared_receiver, sheet, [("Sermon.txt", scene)])
+  expect folder.run("check church") == found_problems(report)
 }
 
-test "a voice that is already missing isn't lost by closing a leak" with scenarios {
+test "a voice that is already missing isn't lost by closing a leak" {
   sheet = "Only Hall may hear: Choir\nStream must hear: Pastor"
   scene = "[Ch 1]\nmuted: yes\nsend: Main\n[Ch 2]\nsend: Main"
   report = """
@@ -188,10 +200,11 @@ test "a voice that is already missing isn't lost by closing a leak" with scenari
         Stops at: the mute of Ch 1, which is on
         Blocked path: Pastor -> Ch 1 -> Main (pre-fader) -> Stream
     """
-  expect_problems(talkback_cables, sheet, scene, report)
+  folder = Folder(talkback_cables, sheet, [("Sermon.txt", scene)])
+  expect folder.run("check church") == found_problems(report)
 }
 
-test "a safe point where the leak goes astray is preferred to an earlier safe one" with scenarios {
+test "a safe point where the leak goes astray is preferred to an earlier safe one" {
   scene = "[Ch 1]\nsend: Main\n[Ch 2]\nsend: Main\n[Ch 3]\nsend: Ears\nsend: Reverb\n[Reverb]\nsend: Ears\n[Ears]\nsend: Main"
   report = """
     Sermon: 3 problems (checked 4 must hear, 2 must not hear)
@@ -212,11 +225,11 @@ test "a safe point where the leak goes astray is preferred to an earlier safe on
         Path: Talkback -> Ch 3 -> Ears -> Earpieces
         Another path: Talkback -> Ch 3 -> Reverb -> Ears -> Earpieces
     """
-  expect_problems(talkback_cables, talkback_sheet, scene, report)
+  folder = Folder(talkback_cables, talkback_sheet, [("Sermon.txt", scene)])
+  expect folder.run("check church") == found_problems(report)
 }
 
-test "a voice that may be heard is protected, and one that the sheet leaves out isn't"
-    with scenarios {
+test "a voice that may be heard is protected, and one that the sheet leaves out isn't" {
   sheet = "Only Hall, Earpieces may hear: Talkback\nOnly Hall, Earpieces, Stream may hear: Choir"
   scene = "[Ch 1]\nsend: Main\n[Ch 2]\nsend: Main\n[Main]\nsend: Ears\n[Ch 3]\nsend: Main"
   report = """
@@ -227,12 +240,12 @@ test "a voice that may be heard is protected, and one that the sheet leaves out 
         Closing it also silences: Choir in Stream
         Path: Talkback -> Ch 3 -> Main (pre-fader) -> Stream
     """
-  expect_problems(talkback_cables, sheet, scene, report)
+  folder = Folder(talkback_cables, sheet, [("Sermon.txt", scene)])
+  expect folder.run("check church") == found_problems(report)
 }
 
-test "a heading that spells a scene with a comma in its name isn't taken for two other scenes"
-    with scenarios {
-  with_church(() => {
+test "a heading that spells a scene with a comma in its name isn't taken for two other scenes" {
+  church.visit(() => {
     scenarios.write_file("church/scenes/Sermon, Worship.txt", "[Ch 1]\nsend: Main")
     scenarios.write_file("church/sheet.txt", "[Sermon, Worship]\nNobody may hear: Pastor")
     expect run_command(`check church "Sermon, Worship"`) == refused(
@@ -241,21 +254,12 @@ test "a heading that spells a scene with a comma in its name isn't taken for two
   })
 }
 
-test "a stray e in a level isn't read as a power of ten" with scenarios {
-  with_church(() => {
+test "a stray e in a level isn't read as a power of ten" {
+  church.visit(() => {
     scenarios.write_file("church/sheet.txt", "Hall must hear: Pastor\nToo quiet below: -40")
     scenarios.write_file("church/scenes/Sermon.txt", "[Ch 1]\nsend: Main\nfader: -5e0")
     expect run_command("check church Sermon")
       == refused("scenes/Sermon.txt:3: expected a level such as -5, +2.5 dB or off")
-  })
-}
-
-// Runs a command on a folder with the talkback's cables, this sheet and these files in scenes/.
-fn expect_run(command: Str, sheet: Str, scene_files: [(Str, Str)], exit_code: u8, report: Str) {
-  files: [(Str, [u8]); 2] = [("church/cables.txt", talkback_cables), ("church/sheet.txt", sheet)]
-  scenarios.run(main, autostart: false, files: files, () => {
-    for (name, text) in scene_files { scenarios.write_file("church/scenes/{name}", text) }
-    expect run_command(command) == CommandResult { exit_code, stdout: "{report}\n" }
   })
 }
 
@@ -264,7 +268,7 @@ const talkback_in_ears = "[Ch 3]\nsend: Ears"
 const talkback_in_main = "[Ch 3]\nsend: Main"
 const private_sermon = "Sermon: ok (checked 0 must hear, 2 must not hear)"
 
-test "a scene with no rules has a problem, which comes before its others" with scenarios {
+test "a scene with no rules has a problem, which comes before its others" {
   sheet = "Too quiet below: -40\n[Sermon]\n{private_talkback}"
   vigil = "{talkback_in_main}\n[Reverb]\nsend: Reverb"
   report = """
@@ -277,16 +281,11 @@ test "a scene with no rules has a problem, which comes before its others" with s
       LOOP: Reverb -> Reverb
         Through: the send from Reverb to Reverb (scenes/Vigil.txt:4)
     """
-  expect_run(
-    "check church",
-    sheet,
-    [("Sermon.txt", talkback_in_ears), ("Vigil.txt", vigil)],
-    1,
-    report,
-  )
+  folder = Folder(talkback_cables, sheet, [("Sermon.txt", talkback_in_ears), ("Vigil.txt", vigil)])
+  expect folder.run("check church") == found_problems(report)
 }
 
-test "a scene with no rules can still be traced" with scenarios {
+test "a scene with no rules can still be traced" {
   sheet = "[Sermon]\n{private_talkback}"
   vigil = "{talkback_in_main}\nsend: Ears"
   report = """
@@ -301,11 +300,12 @@ test "a scene with no rules can still be traced" with scenarios {
       Stream: heard
         Path: Talkback -> Ch 3 -> Main (pre-fader) -> Stream
     """
-  scene_files: [(Str, Str); 2] = [("Sermon.txt", ""), ("Vigil.txt", vigil)]
-  expect_run("trace church Vigil Talkback", sheet, scene_files, 0, report)
+  scenes: List<(Str, Str)> = [("Sermon.txt", ""), ("Vigil.txt", vigil)]
+  folder = Folder(talkback_cables, sheet, scenes)
+  expect folder.run("trace church Vigil Talkback") == succeeded(report)
 }
 
-test "a scene with no rules, or only with leave to be heard, isn't all clear" with scenarios {
+test "a scene with no rules, or only with leave to be heard, isn't all clear" {
   rules = each("", "Only Hall, Earpieces, Stream may hear: Talkback")
   sheet = "[Sermon]\n{private_talkback}\n[Vigil]\n{rules}"
   report = """
@@ -313,40 +313,36 @@ test "a scene with no rules, or only with leave to be heard, isn't all clear" wi
 
       NO RULES: the sheet doesn't say who must or must not be heard in this scene
     """
-  expect_run(
-    "check church Vigil",
-    sheet,
-    [("Sermon.txt", ""), ("Vigil.txt", talkback_in_main)],
-    1,
-    report,
-  )
+  folder = Folder(talkback_cables, sheet, [("Sermon.txt", ""), ("Vigil.txt", talkback_in_main)])
+  expect folder.run("check church Vigil") == found_problems(report)
 }
 
-test "a check of all scenes isn't all clear if a file or a subfolder wasn't checked"
-    with scenarios {
+test "a check of all scenes isn't all clear if a file or a subfolder wasn't checked" {
   unread = each("Vigil.rtf", "Old/Vigil.txt")
   report = "{private_sermon}\n\nNot checked: scenes/{unread.cut('/').0} isn't a .txt file"
-  scene_files: [(Str, Str); 2] = [("Sermon.txt", talkback_in_ears), (unread, talkback_in_main)]
-  expect_run("check church", private_talkback, scene_files, 1, report)
+  scenes: List<(Str, Str)> = [("Sermon.txt", talkback_in_ears), (unread, talkback_in_main)]
+  folder = Folder(talkback_cables, private_talkback, scenes)
+  expect folder.run("check church") == found_problems(report)
 }
 
-test "a hidden file doesn't spoil an all-clear" with scenarios {
-  scene_files: [(Str, Str); 2] = [("Sermon.txt", talkback_in_ears), (".DS_Store", "")]
-  expect_run("check church", private_talkback, scene_files, 0, private_sermon)
+test "a hidden file doesn't spoil an all-clear" {
+  scenes: List<(Str, Str)> = [("Sermon.txt", talkback_in_ears), (".DS_Store", "")]
+  folder = Folder(talkback_cables, private_talkback, scenes)
+  expect folder.run("check church") == succeeded(private_sermon)
 }
 
-test "a check of one scene ignores unread files, and other scenes that have no rules"
-    with scenarios {
-  scene_files: [(Str, Str); 3] = [
+test "a check of one scene ignores unread files, and other scenes that have no rules" {
+  scenes: List<(Str, Str)> = [
     ("Sermon.txt", talkback_in_ears),
     ("Vigil.rtf", talkback_in_main),
     ("Wedding.txt", talkback_in_main),
   ]
 
-  expect_run("check church Sermon", "[Sermon]\n{private_talkback}", scene_files, 0, private_sermon)
+  folder = Folder(talkback_cables, "[Sermon]\n{private_talkback}", scenes)
+  expect folder.run("check church Sermon") == succeeded(private_sermon)
 }
 
-test "a group's mute counts once, however many of its members are on the way" with scenarios {
+test "a group's mute counts once, however many of its members are on the way" {
   scene = """
     [Ch 1]
     send: Reverb
@@ -364,12 +360,13 @@ test "a group's mute counts once, however many of its members are on the way" wi
         Stops at: the mute of group All, which is on
         Blocked path: Pastor -> Ch 1 -> Reverb -> Main -> Hall
     """
-  expect_problems(talkback_cables, "Hall must hear: Pastor", scene, report)
+  folder = Folder(talkback_cables, "Hall must hear: Pastor", [("Sermon.txt", scene)])
+  expect folder.run("check church") == found_problems(report)
 }
 
 const pastor_and_talkback = "{private_talkback}\nHall must hear: Pastor"
 
-test "two faders are named in place of one send that would leak" with scenarios {
+test "two faders are named in place of one send that would leak" {
   scene = """
     [Ch 1]
     fader: off
@@ -391,12 +388,13 @@ test "two faders are named in place of one send that would leak" with scenarios 
         And at: the fader of group Speech, which is off
         Blocked path: Pastor -> Ch 1 -> Main -> Hall
     """
-  expect_problems(talkback_cables, pastor_and_talkback, scene, report)
+  folder = Folder(talkback_cables, pastor_and_talkback, [("Sermon.txt", scene)])
+  expect folder.run("check church") == found_problems(report)
 }
 
 const both_in_ears = "[Ch 1]\nsend: Ears\n[Ch 3]\nsend: Ears\n[Ears]\nsend: Main, off"
 
-test "controls that only leak together get a warning" with scenarios {
+test "controls that only leak together get a warning" {
   report = """
     Sermon: 1 problem (checked 1 must hear, 2 must not hear)
 
@@ -406,16 +404,13 @@ test "controls that only leak together get a warning" with scenarios {
         Opening this also leaks: Talkback in Hall, Talkback in Stream
         Blocked path: Pastor -> Ch 1 -> Ears -> Main -> Hall
     """
-  expect_problems(
-    talkback_cables,
-    pastor_and_talkback,
-    "{both_in_ears}\n[Main]\nmuted: yes",
-    report,
-  )
+  folder = Folder(talkback_cables, pastor_and_talkback, [
+    ("Sermon.txt", "{both_in_ears}\n[Main]\nmuted: yes"),
+  ])
+  expect folder.run("check church") == found_problems(report)
 }
 
-test "a warning covers a group's other members and the missing voice, but not an old leak"
-    with scenarios {
+test "a warning covers a group's other members and the missing voice, but not an old leak" {
   sheet = "Nobody may hear: Choir\nHall must hear: Pastor\nStream must not hear: Pastor"
   scene = """
     [Ch 1]
@@ -440,10 +435,11 @@ test "a warning covers a group's other members and the missing voice, but not an
         Opening this also leaks: Pastor in Stream, Choir in Hall, Choir in Stream
         Blocked path: Pastor -> Ch 1 -> Main -> Hall
     """
-  expect_problems(talkback_cables, sheet, scene, report)
+  folder = Folder(talkback_cables, sheet, [("Sermon.txt", scene)])
+  expect folder.run("check church") == found_problems(report)
 }
 
-test "a trace only warns of leaks for an output that must hear the source" with scenarios {
+test "a trace only warns of leaks for an output that must hear the source" {
   report = """
     Pastor in Sermon:
 
@@ -459,13 +455,8 @@ test "a trace only warns of leaks for an output that must hear the source" with 
         Stops at: the send from Ears to Main (scenes/Sermon.txt:6), which is off
         Blocked path: Pastor -> Ch 1 -> Ears -> Main (pre-fader) -> Stream
     """
-  expect_run(
-    "trace church Sermon Pastor",
-    pastor_and_talkback,
-    [("Sermon.txt", both_in_ears)],
-    0,
-    report,
-  )
+  folder = Folder(talkback_cables, pastor_and_talkback, [("Sermon.txt", both_in_ears)])
+  expect folder.run("trace church Sermon Pastor") == succeeded(report)
 }
 
 const effect_cables = """
@@ -482,31 +473,14 @@ const effect_cables = """
   Mix -> Stream
   """
 
-// Runs a command on a folder that has one scene.
-fn run_with_effects(
-  command: Str,
-  sheet: Str,
-  name: Str,
-  scene: Str,
-  cable_list: Str = effect_cables,
-) -> CommandResult {
-  files: [(Str, [u8]); 2] = [("church/cables.txt", cable_list), ("church/sheet.txt", sheet)]
-  var outcome = CommandResult {}
-  scenarios.run(main, autostart: false, files: files, () => {
-    scenarios.write_file("church/scenes/{name}.txt", scene)
-    outcome = run_command(command)
-  })
-
-  outcome
-}
-
-test "a source that is marked as an effect stops the check" with scenarios {
-  cable_list = effect_cables.replace("effects: Delay, Reverb", "effects: Reverb, Talkback")
-  expect run_with_effects("check church", private_talkback, "Worship", talkback_in_ears, cable_list)
+test "a source that is marked as an effect stops the check" {
+  cables = effect_cables.replace("effects: Delay, Reverb", "effects: Reverb, Talkback")
+  folder = Folder(cables, private_talkback, [("Worship.txt", talkback_in_ears)])
+  expect folder.run("check church")
     == refused(`cables.txt:5: "Talkback" is a source, so it can't be an effect`)
 }
 
-test "a missing voice is given a dry path, and is warned of wet leaks" with scenarios {
+test "a missing voice is given a dry path, and is warned of wet leaks" {
   sheet = "Hall must hear: Pastor\nStream must not hear: Pastor\nEarpieces must hear: Singer"
   scene = """
     [Ch 1]
@@ -534,11 +508,11 @@ test "a missing voice is given a dry path, and is warned of wet leaks" with scen
         Stops at: Ch 2, which feeds only Delay
         Only effects lead from there to Ears, which is fed by only Delay
     """
-  expect run_with_effects("check church", sheet, "Sermon", scene)
-    == CommandResult { exit_code: 1, stdout: "{report}\n" }
+  folder = Folder(effect_cables, sheet, [("Sermon.txt", scene)])
+  expect folder.run("check church") == found_problems(report)
 }
 
-test "a voice that is sent both to the mix and to effects isn't doubled" with scenarios {
+test "a voice that is sent both to the mix and to effects isn't doubled" {
   sheet = "Only Earpieces may hear: Talkback\nToo quiet below: -40\nHall, Stream must hear: Pastor, Singer"
   scene = """
     [Ch 1]
@@ -562,11 +536,11 @@ test "a voice that is sent both to the mix and to effects isn't doubled" with sc
     send: Ears
     """
   report = "Worship: ok (checked 4 must hear, 2 must not hear)"
-  expect run_with_effects("check church", sheet, "Worship", scene)
-    == CommandResult { stdout: "{report}\n" }
+  folder = Folder(effect_cables, sheet, [("Worship.txt", scene)])
+  expect folder.run("check church") == succeeded(report)
 }
 
-test "leaks and loops count wet paths, and doubling doesn't" with scenarios {
+test "leaks and loops count wet paths, and doubling doesn't" {
   sheet = "Only Earpieces may hear: Talkback\nHall must hear: Singer"
   scene = """
     [Ch 2]
@@ -601,12 +575,11 @@ test "leaks and loops count wet paths, and doubling doesn't" with scenarios {
         Through: the send from Reverb to Delay (scenes/Worship.txt:12)
         Through: the send from Delay to Reverb (scenes/Worship.txt:14)
     """
-  expect run_with_effects("check church", sheet, "Worship", scene)
-    == CommandResult { exit_code: 1, stdout: "{report}\n" }
+  folder = Folder(effect_cables, sheet, [("Worship.txt", scene)])
+  expect folder.run("check church") == found_problems(report)
 }
 
-test "a wanted voice with only wet paths open is effect only, which comes after missing"
-    with scenarios {
+test "a wanted voice with only wet paths open is effect only, which comes after missing" {
   sheet = "Hall must hear: Pastor, Singer\nEarpieces must hear: Talkback"
   scene = """
     [Ch 1]
@@ -640,12 +613,11 @@ test "a wanted voice with only wet paths open is effect only, which comes after 
         Stops at: the fader of Ch 2, which is off
         Blocked path: Singer -> Ch 2 -> Main -> Hall
     """
-  expect run_with_effects("check church", sheet, "Worship", scene)
-    == CommandResult { exit_code: 1, stdout: "{report}\n" }
+  folder = Folder(effect_cables, sheet, [("Worship.txt", scene)])
+  expect folder.run("check church") == found_problems(report)
 }
 
-test "a loud wet path doesn't save a quiet dry one, and an effect that is fed can be doubled"
-    with scenarios {
+test "a loud wet path doesn't save a quiet dry one, and an effect that is fed can be doubled" {
   sheet = "Hall must hear: Singer\nToo quiet below: -40"
   scene = """
     [Ch 2]
@@ -676,11 +648,11 @@ test "a loud wet path doesn't save a quiet dry one, and an effect that is fed ca
         Path: Reverb -> Mix -> Stream
         Another path: Reverb -> Main -> Mix -> Stream
     """
-  expect run_with_effects("check church", sheet, "Worship", scene)
-    == CommandResult { exit_code: 1, stdout: "{report}\n" }
+  folder = Folder(effect_cables, sheet, [("Worship.txt", scene)])
+  expect folder.run("check church") == found_problems(report)
 }
 
-test "doubled effects follow doubled sources, in the order that they were marked" with scenarios {
+test "doubled effects follow doubled sources, in the order that they were marked" {
   scene = """
     [Ch 2]
     send: Reverb
@@ -701,7 +673,8 @@ test "doubled effects follow doubled sources, in the order that they were marked
     send: Ears
     send: Vocals
     """
-  report = run_with_effects("check church", private_talkback, "Worship", scene).stdout
+  folder = Folder(effect_cables, private_talkback, [("Worship.txt", scene)])
+  report = folder.run("check church").stdout
   expect report.lines().filter(line => line.contains("DOUBLED")) == [
     "  DOUBLED: Earpieces hears Talkback by more than one path",
     "  DOUBLED: Earpieces hears Delay by more than one path",
@@ -710,7 +683,7 @@ test "doubled effects follow doubled sources, in the order that they were marked
   ]
 }
 
-test "closing a voice's last dry path counts as silencing it" with scenarios {
+test "closing a voice's last dry path counts as silencing it" {
   sheet = "Only Earpieces may hear: Talkback\nHall must hear: Pastor"
   scene = """
     [Ch 1]
@@ -731,19 +704,19 @@ test "closing a voice's last dry path counts as silencing it" with scenarios {
         Closing it also silences: Pastor in Hall
         Path: Talkback -> Ch 3 -> Ears -> Main -> Hall
     """
-  expect run_with_effects("check church", sheet, "Sermon", scene)
-    == CommandResult { exit_code: 1, stdout: "{report}\n" }
+  folder = Folder(effect_cables, sheet, [("Sermon.txt", scene)])
+  expect folder.run("check church") == found_problems(report)
 }
 
-test "a voice that may be heard, and has only a wet path, is still protected" with scenarios {
+test "a voice that may be heard, and has only a wet path, is still protected" {
   sheet = "{private_talkback}\nOnly Hall, Earpieces may hear: Singer"
   scene = "[Ch 2]\nsend: Reverb\n[Reverb]\nsend: Ears\n[Ch 3]\nsend: Ears\n[Ears]\nsend: Main"
-  report = run_with_effects("check church", sheet, "Worship", scene).stdout
+  folder = Folder(effect_cables, sheet, [("Worship.txt", scene)])
+  report = folder.run("check church").stdout
   expect report.starts_with("Worship: 1 problem") and report.contains("silences: Singer in Hall\n")
 }
 
-test "a trace shows dry paths, and names the effects that a source also goes through"
-    with scenarios {
+test "a trace shows dry paths, and names the effects that a source also goes through" {
   sheet = "Hall, Stream must hear: Singer"
   scene = """
     [Ch 2]
@@ -773,12 +746,11 @@ test "a trace shows dry paths, and names the effects that a source also goes thr
         Stops at: the send from Ch 2 to Mix (scenes/Worship.txt:3), which is off
         Blocked path: Singer -> Ch 2 -> Mix -> Stream
     """
-  expect run_with_effects("trace church Worship Singer", sheet, "Worship", scene)
-    == CommandResult { stdout: "{report}\n" }
+  folder = Folder(effect_cables, sheet, [("Worship.txt", scene)])
+  expect folder.run("trace church Worship Singer") == succeeded(report)
 }
 
-test "a trace only keeps its advice to dry paths for an output that must hear the source"
-    with scenarios {
+test "a trace only keeps its advice to dry paths for an output that must hear the source" {
   scene = "[Ch 2]\nsend: Reverb, off\n[Reverb]\nsend: Main\nsend: Mix"
   report = """
     Singer in Worship:
@@ -795,13 +767,12 @@ test "a trace only keeps its advice to dry paths for an output that must hear th
         Stops at: the send from Ch 2 to Reverb (scenes/Worship.txt:2), which is off
         Blocked path: Singer -> Ch 2 -> Reverb -> Mix -> Stream
     """
-  expect run_with_effects("trace church Worship Singer", "Hall must hear: Singer", "Worship", scene)
-    == CommandResult { stdout: "{report}\n" }
+  folder = Folder(effect_cables, "Hall must hear: Singer", [("Worship.txt", scene)])
+  expect folder.run("trace church Worship Singer") == succeeded(report)
 }
 
-test "an insert and a stereo instrument aren't reported if they're written as the README says"
-    with scenarios {
-  cable_list = """
+test "an insert and a stereo instrument aren't reported if they're written as the README says" {
+  cables = """
     sources: Pastor, Keys left, Keys right
     sockets: Compressor
     channels: Ch 1, Ch 2, Ch 3
@@ -814,8 +785,9 @@ test "an insert and a stereo instrument aren't reported if they're written as th
     """
   sheet = "Hall must hear: Pastor, Keys left, Keys right"
   scene = "[Ch 1]\nsend: Main\n[Ch 2]\nsend: Main\n[Ch 3]\nsend: Main"
-  expect run_with_effects("check church", sheet, "Worship", scene, cable_list)
-    == CommandResult { stdout: "Worship: ok (checked 3 must hear, 0 must not hear)\n" }
+  folder = Folder(cables, sheet, [("Worship.txt", scene)])
+  expect folder.run("check church")
+    == succeeded("Worship: ok (checked 3 must hear, 0 must not hear)")
 }
 
 const band_cables = """
@@ -841,57 +813,43 @@ fn band_scene(choir: Str, drums: Str) -> Text {
   "[Ch 1]\n{in_both_mixes}\n[Ch 2]\n{choir}\n[Ch 3]\n{drums}\n[Ch 4]\nsend: Ears\n"
 }
 
-// Runs a command on a folder with the band's cables, in which all of the scenes are alike.
-fn run_with_band(
-  command: Str,
-  sheet: Str,
-  scene: Str,
-  names: [Str] = ["Worship"],
-) -> CommandResult {
-  files: [(Str, [u8]); 2] = [("church/cables.txt", band_cables), ("church/sheet.txt", sheet)]
-  var outcome = CommandResult {}
-  scenarios.run(main, autostart: false, files: files, () => {
-    for name in names { scenarios.write_file("church/scenes/{name}.txt", scene) }
-    outcome = run_command(command)
-  })
-
-  outcome
-}
-
-test "a scene's first line ends with those who are away in it" with scenarios {
+test "a scene's first line ends with those who are away in it" {
   sheet = "Hall must hear: Pastor\n[Sermon, Worship]\nAway: Choir\n[Worship]\nAway: Drums"
   scene = band_scene(in_both_mixes, muted_in_both_mixes)
-  expect run_with_band("check church Sermon", sheet, scene, ["Sermon", "Worship"])
-    == CommandResult { stdout: "Sermon: ok (checked 1 must hear, 0 must not hear; away: Choir)\n" }
+  folder = Folder(band_cables, sheet, [("Sermon.txt", scene), ("Worship.txt", scene)])
+  expect folder.run("check church Sermon")
+    == succeeded("Sermon: ok (checked 1 must hear, 0 must not hear; away: Choir)")
 }
 
-test "those who are away are listed once each, in the cable list's order and spelling"
-    with scenarios {
+test "those who are away are listed once each, in the cable list's order and spelling" {
   sheet = "Away: talkback, DRUMS\nHall must hear: Pastor\n[Worship]\nAway: Drums, choir"
   report = "Worship: ok (checked 1 must hear, 0 must not hear; away: Choir, Drums, Talkback)"
-  expect run_with_band("check church", sheet, band_scene("", ""))
-    == CommandResult { stdout: "{report}\n" }
+  folder = Folder(band_cables, sheet, [("Worship.txt", band_scene("", ""))])
+  expect folder.run("check church") == succeeded(report)
 }
 
-test "anything but a source that is said to be away stops the check" with scenarios {
+test "anything but a source that is said to be away stops the check" {
   (names, message) = each(
     ("Ch 3", `"Ch 3" is a channel, so it can't be used as a source`),
     ("Choir, Drusm", `"Drusm" isn't named in the cable list`),
   )
 
   sheet = "Hall, Stream must hear: Pastor, Choir, Drums\nAway: {names}"
-  expect run_with_band("check church", sheet, band_scene(in_both_mixes, muted_in_both_mixes))
-    == refused("sheet.txt:2: {message}")
+  folder =
+    Folder(band_cables, sheet, [("Worship.txt", band_scene(in_both_mixes, muted_in_both_mixes))])
+  expect folder.run("check church") == refused("sheet.txt:2: {message}")
 }
 
-test "those who are away aren't missing, and their rules aren't counted" with scenarios {
+test "those who are away aren't missing, and their rules aren't counted" {
   sheet = "Away: Drums, Choir\n{private_talkback}\nHall, Stream must hear: Pastor, Choir, Drums"
   report = "Worship: ok (checked 2 must hear, 2 must not hear; away: Choir, Drums)"
-  expect run_with_band("check church", sheet, band_scene(muted_in_both_mixes, muted_in_both_mixes))
-    == CommandResult { stdout: "{report}\n" }
+  folder = Folder(band_cables, sheet, [
+    ("Worship.txt", band_scene(muted_in_both_mixes, muted_in_both_mixes)),
+  ])
+  expect folder.run("check church") == succeeded(report)
 }
 
-test "those who are away aren't effect only or too quiet" with scenarios {
+test "those who are away aren't effect only or too quiet" {
   sheet = """
     {private_talkback}
     Too quiet below: -40
@@ -903,10 +861,11 @@ test "those who are away aren't effect only or too quiet" with scenarios {
   scene =
     band_scene("send: Main, off\nsend: Reverb", "fader: -50\nsend: Main") + "[Reverb]\nsend: Main"
   report = "Worship: ok (checked 1 must hear, 2 must not hear; away: Choir, Drums)"
-  expect run_with_band("check church", sheet, scene) == CommandResult { stdout: "{report}\n" }
+  folder = Folder(band_cables, sheet, [("Worship.txt", scene)])
+  expect folder.run("check church") == succeeded(report)
 }
 
-test "someone who is away in one scene is still wanted in another" with scenarios {
+test "someone who is away in one scene is still wanted in another" {
   sheet = "{private_talkback}\nHall must hear: Pastor, Drums\n[Worship]\nAway: Drums"
   scene = band_scene(in_both_mixes, muted_in_both_mixes)
   report = """
@@ -918,11 +877,11 @@ test "someone who is away in one scene is still wanted in another" with scenario
 
     Worship: ok (checked 1 must hear, 2 must not hear; away: Drums)
     """
-  expect run_with_band("check church", sheet, scene, ["Sermon", "Worship"])
-    == CommandResult { exit_code: 1, stdout: "{report}\n" }
+  folder = Folder(band_cables, sheet, [("Sermon.txt", scene), ("Worship.txt", scene)])
+  expect folder.run("check church") == found_problems(report)
 }
 
-test "a line that names someone who is away still holds for the others on it" with scenarios {
+test "a line that names someone who is away still holds for the others on it" {
   sheet = "{private_talkback}\nAway: Drums\nHall must hear: Pastor, Drums, Choir"
   report = """
     Worship: 1 problem (checked 2 must hear, 2 must not hear; away: Drums)
@@ -931,12 +890,13 @@ test "a line that names someone who is away still holds for the others on it" wi
         Stops at: the mute of Ch 2, which is on
         Blocked path: Choir -> Ch 2 -> Main -> Hall
     """
-  expect run_with_band("check church", sheet, band_scene(muted_in_both_mixes, muted_in_both_mixes))
-    == CommandResult { exit_code: 1, stdout: "{report}\n" }
+  folder = Folder(band_cables, sheet, [
+    ("Worship.txt", band_scene(muted_in_both_mixes, muted_in_both_mixes)),
+  ])
+  expect folder.run("check church") == found_problems(report)
 }
 
-test "a source that is away can still leak or be doubled, and closing a leak still protects it"
-    with scenarios {
+test "a source that is away can still leak or be doubled, and closing a leak still protects it" {
   sheet = "Away: Choir, Drums\nHall must hear: Drums\nHall must not hear: Choir"
   scene = "[Ch 2]\nsend: Main\n[Ch 3]\nsend: Main\nsend: Mix\n[Mix]\nsend: Main"
   report = """
@@ -952,28 +912,29 @@ test "a source that is away can still leak or be doubled, and closing a leak sti
         Path: Drums -> Ch 3 -> Main -> Hall
         Another path: Drums -> Ch 3 -> Mix -> Main -> Hall
     """
-  expect run_with_band("check church", sheet, scene)
-    == CommandResult { exit_code: 1, stdout: "{report}\n" }
+  folder = Folder(band_cables, sheet, [("Worship.txt", scene)])
+  expect folder.run("check church") == found_problems(report)
 
   // Here the only point where the choir goes astray is one that the drums need.
   shared_mix = "[Ch 2]\nsend: Main\n[Ch 3]\nsend: Main\n[Main]\nsend: Ears"
-  expect run_with_band("check church", "{sheet}\nEarpieces must hear: Choir", shared_mix).stdout
-    .contains("Closing it also silences: Drums in Hall\n")
+  sharing =
+    Folder(band_cables, "{sheet}\nEarpieces must hear: Choir", [("Worship.txt", shared_mix)])
+  expect sharing.run("check church").stdout.contains("Closing it also silences: Drums in Hall\n")
 }
 
-test "a scene isn't all clear if its only rules are to hear those who are away" with scenarios {
+test "a scene isn't all clear if its only rules are to hear those who are away" {
   scene = band_scene("", each(in_both_mixes, muted_in_both_mixes))
   report = """
     Worship: 1 problem (checked 0 must hear, 0 must not hear; away: Drums)
 
       NO RULES: everyone who must be heard in this scene is away
     """
-  expect run_with_band("check church", "Away: Drums\nHall must hear: Drums", scene)
-    == CommandResult { exit_code: 1, stdout: "{report}\n" }
+  folder = Folder(band_cables, "Away: Drums\nHall must hear: Drums", [("Worship.txt", scene)])
+  expect folder.run("check church") == found_problems(report)
 }
 
-test "only a scene that has a rule to hear someone says that they are all away" with scenarios {
-  stdout = """
+test "only a scene that has a rule to hear someone says that they are all away" {
+  report = """
     Sermon: 1 problem (checked 0 must hear, 0 must not hear; away: Pastor)
 
       NO RULES: everyone who must be heard in this scene is away
@@ -981,21 +942,14 @@ test "only a scene that has a rule to hear someone says that they are all away" 
     Vigil: 1 problem (checked 0 must hear, 0 must not hear; away: Pastor)
 
       NO RULES: the sheet doesn't say who must or must not be heard in this scene
-
     """
-  files: [(Str, [u8]); 4] = [
-    ("church/cables.txt", cables),
-    ("church/sheet.txt", "Away: Pastor\n[Sermon]\nHall must hear: Pastor"),
-    ("church/scenes/Sermon.txt", "[Ch 1]\nsend: Main"),
-    ("church/scenes/Vigil.txt", "[Ch 1]\nsend: Main"),
-  ]
-
-  scenarios.run(main, autostart: false, files: files, () => {
-    expect run_command("check church") == CommandResult { exit_code: 1, stdout }
-  })
+  sheet = "Away: Pastor\n[Sermon]\nHall must hear: Pastor"
+  scene = "[Ch 1]\nsend: Main"
+  folder = Folder(pastor_cables, sheet, [("Sermon.txt", scene), ("Vigil.txt", scene)])
+  expect folder.run("check church") == found_problems(report)
 }
 
-test "a trace takes no notice of who is away" with scenarios {
+test "a trace takes no notice of who is away" {
   sheet = "Away: Choir\nHall must hear: Pastor, Choir"
   scene = """
     [Ch 1]
@@ -1022,13 +976,13 @@ test "a trace takes no notice of who is away" with scenarios {
       Stream: heard
         Path: Choir -> Ch 2 -> Mix -> Stream
     """
-  expect run_with_band("trace church Worship Choir", sheet, scene)
-    == CommandResult { stdout: "{report}\n" }
+  folder = Folder(band_cables, sheet, [("Worship.txt", scene)])
+  expect folder.run("trace church Worship Choir") == succeeded(report)
 }
 
-test "a second bus in a send isn't read as a level" with scenarios {
+test "a second bus in a send isn't read as a level" {
   (first, second) = each(("Aux 1", "Aux 2"), ("1", "2"))
-  cable_list = """
+  cables = """
     mics: Talkback
     channels: Ch 1
     buses: {first}, {second}
@@ -1038,16 +992,16 @@ test "a second bus in a send isn't read as a level" with scenarios {
     {second} -> Stream
     """
   scene = "[Ch 1]\nsend: {first}, 2"
-  expect run_with_effects("check church", private_talkback, "Sermon", scene, cable_list) == refused(
+  folder = Folder(cables, private_talkback, [("Sermon.txt", scene)])
+  expect folder.run("check church") == refused(
     `scenes/Sermon.txt:2: "2" could be a level or a bus: write +2 for a level, or one send to a line`
   )
 }
 
 const drummer_away = "Stream must hear: Drums\n{private_talkback}\nAway: Drums"
 
-test "a leak warns of cutting off someone who is away and muted, unless their send is off too"
-    with scenarios {
-  cable_list = """
+test "a leak warns of cutting off someone who is away and muted, unless their send is off too" {
+  cables = """
     mics: Drums, Talkback
     channels: Ch 1, Ch 2
     buses: Band
@@ -1057,14 +1011,9 @@ test "a leak warns of cutting off someone who is away and muted, unless their se
     Band -> Earpieces
     Band -> Stream
     """
-  files: [(Str, [u8]); 4] = [
-    ("church/cables.txt", cable_list),
-    ("church/sheet.txt", drummer_away),
-    ("church/scenes/Rehearsal.txt", "[Ch 1]\nmuted: yes\nsend: Band, off\n[Ch 2]\nsend: Band, 0"),
-    ("church/scenes/Worship.txt", "[Ch 1]\nmuted: yes\nsend: Band, +2\n[Ch 2]\nsend: Band"),
-  ]
-
-  stdout = """
+  rehearsal = "[Ch 1]\nmuted: yes\nsend: Band, off\n[Ch 2]\nsend: Band, 0"
+  worship = "[Ch 1]\nmuted: yes\nsend: Band, +2\n[Ch 2]\nsend: Band"
+  report = """
     Rehearsal: 1 problem (checked 0 must hear, 1 must not hear; away: Drums)
 
       LEAK: Stream hears Talkback, but must not (sheet.txt:2)
@@ -1077,15 +1026,13 @@ test "a leak warns of cutting off someone who is away and muted, unless their se
         Gets through at: the cable from Band to Stream (cables.txt:8)
         Closing it also silences: Drums in Stream
         Path: Talkback -> Ch 2 -> Band -> Stream
-
     """
-  scenarios.run(main, autostart: false, files: files, () => {
-    expect run_command("check church") == CommandResult { exit_code: 1, stdout }
-  })
+  folder = Folder(cables, drummer_away, [("Rehearsal.txt", rehearsal), ("Worship.txt", worship)])
+  expect folder.run("check church") == found_problems(report)
 }
 
-test "a leak's point keeps clear of the way that someone who is away will need" with scenarios {
-  cable_list = """
+test "a leak's point keeps clear of the way that someone who is away will need" {
+  cables = """
     mics: Drums, Talkback
     sockets: Stage 1
     channels: Ch 1, Ch 2
@@ -1122,8 +1069,8 @@ test "a leak's point keeps clear of the way that someone who is away will need" 
         Path: Talkback -> Ch 2 -> Ears -> Earpieces
         Another path: Talkback -> Ch 2 -> Band -> Ears -> Earpieces
     """
-  expect run_with_effects("check church", drummer_away, "Worship", scene, cable_list)
-    == CommandResult { exit_code: 1, stdout: "{report}\n" }
+  folder = Folder(cables, drummer_away, [("Worship.txt", scene)])
+  expect folder.run("check church") == found_problems(report)
 }
 
 const foyer_cables = """
@@ -1141,7 +1088,7 @@ const foyer_cables = """
 const broken_loop =
   "[Ch 1]\nsend: Ears\n[Ch 2]\nsend: Ears\n[Main]\nsend: Ears\n[Ears]\nsend: Main, off"
 
-test "advice that would make a loop says so, after any new leaks" with scenarios {
+test "advice that would make a loop says so, after any new leaks" {
   sheet = "Hall must hear: Pastor\nHall must not hear: Talkback"
   report = """
     Sermon: 1 problem (checked 1 must hear, 1 must not hear)
@@ -1152,10 +1099,11 @@ test "advice that would make a loop says so, after any new leaks" with scenarios
         Opening this also makes a loop
         Blocked path: Pastor -> Ch 1 -> Ears -> Main -> Hall
     """
-  expect_problems(foyer_cables, sheet, broken_loop, report)
+  folder = Folder(foyer_cables, sheet, [("Sermon.txt", broken_loop)])
+  expect folder.run("check church") == found_problems(report)
 }
 
-test "a trace only warns of a loop for an output that must hear the source" with scenarios {
+test "a trace only warns of a loop for an output that must hear the source" {
   report = """
     Pastor in Sermon:
 
@@ -1171,14 +1119,12 @@ test "a trace only warns of a loop for an output that must hear the source" with
         Stops at: the send from Ears to Main (scenes/Sermon.txt:8), which is off
         Blocked path: Pastor -> Ch 1 -> Ears -> Main -> Foyer
     """
-  command = "trace church Sermon Pastor"
-  expect run_with_effects(command, "Hall must hear: Pastor", "Sermon", broken_loop, foyer_cables)
-    == CommandResult { stdout: "{report}\n" }
+  folder = Folder(foyer_cables, "Hall must hear: Pastor", [("Sermon.txt", broken_loop)])
+  expect folder.run("trace church Sermon Pastor") == succeeded(report)
 }
 
-test "a gap is put at a voice's own channel, and not at a splitter that it gets through"
-    with scenarios {
-  cable_list = """
+test "a gap is put at a voice's own channel, and not at a splitter that it gets through" {
+  cables = """
     mics: Pastor
     sockets: Splitter, Stage 1
     channels: Ch 1
@@ -1196,12 +1142,13 @@ test "a gap is put at a voice's own channel, and not at a splitter that it gets 
         Stops at: Ch 1, which feeds only Ears
         No cable or send leads from there to Main, which is fed by nothing
     """
-  expect_problems(cable_list, "Hall, Earpieces must hear: Pastor", "[Ch 1]\nsend: Ears", report)
+  folder =
+    Folder(cables, "Hall, Earpieces must hear: Pastor", [("Sermon.txt", "[Ch 1]\nsend: Ears")])
+  expect folder.run("check church") == found_problems(report)
 }
 
-test "a gap stays at the splitter if there are two own channels, but a wet one doesn't count"
-    with scenarios {
-  cable_list = """
+test "a gap stays at the splitter if there are two own channels, but a wet one doesn't count" {
+  cables = """
     mics: Pastor, Singer
     sockets: Split 1, Split 2, Pedal
     channels: Ch 1, Ch 2, Ch 3, Ch 4
@@ -1229,6 +1176,6 @@ test "a gap stays at the splitter if there are two own channels, but a wet one d
         Stops at: Ch 3, which feeds only Ears
         Only effects lead from there to Main, which is fed by only Ch 4
     """
-  expect run_with_effects("check church", sheet, "Worship", scene, cable_list)
-    == CommandResult { exit_code: 1, stdout: "{report}\n" }
+  folder = Folder(cables, sheet, [("Worship.txt", scene)])
+  expect folder.run("check church") == found_problems(report)
 }
