@@ -239,3 +239,57 @@ test "a leak's point keeps clear of the way that someone who is away will need" 
   folder = Folder(cables, drummer_away, [("Worship.txt", scene)])
   expect folder.run("check church") == found_problems(report)
 }
+
+test "a return opens a group's mute only if the group has an own channel" {
+  cables = """
+    mics: Drums, Talkback
+    channels: Ch 1, Ch 2
+    buses: Sub, Band
+    outputs: Earpieces, Stream
+    Drums -> Ch 1
+    Talkback -> Ch 2
+    Band -> Earpieces
+    Band -> Stream
+    """
+  sheet = "Stream must hear: Drums\nOnly Earpieces may hear: Talkback\nAway: Drums"
+  rehearsal = """
+    [Ch 1]
+    muted: yes
+    send: Sub
+    [Ch 2]
+    send: Band
+    [Sub]
+    send: Band
+    [group: Kit]
+    members: Sub
+    muted: yes
+    """
+  worship = """
+    [Ch 1]
+    muted: yes
+    send: Sub
+    [Ch 2]
+    send: Band
+    [Sub]
+    send: Band
+    [group: Kit]
+    members: Ch 1, Sub
+    muted: yes
+    """
+  report = """
+    Rehearsal: 1 problem (checked 0 must hear, 1 must not hear; away: Drums)
+
+      LEAK: Stream hears Talkback, but must not (sheet.txt:2)
+        Gets through at: the cable from Band to Stream (cables.txt:8)
+        Path: Talkback -> Ch 2 -> Band -> Stream
+
+    Worship: 1 problem (checked 0 must hear, 1 must not hear; away: Drums)
+
+      LEAK: Stream hears Talkback, but must not (sheet.txt:2)
+        Gets through at: the cable from Band to Stream (cables.txt:8)
+        Closing it also silences: Drums in Stream
+        Path: Talkback -> Ch 2 -> Band -> Stream
+    """
+  folder = Folder(cables, sheet, [("Rehearsal.txt", rehearsal), ("Worship.txt", worship)])
+  expect folder.run("check church") == found_problems(report)
+}

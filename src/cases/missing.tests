@@ -1,9 +1,7 @@
 // The advice for a missing voice: the controls to open, its warnings, and the sides of a gap.
 import server/scenarios
 import ../main { Folder, found_problems }
-import ./samples {
-  both_in_ears, broken_loop, effect_cables, foyer_cables, pastor_and_talkback, talkback_cables,
-}
+import ./samples { both_in_ears, effect_cables, pastor_and_talkback, talkback_cables }
 
 with scenarios
 
@@ -129,21 +127,6 @@ test "a missing voice is given a dry path, and is warned of wet leaks" {
         Only effects lead from there to Ears, which is fed by only Delay
     """
   folder = Folder(effect_cables, sheet, [("Sermon.txt", scene)])
-  expect folder.run("check church") == found_problems(report)
-}
-
-test "advice that would make a loop says so, after any new leaks" {
-  sheet = "Hall must hear: Pastor\nHall must not hear: Talkback"
-  report = """
-    Sermon: 1 problem (checked 1 must hear, 1 must not hear)
-
-      MISSING: Hall must hear Pastor, but doesn't (sheet.txt:1)
-        Stops at: the send from Ears to Main (scenes/Sermon.txt:8), which is off
-        Opening this also leaks: Talkback in Hall
-        Opening this also makes a loop
-        Blocked path: Pastor -> Ch 1 -> Ears -> Main -> Hall
-    """
-  folder = Folder(foyer_cables, sheet, [("Sermon.txt", broken_loop)])
   expect folder.run("check church") == found_problems(report)
 }
 

@@ -84,3 +84,22 @@ test "a report that can't be written exits with 3" {
     expect process.wait_for_exit(1m) == 3
   })
 }
+
+test "a contradiction in one scene stops a check of another, though its source is away" {
+  cables = """
+    mics: Pastor, Choir
+    channels: Ch 1, Ch 2
+    buses: Main, Ears
+    outputs: Hall, Earpieces
+    Pastor -> Ch 1
+    Choir -> Ch 2
+    Main -> Hall
+    Ears -> Earpieces
+    """
+  sheet = "Only Earpieces may hear: Choir\nAway: Choir\n[Worship]\nHall must hear: Choir"
+  sermon = "[Ch 2]\nsend: Ears"
+  worship = "[Ch 2]\nsend: Main"
+  folder = Folder(cables, sheet, [("Sermon.txt", sermon), ("Worship.txt", worship)])
+  expect folder.run("check church Sermon")
+    == refused("sheet.txt:4: in Worship, Hall both must and must not hear Choir (see line 1)")
+}

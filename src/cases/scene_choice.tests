@@ -1,5 +1,5 @@
 // Which scenes are checked, and the files that are left unread.
-import server/scenarios
+import server/scenarios { run_command }
 import ../main { Folder, found_problems, succeeded }
 import ./samples {
   church, private_sermon, private_talkback, talkback_cables, talkback_in_ears, talkback_in_main,
@@ -51,4 +51,33 @@ test "a check of one scene ignores unread files, and other scenes that have no r
 
   folder = Folder(talkback_cables, "[Sermon]\n{private_talkback}", scenes)
   expect folder.run("check church Sermon") == succeeded(private_sermon)
+}
+
+test "a copied scene gets only the rules at the top, and one beside scenes/ isn't mentioned" {
+  cables = """
+    mics: Pastor, Choir
+    channels: Ch 1, Ch 2
+    buses: Main, Ears
+    outputs: Hall, Earpieces
+    Pastor -> Ch 1
+    Choir -> Ch 2
+    Main -> Hall
+    Ears -> Earpieces
+    """
+  sheet = "Hall must hear: Choir\n[Worship]\nNobody may hear: Pastor"
+  scene = "[Ch 1]\nsend: Main\n[Ch 2]\nsend: Main"
+  report = """
+    Worship copy: ok (checked 1 must hear, 0 must not hear)
+
+    Worship: 1 problem (checked 1 must hear, 2 must not hear)
+
+      LEAK: Hall hears Pastor, but must not (sheet.txt:3)
+        Gets through at: the send from Ch 1 to Main (scenes/Worship.txt:2)
+        Path: Pastor -> Ch 1 -> Main -> Hall
+    """
+  folder = Folder(cables, sheet, [("Worship.txt", scene), ("Worship copy.txt", scene)])
+  folder.visit(() => {
+    scenarios.write_file("church/Vigil.txt", scene)
+    expect run_command("check church") == found_problems(report)
+  })
 }

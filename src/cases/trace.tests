@@ -148,3 +148,47 @@ test "a trace takes no notice of who is away" {
   folder = Folder(band_cables, sheet, [("Worship.txt", scene)])
   expect folder.run("trace church Worship Choir") == succeeded(report)
 }
+
+test "a trace doesn't mark a private source" {
+  cables = """
+    mics: Talkback
+    channels: Ch 1
+    buses: Main, Ears, Mix
+    outputs: Hall, Earpieces, Stream
+    Talkback -> Ch 1
+    Main -> Hall
+    Ears -> Earpieces
+    Mix -> Stream
+    """
+  sheet = "Only Earpieces may hear: Talkback"
+  scene = """
+    [Ch 1]
+    muted: yes
+    send: Main
+    send: Ears, pre-mute
+    send: Mix, pre-mute
+    [Mix]
+    send: Ears
+    """
+  report = """
+    Talkback in Sermon:
+
+      Hall: not heard
+        Stops at: the mute of Ch 1, which is on
+        Blocked path: Talkback -> Ch 1 -> Main -> Hall
+
+      Earpieces: heard
+        Splits into: the send from Ch 1 to Ears (scenes/Sermon.txt:4)
+        And: the send from Ch 1 to Mix (scenes/Sermon.txt:5)
+        Path: Talkback -> Ch 1 (pre-mute) -> Ears -> Earpieces
+          the mute of Ch 1 is on, but Ch 1 feeds Ears from before that
+        Another path: Talkback -> Ch 1 (pre-mute) -> Mix -> Ears -> Earpieces
+          the mute of Ch 1 is on, but Ch 1 feeds Mix from before that
+
+      Stream: heard
+        Path: Talkback -> Ch 1 (pre-mute) -> Mix -> Stream
+          the mute of Ch 1 is on, but Ch 1 feeds Mix from before that
+    """
+  folder = Folder(cables, sheet, [("Sermon.txt", scene)])
+  expect folder.run("trace church Sermon Talkback") == succeeded(report)
+}
