@@ -1,8 +1,11 @@
-// Spoils the example folder in every place, and expects each mistake to stop the check.
+// Spoils the example folder in every place. Each mistake has to stop the check, and none may crash
+// it.
 import system { FakeDisk }
+import ./reports
 import ./rigs
 import ./scene_files
-import ./setups
+import ./setups { SavedScene }
+import ./sheets
 
 const example = embed "../example/"
 
@@ -70,6 +73,34 @@ test "a file that is gone is refused, and so is a folder in place of a scene" {
   }
 
   expect message.starts_with("church/{gone}: ")
+}
+
+const example_cables: [u8] = embed "../example/cables.txt"
+const example_sheet: [u8] = embed "../example/sheet.txt"
+const example_scene: [u8] = embed "../example/scenes/Sermon.txt"
+
+// Changes one byte of a valid file, or cuts it short there. It may be refused, but can't panic.
+test "damaged files are checked or refused" (which: u8, position: u16, new_byte: u8?) {
+  var files: List<List<u8>> = [copy example_cables, copy example_sheet, copy example_scene]
+  edit damaged = files[which % 3]
+  at = Int(position) % damaged.size
+  if new_byte is some(byte) { damaged[at] = byte } else { damaged.truncate(at) }
+
+  texts = files.map(file => file.utf8_lossy())
+  _ = {
+    rig = rigs.read(texts[0])
+    saved = SavedScene {
+      name: "S",
+      file: "S.txt",
+      scene: scene_files.read(rig, texts[2]),
+      sheet: sheets.read(rig, ["Sermon", "Worship"], texts[1])[0],
+    }
+
+    reports.check(rig, saved)
+  } catch mistake {
+    expect mistake.line >= 1
+    return
+  }
 }
 
 type Number = Int where 1 <= it <= 99
