@@ -1,13 +1,10 @@
 #!/bin/sh
 # Checks 20 scenes of 128 channels, each sent to 48 buses and to 16 effects that return to them all.
 set -eu
+. "$(dirname "$0")/helpers.sh"
 
-mkdir -p church/scenes
-awk 'BEGIN {
-  for (c = 1; c <= 128; c++) print "mic: Mic " c "\nchannel: Ch " c "\nMic " c " -> Ch " c
-  for (b = 1; b <= 48; b++) print "bus: Bus " b "\noutput: Out " b "\nBus " b " -> Out " b
-  for (e = 1; e <= 16; e++) print "bus: Fx " e "\neffect: Fx " e
-}' > church/cables.txt
+new_church 128 48
+awk 'BEGIN { for (e = 1; e <= 16; e++) print "bus: Fx " e "\neffect: Fx " e }' >> church/cables.txt
 
 awk 'BEGIN {
   for (b = 1; b <= 48; b++) for (c = 1; c <= 128; c++) print "Out " b " must hear: Mic " c
@@ -35,15 +32,7 @@ scene off > church/scenes/Wet.txt
   printf '[Bus 1]\nsend: Bus 2\n'
 } > church/scenes/Doubled.txt
 
-code=0
-timeout 20 "$PROGRAM" check church > out || code=$?
-[ "$code" = 1 ] || { echo "expected exit code 1, but got $code"; exit 1; }
-
-expect_count() {
-  count=$(grep -c -- "$2" out || true)
-  [ "$count" = "$1" ] || { echo "expected $1 lines with '$2', but got $count"; exit 1; }
-}
-
+expect_exit 1 timeout 20 "$PROGRAM" check church
 expect_count 18 ': ok '
 expect_count 1 '^Wet: 6,144 problems'
 expect_count 1 '^Doubled: 6,160 problems'
@@ -51,5 +40,5 @@ expect_count 12288 'EFFECT ONLY: '
 expect_count 12288 'Blocked path: Mic [0-9]* -> Ch [0-9]* -> Bus [0-9]* -> Out '
 expect_count 16 'DOUBLED: Out 2 hears Fx '
 
-timeout 20 "$PROGRAM" trace church 'Good 1' 'Mic 1' > out
+expect_exit 0 timeout 20 "$PROGRAM" trace church 'Good 1' 'Mic 1'
 expect_count 48 "Also through: $(seq -s ', ' -f 'Fx %g' 1 16)\$"

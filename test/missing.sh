@@ -2,22 +2,13 @@
 # Checks 20 scenes of 48 channels and 16 crossed buses with every voice missing, with as many closed
 # groups as are counted exactly, and with far more. Each check should take about a second.
 set -eu
+. "$(dirname "$0")/helpers.sh"
 
-mkdir -p church/scenes
-awk 'BEGIN {
-  for (c = 1; c <= 48; c++) print "mic: Mic " c "\nchannel: Ch " c "\nMic " c " -> Ch " c
-  for (b = 1; b <= 16; b++) print "bus: Bus " b "\noutput: Out " b "\nBus " b " -> Out " b
-}' > church/cables.txt
-
+new_church 48 16
 awk 'BEGIN {
   print "Nobody may hear: Mic 48"
   for (b = 1; b <= 16; b++) for (c = 1; c < 48; c++) print "Out " b " must hear: Mic " c
 }' > church/sheet.txt
-
-expect_count() {
-  count=$(grep -c -- "$2" out || true)
-  [ "$count" = "$1" ] || { echo "expected $1 lines with '$2', but got $count"; exit 1; }
-}
 
 for groups in 8 100; do
   # Mic 48 gets as far as Bus 16, so any advice for Out 16 leaks it.
@@ -37,10 +28,8 @@ for groups in 8 100; do
   }' > scene
 
   for n in $(seq 1 20); do cp scene "church/scenes/Scene $n.txt"; done
-  code=0
-  timeout 20 "$PROGRAM" check church > out || code=$?
-  [ "$code" = 1 ] || { echo "$groups groups: expected exit code 1, but got $code"; exit 1; }
-
+  echo "With $groups groups"
+  expect_exit 1 timeout 20 "$PROGRAM" check church
   expect_count 20 ': 752 problems '
   expect_count 15040 'Blocked path: '
   expect_count 940 'Opening this also leaks: '
