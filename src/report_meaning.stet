@@ -3,20 +3,19 @@
 part of reports
 
 // Whether a leak's lines give a point, then its losses if it has any, and then the path.
-spec fn Writer.shows_opening(self, details: [Text], path: List<FeedId>, opening: Opening) -> Bool {
-  path_at = if opening.lost.is_empty() { 1 } else { 2 }
+spec fn Writer.shows_point(self, details: [Text], path: List<FeedId>, point: LeakPoint) -> Bool {
+  path_at = if point.lost.is_empty() { 1 } else { 2 }
   details.size > path_at
-    and details[0] == "Gets through at: {@feed(opening.feed)}"
-    and (opening.lost.is_empty()
-      or details[1] == "Closing it also silences: {@voices(opening.lost)}")
+    and details[0] == "Gets through at: {@feed(point.feed)}"
+    and (point.lost.is_empty() or details[1] == "Closing it also silences: {@voices(point.lost)}")
     and details[path_at] == "Path: {@path(path)}"
 }
 
 spec fn Writer.explains_leak(self, details: [Text], path: List<FeedId>) -> Bool {
   opaque
-  any opening: Opening {
-    causes.is_right_opening(@rig, @saved.scene, @saved.sheet, path, opening)
-      and @shows_opening(details, path, opening)
+  any point: LeakPoint {
+    leak_points.is_right(@rig, @saved.scene, @saved.sheet, path, point)
+      and @shows_point(details, path, point)
   }
 }
 
@@ -50,12 +49,12 @@ spec fn Writer.explains_stop(self, details: [Text], source: PlaceId, output: Pla
   opaque
   any stop: Stop {
     @shows_stop(details, stop)
-      and causes.names_own_channel(@rig, @saved.scene, source, stop)
+      and stops.names_own_channel(@rig, @saved.scene, source, stop)
       and if @saved.sheet.wish(source, output) == :wanted {
-        causes.is_real_stop(@saved.scene, :dry, source, output, stop)
-          and causes.warns_exactly(@rig, @saved.scene, @saved.sheet, stop)
+        stops.is_real_stop(@saved.scene, :dry, source, output, stop)
+          and stops.warns_exactly(@rig, @saved.scene, @saved.sheet, stop)
       } else {
-        causes.is_real_stop(@saved.scene, :wet_or_dry, source, output, stop)
+        stops.is_real_stop(@saved.scene, :wet_or_dry, source, output, stop)
       }
   }
 }

@@ -1,9 +1,10 @@
 // Puts what the checks find into words for a volunteer.
 part report_meaning
 
-import ./causes { End, Opening, Stop, Survey }
+import ./stops { End, Stop, Survey }
 import ./checks { Finding, Voice }
 import ./effects
+import ./leak_points { LeakPoint }
 import ./levels
 import ./loops
 import ./losses
@@ -31,7 +32,7 @@ pub fn check(rig: Rig, saved: SavedScene) -> Report {
 // Shows how a source gets to each output, or where it stops, whatever the sheet says.
 pub fn trace(rig: Rig, saved: SavedScene, source: PlaceId) -> Text {
   writer = Writer { rig, saved }
-  survey = causes.survey(rig, saved.scene, saved.sheet, [source])
+  survey = stops.survey(rig, saved.scene, saved.sheet, [source])
   var entries = List<Entry>()
   for output in rig.places_of(:output) { entries.push(writer.trace_entry(source, output, survey)) }
   lay_out("{writer.name(source)} in {saved.name}:", entries)
@@ -112,7 +113,7 @@ fn Writer.finding_entries(self) -> List<Entry> {
   stopped = findings
     .filter(finding => finding.problem is :missing | :effect_only(_))
     .map(finding => finding.source)
-  survey = causes.survey(@rig, @saved.scene, @saved.sheet, Set.of(stopped).keys())
+  survey = stops.survey(@rig, @saved.scene, @saved.sheet, Set.of(stopped).keys())
 
   var entries = List<Entry>()
   for at, finding in findings {
@@ -245,10 +246,10 @@ fn Writer.leak_details(
   claim @explains_leak(result, path)
   claim if second is some(other) { has_line(result, "Another path: {@path(other)}") }
 
-  opening = causes.find_opening(@rig, @saved.scene, @saved.sheet, source, path, lost)
-  var details: List<Text> = ["Gets through at: {@feed(opening.feed)}"]
-  if not opening.lost.is_empty() {
-    details.push("Closing it also silences: {@voices(opening.lost)}")
+  point = leak_points.choose(@rig, @saved.scene, @saved.sheet, source, path, lost)
+  var details: List<Text> = ["Gets through at: {@feed(point.feed)}"]
+  if not point.lost.is_empty() {
+    details.push("Closing it also silences: {@voices(point.lost)}")
   }
 
   details.append(@path_details("Path", path))
@@ -281,7 +282,7 @@ fn Writer.stop_details(self, source: PlaceId, output: PlaceId, survey: Survey) -
       and not checks.is_heard_dry(@saved.scene, source, output))
   claim @explains_stop(result, source, output)
 
-  @stop_lines(causes.find_stop(@rig, @saved.scene, @saved.sheet, survey, source, output))
+  @stop_lines(stops.find_stop(@rig, @saved.scene, @saved.sheet, survey, source, output))
 }
 
 fn Writer.stop_lines(self, stop: Stop) -> List<Text> {
@@ -335,7 +336,7 @@ fn Writer.path_details(self, label: Str, path: [FeedId]) -> List<Text> {
   var details: List<Text> = ["{label}: {@path(path)}"]
   for id in path {
     feed = @saved.scene.feeds[id]
-    for control in causes.bypassed_controls(@saved.scene, id) {
+    for control in @saved.scene.bypassed_controls(id) {
       tapped = "{@name(feed.from)} feeds {@name(feed.to)} from before that"
       details.push("  {@control(control)} is {closed_state(control)}, but {tapped}")
     }

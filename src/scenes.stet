@@ -188,6 +188,12 @@ pub fn Scene.closed_at(self, place: PlaceId) -> List<Control> {
   @controls_before(place, :post_fader).filter(control => @level(control) is :off)
 }
 
+// The closed controls that an open feed is tapped before. Whoever closed them may think that they
+// have silenced it.
+pub fn Scene.bypassed_controls(self, open_feed: FeedId) -> List<Control> {
+  @closed_at(@feeds[open_feed].from)
+}
+
 // A feed carries sound unless its signal goes through a control that is closed.
 pub spec fn Scene.carries(self, id: FeedId) -> Bool { @carries_with(id, []) }
 

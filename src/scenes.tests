@@ -39,3 +39,8 @@ test "closed controls are listed in the order that the signal meets them" {
   expect channel(:post_fader, both, both, :send(:off)).closed_controls(0)
     == [:mute(0), :group_mute(0), :fader(0), :group_fader(0), :send(0)]
 }
+
+test "the controls that a pre-mute feed ignores are listed" {
+  expect channel(:pre_mute, muted, lowered, :send(unity)).bypassed_controls(0)
+    == [:mute(0), :group_fader(0)]
+}

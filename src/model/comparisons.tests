@@ -92,7 +92,7 @@ fn Church.expect_details(self, block: Str, source: Text, output: Text) {
     == paths.flat_map(path => path.flat_map(link => @warnings(link)))
 
   if is_leak {
-    @expect_opening(block, source, paths[0])
+    @expect_leak_point(block, source, paths[0])
   } else if paths is [first, second] {
     expect after(block, "Splits into: ")
       == [link_text(first.filter(link => not second.has(link))[0])]
@@ -110,7 +110,7 @@ fn Church.expect_details(self, block: Str, source: Text, output: Text) {
   }
 }
 
-fn Church.expect_opening(self, block: Str, source: Text, path: [Link]) {
+fn Church.expect_leak_point(self, block: Str, source: Text, path: [Link]) {
   named = path.first_where(link => [link_text(link)] == after(block, "Gets through at: "))
     else panic("the point isn't on the path")
 

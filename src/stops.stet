@@ -1,10 +1,9 @@
-// Names the point where a wanted signal stops, or an unwanted one gets through.
+// Explains where a voice stops: at some closed controls, or at a gap in the wiring.
 import ./blocked_paths { Paths }
 import ./checks { Voice, is_heard, is_heard_dry }
 import ./loops { Breaks }
-import ./losses
 import ./own_channels { is_only_own }
-import ./paths { is_open_path }
+import ./paths
 import ./rigs { Rig }
 import ./risks { Secret }
 import ./scenes { Control, Feed, FeedId, PlaceId, Scene, Scope }
@@ -288,180 +287,4 @@ fn find_neighbors(scene: Scene, place: PlaceId, direction: Direction) -> List<Pl
   }
 
   neighbors
-}
-
-// The feed to close for a leak, and what closing it would lose.
-pub data Opening { feed: FeedId, lost: List<Voice> }
-
-// Whether an opening is on the leak's path, has exactly its losses, and has none unless every feed
-// of that path would lose a voice.
-pub spec fn is_right_opening(
-  rig: Rig,
-  scene: Scene,
-  sheet: Sheet,
-  leak: [FeedId],
-  opening: Opening,
-) -> Bool {
-  leak.has(opening.feed)
-    and losses.are_exact(rig, scene, sheet, opening.feed, opening.lost)
-    and (opening.lost.is_empty() or every id in leak {
-      any loss: Voice { losses.is_lost(rig, scene, sheet, id, loss) }
-    })
-}
-
-pub fn find_opening(
-  rig: Rig,
-  scene: Scene,
-  sheet: Sheet,
-  source: PlaceId,
-  leak: [FeedId],
-  lost: [List<Voice>],
-) -> Opening {
-  proved require losses.cover_every_feed(rig, scene, sheet, lost)
-  proved require every id in leak { scene.carries(id) }
-  claim is_right_opening(rig, scene, sheet, leak, result)
-
-  meant_for = rig.places_of(:output).filter(output => sheet.is_meant_for(source, output))
-  feed = choose_feed(rig, scene, leak, meant_for, lost)
-  prove every id in leak {
-    lost[id].is_empty() or losses.is_lost(rig, scene, sheet, id, lost[id][0])
-  }
-
-  Opening { feed, lost: lost[feed] }
-}
-
-// The harm: a volunteer closes the point, and a voice goes, or is left with only wet paths, that
-// nobody was warned of.
-pub proof fn closing_an_opening_loses_only_what_it_lists(
-  rig: Rig,
-  before: Scene,
-  after: Scene,
-  sheet: Sheet,
-  leak: List<FeedId>,
-  opening: Opening,
-  voice: Voice,
-) {
-  require is_right_opening(rig, before, sheet, leak, opening)
-  require checks.are_wired_alike(before, after)
-  require every id: FeedId {
-    id == opening.feed or after.carries(id) == before.carries(id)
-  }
-
-  require rig.is_a(voice.source, :source) and rig.is_a(voice.output, :output)
-  require sheet.wish(voice.source, voice.output) is some(:wanted | :allowed)
-  require is_heard(before, voice.source, voice.output)
-  claim is_heard(after, voice.source, voice.output) or opening.lost.has(voice)
-  claim if checks.have_same_effects(before, after)
-      and is_heard_dry(before, voice.source, voice.output) {
-    is_heard_dry(after, voice.source, voice.output) or opening.lost.has(voice)
-  }
-
-  prove every path: List<FeedId> {
-    if is_open_path(before, path, voice.source, voice.output) and not path.has(opening.feed) {
-      is_open_path(after, path, voice.source, voice.output)
-    }
-  }
-
-  prove opening.lost.has(voice) == losses.is_lost(rig, before, sheet, opening.feed, voice)
-  prove every path: List<FeedId> {
-    if checks.have_same_effects(before, after) { after.is_dry(path) == before.is_dry(path) }
-  }
-}
-
-// The harm: a volunteer closes the point while someone is away. They come back, their own channels
-// are opened, and they are missing or only heard through an effect, which nobody was warned of.
-pub proof fn closing_an_opening_cuts_off_only_the_returns_that_it_lists(
-  rig: Rig,
-  today: Scene,
-  untouched: Scene,
-  fixed: Scene,
-  sheet: Sheet,
-  leak: List<FeedId>,
-  opening: Opening,
-  voice: Voice,
-) {
-  require is_right_opening(rig, today, sheet, leak, opening)
-  require rig.is_a(voice.source, :source) and rig.is_a(voice.output, :output)
-  require sheet.wish(voice.source, voice.output) is some(:wanted | :allowed)
-  require sheet.away.has(voice.source)
-
-  // The scene on their return, without the fix and with it.
-  require checks.are_wired_alike(today, untouched) and checks.have_same_effects(today, untouched)
-  require every control: Control {
-    untouched.is_closed(control)
-      == (today.is_closed(control)
-        and not own_channels.opens_on_return(rig, today, voice.source, control))
-  }
-
-  require checks.are_wired_alike(untouched, fixed) and checks.have_same_effects(untouched, fixed)
-  require every id: FeedId {
-    id == opening.feed or fixed.carries(id) == untouched.carries(id)
-  }
-
-  claim if is_heard(untouched, voice.source, voice.output) {
-    is_heard(fixed, voice.source, voice.output) or opening.lost.has(voice)
-  }
-
-  claim if is_heard_dry(untouched, voice.source, voice.output) {
-    is_heard_dry(fixed, voice.source, voice.output) or opening.lost.has(voice)
-  }
-
-  prove every path: List<FeedId> {
-    losses.is_open_on_return(rig, today, path, voice, :wet_or_dry)
-      == is_open_path(untouched, path, voice.source, voice.output)
-  }
-
-  prove every path: List<FeedId> {
-    losses.is_open_on_return(rig, today, path, voice, :dry)
-      == paths.is_dry_path(untouched, path, voice.source, voice.output)
-  }
-
-  prove every path: List<FeedId> {
-    if is_open_path(untouched, path, voice.source, voice.output) and not path.has(opening.feed) {
-      is_open_path(fixed, path, voice.source, voice.output)
-    }
-  }
-
-  prove opening.lost.has(voice) == losses.is_lost(rig, today, sheet, opening.feed, voice)
-  prove every path: List<FeedId> { fixed.is_dry(path) == untouched.is_dry(path) }
-}
-
-// A leak's wrong turn, unless closing that would lose a voice and closing another feed of the leak
-// wouldn't.
-fn choose_feed(
-  rig: Rig,
-  scene: Scene,
-  leak: [FeedId],
-  meant_for: [PlaceId],
-  lost: [List<Voice>],
-) -> FeedId {
-  claim leak.has(result)
-  claim every id in leak {
-    if id < lost.size and lost[id].is_empty() { lost[result].is_empty() }
-  }
-
-  wrong_turn = find_wrong_turn(rig, scene, leak, meant_for)
-  if lost[wrong_turn].is_empty() { return wrong_turn }
-  likeliest_mistake(rig, scene, leak.filter(id => lost[id].is_empty())) else wrong_turn
-}
-
-// The feed where a leak leaves the way to all of the outputs that its source is `meant_for`.
-fn find_wrong_turn(rig: Rig, scene: Scene, leak: [FeedId], meant_for: [PlaceId]) -> FeedId {
-  astray = leak.filter(id => {
-    meant_for.all(output => paths.find(scene, scene.feeds[id].to, output) is none)
-  })
-
-  likeliest_mistake(rig, scene, astray)
-    else panic("a leak ends at an output that it isn't meant for")
-}
-
-// A feed from a channel or a bus is likelier to be the mistake than the microphone's own cable.
-fn likeliest_mistake(rig: Rig, scene: Scene, feeds: [FeedId]) -> FeedId? {
-  feeds.first_where(id => rig.items[scene.feeds[id].from].kind.is_strip()) else feeds.first()
-}
-
-// The closed controls that an open feed is tapped before. Whoever closed them may think that they
-// have silenced it.
-pub fn bypassed_controls(scene: Scene, open_feed: FeedId) -> List<Control> {
-  scene.closed_at(scene.feeds[open_feed].from)
 }

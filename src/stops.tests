@@ -12,22 +12,12 @@ const channel = 3
 const main_bus = 4
 const ears = 5
 const hall = 6
-const stream = 7
 
 fn stop_in(cable_lines: Str, scene_file: Str) -> Stop {
   rig = rigs.read("{names}{cable_lines}")
   scene = scene_files.read(rig, scene_file)
   sheet = sheets.read(rig, ["Sunday"], "Hall must hear: Pastor")[0]
   find_stop(rig, scene, sheet, survey(rig, scene, sheet, [pastor]), pastor, hall)
-}
-
-// Pastor leaks to the stream.
-fn wrong_turn_in(cable_lines: Str, scene_file: Str, meant_for: [PlaceId]) -> (PlaceId, PlaceId) {
-  rig = rigs.read("{names}{cable_lines}")
-  scene = scene_files.read(rig, scene_file)
-  leak = paths.find(scene, pastor, stream) else panic("the test has a leak")
-  feed = scene.feeds[find_wrong_turn(rig, scene, leak, meant_for)]
-  (feed.from, feed.to)
 }
 
 test "every closed control on the way is named, in order" {
@@ -37,7 +27,7 @@ test "every closed control on the way is named, in order" {
 
 test "a fader isn't blamed for a feed that is tapped before it" {
   expect stop_in(cables, "[Ch 1]\nfader: off\nsend: Main, pre-fader\n[Main]\nmuted: yes")
-    is :closed(_, [:mute(causes.main_bus)], [], false)
+    is :closed(_, [:mute(stops.main_bus)], [], false)
 }
 
 test "the path with the fewest closed controls is chosen, though it's longer" {
@@ -61,26 +51,8 @@ test "with cables missing, the gap is where they run out" {
 }
 
 test "following cables stops at a ring, and short of another output" {
-  expect stop_in("Pastor -> Box -> Amp -> Box", "") is :unwired(End { place: causes.amp, .. }, _)
-  expect stop_in("Pastor -> Box -> Stream", "") is :unwired(End { place: causes.box, .. }, _)
-}
-
-test "a leak gets through where it leaves the way to its own outputs" {
-  scene = "[Ch 1]\nsend: Main\n[Main]\nsend: Ears"
-  expect wrong_turn_in("{cables}Ears -> Stream", scene, [hall]) == (main_bus, ears)
-  expect wrong_turn_in("{cables}Ears -> Stream", scene, []) == (channel, main_bus)
-}
-
-test "a leak that goes round the mixer gets through at a cable" {
-  expect wrong_turn_in("{cables}Box -> Stream", "[Ch 1]\nsend: Main", [hall]) == (box, stream)
-}
-
-test "the controls that a pre-mute feed ignores are listed" {
-  scene = scene_files.read(
-    rigs.read(names),
-    "[Ch 1]\nmuted: yes\nsend: Main, pre-mute\n[group: All]\nmembers: Ch 1\nfader: off",
-  )
-  expect bypassed_controls(scene, 0) == [:mute(channel), :group_fader(0)]
+  expect stop_in("Pastor -> Box -> Amp -> Box", "") is :unwired(End { place: stops.amp, .. }, _)
+  expect stop_in("Pastor -> Box -> Stream", "") is :unwired(End { place: stops.box, .. }, _)
 }
 
 test "the blocked path is dry, though a wet one has fewer closed controls" {
@@ -107,18 +79,18 @@ test "where no path is wired at all, effects don't move the gap" {
 
 test "an own channel may be a bus, and counts once however many cables lead to it" {
   expect stop_in("Pastor -> Box -> Ears\nPastor -> Ears\nBox -> Stream", "")
-    is :unwired(End { place: causes.ears, .. }, _)
+    is :unwired(End { place: stops.ears, .. }, _)
 }
 
 test "with no own channel, or with two, the gap is where the cables branch" {
   second = each("Box -> Amp", "Box -> Ch 1\nBox -> Amp -> Ears")
   expect stop_in("Pastor -> Box -> Stream\n{second}", "")
-    is :unwired(End { place: causes.box, .. }, _)
+    is :unwired(End { place: stops.box, .. }, _)
 }
 
 test "an own channel past an effect only counts where no path is wired at all" {
   cable_lines = "{cables}Pastor -> Stream\neffect: {each("Box", "Ch 1")}"
-  expect stop_in(cable_lines, "") is :unwired(End { place: causes.channel, .. }, _)
+  expect stop_in(cable_lines, "") is :unwired(End { place: stops.channel, .. }, _)
   expect stop_in(cable_lines, "[Ch 1]\nsend: Main")
-    is :only_effects(End { place: causes.pastor, .. }, _)
+    is :only_effects(End { place: stops.pastor, .. }, _)
 }
