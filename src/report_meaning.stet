@@ -23,19 +23,26 @@ spec fn Writer.explains_leak(self, details: [Text], path: List<FeedId>) -> Bool 
 // warning of a loop, or both sides of its gap.
 spec fn Writer.shows_stop(self, details: [Text], stop: Stop) -> Bool {
   match stop {
-    :closed(path, controls, leaks, makes_loop) => details.size
-        == controls.size + (if leaks.is_empty() { 1 } else { 2 }) + (if makes_loop { 1 } else { 0 })
-      and (every at, control in controls {
-        if at == 0 {
-          details[at] == "Stops at: {@closed(control)}"
-        } else {
-          details[at] == "And at: {@closed(control)}"
-        }
-      })
-      and (leaks.is_empty()
-        or details[controls.size] == "Opening this also leaks: {@voices(leaks)}")
-      and (not makes_loop or details[details.size - 2] == "Opening this also makes a loop")
-      and details[details.size - 1] == "Blocked path: {@path(path)}"
+    :closed(path, controls, harm) => {
+      warns_of_leaks = harm is some(found) and not found.leaks.is_empty()
+      warns_of_loop = harm is some(found) and found.makes_loop
+      details.size
+          == controls.size
+            + (if warns_of_leaks { 2 } else { 1 })
+            + (if warns_of_loop { 1 } else { 0 })
+        and (every at, control in controls {
+          if at == 0 {
+            details[at] == "Stops at: {@closed(control)}"
+          } else {
+            details[at] == "And at: {@closed(control)}"
+          }
+        })
+        and (not warns_of_leaks
+          or (harm is some(found)
+            and details[controls.size] == "Opening this also leaks: {@voices(found.leaks)}"))
+        and (not warns_of_loop or details[details.size - 2] == "Opening this also makes a loop")
+        and details[details.size - 1] == "Blocked path: {@path(path)}"
+    }
     :unwired(near, far) => details.size == 2
       and details[0] == "Stops at: {@end(near, "feeds")}"
       and details[1] == "No cable or send leads from there to {@end(far, "is fed by")}"

@@ -1,7 +1,6 @@
 // Puts what the checks find into words for a volunteer.
 part report_meaning
 
-import ./stops { End, Stop, Survey }
 import ./checks { Finding, Voice }
 import ./effects
 import ./leak_points { LeakPoint }
@@ -12,6 +11,7 @@ import ./paths
 import ./rigs { Rig }
 import ./scenes { Control, Decibels, FeedId, PlaceId }
 import ./setups { SavedScene }
+import ./stops { End, Harm, Stop, Survey }
 
 pub data Report { text: Text, problem_count: Size }
 
@@ -289,15 +289,18 @@ fn Writer.stop_lines(self, stop: Stop) -> List<Text> {
   claim @shows_stop(result, stop)
 
   match stop {
-    :closed(path, controls, leaks, makes_loop) => {
+    :closed(path, controls, harm) => {
       var details = List<Text>()
       for index, control in controls {
         label = if index == 0 { "Stops at" } else { "And at" }
         details.push("{label}: {@closed(control)}")
       }
 
-      if not leaks.is_empty() { details.push("Opening this also leaks: {@voices(leaks)}") }
-      if makes_loop { details.push("Opening this also makes a loop") }
+      if harm is some(Harm { leaks, makes_loop }) {
+        if not leaks.is_empty() { details.push("Opening this also leaks: {@voices(leaks)}") }
+        if makes_loop { details.push("Opening this also makes a loop") }
+      }
+
       details.push("Blocked path: {@path(path)}")
       details
     }

@@ -11,13 +11,16 @@ import ./sheets { Sheet }
 import ./wiring { has_feed, is_wired, is_wired_path }
 
 pub type Stop =
-  // The signal gets as far as the first of these controls. Opening them all opens `path`, and
-  // makes `leaks` and perhaps a loop, which are only looked for if the output must hear the source.
-  | closed(path: List<FeedId>, controls: List<Control>, leaks: List<Voice>, makes_loop: Bool)
+  // The signal gets as far as the first of these controls, and opening them all opens `path`.
+  // `harm` is none if it wasn't looked for, since the output needn't hear the source.
+  | closed(path: List<FeedId>, controls: List<Control>, harm: Harm?)
   // No cable or send could carry it, whatever was opened. The gap is between these two ends.
   | unwired(source_end: End, output_end: End)
   // Only wet paths could carry it. Neither end is at or past an effect.
   | only_effects(source_end: End, output_end: End)
+
+// What else opening a stop's controls would do, which may be nothing.
+pub data Harm { leaks: List<Voice>, makes_loop: Bool }
 
 // One side of a gap: a source's only own channel, or else where the cables from a source, or back
 // from an output, come to the mixer, branch or run out. `neighbors` lie one feed further on.
@@ -75,7 +78,7 @@ pub spec fn is_real_stop(
   stop: Stop,
 ) -> Bool {
   match stop {
-    :closed(path, controls, _, _) => is_wired_path(scene, path, source, output, scope)
+    :closed(path, controls, _) => is_wired_path(scene, path, source, output, scope)
       and are_closed_along(scene, controls, path)
       and controls.size > 0
       and gets_as_far_as(scene, path, controls[0])
@@ -91,7 +94,7 @@ pub spec fn is_real_stop(
 pub spec fn names_own_channel(rig: Rig, scene: Scene, source: PlaceId, stop: Stop) -> Bool {
   every place: PlaceId {
     match stop {
-      :closed(_, _, _, _) => true
+      :closed(_, _, _) => true
       :unwired(near, _) =>
         near.place == place or not is_only_own(rig, scene, source, place, :wet_or_dry)
       :only_effects(near, _) =>
@@ -103,9 +106,10 @@ pub spec fn names_own_channel(rig: Rig, scene: Scene, source: PlaceId, stop: Sto
 // Whether a stop lists exactly the new leaks that opening its controls would make, and warns of a
 // loop exactly if they would make a new one.
 pub spec fn warns_exactly(rig: Rig, scene: Scene, sheet: Sheet, stop: Stop) -> Bool {
-  if stop is :closed(_, controls, leaks, makes_loop) {
-    risks.are_exact(rig, scene, sheet, controls, leaks)
-      and makes_loop == loops.adds_a_loop(scene, controls)
+  if stop is :closed(_, controls, looked_for) {
+    looked_for is some(harm)
+      and risks.are_exact(rig, scene, sheet, controls, harm.leaks)
+      and harm.makes_loop == loops.adds_a_loop(scene, controls)
   } else {
     true
   }
@@ -178,9 +182,10 @@ pub fn find_stop(
   }
 
   controls = closed_along(scene, path)
-  if not is_wanted { return :closed(path, controls, [], false) }
+  if not is_wanted { return :closed(path, controls, none) }
   leaks = risks.find_new_leaks(scene, surveyed.secrets, controls)
-  :closed(path, controls, leaks, loops.would_add_one(scene, surveyed.breaks, controls))
+  makes_loop = loops.would_add_one(scene, surveyed.breaks, controls)
+  :closed(path, controls, Harm { leaks, makes_loop })
 }
 
 // The closed controls on a path, each once, in the order that the signal meets them.
@@ -209,10 +214,9 @@ pub proof fn opening_the_named_controls_brings_the_voice_back(
   output: PlaceId,
   path: List<FeedId>,
   named: List<Control>,
-  leaks: List<Voice>,
-  makes_loop: Bool,
+  harm: Harm?,
 ) {
-  require is_real_stop(before, :dry, source, output, :closed(path, named, leaks, makes_loop))
+  require is_real_stop(before, :dry, source, output, :closed(path, named, harm))
   require checks.are_wired_alike(before, after) and checks.have_same_effects(before, after)
   require every control: Control {
     if after.is_closed(control) { before.is_closed(control) and not named.has(control) }

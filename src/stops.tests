@@ -13,6 +13,8 @@ const main_bus = 4
 const ears = 5
 const hall = 6
 
+const harmless = Harm { leaks: [], makes_loop: false }
+
 fn stop_in(cable_lines: Str, scene_file: Str) -> Stop {
   rig = rigs.read("{names}{cable_lines}")
   scene = scene_files.read(rig, scene_file)
@@ -22,22 +24,22 @@ fn stop_in(cable_lines: Str, scene_file: Str) -> Stop {
 
 test "every closed control on the way is named, in order" {
   expect stop_in(cables, "[Main]\nfader: off\n[Ch 1]\nmuted: yes\nsend: Main, off")
-    == :closed([0, 1, 4, 2, 3], [:mute(channel), :send(4), :fader(main_bus)], [], false)
+    == :closed([0, 1, 4, 2, 3], [:mute(channel), :send(4), :fader(main_bus)], harmless)
 }
 
 test "a fader isn't blamed for a feed that is tapped before it" {
   expect stop_in(cables, "[Ch 1]\nfader: off\nsend: Main, pre-fader\n[Main]\nmuted: yes")
-    is :closed(_, [:mute(stops.main_bus)], [], false)
+    is :closed(_, [:mute(stops.main_bus)], some(Harm { leaks: [], makes_loop: false }))
 }
 
 test "the path with the fewest closed controls is chosen, though it's longer" {
   scene = "[Ch 1]\nfader: off\nsend: Main, off\nsend: Ears, pre-fader\n[Ears]\nsend: Main, off"
-  expect stop_in(cables, scene) == :closed([0, 1, 5, 6, 2, 3], [:send(6)], [], false)
+  expect stop_in(cables, scene) == :closed([0, 1, 5, 6, 2, 3], [:send(6)], harmless)
 }
 
 test "a group that closes two strips on the way is named once" {
   expect stop_in(cables, "[Ch 1]\nsend: Main\n[group: All]\nmembers: Ch 1, Main\nmuted: yes")
-    is :closed(_, [:group_mute(0)], [], false)
+    is :closed(_, [:group_mute(0)], some(Harm { leaks: [], makes_loop: false }))
 }
 
 test "with no send, the gap is inside the mixer" {
@@ -58,7 +60,7 @@ test "following cables stops at a ring, and short of another output" {
 test "the blocked path is dry, though a wet one has fewer closed controls" {
   scene = "[Ch 1]\nfader: off\nsend: Main, off\nsend: Ears, pre-fader\n[Ears]\nsend: Main, off"
   expect stop_in("{cables}effect: Ears", scene)
-    == :closed([0, 1, 4, 2, 3], [:fader(channel), :send(4)], [], false)
+    == :closed([0, 1, 4, 2, 3], [:fader(channel), :send(4)], harmless)
 }
 
 test "where every path is wet, each side of the gap stops short of an effect" {
