@@ -28,15 +28,16 @@ pub spec fn is_dry_path(scene: Scene, path: [FeedId], from: PlaceId, to: PlaceId
   is_open_path(scene, path, from, to) and scene.is_dry(path)
 }
 
-// What a search has to keep to: a scope, and all feeds but one.
-data Bounds { scope: Scope = :wet_or_dry, avoided: FeedId? = none }
+// What a search has to keep to: a scope, all feeds but one, and those that would be open if the
+// controls in `opened` were. Each pub function gathers its arguments into one of these.
+data Bounds { scope: Scope = :wet_or_dry, avoided: FeedId? = none, opened: [Control] = [] }
 
 spec fn Bounds.allow(self, scene: Scene, id: FeedId) -> Bool {
-  id < scene.feeds.size and @avoided != id and scene.lets_in(@scope, scene.feeds[id].to)
+  scene.carries_with(id, @opened) and @avoided != id and scene.lets_in(@scope, scene.feeds[id].to)
 }
 
-spec fn Bounds.allow_all(self, scene: Scene, path: [FeedId]) -> Bool {
-  every id in path { @allow(scene, id) }
+spec fn Bounds.allow_path(self, scene: Scene, path: [FeedId], from: PlaceId, to: PlaceId) -> Bool {
+  is_open_path_with(scene, path, from, to, @opened) and every id in path { @allow(scene, id) }
 }
 
 pub spec fn avoids(path: [FeedId], avoided: FeedId?) -> Bool {
@@ -77,8 +78,8 @@ pub fn find(
     }
   }
 
-  bounds = Bounds { scope, avoided }
-  path_to(scene, spread(scene, from, bounds, opened), bounds, opened, from, to)
+  bounds = Bounds { scope, avoided, opened }
+  path_to(scene, spread(scene, from, bounds), bounds, from, to)
 }
 
 // Returns those of `targets` that an open path leads to, in one search.
@@ -93,10 +94,11 @@ pub fn find_reached(
     result.has(to) == (targets.has(to) and is_reached_with(scene, from, to, opened))
   }
 
-  arrivals = spread(scene, from, Bounds {}, opened)
+  bounds = Bounds { opened }
+  arrivals = spread(scene, from, bounds)
   var found = List<PlaceId>()
   for to in targets {
-    if path_to(scene, arrivals, Bounds {}, opened, from, to) is not none { found.push(to) }
+    if path_to(scene, arrivals, bounds, from, to) is not none { found.push(to) }
   }
 
   found
@@ -187,19 +189,12 @@ type Arrival = unreached | starts_here | by(FeedId)
 
 // Whether the signal starts only at `from`, and gets anywhere else from a place that it has
 // reached.
-spec fn are_true(
-  scene: Scene,
-  arrivals: [Arrival],
-  from: PlaceId,
-  bounds: Bounds,
-  opened: [Control],
-) -> Bool {
+spec fn are_true(scene: Scene, arrivals: [Arrival], from: PlaceId, bounds: Bounds) -> Bool {
   arrivals.size == scene.places.size and every place, arrival in arrivals {
     match arrival {
       :unreached => place != from
       :starts_here => place == from
-      :by(id) => scene.carries_with(id, opened)
-        and bounds.allow(scene, id)
+      :by(id) => bounds.allow(scene, id)
         and scene.feeds[id].to == place
         and arrivals[scene.feeds[id].from] is not :unreached
     }
@@ -207,31 +202,29 @@ spec fn are_true(
 }
 
 // Whether the signal has been taken along a feed, if it can be.
-spec fn is_followed(
-  scene: Scene,
-  arrivals: [Arrival],
-  bounds: Bounds,
-  opened: [Control],
-  id: FeedId,
-) -> Bool {
-  if scene.carries_with(id, opened) and bounds.allow(scene, id) {
+spec fn is_followed(scene: Scene, arrivals: [Arrival], bounds: Bounds, id: FeedId) -> Bool {
+  if bounds.allow(scene, id) {
     scene.feeds[id].to < arrivals.size and arrivals[scene.feeds[id].to] is not :unreached
   } else {
     true
   }
 }
 
-spec fn are_complete(scene: Scene, arrivals: [Arrival], bounds: Bounds, opened: [Control]) -> Bool {
+spec fn are_complete(scene: Scene, arrivals: [Arrival], bounds: Bounds) -> Bool {
   arrivals.size == scene.places.size and every id, feed in scene.feeds {
-    if arrivals[feed.from] is not :unreached { is_followed(scene, arrivals, bounds, opened, id) }
+    if arrivals[feed.from] is not :unreached { is_followed(scene, arrivals, bounds, id) }
   }
 }
 
 // A breadth-first search, which says how the signal from one place gets to each of the others.
-fn spread(scene: Scene, from: PlaceId, bounds: Bounds, opened: [Control]) -> List<Arrival> {
+//
+// It's kept apart from `wiring.search`, for speed and for the proofs. This one has to test each
+// feed's controls and record how it arrived, which that one would pay for and never use. And what
+// this one finds is proved by building the path, in `path_to`, while that one builds none: it
+// proves that a `Route` exists, which has no limit on its length, so that two can be joined.
+fn spread(scene: Scene, from: PlaceId, bounds: Bounds) -> List<Arrival> {
   require from < scene.places.size
-  claim are_true(scene, result, from, bounds, opened)
-    and are_complete(scene, result, bounds, opened)
+  claim are_true(scene, result, from, bounds) and are_complete(scene, result, bounds)
 
   var arrivals = List.filled(scene.places.size, Arrival.unreached), reached: List<PlaceId> = [from]
   reached.reserve(scene.places.size)
@@ -240,7 +233,7 @@ fn spread(scene: Scene, from: PlaceId, bounds: Bounds, opened: [Control]) -> Lis
   while done < reached.size {
     // Every feed from a finished place has been followed, so in the end no path can lead out.
     invariant every i in 0..done {
-      every id in scene.leaving[reached[i]] { is_followed(scene, arrivals, bounds, opened, id) }
+      every id in scene.leaving[reached[i]] { is_followed(scene, arrivals, bounds, id) }
     }
 
     here = reached[done]
@@ -252,13 +245,11 @@ fn spread(scene: Scene, from: PlaceId, bounds: Bounds, opened: [Control]) -> Lis
 
       invariant every place, arrival in arrivals { arrival is :unreached or reached.has(place) }
 
-      invariant every i in 0..at {
-        is_followed(scene, arrivals, bounds, opened, scene.leaving[here][i])
-      }
+      invariant every i in 0..at { is_followed(scene, arrivals, bounds, scene.leaving[here][i]) }
 
       next = scene.feeds[id].to
       if arrivals[next] is not :unreached or bounds.avoided == id { continue }
-      if scene.is_open(id, opened) and scene.admits(bounds.scope, next) {
+      if scene.is_open(id, bounds.opened) and scene.admits(bounds.scope, next) {
         arrivals[next] = :by(id)
         reached.push(next)
       }
@@ -275,30 +266,23 @@ fn path_to(
   scene: Scene,
   arrivals: [Arrival],
   bounds: Bounds,
-  opened: [Control],
   from: PlaceId,
   to: PlaceId,
 ) -> List<FeedId>? {
   require from < scene.places.size, to < scene.places.size
-  proved require are_true(scene, arrivals, from, bounds, opened)
-  proved require are_complete(scene, arrivals, bounds, opened)
-  claim if result is some(path) {
-    is_open_path_with(scene, path, from, to, opened) and bounds.allow_all(scene, path)
-  }
+  proved require are_true(scene, arrivals, from, bounds)
+  proved require are_complete(scene, arrivals, bounds)
+  claim if result is some(path) { bounds.allow_path(scene, path, from, to) }
 
   claim if result is some(path) { is_direct(scene, path, from) }
 
   claim if result is none {
-    every path: List<FeedId> {
-      not (is_open_path_with(scene, path, from, to, opened) and bounds.allow_all(scene, path))
-    }
+    every path: List<FeedId> { not bounds.allow_path(scene, path, from, to) }
   }
 
   if arrivals[to] is :unreached {
-    prove every path: List<FeedId> {
-      not (is_open_path_with(scene, path, from, to, opened) and bounds.allow_all(scene, path))
-    } by {
-      paths_stay_inside(scene, arrivals, bounds, opened, path, from, to)
+    prove every path: List<FeedId> { not bounds.allow_path(scene, path, from, to) } by {
+      paths_stay_inside(scene, arrivals, bounds, path, from, to)
     }
 
     return none
@@ -307,8 +291,7 @@ fn path_to(
   var path = List<FeedId>(), place = to
   while arrivals[place] is :by(id) {
     invariant place < arrivals.size and arrivals[place] is not :unreached
-    invariant is_open_path_with(scene, path.reversed(), place, to, opened)
-      and bounds.allow_all(scene, path)
+    invariant bounds.allow_path(scene, path.reversed(), place, to)
     invariant every taken in path {
       taken < scene.feeds.size and arrivals[scene.feeds[taken].to] == :by(taken)
     }
@@ -325,20 +308,17 @@ proof fn paths_stay_inside(
   scene: Scene,
   arrivals: [Arrival],
   bounds: Bounds,
-  opened: [Control],
   path: [FeedId],
   from: PlaceId,
   to: PlaceId,
 ) {
-  require are_complete(scene, arrivals, bounds, opened)
+  require are_complete(scene, arrivals, bounds)
   require from < arrivals.size and to < arrivals.size and arrivals[from] is not :unreached
-  claim if is_open_path_with(scene, path, from, to, opened) and bounds.allow_all(scene, path) {
-    arrivals[to] is not :unreached
-  }
+  claim if bounds.allow_path(scene, path, from, to) { arrivals[to] is not :unreached }
 
-  if path.size > 0 and is_open_path_with(scene, path, from, to, opened) {
+  if path.size > 0 and bounds.allow_path(scene, path, from, to) {
     last = scene.feeds[path[path.size - 1]]
-    paths_stay_inside(scene, arrivals, bounds, opened, path[..path.size - 1], from, last.from)
+    paths_stay_inside(scene, arrivals, bounds, path[..path.size - 1], from, last.from)
   }
 }
 
