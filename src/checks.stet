@@ -43,7 +43,7 @@ pub spec fn is_too_quiet(
   source: PlaceId,
   output: PlaceId,
 ) -> Bool {
-  sheet.is_wanted_now(source, output)
+  sheet.is_wanted(source, output)
     and is_dry_path(scene, path, source, output)
     and paths.is_direct(scene, path, source)
     and sheet.quietest is some(limit)
@@ -60,17 +60,17 @@ pub spec fn is_real(
 ) -> Bool {
   wish = sheet.wish(source, output)
   match problem {
-    :leak(path, second) => wish == :forbidden
+    :leak(path, second) => wish == :must_not_hear
       and is_open_path(scene, path, source, output)
       and if second is some(other) { is_open_path(scene, other, source, output) } else { true }
-    :missing => sheet.is_wanted_now(source, output) and not is_heard(scene, source, output)
-    :effect_only(path) => sheet.is_wanted_now(source, output)
+    :missing => sheet.is_wanted(source, output) and not is_heard(scene, source, output)
+    :effect_only(path) => sheet.is_wanted(source, output)
       and is_open_path(scene, path, source, output)
       and not is_heard_dry(scene, source, output)
     :too_quiet(path, limit) => is_too_quiet(scene, sheet, path, source, output)
       and sheet.quietest == limit
       and is_heard_once(scene, source, output)
-    :doubled(first, second) => wish != :forbidden
+    :doubled(first, second) => wish != :must_not_hear
       and is_dry_path(scene, first, source, output)
       and is_dry_path(scene, second, source, output)
       and (any id in first { not second.has(id) })
@@ -79,13 +79,13 @@ pub spec fn is_real(
 }
 
 pub spec fn is_fine(scene: Scene, sheet: Sheet, source: PlaceId, output: PlaceId) -> Bool {
-  if sheet.wish(source, output) == :forbidden {
+  if sheet.wish(source, output) == :must_not_hear {
     not is_heard(scene, source, output)
   } else if is_heard_dry(scene, source, output) {
     is_heard_once(scene, source, output)
       and every path: List<FeedId> { not is_too_quiet(scene, sheet, path, source, output) }
   } else {
-    not sheet.is_wanted_now(source, output)
+    not sheet.is_wanted(source, output)
   }
 }
 
@@ -95,12 +95,12 @@ pub fn judge(scene: Scene, sheet: Sheet, source: PlaceId, output: PlaceId) -> Pr
   claim if result is some(problem) { is_real(scene, sheet, source, output, problem) }
 
   // A source that is away is still followed, since its microphone picks up the room.
-  is_wanted = sheet.is_wanted_now(source, output)
+  is_wanted = sheet.is_wanted(source, output)
   shortest = paths.find(scene, source, output) else {
     return if is_wanted { :missing } else { none }
   }
 
-  if sheet.wish(source, output) == :forbidden {
+  if sheet.wish(source, output) == :must_not_hear {
     return :leak(shortest, paths.find_second(scene, shortest, source, output))
   }
 
@@ -168,7 +168,7 @@ pub fn find_problems(
   // The harm: a private source is heard, and nobody is told.
   claim every source in sources {
     every output in outputs {
-      if sheet.wish(source, output) == :forbidden and is_heard(scene, source, output) {
+      if sheet.wish(source, output) == :must_not_hear and is_heard(scene, source, output) {
         any found in result {
           found.source == source and found.output == output and found.problem is :leak(_, _)
         }
@@ -272,7 +272,8 @@ pub proof fn marking_effects_hides_no_leak_or_loop(
 ) {
   require are_wired_alike(before, after)
   require every control: Control { after.is_closed(control) == before.is_closed(control) }
-  claim if sheet.wish(source, output) == :forbidden and is_open_path(before, path, source, output) {
+  claim if sheet.wish(source, output) == :must_not_hear
+      and is_open_path(before, path, source, output) {
     is_real(after, sheet, source, output, :leak(path, none))
       and not is_fine(after, sheet, source, output)
   }

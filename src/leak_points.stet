@@ -63,7 +63,7 @@ pub proof fn closing_a_point_loses_only_what_it_lists(
   require every id: FeedId { id == point.feed or after.carries(id) == before.carries(id) }
 
   require rig.is_a(voice.source, :source) and rig.is_a(voice.output, :output)
-  require sheet.wish(voice.source, voice.output) is some(:wanted | :allowed)
+  require sheet.wish(voice.source, voice.output) is some(:must_hear | :may_hear)
   require is_heard(before, voice.source, voice.output)
   claim is_heard(after, voice.source, voice.output) or point.lost.has(voice)
   claim if checks.have_same_effects(before, after)
@@ -97,7 +97,7 @@ pub proof fn closing_a_point_cuts_off_only_the_returns_that_it_lists(
 ) {
   require is_right(rig, today, sheet, leak, point)
   require rig.is_a(voice.source, :source) and rig.is_a(voice.output, :output)
-  require sheet.wish(voice.source, voice.output) is some(:wanted | :allowed)
+  require sheet.wish(voice.source, voice.output) is some(:must_hear | :may_hear)
   require sheet.away.has(voice.source)
 
   // The scene on their return, without the fix and with it.

@@ -10,7 +10,7 @@ import ./wiring { is_wired_path }
 // Whether an output hears a source now, and must or may, but no longer would, or would no longer
 // hear it dry. A source that is away is also judged as on its return.
 pub spec fn is_lost(rig: Rig, scene: Scene, sheet: Sheet, closed: FeedId, loss: Voice) -> Bool {
-  sheet.wish(loss.source, loss.output) is some(:wanted | :allowed)
+  sheet.wish(loss.source, loss.output) is some(:must_hear | :may_hear)
     and (is_needed(scene, closed, loss, [])
       or (sheet.away.has(loss.source)
         and (is_needed_on_return(rig, scene, closed, loss, :wet_or_dry)

@@ -57,7 +57,7 @@ spec fn Writer.explains_stop(self, details: [Text], source: PlaceId, output: Pla
   any stop: Stop {
     @shows_stop(details, stop)
       and stops.names_own_channel(@rig, @saved.scene, source, stop)
-      and if @saved.sheet.wish(source, output) == :wanted {
+      and if @saved.sheet.wish(source, output) == :must_hear {
         stops.is_real_stop(@saved.scene, :dry, source, output, stop)
           and stops.warns_exactly(@rig, @saved.scene, @saved.sheet, stop)
       } else {
@@ -80,8 +80,8 @@ spec fn Writer.explains_effect_only(
   }
 }
 
-spec fn has_line(lines: [Text], wanted: [u8]) -> Bool {
-  any line in lines { line == wanted }
+spec fn has_line(lines: [Text], expected: [u8]) -> Bool {
+  any line in lines { line == expected }
 }
 
 // Whether a finding is real, and an entry gives its kind, its source and output, and its cause.
@@ -197,7 +197,7 @@ pub spec fn is_well(rig: Rig, saved: SavedScene) -> Bool {
 pub proof fn every_wanted_voice_is_dry_in_a_well_scene(rig: Rig, saved: SavedScene, voice: Voice) {
   require is_well(rig, saved)
   require rig.is_a(voice.source, :source) and rig.is_a(voice.output, :output)
-  require saved.sheet.wish(voice.source, voice.output) == :wanted
+  require saved.sheet.wish(voice.source, voice.output) == :must_hear
   require not saved.sheet.away.has(voice.source)
   claim any path: List<FeedId> {
     paths.is_open_path(saved.scene, path, voice.source, voice.output) and saved.scene.is_dry(path)

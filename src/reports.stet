@@ -66,8 +66,8 @@ fn Writer.summary(self, problem_count: Size) -> Text {
   claim result.starts_with("{@saved.name}: ok") == (problem_count == 0)
 
   verdict = if problem_count == 0 { "ok" } else { problem_count.with_noun("problem", "problems") }
-  wanted = @saved.sheet.count(:wanted)
-  forbidden = @saved.sheet.count(:forbidden)
+  wanted = @saved.sheet.count_wanted()
+  forbidden = @saved.sheet.count(:must_not_hear)
   away = @rig.places_of(:source).filter(source => @saved.sheet.away.has(source))
   reminder = if away.is_empty() { "" } else { "; away: {@names(away)}" }
   "{@saved.name}: {verdict} (checked {wanted} must hear, {forbidden} must not hear{reminder})"
@@ -84,7 +84,7 @@ fn Writer.no_rules_entries(self) -> List<Entry> {
   claim result.is_empty() == @saved.sheet.asks_something()
   claim every entry in result { @tells_no_rules(entry) }
 
-  if @saved.sheet.count(:wanted) > 0 or @saved.sheet.count(:forbidden) > 0 { return [] }
+  if @saved.sheet.count_wanted() > 0 or @saved.sheet.count(:must_not_hear) > 0 { return [] }
   title: Text = if @saved.sheet.has_must_hear() {
     "NO RULES: everyone who must be heard in this scene is away"
   } else {
@@ -266,19 +266,19 @@ fn Writer.effect_only_details(
 ) -> List<Text> {
   proved require survey.is_of(@rig, @saved.scene, @saved.sheet)
   proved require not checks.is_heard_dry(@saved.scene, source, output)
-  claim if @saved.sheet.wish(source, output) == :wanted {
+  claim if @saved.sheet.wish(source, output) == :must_hear {
     @explains_effect_only(result, source, output, path)
   }
 
   details = @path_details("Path", path)
-  if @saved.sheet.wish(source, output) != :wanted { return details }
+  if @saved.sheet.wish(source, output) != :must_hear { return details }
   details + @stop_details(source, output, survey)
 }
 
 fn Writer.stop_details(self, source: PlaceId, output: PlaceId, survey: Survey) -> List<Text> {
   proved require survey.is_of(@rig, @saved.scene, @saved.sheet)
   proved require not checks.is_heard(@saved.scene, source, output)
-    or (@saved.sheet.wish(source, output) == :wanted
+    or (@saved.sheet.wish(source, output) == :must_hear
       and not checks.is_heard_dry(@saved.scene, source, output))
   claim @explains_stop(result, source, output)
 

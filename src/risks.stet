@@ -9,7 +9,7 @@ import ./sheets { Sheet }
 pub spec fn is_kept_out(rig: Rig, scene: Scene, sheet: Sheet, voice: Voice) -> Bool {
   rig.is_a(voice.source, :source)
     and rig.is_a(voice.output, :output)
-    and sheet.wish(voice.source, voice.output) == :forbidden
+    and sheet.wish(voice.source, voice.output) == :must_not_hear
     and not is_heard(scene, voice.source, voice.output)
 }
 
@@ -47,7 +47,7 @@ pub proof fn opening_controls_makes_exactly_the_listed_leaks(
 
   require rig.is_a(voice.source, :source) and rig.is_a(voice.output, :output)
   claim listed.has(voice)
-    == (sheet.wish(voice.source, voice.output) == :forbidden
+    == (sheet.wish(voice.source, voice.output) == :must_not_hear
       and not is_heard(before, voice.source, voice.output)
       and is_heard(after, voice.source, voice.output))
 
@@ -94,7 +94,7 @@ fn find_kept_out(rig: Rig, scene: Scene, sheet: Sheet, source: PlaceId) -> List<
     voice.source != source or result.has(voice.output) == is_kept_out(rig, scene, sheet, voice)
   }
 
-  forbidden = rig.places_of(:output).filter(output => sheet.wish(source, output) == :forbidden)
+  forbidden = rig.places_of(:output).filter(output => sheet.wish(source, output) == :must_not_hear)
   leaking = paths.find_reached(scene, source, forbidden)
   forbidden.filter(output => not leaking.has(output))
 }

@@ -20,7 +20,7 @@ fn refusal_with(file: Str, contents: [u8]) -> Text {
 test "each scene has its own settings and rules, and is named after its file" {
   setup = load("church")
   expect setup.scenes.map(saved => saved.file) == ["scenes/Sermon.TXT", "scenes/Worship.txt"]
-  expect setup.find_scene("sermon").sheet.wish(0, 2) == :wanted
+  expect setup.find_scene("sermon").sheet.wish(0, 2) == :must_hear
   expect setup.find_scene("worship").sheet.wish(0, 2) is none
   expect setup.find_scene("worship").scene.places[1].controls.is_muted
   expect setup.find_scene("Vigil") fails Refusal {

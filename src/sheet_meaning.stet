@@ -10,16 +10,20 @@ spec fn lists(rig: Rig, line: Line, names: Str, place: PlaceId) -> Bool {
 // What the words before a line's colon ask of one output.
 spec fn label_asks(rig: Rig, line: Line, label: Str, output: PlaceId) -> Wish? {
   if label.strip_suffix(" must hear") is some(names) {
-    return if lists(rig, line, names, output) { :wanted } else { none }
+    return if lists(rig, line, names, output) { :must_hear } else { none }
   }
 
   if label.strip_suffix(" must not hear") is some(names) {
-    return if lists(rig, line, names, output) { :forbidden } else { none }
+    return if lists(rig, line, names, output) { :must_not_hear } else { none }
   }
 
   listeners = try label.strip_suffix(" may hear")
-  if listeners == "nobody" { return :forbidden }
-  if lists(rig, line, try listeners.strip_prefix("only "), output) { :allowed } else { :forbidden }
+  if listeners == "nobody" { return :must_not_hear }
+  if lists(rig, line, try listeners.strip_prefix("only "), output) {
+    :may_hear
+  } else {
+    :must_not_hear
+  }
 }
 
 // What a line asks about one source and one output.
@@ -64,7 +68,7 @@ spec fn asks_of(
 
 // Whether a wish is in force. "May" gives way to "must" and to "must not".
 spec fn Sheet.keeps(self, pair: (PlaceId, PlaceId), wish: Wish?) -> Bool {
-  wish is none or (@rules.get(pair) is some(rule) and (wish == rule.wish or wish == :allowed))
+  wish is none or (@rules.get(pair) is some(rule) and (wish == rule.wish or wish == :may_hear))
 }
 
 // Whether all that the first `count` lines ask of a scene is in force.

@@ -6,7 +6,9 @@ import ./scene_files
 import ./scenes { Decibels, PlaceId }
 import ./syntax { Line, Mistake, key }
 
-pub type Wish = wanted | allowed | forbidden
+// What a line of the sheet says, whoever is away. For who is wanted, ask `Sheet.is_wanted`.
+pub type Wish = must_hear | may_hear | must_not_hear
+
 pub data Rule { wish: Wish, line: Int }
 
 // What the sheet asks of one scene.
@@ -25,38 +27,39 @@ pub fn Sheet.wish(self, source: PlaceId, output: PlaceId) -> Wish? {
   @rule(source, output)?.wish
 }
 
-// Whether an output must hear a source that isn't away.
-pub fn Sheet.is_wanted_now(self, source: PlaceId, output: PlaceId) -> Bool {
-  @wish(source, output) == :wanted and not @away.has(source)
+// A voice is wanted if its output must hear it, and its source isn't away.
+pub fn Sheet.is_wanted(self, source: PlaceId, output: PlaceId) -> Bool {
+  @wish(source, output) == :must_hear and not @away.has(source)
 }
 
 // Whether an output must or may hear a source, even one that is away.
 pub fn Sheet.is_meant_for(self, source: PlaceId, output: PlaceId) -> Bool {
-  @wish(source, output) is some(:wanted | :allowed)
+  @wish(source, output) is some(:must_hear | :may_hear)
 }
 
 // Whether some output must not hear some source, or must hear one that isn't away. No scene can
 // break any other rule.
 pub spec fn Sheet.asks_something(self) -> Bool {
   any pair: (PlaceId, PlaceId) {
-    @is_wanted_now(pair.0, pair.1) or @wish(pair.0, pair.1) == :forbidden
+    @is_wanted(pair.0, pair.1) or @wish(pair.0, pair.1) == :must_not_hear
   }
 }
 
 // Whether some output must hear some source, even one that is away.
 pub spec fn Sheet.wants_someone(self) -> Bool {
-  any pair: (PlaceId, PlaceId) { @wish(pair.0, pair.1) == :wanted }
+  any pair: (PlaceId, PlaceId) { @wish(pair.0, pair.1) == :must_hear }
 }
 
 pub fn Sheet.has_must_hear(self) -> Bool {
   claim result == @wants_someone()
 
-  @rules.any((_, rule) => rule.wish is :wanted)
+  @rules.any((_, rule) => rule.wish is :must_hear)
 }
 
-// Counts the rules of one kind, except any "must hear" for a source that is away.
-pub fn Sheet.count(self, wish: Wish) -> Int {
-  @rules.count((pair, rule) => rule.wish == wish and not (wish is :wanted and @away.has(pair.0)))
+pub fn Sheet.count(self, wish: Wish) -> Int { @rules.count((_, rule) => rule.wish == wish) }
+
+pub fn Sheet.count_wanted(self) -> Int {
+  @rules.count((pair, rule) => rule.wish is :must_hear and not @away.has(pair.0))
 }
 
 pub spec fn are_distinct(names: [Text]) -> Bool {
@@ -182,7 +185,7 @@ spec fn only_adds(before: Sheet, after: Sheet, rig: Rig, line: Line, is_chosen: 
         and after.rules.get(pair) is some(rule)
         and rule.line == line.number
         and asks(rig, line, pair.0, pair.1) == rule.wish
-        and (before.rules.get(pair)?.wish is none | some(:allowed)))
+        and (before.rules.get(pair)?.wish is none | some(:may_hear)))
   }
 }
 
@@ -228,13 +231,13 @@ fn add_rules(edit sheets: List<Sheet>, chosen: [Size], rig: Rig, scene_names: [T
 // Adds a rule, unless it contradicts an earlier one, which is then returned.
 fn Sheet.add(edit self, source: PlaceId, output: PlaceId, rule: Rule) -> Rule? {
   // A rule is never lost, and no later line can undo one.
-  claim if result is none and rule.wish is not :allowed { @wish(source, output) == rule.wish }
+  claim if result is none and rule.wish is not :may_hear { @wish(source, output) == rule.wish }
   claim every pair, earlier in old @rules {
-    earlier.wish is :allowed or @rules.get(pair) == earlier
+    earlier.wish is :may_hear or @rules.get(pair) == earlier
   }
 
-  if @rule(source, output) is some(earlier) and earlier.wish is not :allowed {
-    return if rule.wish is :allowed or rule.wish == earlier.wish { none } else { earlier }
+  if @rule(source, output) is some(earlier) and earlier.wish is not :may_hear {
+    return if rule.wish is :may_hear or rule.wish == earlier.wish { none } else { earlier }
   }
 
   @rules[(source, output)] = rule
@@ -309,24 +312,24 @@ fn read_outputs(rig: Rig, line: Line, label: Str) -> List<(PlaceId, Wish)> {
   // The harm: a source is private, and an output that nobody named is left free to hear it.
   claim every output: PlaceId {
     if label == "nobody may hear" and rig.is_a(output, :output) {
-      succeeds and result.has((output, :forbidden))
+      succeeds and result.has((output, :must_not_hear))
     }
   }
 
   claim every names: Text {
     every output: PlaceId {
       if succeeds and label == "only {names} may hear" and rig.is_a(output, :output) {
-        lists(rig, line, names, output) or result.has((output, :forbidden))
+        lists(rig, line, names, output) or result.has((output, :must_not_hear))
       }
     }
   }
 
   if label.strip_suffix(" must hear") is some(names) {
-    return find_all(rig, line, names, :output).map(output => (output, Wish.wanted))
+    return find_all(rig, line, names, :output).map(output => (output, Wish.must_hear))
   }
 
   if label.strip_suffix(" must not hear") is some(names) {
-    return find_all(rig, line, names, :output).map(output => (output, Wish.forbidden))
+    return find_all(rig, line, names, :output).map(output => (output, Wish.must_not_hear))
   }
 
   listeners = label.strip_suffix(" may hear") else fail not_a_rule(line)
@@ -337,7 +340,7 @@ fn read_outputs(rig: Rig, line: Line, label: Str) -> List<(PlaceId, Wish)> {
   }
 
   rig.places_of(:output)
-    .map(output => (output, if allowed.has(output) { Wish.allowed } else { Wish.forbidden }))
+    .map(output => (output, if allowed.has(output) { Wish.may_hear } else { Wish.must_not_hear }))
 }
 
 fn not_a_rule(line: Line) -> Mistake {

@@ -19,26 +19,26 @@ fn mistake_in(file: Str) -> Text {
 test "a scene has the rules at the top, and those under its own headings" {
   sheets =
     sheets_of("Hall must hear: Pastor\n[sermon]\nEars, Stream MUST NOT hear: Pastor, Talkback")
-  expect sheets[0].wishes(pastor) == [:wanted, none, none]
-  expect sheets[1].wishes(pastor) == [:wanted, :forbidden, :forbidden]
-  expect sheets[1].rule(talkback, 4) == Rule { wish: :forbidden, line: 3 }
+  expect sheets[0].wishes(pastor) == [:must_hear, none, none]
+  expect sheets[1].wishes(pastor) == [:must_hear, :must_not_hear, :must_not_hear]
+  expect sheets[1].rule(talkback, 4) == Rule { wish: :must_not_hear, line: 3 }
 }
 
 test "a heading can name several scenes" {
   sheets = sheets_of("[Worship, Sermon]\nNobody may hear: Talkback")
-  expect sheets[each(0, 1)].wishes(talkback) == [:forbidden, :forbidden, :forbidden]
+  expect sheets[each(0, 1)].wishes(talkback) == [:must_not_hear, :must_not_hear, :must_not_hear]
 }
 
 test "a private source is kept out of every output that isn't listed" {
   expect sheets_of("Only Ears may hear: Talkback")[0].wishes(talkback)
-    == [:forbidden, :allowed, :forbidden]
+    == [:must_not_hear, :may_hear, :must_not_hear]
 }
 
 test "must and must not outrank may, in either order" {
   may = "Only Hall, Ears may hear: Talkback"
   must = "Ears must hear: Talkback\nHall must not hear: Talkback"
   file = each("{may}\n{must}", "{must}\n{may}")
-  expect sheets_of(file)[0].wishes(talkback) == [:forbidden, :wanted, :forbidden]
+  expect sheets_of(file)[0].wishes(talkback) == [:must_not_hear, :must_hear, :must_not_hear]
 }
 
 test "a contradiction is refused, so a scene can't undo a private source" {
@@ -81,8 +81,8 @@ test "a heading ends the one before it, and a scene can come under several" {
     [Worship]
     Ears must not hear: Pastor
     """)
-  expect sheets[0].wishes(pastor) == [:wanted, :forbidden, none]
-  expect sheets[1].wishes(pastor) == [:forbidden, :forbidden, :forbidden]
+  expect sheets[0].wishes(pastor) == [:must_hear, :must_not_hear, none]
+  expect sheets[1].wishes(pastor) == [:must_not_hear, :must_not_hear, :must_not_hear]
   expect sheets.map(sheet => sheet.quietest) == [-30, none]
 }
 
@@ -130,15 +130,15 @@ test "any name that an output can have works in each kind of rule" (drawn: Text)
     ["A", "B", "C"],
     "[A]\n{name} must hear: Pastor\n[B]\n{name} must not hear: Pastor\n[C]\nOnly {name} may hear: Pastor",
   )
-  expect sheets.map(sheet => sheet.wish(pastor, 1)) == [:wanted, :forbidden, :allowed]
-  expect sheets.map(sheet => sheet.wish(pastor, 2)) == [none, none, :forbidden]
+  expect sheets.map(sheet => sheet.wish(pastor, 1)) == [:must_hear, :must_not_hear, :may_hear]
+  expect sheets.map(sheet => sheet.wish(pastor, 2)) == [none, none, :must_not_hear]
 }
 
 test "a scene may have a comma in its name, so long as no heading spells it" {
   rig = rigs.read(cables)
   names: List<Text> = ["Jan 10, 2027", "Jan 10", "2027 Vigil"]
   sheets = read(rig, names, "Hall must hear: Pastor\n[Jan 10, 2027 Vigil]\nEars must hear: Pastor")
-  expect sheets.map(sheet => sheet.count(:wanted)) == [1, 2, 2]
+  expect sheets.map(sheet => sheet.count(:must_hear)) == [1, 2, 2]
   expect read(rig, names, "[2027 Vigil, JAN 10,2027]\nEars must hear: Pastor") fails Mistake {
     line: 1,
     message: `a heading can't name "Jan 10, 2027", so take the comma out of its file's name`,
@@ -180,5 +180,6 @@ test "a heading's rules go to just the scenes that were written in it, or it's r
     return
   }
 
-  expect sheets.map(sheet => sheet.count(:forbidden) > 0) == names.map(name => written.has(name))
+  expect sheets.map(sheet => sheet.count(:must_not_hear) > 0)
+    == names.map(name => written.has(name))
 }

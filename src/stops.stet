@@ -156,18 +156,19 @@ pub fn find_stop(
   output: PlaceId,
 ) -> Stop {
   proved require surveyed.is_of(rig, scene, sheet)
-  claim if sheet.wish(source, output) == :wanted {
+  claim if sheet.wish(source, output) == :must_hear {
     is_heard_dry(scene, source, output) or is_real_stop(scene, :dry, source, output, result)
   } else {
     is_heard(scene, source, output) or is_real_stop(scene, :wet_or_dry, source, output, result)
   }
 
-  claim if sheet.wish(source, output) == :wanted { warns_exactly(rig, scene, sheet, result) }
+  claim if sheet.wish(source, output) == :must_hear { warns_exactly(rig, scene, sheet, result) }
   claim names_own_channel(rig, scene, source, result)
 
-  // Only a trace asks about a voice that isn't wanted, and nobody is being told to open its path.
-  is_wanted = sheet.wish(source, output) == :wanted
-  found = if is_wanted {
+  // Who is away plays no part here, since a trace takes no notice of that. Only a trace asks about
+  // an output that needn't hear the source, and nobody is being told to open that path.
+  must_hear = sheet.wish(source, output) == :must_hear
+  found = if must_hear {
     surveyed.chosen[source][output]
   } else {
     blocked_paths.find(scene, :wet_or_dry, [source], Set())[source][output]
@@ -182,7 +183,7 @@ pub fn find_stop(
   }
 
   controls = closed_along(scene, path)
-  if not is_wanted { return :closed(path, controls, none) }
+  if not must_hear { return :closed(path, controls, none) }
   leaks = risks.find_new_leaks(scene, surveyed.secrets, controls)
   makes_loop = loops.would_add_one(scene, surveyed.breaks, controls)
   :closed(path, controls, Harm { leaks, makes_loop })

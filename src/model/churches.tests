@@ -50,7 +50,7 @@ pub fn made_up(seed: u64) -> Church {
   for source in sources {
     for output in outputs {
       if church.asks.is_empty() or rng.below(4) != 0 {
-        church.asks.push(Ask { source, output, is_wanted: rng.below(3) != 0 })
+        church.asks.push(Ask { source, output, must_hear: rng.below(3) != 0 })
       }
     }
   }
@@ -58,7 +58,7 @@ pub fn made_up(seed: u64) -> Church {
   for source in sources {
     if rng.below(3) != 0 { continue }
     listeners = outputs.filter(output => {
-      church.asks.has(Ask { source, output, is_wanted: true }) or rng.below(3) != 0
+      church.asks.has(Ask { source, output, must_hear: true }) or rng.below(3) != 0
     })
 
     church.permits.push(Permit { source, listeners })
@@ -164,7 +164,7 @@ pub fn Files.new(church: Church) -> Files {
   }
 
   for ask in church.asks {
-    sheet.add("{ask.output} must {if ask.is_wanted { "" } else { "not " }}hear: {ask.source}\n")
+    sheet.add("{ask.output} must {if ask.must_hear { "" } else { "not " }}hear: {ask.source}\n")
   }
 
   for permit in church.permits {

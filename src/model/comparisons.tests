@@ -21,7 +21,7 @@ pub fn compare(church: Church) -> Text {
     .ends_with("(checked {wanted} must hear, {forbidden} must not hear{ending}")
   expect report.contains("NO RULES") == (wanted + forbidden == 0)
   expect report.contains("NO RULES: everyone who must be heard in this scene is away\n")
-    == (wanted + forbidden == 0 and church.asks.any(ask => ask.is_wanted))
+    == (wanted + forbidden == 0 and church.asks.any(ask => ask.must_hear))
 
   var problem_count = loops.size + report.count("NO RULES")
   var doubled = List<Int>()
@@ -139,22 +139,22 @@ fn Church.expect_advice(self, block: Str, source: Text, output: Text) {
 
   // The harm: a volunteer does as the report says, and a private voice gets out without warning.
   expect @opening(shut).reaches(source, output)
-  is_wanted = @must_hear(source, output)
-  expect not is_wanted or @opening(shut).reaches_dry(source, output)
-  leaks: List<Text> = if is_wanted { @new_leaks(shut) } else { [] }
+  must_hear = @must_hear(source, output)
+  expect not must_hear or @opening(shut).reaches_dry(source, output)
+  leaks: List<Text> = if must_hear { @new_leaks(shut) } else { [] }
   warning: List<Text> = if leaks.is_empty() { [] } else { [leaks.join(", ")] }
   expect after(block, "Opening this also leaks: ") == warning
 
   // The harm: they do as it says and get feedback, or hold back for fear of feedback that can't
   // come.
-  makes_loop = is_wanted and @makes_loop(shut)
+  makes_loop = must_hear and @makes_loop(shut)
   loop_line = if makes_loop { "    Opening this also makes a loop\n" } else { "" }
   expect block.count("makes a loop") == if makes_loop { 1 } else { 0 }
   expect block.contains("\n{loop_line}    Blocked path: ")
   expect leaks.is_empty() or block.contains("leaks: {warning[0]}\n{loop_line}    Blocked path: ")
 
   // The harm: they are sent to a risky control, or to one more, when there was no need.
-  risky = @to_open(@links).filter(control => is_wanted and not @new_leaks([control]).is_empty())
+  risky = @to_open(@links).filter(control => must_hear and not @new_leaks([control]).is_empty())
   counts = wired.map(path => @to_open(path)).map(controls => {
     (controls.count(control => risky.has(control)), controls.size)
   })

@@ -12,7 +12,7 @@ pub data Knobs { name: Text, members: List<Text>, is_muted: Bool, fader: Int? }
 
 // `stage` counts the controls before the tap: none, the mute, or the mute and the fader.
 pub data Link { from: Text, to: Text, stage: Int, is_send: Bool, level: Int? }
-pub data Ask { source: Text, output: Text, is_wanted: Bool }
+pub data Ask { source: Text, output: Text, must_hear: Bool }
 pub data Permit { source: Text, listeners: List<Text> }  // Only these may hear it.
 
 pub data Church {
@@ -73,7 +73,7 @@ pub fn Church.paths(self, from: Text, to: Text, visited: [Text] = []) -> List<Li
 }
 
 pub fn Church.must_hear(self, source: Text, output: Text) -> Bool {
-  @asks.has(Ask { source, output, is_wanted: true })
+  @asks.has(Ask { source, output, must_hear: true })
 }
 
 pub fn Church.is_wanted(self, source: Text, output: Text) -> Bool {
@@ -81,7 +81,7 @@ pub fn Church.is_wanted(self, source: Text, output: Text) -> Bool {
 }
 
 pub fn Church.must_not_hear(self, source: Text, output: Text) -> Bool {
-  @asks.has(Ask { source, output, is_wanted: false })
+  @asks.has(Ask { source, output, must_hear: false })
     or @permits.any(permit => permit.source == source and not permit.listeners.has(output))
 }
 
