@@ -2,7 +2,7 @@
 import ./levels
 import ./loops
 import ./paths { is_dry_path, is_open_path, is_unavoidable }
-import ./scenes { Control, Decibels, FeedId, PlaceId, Scene }
+import ./scenes { Control, Decibels, FeedId, PlaceId, Scene, Voice }
 import ./sheets { Sheet }
 
 pub type Problem =
@@ -12,111 +12,101 @@ pub type Problem =
   | too_quiet(path: List<FeedId>, limit: Decibels)
   | doubled(first: List<FeedId>, second: List<FeedId>)
 
-// One source in one output, as in "Pastor in Hall".
-pub data Voice { source: PlaceId, output: PlaceId }
+pub data Finding { voice: Voice, problem: Problem }
 
-pub data Finding { source: PlaceId, output: PlaceId, problem: Problem }
-
-pub spec fn is_heard(scene: Scene, source: PlaceId, output: PlaceId) -> Bool {
-  any path: List<FeedId> { is_open_path(scene, path, source, output) }
+pub spec fn is_heard(scene: Scene, voice: Voice) -> Bool {
+  any path: List<FeedId> { is_open_path(scene, path, voice.source, voice.output) }
 }
 
-pub spec fn is_heard_dry(scene: Scene, source: PlaceId, output: PlaceId) -> Bool {
-  any path: List<FeedId> { is_dry_path(scene, path, source, output) }
+pub spec fn is_heard_dry(scene: Scene, voice: Voice) -> Bool {
+  any path: List<FeedId> { is_dry_path(scene, path, voice.source, voice.output) }
 }
 
 // Whether a path is open and dry, and there is no dry way round any part of it.
-pub spec fn is_only_path(scene: Scene, path: [FeedId], source: PlaceId, output: PlaceId) -> Bool {
-  is_dry_path(scene, path, source, output)
-    and every id in path { is_unavoidable(scene, id, source, output, :dry, []) }
+pub spec fn is_only_path(scene: Scene, path: [FeedId], voice: Voice) -> Bool {
+  is_dry_path(scene, path, voice.source, voice.output) and every id in path {
+    is_unavoidable(scene, id, voice.source, voice.output, :dry, [])
+  }
 }
 
-pub spec fn is_heard_once(scene: Scene, source: PlaceId, output: PlaceId) -> Bool {
-  any path: List<FeedId> { is_only_path(scene, path, source, output) }
+pub spec fn is_heard_once(scene: Scene, voice: Voice) -> Bool {
+  any path: List<FeedId> { is_only_path(scene, path, voice) }
 }
 
 // Whether a wanted voice arrives dry below the sheet's limit, without going round a loop.
-pub spec fn is_too_quiet(
-  scene: Scene,
-  sheet: Sheet,
-  path: [FeedId],
-  source: PlaceId,
-  output: PlaceId,
-) -> Bool {
-  sheet.is_wanted(source, output)
-    and is_dry_path(scene, path, source, output)
-    and paths.is_direct(scene, path, source)
+pub spec fn is_too_quiet(scene: Scene, sheet: Sheet, path: [FeedId], voice: Voice) -> Bool {
+  sheet.is_wanted(voice)
+    and is_dry_path(scene, path, voice.source, voice.output)
+    and paths.is_direct(scene, path, voice.source)
     and sheet.quietest is some(limit)
     and levels.gain(scene, path) < limit.units
 }
 
 // Whether a problem is real, and the paths that come with it are too.
-pub spec fn is_real(
-  scene: Scene,
-  sheet: Sheet,
-  source: PlaceId,
-  output: PlaceId,
-  problem: Problem,
-) -> Bool {
-  wish = sheet.wish(source, output)
+pub spec fn is_real(scene: Scene, sheet: Sheet, voice: Voice, problem: Problem) -> Bool {
+  wish = sheet.wish(voice)
   match problem {
     :leak(path, second) => wish == :must_not_hear
-      and is_open_path(scene, path, source, output)
-      and if second is some(other) { is_open_path(scene, other, source, output) } else { true }
-    :missing => sheet.is_wanted(source, output) and not is_heard(scene, source, output)
-    :effect_only(path) => sheet.is_wanted(source, output)
-      and is_open_path(scene, path, source, output)
-      and not is_heard_dry(scene, source, output)
-    :too_quiet(path, limit) => is_too_quiet(scene, sheet, path, source, output)
+      and is_open_path(scene, path, voice.source, voice.output)
+      and if second is some(other) {
+        is_open_path(scene, other, voice.source, voice.output)
+      } else {
+        true
+      }
+    :missing => sheet.is_wanted(voice) and not is_heard(scene, voice)
+    :effect_only(path) => sheet.is_wanted(voice)
+      and is_open_path(scene, path, voice.source, voice.output)
+      and not is_heard_dry(scene, voice)
+    :too_quiet(path, limit) => is_too_quiet(scene, sheet, path, voice)
       and sheet.quietest == limit
-      and is_heard_once(scene, source, output)
+      and is_heard_once(scene, voice)
     :doubled(first, second) => wish != :must_not_hear
-      and is_dry_path(scene, first, source, output)
-      and is_dry_path(scene, second, source, output)
+      and is_dry_path(scene, first, voice.source, voice.output)
+      and is_dry_path(scene, second, voice.source, voice.output)
       and (any id in first { not second.has(id) })
-      and not is_heard_once(scene, source, output)
+      and not is_heard_once(scene, voice)
   }
 }
 
-pub spec fn is_fine(scene: Scene, sheet: Sheet, source: PlaceId, output: PlaceId) -> Bool {
-  if sheet.wish(source, output) == :must_not_hear {
-    not is_heard(scene, source, output)
-  } else if is_heard_dry(scene, source, output) {
-    is_heard_once(scene, source, output)
-      and every path: List<FeedId> { not is_too_quiet(scene, sheet, path, source, output) }
+pub spec fn is_fine(scene: Scene, sheet: Sheet, voice: Voice) -> Bool {
+  if sheet.wish(voice) == :must_not_hear {
+    not is_heard(scene, voice)
+  } else if is_heard_dry(scene, voice) {
+    is_heard_once(scene, voice)
+      and every path: List<FeedId> { not is_too_quiet(scene, sheet, path, voice) }
   } else {
-    not sheet.is_wanted(source, output)
+    not sheet.is_wanted(voice)
   }
 }
 
-pub fn judge(scene: Scene, sheet: Sheet, source: PlaceId, output: PlaceId) -> Problem? {
-  require source < scene.places.size, output < scene.places.size
-  claim (result is none) == is_fine(scene, sheet, source, output)
-  claim if result is some(problem) { is_real(scene, sheet, source, output, problem) }
+pub fn judge(scene: Scene, sheet: Sheet, voice: Voice) -> Problem? {
+  require voice.source < scene.places.size, voice.output < scene.places.size
+  claim (result is none) == is_fine(scene, sheet, voice)
+  claim if result is some(problem) { is_real(scene, sheet, voice, problem) }
 
   // A source that is away is still followed, since its microphone picks up the room.
-  is_wanted = sheet.is_wanted(source, output)
-  shortest = paths.find(scene, source, output) else {
+  is_wanted = sheet.is_wanted(voice)
+  shortest = paths.find(scene, voice.source, voice.output) else {
     return if is_wanted { :missing } else { none }
   }
 
-  if sheet.wish(source, output) == :must_not_hear {
-    return :leak(shortest, paths.find_second(scene, shortest, source, output))
+  if sheet.wish(voice) == :must_not_hear {
+    return :leak(shortest, paths.find_second(scene, shortest, voice.source, voice.output))
   }
 
   // The shortest path is usually dry, which saves a search.
   is_dry = shortest.all(id => scene.admits(:dry, scene.feeds[id].to))
-  dry = if is_dry { some(shortest) } else { paths.find(scene, source, output, :dry) }
+  dry = if is_dry { some(shortest) } else { paths.find(scene, voice.source, voice.output, :dry) }
   path = dry else {
     return if is_wanted { :effect_only(shortest) } else { none }
   }
 
-  if paths.find_second(scene, path, source, output, :dry) is some(other) {
+  if paths.find_second(scene, path, voice.source, voice.output, :dry) is some(other) {
     // A path with no way round any part of it would be all of `path`, which has a way round.
     prove every only: List<FeedId> {
-      if is_only_path(scene, only, source, output) { only == path }
+      if is_only_path(scene, only, voice) { only == path }
     } by {
-      paths.direct_paths_have_no_shortcut(scene, path, only, source, output)
+      paths.direct_paths_have_no_shortcut(scene, path, only, voice.source, voice.output)
     }
 
     return :doubled(path, other)
@@ -124,9 +114,9 @@ pub fn judge(scene: Scene, sheet: Sheet, source: PlaceId, output: PlaceId) -> Pr
 
   // No other path could be too quiet, since it would have all of this one's feeds.
   prove every quiet: List<FeedId> {
-    if is_too_quiet(scene, sheet, quiet, source, output) { quiet == path }
+    if is_too_quiet(scene, sheet, quiet, voice) { quiet == path }
   } by {
-    paths.direct_paths_have_no_shortcut(scene, quiet, path, source, output)
+    paths.direct_paths_have_no_shortcut(scene, quiet, path, voice.source, voice.output)
   }
 
   limit = try sheet.quietest
@@ -134,20 +124,16 @@ pub fn judge(scene: Scene, sheet: Sheet, source: PlaceId, output: PlaceId) -> Pr
 }
 
 pub spec fn are_real(scene: Scene, sheet: Sheet, findings: [Finding]) -> Bool {
-  every found in findings {
-    is_real(scene, sheet, found.source, found.output, found.problem)
-  }
+  every found in findings { is_real(scene, sheet, found.voice, found.problem) }
 }
 
 pub spec fn is_fine_or_reported(
   scene: Scene,
   sheet: Sheet,
   findings: [Finding],
-  source: PlaceId,
-  output: PlaceId,
+  voice: Voice,
 ) -> Bool {
-  is_fine(scene, sheet, source, output)
-    or any found in findings { found.source == source and found.output == output }
+  is_fine(scene, sheet, voice) or any found in findings { found.voice == voice }
 }
 
 // Follows every source to every output, even where the sheet says nothing, since it may be doubled.
@@ -160,28 +146,31 @@ pub fn find_problems(
   require sources.all(place => place < scene.places.size),
     outputs.all(place => place < scene.places.size)
   claim are_real(scene, sheet, result)
-  claim every found in result { sources.has(found.source) and outputs.has(found.output) }
-  claim every source in sources {
-    every output in outputs { is_fine_or_reported(scene, sheet, result, source, output) }
+  claim every found in result {
+    sources.has(found.voice.source) and outputs.has(found.voice.output)
+  }
+
+  claim every voice: Voice {
+    if sources.has(voice.source) and outputs.has(voice.output) {
+      is_fine_or_reported(scene, sheet, result, voice)
+    }
   }
 
   // The harm: a private source is heard, and nobody is told.
-  claim every source in sources {
-    every output in outputs {
-      if sheet.wish(source, output) == :must_not_hear and is_heard(scene, source, output) {
-        any found in result {
-          found.source == source and found.output == output and found.problem is :leak(_, _)
-        }
-      }
+  claim every voice: Voice {
+    if sources.has(voice.source)
+        and outputs.has(voice.output)
+        and sheet.wish(voice) == :must_not_hear
+        and is_heard(scene, voice) {
+      any found in result { found.voice == voice and found.problem is :leak(_, _) }
     }
   }
 
   var findings = List<Finding>()
   for source in sources {
     for output in outputs {
-      if judge(scene, sheet, source, output) is some(problem) {
-        findings.push(Finding { source, output, problem })
-      }
+      voice = Voice { source, output }
+      if judge(scene, sheet, voice) is some(problem) { findings.push(Finding { voice, problem }) }
     }
   }
 
@@ -194,17 +183,16 @@ pub proof fn being_away_excuses_only_not_being_heard(
   scene: Scene,
   before: Sheet,
   after: Sheet,
-  source: PlaceId,
-  output: PlaceId,
+  voice: Voice,
   problem: Problem,
 ) {
-  require after.wish(source, output) == before.wish(source, output)
-  require after.quietest == before.quietest and not before.away.has(source)
-  claim is_real(scene, after, source, output, problem)
-    == (is_real(scene, before, source, output, problem)
-      and (problem is :leak(_, _) | :doubled(_, _) or not after.away.has(source)))
-  claim if after.away.has(source) and not is_heard(scene, source, output) {
-    is_fine(scene, after, source, output)
+  require after.wish(voice) == before.wish(voice)
+  require after.quietest == before.quietest and not before.away.has(voice.source)
+  claim is_real(scene, after, voice, problem)
+    == (is_real(scene, before, voice, problem)
+      and (problem is :leak(_, _) | :doubled(_, _) or not after.away.has(voice.source)))
+  claim if after.away.has(voice.source) and not is_heard(scene, voice) {
+    is_fine(scene, after, voice)
   }
 }
 
@@ -267,15 +255,13 @@ pub proof fn marking_effects_hides_no_leak_or_loop(
   after: Scene,
   sheet: Sheet,
   path: List<FeedId>,
-  source: PlaceId,
-  output: PlaceId,
+  voice: Voice,
 ) {
   require are_wired_alike(before, after)
   require every control: Control { after.is_closed(control) == before.is_closed(control) }
-  claim if sheet.wish(source, output) == :must_not_hear
-      and is_open_path(before, path, source, output) {
-    is_real(after, sheet, source, output, :leak(path, none))
-      and not is_fine(after, sheet, source, output)
+  claim if sheet.wish(voice) == :must_not_hear
+      and is_open_path(before, path, voice.source, voice.output) {
+    is_real(after, sheet, voice, :leak(path, none)) and not is_fine(after, sheet, voice)
   }
 
   claim if loops.is_loop(before, path) { loops.is_loop(after, path) }

@@ -26,20 +26,25 @@ test "a scene that does what the sheet asks has no problems" {
 
 test "a wanted voice with no open path is missing" {
   expect findings_in(each("", "[Ch 1]\nsend: Main\n[Main]\nmuted: yes"))
-    == [Finding { source: 0, output: hall, problem: :missing }]
+    == [Finding { voice: Voice { source: 0, output: hall }, problem: :missing }]
 }
 
 test "a pre-fader send leaks though the fader is off" {
   expect findings_in("[Ch 1]\nsend: Main\n[Ch 2]\nsend: Main, pre-fader\nfader: off")
-    == [Finding { source: 1, output: hall, problem: :leak([1, 4, 2], none) }]
+    == [Finding { voice: Voice { source: 1, output: hall }, problem: :leak([1, 4, 2], none) }]
 }
 
 test "a voice that also goes through another bus is doubled" {
-  expect findings_in("[Ch 1]\nsend: Main\nsend: Ears\n[Ears]\nsend: Main")
-    == [Finding { source: 0, output: hall, problem: :doubled([0, 3, 2], [0, 4, 5, 2]) }]
+  expect findings_in("[Ch 1]\nsend: Main\nsend: Ears\n[Ears]\nsend: Main") == [
+    Finding {
+      voice: Voice { source: 0, output: hall },
+      problem: :doubled([0, 3, 2], [0, 4, 5, 2]),
+    },
+  ]
 }
 
 test "a leak by two paths is one finding, with both" {
-  expect findings_in("[Ch 1]\nsend: Main\n[Ch 2]\nsend: Main\nsend: Ears\n[Ears]\nsend: Main")
-    == [Finding { source: 1, output: hall, problem: :leak([1, 4, 2], [1, 5, 6, 2]) }]
+  expect findings_in("[Ch 1]\nsend: Main\n[Ch 2]\nsend: Main\nsend: Ears\n[Ears]\nsend: Main") == [
+    Finding { voice: Voice { source: 1, output: hall }, problem: :leak([1, 4, 2], [1, 5, 6, 2]) },
+  ]
 }

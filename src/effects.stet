@@ -1,14 +1,13 @@
 // Finds the effects that sound gets to.
-import ./checks { is_heard }
-import ./paths
+import ./paths { is_reached_with }
 import ./rigs { Rig }
-import ./scenes { PlaceId, Scene }
+import ./scenes { PlaceId, Scene, Voice }
 
 // Whether a place is an effect that some source reaches, by any open path.
 pub spec fn is_fed(rig: Rig, scene: Scene, place: PlaceId) -> Bool {
-  place < rig.items.size
-    and rig.effects.has(place)
-    and any source: PlaceId { rig.is_a(source, :source) and is_heard(scene, source, place) }
+  place < rig.items.size and rig.effects.has(place) and any source: PlaceId {
+    rig.is_a(source, :source) and is_reached_with(scene, source, place, [])
+  }
 }
 
 // Returns the effects that have a sound of their own, in the cable list's order.
@@ -20,12 +19,14 @@ pub fn find_fed(rig: Rig, scene: Scene) -> List<PlaceId> {
 }
 
 // Returns the effects that a source reaches and that reach an output, in the cable list's order.
-pub fn find_between(rig: Rig, scene: Scene, source: PlaceId, output: PlaceId) -> List<PlaceId> {
-  rig.effects.filter(effect => reaches(scene, source, effect) and reaches(scene, effect, output))
+pub fn find_between(rig: Rig, scene: Scene, voice: Voice) -> List<PlaceId> {
+  rig.effects.filter(
+    effect => reaches(scene, voice.source, effect) and reaches(scene, effect, voice.output)
+  )
 }
 
 fn reaches(scene: Scene, from: PlaceId, to: PlaceId) -> Bool {
-  claim result == is_heard(scene, from, to)
+  claim result == is_reached_with(scene, from, to, [])
 
   paths.find(scene, from, to) is not none
 }

@@ -1,10 +1,10 @@
 // Chooses the cable or send to close for a leak.
-import ./checks { Voice, is_heard, is_heard_dry }
+import ./checks { is_heard, is_heard_dry }
 import ./losses
 import ./own_channels
 import ./paths { is_open_path }
 import ./rigs { Rig }
-import ./scenes { Control, FeedId, PlaceId, Scene }
+import ./scenes { Control, FeedId, PlaceId, Scene, Voice }
 import ./sheets { Sheet }
 
 // The feed to close for a leak, and what closing it would lose.
@@ -38,7 +38,7 @@ pub fn choose(
   proved require every id in leak { scene.carries(id) }
   claim is_right(rig, scene, sheet, leak, result)
 
-  meant_for = rig.places_of(:output).filter(output => sheet.is_meant_for(source, output))
+  meant_for = rig.places_of(:output).filter(output => sheet.is_meant_for(Voice { source, output }))
   feed = choose_feed(rig, scene, leak, meant_for, lost)
   prove every id in leak {
     lost[id].is_empty() or losses.is_lost(rig, scene, sheet, id, lost[id][0])
@@ -63,12 +63,11 @@ pub proof fn closing_a_point_loses_only_what_it_lists(
   require every id: FeedId { id == point.feed or after.carries(id) == before.carries(id) }
 
   require rig.is_a(voice.source, :source) and rig.is_a(voice.output, :output)
-  require sheet.wish(voice.source, voice.output) is some(:must_hear | :may_hear)
-  require is_heard(before, voice.source, voice.output)
-  claim is_heard(after, voice.source, voice.output) or point.lost.has(voice)
-  claim if checks.have_same_effects(before, after)
-      and is_heard_dry(before, voice.source, voice.output) {
-    is_heard_dry(after, voice.source, voice.output) or point.lost.has(voice)
+  require sheet.wish(voice) is some(:must_hear | :may_hear)
+  require is_heard(before, voice)
+  claim is_heard(after, voice) or point.lost.has(voice)
+  claim if checks.have_same_effects(before, after) and is_heard_dry(before, voice) {
+    is_heard_dry(after, voice) or point.lost.has(voice)
   }
 
   prove every path: List<FeedId> {
@@ -97,7 +96,7 @@ pub proof fn closing_a_point_cuts_off_only_the_returns_that_it_lists(
 ) {
   require is_right(rig, today, sheet, leak, point)
   require rig.is_a(voice.source, :source) and rig.is_a(voice.output, :output)
-  require sheet.wish(voice.source, voice.output) is some(:must_hear | :may_hear)
+  require sheet.wish(voice) is some(:must_hear | :may_hear)
   require sheet.away.has(voice.source)
 
   // The scene on their return, without the fix and with it.
@@ -113,13 +112,9 @@ pub proof fn closing_a_point_cuts_off_only_the_returns_that_it_lists(
     id == point.feed or fixed.carries(id) == untouched.carries(id)
   }
 
-  claim if is_heard(untouched, voice.source, voice.output) {
-    is_heard(fixed, voice.source, voice.output) or point.lost.has(voice)
-  }
+  claim if is_heard(untouched, voice) { is_heard(fixed, voice) or point.lost.has(voice) }
 
-  claim if is_heard_dry(untouched, voice.source, voice.output) {
-    is_heard_dry(fixed, voice.source, voice.output) or point.lost.has(voice)
-  }
+  claim if is_heard_dry(untouched, voice) { is_heard_dry(fixed, voice) or point.lost.has(voice) }
 
   prove every path: List<FeedId> {
     losses.is_open_on_return(rig, today, path, voice, :wet_or_dry)

@@ -1,16 +1,15 @@
 // Works out which voices would be lost if one cable or send were closed.
-import ./checks { Voice }
 import ./own_channels { opens_on_return }
 import ./paths { is_open_path_with, is_unavoidable }
 import ./rigs { Rig }
-import ./scenes { Control, FeedId, PlaceId, Scene, Scope }
+import ./scenes { Control, FeedId, PlaceId, Scene, Scope, Voice }
 import ./sheets { Sheet }
 import ./wiring { is_wired_path }
 
 // Whether an output hears a source now, and must or may, but no longer would, or would no longer
 // hear it dry. A source that is away is also judged as on its return.
 pub spec fn is_lost(rig: Rig, scene: Scene, sheet: Sheet, closed: FeedId, loss: Voice) -> Bool {
-  sheet.wish(loss.source, loss.output) is some(:must_hear | :may_hear)
+  sheet.wish(loss) is some(:must_hear | :may_hear)
     and (is_needed(scene, closed, loss, [])
       or (sheet.away.has(loss.source)
         and (is_needed_on_return(rig, scene, closed, loss, :wet_or_dry)
@@ -135,7 +134,7 @@ pub fn by_feed(rig: Rig, scene: Scene, sheet: Sheet) -> List<List<Voice>> {
 fn find_costly(rig: Rig, scene: Scene, sheet: Sheet, voice: Voice) -> List<FeedId> {
   claim every id: FeedId { result.has(id) == is_lost(rig, scene, sheet, id, voice) }
 
-  if not sheet.is_meant_for(voice.source, voice.output) { return [] }
+  if not sheet.is_meant_for(voice) { return [] }
   now = find_needed(scene, voice, [])
   if not sheet.away.has(voice.source) { return now }
 

@@ -52,16 +52,16 @@ spec fn Writer.shows_stop(self, details: [Text], stop: Stop) -> Bool {
   }
 }
 
-spec fn Writer.explains_stop(self, details: [Text], source: PlaceId, output: PlaceId) -> Bool {
+spec fn Writer.explains_stop(self, details: [Text], voice: Voice) -> Bool {
   opaque
   any stop: Stop {
     @shows_stop(details, stop)
-      and stops.names_own_channel(@rig, @saved.scene, source, stop)
-      and if @saved.sheet.wish(source, output) == :must_hear {
-        stops.is_real_stop(@saved.scene, :dry, source, output, stop)
+      and stops.names_own_channel(@rig, @saved.scene, voice.source, stop)
+      and if @saved.sheet.wish(voice) == :must_hear {
+        stops.is_real_stop(@saved.scene, :dry, voice, stop)
           and stops.warns_exactly(@rig, @saved.scene, @saved.sheet, stop)
       } else {
-        stops.is_real_stop(@saved.scene, :wet_or_dry, source, output, stop)
+        stops.is_real_stop(@saved.scene, :wet_or_dry, voice, stop)
       }
   }
 }
@@ -70,14 +70,13 @@ spec fn Writer.explains_stop(self, details: [Text], source: PlaceId, output: Pla
 spec fn Writer.explains_effect_only(
   self,
   details: [Text],
-  source: PlaceId,
-  output: PlaceId,
+  voice: Voice,
   path: List<FeedId>,
 ) -> Bool {
   opaque
-  details.size > 0 and details[0] == "Path: {@path(path)}" and any advice: List<Text> {
-    details.ends_with(advice) and @explains_stop(advice, source, output)
-  }
+  details.size > 0
+    and details[0] == "Path: {@path(path)}"
+    and any advice: List<Text> { details.ends_with(advice) and @explains_stop(advice, voice) }
 }
 
 spec fn has_line(lines: [Text], expected: [u8]) -> Bool {
@@ -87,15 +86,13 @@ spec fn has_line(lines: [Text], expected: [u8]) -> Bool {
 // Whether a finding is real, and an entry gives its kind, its source and output, and its cause.
 spec fn Writer.tells(self, entry: Entry, finding: Finding) -> Bool {
   opaque
-  if not has_problem(@rig, @saved, finding.source, finding.output)
-      or not checks.is_real(
-        @saved.scene, @saved.sheet, finding.source, finding.output, finding.problem,
-      ) {
+  if not has_problem(@rig, @saved, finding.voice)
+      or not checks.is_real(@saved.scene, @saved.sheet, finding.voice, finding.problem) {
     return false
   }
 
-  source = @name(finding.source)
-  output = @name(finding.output)
+  source = @name(finding.voice.source)
+  output = @name(finding.voice.output)
   match finding.problem {
     :leak(path, second) => entry.title.starts_with("LEAK: {output} hears {source},")
       and @explains_leak(entry.details, path)
@@ -105,9 +102,9 @@ spec fn Writer.tells(self, entry: Entry, finding: Finding) -> Bool {
         true
       }
     :missing => entry.title.starts_with("MISSING: {output} must hear {source},")
-      and @explains_stop(entry.details, finding.source, finding.output)
+      and @explains_stop(entry.details, finding.voice)
     :effect_only(path) => entry.title.starts_with("EFFECT ONLY: {output} must hear {source},")
-      and @explains_effect_only(entry.details, finding.source, finding.output, path)
+      and @explains_effect_only(entry.details, finding.voice, path)
     :too_quiet(path, _) => entry.title.starts_with("TOO QUIET: {output} must hear {source},")
       and has_line(entry.details, "Path: {@path(path)}")
     :doubled(first, second) => entry.title.starts_with("DOUBLED: {output} hears {source} ")
@@ -138,11 +135,9 @@ spec fn Writer.is_true(self, entry: Entry) -> Bool {
     or any path: List<FeedId> { @tells_loop(entry, path) }
 }
 
-spec fn Writer.has_finding(self, entries: [Entry], source: PlaceId, output: PlaceId) -> Bool {
+spec fn Writer.has_finding(self, entries: [Entry], voice: Voice) -> Bool {
   any entry in entries {
-    any finding: Finding {
-      finding.source == source and finding.output == output and @tells(entry, finding)
-    }
+    any finding: Finding { finding.voice == voice and @tells(entry, finding) }
   }
 }
 
@@ -153,10 +148,8 @@ spec fn Writer.has_loop_through(self, entries: [Entry], id: FeedId) -> Bool {
 }
 
 spec fn Writer.has_every_finding(self, entries: [Entry]) -> Bool {
-  every source: PlaceId {
-    every output: PlaceId {
-      if has_problem(@rig, @saved, source, output) { @has_finding(entries, source, output) }
-    }
+  every voice: Voice {
+    if has_problem(@rig, @saved, voice) { @has_finding(entries, voice) }
   }
 }
 
@@ -176,10 +169,10 @@ spec fn Writer.tells_all(self, entries: [Entry]) -> Bool {
     and every entry in entries { @is_true(entry) }
 }
 
-pub spec fn has_problem(rig: Rig, saved: SavedScene, source: PlaceId, output: PlaceId) -> Bool {
-  (rig.is_a(source, :source) or effects.is_fed(rig, saved.scene, source))
-    and rig.is_a(output, :output)
-    and not checks.is_fine(saved.scene, saved.sheet, source, output)
+pub spec fn has_problem(rig: Rig, saved: SavedScene, voice: Voice) -> Bool {
+  (rig.is_a(voice.source, :source) or effects.is_fed(rig, saved.scene, voice.source))
+    and rig.is_a(voice.output, :output)
+    and not checks.is_fine(saved.scene, saved.sheet, voice)
 }
 
 // Whether a scene has a rule to be held to, no loop, no doubled effect, and no source that leaks,
@@ -188,16 +181,14 @@ pub spec fn is_well(rig: Rig, saved: SavedScene) -> Bool {
   opaque
   saved.sheet.asks_something()
     and (every path: List<FeedId> { not loops.is_loop(saved.scene, path) })
-    and every source: PlaceId {
-      every output: PlaceId { not has_problem(rig, saved, source, output) }
-    }
+    and every voice: Voice { not has_problem(rig, saved, voice) }
 }
 
 // The harm: an all-clear, though the pastor only gets to the hall through the reverb.
 pub proof fn every_wanted_voice_is_dry_in_a_well_scene(rig: Rig, saved: SavedScene, voice: Voice) {
   require is_well(rig, saved)
   require rig.is_a(voice.source, :source) and rig.is_a(voice.output, :output)
-  require saved.sheet.wish(voice.source, voice.output) == :must_hear
+  require saved.sheet.wish(voice) == :must_hear
   require not saved.sheet.away.has(voice.source)
   claim any path: List<FeedId> {
     paths.is_open_path(saved.scene, path, voice.source, voice.output) and saved.scene.is_dry(path)

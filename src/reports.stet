@@ -1,7 +1,7 @@
 // Puts what the checks find into words for a volunteer.
 part report_meaning
 
-import ./checks { Finding, Voice }
+import ./checks { Finding }
 import ./effects
 import ./leak_points { LeakPoint }
 import ./levels
@@ -9,7 +9,7 @@ import ./loops
 import ./losses
 import ./paths
 import ./rigs { Rig }
-import ./scenes { Control, Decibels, FeedId, PlaceId }
+import ./scenes { Control, Decibels, FeedId, PlaceId, Voice }
 import ./setups { SavedScene }
 import ./stops { End, Harm, Stop, Survey }
 
@@ -34,7 +34,10 @@ pub fn trace(rig: Rig, saved: SavedScene, source: PlaceId) -> Text {
   writer = Writer { rig, saved }
   survey = stops.survey(rig, saved.scene, saved.sheet, [source])
   var entries = List<Entry>()
-  for output in rig.places_of(:output) { entries.push(writer.trace_entry(source, output, survey)) }
+  for output in rig.places_of(:output) {
+    entries.push(writer.trace_entry(Voice { source, output }, survey))
+  }
+
   lay_out("{writer.name(source)} in {saved.name}:", entries)
 }
 
@@ -97,9 +100,7 @@ fn Writer.no_rules_entries(self) -> List<Entry> {
 fn Writer.finding_entries(self) -> List<Entry> {
   claim @has_every_finding(result)
   claim every entry in result { @is_true(entry) }
-  claim result.is_empty() or any source: PlaceId {
-    any output: PlaceId { has_problem(@rig, @saved, source, output) }
-  }
+  claim result.is_empty() or any voice: Voice { has_problem(@rig, @saved, voice) }
 
   findings = @findings()
 
@@ -112,7 +113,7 @@ fn Writer.finding_entries(self) -> List<Entry> {
 
   stopped = findings
     .filter(finding => finding.problem is :missing | :effect_only(_))
-    .map(finding => finding.source)
+    .map(finding => finding.voice.source)
   survey = stops.survey(@rig, @saved.scene, @saved.sheet, Set.of(stopped).keys())
 
   var entries = List<Entry>()
@@ -122,18 +123,16 @@ fn Writer.finding_entries(self) -> List<Entry> {
     entries.push(@finding_entry(finding, lost, survey))
   }
 
-  prove every finding in findings { @has_finding(entries, finding.source, finding.output) }
+  prove every finding in findings { @has_finding(entries, finding.voice) }
   entries
 }
 
 fn Writer.findings(self) -> List<Finding> {
   claim checks.are_real(@saved.scene, @saved.sheet, result)
-  claim every finding in result { has_problem(@rig, @saved, finding.source, finding.output) }
-  claim every source: PlaceId {
-    every output: PlaceId {
-      if has_problem(@rig, @saved, source, output) {
-        any finding in result { finding.source == source and finding.output == output }
-      }
+  claim every finding in result { has_problem(@rig, @saved, finding.voice) }
+  claim every voice: Voice {
+    if has_problem(@rig, @saved, voice) {
+      any finding in result { finding.voice == voice }
     }
   }
 
@@ -142,11 +141,9 @@ fn Writer.findings(self) -> List<Finding> {
   outputs = @rig.places_of(:output)
   findings = checks.find_problems(@saved.scene, @saved.sheet, sources, outputs)
 
-  prove every source: PlaceId {
-    every output: PlaceId {
-      if has_problem(@rig, @saved, source, output) {
-        any finding in findings { finding.source == source and finding.output == output }
-      }
+  prove every voice: Voice {
+    if has_problem(@rig, @saved, voice) {
+      any finding in findings { finding.voice == voice }
     }
   }
 
@@ -171,29 +168,27 @@ fn Writer.loop_entries(self) -> List<Entry> {
 }
 
 fn Writer.finding_entry(self, finding: Finding, lost: [List<Voice>], survey: Survey) -> Entry {
-  proved require has_problem(@rig, @saved, finding.source, finding.output)
-  proved require checks.is_real(
-    @saved.scene, @saved.sheet, finding.source, finding.output, finding.problem,
-  )
+  proved require has_problem(@rig, @saved, finding.voice)
+  proved require checks.is_real(@saved.scene, @saved.sheet, finding.voice, finding.problem)
   proved require finding.problem is not :leak(_, _)
     or losses.cover_every_feed(@rig, @saved.scene, @saved.sheet, lost)
   proved require survey.is_of(@rig, @saved.scene, @saved.sheet)
   claim @tells(result, finding)
 
-  source = @name(finding.source)
-  output = @name(finding.output)
+  source = @name(finding.voice.source)
+  output = @name(finding.voice.output)
   match finding.problem {
     :leak(path, second) => Entry {
       title: "LEAK: {output} hears {source}, but must not ({@rule_line(finding)})",
-      details: @leak_details(finding.source, path, second, lost),
+      details: @leak_details(finding.voice.source, path, second, lost),
     }
     :missing => Entry {
       title: "MISSING: {output} must hear {source}, but doesn't ({@rule_line(finding)})",
-      details: @stop_details(finding.source, finding.output, survey),
+      details: @stop_details(finding.voice, survey),
     }
     :effect_only(path) => Entry {
       title: "EFFECT ONLY: {output} must hear {source}, but only gets it through an effect ({@rule_line(finding)})",
-      details: @effect_only_details(finding.source, finding.output, path, survey),
+      details: @effect_only_details(finding.voice, path, survey),
     }
     :too_quiet(path, limit) => Entry {
       title: "TOO QUIET: {output} must hear {source}, but gets it below {decibels(limit)} ({@rule_line(finding)})",
@@ -210,28 +205,29 @@ fn Writer.loop_entry(self, path: [FeedId]) -> Entry {
   Entry { title: "LOOP: {@path(path)}", details: path.map(id => "Through: {@feed(id)}") }
 }
 
-fn Writer.trace_entry(self, source: PlaceId, output: PlaceId, survey: Survey) -> Entry {
+fn Writer.trace_entry(self, voice: Voice, survey: Survey) -> Entry {
   proved require survey.is_of(@rig, @saved.scene, @saved.sheet)
 
-  shortest = paths.find(@saved.scene, source, output) else return Entry {
-    title: "{@name(output)}: not heard",
-    details: @stop_details(source, output, survey),
+  shortest = paths.find(@saved.scene, voice.source, voice.output) else return Entry {
+    title: "{@name(voice.output)}: not heard",
+    details: @stop_details(voice, survey),
   }
 
-  path = paths.find(@saved.scene, source, output, :dry) else return Entry {
-    title: "{@name(output)}: heard only through an effect",
-    details: @effect_only_details(source, output, shortest, survey),
+  path = paths.find(@saved.scene, voice.source, voice.output, :dry) else return Entry {
+    title: "{@name(voice.output)}: heard only through an effect",
+    details: @effect_only_details(voice, shortest, survey),
   }
 
-  var details = if paths.find_second(@saved.scene, path, source, output, :dry) is some(second) {
+  var details = if paths.find_second(@saved.scene, path, voice.source, voice.output, :dry)
+      is some(second) {
     @doubling_details(path, second)
   } else {
     @path_details("Path", path)
   }
 
-  through = effects.find_between(@rig, @saved.scene, source, output)
+  through = effects.find_between(@rig, @saved.scene, voice)
   if not through.is_empty() { details.push("Also through: {@names(through)}") }
-  Entry { title: "{@name(output)}: heard", details }
+  Entry { title: "{@name(voice.output)}: heard", details }
 }
 
 fn Writer.leak_details(
@@ -257,32 +253,23 @@ fn Writer.leak_details(
   details
 }
 
-fn Writer.effect_only_details(
-  self,
-  source: PlaceId,
-  output: PlaceId,
-  path: [FeedId],
-  survey: Survey,
-) -> List<Text> {
+fn Writer.effect_only_details(self, voice: Voice, path: [FeedId], survey: Survey) -> List<Text> {
   proved require survey.is_of(@rig, @saved.scene, @saved.sheet)
-  proved require not checks.is_heard_dry(@saved.scene, source, output)
-  claim if @saved.sheet.wish(source, output) == :must_hear {
-    @explains_effect_only(result, source, output, path)
-  }
+  proved require not checks.is_heard_dry(@saved.scene, voice)
+  claim if @saved.sheet.wish(voice) == :must_hear { @explains_effect_only(result, voice, path) }
 
   details = @path_details("Path", path)
-  if @saved.sheet.wish(source, output) != :must_hear { return details }
-  details + @stop_details(source, output, survey)
+  if @saved.sheet.wish(voice) != :must_hear { return details }
+  details + @stop_details(voice, survey)
 }
 
-fn Writer.stop_details(self, source: PlaceId, output: PlaceId, survey: Survey) -> List<Text> {
+fn Writer.stop_details(self, voice: Voice, survey: Survey) -> List<Text> {
   proved require survey.is_of(@rig, @saved.scene, @saved.sheet)
-  proved require not checks.is_heard(@saved.scene, source, output)
-    or (@saved.sheet.wish(source, output) == :must_hear
-      and not checks.is_heard_dry(@saved.scene, source, output))
-  claim @explains_stop(result, source, output)
+  proved require not checks.is_heard(@saved.scene, voice)
+    or (@saved.sheet.wish(voice) == :must_hear and not checks.is_heard_dry(@saved.scene, voice))
+  claim @explains_stop(result, voice)
 
-  @stop_lines(stops.find_stop(@rig, @saved.scene, @saved.sheet, survey, source, output))
+  @stop_lines(stops.find_stop(@rig, @saved.scene, @saved.sheet, survey, voice))
 }
 
 fn Writer.stop_lines(self, stop: Stop) -> List<Text> {
@@ -353,7 +340,7 @@ fn Writer.name(self, place: PlaceId) -> Text { @rig.items[place].name }
 fn Writer.names(self, places: [PlaceId]) -> Text { places.map(place => @name(place)).join(", ") }
 
 fn Writer.rule_line(self, finding: Finding) -> Text {
-  rule = @saved.sheet.rule(finding.source, finding.output) else panic("a rule was broken")
+  rule = @saved.sheet.rule(finding.voice) else panic("a rule was broken")
   "{setups.sheet_file}:{rule.line}"
 }
 

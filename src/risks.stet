@@ -1,16 +1,16 @@
 // Works out which new leaks would be made by opening some closed controls.
-import ./checks { Voice, is_heard }
+import ./checks { is_heard }
 import ./paths { is_reached_with }
 import ./rigs { Rig }
-import ./scenes { Control, FeedId, PlaceId, Scene }
+import ./scenes { Control, FeedId, PlaceId, Scene, Voice }
 import ./sheets { Sheet }
 
 // Whether an output mustn't hear a source, and doesn't now.
 pub spec fn is_kept_out(rig: Rig, scene: Scene, sheet: Sheet, voice: Voice) -> Bool {
   rig.is_a(voice.source, :source)
     and rig.is_a(voice.output, :output)
-    and sheet.wish(voice.source, voice.output) == :must_not_hear
-    and not is_heard(scene, voice.source, voice.output)
+    and sheet.wish(voice) == :must_not_hear
+    and not is_heard(scene, voice)
 }
 
 // Whether `listed` is exactly the new leaks that opening these controls together would make.
@@ -47,9 +47,9 @@ pub proof fn opening_controls_makes_exactly_the_listed_leaks(
 
   require rig.is_a(voice.source, :source) and rig.is_a(voice.output, :output)
   claim listed.has(voice)
-    == (sheet.wish(voice.source, voice.output) == :must_not_hear
-      and not is_heard(before, voice.source, voice.output)
-      and is_heard(after, voice.source, voice.output))
+    == (sheet.wish(voice) == :must_not_hear
+      and not is_heard(before, voice)
+      and is_heard(after, voice))
 
   prove every id: FeedId { after.carries(id) == before.carries_with(id, opened) }
 }
@@ -94,7 +94,8 @@ fn find_kept_out(rig: Rig, scene: Scene, sheet: Sheet, source: PlaceId) -> List<
     voice.source != source or result.has(voice.output) == is_kept_out(rig, scene, sheet, voice)
   }
 
-  forbidden = rig.places_of(:output).filter(output => sheet.wish(source, output) == :must_not_hear)
+  forbidden =
+    rig.places_of(:output).filter(output => sheet.wish(Voice { source, output }) == :must_not_hear)
   leaking = paths.find_reached(scene, source, forbidden)
   forbidden.filter(output => not leaking.has(output))
 }

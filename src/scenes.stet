@@ -13,6 +13,9 @@ pub type PlaceId = Size
 pub type GroupId = Size
 pub type FeedId = Size
 
+// One source in one output, as in "Pastor in Hall".
+pub data Voice { source: PlaceId, output: PlaceId }
+
 pub type Decibels = Decimal(2)
 pub type Level = off | at(Decibels)
 

@@ -1,5 +1,7 @@
 import system { FakeDisk }
 
+const pastor_in_hall = scenes.Voice { source: 0, output: 2 }
+
 fn disk_with_two_scenes() -> FakeDisk {
   var disk = FakeDisk.new()
   disk.files["church/cables.txt"] = copy "mics: Pastor\nchannels: Ch 1\noutputs: Hall".bytes
@@ -20,8 +22,8 @@ fn refusal_with(file: Str, contents: [u8]) -> Text {
 test "each scene has its own settings and rules, and is named after its file" {
   setup = load("church")
   expect setup.scenes.map(saved => saved.file) == ["scenes/Sermon.TXT", "scenes/Worship.txt"]
-  expect setup.find_scene("sermon").sheet.wish(0, 2) == :must_hear
-  expect setup.find_scene("worship").sheet.wish(0, 2) is none
+  expect setup.find_scene("sermon").sheet.wish(pastor_in_hall) == :must_hear
+  expect setup.find_scene("worship").sheet.wish(pastor_in_hall) is none
   expect setup.find_scene("worship").scene.places[1].controls.is_muted
   expect setup.find_scene("Vigil") fails Refusal {
     message: `there is no scene called "Vigil". The scenes are Sermon, Worship`,

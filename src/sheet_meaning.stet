@@ -26,12 +26,14 @@ spec fn label_asks(rig: Rig, line: Line, label: Str, output: PlaceId) -> Wish? {
   }
 }
 
-// What a line asks about one source and one output.
-spec fn asks(rig: Rig, line: Line, source: PlaceId, output: PlaceId) -> Wish? {
+// What a line asks about one voice.
+spec fn asks(rig: Rig, line: Line, voice: Voice) -> Wish? {
   opaque
   (label, names) = try syntax.split_setting(line.text)
-  if rig.is_a(source, :source) and rig.is_a(output, :output) and lists(rig, line, names, source) {
-    label_asks(rig, line, key(label), output)
+  if rig.is_a(voice.source, :source)
+      and rig.is_a(voice.output, :output)
+      and lists(rig, line, names, voice.source) {
+    label_asks(rig, line, key(label), voice.output)
   } else {
     none
   }
@@ -50,50 +52,38 @@ spec fn lists_scene(line: Line, heading: Str, scene_name: Str) -> Bool {
 }
 
 // What one of the sheet's lines asks of a scene.
-spec fn asks_of(
-  rig: Rig,
-  lines: [Line],
-  at: Int,
-  scene_name: Str,
-  pair: (PlaceId, PlaceId),
-) -> Wish? {
+spec fn asks_of(rig: Rig, lines: [Line], at: Int, scene_name: Str, voice: Voice) -> Wish? {
   opaque
   line = try lines.get(at)
   if line.heading() is none and is_for(lines[..at], scene_name) {
-    asks(rig, line, pair.0, pair.1)
+    asks(rig, line, voice)
   } else {
     none
   }
 }
 
 // Whether a wish is in force. "May" gives way to "must" and to "must not".
-spec fn Sheet.keeps(self, pair: (PlaceId, PlaceId), wish: Wish?) -> Bool {
-  wish is none or (@rules.get(pair) is some(rule) and (wish == rule.wish or wish == :may_hear))
+spec fn Sheet.keeps(self, voice: Voice, wish: Wish?) -> Bool {
+  wish is none or (@rules.get(voice) is some(rule) and (wish == rule.wish or wish == :may_hear))
 }
 
 // Whether all that the first `count` lines ask of a scene is in force.
 spec fn Sheet.loses_nothing(self, rig: Rig, lines: [Line], count: Int, scene_name: Str) -> Bool {
   every at in 0..count {
-    every pair: (PlaceId, PlaceId) { @keeps(pair, asks_of(rig, lines, at, scene_name, pair)) }
+    every voice: Voice { @keeps(voice, asks_of(rig, lines, at, scene_name, voice)) }
   }
 }
 
 // Whether each rule is asked of this scene, by the line whose number it has.
 spec fn Sheet.adds_nothing(self, rig: Rig, lines: [Line], scene_name: Str) -> Bool {
-  every pair: (PlaceId, PlaceId) {
-    if @rules.get(pair) is some(rule) { is_asked(rig, lines, scene_name, pair, rule) }
+  every voice: Voice {
+    if @rules.get(voice) is some(rule) { is_asked(rig, lines, scene_name, voice, rule) }
   }
 }
 
-spec fn is_asked(
-  rig: Rig,
-  lines: [Line],
-  scene_name: Str,
-  pair: (PlaceId, PlaceId),
-  rule: Rule,
-) -> Bool {
+spec fn is_asked(rig: Rig, lines: [Line], scene_name: Str, voice: Voice, rule: Rule) -> Bool {
   any at, line in lines {
-    line.number == rule.line and asks_of(rig, lines, at, scene_name, pair) == rule.wish
+    line.number == rule.line and asks_of(rig, lines, at, scene_name, voice) == rule.wish
   }
 }
 

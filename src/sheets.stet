@@ -3,7 +3,7 @@ part sheet_meaning
 
 import ./rigs { Kind, Rig }
 import ./scene_files
-import ./scenes { Decibels, PlaceId }
+import ./scenes { Decibels, PlaceId, Voice }
 import ./syntax { Line, Mistake, key }
 
 // What a line of the sheet says, whoever is away. For who is wanted, ask `Sheet.is_wanted`.
@@ -13,41 +13,39 @@ pub data Rule { wish: Wish, line: Int }
 
 // What the sheet asks of one scene.
 pub type Sheet {
-  rules: Map<(PlaceId, PlaceId), Rule> = Map(),
+  rules: Map<Voice, Rule> = Map(),
   pub readonly quietest: Decibels? = none,  // The lowest level at which a wanted voice may arrive.
   pub readonly away: Set<PlaceId> = Set(),  // Their rules are still among `rules`.
 }
 
-pub fn Sheet.rule(self, source: PlaceId, output: PlaceId) -> Rule? { @rules.get((source, output)) }
+pub fn Sheet.rule(self, voice: Voice) -> Rule? { @rules.get(voice) }
 
-pub fn Sheet.wish(self, source: PlaceId, output: PlaceId) -> Wish? {
+pub fn Sheet.wish(self, voice: Voice) -> Wish? {
   // This joins the checks' claims, which use `wish`, to the reader's, which use `rules`.
-  claim result == @rules.get((source, output))?.wish
+  claim result == @rules.get(voice)?.wish
 
-  @rule(source, output)?.wish
+  @rule(voice)?.wish
 }
 
 // A voice is wanted if its output must hear it, and its source isn't away.
-pub fn Sheet.is_wanted(self, source: PlaceId, output: PlaceId) -> Bool {
-  @wish(source, output) == :must_hear and not @away.has(source)
+pub fn Sheet.is_wanted(self, voice: Voice) -> Bool {
+  @wish(voice) == :must_hear and not @away.has(voice.source)
 }
 
 // Whether an output must or may hear a source, even one that is away.
-pub fn Sheet.is_meant_for(self, source: PlaceId, output: PlaceId) -> Bool {
-  @wish(source, output) is some(:must_hear | :may_hear)
+pub fn Sheet.is_meant_for(self, voice: Voice) -> Bool {
+  @wish(voice) is some(:must_hear | :may_hear)
 }
 
 // Whether some output must not hear some source, or must hear one that isn't away. No scene can
 // break any other rule.
 pub spec fn Sheet.asks_something(self) -> Bool {
-  any pair: (PlaceId, PlaceId) {
-    @is_wanted(pair.0, pair.1) or @wish(pair.0, pair.1) == :must_not_hear
-  }
+  any voice: Voice { @is_wanted(voice) or @wish(voice) == :must_not_hear }
 }
 
 // Whether some output must hear some source, even one that is away.
 pub spec fn Sheet.wants_someone(self) -> Bool {
-  any pair: (PlaceId, PlaceId) { @wish(pair.0, pair.1) == :must_hear }
+  any voice: Voice { @wish(voice) == :must_hear }
 }
 
 pub fn Sheet.has_must_hear(self) -> Bool {
@@ -59,7 +57,7 @@ pub fn Sheet.has_must_hear(self) -> Bool {
 pub fn Sheet.count(self, wish: Wish) -> Int { @rules.count((_, rule) => rule.wish == wish) }
 
 pub fn Sheet.count_wanted(self) -> Int {
-  @rules.count((pair, rule) => rule.wish is :must_hear and not @away.has(pair.0))
+  @rules.count((voice, rule) => rule.wish is :must_hear and not @away.has(voice.source))
 }
 
 pub spec fn are_distinct(names: [Text]) -> Bool {
@@ -97,11 +95,11 @@ pub fn read(rig: Rig, scene_names: [Text], file: Str) -> List<Sheet> {
     if line.heading() is some(heading) {
       chosen = find_scenes(scene_names, line, heading)
     } else if read_quietest(line) is some(limit) {
-      prove every pair: (PlaceId, PlaceId) { asks(rig, line, pair.0, pair.1) is none }
+      prove every voice: Voice { asks(rig, line, voice) is none }
       prove every source: PlaceId { not says_away(rig, line, source) }
       add_limit(edit sheets, chosen, limit)
     } else if read_away(rig, line) is some(sources) {
-      prove every pair: (PlaceId, PlaceId) { asks(rig, line, pair.0, pair.1) is none }
+      prove every voice: Voice { asks(rig, line, voice) is none }
       add_away(edit sheets, chosen, sources)
     } else {
       add_rules(edit sheets, chosen, rig, scene_names, line)
@@ -179,13 +177,13 @@ fn add_away(edit sheets: List<Sheet>, chosen: [Size], sources: [PlaceId]) {
 
 // Whether `after` has what `before` had, and otherwise only what a line asks.
 spec fn only_adds(before: Sheet, after: Sheet, rig: Rig, line: Line, is_chosen: Bool) -> Bool {
-  every pair: (PlaceId, PlaceId) {
-    after.rules.get(pair) == before.rules.get(pair)
+  every voice: Voice {
+    after.rules.get(voice) == before.rules.get(voice)
       or (is_chosen
-        and after.rules.get(pair) is some(rule)
+        and after.rules.get(voice) is some(rule)
         and rule.line == line.number
-        and asks(rig, line, pair.0, pair.1) == rule.wish
-        and (before.rules.get(pair)?.wish is none | some(:may_hear)))
+        and asks(rig, line, voice) == rule.wish
+        and (before.rules.get(voice)?.wish is none | some(:may_hear)))
   }
 }
 
@@ -197,14 +195,14 @@ fn add_rules(edit sheets: List<Sheet>, chosen: [Size], rig: Rig, scene_names: [T
 
   claim if succeeds {
     every scene, sheet in sheets {
-      every pair: (PlaceId, PlaceId) {
-        not chosen.has(scene) or sheet.keeps(pair, asks(rig, line, pair.0, pair.1))
+      every voice: Voice {
+        not chosen.has(scene) or sheet.keeps(voice, asks(rig, line, voice))
       }
     }
   }
 
   wishes = read_wishes(rig, line)
-  for done, (source, output, wish) in wishes {
+  for done, (voice, wish) in wishes {
     for at, scene in chosen {
       invariant every other, sheet in sheets {
         only_adds((old sheets)[other], sheet, rig, line, chosen.has(other))
@@ -212,35 +210,37 @@ fn add_rules(edit sheets: List<Sheet>, chosen: [Size], rig: Rig, scene_names: [T
 
       invariant every i in 0..done {
         every other, sheet in sheets {
-          not chosen.has(other) or sheet.keeps((wishes[i].0, wishes[i].1), wishes[i].2)
+          not chosen.has(other) or sheet.keeps(wishes[i].0, wishes[i].1)
         }
       }
 
       invariant every i in 0..at {
-        chosen[i] < sheets.size and sheets[chosen[i]].keeps((source, output), wish)
+        chosen[i] < sheets.size and sheets[chosen[i]].keeps(voice, wish)
       }
 
-      if sheets[scene].add(source, output, Rule { wish, line: line.number }) is some(earlier) {
-        pair = "{rig.items[output].name} both must and must not hear {rig.items[source].name}"
-        fail line.mistake("in {scene_names[scene]}, {pair} (see line {earlier.line})")
+      if sheets[scene].add(voice, Rule { wish, line: line.number }) is some(earlier) {
+        source = rig.items[voice.source].name
+        output = rig.items[voice.output].name
+        clash = "{output} both must and must not hear {source}"
+        fail line.mistake("in {scene_names[scene]}, {clash} (see line {earlier.line})")
       }
     }
   }
 }
 
 // Adds a rule, unless it contradicts an earlier one, which is then returned.
-fn Sheet.add(edit self, source: PlaceId, output: PlaceId, rule: Rule) -> Rule? {
+fn Sheet.add(edit self, voice: Voice, rule: Rule) -> Rule? {
   // A rule is never lost, and no later line can undo one.
-  claim if result is none and rule.wish is not :may_hear { @wish(source, output) == rule.wish }
-  claim every pair, earlier in old @rules {
-    earlier.wish is :may_hear or @rules.get(pair) == earlier
+  claim if result is none and rule.wish is not :may_hear { @wish(voice) == rule.wish }
+  claim every other, earlier in old @rules {
+    earlier.wish is :may_hear or @rules.get(other) == earlier
   }
 
-  if @rule(source, output) is some(earlier) and earlier.wish is not :may_hear {
+  if @rule(voice) is some(earlier) and earlier.wish is not :may_hear {
     return if rule.wish is :may_hear or rule.wish == earlier.wish { none } else { earlier }
   }
 
-  @rules[(source, output)] = rule
+  @rules[voice] = rule
   none
 }
 
@@ -270,14 +270,12 @@ fn read_away(rig: Rig, line: Line) -> List<PlaceId>? {
   find_all(rig, line, names, :source)
 }
 
-// Returns each source and output that a line speaks of, with what it says about them.
-fn read_wishes(rig: Rig, line: Line) -> List<(PlaceId, PlaceId, Wish)> {
+// Returns each voice that a line speaks of, with what it says about it.
+fn read_wishes(rig: Rig, line: Line) -> List<(Voice, Wish)> {
   claim if succeeds {
-    every source: PlaceId {
-      every output: PlaceId {
-        every wish: Wish {
-          result.has((source, output, wish)) == (asks(rig, line, source, output) == wish)
-        }
+    every voice: Voice {
+      every wish: Wish {
+        result.has((voice, wish)) == (asks(rig, line, voice) == wish)
       }
     }
   }
@@ -287,16 +285,14 @@ fn read_wishes(rig: Rig, line: Line) -> List<(PlaceId, PlaceId, Wish)> {
   sources = find_all(rig, line, names, :source)
 
   // The line asks the same of each source that it lists, and nothing of any other.
-  prove every source: PlaceId {
-    every output: PlaceId {
-      every wish: Wish {
-        (asks(rig, line, source, output) == wish)
-          == (sources.has(source) and outputs.has((output, wish)))
-      }
+  prove every voice: Voice {
+    every wish: Wish {
+      (asks(rig, line, voice) == wish)
+        == (sources.has(voice.source) and outputs.has((voice.output, wish)))
     }
   }
 
-  sources.flat_map(source => outputs.map(((output, wish)) => (source, output, wish)))
+  sources.flat_map(source => outputs.map(((output, wish)) => (Voice { source, output }, wish)))
 }
 
 fn read_outputs(rig: Rig, line: Line, label: Str) -> List<(PlaceId, Wish)> {

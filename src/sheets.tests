@@ -8,7 +8,7 @@ fn sheets_of(file: Str) -> List<Sheet> { read(rigs.read(cables), ["Worship", "Se
 
 // What is asked of the hall, the earpieces and the stream.
 fn Sheet.wishes(self, source: PlaceId) -> List<Wish?> {
-  [2, 3, 4].map(output => @wish(source, PlaceId(output)))
+  [2, 3, 4].map(output => @wish(Voice { source, output: PlaceId(output) }))
 }
 
 fn mistake_in(file: Str) -> Text {
@@ -21,7 +21,8 @@ test "a scene has the rules at the top, and those under its own headings" {
     sheets_of("Hall must hear: Pastor\n[sermon]\nEars, Stream MUST NOT hear: Pastor, Talkback")
   expect sheets[0].wishes(pastor) == [:must_hear, none, none]
   expect sheets[1].wishes(pastor) == [:must_hear, :must_not_hear, :must_not_hear]
-  expect sheets[1].rule(talkback, 4) == Rule { wish: :must_not_hear, line: 3 }
+  expect sheets[1].rule(Voice { source: talkback, output: 4 })
+    == Rule { wish: :must_not_hear, line: 3 }
 }
 
 test "a heading can name several scenes" {
@@ -130,8 +131,10 @@ test "any name that an output can have works in each kind of rule" (drawn: Text)
     ["A", "B", "C"],
     "[A]\n{name} must hear: Pastor\n[B]\n{name} must not hear: Pastor\n[C]\nOnly {name} may hear: Pastor",
   )
-  expect sheets.map(sheet => sheet.wish(pastor, 1)) == [:must_hear, :must_not_hear, :may_hear]
-  expect sheets.map(sheet => sheet.wish(pastor, 2)) == [none, none, :must_not_hear]
+  expect sheets.map(sheet => sheet.wish(Voice { source: pastor, output: 1 }))
+    == [:must_hear, :must_not_hear, :may_hear]
+  expect sheets.map(sheet => sheet.wish(Voice { source: pastor, output: 2 }))
+    == [none, none, :must_not_hear]
 }
 
 test "a scene may have a comma in its name, so long as no heading spells it" {

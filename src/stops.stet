@@ -1,12 +1,12 @@
 // Explains where a voice stops: at some closed controls, or at a gap in the wiring.
 import ./blocked_paths { Paths }
-import ./checks { Voice, is_heard, is_heard_dry }
+import ./checks { is_heard, is_heard_dry }
 import ./loops { Breaks }
 import ./own_channels { is_only_own }
 import ./paths
 import ./rigs { Rig }
 import ./risks { Secret }
-import ./scenes { Control, Feed, FeedId, PlaceId, Scene, Scope }
+import ./scenes { Control, Feed, FeedId, PlaceId, Scene, Scope, Voice }
 import ./sheets { Sheet }
 import ./wiring { has_feed, is_wired, is_wired_path }
 
@@ -49,19 +49,12 @@ pub spec fn gets_as_far_as(scene: Scene, path: [FeedId], control: Control) -> Bo
 }
 
 // Whether each end is wired to its own side, and no path within a scope leads across or round them.
-pub spec fn is_gap(
-  scene: Scene,
-  scope: Scope,
-  source: PlaceId,
-  output: PlaceId,
-  near: End,
-  far: End,
-) -> Bool {
-  is_wired(scene, source, near.place, scope)
-    and is_wired(scene, far.place, output, scope)
+pub spec fn is_gap(scene: Scene, scope: Scope, voice: Voice, near: End, far: End) -> Bool {
+  is_wired(scene, voice.source, near.place, scope)
+    and is_wired(scene, far.place, voice.output, scope)
     and scene.lets_in(scope, near.place)
     and scene.lets_in(scope, far.place)
-    and not is_wired(scene, source, output, scope)
+    and not is_wired(scene, voice.source, voice.output, scope)
     and not is_wired(scene, near.place, far.place, scope)
     and every place: PlaceId {
       near.neighbors.has(place) == has_feed(scene, near.place, place)
@@ -70,22 +63,16 @@ pub spec fn is_gap(
 }
 
 // Whether a stop is really why no path within a scope carries a source to an output.
-pub spec fn is_real_stop(
-  scene: Scene,
-  scope: Scope,
-  source: PlaceId,
-  output: PlaceId,
-  stop: Stop,
-) -> Bool {
+pub spec fn is_real_stop(scene: Scene, scope: Scope, voice: Voice, stop: Stop) -> Bool {
   match stop {
-    :closed(path, controls, _) => is_wired_path(scene, path, source, output, scope)
+    :closed(path, controls, _) => is_wired_path(scene, path, voice.source, voice.output, scope)
       and are_closed_along(scene, controls, path)
       and controls.size > 0
       and gets_as_far_as(scene, path, controls[0])
-    :unwired(near, far) => is_gap(scene, :wet_or_dry, source, output, near, far)
+    :unwired(near, far) => is_gap(scene, :wet_or_dry, voice, near, far)
     :only_effects(near, far) => scope is :dry
-      and is_wired(scene, source, output, :wet_or_dry)
-      and is_gap(scene, :dry, source, output, near, far)
+      and is_wired(scene, voice.source, voice.output, :wet_or_dry)
+      and is_gap(scene, :dry, voice, near, far)
   }
 }
 
@@ -147,38 +134,31 @@ pub fn survey(rig: Rig, scene: Scene, sheet: Sheet, sources: [PlaceId]) -> Surve
 
 // Explains why an output doesn't hear one of the sources that were surveyed. If it must hear it,
 // only a dry path will do.
-pub fn find_stop(
-  rig: Rig,
-  scene: Scene,
-  sheet: Sheet,
-  surveyed: Survey,
-  source: PlaceId,
-  output: PlaceId,
-) -> Stop {
+pub fn find_stop(rig: Rig, scene: Scene, sheet: Sheet, surveyed: Survey, voice: Voice) -> Stop {
   proved require surveyed.is_of(rig, scene, sheet)
-  claim if sheet.wish(source, output) == :must_hear {
-    is_heard_dry(scene, source, output) or is_real_stop(scene, :dry, source, output, result)
+  claim if sheet.wish(voice) == :must_hear {
+    is_heard_dry(scene, voice) or is_real_stop(scene, :dry, voice, result)
   } else {
-    is_heard(scene, source, output) or is_real_stop(scene, :wet_or_dry, source, output, result)
+    is_heard(scene, voice) or is_real_stop(scene, :wet_or_dry, voice, result)
   }
 
-  claim if sheet.wish(source, output) == :must_hear { warns_exactly(rig, scene, sheet, result) }
-  claim names_own_channel(rig, scene, source, result)
+  claim if sheet.wish(voice) == :must_hear { warns_exactly(rig, scene, sheet, result) }
+  claim names_own_channel(rig, scene, voice.source, result)
 
   // Who is away plays no part here, since a trace takes no notice of that. Only a trace asks about
   // an output that needn't hear the source, and nobody is being told to open that path.
-  must_hear = sheet.wish(source, output) == :must_hear
+  must_hear = sheet.wish(voice) == :must_hear
   found = if must_hear {
-    surveyed.chosen[source][output]
+    surveyed.chosen[voice.source][voice.output]
   } else {
-    blocked_paths.find(scene, :wet_or_dry, [source], Set())[source][output]
+    blocked_paths.find(scene, :wet_or_dry, [voice.source], Set())[voice.source][voice.output]
   }
 
   path = found else {
-    scope: Scope = if surveyed.wired[source][output] { :dry } else { :wet_or_dry }
-    near = find_source_end(rig, scene, scope, source)
-    far = find_end(rig, scene, scope, output, :backward)
-    proof wiring.wires_join(scene, source, near.place, far.place, scope)
+    scope: Scope = if surveyed.wired[voice.source][voice.output] { :dry } else { :wet_or_dry }
+    near = find_source_end(rig, scene, scope, voice.source)
+    far = find_end(rig, scene, scope, voice.output, :backward)
+    proof wiring.wires_join(scene, voice.source, near.place, far.place, scope)
     return if scope is :dry { :only_effects(near, far) } else { :unwired(near, far) }
   }
 
@@ -211,19 +191,18 @@ fn closed_along(scene: Scene, path: [FeedId]) -> List<Control> {
 pub proof fn opening_the_named_controls_brings_the_voice_back(
   before: Scene,
   after: Scene,
-  source: PlaceId,
-  output: PlaceId,
+  voice: Voice,
   path: List<FeedId>,
   named: List<Control>,
   harm: Harm?,
 ) {
-  require is_real_stop(before, :dry, source, output, :closed(path, named, harm))
+  require is_real_stop(before, :dry, voice, :closed(path, named, harm))
   require checks.are_wired_alike(before, after) and checks.have_same_effects(before, after)
   require every control: Control {
     if after.is_closed(control) { before.is_closed(control) and not named.has(control) }
   }
 
-  claim paths.is_dry_path(after, path, source, output)
+  claim paths.is_dry_path(after, path, voice.source, voice.output)
 }
 
 fn find_source_end(rig: Rig, scene: Scene, scope: Scope, source: PlaceId) -> End {

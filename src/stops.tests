@@ -19,7 +19,10 @@ fn stop_in(cable_lines: Str, scene_file: Str) -> Stop {
   rig = rigs.read("{names}{cable_lines}")
   scene = scene_files.read(rig, scene_file)
   sheet = sheets.read(rig, ["Sunday"], "Hall must hear: Pastor")[0]
-  find_stop(rig, scene, sheet, survey(rig, scene, sheet, [pastor]), pastor, hall)
+  find_stop(rig, scene, sheet, survey(rig, scene, sheet, [pastor]), Voice {
+    source: pastor,
+    output: hall,
+  })
 }
 
 test "every closed control on the way is named, in order" {
