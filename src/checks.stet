@@ -1,7 +1,8 @@
 // Holds a scene against the sheet.
 import ./levels
 import ./loops
-import ./paths { is_dry_path, is_open_path, is_unavoidable }
+import ./paths { is_dry_path, is_heard, is_heard_dry, is_open_path, is_unavoidable }
+import ./scene_changes { are_wired_alike }
 import ./scenes { Control, Decibels, FeedId, PlaceId, Scene, Voice }
 import ./sheets { Sheet }
 
@@ -13,14 +14,6 @@ pub type Problem =
   | doubled(first: List<FeedId>, second: List<FeedId>)
 
 pub data Finding { voice: Voice, problem: Problem }
-
-pub spec fn is_heard(scene: Scene, voice: Voice) -> Bool {
-  any path: List<FeedId> { is_open_path(scene, path, voice.source, voice.output) }
-}
-
-pub spec fn is_heard_dry(scene: Scene, voice: Voice) -> Bool {
-  any path: List<FeedId> { is_dry_path(scene, path, voice.source, voice.output) }
-}
 
 // Whether a path is open and dry, and there is no dry way round any part of it.
 pub spec fn is_only_path(scene: Scene, path: [FeedId], voice: Voice) -> Bool {
@@ -194,59 +187,6 @@ pub proof fn being_away_excuses_only_not_being_heard(
   claim if after.away.has(voice.source) and not is_heard(scene, voice) {
     is_fine(scene, after, voice)
   }
-}
-
-// Whether a feed leaves its strip ahead of a control, wherever in the mixer that control is. This
-// is written from the names of the taps, and not from `Scene.goes_through`.
-pub spec fn is_tapped_before(scene: Scene, id: FeedId, control: Control) -> Bool {
-  feed = scene.feeds.get(id) else return false
-  groups = scene.places[feed.from].groups
-  match control {
-    :fader(place) => place != feed.from or feed.tap is :pre_fader | :pre_mute
-    :group_fader(group) => not groups.has(group) or feed.tap is :pre_fader | :pre_mute
-    :mute(place) => place != feed.from or feed.tap is :pre_mute
-    :group_mute(group) => not groups.has(group) or feed.tap is :pre_mute
-    :send(send) => send != id
-  }
-}
-
-// Whether two scenes differ only in how their controls are set, and which places are effects.
-pub spec fn are_wired_alike(before: Scene, after: Scene) -> Bool {
-  after.places.size == before.places.size
-    and after.feeds.size == before.feeds.size
-    and (every id, place in before.places { after.places[id].groups == place.groups })
-    and (every id, feed in before.feeds {
-      after.feeds[id].from == feed.from
-        and after.feeds[id].to == feed.to
-        and after.feeds[id].tap == feed.tap
-    })
-}
-
-// Whether two scenes that are wired alike have the same effects too.
-pub spec fn have_same_effects(before: Scene, after: Scene) -> Bool {
-  after.places.size == before.places.size
-    and every id, place in before.places { after.places[id].is_effect == place.is_effect }
-}
-
-// Whether two scenes are wired alike, and no control but `lowered` has been closed in the second.
-pub spec fn only_lowers(before: Scene, after: Scene, lowered: Control) -> Bool {
-  are_wired_alike(before, after) and every other: Control {
-    other == lowered or before.is_closed(other) or not after.is_closed(other)
-  }
-}
-
-pub proof fn lowering_a_control_never_silences_a_feed_tapped_before_it(
-  before: Scene,
-  after: Scene,
-  lowered: Control,
-  path: List<FeedId>,
-  source: PlaceId,
-  output: PlaceId,
-) {
-  require only_lowers(before, after, lowered)
-  require is_open_path(before, path, source, output)
-  require every id in path { is_tapped_before(before, id, lowered) }
-  claim is_open_path(after, path, source, output)
 }
 
 // The harm: a volunteer marks an effect, and a leak or a loop is no longer there to be reported.

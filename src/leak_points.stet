@@ -1,9 +1,9 @@
 // Chooses the cable or send to close for a leak.
-import ./checks { is_heard, is_heard_dry }
 import ./losses
 import ./own_channels
-import ./paths { is_open_path }
+import ./paths { is_heard, is_heard_dry, is_open_path }
 import ./rigs { Rig }
+import ./scene_changes { are_wired_alike, have_same_effects }
 import ./scenes { Control, FeedId, PlaceId, Scene, Voice }
 import ./sheets { Sheet }
 
@@ -59,14 +59,14 @@ pub proof fn closing_a_point_loses_only_what_it_lists(
   voice: Voice,
 ) {
   require is_right(rig, before, sheet, leak, point)
-  require checks.are_wired_alike(before, after)
+  require are_wired_alike(before, after)
   require every id: FeedId { id == point.feed or after.carries(id) == before.carries(id) }
 
   require rig.is_a(voice.source, :source) and rig.is_a(voice.output, :output)
   require sheet.wish(voice) is some(:must_hear | :may_hear)
   require is_heard(before, voice)
   claim is_heard(after, voice) or point.lost.has(voice)
-  claim if checks.have_same_effects(before, after) and is_heard_dry(before, voice) {
+  claim if have_same_effects(before, after) and is_heard_dry(before, voice) {
     is_heard_dry(after, voice) or point.lost.has(voice)
   }
 
@@ -78,7 +78,7 @@ pub proof fn closing_a_point_loses_only_what_it_lists(
 
   prove point.lost.has(voice) == losses.is_lost(rig, before, sheet, point.feed, voice)
   prove every path: List<FeedId> {
-    if checks.have_same_effects(before, after) { after.is_dry(path) == before.is_dry(path) }
+    if have_same_effects(before, after) { after.is_dry(path) == before.is_dry(path) }
   }
 }
 
@@ -100,14 +100,14 @@ pub proof fn closing_a_point_cuts_off_only_the_returns_that_it_lists(
   require sheet.away.has(voice.source)
 
   // The scene on their return, without the fix and with it.
-  require checks.are_wired_alike(today, untouched) and checks.have_same_effects(today, untouched)
+  require are_wired_alike(today, untouched) and have_same_effects(today, untouched)
   require every control: Control {
     untouched.is_closed(control)
       == (today.is_closed(control)
         and not own_channels.opens_on_return(rig, today, voice.source, control))
   }
 
-  require checks.are_wired_alike(untouched, fixed) and checks.have_same_effects(untouched, fixed)
+  require are_wired_alike(untouched, fixed) and have_same_effects(untouched, fixed)
   require every id: FeedId {
     id == point.feed or fixed.carries(id) == untouched.carries(id)
   }

@@ -1,6 +1,6 @@
 // Finds the open paths that return to their own start, and whether opening controls would add one.
-import ./checks
 import ./paths { is_open_path_with, is_reached_with }
+import ./scene_changes { are_wired_alike }
 import ./scenes { Control, FeedId, PlaceId, Scene }
 import ./wiring { Route, is_wired }
 
@@ -110,7 +110,7 @@ pub proof fn opening_controls_makes_a_new_loop_exactly_when_foreseen(
   after: Scene,
   opened: List<Control>,
 ) {
-  require checks.are_wired_alike(before, after)
+  require are_wired_alike(before, after)
   require every control: Control {
     after.is_closed(control) == (before.is_closed(control) and not opened.has(control))
   }

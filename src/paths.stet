@@ -1,5 +1,5 @@
 // Finds the paths that sound takes through a scene. A path is a list of feeds.
-import ./scenes { Control, FeedId, PlaceId, Scene, Scope }
+import ./scenes { Control, FeedId, PlaceId, Scene, Scope, Voice }
 
 // Whether `path` leads from one place to another with no gap, by feeds that all carry sound.
 pub spec fn is_open_path(scene: Scene, path: [FeedId], from: PlaceId, to: PlaceId) -> Bool {
@@ -26,6 +26,14 @@ pub spec fn is_reached_with(scene: Scene, from: PlaceId, to: PlaceId, opened: [C
 
 pub spec fn is_dry_path(scene: Scene, path: [FeedId], from: PlaceId, to: PlaceId) -> Bool {
   is_open_path(scene, path, from, to) and scene.is_dry(path)
+}
+
+pub spec fn is_heard(scene: Scene, voice: Voice) -> Bool {
+  any path: List<FeedId> { is_open_path(scene, path, voice.source, voice.output) }
+}
+
+pub spec fn is_heard_dry(scene: Scene, voice: Voice) -> Bool {
+  any path: List<FeedId> { is_dry_path(scene, path, voice.source, voice.output) }
 }
 
 // What a search has to keep to: a scope, all feeds but one, and those that would be open if the

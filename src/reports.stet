@@ -255,7 +255,7 @@ fn Writer.leak_details(
 
 fn Writer.effect_only_details(self, voice: Voice, path: [FeedId], survey: Survey) -> List<Text> {
   proved require survey.is_of(@rig, @saved.scene, @saved.sheet)
-  proved require not checks.is_heard_dry(@saved.scene, voice)
+  proved require not paths.is_heard_dry(@saved.scene, voice)
   claim if @saved.sheet.wish(voice) == :must_hear { @explains_effect_only(result, voice, path) }
 
   details = @path_details("Path", path)
@@ -265,8 +265,8 @@ fn Writer.effect_only_details(self, voice: Voice, path: [FeedId], survey: Survey
 
 fn Writer.stop_details(self, voice: Voice, survey: Survey) -> List<Text> {
   proved require survey.is_of(@rig, @saved.scene, @saved.sheet)
-  proved require not checks.is_heard(@saved.scene, voice)
-    or (@saved.sheet.wish(voice) == :must_hear and not checks.is_heard_dry(@saved.scene, voice))
+  proved require not paths.is_heard(@saved.scene, voice)
+    or (@saved.sheet.wish(voice) == :must_hear and not paths.is_heard_dry(@saved.scene, voice))
   claim @explains_stop(result, voice)
 
   @stop_lines(stops.find_stop(@rig, @saved.scene, @saved.sheet, survey, voice))

@@ -1,7 +1,7 @@
 // Works out which new leaks would be made by opening some closed controls.
-import ./checks { is_heard }
-import ./paths { is_reached_with }
+import ./paths { is_heard, is_reached_with }
 import ./rigs { Rig }
+import ./scene_changes { are_wired_alike }
 import ./scenes { Control, FeedId, PlaceId, Scene, Voice }
 import ./sheets { Sheet }
 
@@ -40,7 +40,7 @@ pub proof fn opening_controls_makes_exactly_the_listed_leaks(
   voice: Voice,
 ) {
   require are_exact(rig, before, sheet, opened, listed)
-  require checks.are_wired_alike(before, after)
+  require are_wired_alike(before, after)
   require every control: Control {
     after.is_closed(control) == (before.is_closed(control) and not opened.has(control))
   }

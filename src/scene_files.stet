@@ -1,7 +1,7 @@
 // Reads a saved scene, and joins it to the cables.
 import ./rigs { Rig }
-import ./scenes { Controls, Decibels, Feed, Group, GroupId, Level, Place, PlaceId, Scene, Tap }
-import ./syntax { Line, key }
+import ./scenes { Controls, Feed, Group, GroupId, Level, Place, PlaceId, Scene, Tap }
+import ./syntax { Line, key, read_level }
 
 // What the lines below a heading describe.
 type Section = strip(PlaceId) | group(GroupId)
@@ -148,14 +148,4 @@ fn read_yes_or_no(line: Line, word: Str) -> Bool {
     "no" => false
     else => fail line.mistake("expected yes or no")
   }
-}
-
-pub fn read_level(text: Str) -> Level? {
-  word = key(text)
-  number = word.trim_suffix("db").trim()
-  if word == "off" or number == "-inf" { return :off }
-
-  // `Decibels.read` allows an exponent, and would take a mistyped "-5e0" for -5.
-  if number.bytes.any(byte => byte.is_letter()) { return none }
-  :at(try Decibels.read(number))
 }

@@ -31,13 +31,6 @@ test "a strip can be in several groups" {
   expect scene.places.map(place => place.groups) == [[], [0, 1], [], [1], []]
 }
 
-test "levels are read as a mixer shows them" {
-  expect read_level(each("+2.5", "2.50", "2.5 dB", "+2.5DB")) == :at(2.5)
-  expect read_level(each("off", "OFF", "-inf", "-inf dB")) == :off
-  expect read_level("0") == :at(0)
-  expect read_level(each("", "dB", "inf", "loud", "1.234", "99999999999999999999")) is none
-}
-
 test "a send's level can't be digits alone, unless it's zero" {
   (rest, digits) = each(("2", "2"), ("pre-fader, 10", "10"), ("02, pre-mute", "02"))
   expect mistake_in("[Ch 1]\nsend: Main, {rest}")
@@ -45,7 +38,7 @@ test "a send's level can't be digits alone, unless it's zero" {
 }
 
 test "any other level will do in a send, and digits alone will for a fader" {
-  (word, level): (Str, Decibels) =
+  (word, level): (Str, scenes.Decibels) =
     each(("0", 0), ("00", 0), ("+2", 2), ("2 dB", 2), ("2.5", 2.5), ("2.0", 2), ("-2", -2))
   scene = scene_of("[Ch 1]\nfader: 2\nsend: Main, {word}")
   expect scene.feeds[1].carrier == :send(:at(level)) and scene.places[1].controls.fader == :at(2)

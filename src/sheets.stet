@@ -2,7 +2,6 @@
 part sheet_meaning
 
 import ./rigs { Kind, Rig }
-import ./scene_files
 import ./scenes { Decibels, PlaceId, Voice }
 import ./syntax { Line, Mistake, key }
 
@@ -252,8 +251,7 @@ fn read_quietest(line: Line) -> Decibels? {
 
   (label, value) = try syntax.split_setting(line.text)
   if key(label) != "too quiet below" { return none }
-  some(:at(limit)) =
-    scene_files.read_level(value) else fail line.mistake("expected a level such as -40")
+  some(:at(limit)) = syntax.read_level(value) else fail line.mistake("expected a level such as -40")
   limit
 }
 

@@ -1,11 +1,11 @@
 // Explains where a voice stops: at some closed controls, or at a gap in the wiring.
 import ./blocked_paths { Paths }
-import ./checks { is_heard, is_heard_dry }
 import ./loops { Breaks }
 import ./own_channels { is_only_own }
-import ./paths
+import ./paths { is_heard, is_heard_dry }
 import ./rigs { Rig }
 import ./risks { Secret }
+import ./scene_changes { are_wired_alike, have_same_effects }
 import ./scenes { Control, Feed, FeedId, PlaceId, Scene, Scope, Voice }
 import ./sheets { Sheet }
 import ./wiring { has_feed, is_wired, is_wired_path }
@@ -197,7 +197,7 @@ pub proof fn opening_the_named_controls_brings_the_voice_back(
   harm: Harm?,
 ) {
   require is_real_stop(before, :dry, voice, :closed(path, named, harm))
-  require checks.are_wired_alike(before, after) and checks.have_same_effects(before, after)
+  require are_wired_alike(before, after) and have_same_effects(before, after)
   require every control: Control {
     if after.is_closed(control) { before.is_closed(control) and not named.has(control) }
   }

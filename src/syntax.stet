@@ -1,5 +1,7 @@
-// What the cable list, the scenes and the sheet have in common: lines, headings and lists of names.
+// What the cable list, the scenes and the sheet have in common: lines, headings, lists of names and
+// levels.
 import unicode
+import ./scenes { Decibels, Level }
 
 pub data Mistake { line: Int, message: Text }
 pub data Line { number: Int, text: Str }
@@ -47,4 +49,14 @@ pub fn Line.items(self, list: Str) -> List<Text> {
   }
 
   items
+}
+
+pub fn read_level(text: Str) -> Level? {
+  word = key(text)
+  number = word.trim_suffix("db").trim()
+  if word == "off" or number == "-inf" { return :off }
+
+  // `Decibels.read` allows an exponent, and would take a mistyped "-5e0" for -5.
+  if number.bytes.any(byte => byte.is_letter()) { return none }
+  :at(try Decibels.read(number))
 }

@@ -19,3 +19,10 @@ test "a list has no empty items" {
   expect line.items(" Hall ,Side  room") == ["Hall", "Side room"]
   expect line.items(each("", "Hall,", "Hall,,Stream")) fails Mistake { line: 4, .. }
 }
+
+test "levels are read as a mixer shows them" {
+  expect read_level(each("+2.5", "2.50", "2.5 dB", "+2.5DB")) == :at(2.5)
+  expect read_level(each("off", "OFF", "-inf", "-inf dB")) == :off
+  expect read_level("0") == :at(0)
+  expect read_level(each("", "dB", "inf", "loud", "1.234", "99999999999999999999")) is none
+}
