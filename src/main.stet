@@ -1,6 +1,7 @@
 import cli
 import io
 import system
+import ./diagnoses
 import ./reports { Report }
 import ./setups { SavedScene, Setup }
 import ./syntax { key }
@@ -27,7 +28,7 @@ spec fn is_asked_for(saved: SavedScene, only: Text?) -> Bool {
 spec fn all_is_well(setup: Setup, only: Text?) -> Bool {
   if only is none and not setup.skipped.is_empty() { return false }
   (any saved in setup.scenes { is_asked_for(saved, only) }) and every saved in setup.scenes {
-    if is_asked_for(saved, only) { reports.is_well(setup.rig, saved) }
+    if is_asked_for(saved, only) { diagnoses.is_well(setup.rig, saved) }
   }
 }
 

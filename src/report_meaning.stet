@@ -55,14 +55,7 @@ spec fn Writer.shows_stop(self, details: [Text], stop: Stop) -> Bool {
 spec fn Writer.explains_stop(self, details: [Text], voice: Voice) -> Bool {
   opaque
   any stop: Stop {
-    @shows_stop(details, stop)
-      and stops.names_own_channel(@rig, @saved.scene, voice.source, stop)
-      and if @saved.sheet.wish(voice) == :must_hear {
-        stops.is_real_stop(@saved.scene, :dry, voice, stop)
-          and stops.warns_exactly(@rig, @saved.scene, @saved.sheet, stop)
-      } else {
-        stops.is_real_stop(@saved.scene, :wet_or_dry, voice, stop)
-      }
+    @shows_stop(details, stop) and stops.is_right(@rig, @saved.scene, @saved.sheet, voice, stop)
   }
 }
 
@@ -167,32 +160,6 @@ spec fn Writer.tells_all(self, entries: [Entry]) -> Bool {
     and @has_every_finding(entries)
     and @has_every_loop(entries)
     and every entry in entries { @is_true(entry) }
-}
-
-pub spec fn has_problem(rig: Rig, saved: SavedScene, voice: Voice) -> Bool {
-  (rig.is_a(voice.source, :source) or effects.is_fed(rig, saved.scene, voice.source))
-    and rig.is_a(voice.output, :output)
-    and not checks.is_fine(saved.scene, saved.sheet, voice)
-}
-
-// Whether a scene has a rule to be held to, no loop, no doubled effect, and no source that leaks,
-// is missing, is only heard through an effect, is doubled or is too quiet.
-pub spec fn is_well(rig: Rig, saved: SavedScene) -> Bool {
-  opaque
-  saved.sheet.asks_something()
-    and (every path: List<FeedId> { not loops.is_loop(saved.scene, path) })
-    and every voice: Voice { not has_problem(rig, saved, voice) }
-}
-
-// The harm: an all-clear, though the pastor only gets to the hall through the reverb.
-pub proof fn every_wanted_voice_is_dry_in_a_well_scene(rig: Rig, saved: SavedScene, voice: Voice) {
-  require is_well(rig, saved)
-  require rig.is_a(voice.source, :source) and rig.is_a(voice.output, :output)
-  require saved.sheet.wish(voice) == :must_hear
-  require not saved.sheet.away.has(voice.source)
-  claim any path: List<FeedId> {
-    paths.is_open_path(saved.scene, path, voice.source, voice.output) and saved.scene.is_dry(path)
-  }
 }
 
 spec fn laid_out(entry: Entry) -> [u8] {

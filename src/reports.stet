@@ -1,17 +1,16 @@
-// Puts what the checks find into words for a volunteer.
+// Puts what diagnoses.stet, loops.stet and traces.stet find into words for a volunteer.
 part report_meaning
 
 import ./checks { Finding }
-import ./effects
+import ./diagnoses { Advice, has_problem, is_well }
 import ./leak_points { LeakPoint }
 import ./levels
 import ./loops
-import ./losses
-import ./paths
 import ./rigs { Rig }
 import ./scenes { Control, Decibels, FeedId, PlaceId, Voice }
 import ./setups { SavedScene }
-import ./stops { End, Harm, Stop, Survey }
+import ./stops { End, Harm, Stop }
+import ./traces { Hearing }
 
 pub data Report { text: Text, problem_count: Size }
 
@@ -32,10 +31,9 @@ pub fn check(rig: Rig, saved: SavedScene) -> Report {
 // Shows how a source gets to each output, or where it stops, whatever the sheet says.
 pub fn trace(rig: Rig, saved: SavedScene, source: PlaceId) -> Text {
   writer = Writer { rig, saved }
-  survey = stops.survey(rig, saved.scene, saved.sheet, [source])
   var entries = List<Entry>()
-  for output in rig.places_of(:output) {
-    entries.push(writer.trace_entry(Voice { source, output }, survey))
+  for (voice, hearing) in traces.follow(rig, saved, source) {
+    entries.push(writer.trace_entry(voice, hearing))
   }
 
   lay_out("{writer.name(source)} in {saved.name}:", entries)
@@ -51,16 +49,6 @@ fn lay_out(heading: Str, entries: [Entry]) -> Text {
   }
 
   text
-}
-
-fn urgency(problem: checks.Problem) -> Int {
-  match problem {
-    :leak(_, _) => 0
-    :missing => 1
-    :effect_only(_) => 2
-    :too_quiet(_, _) => 3
-    :doubled(_, _) => 4
-  }
 }
 
 type Writer { rig: read Rig, saved: read SavedScene }
@@ -102,53 +90,16 @@ fn Writer.finding_entries(self) -> List<Entry> {
   claim every entry in result { @is_true(entry) }
   claim result.is_empty() or any voice: Voice { has_problem(@rig, @saved, voice) }
 
-  findings = @findings()
-
-  // Only a leak needs the losses, which take as long to work out as the findings do.
-  lost: List<List<Voice>> = if findings.any(finding => finding.problem is :leak(_, _)) {
-    losses.by_feed(@rig, @saved.scene, @saved.sheet)
-  } else {
-    []
-  }
-
-  stopped = findings
-    .filter(finding => finding.problem is :missing | :effect_only(_))
-    .map(finding => finding.voice.source)
-  survey = stops.survey(@rig, @saved.scene, @saved.sheet, Set.of(stopped).keys())
-
+  found = diagnoses.find(@rig, @saved)
   var entries = List<Entry>()
-  for at, finding in findings {
-    invariant entries.size == at and every i in 0..at { @tells(entries[i], findings[i]) }
+  for at, diagnosis in found {
+    invariant entries.size == at and every i in 0..at { @tells(entries[i], found[i].finding) }
 
-    entries.push(@finding_entry(finding, lost, survey))
+    entries.push(@finding_entry(diagnosis.finding, diagnosis.advice))
   }
 
-  prove every finding in findings { @has_finding(entries, finding.voice) }
+  prove every diagnosis in found { @has_finding(entries, diagnosis.finding.voice) }
   entries
-}
-
-fn Writer.findings(self) -> List<Finding> {
-  claim checks.are_real(@saved.scene, @saved.sheet, result)
-  claim every finding in result { has_problem(@rig, @saved, finding.voice) }
-  claim every voice: Voice {
-    if has_problem(@rig, @saved, voice) {
-      any finding in result { finding.voice == voice }
-    }
-  }
-
-  // An effect is judged like a source. The sheet can't name one, so it can only be doubled.
-  sources = @rig.places_of(:source) + effects.find_fed(@rig, @saved.scene)
-  outputs = @rig.places_of(:output)
-  findings = checks.find_problems(@saved.scene, @saved.sheet, sources, outputs)
-
-  prove every voice: Voice {
-    if has_problem(@rig, @saved, voice) {
-      any finding in findings { finding.voice == voice }
-    }
-  }
-
-  // Leaks come first, since they can't be taken back once the service has begun.
-  findings.sorted_by(finding => urgency(finding.problem))
 }
 
 fn Writer.loop_entries(self) -> List<Entry> {
@@ -167,37 +118,34 @@ fn Writer.loop_entries(self) -> List<Entry> {
   entries
 }
 
-fn Writer.finding_entry(self, finding: Finding, lost: [List<Voice>], survey: Survey) -> Entry {
-  proved require has_problem(@rig, @saved, finding.voice)
-  proved require checks.is_real(@saved.scene, @saved.sheet, finding.voice, finding.problem)
-  proved require finding.problem is not :leak(_, _)
-    or losses.cover_every_feed(@rig, @saved.scene, @saved.sheet, lost)
-  proved require survey.is_of(@rig, @saved.scene, @saved.sheet)
+fn Writer.finding_entry(self, finding: Finding, advice: Advice?) -> Entry {
+  proved require diagnoses.is_right(@rig, @saved, finding, advice)
   claim @tells(result, finding)
 
   source = @name(finding.voice.source)
   output = @name(finding.voice.output)
-  match finding.problem {
-    :leak(path, second) => Entry {
+  match (finding.problem, advice) {
+    (:leak(path, second), some(:point(point))) => Entry {
       title: "LEAK: {output} hears {source}, but must not ({@rule_line(finding)})",
-      details: @leak_details(finding.voice.source, path, second, lost),
+      details: @leak_details(path, second, point),
     }
-    :missing => Entry {
+    (:missing, some(:stop(stop))) => Entry {
       title: "MISSING: {output} must hear {source}, but doesn't ({@rule_line(finding)})",
-      details: @stop_details(finding.voice, survey),
+      details: @stop_details(finding.voice, stop),
     }
-    :effect_only(path) => Entry {
+    (:effect_only(path), some(:stop(stop))) => Entry {
       title: "EFFECT ONLY: {output} must hear {source}, but only gets it through an effect ({@rule_line(finding)})",
-      details: @effect_only_details(finding.voice, path, survey),
+      details: @effect_only_details(finding.voice, path, stop),
     }
-    :too_quiet(path, limit) => Entry {
+    (:too_quiet(path, limit), none) => Entry {
       title: "TOO QUIET: {output} must hear {source}, but gets it below {decibels(limit)} ({@rule_line(finding)})",
       details: @cut_details(path) + @path_details("Path", path),
     }
-    :doubled(first, second) => Entry {
+    (:doubled(first, second), none) => Entry {
       title: "DOUBLED: {output} hears {source} by more than one path",
       details: @doubling_details(first, second),
     }
+    else => panic("each finding has its own kind of advice")
   }
 }
 
@@ -205,44 +153,43 @@ fn Writer.loop_entry(self, path: [FeedId]) -> Entry {
   Entry { title: "LOOP: {@path(path)}", details: path.map(id => "Through: {@feed(id)}") }
 }
 
-fn Writer.trace_entry(self, voice: Voice, survey: Survey) -> Entry {
-  proved require survey.is_of(@rig, @saved.scene, @saved.sheet)
+fn Writer.trace_entry(self, voice: Voice, hearing: Hearing) -> Entry {
+  proved require traces.has_right_stop(@rig, @saved, voice, hearing)
 
-  shortest = paths.find(@saved.scene, voice.source, voice.output) else return Entry {
-    title: "{@name(voice.output)}: not heard",
-    details: @stop_details(voice, survey),
+  output = @name(voice.output)
+  match hearing {
+    :not_heard(stop) => Entry { title: "{output}: not heard", details: @stop_details(voice, stop) }
+    :only_wet(path, advice) => Entry {
+      title: "{output}: heard only through an effect",
+      details: if advice is some(stop) {
+        @effect_only_details(voice, path, stop)
+      } else {
+        @path_details("Path", path)
+      },
+    }
+    :dry(path, second, through) => {
+      var details = if second is some(other) {
+        @doubling_details(path, other)
+      } else {
+        @path_details("Path", path)
+      }
+
+      if not through.is_empty() { details.push("Also through: {@names(through)}") }
+      Entry { title: "{output}: heard", details }
+    }
   }
-
-  path = paths.find(@saved.scene, voice.source, voice.output, :dry) else return Entry {
-    title: "{@name(voice.output)}: heard only through an effect",
-    details: @effect_only_details(voice, shortest, survey),
-  }
-
-  var details = if paths.find_second(@saved.scene, path, voice.source, voice.output, :dry)
-      is some(second) {
-    @doubling_details(path, second)
-  } else {
-    @path_details("Path", path)
-  }
-
-  through = effects.find_between(@rig, @saved.scene, voice)
-  if not through.is_empty() { details.push("Also through: {@names(through)}") }
-  Entry { title: "{@name(voice.output)}: heard", details }
 }
 
 fn Writer.leak_details(
   self,
-  source: PlaceId,
   path: [FeedId],
   second: List<FeedId>?,
-  lost: [List<Voice>],
+  point: LeakPoint,
 ) -> List<Text> {
-  proved require losses.cover_every_feed(@rig, @saved.scene, @saved.sheet, lost)
-  proved require every id in path { @saved.scene.carries(id) }
+  proved require leak_points.is_right(@rig, @saved.scene, @saved.sheet, path, point)
   claim @explains_leak(result, path)
   claim if second is some(other) { has_line(result, "Another path: {@path(other)}") }
 
-  point = leak_points.choose(@rig, @saved.scene, @saved.sheet, source, path, lost)
   var details: List<Text> = ["Gets through at: {@feed(point.feed)}"]
   if not point.lost.is_empty() {
     details.push("Closing it also silences: {@voices(point.lost)}")
@@ -253,23 +200,18 @@ fn Writer.leak_details(
   details
 }
 
-fn Writer.effect_only_details(self, voice: Voice, path: [FeedId], survey: Survey) -> List<Text> {
-  proved require survey.is_of(@rig, @saved.scene, @saved.sheet)
-  proved require not paths.is_heard_dry(@saved.scene, voice)
-  claim if @saved.sheet.wish(voice) == :must_hear { @explains_effect_only(result, voice, path) }
+fn Writer.effect_only_details(self, voice: Voice, path: [FeedId], stop: Stop) -> List<Text> {
+  proved require stops.is_right(@rig, @saved.scene, @saved.sheet, voice, stop)
+  claim @explains_effect_only(result, voice, path)
 
-  details = @path_details("Path", path)
-  if @saved.sheet.wish(voice) != :must_hear { return details }
-  details + @stop_details(voice, survey)
+  @path_details("Path", path) + @stop_details(voice, stop)
 }
 
-fn Writer.stop_details(self, voice: Voice, survey: Survey) -> List<Text> {
-  proved require survey.is_of(@rig, @saved.scene, @saved.sheet)
-  proved require not paths.is_heard(@saved.scene, voice)
-    or (@saved.sheet.wish(voice) == :must_hear and not paths.is_heard_dry(@saved.scene, voice))
+fn Writer.stop_details(self, voice: Voice, stop: Stop) -> List<Text> {
+  proved require stops.is_right(@rig, @saved.scene, @saved.sheet, voice, stop)
   claim @explains_stop(result, voice)
 
-  @stop_lines(stops.find_stop(@rig, @saved.scene, @saved.sheet, survey, voice))
+  @stop_lines(stop)
 }
 
 fn Writer.stop_lines(self, stop: Stop) -> List<Text> {

@@ -102,13 +102,24 @@ pub spec fn warns_exactly(rig: Rig, scene: Scene, sheet: Sheet, stop: Stop) -> B
   }
 }
 
+// Whether a stop is all that it should be. If the output must hear the source, only a dry path will
+// do, and the harm of opening it has to be given.
+pub spec fn is_right(rig: Rig, scene: Scene, sheet: Sheet, voice: Voice, stop: Stop) -> Bool {
+  names_own_channel(rig, scene, voice.source, stop)
+    and if sheet.wish(voice) == :must_hear {
+      is_real_stop(scene, :dry, voice, stop) and warns_exactly(rig, scene, sheet, stop)
+    } else {
+      is_real_stop(scene, :wet_or_dry, voice, stop)
+    }
+}
+
 // What it takes to explain the stops of some sources, worked out once for them all. `chosen` has
 // dry paths, and `wired` flags the places that any path leads to.
 pub data Survey {
   secrets: List<Secret>,
-  chosen: Map<PlaceId, Paths> = Map(),
-  wired: Map<PlaceId, List<Bool>> = Map(),
-  breaks: Breaks = [],
+  chosen: Map<PlaceId, Paths>,
+  wired: Map<PlaceId, List<Bool>>,
+  breaks: Breaks,
 }
 
 pub spec fn Survey.is_of(self, rig: Rig, scene: Scene, sheet: Sheet) -> Bool {
@@ -118,14 +129,13 @@ pub spec fn Survey.is_of(self, rig: Rig, scene: Scene, sheet: Sheet) -> Bool {
     and (every source, flags in @wired {
       wiring.are_reached_from(scene, :wet_or_dry, source, flags)
     })
-    and (@chosen.is_empty() or loops.are_all_breaks(scene, @breaks))
+    and loops.are_all_breaks(scene, @breaks)
 }
 
 pub fn survey(rig: Rig, scene: Scene, sheet: Sheet, sources: [PlaceId]) -> Survey {
   claim result.is_of(rig, scene, sheet)
 
   secrets = risks.find_secrets(rig, scene, sheet)
-  if sources.is_empty() { return Survey { secrets } }
   chosen = blocked_paths.find(scene, :dry, sources, risks.find_risky(scene, secrets))
   var wired = Map<PlaceId, List<Bool>>()
   for source in sources { wired[source] = wiring.reached(scene, source, :wet_or_dry) }
