@@ -27,7 +27,7 @@ pub spec fn has_problem(rig: Rig, saved: SavedScene, voice: Voice) -> Bool {
 // is missing, is only heard through an effect, is doubled or is too quiet.
 pub spec fn is_well(rig: Rig, saved: SavedScene) -> Bool {
   opaque
-  saved.sheet.asks_something()
+  saved.sheet.asks_something_spec()
     and (every path: List<FeedId> { not loops.is_loop(saved.scene, path) })
     and every voice: Voice { not has_problem(rig, saved, voice) }
 }

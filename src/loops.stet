@@ -98,29 +98,6 @@ spec fn is_new_loop(scene: Scene, path: [FeedId], opened: [Control]) -> Bool {
   is_loop_with(scene, path, opened) and not is_loop(scene, path)
 }
 
-// Whether opening these controls together would open a loop that isn't open now.
-pub spec fn adds_a_loop(scene: Scene, opened: [Control]) -> Bool {
-  any path: List<FeedId> { is_new_loop(scene, path, opened) }
-}
-
-// The harms: a volunteer opens the controls, and gets feedback that nobody was warned of, or holds
-// back for a loop that wouldn't open.
-pub proof fn opening_controls_makes_a_new_loop_exactly_when_foreseen(
-  before: Scene,
-  after: Scene,
-  opened: List<Control>,
-) {
-  require are_wired_alike(before, after)
-  require every control: Control {
-    after.is_closed(control) == (before.is_closed(control) and not opened.has(control))
-  }
-
-  claim adds_a_loop(before, opened)
-    == any path: List<FeedId> { is_loop(after, path) and not is_loop(before, path) }
-
-  prove every id: FeedId { after.carries(id) == before.carries_with(id, opened) }
-}
-
 // A break is a closed feed on a ring of cables and sends. Every new loop goes through one.
 spec fn is_break(scene: Scene, id: FeedId) -> Bool {
   id < scene.feeds.size
@@ -173,13 +150,18 @@ fn keep_on_rings(scene: Scene, place: PlaceId, entering: [FeedId]) -> List<FeedI
 
 // Whether opening some controls mends a break, and leaves an open way back to its start.
 spec fn mends(scene: Scene, id: FeedId, opened: [Control]) -> Bool {
-  scene.carries_with(id, opened)
+  scene.is_open_spec(id, opened)
     and is_reached_with(scene, scene.feeds[id].to, scene.feeds[id].from, opened)
 }
 
-pub fn would_add_one(scene: Scene, breaks: Breaks, opened: [Control]) -> Bool {
+// Whether opening these controls together would open a loop that isn't open now.
+pub spec fn adds_a_loop_spec(scene: Scene, opened: [Control]) -> Bool {
+  any path: List<FeedId> { is_new_loop(scene, path, opened) }
+}
+
+pub fn adds_a_loop(scene: Scene, breaks: Breaks, opened: [Control]) -> Bool {
   proved require are_all_breaks(scene, breaks)
-  claim result == adds_a_loop(scene, opened)
+  claim result == adds_a_loop_spec(scene, opened)
 
   for place, ids in breaks {
     invariant every id: FeedId {
@@ -197,6 +179,24 @@ pub fn would_add_one(scene: Scene, breaks: Breaks, opened: [Control]) -> Bool {
   }
 
   false
+}
+
+// The harms: a volunteer opens the controls, and gets feedback that nobody was warned of, or holds
+// back for a loop that wouldn't open.
+pub proof fn opening_controls_makes_a_new_loop_exactly_when_foreseen(
+  before: Scene,
+  after: Scene,
+  opened: List<Control>,
+) {
+  require are_wired_alike(before, after)
+  require every control: Control {
+    after.is_closed(control) == (before.is_closed(control) and not opened.has(control))
+  }
+
+  claim adds_a_loop_spec(before, opened)
+    == any path: List<FeedId> { is_loop(after, path) and not is_loop(before, path) }
+
+  prove every id: FeedId { after.carries(id) == before.is_open_spec(id, opened) }
 }
 
 // Returns a loop that would be open through one of the feeds into a place, with one search for all.

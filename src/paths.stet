@@ -14,7 +14,7 @@ pub spec fn is_open_path_with(
   opened: [Control],
 ) -> Bool {
   if path.size == 0 { return from == to }
-  (every id in path { scene.carries_with(id, opened) })
+  (every id in path { scene.is_open_spec(id, opened) })
     and scene.feeds[path[0]].from == from
     and scene.feeds[path[path.size - 1]].to == to
     and every i in 1..path.size { scene.feeds[path[i - 1]].to == scene.feeds[path[i]].from }
@@ -41,7 +41,9 @@ pub spec fn is_heard_dry(scene: Scene, voice: Voice) -> Bool {
 data Bounds { scope: Scope = :wet_or_dry, avoided: FeedId? = none, opened: [Control] = [] }
 
 spec fn Bounds.allow(self, scene: Scene, id: FeedId) -> Bool {
-  scene.carries_with(id, @opened) and @avoided != id and scene.lets_in(@scope, scene.feeds[id].to)
+  scene.is_open_spec(id, @opened)
+    and @avoided != id
+    and scene.admits_spec(@scope, scene.feeds[id].to)
 }
 
 spec fn Bounds.allow_path(self, scene: Scene, path: [FeedId], from: PlaceId, to: PlaceId) -> Bool {

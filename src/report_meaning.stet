@@ -114,8 +114,8 @@ spec fn Writer.tells_loop(self, entry: Entry, path: List<FeedId>) -> Bool {
 // Whether a scene has nothing to check, and an entry gives the true reason.
 spec fn Writer.tells_no_rules(self, entry: Entry) -> Bool {
   opaque
-  not @saved.sheet.asks_something()
-    and if @saved.sheet.wants_someone() {
+  not @saved.sheet.asks_something_spec()
+    and if @saved.sheet.has_must_hear_spec() {
       entry.title == "NO RULES: everyone who must be heard in this scene is away"
     } else {
       entry.title == "NO RULES: the sheet doesn't say who must or must not be heard in this scene"
@@ -156,7 +156,7 @@ spec fn Writer.has_every_loop(self, entries: [Entry]) -> Bool {
 
 // Whether these entries tell of every problem in the scene, and of nothing else.
 spec fn Writer.tells_all(self, entries: [Entry]) -> Bool {
-  (@saved.sheet.asks_something() or (entries.size > 0 and @tells_no_rules(entries[0])))
+  (@saved.sheet.asks_something_spec() or (entries.size > 0 and @tells_no_rules(entries[0])))
     and @has_every_finding(entries)
     and @has_every_loop(entries)
     and every entry in entries { @is_true(entry) }

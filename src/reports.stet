@@ -72,10 +72,10 @@ fn Writer.problems(self) -> List<Entry> {
 }
 
 fn Writer.no_rules_entries(self) -> List<Entry> {
-  claim result.is_empty() == @saved.sheet.asks_something()
+  claim result.is_empty() == @saved.sheet.asks_something_spec()
   claim every entry in result { @tells_no_rules(entry) }
 
-  if @saved.sheet.count_wanted() > 0 or @saved.sheet.count(:must_not_hear) > 0 { return [] }
+  if @saved.sheet.asks_something() { return [] }
   title: Text = if @saved.sheet.has_must_hear() {
     "NO RULES: everyone who must be heard in this scene is away"
   } else {

@@ -51,7 +51,7 @@ pub proof fn opening_controls_makes_exactly_the_listed_leaks(
       and not is_heard(before, voice)
       and is_heard(after, voice))
 
-  prove every id: FeedId { after.carries(id) == before.carries_with(id, opened) }
+  prove every id: FeedId { after.carries(id) == before.is_open_spec(id, opened) }
 }
 
 // A source, and the outputs that it's kept out of.

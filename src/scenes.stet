@@ -198,10 +198,10 @@ pub fn Scene.bypassed_controls(self, open_feed: FeedId) -> List<Control> {
 }
 
 // A feed carries sound unless its signal goes through a control that is closed.
-pub spec fn Scene.carries(self, id: FeedId) -> Bool { @carries_with(id, []) }
+pub spec fn Scene.carries(self, id: FeedId) -> Bool { @is_open_spec(id, []) }
 
 // Here and in the searches, `opened` asks what would happen if a volunteer opened those controls.
-pub spec fn Scene.carries_with(self, id: FeedId, opened: [Control]) -> Bool {
+pub spec fn Scene.is_open_spec(self, id: FeedId, opened: [Control]) -> Bool {
   id < @feeds.size and every control: Control {
     opened.has(control) or not (@goes_through(id, control) and @is_closed(control))
   }
@@ -209,7 +209,7 @@ pub spec fn Scene.carries_with(self, id: FeedId, opened: [Control]) -> Bool {
 
 pub fn Scene.is_open(self, id: FeedId, opened: [Control] = []) -> Bool {
   require id < @feeds.size
-  claim result == @carries_with(id, opened)
+  claim result == @is_open_spec(id, opened)
 
   @closed_controls(id).all(control => opened.has(control))
 }
@@ -227,12 +227,12 @@ pub spec fn Scene.is_within(self, scope: Scope, path: [FeedId]) -> Bool {
 }
 
 // Whether a path in this scope can go on to a place.
-pub spec fn Scene.lets_in(self, scope: Scope, place: PlaceId) -> Bool {
+pub spec fn Scene.admits_spec(self, scope: Scope, place: PlaceId) -> Bool {
   scope is :wet_or_dry or (place < @places.size and not @places[place].is_effect)
 }
 
 pub fn Scene.admits(self, scope: Scope, place: PlaceId) -> Bool {
-  claim result == @lets_in(scope, place)
+  claim result == @admits_spec(scope, place)
 
   scope is :wet_or_dry or not @places[place].is_effect
 }

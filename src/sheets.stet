@@ -38,17 +38,23 @@ pub fn Sheet.is_meant_for(self, voice: Voice) -> Bool {
 
 // Whether some output must not hear some source, or must hear one that isn't away. No scene can
 // break any other rule.
-pub spec fn Sheet.asks_something(self) -> Bool {
+pub spec fn Sheet.asks_something_spec(self) -> Bool {
   any voice: Voice { @is_wanted(voice) or @wish(voice) == :must_not_hear }
 }
 
+pub fn Sheet.asks_something(self) -> Bool {
+  claim result == @asks_something_spec()
+
+  @count_wanted() > 0 or @count(:must_not_hear) > 0
+}
+
 // Whether some output must hear some source, even one that is away.
-pub spec fn Sheet.wants_someone(self) -> Bool {
+pub spec fn Sheet.has_must_hear_spec(self) -> Bool {
   any voice: Voice { @wish(voice) == :must_hear }
 }
 
 pub fn Sheet.has_must_hear(self) -> Bool {
-  claim result == @wants_someone()
+  claim result == @has_must_hear_spec()
 
   @rules.any((_, rule) => rule.wish is :must_hear)
 }

@@ -52,8 +52,8 @@ pub spec fn gets_as_far_as(scene: Scene, path: [FeedId], control: Control) -> Bo
 pub spec fn is_gap(scene: Scene, scope: Scope, voice: Voice, near: End, far: End) -> Bool {
   is_wired(scene, voice.source, near.place, scope)
     and is_wired(scene, far.place, voice.output, scope)
-    and scene.lets_in(scope, near.place)
-    and scene.lets_in(scope, far.place)
+    and scene.admits_spec(scope, near.place)
+    and scene.admits_spec(scope, far.place)
     and not is_wired(scene, voice.source, voice.output, scope)
     and not is_wired(scene, near.place, far.place, scope)
     and every place: PlaceId {
@@ -96,7 +96,7 @@ pub spec fn warns_exactly(rig: Rig, scene: Scene, sheet: Sheet, stop: Stop) -> B
   if stop is :closed(_, controls, looked_for) {
     looked_for is some(harm)
       and risks.are_exact(rig, scene, sheet, controls, harm.leaks)
-      and harm.makes_loop == loops.adds_a_loop(scene, controls)
+      and harm.makes_loop == loops.adds_a_loop_spec(scene, controls)
   } else {
     true
   }
@@ -175,7 +175,7 @@ pub fn find_stop(rig: Rig, scene: Scene, sheet: Sheet, surveyed: Survey, voice: 
   controls = closed_along(scene, path)
   if not must_hear { return :closed(path, controls, none) }
   leaks = risks.find_new_leaks(scene, surveyed.secrets, controls)
-  makes_loop = loops.would_add_one(scene, surveyed.breaks, controls)
+  makes_loop = loops.adds_a_loop(scene, surveyed.breaks, controls)
   :closed(path, controls, Harm { leaks, makes_loop })
 }
 
@@ -217,7 +217,7 @@ pub proof fn opening_the_named_controls_brings_the_voice_back(
 
 fn find_source_end(rig: Rig, scene: Scene, scope: Scope, source: PlaceId) -> End {
   require source < scene.places.size and scene.admits(scope, source)
-  claim scene.lets_in(scope, result.place) and is_wired(scene, source, result.place, scope)
+  claim scene.admits_spec(scope, result.place) and is_wired(scene, source, result.place, scope)
   claim every place: PlaceId {
     result.neighbors.has(place) == has_feed(scene, result.place, place)
   }
@@ -233,7 +233,7 @@ fn find_source_end(rig: Rig, scene: Scene, scope: Scope, source: PlaceId) -> End
 
 fn find_end(rig: Rig, scene: Scene, scope: Scope, start: PlaceId, direction: Direction) -> End {
   require start < scene.places.size and scene.admits(scope, start)
-  claim scene.lets_in(scope, result.place)
+  claim scene.admits_spec(scope, result.place)
   claim if direction is :forward {
     is_wired(scene, start, result.place, scope)
   } else {
@@ -248,7 +248,7 @@ fn find_end(rig: Rig, scene: Scene, scope: Scope, start: PlaceId, direction: Dir
   proof wiring.a_path_is_wired(scene, wiring.Route { feeds: [] }, start, start, scope)
   var place = start, visited = Set.of([start])
   loop {
-    invariant scene.lets_in(scope, place)
+    invariant scene.admits_spec(scope, place)
     invariant if direction is :forward {
       is_wired(scene, start, place, scope)
     } else {

@@ -83,7 +83,7 @@ pub data Found { places: List<PlaceId>, flags: List<Bool> }
 spec fn is_followed(scene: Scene, scope: Scope, extent: Extent, flags: [Bool], id: FeedId) -> Bool {
   feed = scene.feeds.get(id) else return false
   flags.size == scene.places.size
-    and (flags[feed.to] or extent.ends_at_spec(feed.from) or not scene.lets_in(scope, feed.to))
+    and (flags[feed.to] or extent.ends_at_spec(feed.from) or not scene.admits_spec(scope, feed.to))
 }
 
 // Finds where cables and sends lead. `paths.spread` walks in the same way, and says why it's apart.
@@ -143,7 +143,7 @@ pub fn search(scene: Scene, from: PlaceId, scope: Scope, extent: Extent) -> Foun
 
 proof fn wires_go_on(scene: Scene, from: PlaceId, id: FeedId, scope: Scope, extent: Extent) {
   require id < scene.feeds.size and not extent.ends_at_spec(scene.feeds[id].from)
-  require scene.lets_in(scope, scene.feeds[id].to)
+  require scene.admits_spec(scope, scene.feeds[id].to)
   require is_wired_within(scene, from, scene.feeds[id].from, scope, extent)
   claim is_wired_within(scene, from, scene.feeds[id].to, scope, extent)
 
@@ -193,12 +193,12 @@ proof fn wires_stay_inside(
 }
 
 pub proof fn a_feed_is_a_path(scene: Scene, from: PlaceId, to: PlaceId, scope: Scope) {
-  claim if has_feed(scene, from, to) and scene.lets_in(scope, to) {
+  claim if has_feed(scene, from, to) and scene.admits_spec(scope, to) {
     is_wired(scene, from, to, scope)
   }
 
   if scene.feeds.find_where(feed => feed.from == from and feed.to == to) is some(id)
-      and scene.lets_in(scope, to) {
+      and scene.admits_spec(scope, to) {
     a_path_is_wired(scene, Route { feeds: [id] }, from, to, scope)
   }
 }
