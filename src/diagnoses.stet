@@ -11,12 +11,6 @@ import ./scenes { FeedId, Voice }
 import ./setups { SavedScene }
 import ./stops { Stop, Survey }
 
-// A leak has a point to close, and a voice that is missing or effect only has a stop. No other
-// finding has advice.
-pub type Advice = point(LeakPoint) | stop(Stop)
-
-pub data Diagnosis { finding: Finding, advice: Advice? }
-
 pub spec fn has_problem(rig: Rig, saved: SavedScene, voice: Voice) -> Bool {
   (rig.is_a(voice.source, :source) or effects.is_fed(rig, saved.scene, voice.source))
     and rig.is_a(voice.output, :output)
@@ -43,57 +37,8 @@ pub proof fn every_wanted_voice_is_dry_in_a_well_scene(rig: Rig, saved: SavedSce
   }
 }
 
-// Whether a finding is real, and has the advice that it should.
-pub spec fn is_right(rig: Rig, saved: SavedScene, finding: Finding, advice: Advice?) -> Bool {
-  has_problem(rig, saved, finding.voice)
-    and checks.is_real(saved.scene, saved.sheet, finding.voice, finding.problem)
-    and match finding.problem {
-      :leak(path, _) => advice is some(:point(point))
-        and leak_points.is_right(rig, saved.scene, saved.sheet, path, point)
-      :missing | :effect_only(_) => advice is some(:stop(stop))
-        and stops.is_right(rig, saved.scene, saved.sheet, finding.voice, stop)
-      :too_quiet(_, _) | :doubled(_, _) => advice is none
-    }
-}
-
 // Returns each problem of a voice in the scene, the most urgent first.
-pub fn find(rig: Rig, saved: SavedScene) -> List<Diagnosis> {
-  claim every found in result { is_right(rig, saved, found.finding, found.advice) }
-  claim every voice: Voice {
-    if has_problem(rig, saved, voice) {
-      any found in result { found.finding.voice == voice }
-    }
-  }
-
-  findings = list_findings(rig, saved)
-
-  // Each analysis can take as long as the findings did, so it's only run if some finding needs it.
-  has_leak = findings.any(finding => finding.problem is :leak(_, _))
-  lost: List<List<Voice>>? = if has_leak {
-    losses.by_feed(rig, saved.scene, saved.sheet)
-  } else {
-    none
-  }
-
-  stopped = findings
-    .filter(finding => finding.problem is :missing | :effect_only(_))
-    .map(finding => finding.voice.source)
-  survey: Survey? = if stopped.is_empty() {
-    none
-  } else {
-    stops.survey(rig, saved.scene, saved.sheet, Set.of(stopped).keys())
-  }
-
-  var diagnoses = List<Diagnosis>()
-  for finding in take findings {
-    advice = advise(rig, saved, finding, lost, survey)
-    diagnoses.push(Diagnosis { finding, advice })
-  }
-
-  diagnoses
-}
-
-fn list_findings(rig: Rig, saved: SavedScene) -> List<Finding> {
+pub fn find(rig: Rig, saved: SavedScene) -> List<Finding> {
   claim checks.are_real(saved.scene, saved.sheet, result)
   claim every finding in result { has_problem(rig, saved, finding.voice) }
   claim every voice: Voice {
@@ -127,30 +72,69 @@ fn urgency(problem: checks.Problem) -> Int {
   }
 }
 
-fn advise(
-  rig: Rig,
-  saved: SavedScene,
-  finding: Finding,
-  lost: List<List<Voice>>?,
-  survey: Survey?,
-) -> Advice? {
-  proved require has_problem(rig, saved, finding.voice)
-  proved require checks.is_real(saved.scene, saved.sheet, finding.voice, finding.problem)
-  proved require if lost is some(by_feed) {
-    losses.cover_every_feed(rig, saved.scene, saved.sheet, by_feed)
+// A leak has a point to close, and a voice that is missing or effect only has a stop. No other
+// finding has advice.
+pub type Advice = point(LeakPoint) | stop(Stop)
+
+// Whether a finding is real, and has the advice that it should.
+pub spec fn is_right(rig: Rig, saved: SavedScene, finding: Finding, advice: Advice?) -> Bool {
+  has_problem(rig, saved, finding.voice)
+    and checks.is_real(saved.scene, saved.sheet, finding.voice, finding.problem)
+    and match finding.problem {
+      :leak(path, _) => advice is some(:point(point))
+        and leak_points.is_right(rig, saved.scene, saved.sheet, path, point)
+      :missing | :effect_only(_) => advice is some(:stop(stop))
+        and stops.is_right(rig, saved.scene, saved.sheet, finding.voice, stop)
+      :too_quiet(_, _) | :doubled(_, _) => advice is none
+    }
+}
+
+// What the advice for a scene's findings is drawn from. Each can take as long to work out as the
+// findings did, so it's none unless some finding needs it.
+pub type Analyses { lost: List<List<Voice>>?, survey: Survey? }
+
+pub spec fn Analyses.are_of(self, rig: Rig, saved: SavedScene) -> Bool {
+  (if @lost is some(lost) {
+    losses.cover_every_feed(rig, saved.scene, saved.sheet, lost)
+  } else {
+    true
+  }) and if @survey is some(survey) { survey.is_of(rig, saved.scene, saved.sheet) } else { true }
+}
+
+pub fn analyze(rig: Rig, saved: SavedScene, findings: [Finding]) -> Analyses {
+  claim result.are_of(rig, saved)
+
+  var analyses = Analyses { lost: none, survey: none }
+  if findings.any(finding => finding.problem is :leak(_, _)) {
+    analyses.lost = losses.by_feed(rig, saved.scene, saved.sheet)
   }
 
-  proved require if survey is some(surveyed) { surveyed.is_of(rig, saved.scene, saved.sheet) }
+  stopped = findings
+    .filter(finding => finding.problem is :missing | :effect_only(_))
+    .map(finding => finding.voice.source)
+  if not stopped.is_empty() {
+    analyses.survey = stops.survey(rig, saved.scene, saved.sheet, Set.of(stopped).keys())
+  }
+
+  analyses
+}
+
+// Returns the advice for one of the findings that were analyzed. It's asked for one at a time,
+// since keeping it for thousands of findings at once is slower.
+pub fn advise(rig: Rig, saved: SavedScene, analyses: Analyses, finding: Finding) -> Advice? {
+  proved require has_problem(rig, saved, finding.voice)
+  proved require checks.is_real(saved.scene, saved.sheet, finding.voice, finding.problem)
+  proved require analyses.are_of(rig, saved)
   claim is_right(rig, saved, finding, result)
 
   match finding.problem {
     :leak(path, _) => {
-      by_feed = lost else panic("a scene with a leak has its losses worked out")
-      :point(leak_points.choose(rig, saved.scene, saved.sheet, finding.voice.source, path, by_feed))
+      lost = analyses.lost else panic("a scene with a leak has its losses worked out")
+      :point(leak_points.choose(rig, saved.scene, saved.sheet, finding.voice.source, path, lost))
     }
     :missing | :effect_only(_) => {
-      surveyed = survey else panic("a scene with a stopped voice is surveyed")
-      :stop(stops.find_stop(rig, saved.scene, saved.sheet, surveyed, finding.voice))
+      survey = analyses.survey else panic("a scene with a stopped voice is surveyed")
+      :stop(stops.find_stop(rig, saved.scene, saved.sheet, survey, finding.voice))
     }
     :too_quiet(_, _) | :doubled(_, _) => none
   }

@@ -55,8 +55,12 @@ pub fn find(rig: Rig, scene: Scene, source: PlaceId, scope: Scope) -> Set<PlaceI
     result.has(place) == is_own(rig, scene, source, place, scope)
   }
 
-  found = wiring.search(scene, source, scope, :to_first_strip(rig))
-  Set.of(found.places.filter(place => rig.items[place].kind.is_strip()))
+  var own = Set<PlaceId>()
+  for place in wiring.search(scene, source, scope, :to_first_strip(rig)).places {
+    if rig.items[place].kind.is_strip() { own.add(place) }
+  }
+
+  own
 }
 
 // Returns the closed controls that are opened when a source that is away comes back.

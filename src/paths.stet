@@ -236,6 +236,7 @@ fn spread(scene: Scene, from: PlaceId, bounds: Bounds) -> List<Arrival> {
   require from < scene.places.size
   claim are_true(scene, result, from, bounds) and are_complete(scene, result, bounds)
 
+  Bounds { scope, avoided, opened } = bounds
   var arrivals = List.filled(scene.places.size, Arrival.unreached), reached: List<PlaceId> = [from]
   reached.reserve(scene.places.size)
   arrivals[from] = :starts_here
@@ -258,8 +259,8 @@ fn spread(scene: Scene, from: PlaceId, bounds: Bounds) -> List<Arrival> {
       invariant every i in 0..at { is_followed(scene, arrivals, bounds, scene.leaving[here][i]) }
 
       next = scene.feeds[id].to
-      if arrivals[next] is not :unreached or bounds.avoided == id { continue }
-      if scene.is_open(id, bounds.opened) and scene.admits(bounds.scope, next) {
+      if arrivals[next] is not :unreached or avoided == id { continue }
+      if scene.is_open(id, opened) and scene.admits(scope, next) {
         arrivals[next] = :by(id)
         reached.push(next)
       }

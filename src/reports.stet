@@ -90,15 +90,16 @@ fn Writer.finding_entries(self) -> List<Entry> {
   claim every entry in result { @is_true(entry) }
   claim result.is_empty() or any voice: Voice { has_problem(@rig, @saved, voice) }
 
-  found = diagnoses.find(@rig, @saved)
+  findings = diagnoses.find(@rig, @saved)
+  analyses = diagnoses.analyze(@rig, @saved, findings)
   var entries = List<Entry>()
-  for at, diagnosis in found {
-    invariant entries.size == at and every i in 0..at { @tells(entries[i], found[i].finding) }
+  for at, finding in findings {
+    invariant entries.size == at and every i in 0..at { @tells(entries[i], findings[i]) }
 
-    entries.push(@finding_entry(diagnosis.finding, diagnosis.advice))
+    entries.push(@finding_entry(finding, diagnoses.advise(@rig, @saved, analyses, finding)))
   }
 
-  prove every diagnosis in found { @has_finding(entries, diagnosis.finding.voice) }
+  prove every finding in findings { @has_finding(entries, finding.voice) }
   entries
 }
 
