@@ -55,8 +55,17 @@ pub fn find(rig: Rig, scene: Scene, source: PlaceId, scope: Scope) -> Set<PlaceI
     result.has(place) == is_own(rig, scene, source, place, scope)
   }
 
+  cabled = wiring.search(scene, source, scope, :to_first_strip(rig)).places
+  prove every place: PlaceId {
+    cabled.has(place) == is_cabled(rig, scene, source, place, scope)
+  }
+
   var own = Set<PlaceId>()
-  for place in wiring.search(scene, source, scope, :to_first_strip(rig)).places {
+  for done, place in cabled {
+    invariant every other: PlaceId {
+      own.has(other) == (cabled[..done].has(other) and is_strip(rig, other))
+    }
+
     if rig.items[place].kind.is_strip() { own.add(place) }
   }
 

@@ -55,7 +55,7 @@ spec fn Writer.shows_stop(self, details: [Text], stop: Stop) -> Bool {
 spec fn Writer.explains_stop(self, details: [Text], voice: Voice) -> Bool {
   opaque
   any stop: Stop {
-    @shows_stop(details, stop) and stops.is_right(@rig, @saved.scene, @saved.sheet, voice, stop)
+    stops.is_right(@rig, @saved.scene, @saved.sheet, voice, stop) and @shows_stop(details, stop)
   }
 }
 
