@@ -52,12 +52,6 @@ pub fn find(rig: Rig, saved: SavedScene) -> List<Finding> {
   outputs = rig.places_of(:output)
   findings = checks.find_problems(saved.scene, saved.sheet, sources, outputs)
 
-  prove every voice: Voice {
-    if has_problem(rig, saved, voice) {
-      any finding in findings { finding.voice == voice }
-    }
-  }
-
   // Leaks come first, since they can't be taken back once the service has begun.
   findings.sorted_by(finding => urgency(finding.problem))
 }

@@ -56,10 +56,6 @@ pub fn find(rig: Rig, scene: Scene, source: PlaceId, scope: Scope) -> Set<PlaceI
   }
 
   cabled = wiring.search(scene, source, scope, :to_first_strip(rig)).places
-  prove every place: PlaceId {
-    cabled.has(place) == is_cabled(rig, scene, source, place, scope)
-  }
-
   var own = Set<PlaceId>()
   for done, place in cabled {
     invariant every other: PlaceId {

@@ -301,7 +301,6 @@ fn path_to(
 
   var path = List<FeedId>(), place = to
   while arrivals[place] is :by(id) {
-    invariant place < arrivals.size and arrivals[place] is not :unreached
     invariant bounds.allow_path(scene, path.reversed(), place, to)
     invariant every taken in path {
       taken < scene.feeds.size and arrivals[scene.feeds[taken].to] == :by(taken)

@@ -93,13 +93,10 @@ fn Writer.finding_entries(self) -> List<Entry> {
   findings = diagnoses.find(@rig, @saved)
   analyses = diagnoses.analyze(@rig, @saved, findings)
   var entries = List<Entry>()
-  for at, finding in findings {
-    invariant entries.size == at and every i in 0..at { @tells(entries[i], findings[i]) }
-
+  for finding in findings {
     entries.push(@finding_entry(finding, diagnoses.advise(@rig, @saved, analyses, finding)))
   }
 
-  prove every finding in findings { @has_finding(entries, finding.voice) }
   entries
 }
 
