@@ -58,8 +58,8 @@ README.md defines the words that these use: *open*, *wet*, *dry*, *wanted*, *saf
 - A source *reaches* an effect, and an effect reaches an output, by any open path, even one through
   another effect. So `Also through` lists an effect that is fed from a bus and returns to that bus.
 - An effect isn't a source: the sheet can't name it, and it can't be traced.
-- A leak "gets through" at the first feed on its path that leads to none of the outputs that the sheet
-  wants or allows that source in, wet or dry. If that feed isn't safe (see README.md) and another on the
+- A leak "gets through" at the first feed on its path that leads to none of the outputs that must or
+  may hear that source, wet or dry. If that feed isn't safe (see README.md) and another on the
   path is, the first safe one is named. Both times, a feed from a channel or a bus is preferred to an
   earlier cable.
 - A loop is reported even if no source feeds it, and whatever its level.
