@@ -88,11 +88,11 @@ pub spec fn is_right(rig: Rig, saved: SavedScene, finding: Finding, advice: Advi
 pub type Analyses { lost: List<List<Voice>>?, survey: Survey? }
 
 pub spec fn Analyses.are_of(self, rig: Rig, saved: SavedScene) -> Bool {
-  (if @lost is some(lost) {
-    losses.cover_every_feed(rig, saved.scene, saved.sheet, lost)
-  } else {
-    true
-  }) and if @survey is some(survey) { survey.is_of(rig, saved.scene, saved.sheet) } else { true }
+  if @lost is some(lost) and not losses.cover_every_feed(rig, saved.scene, saved.sheet, lost) {
+    return false
+  }
+
+  if @survey is some(survey) { survey.is_of(rig, saved.scene, saved.sheet) } else { true }
 }
 
 pub fn analyze(rig: Rig, saved: SavedScene, findings: [Finding]) -> Analyses {

@@ -13,12 +13,18 @@ pub type Hearing =
   | only_wet(path: List<FeedId>, stop: Stop?)
   | not_heard(Stop)
 
+// Whether a voice that is said to lack a path really does, and has the stop that it should.
 pub spec fn has_right_stop(rig: Rig, saved: SavedScene, voice: Voice, hearing: Hearing) -> Bool {
   match hearing {
     :dry(_, _, _) => true
-    :only_wet(_, none) => saved.sheet.wish(voice) != :must_hear
-    :only_wet(_, some(stop)) | :not_heard(stop) =>
-      stops.is_right(rig, saved.scene, saved.sheet, voice, stop)
+    :only_wet(_, advice) => not paths.is_heard_dry(saved.scene, voice)
+      and if advice is some(stop) {
+        stops.is_right(rig, saved.scene, saved.sheet, voice, stop)
+      } else {
+        saved.sheet.wish(voice) != :must_hear
+      }
+    :not_heard(stop) => not paths.is_heard(saved.scene, voice)
+      and stops.is_right(rig, saved.scene, saved.sheet, voice, stop)
   }
 }
 
