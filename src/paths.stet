@@ -236,7 +236,7 @@ fn spread(scene: Scene, from: PlaceId, bounds: Bounds) -> List<Arrival> {
   require from < scene.places.size
   claim are_true(scene, result, from, bounds) and are_complete(scene, result, bounds)
 
-  Bounds { scope, avoided, opened } = bounds
+  Bounds { scope, avoided, .. } = bounds
   var arrivals = List.filled(scene.places.size, Arrival.unreached), reached: List<PlaceId> = [from]
   reached.reserve(scene.places.size)
   arrivals[from] = :starts_here
@@ -259,8 +259,8 @@ fn spread(scene: Scene, from: PlaceId, bounds: Bounds) -> List<Arrival> {
       invariant every i in 0..at { is_followed(scene, arrivals, bounds, scene.leaving[here][i]) }
 
       next = scene.feeds[id].to
-      if arrivals[next] is not :unreached or avoided == id { continue }
-      if scene.is_open(id, opened) and scene.admits(scope, next) {
+      if arrivals[next] is not :unreached { continue }
+      if scene.is_open(id, bounds.opened) and scene.admits(scope, next) and avoided != id {
         arrivals[next] = :by(id)
         reached.push(next)
       }
